@@ -1,0 +1,66 @@
+// A game's frame costs, and the device that they're replayed on.
+//
+// A replay counts time in ticks, which are a fixed fraction of a refresh. Every refresh then falls
+// on a whole tick, even at 59.94 Hz, and finding the next one takes no division.
+
+pub const ticks_per_refresh = 1 << 14
+
+// The longest that one frame's work on one processor can be: 2^32 microseconds at the highest rate.
+pub type Ticks = Int where 0 <= it < 1 << 49
+
+// A replay's totals are at most a few times its length, and this leaves them room in an Int.
+pub const max_replay_ticks = 1 << 56
+
+// A refresh rate in thousandths of a hertz. The lower limit catches a rate that's given in hertz.
+pub type Millihertz = u32 where it >= 1_000
+
+pub data Device {
+  refresh_millihertz: Millihertz,
+  // How long after the graphics processor finishes a frame the rule learns of its timing.
+  feedback_delay_us: u32,
+}
+
+// One frame's work in microseconds, with the graphics work measured at full resolution.
+pub data Frame { cpu_us: u32, gpu_us: u32 }
+
+// The same in ticks.
+pub data Work { cpu: Ticks, gpu: Ticks }
+
+// Frames that have been made ready for replaying on one device.
+pub type Trace { pub readonly work: List<Work>, pub readonly feedback_delay: Ticks }
+  claim @work.size > 0
+
+pub type TraceError = no_frames | too_long
+
+TraceError is Shown {
+  fn text(self) -> Text {
+    match self {
+      :no_frames => "the trace has no frames"
+      :too_long => "the trace could last more than 2^42 refreshes, which is too long to count"
+    }
+  }
+}
+
+pub fn Trace.new(frames: [Frame], device: Device) -> Trace fails TraceError {
+  if frames.is_empty() { fail :no_frames }
+
+  work =
+    frames.map(frame => Work { cpu: device.ticks(frame.cpu_us), gpu: device.ticks(frame.gpu_us) })
+
+  var length = 0
+  for each in work {
+    length += each.longest_gap()
+    if length > max_replay_ticks { fail :too_long }
+  }
+
+  Trace { work, feedback_delay: device.ticks(device.feedback_delay_us) }
+}
+
+// Rounds up, so that rounding never lets a frame or its feedback arrive early.
+pub fn Device.ticks(self, micros: u32) -> Ticks {
+  scaled = i128(micros) * i128(@refresh_millihertz) * ticks_per_refresh
+  Int((scaled + 999_999_999) / 1_000_000_000)
+}
+
+// The most that can pass, under any rule, between the previous frame's appearance and this one's.
+pub fn Work.longest_gap(self) -> Int { @cpu + @gpu + ticks_per_refresh }
