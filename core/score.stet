@@ -1,0 +1,22 @@
+// What a rule did to a trace, on the three measures.
+
+import ./rule { full_scale }
+import ./trace { Device, ticks_per_refresh }
+
+// These are exact totals, so comparing two scores for the same frames involves no rounding.
+pub data Score {
+  frames: Int,
+  // The refreshes that showed the same frame again, between the first frame's and the last's.
+  repeats: Int,
+  // The ticks from each frame's start, when it reads input, to its appearance.
+  total_delay: Int,
+  total_scale: Int,
+}
+
+pub fn Score.average_delay_ms(self, device: Device) -> F64 {
+  refreshes = F64(@total_delay) / F64(ticks_per_refresh) / F64(@frames)
+  refreshes * 1_000_000.0 / F64(device.refresh_millihertz)
+}
+
+// The average frame's width, as a fraction of the display's.
+pub fn Score.average_sharpness(self) -> F64 { F64(@total_scale) / F64(full_scale) / F64(@frames) }
