@@ -1,3 +1,5 @@
+import sim
+import ./samples
 import ./trace { Device, Frame }
 
 const fixed = Rule { lowest: 64 }
@@ -53,4 +55,23 @@ test "a rule reacts only once the report has arrived" {
 test "a frame stays on screen until the next appears" {
   timings = timeline(trace_of([(4, 8), (4, 40), (4, 8)]), Rule { ..fixed, queue: 1 })
   expect [0, 1, 2, 3, 4, 5, 6].map(at => frame_at(timings, at)) == [none, 0, 0, 0, 1, 2, 2]
+}
+
+test "a frame's cost changes no scale that's chosen before its report could arrive" (size: u8) {
+  any_device = samples.any_device()
+  rule = samples.any_rule()
+  var frames = samples.any_frames(2 + size % 40)
+  trace = Trace.new(frames, any_device)
+  changed = Sim.below(frames.size)
+  frames[changed].gpu_us = u32(Sim.below(100_000))
+
+  one = timeline(trace, rule)
+  other = timeline(Trace.new(frames, any_device), rule)
+  known_at = min(one[changed].gpu_done, other[changed].gpu_done) + trace.feedback_delay
+  for at in 0..frames.size {
+    // A frame that the change holds up may rightly have heard of more of the earlier frames.
+    if at <= changed or (one[at].start == other[at].start and one[at].start < known_at) {
+      expect one[at].report.scale == other[at].report.scale
+    }
+  }
 }

@@ -1,0 +1,45 @@
+// Generates traces and rules that are close to real ones, so that queues fill, rules act and times
+// tie. The generated values of their own types seldom do any of that.
+
+import sim
+import ./rule { Rule }
+import ./trace { Device, Frame, Trace }
+
+pub fn any_device() -> Device {
+  Device {
+    refresh_millihertz: sim.one_of([62_500, 62_500, 59_940, 30_000, 144_000]),
+    feedback_delay_us: u32(sim.one_of([0, 1, 4_000, 16_000, 32_000, Sim.below(150_000)])),
+  }
+}
+
+// At 62.5 Hz, a multiple of 4 ms is a whole number of quarter refreshes, which makes ties common.
+fn any_cost() -> u32 {
+  match Sim.below(20) {
+    0 => u32(Sim.below(3_000_000))
+    1..=10 => u32(4_000 * Sim.below(6))
+    else => u32(Sim.below(20_000))
+  }
+}
+
+pub fn any_frames(count: Size) -> List<Frame> {
+  List.filled_by(count, _ => Frame { cpu_us: any_cost() / 2, gpu_us: any_cost() })
+}
+
+pub fn any_trace(count: Size) -> Trace { Trace.new(any_frames(count), any_device()) }
+
+pub fn any_rule() -> Rule {
+  Rule {
+    queue: 1 + Sim.below(4),
+    lowest: sim.one_of([1, 32, 64, 1 + Sim.below(64)]),
+    smoothing: sim.one_of([0, 0, 1, Sim.below(9)]),
+    drop_above: any_percentage(),
+    drop_step: any_step(),
+    miss_step: any_step(),
+    raise_below: any_percentage(),
+    raise_step: any_step(),
+    patience: u16(sim.one_of([1, 2, 1 + Sim.below(8), 65_535])),
+  }
+}
+
+fn any_percentage() -> u16 { u16(sim.one_of([0, 50, 75, 100, Sim.below(150), 65_535])) }
+fn any_step() -> Int { sim.one_of([0, 1, 4, Sim.below(65)]) }
