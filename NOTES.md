@@ -3,7 +3,7 @@
 ## Open questions about the spec
 - **Does a tie protect a rule?** The spec keeps "the rules that no other beats on all three". Read
   word for word, that keeps a rule that ties with another on repeats and loses on the other two, and
-  ties on repeats are common. The package does that by default. `ties: :break` drops those rules.
+  ties on repeats are common. The package does that by default. `ties: :drop` drops those rules.
 - **Should pulsing be a measure?** The spec says that a poor rule makes the picture pulse, but it
   asks for three measures, and pulsing isn't one. It isn't counted, so a kept rule may pulse.
 - **Is the queue's length part of a rule?** The spec doesn't say. Here it is, because with one
