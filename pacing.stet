@@ -2,3 +2,72 @@
 // beats.
 
 pub module
+
+import ./core/fast
+import ./core/front
+import ./core/grid
+import ./core/plain
+import ./core/rule
+import ./core/score
+import ./core/trace { Trace }
+
+// What goes in.
+pub type Device = trace.Device
+pub type Millihertz = trace.Millihertz
+pub type Frame = trace.Frame
+pub type Rule = rule.Rule
+pub type Grid = grid.Grid
+pub type Ties = front.Ties
+
+// The ranges of a Rule's fields.
+pub type Patience = rule.Patience
+pub type QueueLength = rule.QueueLength
+pub type Scale = rule.Scale
+pub type Smoothing = rule.Smoothing
+pub type Step = rule.Step
+
+// What comes out.
+pub type Score = score.Score
+pub type Timing = plain.Timing
+pub type Report = rule.Report
+pub type Ticks = trace.Ticks
+pub type TraceError = trace.TraceError
+
+pub const ticks_per_refresh = trace.ticks_per_refresh
+pub const full_scale = rule.full_scale
+
+pub data Outcome {
+  // Each rule's score, in the rules' order.
+  scores: List<Score>,
+  // The indexes of the rules that no other beats, in order.
+  kept: List<Size>,
+}
+
+// Replays every trace under every rule. Each trace starts afresh, and a rule's score is its total
+// over all of them. It fails if there are no traces, or if one has no frames.
+pub fn try_rules(
+  traces: [List<Frame>],
+  device: Device,
+  rules: [Rule],
+  ties: Ties = :keep,
+) -> Outcome fails TraceError {
+  if traces.is_empty() { fail :no_frames }
+
+  var scores = List.filled(rules.size, score.nothing)
+  for frames in traces {
+    for at, part in fast.scores(Trace.new(frames, device), rules) {
+      scores[at] = scores[at].checked_add(part) else fail :too_long
+    }
+  }
+
+  kept = front.unbeaten(scores, ties)
+  Outcome { scores, kept }
+}
+
+// Replays one trace under one rule, and returns each frame's times and scale.
+pub fn timeline(frames: [Frame], device: Device, chosen: Rule) -> List<Timing> fails TraceError {
+  plain.timeline(Trace.new(frames, device), chosen)
+}
+
+// Returns the index of the frame that a refresh shows, or none if the first hasn't yet appeared.
+pub fn frame_at(timings: [Timing], refresh: Int) -> Size? { plain.frame_at(timings, refresh) }

@@ -35,7 +35,7 @@ pub fn scores(trace: Trace, rules: [Rule]) -> List<Score> {
   batches = batches_of(rules)
   results = parallel.map(batches, batch => replay(trace, blocks, batch.map(at => rules[at])))
 
-  var all = List.filled(rules.size, Score { frames: 0, repeats: 0, total_delay: 0, total_scale: 0 })
+  var all = List.filled(rules.size, score.nothing)
   for number, batch in batches {
     for lane, at in batch { all[at] = results[number][lane] }
   }
@@ -143,7 +143,7 @@ fn replay(trace: Trace, blocks: [Block], rules: [Rule]) -> List<Score> {
   // The blocks add up every refresh, so the ones that aren't repeats are taken off beforehand.
   frames = trace.work.size
   repeats = -(first_refresh - 1) - frames
-  var totals = List.filled(rules.size, Score { frames, repeats, total_delay: 0, total_scale: 0 })
+  var totals = List.filled(rules.size, Score { ..score.nothing, frames, repeats })
   for block in blocks {
     work = trace.work[block.from..block.to]
     replay_block(work, block.from, queue, feedback_delay, settings, edit state, edit ring)

@@ -13,6 +13,17 @@ pub data Score {
   total_scale: Int,
 }
 
+pub const nothing = Score { frames: 0, repeats: 0, total_delay: 0, total_scale: 0 }
+
+pub fn Score.checked_add(self, other: Score) -> Score? {
+  Score {
+    frames: try @frames.checked_add(other.frames),
+    repeats: try @repeats.checked_add(other.repeats),
+    total_delay: try @total_delay.checked_add(other.total_delay),
+    total_scale: try @total_scale.checked_add(other.total_scale),
+  }
+}
+
 pub fn Score.average_delay_ms(self, device: Device) -> F64 {
   refreshes = F64(@total_delay) / F64(ticks_per_refresh) / F64(@frames)
   refreshes * 1_000_000.0 / F64(device.refresh_millihertz)

@@ -35,8 +35,8 @@ pub type TraceError = no_frames | too_long
 TraceError is Shown {
   fn text(self) -> Text {
     match self {
-      :no_frames => "the trace has no frames"
-      :too_long => "the trace could last more than 2^42 refreshes, which is too long to count"
+      :no_frames => "there is no trace, or one has no frames"
+      :too_long => "the traces could last 2^42 refreshes or more, which is too long to count"
     }
   }
 }
