@@ -51,6 +51,29 @@ pub fn try_rules(
   rules: [Rule],
   ties: Ties = :keep,
 ) -> Outcome fails TraceError {
+  claim if succeeds {
+    result.scores.size == rules.size and result.kept.all(at => at < rules.size)
+  }
+
+  // Just the rules that nothing beats are kept.
+  claim if succeeds {
+    every at in 0..rules.size {
+      result.kept.has(at) == not front.is_beaten(result.scores[at], result.scores, ties)
+    }
+  }
+
+  // Whatever is done about ties, nobody is offered a rule when another is better in every way.
+  claim if succeeds {
+    every at in result.kept {
+      every other in result.scores {
+        own = result.scores[at]
+        own.repeats <= other.repeats
+          or own.total_delay <= other.total_delay
+          or own.total_scale >= other.total_scale
+      }
+    }
+  }
+
   if traces.is_empty() { fail :no_frames }
 
   var scores = List.filled(rules.size, score.nothing)
