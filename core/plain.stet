@@ -11,25 +11,99 @@ pub data Timing {
   gpu_done: Int,
   // The number of the refresh that first shows the frame.
   refresh: Int,
+  // How many of the earlier frames' reports the rule had read when it chose this frame's scale.
+  reports_read: Size,
   report: Report,
 }
 
 pub fn Timing.shown(self) -> Int { @refresh * ticks_per_refresh }
 
 pub fn timeline(trace: Trace, rule: Rule) -> List<Timing> {
-  var timings = List<Timing>(), controller = Controller {}, reports_read = 0
+  claim result.size == trace.work.size and is_in_order(result)
+  claim every at in 0..result.size { is_never_early(result[at], trace.work[at]) }
+  claim every at in 1..result.size { follows(result[at], result[at - 1]) }
+  claim every at in rule.queue..result.size {
+    result[at].start >= result[at - rule.queue].refresh * ticks_per_refresh
+  }
+
+  claim every at in 0..result.size {
+    uses_what_has_arrived(result[at], result[..at], trace.feedback_delay, rule)
+  }
+
+  claim every timing in result { timing.report.scale >= rule.lowest }
+
+  var timings = List<Timing>(), controller = Controller {}, reports_read: Size = 0
   for work in trace.work {
+    invariant reports_read <= timings.size
+      and controller == having_read(timings[..reports_read], rule)
+    invariant every at in 0..reports_read {
+      timings[at].gpu_done + trace.feedback_delay <= timings[timings.size - 1].start
+    }
+
+    invariant every at in 0..timings.size {
+      uses_what_has_arrived(timings[at], timings[..at], trace.feedback_delay, rule)
+    }
+
     start = next_start(timings, rule)
     while reports_read < timings.size
         and timings[reports_read].gpu_done + trace.feedback_delay <= start {
+      invariant reports_read <= timings.size
+        and controller == having_read(timings[..reports_read], rule)
+      invariant every at in 0..reports_read { timings[at].gpu_done + trace.feedback_delay <= start }
+
       controller = controller.after(timings[reports_read].report, rule)
       reports_read += 1
     }
 
-    timings.push(draw(work, start, controller.scale, timings.last()))
+    timings.push(draw(work, start, controller.scale, reports_read, timings.last()))
   }
 
   timings
+}
+
+pub spec fn is_in_order(timings: [Timing]) -> Bool {
+  every later in 0..timings.size {
+    every earlier in 0..later { timings[earlier].refresh < timings[later].refresh }
+  }
+}
+
+// The processor's work is done, then the graphics work for all of its pixels, and then it's shown.
+pub spec fn is_never_early(timing: Timing, work: Work) -> Bool {
+  Report { scale, gpu_time, .. } = timing.report
+  timing.cpu_done == timing.start + work.cpu
+    and gpu_time * 64 * 64 >= work.gpu * scale * scale
+    and timing.gpu_done >= timing.cpu_done + gpu_time
+    and timing.refresh * ticks_per_refresh >= timing.gpu_done
+}
+
+// Each processor takes the frames one at a time, and a frame takes the first free refresh that it's
+// ready for. Its report says that it missed only if the missed refresh came before it was done.
+pub spec fn follows(timing: Timing, previous: Timing) -> Bool {
+  due = previous.refresh + 1
+  timing.start >= previous.cpu_done
+    and timing.gpu_done - timing.report.gpu_time >= previous.gpu_done
+    and timing.refresh >= due
+    and (timing.refresh == due or (timing.refresh - 1) * ticks_per_refresh < timing.gpu_done)
+    and timing.report.missed == (due * ticks_per_refresh < timing.gpu_done)
+}
+
+// The scale comes from the reports that had arrived by the frame's start, and from nothing else.
+pub spec fn uses_what_has_arrived(
+  timing: Timing,
+  earlier: [Timing],
+  delay: Int,
+  rule: Rule,
+) -> Bool {
+  count = timing.reports_read
+  count <= earlier.size
+    and (every at in 0..count { earlier[at].gpu_done + delay <= timing.start })
+    and (count == earlier.size or earlier[count].gpu_done + delay > timing.start)
+    and timing.report.scale == having_read(earlier[..count], rule).scale
+}
+
+spec fn having_read(timings: [Timing], rule: Rule) -> Controller {
+  last = timings.last() else return Controller {}
+  having_read(timings[..timings.size - 1], rule).after(last.report, rule)
 }
 
 // A frame starts once the processor is free and the queue has room.
@@ -39,7 +113,7 @@ fn next_start(earlier: [Timing], rule: Rule) -> Int {
   max(previous.cpu_done, earlier[earlier.size - rule.queue].shown())
 }
 
-fn draw(work: Work, start: Int, scale: Scale, previous: Timing?) -> Timing {
+fn draw(work: Work, start: Int, scale: Scale, reports_read: Size, previous: Timing?) -> Timing {
   cpu_done = start + work.cpu
   gpu_time = gpu_time_at(scale, work.gpu)
   gpu_done = max(cpu_done, previous?.gpu_done else 0) + gpu_time
@@ -48,7 +122,14 @@ fn draw(work: Work, start: Int, scale: Scale, previous: Timing?) -> Timing {
 
   // Until the first frame appears, there's none to repeat.
   missed = previous is not none and refresh > due
-  Timing { start, cpu_done, gpu_done, refresh, report: Report { scale, gpu_time, missed } }
+  Timing {
+    start,
+    cpu_done,
+    gpu_done,
+    refresh,
+    reports_read,
+    report: Report { scale, gpu_time, missed },
+  }
 }
 
 pub fn score(trace: Trace, rule: Rule) -> Score {
@@ -64,5 +145,21 @@ pub fn score(trace: Trace, rule: Rule) -> Score {
 
 // Returns the index of the frame that a refresh shows, or none if the first hasn't yet appeared.
 pub fn frame_at(timings: [Timing], refresh: Int) -> Size? {
+  claim if is_in_order(timings) {
+    (result is none) == (timings.is_empty() or refresh < timings[0].refresh)
+  }
+
+  claim if result is some(at) { at < timings.size }
+  claim if is_in_order(timings) {
+    every at in 0..timings.size { (result == at) == is_showing(timings, at, refresh) }
+  }
+
   Size.of(timings.partition_point(timing => timing.refresh <= refresh) - 1)
+}
+
+// A frame is on screen from its own refresh until the next frame's.
+pub spec fn is_showing(timings: [Timing], at: Int, refresh: Int) -> Bool {
+  0 <= at < timings.size
+    and timings[at].refresh <= refresh
+    and (at + 1 == timings.size or refresh < timings[at + 1].refresh)
 }

@@ -36,9 +36,12 @@ pub type Patience = u16 where it >= 1
 pub data Report { scale: Scale, gpu_time: Ticks, missed: Bool }
 
 // What a rule remembers between reports.
-pub data Controller { scale: Scale = full_scale, load: Ticks = 0, calm_reports: Int = 0 }
+pub data Controller { scale: Scale = full_scale, load: Ticks = 0, calm_reports: u16 = 0 }
 
 pub fn Controller.after(self, report: Report, rule: Rule) -> Controller {
+  claim never panics
+  claim if @scale >= rule.lowest { result.scale >= rule.lowest }
+
   load = @load + ((report.gpu_time - @load) >> rule.smoothing)
   is_heavy = load * 100 > Int(rule.drop_above) * ticks_per_refresh
   is_light = load * 100 < Int(rule.raise_below) * ticks_per_refresh
@@ -51,8 +54,11 @@ pub fn Controller.after(self, report: Report, rule: Rule) -> Controller {
     return Controller { scale: max(rule.lowest, min(@scale, report.scale - drop)), load }
   }
 
-  calm_reports = if is_light { @calm_reports + 1 } else { 0 }
-  if calm_reports < rule.patience { return Controller { scale: @scale, load, calm_reports } }
+  calm_reports = if is_light { Int(@calm_reports) + 1 } else { 0 }
+  if calm_reports < rule.patience {
+    return Controller { scale: @scale, load, calm_reports: u16(calm_reports) }
+  }
+
   Controller { scale: min(full_scale, @scale + rule.raise_step), load }
 }
 
