@@ -42,15 +42,29 @@ TraceError is Shown {
 }
 
 pub fn Trace.new(frames: [Frame], device: Device) -> Trace fails TraceError {
+  claim fails == (frames.is_empty() or longest_replay(frames, device) > max_replay_ticks)
+  claim if succeeds {
+    result.work.size == frames.size
+      and result.feedback_delay == exact_ticks(device.feedback_delay_us, device)
+  }
+
+  claim if succeeds {
+    every at, frame in frames {
+      result.work[at].cpu == exact_ticks(frame.cpu_us, device)
+        and result.work[at].gpu == exact_ticks(frame.gpu_us, device)
+    }
+  }
+
   if frames.is_empty() { fail :no_frames }
 
-  work =
-    frames.map(frame => Work { cpu: device.ticks(frame.cpu_us), gpu: device.ticks(frame.gpu_us) })
+  var work = List<Work>(), length = 0
+  for at, frame in frames {
+    invariant length == longest_replay(frames[..at], device) and length <= max_replay_ticks
 
-  var length = 0
-  for each in work {
-    length += each.longest_gap()
+    next = Work { cpu: device.ticks(frame.cpu_us), gpu: device.ticks(frame.gpu_us) }
+    length += next.longest_gap()
     if length > max_replay_ticks { fail :too_long }
+    work.push(next)
   }
 
   Trace { work, feedback_delay: device.ticks(device.feedback_delay_us) }
@@ -58,9 +72,24 @@ pub fn Trace.new(frames: [Frame], device: Device) -> Trace fails TraceError {
 
 // Rounds up, so that rounding never lets a frame or its feedback arrive early.
 pub fn Device.ticks(self, micros: u32) -> Ticks {
+  claim result == exact_ticks(micros, self)
+
   scaled = i128(micros) * i128(@refresh_millihertz) * ticks_per_refresh
   Int((scaled + 999_999_999) / 1_000_000_000)
 }
 
 // The most that can pass, under any rule, between the previous frame's appearance and this one's.
 pub fn Work.longest_gap(self) -> Int { @cpu + @gpu + ticks_per_refresh }
+
+// Microseconds times millihertz is billionths of a refresh.
+spec fn exact_ticks(micros: Int, device: Device) -> Int {
+  (micros * device.refresh_millihertz * ticks_per_refresh).ceil_div(1_000_000_000)
+}
+
+spec fn longest_replay(frames: [Frame], device: Device) -> Int {
+  frames.sum(
+    frame => exact_ticks(frame.cpu_us, device)
+      + exact_ticks(frame.gpu_us, device)
+      + ticks_per_refresh
+  )
+}
