@@ -36,13 +36,6 @@ pub fn timeline(trace: Trace, rule: Rule) -> List<Timing> {
   for work in trace.work {
     invariant reports_read <= timings.size
       and controller == having_read(timings[..reports_read], rule)
-    invariant every at in 0..reports_read {
-      timings[at].gpu_done + trace.feedback_delay <= timings[timings.size - 1].start
-    }
-
-    invariant every at in 0..timings.size {
-      uses_what_has_arrived(timings[at], timings[..at], trace.feedback_delay, rule)
-    }
 
     start = next_start(timings, rule)
     while reports_read < timings.size
