@@ -18,3 +18,17 @@
 4. The SIMD version's counts match the plain version's exactly.
 5. No kept rule is beaten on every measure by another.
 6. A rule that nothing beats is never dropped.
+
+## Other rules that a user would notice
+- Every rule starts each trace at full scale, with a load of zero and an empty queue.
+- Repeats are counted from the first frame's appearance to the last's. The wait for the first frame
+  counts toward its delay, but it's neither a repeat nor a miss.
+- A frame that's done exactly at a refresh makes it, and a report that arrives exactly as a frame
+  starts is used for that frame.
+- A load that's exactly at a threshold is neither above nor below it.
+- A drop is measured from the reported frame's scale, so late reports of one overload don't add up.
+  If both drops apply, the larger is taken. A report that calls for a drop restarts the wait to rise.
+- Delay and sharpness are averaged over frames, not refreshes. Rules are compared by exact totals.
+- Rules with equal scores are kept or dropped together.
+- No traces, an empty trace, or traces too long to count in 64 bits are refused. No rules is fine.
+- A refresh rate is at least 1 Hz, so that 60 given in place of 60,000 is caught.

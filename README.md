@@ -1,3 +1,94 @@
 # pacing
-A package that replays a game's frame costs under thousands of resolution rules, and counts the
-stutters, delay and blur that each would cause.
+A package that replays a game's frame costs under thousands of resolution rules. For each rule it
+returns the repeated frames, the input delay and the average sharpness, and it keeps the rules that
+no other beats on all three.
+
+Add it to a project with `stet add PATH/TO/THIS/FOLDER games/pacing`.
+
+```stet
+import games/pacing { Device, Frame, Grid }
+
+fn main() {
+  // Ten seconds of a scene that's too heavy for 60 Hz at full resolution.
+  frames = List.filled(600, Frame { cpu_us: 5_000, gpu_us: 20_000 })
+  device = Device { refresh_millihertz: 60_000, feedback_delay_us: 25_000 }
+  rules = Grid { queue: [1, 2], drop_above: [65, 95], drop_step: [1, 4] }.rules()
+
+  outcome = pacing.try_rules([frames], device, rules, ties: :drop)
+  for at in outcome.kept {
+    score = outcome.scores[at]
+    delay = score.average_delay_ms(device).to_fixed(1)
+    sharpness = score.average_sharpness().to_fixed(2)
+    Console.print("rule {at}: {score.repeats} repeats, {delay} ms, sharpness {sharpness}")
+  }
+}
+```
+
+| Call | What it does |
+|-|-|
+| `try_rules(traces, device, rules)` | Returns each rule's total score over the traces, and the indexes of the kept rules. A rule is dropped only if another is better on all three measures. With `ties: :drop`, better on one and no worse on the others is enough, which leaves far fewer. |
+| `Grid { … }.rules()` | Makes a rule from each combination of the values that you list. |
+| `timeline(frames, device, rule)` | Returns each frame's times and scale under one rule, to show why it scored as it did. |
+| `frame_at(timings, refresh)` | Says which frame of a timeline a refresh shows. |
+
+The demo tries 5,184 rules on a made-up game, or on CSV files with the columns `cpu_us` and `gpu_us`:
+
+    stet build demo/main.stet -o tmp/demo
+    tmp/demo [TRACE.csv …]
+
+## How a frame is replayed
+1. It starts when the processor is free and the rule's queue has room. It reads input then, and takes
+   the scale that the rule wants. A scale is the picture's width and height in 64ths.
+2. The processor works on it, and then the graphics processor, each on one frame at a time. A trace
+   gives graphics time at full resolution, and it shrinks with the number of pixels.
+3. It appears at the first free refresh that it's ready for. A refresh with no new frame is a repeat.
+4. The rule gets a report of its graphics time, and of whether it missed its refresh,
+   `feedback_delay_us` after it's drawn.
+
+A frame's delay runs from its start to its appearance, and its sharpness is its scale over 64. Times
+are rounded up to ticks, of which a refresh has 16,384.
+
+| A Rule's field | Default | Meaning |
+|-|-|-|
+| `queue` | 2 | How many frames may have been started but not yet shown, from 1 to 4 |
+| `lowest` | 32 | The lowest scale |
+| `smoothing` | 0 | Each report moves the *load* 1/2^smoothing of the way to its graphics time |
+| `drop_above`, `drop_step` | 95, 4 | Drop by the step when the load is above this percentage of a refresh |
+| `miss_step` | 8 | Drop by this when a frame missed its refresh |
+| `raise_below`, `raise_step`, `patience` | 80, 1, 8 | Rise by the step after this many reports in a row that leave the load below this percentage |
+
+## Speed
+Rules run 32 at a time in SIMD lanes, on every core. bench/main.stet replays an hour of play
+(216,000 frames) under 4,096 rules. On a 2.7 GHz Xeon:
+
+| | One core | Four cores |
+|-|-|-|
+| AVX-512 | 0.8 s | 0.2 s |
+| AVX2 | 1.5 s | 0.4 s |
+| The plain version (from a sample of the rules) | 30 s | |
+
+A trace gets the plain version, and the same scores, if one of its frames has more than 8,191
+refreshes of work (over two minutes at 60 Hz), or if feedback takes more than 60 refreshes.
+
+## What's proved
+For `timeline` and `frame_at`, which are the plain version:
+- From the first frame's appearance on, every refresh shows exactly one frame.
+- Frames appear in order, and never before their work is done. Each takes the first free refresh that
+  it's ready for, and the queue never holds more than the rule allows.
+- A frame's scale is the rule's answer to just those reports that had arrived when the frame started.
+  It's never below the rule's lowest.
+
+For `try_rules`:
+- Going by the scores that it returns, no kept rule is beaten on all three measures, and a rule is
+  dropped only if another beats it.
+
+## What's only tested
+- That the SIMD version's scores match the plain version's exactly, so the first three points above
+  are only tested for `try_rules`. The tests use generated traces with ties and long hitches, and
+  test/full_size.sh runs the built vector code on an hour of play.
+- How a rule answers a report, that a frame starts as soon as it can, and how a timeline adds up to a
+  score. These are compared with a separate model that has a clock and real queues.
+- Adding up several traces, the averages, and `Grid`.
+
+Most indexes and sums are proved safe, and the rest are checked at run time. The sums inside the SIMD
+lanes aren't checked: a trace is cut into blocks that are short enough for them to fit, which is tested.
