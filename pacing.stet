@@ -74,15 +74,7 @@ pub fn try_rules(
     }
   }
 
-  if traces.is_empty() { fail :no_frames }
-
-  var scores = List.filled(rules.size, score.nothing)
-  for frames in traces {
-    for at, part in fast.scores(Trace.new(frames, device), rules) {
-      scores[at] = scores[at].checked_add(part) else fail :too_long
-    }
-  }
-
+  scores = fast.scores(traces, device, rules)
   kept = front.unbeaten(scores, ties)
   Outcome { scores, kept }
 }

@@ -1,11 +1,17 @@
 import sim
-import ./samples { any_frames, any_rule, any_trace }
-import ./trace { Device, Frame }
+import ./batch { lanes }
+import ./samples { any_device, any_frames, any_rule }
+import ./trace { Work }
 
 fn any_rules(count: Size) -> List<Rule> { List.filled_by(count, _ => any_rule()) }
 
-fn expect_plain_scores(trace: Trace, rules: [Rule]) {
-  expect scores(trace, rules) == rules.map(rule => plain.score(trace, rule))
+fn is_for_lanes(frames: [Frame], device: Device) -> Bool {
+  Extent.of(frames, device) is some(extent) and fits_lanes(extent, device)
+}
+
+fn expect_plain_scores(traces: [List<Frame>], device: Device, rules: [Rule]) {
+  expect traces.all(frames => is_for_lanes(frames, device))
+  expect scores(traces, device, rules) == plain.scores(traces, device, rules)
 }
 
 // A refresh lasts 16 ms at this rate.
@@ -17,19 +23,22 @@ fn device_with(feedback_delay_us: u32) -> Device {
 const longest_us = 8_191 * 16_000
 
 test "the lanes match the plain version" (size: u8) {
-  trace = any_trace(1 + size)
-  expect blocks_of(trace) is not none
-  expect_plain_scores(trace, any_rules(8))
+  expect_plain_scores([any_frames(1 + 2 * Int(size))], any_device(), any_rules(8))
 }
 
 test "they match with any number of rules" (_seed: u8) {
   queue = 1 + Sim.below(4)
-  rules = any_rules(sim.one_of([0, 1, lanes - 1, lanes, lanes + 1, 2 * lanes + 1]))
+  rules = any_rules(sim.one_of([0, 1, 31, 32, 33, lanes - 1, lanes, lanes + 1, 2 * lanes + 1]))
     .map(rule => Rule { ..rule, queue })
-  expect_plain_scores(any_trace(12), rules)
+  expect_plain_scores([any_frames(12)], any_device(), rules)
 }
 
-test "they match when hitches divide a trace into blocks" (size: u8) {
+test "they match with any number of traces" (count: u8) {
+  traces = List.filled_by(1 + count % 70, _ => any_frames(1 + Sim.below(4)))
+  expect_plain_scores(traces, any_device(), any_rules(2))
+}
+
+test "they match when hitches divide a trace into stretches" (size: u8) {
   var frames = any_frames(1 + size % 100)
   one_in = sim.one_of([1, 2, 10])
   for edit frame in frames {
@@ -39,30 +48,42 @@ test "they match when hitches divide a trace into blocks" (size: u8) {
     frame = Frame { cpu_us: u32(cpu), gpu_us: u32(max(0, total - cpu - 1)) }
   }
 
-  trace = Trace.new(frames, device_with(u32(sim.one_of([0, 20_000, 960_000]))))
-  expect blocks_of(trace) is not none
-  expect_plain_scores(trace, any_rules(8))
+  expect_plain_scores([frames], device_with(u32(sim.one_of([0, 20_000, 960_000]))), any_rules(8))
 }
 
-test "they match when every frame fills a block" {
+test "they match when every frame fills a stretch" {
   frame = each(Frame { cpu_us: 0, gpu_us: longest_us }, Frame { cpu_us: longest_us, gpu_us: 0 })
-  trace = Trace.new(List.filled(100, frame), device_with(each(0, 960_000)))
-  expect blocks_of(trace)?.size == 100
-  expect_plain_scores(trace, [1, 2, 3, 4].map(queue => Rule { queue, lowest: 64 }))
+  device = device_with(each(0, 960_000))
+  expect Work.of(frame, device).longest_gap() == wide.max_stretch_ticks
+  rules = [1, 2, 3, 4].map(queue => Rule { queue, lowest: 64 })
+  expect_plain_scores([List.filled(100, frame)], device, rules)
 }
 
 test "they match up to the longest feedback delay that the ring holds" (_seed: u8) {
   delay = sim.one_of([960_000, 944_001, Sim.below(960_000)])
   frames = List.filled_by(150, _ => Frame { cpu_us: 0, gpu_us: u32(1_000 * Sim.below(18)) })
-  trace = Trace.new(frames, device_with(u32(delay)))
-  expect blocks_of(trace) is not none
-  expect_plain_scores(trace, any_rules(8))
+  expect_plain_scores([frames], device_with(u32(delay)), any_rules(8))
 }
 
 test "a frame or a delay that's too long for the lanes still gets its scores" {
   (gpu_us, delay) = each((longest_us + 1, 0), (0xffff_ffff, 0), (20_000, 960_001))
-  trace =
-    Trace.new(List.filled(70, Frame { cpu_us: 0, gpu_us: u32(gpu_us) }), device_with(u32(delay)))
-  expect blocks_of(trace) is none
-  expect_plain_scores(trace, [Rule {}, Rule { queue: 4, lowest: 1 }])
+  (frames, device) =
+    (List.filled(70, Frame { cpu_us: 0, gpu_us: u32(gpu_us) }), device_with(u32(delay)))
+  expect not is_for_lanes(frames, device)
+
+  usual = List.filled(9, Frame { cpu_us: 4_000, gpu_us: 20_000 })
+  rules = [Rule {}, Rule { queue: 4, lowest: 1 }]
+  expect scores([usual, frames, usual], device, rules)
+    == plain.scores([usual, frames, usual], device, rules)
+}
+
+test "the first trace that's refused gives the reason" {
+  device = Device { refresh_millihertz: u32.max_value(), feedback_delay_us: 0 }
+  endless = List.filled(120, Frame { cpu_us: u32.max_value(), gpu_us: u32.max_value() })
+  expect scores([endless, []], device, [Rule {}]) fails :too_long
+  expect scores([[], endless], device, [Rule {}]) fails :no_frames
+
+  // Each of these is allowed, but their totals overflow.
+  long = List.filled(40, List.filled(230, Frame { cpu_us: 0, gpu_us: u32.max_value() }))
+  expect scores(long + [[]], device, [Rule { queue: 4, lowest: 64 }]) fails :too_long
 }

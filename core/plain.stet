@@ -2,7 +2,7 @@
 
 import ./rule { Controller, Report, Rule, Scale, gpu_time_at }
 import ./score { Score }
-import ./trace { Trace, Work, ticks_per_refresh }
+import ./trace { Device, Frame, Trace, TraceError, Work, ticks_per_refresh }
 
 // One frame's course. Times are in ticks since the first frame's start, which is also refresh 0.
 pub data Timing {
@@ -134,6 +134,23 @@ pub fn score(trace: Trace, rule: Rule) -> Score {
     total_delay: timings.sum(timing => timing.shown() - timing.start),
     total_scale: timings.sum(timing => timing.report.scale),
   }
+}
+
+// Returns each rule's total score over the traces, in the rules' order.
+pub fn scores(traces: [List<Frame>], device: Device, rules: [Rule]) -> List<Score>
+    fails TraceError {
+  if traces.is_empty() { fail :no_frames }
+
+  var totals =
+    List.filled(rules.size, Score { frames: 0, repeats: 0, total_delay: 0, total_scale: 0 })
+  for frames in traces {
+    trace = Trace.new(frames, device)
+    for at, rule in rules {
+      totals[at] = totals[at].checked_add(score(trace, rule)) else fail :too_long
+    }
+  }
+
+  totals
 }
 
 // Returns the index of the frame that a refresh shows, or none if the first hasn't yet appeared.

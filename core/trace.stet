@@ -70,12 +70,36 @@ pub fn Trace.new(frames: [Frame], device: Device) -> Trace fails TraceError {
   Trace { work, feedback_delay: device.ticks(device.feedback_delay_us) }
 }
 
+// The most ticks that a replay could take under any rule, in all and for one frame.
+pub data Extent { length: Int, longest_gap: Int }
+
+// Measures frames without making a Trace of them. Returns none if Trace.new would refuse them.
+pub fn Extent.of(frames: [Frame], device: Device) -> Extent? {
+  if frames.is_empty() { return none }
+
+  var length = 0, longest_gap = 0
+  for frame in frames {
+    gap = Work.of(frame, device).longest_gap()
+    length += gap
+    if length > max_replay_ticks { return none }
+    longest_gap = max(longest_gap, gap)
+  }
+
+  Extent { length, longest_gap }
+}
+
+pub fn Work.of(frame: Frame, device: Device) -> Work {
+  Work { cpu: device.ticks(frame.cpu_us), gpu: device.ticks(frame.gpu_us) }
+}
+
 // Rounds up, so that rounding never lets a frame or its feedback arrive early.
 pub fn Device.ticks(self, micros: u32) -> Ticks {
-  claim result == exact_ticks(micros, self)
+  tested claim result == exact_ticks(micros, self)
 
-  scaled = i128(micros) * i128(@refresh_millihertz) * ticks_per_refresh
-  Int((scaled + 999_999_999) / 1_000_000_000)
+  // Taking the whole refreshes first keeps this within 64 bits, where dividing is much faster.
+  billionths = u64(micros) * u64(@refresh_millihertz)
+  (whole, rest) = (billionths / 1_000_000_000, billionths % 1_000_000_000)
+  Int(whole * ticks_per_refresh + (rest * ticks_per_refresh + 999_999_999) / 1_000_000_000)
 }
 
 // The most that can pass, under any rule, between the previous frame's appearance and this one's.
