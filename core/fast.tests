@@ -1,6 +1,6 @@
 import sim
 import ./batch { lanes }
-import ./samples { any_device, any_frames, any_rule }
+import ./samples { any_device, any_frames, any_play, any_rule }
 import ./trace { Work }
 
 fn any_rules(count: Size) -> List<Rule> { List.filled_by(count, _ => any_rule()) }
@@ -24,6 +24,32 @@ const longest_us = 8_191 * 16_000
 
 test "the lanes match the plain version" (size: u8) {
   expect_plain_scores([any_frames(1 + 2 * Int(size))], any_device(), any_rules(8))
+}
+
+test "they match in ordinary play, which moves between narrow and wide lanes" (size: u8) {
+  device = any_device()
+  expect_plain_scores([any_play(30 + 2 * Int(size), device)], device, any_rules(8))
+}
+
+test "they match on frames at the edge of what the narrow lanes hold" (_seed: u8) {
+  // A tick is just under a microsecond, so these are the last ordinary frames and the first others.
+  frames = List.filled_by(70, at => {
+    over = Int(at > 50 and Sim.below(10) == 0)
+    cpu_us = sim.one_of([1 - over, 16_000 + over, 8_000])
+    gpu_us = sim.one_of([63_997 + 2 * over - cpu_us, 0, 0, 1, 32_000])
+    Frame { cpu_us: u32(cpu_us), gpu_us: u32(gpu_us) }
+  })
+
+  delay = sim.one_of([0, 1, 16_000, 16_001, 32_001, 48_001, 64_000, 64_001])
+  expect_plain_scores([frames], device_with(u32(delay)), any_rules(8))
+}
+
+test "they match when a hitch ends exactly at a refresh, and at the end of a stretch" {
+  var frames = List.filled(40, Frame { cpu_us: 4_000, gpu_us: 12_000 })
+  frames[each(5..10)].cpu_us = 160_000
+  rules =
+    [2, 3].map(queue => Rule { queue, drop_above: 70, drop_step: 9, raise_below: 70, patience: 1 })
+  expect_plain_scores([frames], device_with(each(40_000, 70_000)), rules)
 }
 
 test "they match with any number of rules" (_seed: u8) {
@@ -61,7 +87,9 @@ test "they match when every frame fills a stretch" {
 
 test "they match up to the longest feedback delay that the ring holds" (_seed: u8) {
   delay = sim.one_of([960_000, 944_001, Sim.below(960_000)])
-  frames = List.filled_by(150, _ => Frame { cpu_us: 0, gpu_us: u32(1_000 * Sim.below(18)) })
+  (cpu_us, most) = sim.one_of([(0, 18), (0, 18), (1_000, 18), (1_000, 62)])
+  frames =
+    List.filled_by(150, _ => Frame { cpu_us: u32(cpu_us), gpu_us: u32(1_000 * Sim.below(most)) })
   expect_plain_scores([frames], device_with(u32(delay)), any_rules(8))
 }
 

@@ -5,6 +5,7 @@
 
 import masks
 import ./batch { Pipeline, Row, Settings, Tally, Words, lanes, max_stretch_frames }
+import ./narrow { Step }
 import ./sheet { Sheet, strip_size }
 import ./trace { Device, Frame, Work }
 import ./wide
@@ -24,12 +25,23 @@ type Results {
   delay: [u32; strip_size] = [0; strip_size],
 }
 
+// A narrow stretch that's shorter than this isn't worth converting the states for.
+const min_narrow_frames = 16
+
+// The first wide stretch is this short, because the lanes have usually settled by its end.
+const settling_frames = 8
+
 pub type Replay {
   pipeline: Pipeline,
-  stretch: List<Work> = [],
+  is_narrow: Bool = false,
+  // The stretch's frames, in the form for the lanes that are in use.
+  steps: List<Step> = [],
+  work: List<Work> = [],
   // State n is in lane n % lanes of batch n / lanes, and each batch has several Words.
   states: List<Words> = [],
   next_states: List<Words> = [],
+  // How many lanes of each of those batches hold a state.
+  batch_sizes: List<u8> = [],
   results: List<Results>,
   pub readonly totals: List<Totals>,
   // The batch that's being filled: its first `count` lanes' cells and starting states.
@@ -38,6 +50,7 @@ pub type Replay {
   starts: Row = [0; lanes],
   settings: Settings = Settings {},
   tally: Tally = Tally {},
+  narrow_ring: narrow.Ring = narrow.Ring.new(),
   wide_ring: wide.Ring = wide.Ring.new(),
 }
 
@@ -55,31 +68,92 @@ pub fn Replay.new(sheet: Sheet, device: Device) -> Replay {
 // Adds a trace to the totals. Each of its frames has to fit in a stretch.
 pub fn Replay.add(edit self, sheet: Sheet, frames: [Frame], device: Device) {
   @states = wide.opening(Work.of(frames[0], device), @pipeline)
+  @batch_sizes = [1]
+  @is_narrow = false
   for edit results in @results { results.end = [0; strip_size] }
 
-  var at = 0
+  var at = 0, wide_frames = settling_frames
   while at < frames.size {
-    @choose_stretch(frames[at..], device)
+    @choose_steps(frames[at..], device)
+    if @is_narrow and @steps.is_empty() { @widen() }
+    if not @is_narrow and at > 0 and @steps.size >= min_narrow_frames { @try_to_narrow() }
+    if @is_narrow {
+      at += @steps.size
+      wide_frames = @pipeline.window() + settling_frames
+    } else {
+      @choose_work(frames[at..].first_items(wide_frames), device)
+      at += @work.size
+      wide_frames = min(2 * wide_frames, max_stretch_frames)
+    }
+
     @replay_stretch(sheet)
-    at += @stretch.size
   }
 }
 
-fn Replay.choose_stretch(edit self, frames: [Frame], device: Device) {
-  @stretch.clear()
+// Finds the longest narrow stretch, which has to end `window` frames before one that isn't
+// ordinary.
+fn Replay.choose_steps(edit self, frames: [Frame], device: Device) {
+  window = @pipeline.window()
+  @steps.clear()
+  for frame in frames.first_items(max_stretch_frames + window) {
+    step = Step.of(Work.of(frame, device), @pipeline.queue) else {
+      @steps.truncate(max(0, @steps.size - window))
+      break
+    }
+
+    @steps.push(step)
+  }
+
+  @steps.truncate(max_stretch_frames)
+}
+
+fn Replay.choose_work(edit self, frames: [Frame], device: Device) {
+  @work.clear()
   var length = 0
-  for frame in frames.first_items(max_stretch_frames) {
+  for frame in frames {
     work = Work.of(frame, device)
     length += work.longest_gap()
     if length > wide.max_stretch_ticks { break }
-    @stretch.push(work)
+    @work.push(work)
   }
 
-  if @stretch.is_empty() { panic("every frame fits in a stretch") }
+  if @work.is_empty() { panic("every frame fits in a stretch") }
+}
+
+fn Replay.try_to_narrow(edit self) {
+  (from, to) = (wide.state_size(@pipeline), narrow.state_size(@pipeline))
+  @next_states.clear()
+  for number, count in @batch_sizes {
+    @next_states.grow_by(to, [0; lanes])
+    if not narrow.from_wide(
+      @states.chunk(number, from),
+      @pipeline,
+      count,
+      edit @next_states.chunk(number, to),
+    ) {
+      return
+    }
+  }
+
+  swap(edit @states, edit @next_states)
+  @is_narrow = true
+}
+
+fn Replay.widen(edit self) {
+  (from, to) = (narrow.state_size(@pipeline), wide.state_size(@pipeline))
+  @next_states.clear()
+  for number in 0..@batch_sizes.size {
+    @next_states.grow_by(to, [0; lanes])
+    narrow.to_wide(@states.chunk(number, from), @pipeline, edit @next_states.chunk(number, to))
+  }
+
+  swap(edit @states, edit @next_states)
+  @is_narrow = false
 }
 
 simd fn Replay.replay_stretch(edit self, sheet: Sheet) {
   @next_states.clear()
+  @batch_sizes.clear()
   for number, strip in sheet.strips {
     var waiting = u64(strip.used)
     while waiting != 0 {
@@ -103,7 +177,7 @@ simd fn Replay.replay_stretch(edit self, sheet: Sheet) {
 
 // Spare lanes replay whatever is left in them, and their results are never read.
 fn Replay.replay_batch(edit self, sheet: Sheet) {
-  size = wide.state_size(@pipeline)
+  size = if @is_narrow { narrow.state_size(@pipeline) } else { wide.state_size(@pipeline) }
   first = @next_states.size
   @next_states.grow_by(size, [0; lanes])
   edit packed = @next_states[first..]
@@ -114,16 +188,21 @@ fn Replay.replay_batch(edit self, sheet: Sheet) {
   }
 
   for lane, cell in @cells[..@count] { @settings.put(lane, sheet.settings[Int(cell)]) }
-  wide.replay(@stretch, @pipeline, @settings, @count, edit packed, edit @wide_ring, edit @tally)
+  if @is_narrow {
+    narrow.replay(@steps, @pipeline, @settings, edit packed, edit @narrow_ring, edit @tally)
+  } else {
+    wide.replay(@work, @pipeline, @settings, @count, edit packed, edit @wide_ring, edit @tally)
+  }
 
   for lane, cell in @cells[..@count] {
     edit results = @results[Int(cell) / strip_size]
     k = Int(cell) % strip_size
-    results.end[k] = u16(first / size * lanes + lane)
+    results.end[k] = u16(@batch_sizes.size * lanes + lane)
     results.repeats[k] = @tally.repeats[lane]
     results.scale[k] = @tally.scale[lane]
     results.delay[k] = @tally.delay[lane]
   }
 
+  @batch_sizes.push(u8(@count))
   @count = 0
 }

@@ -25,6 +25,30 @@ pub fn any_frames(count: Size) -> List<Frame> {
   List.filled_by(count, _ => Frame { cpu_us: any_cost() / 2, gpu_us: any_cost() })
 }
 
+// Scenes of steady or noisy play, from idle to four refreshes a frame, with a rare hitch. Unlike
+// any_frames, these have long runs that fit the narrow lanes.
+pub fn any_play(count: Size, device: Device) -> List<Frame> {
+  refresh_us = 1_000_000_000 / Int(device.refresh_millihertz)
+  var cpu = 0, gpu = 0, noise = 1, step = 1, frames = List<Frame>()
+  for at in 0..count {
+    if at == 0 or Sim.below(25) == 0 {
+      cpu = sim.one_of([0, 1, 4, 4, 8, 8, 15, 16])
+      gpu = sim.one_of([0, 4, 8, 12, 14, 16, 20, 24, Sim.below(32), Sim.below(48)])
+      (noise, step) = sim.one_of([(1, 1), (4, 1), (4, 4), (2, 16)])
+    }
+
+    cpu_us = max(cpu - Sim.below(noise), Int(cpu > 0)) * refresh_us / 16
+    gpu_us = (gpu + step * Sim.below(noise)) * refresh_us / 16
+    frames.push(match Sim.below(200) {
+      0 => Frame { cpu_us: u32(refresh_us + Sim.below(3 * refresh_us)), gpu_us: u32(gpu_us) }
+      1 => Frame { cpu_us: u32(cpu_us), gpu_us: u32(Sim.below(sim.one_of([5, 100]) * refresh_us)) }
+      else => Frame { cpu_us: u32(cpu_us), gpu_us: u32(gpu_us) }
+    })
+  }
+
+  frames
+}
+
 pub fn any_trace(count: Size) -> Trace { Trace.new(any_frames(count), any_device()) }
 
 pub fn any_rule() -> Rule {

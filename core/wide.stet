@@ -197,7 +197,8 @@ inline fn unpack(packed: [Words], first: Int, edit ring: Ring) -> State {
 }
 
 // No later frame starts before cpu_done, so a time in the ring that's earlier than that can be
-// moved up to it, which keeps old slots from sinking out of range.
+// moved up to it, which keeps old slots from sinking out of range. An appearance stays short of it,
+// or narrow.stet would take the lane for one whose frames start as others appear.
 inline fn pack(state: State, ring: Ring, frames: Int, first: Int, edit packed: [Words]) {
   for k in 0..lanes {
     (cpu_done, gpu_done) =
@@ -213,7 +214,7 @@ inline fn pack(state: State, ring: Ring, frames: Int, first: Int, edit packed: [
   for age in 1..packed.size - 1 {
     slot = slot_of(frames - age)
     for k in 0..lanes {
-      shown = max(ring.slots[slot].shown[k], state.cpu_done[k] & -period)
+      shown = max(ring.slots[slot].shown[k], (state.cpu_done[k] -% 1) & -period)
       recent = Recent {
         refreshes_ago: u16.wrap((state.shown[k] -% shown) >> 14),
         arrives: max(ring.slots[slot].arrives[k], state.cpu_done[k]) -% state.shown[k],

@@ -1,0 +1,396 @@
+// Replays a stretch of ordinary frames in 16-bit lanes, which takes far fewer instructions than
+// wide.stet does. It uses the same ring of answers.
+//
+// While no frame has more than a refresh of processor work, each one starts exactly when the frame
+// `queue` before it appears. So a lane needs no clock. It counts its repeats, and keeps the slack
+// between when its last frame was drawn and when that appeared.
+
+import hint
+import ./batch { Pipeline, Row, Settings, Tally, Words, lanes, max_stretch_frames, max_window }
+import ./rule { QueueLength, full_scale }
+import ./trace { Work, ticks_per_refresh }
+import ./wide { Clocks, Memory, Recent }
+
+const period: u16 = ticks_per_refresh
+
+// A frame's graphics work, and the time from the end of its processor work to its refresh if none
+// of the frames ahead of it in the queue missed.
+pub data Step { gpu: u16, room: u16 }
+
+// Returns none for a frame that isn't ordinary. An ordinary one misses at most three refreshes.
+pub inline fn Step.of(work: Work, queue: QueueLength) -> Step? {
+  if work.cpu > ticks_per_refresh or work.cpu + work.gpu >= u16.max_value() { return none }
+  Step { gpu: u16(work.gpu), room: try u16.of(queue * ticks_per_refresh - work.cpu) }
+}
+
+// A lane's state is a list of 16-bit fields: these three, and then one for each recent frame,
+// newest first.
+const slack_field = 0
+const load_field = 1
+const calm_field = 2
+
+pub fn state_size(pipeline: Pipeline) -> Int { (3 + pipeline.window()).ceil_div(4) }
+
+// A recent frame's field has its answer, the refreshes that it missed, and its report's lead, which
+// is how many refreshes sooner it arrives than it would with no slack and no later misses. A longer
+// lead than this makes no difference, since the report is in time for any frame.
+const longest_lead = 127
+
+inline fn recent_field(answer: u16, lead: u16, missed: u16) -> u16 {
+  answer | (min(lead, longest_lead) << 7) | (missed << 14)
+}
+
+inline fn answer_in(field: u16) -> u16 { field & 127 }
+inline fn lead_in(field: u16) -> u16 { (field >> 7) & 127 }
+inline fn missed_in(field: u16) -> u16 { field >> 14 }
+
+inline fn row_of(item: fn(Int) -> u16) -> Row {
+  var row: Row = [0; lanes]
+  for k in 0..lanes { row[k] = item(k) }
+  row
+}
+
+inline fn read_field(packed: [Words], field: Size) -> Row {
+  row_of(k => u16.wrap(packed[field >> 2][k] >> (16 * (field & 3))))
+}
+
+// The words have to start as zeros.
+inline fn write_field(edit packed: [Words], field: Size, row: Row) {
+  for k in 0..lanes { packed[field >> 2][k] |= u64(row[k]) << (16 * (field & 3)) }
+}
+
+// Turns the first `count` states of a batch from wide to narrow. Returns false if one doesn't fit,
+// as when a lane is still catching up after a hitch.
+pub fn from_wide(states: [Words], pipeline: Pipeline, count: Int, edit packed: [Words]) -> Bool {
+  var slack: Row = [0; lanes], load: Row = [0; lanes], calm_reports: Row = [0; lanes]
+  for k in 0..count {
+    (clocks, memory) = (Clocks.of(states[0][k]), Memory.of(states[1][k]))
+    freed = -Int(Recent.of(states[1 + pipeline.queue][k]).refreshes_ago) * ticks_per_refresh
+    if clocks.cpu_done > freed or memory.load >= u16.max_value() { return false }
+    slack[k] = u16.of(-Int(clocks.gpu_done)) else return false
+    load[k] = u16(memory.load)
+    calm_reports[k] = memory.calm_reports
+  }
+
+  write_field(edit packed, slack_field, slack)
+  write_field(edit packed, load_field, load)
+  write_field(edit packed, calm_field, calm_reports)
+  for age in 1..=pipeline.window() {
+    var fields: Row = [0; lanes]
+    for k in 0..count {
+      recent = Recent.of(states[1 + age][k])
+      before = if age < pipeline.queue {
+        Recent.of(states[2 + age][k]).refreshes_ago
+      } else {
+        recent.refreshes_ago + 1
+      }
+
+      missed = Int(before) - Int(recent.refreshes_ago) - 1
+      if not (0 <= missed <= 3) { return false }
+      lead = latest_arrival(pipeline, age) - Int(recent.arrives).ceil_div(ticks_per_refresh)
+      fields[k] = recent_field(recent.answer, u16(min(lead, longest_lead)), u16(missed))
+    }
+
+    write_field(edit packed, calm_field + age, fields)
+  }
+
+  true
+}
+
+// The reverse. A report's arrival has been rounded up to a refresh, which changes nothing as long
+// as frames start at refreshes. So the next `window` frames have to be ordinary ones.
+pub fn to_wide(packed: [Words], pipeline: Pipeline, edit states: [Words]) {
+  var refreshes_ago: Row = [0; lanes]
+  for age in 1..=pipeline.window() {
+    for k, field in read_field(packed, calm_field + age) {
+      arrives = i32((latest_arrival(pipeline, age) - Int(lead_in(field))) * ticks_per_refresh)
+      states[1 + age][k] =
+        Recent { refreshes_ago: refreshes_ago[k], arrives, answer: u8(answer_in(field)) }.word()
+      if age < pipeline.queue { refreshes_ago[k] += 1 + missed_in(field) }
+    }
+  }
+
+  (slack, load) = (read_field(packed, slack_field), read_field(packed, load_field))
+  for k, calm_reports in read_field(packed, calm_field) {
+    cpu_done = -i32(refreshes_ago[k]) * ticks_per_refresh
+    states[0][k] = Clocks { cpu_done, gpu_done: -i32(slack[k]) }.word()
+    states[1][k] = Memory { load: load[k], calm_reports }.word()
+  }
+}
+
+// The refresh by which the report from `age` frames ago arrives if it has no lead, counted from the
+// newest frame's appearance.
+fn latest_arrival(pipeline: Pipeline, age: Int) -> Int {
+  pipeline.window() - pipeline.queue + 1 - age
+}
+
+// Scales and steps are in 256ths here, so that a scale's square is the fraction of 2^16 by which
+// graphics work shrinks.
+const top_scale: u16 = 4 * full_scale
+
+type Rules {
+  lowest: Row,
+  smoothing: Row,
+  // This is 2^16 >> smoothing, cut to 16 bits.
+  borrow: Row,
+  drop_above: Row,
+  drop_step: Row,
+  miss_step: Row,
+  // A load below this is light, and calls for no drop.
+  calm_below: Row,
+  raise_step: Row,
+  patience: Row,
+}
+
+inline fn Rules.of(settings: Settings) -> Rules {
+  // No load gets as high as the top of a u16, so that serves for any higher threshold.
+  drop_above = row_of(k => u16(min(settings.drop_above[k], u16.max_value())))
+  raise_below = row_of(k => u16(min(settings.raise_below[k], u16.max_value())))
+  Rules {
+    lowest: row_of(k => 4 * u16(settings.lowest[k])),
+    smoothing: row_of(k => settings.smoothing[k]),
+    borrow: row_of(k => u16.wrap(u32(1 << 16) >> Int(settings.smoothing[k] & 15))),
+    drop_above,
+    drop_step: row_of(k => 4 * u16(settings.drop_step[k])),
+    miss_step: row_of(k => 4 * u16(settings.miss_step[k])),
+    calm_below: row_of(k => {
+      (light, unheavy) = (raise_below[k], drop_above[k].saturating_add(1))
+      if settings.drop_step[k] == 0 { light } else { min(light, unheavy) }
+    }),
+    raise_step: row_of(k => 4 * u16(settings.raise_step[k])),
+    patience: settings.patience,
+  }
+}
+
+type Counts = [i16; lanes]
+
+// A frame's count of repeats when it appeared, that count less its report's lead, and the scale
+// that the rule will want once the report arrives. Counts start from zero in each stretch.
+type Slot { repeats: Counts = [0; lanes], arrives: Counts = [0; lanes], answer: Row = [0; lanes] }
+
+// Scratch space for the recent frames.
+pub type Ring { slots: [Slot; max_window] }
+
+pub fn Ring.new() -> Ring { Ring { slots: [Slot {}; max_window] } }
+
+// Only as much of the ring is used as the window needs, which keeps it in the cache.
+inline fn ring_mask_for(window: Int) -> Int {
+  ((1 << (window - 1).bit_width()) - 1) & (max_window - 1)
+}
+
+type State { slack: Row, load: Row, calm_reports: Row, total_scale: Row = [0; lanes] }
+
+// Takes every lane through a stretch.
+pub simd fn replay(
+  stretch: [Step],
+  pipeline: Pipeline,
+  settings: Settings,
+  edit packed: [Words],
+  edit ring: Ring,
+  edit tally: Tally,
+) {
+  require 1 <= stretch.size <= max_stretch_frames, packed.size == state_size(pipeline)
+
+  rules = Rules.of(settings)
+  before = unpack(packed, pipeline, edit ring)
+  repeats_before = queued_repeats(ring, 0, pipeline)
+  after = match pipeline.queue {
+    1 => advance<1>(stretch, pipeline, rules, before, edit ring)
+    2 => advance<2>(stretch, pipeline, rules, before, edit ring)
+    3 => advance<3>(stretch, pipeline, rules, before, edit ring)
+    4 => advance<4>(stretch, pipeline, rules, before, edit ring)
+  }
+
+  // A frame's delay is a refresh for each place in the queue, and one for each repeat since it
+  // started. Over a stretch, those repeats add up to the last few counts less the few before it.
+  repeats_after = queued_repeats(ring, stretch.size, pipeline)
+  queued = i16(pipeline.queue * stretch.size)
+  for k in 0..lanes {
+    tally.delay[k] = u32(queued + repeats_after[k] - repeats_before[k]) << 14
+  }
+
+  last = (stretch.size - 1) & ring_mask_for(pipeline.window())
+  tally.repeats = row_of(k => u16(ring.slots[last].repeats[k]))
+  tally.scale = row_of(k => after.total_scale[k] >> 2)
+  pack(after, ring, stretch.size, pipeline, edit packed)
+}
+
+// Adds up the counts of the `queue` frames before this one.
+inline fn queued_repeats(ring: Ring, frame: Int, pipeline: Pipeline) -> Counts {
+  var sum: Counts = [0; lanes]
+  for earlier in frame - pipeline.queue..frame {
+    slot = earlier & ring_mask_for(pipeline.window())
+    for k in 0..lanes { sum[k] += ring.slots[slot].repeats[k] }
+  }
+
+  sum
+}
+
+inline fn unpack(packed: [Words], pipeline: Pipeline, edit ring: Ring) -> State {
+  var repeats: Counts = [0; lanes]
+  for age in 1..=pipeline.window() {
+    fields = read_field(packed, calm_field + age)
+    slot = -age & ring_mask_for(pipeline.window())
+    ring.slots[slot].repeats = repeats
+    for k in 0..lanes { ring.slots[slot].arrives[k] = -i16(lead_in(fields[k])) }
+    for k in 0..lanes { ring.slots[slot].answer[k] = 4 * answer_in(fields[k]) }
+    for k in 0..lanes { repeats[k] -= i16(missed_in(fields[k])) }
+  }
+
+  State {
+    slack: read_field(packed, slack_field),
+    load: read_field(packed, load_field),
+    calm_reports: read_field(packed, calm_field),
+  }
+}
+
+inline fn pack(state: State, ring: Ring, frames: Int, pipeline: Pipeline, edit packed: [Words]) {
+  packed.fill([0; lanes])
+  write_field(edit packed, slack_field, state.slack)
+  write_field(edit packed, load_field, state.load)
+  write_field(edit packed, calm_field, state.calm_reports)
+
+  mask = ring_mask_for(pipeline.window())
+  last = (frames - 1) & mask
+  for age in 1..=pipeline.window() {
+    // Once a frame has left the queue, its misses no longer matter, and are packed as none.
+    (slot, before) = ((frames - age) & mask, (frames - age - Int(age < pipeline.queue)) & mask)
+    fields = row_of(k => {
+      lead = u16(ring.slots[last].repeats[k] - ring.slots[slot].arrives[k])
+      missed = u16(ring.slots[slot].repeats[k] - ring.slots[before].repeats[k])
+      recent_field(ring.slots[slot].answer[k] >> 2, lead, missed)
+    })
+
+    write_field(edit packed, calm_field + age, fields)
+  }
+}
+
+// This is where nearly all the time goes. It has a copy for each length of queue.
+simd fn advance<queue>(
+  stretch: [Step],
+  pipeline: Pipeline,
+  rules: Rules,
+  state: State,
+  edit ring: Ring,
+) -> State {
+  hint.no_inline()
+  window = pipeline.window()
+  mask = ring_mask_for(window)
+
+  // The delay is rounded up to whole refreshes, and this much of a frame's slack makes up for that.
+  rounding = u16(-pipeline.feedback_delay & (ticks_per_refresh - 1))
+
+  // A newer report than this would need a lead of more refreshes than the queue has frames.
+  newest = (window - queue).clamp(1, queue + 1)
+
+  var slack = state.slack, load = state.load, calm_reports = state.calm_reports
+  var wanted = copy ring.slots[-1 & mask].answer
+  var repeats: Counts = [0; lanes]
+  var total_scale: Row = [0; lanes]
+
+  // Each frame's report is answered during the next frame, so that the processor has two separate
+  // jobs to overlap.
+  var drawn_scale: Row = [0; lanes], gpu_time: Row = [0; lanes], missed_ticks: Row = [0; lanes]
+  for frame, step in stretch {
+    freed = if queue == 1 { repeats } else { ring.slots[(frame - queue) & mask].repeats }
+    var scale = copy ring.slots[(frame - window) & mask].answer, now = copy freed
+    for earlier in frame - window + 1..=frame - max(2, newest) {
+      slot = earlier & mask
+      for k in 0..lanes {
+        newer = ring.slots[slot].answer[k]
+        scale[k] = if ring.slots[slot].arrives[k] < now[k] { newer } else { scale[k] }
+        now[k] = now[k] -% 1
+      }
+    }
+
+    last = (frame - 1) & mask
+    if frame > 0 {
+      follow(edit load, gpu_time, rules)
+      answer(edit wanted, edit calm_reports, load, drawn_scale, missed_ticks, rules)
+      ring.slots[last].answer = wanted
+    }
+
+    if newest == 1 {
+      for k in 0..lanes {
+        is_in = window == 1 or ring.slots[last].arrives[k] < now[k]
+        scale[k] = if is_in { wanted[k] } else { scale[k] }
+      }
+    }
+
+    // The time saved is rounded down, and the share saved is 2^16 less the scale's square.
+    for k in 0..lanes {
+      gpu_time[k] = step.gpu -% u16((u32(step.gpu) * u32(0 -% scale[k] *% scale[k])) >> 16)
+    }
+
+    for k in 0..lanes {
+      // After a miss in the queue, the processor is so far ahead that it can't hold this frame up.
+      gpu_room = slack[k].saturating_add(period)
+      room = if queue == 1 {
+        step.room
+      } else if freed[k] == repeats[k] {
+        min(gpu_room, step.room)
+      } else {
+        gpu_room
+      }
+
+      left = room -% gpu_time[k]
+      slack[k] = max(room.saturating_sub(gpu_time[k]), left & (period - 1))
+      missed_ticks[k] = slack[k] -% left
+      repeats[k] = repeats[k] +% i16(missed_ticks[k] >> 14)
+      total_scale[k] = total_scale[k] +% scale[k]
+    }
+
+    slot = frame & mask
+    ring.slots[slot].repeats = repeats
+    for k in 0..lanes {
+      lead = if queue < 4 {
+        (slack[k] +% rounding) >> 14
+      } else {
+        (slack[k] >> 14) + (((slack[k] & (period - 1)) + rounding) >> 14)
+      }
+
+      ring.slots[slot].arrives[k] = repeats[k] -% i16(lead)
+    }
+
+    drawn_scale = scale
+  }
+
+  follow(edit load, gpu_time, rules)
+  answer(edit wanted, edit calm_reports, load, drawn_scale, missed_ticks, rules)
+  ring.slots[(stretch.size - 1) & mask].answer = wanted
+  State { slack, load, calm_reports, total_scale }
+}
+
+// Moves the load toward a report's graphics time. Their difference has 17 bits, and where it's
+// negative, its low 16 are too high by the borrow.
+inline fn follow(edit load: Row, gpu_time: Row, rules: Rules) {
+  for k in 0..lanes {
+    borrow = rules.borrow[k]
+    moved = load[k] +% ((gpu_time[k] -% load[k]) >> Int(rules.smoothing[k] & 15))
+    load[k] = if gpu_time[k] < load[k] { moved -% borrow } else { moved }
+  }
+}
+
+// Does in each lane the rest of what Controller.after does. Every value is loaded before an `if`
+// chooses it, or the loop wouldn't be vectorized.
+inline fn answer(
+  edit wanted: Row,
+  edit calm_reports: Row,
+  load: Row,
+  scale: Row,
+  missed_ticks: Row,
+  rules: Rules,
+) {
+  for k in 0..lanes {
+    (drop_step, raise_step) = (rules.drop_step[k], rules.raise_step[k])
+    miss_drop = min(missed_ticks[k], rules.miss_step[k])
+    drop = if load[k] > rules.drop_above[k] { max(drop_step, miss_drop) } else { miss_drop }
+    is_calm = (miss_drop == 0) & (load[k] < rules.calm_below[k])
+    calm = if is_calm { calm_reports[k] +% 1 } else { 0 }
+    is_raised = calm == rules.patience[k]
+    raised = if is_raised { wanted[k] +% raise_step } else { wanted[k] }
+    highest = if drop == 0 { top_scale } else { scale[k].saturating_sub(drop) }
+    wanted[k] = max(rules.lowest[k], min(raised, highest))
+    calm_reports[k] = if is_raised { 0 } else { calm }
+  }
+}
