@@ -80,9 +80,12 @@ pub inline fn Settings.put(edit self, lane: Int, setting: Setting) {
   @raise_step[lane] = setting.raise_step
 }
 
-// Each lane's totals for one stretch.
+// Each lane's totals for one stretch, and the extremes that its rule reached. A load that's too
+// high for a u16 is given as the highest that fits.
 pub data Tally {
   repeats: Row = [0; lanes],
   scale: Row = [0; lanes],
   delay: [u32; lanes] = [0; lanes],
+  lowest_scale: Row = [0; lanes],
+  highest_load: Row = [0; lanes],
 }

@@ -178,7 +178,14 @@ inline fn ring_mask_for(window: Int) -> Int {
   ((1 << (window - 1).bit_width()) - 1) & (max_window - 1)
 }
 
-type State { slack: Row, load: Row, calm_reports: Row, total_scale: Row = [0; lanes] }
+type State {
+  slack: Row,
+  load: Row,
+  calm_reports: Row,
+  total_scale: Row = [0; lanes],
+  lowest_scale: Row = [0; lanes],
+  highest_load: Row = [0; lanes],
+}
 
 // Takes every lane through a stretch.
 pub simd fn replay(
@@ -212,6 +219,8 @@ pub simd fn replay(
   last = (stretch.size - 1) & ring_mask_for(pipeline.window())
   tally.repeats = row_of(k => u16(ring.slots[last].repeats[k]))
   tally.scale = row_of(k => after.total_scale[k] >> 2)
+  tally.lowest_scale = row_of(k => after.lowest_scale[k] >> 2)
+  tally.highest_load = after.highest_load
   pack(after, ring, stretch.size, pipeline, edit packed)
 }
 
@@ -283,10 +292,12 @@ simd fn advance<queue>(
   // A newer report than this would need a lead of more refreshes than the queue has frames.
   newest = (window - queue).clamp(1, queue + 1)
 
-  var slack = state.slack, load = state.load, calm_reports = state.calm_reports
+  var slack = copy state.slack, load = copy state.load, calm_reports = copy state.calm_reports
   var wanted = copy ring.slots[-1 & mask].answer
   var repeats: Counts = [0; lanes]
   var total_scale: Row = [0; lanes]
+
+  var lowest_scale = [top_scale; lanes], highest_load: Row = [0; lanes]
 
   // Each frame's report is answered during the next frame, so that the processor has two separate
   // jobs to overlap.
@@ -308,6 +319,8 @@ simd fn advance<queue>(
       follow(edit load, gpu_time, rules)
       answer(edit wanted, edit calm_reports, load, drawn_scale, missed_ticks, rules)
       ring.slots[last].answer = wanted
+      for k in 0..lanes { lowest_scale[k] = min(lowest_scale[k], wanted[k]) }
+      for k in 0..lanes { highest_load[k] = max(highest_load[k], load[k]) }
     }
 
     if newest == 1 {
@@ -358,7 +371,17 @@ simd fn advance<queue>(
   follow(edit load, gpu_time, rules)
   answer(edit wanted, edit calm_reports, load, drawn_scale, missed_ticks, rules)
   ring.slots[(stretch.size - 1) & mask].answer = wanted
-  State { slack, load, calm_reports, total_scale }
+
+  // At full scale the count of calm reports makes no difference, and without it more lanes have
+  // equal states.
+  State {
+    slack: row_of(k => slack[k]),
+    load: row_of(k => load[k]),
+    calm_reports: row_of(k => if wanted[k] == top_scale { 0 } else { calm_reports[k] }),
+    total_scale: row_of(k => total_scale[k]),
+    lowest_scale: row_of(k => min(lowest_scale[k], wanted[k])),
+    highest_load: row_of(k => max(highest_load[k], load[k])),
+  }
 }
 
 // Moves the load toward a report's graphics time. Their difference has 17 bits, and where it's

@@ -2,7 +2,8 @@
 // tie. The generated values of their own types seldom do any of that.
 
 import sim
-import ./rule { Rule }
+import ./grid { Grid }
+import ./rule { Rule, Scale, Smoothing, Step }
 import ./trace { Device, Frame, Trace }
 
 pub fn any_device() -> Device {
@@ -63,6 +64,26 @@ pub fn any_rule() -> Rule {
     raise_step: any_step(),
     patience: u16(sim.one_of([1, 2, 1 + Sim.below(8), 65_535])),
   }
+}
+
+// A grid with one queue length, at least 16 ways to drop, and 12 or 36 ways to rise.
+pub fn any_grid() -> Grid {
+  Grid {
+    queue: [1 + Sim.below(4)],
+    lowest: two_of<Scale>([1, 32, 40, 48, 56, 63, 64]),
+    miss_step: two_of<Step>([0, 1, 4, 8, 64]),
+    drop_step: two_of<Step>([0, 1, 2, 8, 64]),
+    drop_above: two_of<u16>([0, 50, 75, 90, 100, 125, 399, 400, 900]),
+    smoothing: two_of<Smoothing>([0, 1, 3, 8]),
+    raise_below: if Sim.below(4) == 0 { [0, 60, 110] } else { [75] },
+    raise_step: two_of<Step>([0, 1, 4, 64]),
+    patience: [1, 3, 20],
+  }
+}
+
+fn two_of<T: Copy>(values: [T]) -> List<T> {
+  first = Sim.below(values.size)
+  [values[first], values[(first + 1 + Sim.below(values.size - 1)) % values.size]]
 }
 
 fn any_percentage() -> u16 { u16(sim.one_of([0, 50, 75, 100, Sim.below(150), 65_535])) }

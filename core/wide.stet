@@ -98,6 +98,8 @@ type State {
   calm_reports: Row,
   total_delay: [u32; lanes] = [0; lanes],
   total_scale: Row = [0; lanes],
+  lowest_scale: Row = [full_scale; lanes],
+  highest_load: Row = [0; lanes],
 }
 
 // Takes the first `count` lanes through a stretch.
@@ -156,6 +158,14 @@ simd fn replay_half(
 
     slot = slot_of(frame)
     for k in 0..lanes { state.total_scale[k] = state.total_scale[k] +% scale[k] }
+    for k in 0..lanes {
+      state.lowest_scale[k] = min(state.lowest_scale[k], state.wanted[k])
+    }
+
+    for k in 0..lanes {
+      state.highest_load[k] = max(state.highest_load[k], state.load[k])
+    }
+
     ring.slots[slot].shown = state.shown
     ring.slots[slot].arrives = row_of(k => state.gpu_done[k] +% feedback_delay)
     ring.slots[slot].answer = state.wanted
@@ -169,6 +179,13 @@ simd fn replay_half(
 
   for k in 0..lanes { tally.scale[first + k] = u16.wrap(state.total_scale[k]) }
   for k in 0..lanes { tally.delay[first + k] = state.total_delay[k] }
+  for k in 0..lanes {
+    tally.lowest_scale[first + k] = u16.wrap(state.lowest_scale[k])
+  }
+
+  for k in 0..lanes {
+    tally.highest_load[first + k] = u16(state.highest_load[k].clamp(0, 0xffff))
+  }
 }
 
 inline fn row_of(item: fn(Int) -> i32) -> Row {
@@ -207,7 +224,8 @@ inline fn pack(state: State, ring: Ring, frames: Int, first: Int, edit packed: [
   }
 
   for k in 0..lanes {
-    calm_reports = u16.wrap(state.calm_reports[k])
+    // At full scale the count makes no difference, and without it more lanes have equal states.
+    calm_reports = if state.wanted[k] == full_scale { 0 } else { u16.wrap(state.calm_reports[k]) }
     packed[1][first + k] = Memory { load: state.load[k], calm_reports }.word()
   }
 
