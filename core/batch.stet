@@ -30,62 +30,44 @@ pub data Pipeline {
 // drawn at least a refresh earlier. So the report from this many frames ago has always arrived.
 pub fn Pipeline.window(self) -> Int { @queue + @feedback_delay.ceil_div(ticks_per_refresh) }
 
-// A rule's other fields, with its percentages turned into ticks.
-pub data Setting {
-  drop_above: u32,
-  raise_below: u32,
-  patience: u16,
-  smoothing: u8,
-  lowest: u8,
-  drop_step: u8,
-  miss_step: u8,
-  raise_step: u8,
+// A rule's other fields are packed into two words, with its percentages turned into ticks. One word
+// says how it drops, and the other how it rises.
+pub fn drop_word(rule: Rule) -> u64 {
+  u64(highest_load_within(rule.drop_above))
+    | (u64(rule.lowest) << 32)
+    | (u64(rule.drop_step) << 40)
+    | (u64(rule.miss_step) << 48)
 }
 
-pub fn Setting.of(rule: Rule) -> Setting {
-  Setting {
-    drop_above: u32(highest_load_within(rule.drop_above)),
-    raise_below: u32((Int(rule.raise_below) * ticks_per_refresh).ceil_div(100)),
-    patience: rule.patience,
-    smoothing: u8(rule.smoothing),
-    lowest: u8(rule.lowest),
-    drop_step: u8(rule.drop_step),
-    miss_step: u8(rule.miss_step),
-    raise_step: u8(rule.raise_step),
-  }
+pub fn rise_word(rule: Rule) -> u64 {
+  u64((Int(rule.raise_below) * ticks_per_refresh).ceil_div(100))
+    | (u64(rule.smoothing) << 32)
+    | (u64(rule.raise_step) << 40)
+    | (u64(rule.patience) << 48)
 }
 
 pub fn highest_load_within(percentage: u16) -> Ticks { Int(percentage) * ticks_per_refresh / 100 }
 
-// A Setting for each lane.
-pub data Settings {
-  drop_above: [u32; lanes] = [0; lanes],
-  raise_below: [u32; lanes] = [0; lanes],
-  patience: Row = [0; lanes],
-  smoothing: [u8; lanes] = [0; lanes],
-  lowest: [u8; lanes] = [0; lanes],
-  drop_step: [u8; lanes] = [0; lanes],
-  miss_step: [u8; lanes] = [0; lanes],
-  raise_step: [u8; lanes] = [0; lanes],
-}
+// Each lane's two words.
+pub data Settings { drops: Words = [0; lanes], rises: Words = [0; lanes] }
 
-pub inline fn Settings.put(edit self, lane: Int, setting: Setting) {
-  @drop_above[lane] = setting.drop_above
-  @raise_below[lane] = setting.raise_below
-  @patience[lane] = setting.patience
-  @smoothing[lane] = setting.smoothing
-  @lowest[lane] = setting.lowest
-  @drop_step[lane] = setting.drop_step
-  @miss_step[lane] = setting.miss_step
-  @raise_step[lane] = setting.raise_step
-}
+pub inline fn Settings.drop_above(self, lane: Int) -> u32 { u32.wrap(@drops[lane]) }
+pub inline fn Settings.lowest(self, lane: Int) -> u8 { u8.wrap(@drops[lane] >> 32) }
+pub inline fn Settings.drop_step(self, lane: Int) -> u8 { u8.wrap(@drops[lane] >> 40) }
+pub inline fn Settings.miss_step(self, lane: Int) -> u8 { u8.wrap(@drops[lane] >> 48) }
+pub inline fn Settings.raise_below(self, lane: Int) -> u32 { u32.wrap(@rises[lane]) }
+pub inline fn Settings.smoothing(self, lane: Int) -> u8 { u8.wrap(@rises[lane] >> 32) }
+pub inline fn Settings.raise_step(self, lane: Int) -> u8 { u8.wrap(@rises[lane] >> 40) }
+pub inline fn Settings.patience(self, lane: Int) -> u16 { u16(@rises[lane] >> 48) }
 
 // Each lane's totals for one stretch, and the extremes that its rule reached. A load that's too
 // high for a u16 is given as the highest that fits.
 pub data Tally {
   repeats: Row = [0; lanes],
   scale: Row = [0; lanes],
-  delay: [u32; lanes] = [0; lanes],
+  // The narrow lanes count delay in refreshes, and the wide ones in ticks.
+  delay_refreshes: Row = [0; lanes],
+  delay_ticks: [u32; lanes] = [0; lanes],
   lowest_scale: Row = [0; lanes],
   highest_load: Row = [0; lanes],
 }

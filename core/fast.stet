@@ -3,8 +3,9 @@
 
 import parallel
 import ./batch { max_delay_refreshes }
+import ./cells { Totals }
 import ./plain
-import ./replay { Replay, Totals }
+import ./replay { Replay }
 import ./rule { Rule }
 import ./score { Score }
 import ./sheet { Sheet, sheets_of, strip_size }
@@ -100,5 +101,5 @@ fn groups_of(traces: [List<Frame>], chosen: [Size], frames: Int) -> List<List<Si
 fn totals_of(sheet: Sheet, traces: [List<Frame>], group: [Size], device: Device) -> List<Totals> {
   var replay = Replay.new(sheet, device)
   for at in group { replay.add(sheet, traces[at], device) }
-  replay.totals
+  replay.finish()
 }

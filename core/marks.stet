@@ -48,7 +48,7 @@ fn floor_mark(at: Int) -> MarkSet { u16(2 << at) }
 fn ceiling_mark(at: Int) -> MarkSet { u16(2 << (max_floors + at)) }
 
 // Returns the marks that each lane has left.
-pub inline fn Marks.left_by(self, tally: Tally) -> Row {
+pub simd fn Marks.left_by(self, tally: Tally) -> Row {
   var left: Row = [0; lanes]
   for k in 0..lanes {
     left[k] = if tally.repeats[k] > 0 { missed } else { 0 }

@@ -72,6 +72,7 @@ pub fn from_wide(states: [Words], pipeline: Pipeline, count: Int, edit packed: [
     calm_reports[k] = memory.calm_reports
   }
 
+  packed.fill([0; lanes])
   write_field(edit packed, slack_field, slack)
   write_field(edit packed, load_field, load)
   write_field(edit packed, calm_field, calm_reports)
@@ -144,21 +145,21 @@ type Rules {
 
 inline fn Rules.of(settings: Settings) -> Rules {
   // No load gets as high as the top of a u16, so that serves for any higher threshold.
-  drop_above = row_of(k => u16(min(settings.drop_above[k], u16.max_value())))
-  raise_below = row_of(k => u16(min(settings.raise_below[k], u16.max_value())))
+  drop_above = row_of(k => u16(min(settings.drop_above(k), u16.max_value())))
+  raise_below = row_of(k => u16(min(settings.raise_below(k), u16.max_value())))
   Rules {
-    lowest: row_of(k => 4 * u16(settings.lowest[k])),
-    smoothing: row_of(k => settings.smoothing[k]),
-    borrow: row_of(k => u16.wrap(u32(1 << 16) >> Int(settings.smoothing[k] & 15))),
+    lowest: row_of(k => 4 * u16(settings.lowest(k))),
+    smoothing: row_of(k => settings.smoothing(k)),
+    borrow: row_of(k => u16.wrap(u32(1 << 16) >> Int(settings.smoothing(k) & 15))),
     drop_above,
-    drop_step: row_of(k => 4 * u16(settings.drop_step[k])),
-    miss_step: row_of(k => 4 * u16(settings.miss_step[k])),
+    drop_step: row_of(k => 4 * u16(settings.drop_step(k))),
+    miss_step: row_of(k => 4 * u16(settings.miss_step(k))),
     calm_below: row_of(k => {
       (light, unheavy) = (raise_below[k], drop_above[k].saturating_add(1))
-      if settings.drop_step[k] == 0 { light } else { min(light, unheavy) }
+      if settings.drop_step(k) == 0 { light } else { min(light, unheavy) }
     }),
-    raise_step: row_of(k => 4 * u16(settings.raise_step[k])),
-    patience: settings.patience,
+    raise_step: row_of(k => 4 * u16(settings.raise_step(k))),
+    patience: row_of(k => settings.patience(k)),
   }
 }
 
@@ -212,9 +213,7 @@ pub simd fn replay(
   // started. Over a stretch, those repeats add up to the last few counts less the few before it.
   repeats_after = queued_repeats(ring, stretch.size, pipeline)
   queued = i16(pipeline.queue * stretch.size)
-  for k in 0..lanes {
-    tally.delay[k] = u32(queued + repeats_after[k] - repeats_before[k]) << 14
-  }
+  tally.delay_refreshes = row_of(k => u16(queued + repeats_after[k] - repeats_before[k]))
 
   last = (stretch.size - 1) & ring_mask_for(pipeline.window())
   tally.repeats = row_of(k => u16(ring.slots[last].repeats[k]))

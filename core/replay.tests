@@ -8,14 +8,15 @@ import ./sheet { sheets_of }
 
 fn expect_plain_totals(traces: [List<Frame>], device: Device, rules: [Rule], wanted_sheets: Int) {
   sheets = sheets_of(rules, wanted_sheets)
-  expect sheets.any(sheet => sheet.strips.any(strip => not strip.links.is_empty()))
+  expect sheets.any(sheet => sheet.strips.any(strip => strip.links.size > 0))
 
   var found = List<Score?>.filled(rules.size, none)
   for sheet in sheets {
     var replay = Replay.new(sheet, device)
     for frames in traces { replay.add(sheet, frames, device) }
+    all = replay.finish()
     for place in sheet.places {
-      (totals, k) = (replay.totals[Int(place.cell) / strip_size], Int(place.cell) % strip_size)
+      (totals, k) = (all[Int(place.cell) / strip_size], Int(place.cell) % strip_size)
       found[place.rule] = Score {
         frames: traces.sum(frames => frames.size),
         repeats: totals.repeats[k],
@@ -84,5 +85,5 @@ test "in a light scene, only one way to drop is replayed" {
   [sheet] = sheets_of(grid.rules(), 1) else panic("they fit one sheet")
   var replay = Replay.new(sheet, console)
   replay.add(sheet, List.filled(300, Frame { cpu_us: 5_000, gpu_us: 9_000 }), console)
-  expect replay.is_narrow and replay.batch_sizes == [32]
+  expect replay.is_narrow and replay.states.count() == 32
 }

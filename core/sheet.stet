@@ -5,15 +5,15 @@
 // with a way to rise, as a Grid's rules do, and links each cell to those that differ from it in
 // just one of the four.
 
-import ./batch { Setting, highest_load_within, lanes }
+import ./batch { drop_word, highest_load_within, lanes, rise_word }
 import ./marks { MarkSet, Marks, missed }
 import ./rule { QueueLength, Rule, Scale, max_queue }
 
 // A strip's cells fill a vector. They have the same way to drop, unless their sheet has no links.
 pub const strip_size = 32
 
-// Each strip may leave a batch nearly empty, and the batches' lanes are numbered by a u16.
-pub const max_strips = u16.max_value() / (strip_size + lanes)
+// A larger sheet would share more, but wouldn't stay in the cache.
+const max_strips = 640
 
 // A sheet without links gains nothing from being larger than the cache.
 const max_unlinked_batches = 16
@@ -26,15 +26,21 @@ pub data Sheet {
   marks: Marks,
   // Links always lead to earlier strips.
   strips: List<Strip>,
-  // Each cell's rule.
-  settings: List<Setting>,
+  // The cells' rules. Many strips may have the same one of these.
+  drops: List<StripWords>,
+  rises: List<StripWords>,
   places: List<Place>,
 }
+
+pub type StripWords = [u64; strip_size]
 
 pub data Strip {
   // This has a bit for each cell that holds a rule.
   used: u32,
-  links: List<Link> = [],
+  // Its places in the sheet's drops and rises.
+  drop: u16,
+  rise: u16,
+  links: Links = Links {},
   // The links all lead to strips before this one.
   needs: u16 = 0,
 }
@@ -42,6 +48,17 @@ pub data Strip {
 // A cell acts just like the one in the same place of this strip, if both start a stretch in one
 // state and that one's replay leaves none of these marks.
 pub data Link { strip: u16, unless: MarkSet }
+
+// There's at most one link for each of the four fields.
+pub data Links { items: [Link; 4] = [Link { strip: 0, unless: 0 }; 4], size: u8 = 0 }
+  where size <= 4
+
+pub inline fn Links.all(self) -> [Link] { @items[..@size] }
+
+fn Links.push(edit self, link: Link) {
+  @items[@size] = link
+  @size += 1
+}
 
 // The cell that has the caller's rule with this index.
 pub data Place { rule: Size, cell: u16 }
@@ -65,13 +82,27 @@ pub fn sheets_of(rules: [Rule], wanted: Int) -> List<Sheet> {
 
 fn unlinked_sheets(rules: [Rule], alike: [Size], wanted: Int) -> List<Sheet> {
   batches = (alike.size / (wanted * lanes)).clamp(1, max_unlinked_batches)
-  alike.chunks(batches * lanes).map(chosen => Sheet {
-    queue: rules[chosen[0]].queue,
-    marks: Marks.new([], []),
-    strips: chosen.chunks(strip_size).map(cells => Strip { used: first_bits(cells.size) }),
-    settings: chosen.map(at => Setting.of(rules[at])),
-    places: List.filled_by(chosen.size, cell => Place { rule: chosen[cell], cell: u16(cell) }),
+  alike.chunks(batches * lanes).map(chosen => {
+    cells = chosen.chunks(strip_size).list()
+    Sheet {
+      queue: rules[chosen[0]].queue,
+      marks: Marks.new([], []),
+      strips: List.filled_by(cells.size, at => Strip {
+        used: first_bits(cells[at].size),
+        drop: u16(at),
+        rise: u16(at),
+      }),
+      drops: cells.map(some_cells => words_of(some_cells, at => drop_word(rules[at]))),
+      rises: cells.map(some_cells => words_of(some_cells, at => rise_word(rules[at]))),
+      places: List.filled_by(chosen.size, cell => Place { rule: chosen[cell], cell: u16(cell) }),
+    }
   })
+}
+
+fn words_of<T: Copy>(cells: [T], word: fn(T) -> u64) -> StripWords {
+  var words: StripWords = [0; strip_size]
+  for k, cell in cells { words[k] = word(cell) }
+  words
 }
 
 fn first_bits(count: Int) -> u32 { u32((1 << count) - 1) }
@@ -84,29 +115,17 @@ const miss_step = 1
 const drop_step = 2
 const drop_above = 3
 
-// A way to rise has the rest, apart from the queue.
-type Rise = [u16; 4]
-
 fn drop_of(rule: Rule) -> Drop {
   [u16(rule.lowest), u16(rule.miss_step), u16(rule.drop_step), rule.drop_above]
 }
 
-fn rise_of(rule: Rule) -> Rise {
-  [u16(rule.smoothing), rule.raise_below, u16(rule.raise_step), rule.patience]
-}
-
-fn rule_of(drop: Drop, rise: Rise) -> Rule {
-  [smoothing, raise_below, raise_step, patience] = rise
-  Rule {
+fn word_for(drop: Drop) -> u64 {
+  drop_word(Rule {
     lowest: drop[lowest],
     miss_step: drop[miss_step],
     drop_step: drop[drop_step],
     drop_above: drop[drop_above],
-    smoothing,
-    raise_below,
-    raise_step,
-    patience,
-  }
+  })
 }
 
 // A rule's index, and the numbers of its ways to drop and to rise.
@@ -116,10 +135,10 @@ type Pairing { rule: Size, drop: u32, rise: u32 }
 fn linked_sheets(rules: [Rule], alike: [Size], wanted: Int) -> List<Sheet>? {
   if alike.size <= 2 * lanes { return none }
 
-  var drop_numbers = Map<Drop, u32>(), rise_numbers = Map<Rise, u32>(), pairings = List<Pairing>()
+  var drop_numbers = Map<Drop, u32>(), rise_numbers = Map<u64, u32>(), pairings = List<Pairing>()
   for at in alike {
     drop = drop_numbers.get_or_insert(drop_of(rules[at]), u32(drop_numbers.size))
-    rise = rise_numbers.get_or_insert(rise_of(rules[at]), u32(rise_numbers.size))
+    rise = rise_numbers.get_or_insert(rise_word(rules[at]), u32(rise_numbers.size))
     if drop_numbers.size * rise_numbers.size > 2 * alike.size { return none }
     pairings.push(Pairing { rule: at, drop, rise })
   }
@@ -229,18 +248,25 @@ fn Layout.of(family: Family, rises: Int) -> Layout {
 
 fn Layout.strip_of(self, drop: Int, column: Int) -> u16 { @strips[drop * @columns + column] }
 
-fn linked_sheet(queue: QueueLength, family: Family, layout: Layout, rises: [Rise]) -> Sheet {
-  var strips = List<Strip>(), settings = List<Setting>()
-  for (drop, column) in layout.order {
-    strip_rises = rises[column * strip_size..].first_items(strip_size)
-    links =
-      family.links[drop].map(link => Link { ..link, strip: layout.strip_of(link.strip, column) })
-    needs = links.map(link => link.strip + 1).max() else 0
-    strips.push(Strip { used: first_bits(strip_rises.size), links, needs })
-    for k in 0..strip_size {
-      settings.push(Setting.of(rule_of(family.drops[drop], strip_rises[k % strip_rises.size])))
+fn linked_sheet(queue: QueueLength, family: Family, layout: Layout, rises: [u64]) -> Sheet {
+  columns = rises.chunks(strip_size).list()
+  strips = layout.order.map(((drop, column)) => {
+    var strip = Strip { used: first_bits(columns[column].size), drop: u16(drop), rise: u16(column) }
+    for link in family.links[drop] {
+      other = layout.strip_of(link.strip, column)
+      strip.links.push(Link { strip: other, unless: link.unless })
+      strip.needs = max(strip.needs, other + 1)
     }
-  }
 
-  Sheet { queue, marks: family.marks, strips, settings, places: [] }
+    strip
+  })
+
+  Sheet {
+    queue,
+    marks: family.marks,
+    strips,
+    drops: family.drops.map(drop => [word_for(drop); strip_size]),
+    rises: columns.map(words => words_of(words, word => word)),
+    places: [],
+  }
 }

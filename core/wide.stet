@@ -132,14 +132,14 @@ simd fn replay_half(
   require packed.size == state_size(pipeline)
 
   rules = Rules {
-    lowest: row_of(k => settings.lowest[first + k]),
-    smoothing: row_of(k => settings.smoothing[first + k]),
-    drop_above: row_of(k => i32.wrap(settings.drop_above[first + k])),
-    drop_step: row_of(k => settings.drop_step[first + k]),
-    miss_step: row_of(k => settings.miss_step[first + k]),
-    raise_below: row_of(k => i32.wrap(settings.raise_below[first + k])),
-    raise_step: row_of(k => settings.raise_step[first + k]),
-    patience: row_of(k => settings.patience[first + k]),
+    lowest: row_of(k => settings.lowest(first + k)),
+    smoothing: row_of(k => settings.smoothing(first + k)),
+    drop_above: row_of(k => i32.wrap(settings.drop_above(first + k))),
+    drop_step: row_of(k => settings.drop_step(first + k)),
+    miss_step: row_of(k => settings.miss_step(first + k)),
+    raise_below: row_of(k => i32.wrap(settings.raise_below(first + k))),
+    raise_step: row_of(k => settings.raise_step(first + k)),
+    patience: row_of(k => settings.patience(first + k)),
   }
 
   (window, feedback_delay) = (pipeline.window(), i32(pipeline.feedback_delay))
@@ -178,7 +178,8 @@ simd fn replay_half(
   }
 
   for k in 0..lanes { tally.scale[first + k] = u16.wrap(state.total_scale[k]) }
-  for k in 0..lanes { tally.delay[first + k] = state.total_delay[k] }
+  for k in 0..lanes { tally.delay_refreshes[first + k] = 0 }
+  for k in 0..lanes { tally.delay_ticks[first + k] = state.total_delay[k] }
   for k in 0..lanes {
     tally.lowest_scale[first + k] = u16.wrap(state.lowest_scale[k])
   }
