@@ -5,7 +5,6 @@
 // `queue` before it appears. So a lane needs no clock. It counts its repeats, and keeps the slack
 // between when its last frame was drawn and when that appeared.
 
-import hint
 import ./batch { Pipeline, Row, Settings, Tally, Words, lanes, max_stretch_frames, max_window }
 import ./rule { QueueLength, full_scale }
 import ./trace { Work, ticks_per_refresh }
@@ -125,21 +124,36 @@ fn latest_arrival(pipeline: Pipeline, age: Int) -> Int {
   pipeline.window() - pipeline.queue + 1 - age
 }
 
-// Scales and steps are in 256ths here, so that a scale's square is the fraction of 2^16 by which
+// Scales and steps are in 256ths here, so that a scale's square is the fraction of 2^16 to which
 // graphics work shrinks.
-const top_scale: u16 = 4 * full_scale
+const top_scale = 4 * full_scale
+
+// The ranges on these let the lanes add without guards.
+type FineScale = u16 where it <= top_scale
+type CalmCount = u16 where it < u16.max_value()
+type Count = i16 where -1_000 <= it <= 1_000
+
+type Scales = [FineScale; lanes]
+type CalmReports = [CalmCount; lanes]
+type Counts = [Count; lanes]
+
+inline fn scales_of(scale: fn(Int) -> u16) -> Scales {
+  var scales: Scales = [0; lanes]
+  for k in 0..lanes { scales[k] = 4 * scale(k) }
+  scales
+}
 
 type Rules {
-  lowest: Row,
+  lowest: Scales,
   smoothing: Row,
   // This is 2^16 >> smoothing, cut to 16 bits.
   borrow: Row,
   drop_above: Row,
-  drop_step: Row,
-  miss_step: Row,
+  drop_step: Scales,
+  miss_step: Scales,
   // A load below this is light, and calls for no drop.
   calm_below: Row,
-  raise_step: Row,
+  raise_step: Scales,
   patience: Row,
 }
 
@@ -147,27 +161,31 @@ inline fn Rules.of(settings: Settings) -> Rules {
   // No load gets as high as the top of a u16, so that serves for any higher threshold.
   drop_above = row_of(k => u16(min(settings.drop_above(k), u16.max_value())))
   raise_below = row_of(k => u16(min(settings.raise_below(k), u16.max_value())))
+  drop_step = scales_of(k => settings.drop_step(k))
+  smoothing = row_of(k => settings.smoothing(k))
   Rules {
-    lowest: row_of(k => 4 * u16(settings.lowest(k))),
-    smoothing: row_of(k => settings.smoothing(k)),
-    borrow: row_of(k => u16.wrap(u32(1 << 16) >> Int(settings.smoothing(k) & 15))),
+    lowest: scales_of(k => settings.lowest(k)),
+    smoothing,
+    borrow: row_of(k => (u16.max_value() >> Int(smoothing[k] & 15)) +% 1),
     drop_above,
-    drop_step: row_of(k => 4 * u16(settings.drop_step(k))),
-    miss_step: row_of(k => 4 * u16(settings.miss_step(k))),
+    drop_step,
+    miss_step: scales_of(k => settings.miss_step(k)),
     calm_below: row_of(k => {
       (light, unheavy) = (raise_below[k], drop_above[k].saturating_add(1))
-      if settings.drop_step(k) == 0 { light } else { min(light, unheavy) }
+      if drop_step[k] == 0 { light } else { min(light, unheavy) }
     }),
-    raise_step: row_of(k => 4 * u16(settings.raise_step(k))),
+    raise_step: scales_of(k => settings.raise_step(k)),
     patience: row_of(k => settings.patience(k)),
   }
 }
 
-type Counts = [i16; lanes]
-
 // A frame's count of repeats when it appeared, that count less its report's lead, and the scale
 // that the rule will want once the report arrives. Counts start from zero in each stretch.
-type Slot { repeats: Counts = [0; lanes], arrives: Counts = [0; lanes], answer: Row = [0; lanes] }
+type Slot {
+  repeats: Counts = [0; lanes],
+  arrives: Counts = [0; lanes],
+  answer: Scales = [0; lanes],
+}
 
 // Scratch space for the recent frames.
 pub type Ring { slots: [Slot; max_window] }
@@ -224,8 +242,8 @@ pub simd fn replay(
 }
 
 // Adds up the counts of the `queue` frames before this one.
-inline fn queued_repeats(ring: Ring, frame: Int, pipeline: Pipeline) -> Counts {
-  var sum: Counts = [0; lanes]
+inline fn queued_repeats(ring: Ring, frame: Int, pipeline: Pipeline) -> [i16; lanes] {
+  var sum: [i16; lanes] = [0; lanes]
   for earlier in frame - pipeline.queue..frame {
     slot = earlier & ring_mask_for(pipeline.window())
     for k in 0..lanes { sum[k] += ring.slots[slot].repeats[k] }
@@ -241,7 +259,7 @@ inline fn unpack(packed: [Words], pipeline: Pipeline, edit ring: Ring) -> State 
     slot = -age & ring_mask_for(pipeline.window())
     ring.slots[slot].repeats = repeats
     for k in 0..lanes { ring.slots[slot].arrives[k] = -i16(lead_in(fields[k])) }
-    for k in 0..lanes { ring.slots[slot].answer[k] = 4 * answer_in(fields[k]) }
+    ring.slots[slot].answer = scales_of(k => answer_in(fields[k]))
     for k in 0..lanes { repeats[k] -= i16(missed_in(fields[k])) }
   }
 
@@ -281,7 +299,8 @@ simd fn advance<queue>(
   state: State,
   edit ring: Ring,
 ) -> State {
-  hint.no_inline()
+  require 1 <= stretch.size <= max_stretch_frames
+
   window = pipeline.window()
   mask = ring_mask_for(window)
 
@@ -291,25 +310,33 @@ simd fn advance<queue>(
   // A newer report than this would need a lead of more refreshes than the queue has frames.
   newest = (window - queue).clamp(1, queue + 1)
 
-  var slack = copy state.slack, load = copy state.load, calm_reports = copy state.calm_reports
-  var wanted = copy ring.slots[-1 & mask].answer
+  var slack = copy state.slack, load = copy state.load, wanted = copy ring.slots[-1 & mask].answer
+  var calm_reports: CalmReports = [0; lanes]
   var repeats: Counts = [0; lanes]
   var total_scale: Row = [0; lanes]
-
-  var lowest_scale = [top_scale; lanes], highest_load: Row = [0; lanes]
+  var lowest_scale: Row = [top_scale; lanes], highest_load: Row = [0; lanes]
+  for k in 0..lanes { calm_reports[k] = state.calm_reports[k] }
 
   // Each frame's report is answered during the next frame, so that the processor has two separate
   // jobs to overlap.
-  var drawn_scale: Row = [0; lanes], gpu_time: Row = [0; lanes], missed_ticks: Row = [0; lanes]
+  var drawn_scale: Scales = [0; lanes], gpu_time: Row = [0; lanes], missed_ticks: Row = [0; lanes]
   for frame, step in stretch {
+    invariant every k in 0..lanes {
+      0 <= repeats[k] <= 3 * frame and total_scale[k] <= top_scale * frame
+    }
+
     freed = if queue == 1 { repeats } else { ring.slots[(frame - queue) & mask].repeats }
-    var scale = copy ring.slots[(frame - window) & mask].answer, now = copy freed
-    for earlier in frame - window + 1..=frame - max(2, newest) {
-      slot = earlier & mask
+    var scale = copy ring.slots[(frame - window) & mask].answer
+    var deadline: [i16; lanes] = [0; lanes]
+    for k in 0..lanes { deadline[k] = freed[k] }
+    for sooner in 0..window - max(2, newest) {
+      invariant every k in 0..lanes { deadline[k] >= -1_000 - sooner }
+
+      slot = (frame - window + 1 + sooner) & mask
       for k in 0..lanes {
         newer = ring.slots[slot].answer[k]
-        scale[k] = if ring.slots[slot].arrives[k] < now[k] { newer } else { scale[k] }
-        now[k] = now[k] -% 1
+        scale[k] = if ring.slots[slot].arrives[k] < deadline[k] { newer } else { scale[k] }
+        deadline[k] -= 1
       }
     }
 
@@ -324,14 +351,14 @@ simd fn advance<queue>(
 
     if newest == 1 {
       for k in 0..lanes {
-        is_in = window == 1 or ring.slots[last].arrives[k] < now[k]
+        is_in = window == 1 or ring.slots[last].arrives[k] < deadline[k]
         scale[k] = if is_in { wanted[k] } else { scale[k] }
       }
     }
 
     // The time saved is rounded down, and the share saved is 2^16 less the scale's square.
     for k in 0..lanes {
-      gpu_time[k] = step.gpu -% u16((u32(step.gpu) * u32(0 -% scale[k] *% scale[k])) >> 16)
+      gpu_time[k] = step.gpu - u16((u32(step.gpu) * u32(0 -% scale[k] *% scale[k])) >> 16)
     }
 
     for k in 0..lanes {
@@ -348,20 +375,15 @@ simd fn advance<queue>(
       left = room -% gpu_time[k]
       slack[k] = max(room.saturating_sub(gpu_time[k]), left & (period - 1))
       missed_ticks[k] = slack[k] -% left
-      repeats[k] = repeats[k] +% i16(missed_ticks[k] >> 14)
-      total_scale[k] = total_scale[k] +% scale[k]
     }
 
+    for k in 0..lanes { repeats[k] += i16(missed_ticks[k] >> 14) }
+    for k in 0..lanes { total_scale[k] += scale[k] }
     slot = frame & mask
     ring.slots[slot].repeats = repeats
     for k in 0..lanes {
-      lead = if queue < 4 {
-        (slack[k] +% rounding) >> 14
-      } else {
-        (slack[k] >> 14) + (((slack[k] & (period - 1)) + rounding) >> 14)
-      }
-
-      ring.slots[slot].arrives[k] = repeats[k] -% i16(lead)
+      lead = (slack[k] >> 14) + (((slack[k] & (period - 1)) + rounding) >> 14)
+      ring.slots[slot].arrives[k] = repeats[k] - i16(lead)
     }
 
     drawn_scale = scale
@@ -396,10 +418,10 @@ inline fn follow(edit load: Row, gpu_time: Row, rules: Rules) {
 // Does in each lane the rest of what Controller.after does. Every value is loaded before an `if`
 // chooses it, or the loop wouldn't be vectorized.
 inline fn answer(
-  edit wanted: Row,
-  edit calm_reports: Row,
+  edit wanted: Scales,
+  edit calm_reports: CalmReports,
   load: Row,
-  scale: Row,
+  scale: Scales,
   missed_ticks: Row,
   rules: Rules,
 ) {
@@ -408,11 +430,11 @@ inline fn answer(
     miss_drop = min(missed_ticks[k], rules.miss_step[k])
     drop = if load[k] > rules.drop_above[k] { max(drop_step, miss_drop) } else { miss_drop }
     is_calm = (miss_drop == 0) & (load[k] < rules.calm_below[k])
-    calm = if is_calm { calm_reports[k] +% 1 } else { 0 }
-    is_raised = calm == rules.patience[k]
-    raised = if is_raised { wanted[k] +% raise_step } else { wanted[k] }
+    calm = calm_reports[k] + 1
+    is_due = calm >= rules.patience[k]
+    raised = if is_calm & is_due { wanted[k] + raise_step } else { wanted[k] }
     highest = if drop == 0 { top_scale } else { scale[k].saturating_sub(drop) }
     wanted[k] = max(rules.lowest[k], min(raised, highest))
-    calm_reports[k] = if is_raised { 0 } else { calm }
+    calm_reports[k] = if is_calm & (not is_due) { calm } else { 0 }
   }
 }
