@@ -51,19 +51,19 @@ pub fn try_rules(
   rules: [Rule],
   ties: Ties = :keep,
 ) -> Outcome fails TraceError {
-  claim if succeeds {
+  tested claim if succeeds {
     result.scores.size == rules.size and result.kept.all(at => at < rules.size)
   }
 
   // Just the rules that nothing beats are kept.
-  claim if succeeds {
+  tested claim if succeeds {
     every at in 0..rules.size {
       result.kept.has(at) == not front.is_beaten(result.scores[at], result.scores, ties)
     }
   }
 
   // Whatever is done about ties, nobody is offered a rule when another is better in every way.
-  claim if succeeds {
+  tested claim if succeeds {
     every at in result.kept {
       every other in result.scores {
         own = result.scores[at]

@@ -7,7 +7,7 @@ import ./score { Score }
 // - `drop`: being better on one and no worse on the others. This leaves far fewer rules.
 pub type Ties = keep | drop
 
-// This is written apart from `beats`, so that one slip can't change both.
+// This is written apart from `unbeaten`, so that one slip can't change both.
 pub spec fn is_beaten(score: Score, scores: [Score], ties: Ties) -> Bool {
   any other in scores { outdoes(other, score, ties) }
 }
@@ -24,44 +24,54 @@ spec fn outdoes(a: Score, b: Score, ties: Ties) -> Bool {
 pub fn unbeaten(scores: [Score], ties: Ties = :keep) -> List<Size> {
   require scores.all(each => each.frames == scores[0].frames)
 
-  claim every at in result { at < scores.size }
-  claim every at in 0..scores.size { result.has(at) == not is_beaten(scores[at], scores, ties) }
-
-  // Whatever beats a score, one of the leaders beats it too, and there are usually few of them.
-  rivals = leaders(scores)
-  var kept = List<Size>()
-  for at, score in scores {
-    if not rivals.any(rival => beats(rival, score, ties)) { kept.push(at) }
+  tested claim every at in result { at < scores.size }
+  tested claim every at in 0..scores.size {
+    result.has(at) == not is_beaten(scores[at], scores, ties)
   }
 
+  // In order of repeats, a score can only be beaten by an earlier one, which leaves two measures.
+  var order = List<Size>.filled_by(scores.size, at => at), stairs = Stairs {}, kept = List<Size>()
+  order.sort_by_int(at => scores[at].repeats)
+  for tied in order.chunks_by(at => scores[at].repeats) {
+    match ties {
+      :keep => {
+        earlier = kept.size
+        for at in tied {
+          if not stairs.beats_on_both(scores[at]) { kept.push(at) }
+        }
+
+        for at in kept[earlier..] { _ = stairs.add(scores[at]) }
+      }
+      :drop => {
+        best_first = tied.sorted_by(at => (scores[at].total_delay, ~scores[at].total_scale))
+        for equal in best_first.chunks_by(at => scores[at]) {
+          if stairs.add(scores[equal[0]]) { kept.extend(equal) }
+        }
+      }
+    }
+  }
+
+  kept.sort()
   kept
 }
 
-// Returns some of the scores, such that each of the rest is no better than one of them.
-fn leaders(scores: [Score]) -> List<Score> {
-  claim every leader in result { scores.has(leader) }
-  claim every score in scores {
-    any leader in result { is_no_worse(leader, score) }
-  }
+// The best trades of delay for scale that have been seen. Both rise from each stair to the next.
+type Stairs { list: List<Stair> = [] }
+type Stair { delay: Int, scale: Int }
 
-  var found = List<Score>()
-  for score in scores {
-    if found.any(leader => is_no_worse(leader, score)) { continue }
-    found.retain(leader => not is_no_worse(score, leader))
-    found.push(score)
-  }
-
-  found
+fn Stairs.beats_on_both(self, score: Score) -> Bool {
+  quicker = @list.partition_point(stair => stair.delay < score.total_delay)
+  quicker > 0 and @list[quicker - 1].scale > score.total_scale
 }
 
-fn beats(a: Score, b: Score, ties: Ties) -> Bool {
-  match ties {
-    :keep =>
-      a.repeats < b.repeats and a.total_delay < b.total_delay and a.total_scale > b.total_scale
-    :drop => is_no_worse(a, b) and not is_no_worse(b, a)
-  }
-}
+// Adds a score and returns true, unless a stair is at least as good on both measures.
+fn Stairs.add(edit self, score: Score) -> Bool {
+  (delay, scale) = (score.total_delay, score.total_scale)
+  as_quick = @list.partition_point(stair => stair.delay <= delay)
+  if as_quick > 0 and @list[as_quick - 1].scale >= scale { return false }
 
-fn is_no_worse(a: Score, b: Score) -> Bool {
-  a.repeats <= b.repeats and a.total_delay <= b.total_delay and a.total_scale >= b.total_scale
+  from = @list.partition_point(stair => stair.delay < delay)
+  @list.remove_range(from, @list.partition_point(stair => stair.scale <= scale))
+  @list.insert(from, Stair { delay, scale })
+  true
 }

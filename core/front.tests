@@ -1,3 +1,5 @@
+import sim
+
 fn score_of(repeats: Int, total_delay: Int, total_scale: Int) -> Score {
   Score { frames: 1, repeats, total_delay, total_scale }
 }
@@ -27,6 +29,19 @@ test "equal scores don't beat each other" {
 type Few = Int where 0 <= it < 4
 
 test "it agrees with comparing every pair" (points: List<(Few, Few, Few)>, ties: Ties) {
+  expect_unbeaten(points.map(it => (Int(it.0), Int(it.1), Int(it.2))), ties)
+}
+
+test "it agrees when the measures trade off, so that many scores are kept" (count: u8, ties: Ties) {
+  points = List.filled_by(count, _ => {
+    (repeats, delay) = (Sim.below(20), Sim.below(40))
+    (repeats, delay, repeats + delay + Sim.below(6))
+  })
+
+  expect_unbeaten(points, ties)
+}
+
+fn expect_unbeaten(points: [(Int, Int, Int)], ties: Ties) {
   var expected = List<Size>()
   for at, b in points {
     is_beaten = points.any(a => {
