@@ -13,6 +13,14 @@ pub data Totals {
   scale: [Int; strip_size] = [0; strip_size],
 }
 
+pub fn Totals.add(edit self, other: Totals) {
+  for k in 0..strip_size {
+    @repeats[k] += other.repeats[k]
+    @delay[k] += other.delay[k]
+    @scale[k] += other.scale[k]
+  }
+}
+
 type Values = [u16; strip_size]
 
 // The states in which a strip's cells began and ended a stretch, and what happened in between.

@@ -64,42 +64,47 @@ fn replay_in_lanes(
   longest = chosen.map(at => traces[at].size).max() else return
   frames = chosen.sum(at => traces[at].size)
   sheets = sheets_of(rules, wanted_jobs.ceil_div(frames / longest))
-  if sheets.is_empty() { return }
-
-  groups = groups_of(traces, chosen, frames.ceil_div(wanted_jobs.ceil_div(sheets.size)))
-  parts = parallel.filled_by(sheets.size * groups.size, job => {
-    totals_of(sheets[job / groups.size], traces, groups[job % groups.size], device)
-  })
+  job_frames = frames.ceil_div(wanted_jobs.ceil_div(max(1, sheets.size)))
+  all_totals = parallel.map(sheets, sheet => totals_of(sheet, traces, chosen, device, job_frames))
 
   for edit score in scores { score.frames = frames }
-  for job, totals in parts {
-    for place in sheets[job / groups.size].places {
+  for number, totals in all_totals {
+    for place in sheets[number].places {
       (strip, k) = (Int(place.cell) / strip_size, Int(place.cell) % strip_size)
-      scores[place.rule].repeats += totals[strip].repeats[k]
-      scores[place.rule].total_delay += totals[strip].delay[k]
-      scores[place.rule].total_scale += totals[strip].scale[k]
+      scores[place.rule].repeats = totals[strip].repeats[k]
+      scores[place.rule].total_delay = totals[strip].delay[k]
+      scores[place.rule].total_scale = totals[strip].scale[k]
     }
   }
 }
 
-// Divides the chosen traces into groups, of which all but the last have at least this many frames.
-fn groups_of(traces: [List<Frame>], chosen: [Size], frames: Int) -> List<List<Size>> {
-  var groups = List<List<Size>>(), room = 0
-  for at in chosen {
-    if room <= 0 {
-      groups.push([])
-      room = frames
-    }
-
-    groups[groups.size - 1].push(at)
-    room -= traces[at].size
+// Halves the chosen traces until they're a job's worth. Adding the halves up as soon as they're
+// done keeps few of their totals in memory at once.
+fn totals_of(
+  sheet: Sheet,
+  traces: [List<Frame>],
+  chosen: [Size],
+  device: Device,
+  job_frames: Int,
+) -> List<Totals> {
+  frames = chosen.sum(at => traces[at].size)
+  if chosen.size == 1 or frames <= job_frames {
+    var replay = Replay.new(sheet, device)
+    for at in chosen { replay.add(sheet, traces[at], device) }
+    return replay.finish()
   }
 
-  groups
-}
+  var half = 1, taken = traces[chosen[0]].size
+  while half < chosen.size - 1 and 2 * taken + traces[chosen[half]].size <= frames {
+    taken += traces[chosen[half]].size
+    half += 1
+  }
 
-fn totals_of(sheet: Sheet, traces: [List<Frame>], group: [Size], device: Device) -> List<Totals> {
-  var replay = Replay.new(sheet, device)
-  for at in group { replay.add(sheet, traces[at], device) }
-  replay.finish()
+  var (first, second) = parallel.both_complete(
+    () => totals_of(sheet, traces, chosen[..half], device, job_frames),
+    () => totals_of(sheet, traces, chosen[half..], device, job_frames),
+  )
+
+  for at, edit totals in first { totals.add(second[at]) }
+  first
 }
