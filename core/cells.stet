@@ -77,8 +77,13 @@ pub fn Cells.make_room(edit self, most: Int) {
   @most_unsaved += most
 }
 
-pub fn Cells.finish(take self) -> List<Totals> {
+// Returns the totals, with this much more delay in each.
+pub fn Cells.finish(take self, extra_delay: Int) -> List<Totals> {
   @save_totals()
+  for edit totals in @totals {
+    for edit delay in totals.delay { delay += extra_delay }
+  }
+
   @totals
 }
 

@@ -46,10 +46,22 @@ test "they match on frames at the edge of what the narrow lanes hold" (_seed: u8
 
 test "they match when a hitch ends exactly at a refresh, and at the end of a stretch" {
   var frames = List.filled(40, Frame { cpu_us: 4_000, gpu_us: 12_000 })
+  frames[0].gpu_us = each(12_000, 76_000)  // The longer one starts the trace in the wide lanes.
   frames[each(5..10)].cpu_us = 160_000
   rules =
     [2, 3].map(queue => Rule { queue, drop_above: 70, drop_step: 9, raise_below: 70, patience: 1 })
   expect_plain_scores([frames], device_with(each(40_000, 70_000)), rules)
+}
+
+test "they match however a trace's first frames fall into step" (_seed: u8) {
+  traces = List.filled_by(4, _ => List.filled_by(1 + Sim.below(24), _ => {
+    cpu_us = sim.one_of([0, 4_000, 8_000, 16_000, Sim.below(16_000)])
+    gpu_us = sim.one_of([0, 4_000, 16_000, Sim.below(20_000), Sim.below(47_000)])
+    Frame { cpu_us: u32(cpu_us), gpu_us: u32(gpu_us) }
+  }))
+
+  delay = sim.one_of([0, 16_000, 30_000, 64_000, Sim.below(150_000)])
+  expect_plain_scores(traces, device_with(u32(delay)), any_rules(6))
 }
 
 test "they match with any number of rules" (_seed: u8) {

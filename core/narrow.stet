@@ -58,6 +58,17 @@ inline fn write_field(edit packed: [Words], field: Size, row: Row) {
   for k in 0..lanes { packed[field >> 2][k] |= u64(row[k]) << (16 * (field & 3)) }
 }
 
+// Returns the state in which every rule starts a trace, with this much slack to its first frame.
+pub fn opening(slack: u16, pipeline: Pipeline) -> List<Words> {
+  var packed: List<Words> = List.filled(state_size(pipeline), [0; lanes])
+  write_field(edit packed, slack_field, [slack; lanes])
+  for age in 1..=pipeline.window() {
+    write_field(edit packed, calm_field + age, [recent_field(full_scale, 0, 0); lanes])
+  }
+
+  packed
+}
+
 // Turns the first `count` states of a batch from wide to narrow. Returns false if one doesn't fit,
 // as when a lane is still catching up after a hitch.
 pub fn from_wide(states: [Words], pipeline: Pipeline, count: Int, edit packed: [Words]) -> Bool {

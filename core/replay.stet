@@ -6,6 +6,7 @@
 import ./batch { Pipeline, Tally, Words, lanes, max_stretch_frames }
 import ./cells { Cells, Cursor, Totals, Waiting }
 import ./narrow { Step }
+import ./opening
 import ./rule { full_scale }
 import ./sheet { Sheet, strip_size }
 import ./states { States }
@@ -27,6 +28,8 @@ pub type Replay {
   cells: Cells,
   states: States,
   next_states: States,
+  // The delay that every cell has had and the lanes haven't counted.
+  extra_delay: Int = 0,
   is_narrow: Bool = false,
   // The stretch's frames, in the form for the lanes that are in use.
   steps: List<Step> = [],
@@ -54,20 +57,15 @@ pub fn Replay.new(sheet: Sheet, device: Device) -> Replay {
   }
 }
 
-pub fn Replay.finish(take self) -> List<Totals> { @cells.finish() }
+pub fn Replay.finish(take self) -> List<Totals> { @cells.finish(@extra_delay) }
 
 // Adds a trace to the totals. Each of its frames has to fit in a stretch.
 pub fn Replay.add(edit self, sheet: Sheet, frames: [Frame], device: Device) {
-  @states.clear(@wide_words.size)
-  @states.append(wide.opening(Work.of(frames[0], device), @pipeline), 1)
-  @cells.restart()
-  @is_narrow = false
+  @choose_steps(frames, device)
+  @start(frames, device)
 
   var at = 0, wide_frames = settling_frames
-  while at < frames.size {
-    @choose_steps(frames[at..], device)
-    if @is_narrow and @steps.is_empty() { @widen() }
-    if not @is_narrow and at > 0 and @steps.size >= min_narrow_frames { @try_to_narrow() }
+  loop {
     if @is_narrow {
       @replay_narrow(sheet)
       at += @steps.size
@@ -78,7 +76,23 @@ pub fn Replay.add(edit self, sheet: Sheet, frames: [Frame], device: Device) {
       at += @work.size
       wide_frames = min(2 * wide_frames, @stretch_frames)
     }
+
+    if at == frames.size { return }
+    @choose_steps(frames[at..], device)
+    if @is_narrow and @steps.is_empty() { @widen() }
+    if not @is_narrow and @steps.size >= min_narrow_frames { @try_to_narrow() }
   }
+}
+
+// Puts every cell in the state in which a trace starts.
+fn Replay.start(edit self, frames: [Frame], device: Device) {
+  opened = opening.open(frames, device, @pipeline, edit @steps)
+  @is_narrow = opened is not none
+  @extra_delay += opened?.extra_delay else 0
+  state = opened?.state else wide.opening(Work.of(frames[0], device), @pipeline)
+  @states.clear(state.size)
+  @states.append(state, 1)
+  @cells.restart()
 }
 
 // Finds the longest narrow stretch, which has to end `window` frames before one that isn't
