@@ -131,17 +131,14 @@ simd fn fill_batch(edit all: [Results], sheet: Sheet, edit cursor: Cursor, edit 
     if cells != 0 {
       (number, strip) = (next - 1, sheet.strips[next - 1])
       unfinished = min(unfinished, number)
-      first_cell = u16(number * strip_size)
-      while cells != 0 and count < lanes {
-        k = cells.trailing_zeros()
-        cells &= cells - 1
-        waiting.cells[count] = first_cell | u16(k)
-        waiting.starts[count] = all[number].start[k]
-        waiting.settings.drops[count] = sheet.drops[strip.drop][k]
-        waiting.settings.rises[count] = sheet.rises[strip.rise][k]
-        count += 1
-      }
-
+      (cells, count) = waiting.admit(
+        cells,
+        count,
+        u16(number * strip_size),
+        all[number].start,
+        sheet.drops[strip.drop],
+        sheet.rises[strip.rise],
+      )
       if count == lanes { break }
     }
 
@@ -155,6 +152,33 @@ simd fn fill_batch(edit all: [Results], sheet: Sheet, edit cursor: Cursor, edit 
   waiting.starts[count..].fill(0)
   waiting.count = count
   cursor = Cursor { strip: next, left_over: cells }
+}
+
+// Puts some of a strip's cells in the lanes from `first_lane` on. Returns those for which there was
+// no room, and the next free lane.
+inline fn Waiting.admit(
+  edit self,
+  cells: u32,
+  first_lane: Size,
+  first_cell: u16,
+  starts: [u16],
+  drops: [u64],
+  rises: [u64],
+) -> (u32, Size) {
+  require starts.size == strip_size, drops.size == strip_size, rises.size == strip_size
+
+  var left = cells, lane = first_lane
+  while left != 0 and lane < lanes {
+    k = left.trailing_zeros()
+    left &= left - 1
+    @cells[lane] = first_cell | u16(k)
+    @starts[lane] = starts[k]
+    @settings.drops[lane] = drops[k]
+    @settings.rises[lane] = rises[k]
+    lane += 1
+  }
+
+  (left, lane)
 }
 
 inline fn is_alike(other: Results, link: Link, start: Values, k: Int) -> Bool {

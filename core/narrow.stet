@@ -149,8 +149,9 @@ type CalmReports = [CalmCount; lanes]
 type Counts = [Count; lanes]
 
 inline fn scales_of(scale: fn(Int) -> u16) -> Scales {
+  coarse = row_of(scale)
   var scales: Scales = [0; lanes]
-  for k in 0..lanes { scales[k] = 4 * scale(k) }
+  for k in 0..lanes { scales[k] = 4 * coarse[k] }
   scales
 }
 

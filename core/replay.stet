@@ -14,7 +14,10 @@ import ./trace { Device, Frame, Work, ticks_per_refresh }
 import ./wide
 
 // In a longer stretch fewer cells act alike, and in a shorter one the gathering costs more.
-const linked_stretch_frames = 100
+const linked_stretch_frames = 150
+
+// Replaying fewer frames than this for nothing costs less than another stretch would.
+const min_frames_before_burst = 24
 
 // A narrow stretch that's shorter than this isn't worth converting the states for.
 const min_narrow_frames = 16
@@ -24,6 +27,7 @@ const settling_frames = 8
 
 pub type Replay {
   pipeline: Pipeline,
+  is_linked: Bool,
   stretch_frames: Int,
   cells: Cells,
   states: States,
@@ -48,6 +52,7 @@ pub fn Replay.new(sheet: Sheet, device: Device) -> Replay {
   is_linked = sheet.strips.any(strip => strip.links.size > 0)
   Replay {
     pipeline,
+    is_linked,
     stretch_frames: if is_linked { linked_stretch_frames } else { max_stretch_frames },
     cells: Cells.new(sheet.strips.size),
     states: States.new(sheet.strips.size * strip_size),
@@ -95,12 +100,19 @@ fn Replay.start(edit self, frames: [Frame], device: Device) {
   @cells.restart()
 }
 
-// Finds the longest narrow stretch, which has to end `window` frames before one that isn't
-// ordinary.
+// Finds the next narrow stretch, which has to end `window` frames before one that isn't ordinary.
 fn Replay.choose_steps(edit self, frames: [Frame], device: Device) {
   window = @pipeline.window()
+
+  // The last few frames of a trace aren't worth a stretch of their own.
+  longest = if frames.size <= min(@stretch_frames * 4 / 3, max_stretch_frames) {
+    frames.size
+  } else {
+    @stretch_frames
+  }
+
   @steps.clear()
-  for frame in frames.first_items(@stretch_frames + window) {
+  for frame in frames.first_items(longest + window) {
     step = Step.of(Work.of(frame, device), @pipeline.queue) else {
       @steps.truncate(max(0, @steps.size - window))
       break
@@ -109,7 +121,24 @@ fn Replay.choose_steps(edit self, frames: [Frame], device: Device) {
     @steps.push(step)
   }
 
-  @steps.truncate(@stretch_frames)
+  @steps.truncate(longest)
+  if @is_linked { @steps.truncate(before_burst(@steps)) }
+}
+
+// A burst of work makes many cells differ, and each of those is replayed from the start of its
+// stretch. So a stretch ends where the work jumps well above its recent peak.
+fn before_burst(steps: [Step]) -> Size {
+  var recent_peak = 0
+  for at, step in steps {
+    if at >= min_frames_before_burst
+        and step.gpu > recent_peak + recent_peak / 7 + ticks_per_refresh / 64 {
+      return at
+    }
+
+    recent_peak = max(Int(step.gpu), recent_peak - recent_peak / 128)
+  }
+
+  steps.size
 }
 
 fn Replay.choose_work(edit self, frames: [Frame], device: Device) {
