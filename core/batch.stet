@@ -1,6 +1,6 @@
 // What goes into a replay of many rules side by side, one in each SIMD lane, and what comes out.
 
-import ./rule { QueueLength, Rule, max_queue }
+import ./rule { QueueLength, Rule, Step, max_queue }
 import ./trace { Ticks, ticks_per_refresh }
 
 // This is several vectors, so that the processor has other work while one waits on a multiply.
@@ -48,8 +48,8 @@ pub fn rise_word(rule: Rule) -> u64 {
 
 pub fn highest_load_within(percentage: u16) -> Ticks { Int(percentage) * ticks_per_refresh / 100 }
 
-// Each lane's two words.
-pub data Settings { drops: Words = [0; lanes], rises: Words = [0; lanes] }
+// Each lane's two words, and the largest drop_step of any rule that may copy a lane's results.
+pub data Settings { drops: Words = [0; lanes], rises: Words = [0; lanes], largest_drop_step: Step }
 
 pub inline fn Settings.drop_above(self, lane: Int) -> u32 { u32.wrap(@drops[lane]) }
 pub inline fn Settings.lowest(self, lane: Int) -> u8 { u8.wrap(@drops[lane] >> 32) }
@@ -61,7 +61,8 @@ pub inline fn Settings.raise_step(self, lane: Int) -> u8 { u8.wrap(@rises[lane] 
 pub inline fn Settings.patience(self, lane: Int) -> u16 { u16(@rises[lane] >> 48) }
 
 // Each lane's totals for one stretch, and the extremes that its rule reached. A load that's too
-// high for a u16 is given as the highest that fits.
+// high for a u16 is given as the highest that fits. One may be left out if its frame missed,
+// and the lane's miss_step is at least the largest drop_step.
 pub data Tally {
   repeats: Row = [0; lanes],
   scale: Row = [0; lanes],

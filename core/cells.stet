@@ -52,7 +52,7 @@ pub data Waiting {
   count: Int where 0 <= it <= lanes = 0,
   cells: Row = [0; lanes],
   starts: Row = [0; lanes],
-  settings: Settings = Settings {},
+  settings: Settings,
 }
 
 // Where a stretch has got to: the next strip, and the cells that are left over from the last one.

@@ -167,6 +167,7 @@ type Rules {
   calm_below: Row,
   raise_step: Scales,
   patience: Row,
+  largest_drop_step: FineScale,
 }
 
 inline fn Rules.of(settings: Settings) -> Rules {
@@ -188,6 +189,7 @@ inline fn Rules.of(settings: Settings) -> Rules {
     }),
     raise_step: scales_of(k => settings.raise_step(k)),
     patience: row_of(k => settings.patience(k)),
+    largest_drop_step: u16(4 * settings.largest_drop_step),
   }
 }
 
@@ -358,7 +360,16 @@ simd fn advance<queue>(
       answer(edit wanted, edit calm_reports, load, drawn_scale, missed_ticks, rules)
       ring.slots[last].answer = wanted
       for k in 0..lanes { lowest_scale[k] = min(lowest_scale[k], wanted[k]) }
-      for k in 0..lanes { highest_load[k] = max(highest_load[k], load[k]) }
+      for k in 0..lanes {
+        // With a queue of one, most heavy frames also miss, so it pays to leave those out.
+        is_outweighed =
+          queue == 1 and min(missed_ticks[k], rules.miss_step[k]) >= rules.largest_drop_step
+        highest_load[k] = if is_outweighed {
+          highest_load[k]
+        } else {
+          max(highest_load[k], load[k])
+        }
+      }
     }
 
     if newest == 1 {

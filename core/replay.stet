@@ -3,7 +3,7 @@
 // Between stretches, each cell has the number of a packed state. In the next stretch, most cells
 // can copy their results over a link. The rest are gathered into batches and replayed.
 
-import ./batch { Pipeline, Tally, Words, lanes, max_stretch_frames }
+import ./batch { Pipeline, Row, Settings, Tally, Words, lanes, max_stretch_frames }
 import ./cells { Cells, Cursor, Totals, Waiting }
 import ./narrow { Step }
 import ./opening
@@ -39,7 +39,7 @@ pub type Replay {
   steps: List<Step> = [],
   work: List<Work> = [],
   // Scratch space for a batch.
-  waiting: Waiting = Waiting {},
+  waiting: Waiting,
   narrow_words: List<Words>,
   wide_words: List<Words>,
   narrow_ring: narrow.Ring = narrow.Ring.new(),
@@ -57,6 +57,7 @@ pub fn Replay.new(sheet: Sheet, device: Device) -> Replay {
     cells: Cells.new(sheet.strips.size),
     states: States.new(sheet.strips.size * strip_size),
     next_states: States.new(sheet.strips.size * strip_size),
+    waiting: Waiting { settings: Settings { largest_drop_step: sheet.largest_drop_step } },
     narrow_words: List.filled(narrow.state_size(pipeline), [0; lanes]),
     wide_words: List.filled(wide.state_size(pipeline), [0; lanes]),
   }
@@ -72,7 +73,7 @@ pub fn Replay.add(edit self, sheet: Sheet, frames: [Frame], device: Device) {
   var at = 0, wide_frames = settling_frames
   loop {
     if @is_narrow {
-      @replay_narrow(sheet)
+      @replay_narrow(sheet, at + @steps.size == frames.size)
       at += @steps.size
       wide_frames = @pipeline.window() + settling_frames
     } else {
@@ -179,7 +180,8 @@ fn Replay.widen(edit self) {
   @is_narrow = false
 }
 
-fn Replay.replay_narrow(edit self, sheet: Sheet) {
+// Nothing reads the states after a trace's last stretch.
+fn Replay.replay_narrow(edit self, sheet: Sheet, is_last: Bool) {
   // An ordinary frame's repeats and its delay in refreshes are less than the highest scale.
   @cells.make_room(full_scale * @steps.size)
   @next_states.clear(@narrow_words.size)
@@ -194,7 +196,7 @@ fn Replay.replay_narrow(edit self, sheet: Sheet) {
       edit @narrow_ring,
       edit @tally,
     )
-    ends = @next_states.add(@narrow_words, @waiting.count)
+    ends: Row = if is_last { [0; lanes] } else { @next_states.add(@narrow_words, @waiting.count) }
     @cells.put(@waiting, ends, sheet.marks.left_by(@tally), @tally)
   }
 

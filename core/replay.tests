@@ -85,5 +85,7 @@ test "in a light scene, only one way to drop is replayed" {
   [sheet] = sheets_of(grid.rules(), 1) else panic("they fit one sheet")
   var replay = Replay.new(sheet, console)
   replay.add(sheet, List.filled(300, Frame { cpu_us: 5_000, gpu_us: 9_000 }), console)
-  expect replay.is_narrow and replay.states.count() == 32
+
+  // These are the states that the last stretch began from, with one for each cell replayed.
+  expect replay.is_narrow and replay.next_states.count() == 32
 }
