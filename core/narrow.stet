@@ -6,7 +6,7 @@
 // between when its last frame was drawn and when that appeared.
 
 import ./batch { Pipeline, Row, Settings, Tally, Words, lanes, max_stretch_frames, max_window }
-import ./rule { QueueLength, full_scale }
+import ./rule { QueueLength, Scale, full_scale, gpu_time_at }
 import ./trace { Work, ticks_per_refresh }
 import ./wide { Clocks, Memory, Recent }
 
@@ -220,9 +220,37 @@ type State {
   highest_load: Row = [0; lanes],
 }
 
+// The delay is rounded up to whole refreshes, and this much of a frame's slack makes up for that.
+inline fn rounding_of(pipeline: Pipeline) -> u16 {
+  u16(-pipeline.feedback_delay & (ticks_per_refresh - 1))
+}
+
+// What the lanes needn't look out for in a stretch.
+pub data Shortcuts {
+  // No frame has so much slack that its report's lead is as long as the queue.
+  has_short_leads: Bool,
+  // No frame's graphics work is too much for an i16.
+  has_short_frames: Bool,
+}
+
+// `lowest` is the lowest scale that any lane may have.
+pub fn Shortcuts.of(stretch: [Step], pipeline: Pipeline, lowest: Scale) -> Shortcuts {
+  Shortcuts {
+    // The slack falls short of the queue's length by at least the frame's own work, or else, if the
+    // frame follows a miss, by the graphics work of those since.
+    has_short_leads: stretch.all(step => {
+      gpu_time = gpu_time_at(lowest, step.gpu)
+      own = pipeline.queue * ticks_per_refresh - Int(step.room) + gpu_time
+      min(own, (pipeline.queue - 1) * gpu_time) > rounding_of(pipeline)
+    }),
+    has_short_frames: stretch.all(step => step.gpu <= i16.max_value()),
+  }
+}
+
 // Takes every lane through a stretch.
 pub simd fn replay(
   stretch: [Step],
+  shortcuts: Shortcuts,
   pipeline: Pipeline,
   settings: Settings,
   edit packed: [Words],
@@ -235,10 +263,10 @@ pub simd fn replay(
   before = unpack(packed, pipeline, edit ring)
   repeats_before = queued_repeats(ring, 0, pipeline)
   after = match pipeline.queue {
-    1 => advance<1>(stretch, pipeline, rules, before, edit ring)
-    2 => advance<2>(stretch, pipeline, rules, before, edit ring)
-    3 => advance<3>(stretch, pipeline, rules, before, edit ring)
-    4 => advance<4>(stretch, pipeline, rules, before, edit ring)
+    1 => advance<1>(stretch, shortcuts, pipeline, rules, before, edit ring)
+    2 => advance<2>(stretch, shortcuts, pipeline, rules, before, edit ring)
+    3 => advance<3>(stretch, shortcuts, pipeline, rules, before, edit ring)
+    4 => advance<4>(stretch, shortcuts, pipeline, rules, before, edit ring)
   }
 
   // A frame's delay is a refresh for each place in the queue, and one for each repeat since it
@@ -308,6 +336,7 @@ inline fn pack(state: State, ring: Ring, frames: Int, pipeline: Pipeline, edit p
 // This is where nearly all the time goes. It has a copy for each length of queue.
 simd fn advance<queue>(
   stretch: [Step],
+  shortcuts: Shortcuts,
   pipeline: Pipeline,
   rules: Rules,
   state: State,
@@ -318,11 +347,8 @@ simd fn advance<queue>(
   window = pipeline.window()
   mask = ring_mask_for(window)
 
-  // The delay is rounded up to whole refreshes, and this much of a frame's slack makes up for that.
-  rounding = u16(-pipeline.feedback_delay & (ticks_per_refresh - 1))
-
-  // A newer report than this would need a lead of more refreshes than the queue has frames.
-  newest = (window - queue).clamp(1, queue + 1)
+  rounding = rounding_of(pipeline)
+  has_low_loads = shortcuts.has_short_frames and state.load.all(load => load <= i16.max_value())
 
   var slack = copy state.slack, load = copy state.load, wanted = copy ring.slots[-1 & mask].answer
   var calm_reports: CalmReports = [0; lanes]
@@ -338,6 +364,11 @@ simd fn advance<queue>(
     invariant every k in 0..lanes {
       0 <= repeats[k] <= 3 * frame and total_scale[k] <= top_scale * frame
     }
+
+    // A newer report than this would need too long a lead. The shortcut doesn't hold for those that
+    // depend on frames before the stretch.
+    is_short = shortcuts.has_short_leads and frame >= 2 * queue
+    newest = (window - queue + Int(is_short)).clamp(1, queue + 1)
 
     freed = if queue == 1 { repeats } else { ring.slots[(frame - queue) & mask].repeats }
     var scale = copy ring.slots[(frame - window) & mask].answer
@@ -356,7 +387,12 @@ simd fn advance<queue>(
 
     last = (frame - 1) & mask
     if frame > 0 {
-      follow(edit load, gpu_time, rules)
+      if has_low_loads {
+        follow_low(edit load, gpu_time, rules)
+      } else {
+        follow(edit load, gpu_time, rules)
+      }
+
       answer(edit wanted, edit calm_reports, load, drawn_scale, missed_ticks, rules)
       ring.slots[last].answer = wanted
       for k in 0..lanes { lowest_scale[k] = min(lowest_scale[k], wanted[k]) }
@@ -435,6 +471,13 @@ inline fn follow(edit load: Row, gpu_time: Row, rules: Rules) {
     borrow = rules.borrow[k]
     moved = load[k] +% ((gpu_time[k] -% load[k]) >> Int(rules.smoothing[k] & 15))
     load[k] = if gpu_time[k] < load[k] { moved -% borrow } else { moved }
+  }
+}
+
+// The same where both fit an i16, and so does their difference.
+inline fn follow_low(edit load: Row, gpu_time: Row, rules: Rules) {
+  for k in 0..lanes {
+    load[k] = load[k] +% u16.wrap(i16.wrap(gpu_time[k] -% load[k]) >> Int(rules.smoothing[k] & 15))
   }
 }
 

@@ -185,11 +185,13 @@ fn Replay.replay_narrow(edit self, sheet: Sheet, is_last: Bool) {
   // An ordinary frame's repeats and its delay in refreshes are less than the highest scale.
   @cells.make_room(full_scale * @steps.size)
   @next_states.clear(@narrow_words.size)
+  shortcuts = narrow.Shortcuts.of(@steps, @pipeline, sheet.lowest)
   var cursor = Cursor {}
   while @cells.next_batch(sheet, edit cursor, edit @waiting) {
     @states.load(@waiting.starts, edit @narrow_words)
     narrow.replay(
       @steps,
+      shortcuts,
       @pipeline,
       @waiting.settings,
       edit @narrow_words,

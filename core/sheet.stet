@@ -7,7 +7,7 @@
 
 import ./batch { drop_word, highest_load_within, lanes, rise_word }
 import ./marks { MarkSet, Marks, missed }
-import ./rule { QueueLength, Rule, Scale, Step, max_queue }
+import ./rule { QueueLength, Rule, Scale, Step, full_scale, max_queue }
 
 // A strip's cells fill a vector. They have the same way to drop, unless their sheet has no links.
 pub const strip_size = 32
@@ -24,6 +24,8 @@ const min_ways_to_rise = strip_size / 4
 pub data Sheet {
   queue: QueueLength,
   marks: Marks,
+  // The extremes of its rules' fields. The second is zero if there are no links.
+  lowest: Scale,
   largest_drop_step: Step,
   // Links always lead to earlier strips.
   strips: List<Strip>,
@@ -88,6 +90,7 @@ fn unlinked_sheets(rules: [Rule], alike: [Size], wanted: Int) -> List<Sheet> {
     Sheet {
       queue: rules[chosen[0]].queue,
       marks: Marks.new([], []),
+      lowest: chosen.map(at => rules[at].lowest).min() else full_scale,
       largest_drop_step: 0,
       strips: List.filled_by(cells.size, at => Strip {
         used: first_bits(cells[at].size),
@@ -266,6 +269,7 @@ fn linked_sheet(queue: QueueLength, family: Family, layout: Layout, rises: [u64]
   Sheet {
     queue,
     marks: family.marks,
+    lowest: family.drops.map(drop => drop[lowest]).min() else full_scale,
     largest_drop_step: family.drops.map(drop => drop[drop_step]).max() else 0,
     strips,
     drops: family.drops.map(drop => [word_for(drop); strip_size]),

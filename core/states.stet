@@ -53,41 +53,53 @@ pub inline fn States.append(edit self, packed: [Words], count: Size) {
 
 // Adds them, and returns a number for each: that of the first state with the same hash if the two
 // are equal, and otherwise its own.
-pub simd fn States.add(edit self, packed: [Words], count: Size) -> Row {
+pub fn States.add(edit self, packed: [Words], count: Size) -> Row {
   require 1 <= count <= lanes, @count() + lanes < no_state
 
   first = u16(@count())
   @append(packed, count)
 
-  var hashes: [u32; lanes] = [0; lanes], slots: Row = [0; lanes], numbers: Row = [0; lanes]
-  for words in packed {
-    for k in 0..lanes {
-      mixed = (hashes[k] ^ u32.wrap(words[k])) *% 0x9e37_79b1
-      hashes[k] = (mixed ^ (mixed >> 15) ^ u32.wrap(words[k] >> 32)) *% 0x85eb_ca6b
-    }
+  var numbers: Row = [0; lanes], others: Words = [0; lanes]
+  hashes = hashes_of(packed)
+  mask = @first_with_hash.size - 1
+  for lane in 0..count {
+    slot = Int(hashes[lane]) & mask
+    numbers[lane] = min(@first_with_hash[slot], first + u16(lane))
+    @first_with_hash[slot] = numbers[lane]
   }
 
-  mask = u16(@first_with_hash.size - 1)
-  for k in 0..lanes { slots[k] = u16(hashes[k] >> 16) & mask }
-  claim_slots(slots[..count], first, edit @first_with_hash, edit numbers)
-
-  var differences: Words = [0; lanes], others: Words = [0; lanes]
+  candidates = numbers
   for at, words in @words {
-    gather(words, numbers, edit others)
-    for k in 0..lanes { differences[k] |= others[k] ^ packed[at][k] }
-  }
-
-  for k in 0..lanes {
-    numbers[k] = if differences[k] == 0 { numbers[k] } else { first + u16(k) }
+    gather(words, candidates, edit others)
+    part_if_different(packed[at], others, first, edit numbers)
   }
 
   numbers
 }
 
-inline fn claim_slots(slots: [u16], first: u16, edit first_with_hash: [u16], edit numbers: Row) {
-  for lane, slot in slots {
-    number = min(first_with_hash[slot], first + u16(lane))
-    first_with_hash[slot] = number
-    numbers[lane] = number
+simd fn hashes_of(packed: [Words]) -> Row {
+  var hashes: Row = [0; lanes]
+  for first in 0..lanes by 16 {
+    var mixed: [u32; 16] = [0; 16]
+    for words in packed {
+      for k in 0..16 {
+        half = (mixed[k] ^ u32.wrap(words[first + k])) *% 0x9e37_79b1
+        mixed[k] = (half ^ (half >> 15) ^ u32.wrap(words[first + k] >> 32)) *% 0x85eb_ca6b
+      }
+    }
+
+    for k in 0..16 { hashes[first + k] = u16(mixed[k] >> 16) }
+  }
+
+  hashes
+}
+
+// Gives a lane its own number wherever its word differs from the other state's.
+simd fn part_if_different(own: Words, others: Words, first: u16, edit numbers: Row) {
+  require Int(first) + lanes < no_state
+
+  for k in 0..lanes {
+    number = numbers[k]
+    numbers[k] = if own[k] == others[k] { number } else { first + u16(k) }
   }
 }
