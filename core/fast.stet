@@ -13,7 +13,7 @@ import ./trace { Device, Extent, Frame, Trace, TraceError, max_replay_ticks, tic
 import ./wide
 
 // This many jobs keep the cores busy to the end, though the jobs' lengths differ.
-const wanted_jobs = 48
+const wanted_jobs = 24
 
 // Returns each rule's total score over the traces, in the rules' order.
 pub fn scores(traces: [List<Frame>], device: Device, rules: [Rule]) -> List<Score>
@@ -37,8 +37,7 @@ pub fn scores(traces: [List<Frame>], device: Device, rules: [Rule]) -> List<Scor
     }
   }
 
-  var totals = List.filled(rules.size, score.nothing)
-  replay_in_lanes(traces, in_lanes, device, rules, edit totals)
+  var totals = scores_in_lanes(traces, in_lanes, device, rules)
   for at in others {
     trace = Trace.new(traces[at], device)
     for number, part in parallel.map(rules, rule => plain.score(trace, rule)) {
@@ -54,32 +53,37 @@ fn fits_lanes(extent: Extent, device: Device) -> Bool {
     and device.ticks(device.feedback_delay_us) <= max_delay_refreshes * ticks_per_refresh
 }
 
-fn replay_in_lanes(
+fn scores_in_lanes(
   traces: [List<Frame>],
   chosen: [Size],
   device: Device,
   rules: [Rule],
-  edit scores: [Score],
-) {
-  longest = chosen.map(at => traces[at].size).max() else return
+) -> List<Score> {
+  claim result.size == rules.size
+
+  longest =
+    chosen.map(at => traces[at].size).max() else return List.filled(rules.size, score.nothing)
   frames = chosen.sum(at => traces[at].size)
   sheets = sheets_of(rules, wanted_jobs.ceil_div(frames / longest))
   job_frames = frames.ceil_div(wanted_jobs.ceil_div(max(1, sheets.size)))
   all_totals = parallel.map(sheets, sheet => totals_of(sheet, traces, chosen, device, job_frames))
 
-  for edit score in scores { score.frames = frames }
+  // These are made last, so that they can have the memory that the replays have given back.
+  var all = List.filled(rules.size, Score { ..score.nothing, frames })
   for number, totals in all_totals {
     for place in sheets[number].places {
       (strip, k) = (Int(place.cell) / strip_size, Int(place.cell) % strip_size)
-      scores[place.rule].repeats = totals[strip].repeats[k]
-      scores[place.rule].total_delay = totals[strip].delay[k]
-      scores[place.rule].total_scale = totals[strip].scale[k]
+      all[place.rule].repeats = totals[strip].repeats[k]
+      all[place.rule].total_delay = totals[strip].delay[k]
+      all[place.rule].total_scale = totals[strip].scale[k]
     }
   }
+
+  all
 }
 
-// Halves the chosen traces until they're a job's worth. Adding the halves up as soon as they're
-// done keeps few of their totals in memory at once.
+// Halves the chosen traces until they're about a job's worth. Adding the halves up as soon as
+// they're done keeps few of their totals in memory at once.
 fn totals_of(
   sheet: Sheet,
   traces: [List<Frame>],
@@ -88,10 +92,8 @@ fn totals_of(
   job_frames: Int,
 ) -> List<Totals> {
   frames = chosen.sum(at => traces[at].size)
-  if chosen.size == 1 or frames <= job_frames {
-    var replay = Replay.new(sheet, device)
-    for at in chosen { replay.add(sheet, traces[at], device) }
-    return replay.finish()
+  if chosen.size == 1 or 2 * frames <= 3 * job_frames {
+    return run_job(sheet, traces, chosen, device)
   }
 
   var half = 1, taken = traces[chosen[0]].size
@@ -107,4 +109,10 @@ fn totals_of(
 
   for at, edit totals in first { totals.add(second[at]) }
   first
+}
+
+fn run_job(sheet: Sheet, traces: [List<Frame>], chosen: [Size], device: Device) -> List<Totals> {
+  var replay = Replay.new(sheet, device)
+  for at in chosen { replay.add(sheet, traces[at], device) }
+  replay.finish()
 }

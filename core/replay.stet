@@ -8,7 +8,7 @@ import ./cells { Cells, Cursor, Totals, Waiting }
 import ./narrow { Step }
 import ./opening
 import ./rule { full_scale }
-import ./sheet { Sheet, strip_size }
+import ./sheet { Sheet }
 import ./states { States }
 import ./trace { Device, Frame, Work, ticks_per_refresh }
 import ./wide
@@ -42,8 +42,8 @@ pub type Replay {
   waiting: Waiting,
   narrow_words: List<Words>,
   wide_words: List<Words>,
-  narrow_ring: narrow.Ring = narrow.Ring.new(),
-  wide_ring: wide.Ring = wide.Ring.new(),
+  narrow_ring: Box<narrow.Ring> = Box.of(narrow.Ring.new()),
+  wide_ring: Box<wide.Ring> = Box.of(wide.Ring.new()),
   tally: Tally = Tally {},
 }
 
@@ -55,8 +55,8 @@ pub fn Replay.new(sheet: Sheet, device: Device) -> Replay {
     is_linked,
     stretch_frames: if is_linked { linked_stretch_frames } else { max_stretch_frames },
     cells: Cells.new(sheet.strips.size),
-    states: States.new(sheet.strips.size * strip_size),
-    next_states: States.new(sheet.strips.size * strip_size),
+    states: States.new(sheet.cell_count(), wide.state_size(pipeline)),
+    next_states: States.new(sheet.cell_count(), wide.state_size(pipeline)),
     waiting: Waiting { settings: Settings { largest_drop_step: sheet.largest_drop_step } },
     narrow_words: List.filled(narrow.state_size(pipeline), [0; lanes]),
     wide_words: List.filled(wide.state_size(pipeline), [0; lanes]),

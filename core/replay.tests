@@ -4,7 +4,7 @@ import ./plain
 import ./rule { Rule }
 import ./samples { any_device, any_frames, any_grid, any_play }
 import ./score { Score }
-import ./sheet { sheets_of }
+import ./sheet { sheets_of, strip_size }
 
 fn expect_plain_totals(traces: [List<Frame>], device: Device, rules: [Rule], wanted_sheets: Int) {
   sheets = sheets_of(rules, wanted_sheets)

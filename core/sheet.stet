@@ -35,6 +35,8 @@ pub data Sheet {
   places: List<Place>,
 }
 
+pub fn Sheet.cell_count(self) -> Size { @strips.sum(strip => strip.used.count_ones()) }
+
 pub type StripWords = [u64; strip_size]
 
 pub data Strip {
@@ -169,6 +171,7 @@ fn linked_sheets(rules: [Rule], alike: [Size], wanted: Int) -> List<Sheet>? {
     }
   }
 
+  for edit sheet in sheets { sheet.places.reserve(sheet.cell_count()) }
   for pairing in pairings {
     (drop, rise) = (Int(pairing.drop), Int(pairing.rise))
     number = drop / height * across + rise / width

@@ -7,21 +7,24 @@ import ./batch { Row, Words, lanes }
 pub const no_state = u16.max_value()
 
 pub type States {
-  // Word w of state n is words[w][n].
-  words: List<List<u64>> = [],
+  // Word w of state n is words[w][n], and the first `size` of those lists are in use.
+  words: List<List<u64>>,
+  size: Size = 0,
   // The first state that had each hash.
   first_with_hash: List<u16>,
 }
 
-// The table of hashes is sized for this many states.
-pub fn States.new(most: Size) -> States {
-  States { first_with_hash: List.filled(1 << (most / 2).bit_width(), no_state) }
+// Makes room for this many states of this many words. Room that's never used costs no memory,
+// whereas a list that grew would leave its smaller copies behind.
+pub fn States.new(most: Size, most_words: Size) -> States {
+  var words = List.filled(most_words, List<u64>())
+  for edit list in words { list.reserve(most) }
+  States { words, first_with_hash: List.filled(1 << (most / 2).bit_width(), no_state) }
 }
 
 // Forgets the states. The next ones will have this many words each.
 pub fn States.clear(edit self, state_size: Size) {
-  @words.truncate(state_size)
-  @words.grow_to(state_size, [])
+  @size = state_size
   for edit words in @words { words.clear() }
   @first_with_hash.fill(no_state)
 }
@@ -30,13 +33,13 @@ pub fn States.count(self) -> Size { @words[0].size }
 
 // Puts the states with these numbers in a batch's lanes.
 pub inline fn States.load(self, numbers: Row, edit packed: [Words]) {
-  for at, words in @words { gather(words, numbers, edit packed[at]) }
+  for at, words in @words[..@size] { gather(words, numbers, edit packed[at]) }
 }
 
 // Fills the lanes with the states from this number on, and returns how many there were.
 pub fn States.load_from(self, first: Size, edit packed: [Words]) -> Size {
   count = min(lanes, @count() - first)
-  for at, words in @words { packed[at][..count].copy_from(words[first..first + count]) }
+  for at, words in @words[..@size] { packed[at][..count].copy_from(words[first..first + count]) }
   count
 }
 
@@ -48,7 +51,7 @@ inline fn gather(words: [u64], numbers: Row, edit into: Words) {
 
 // Adds a batch's first `count` states, without looking for equal ones.
 pub inline fn States.append(edit self, packed: [Words], count: Size) {
-  for at, edit words in @words { words.extend(packed[at][..count]) }
+  for at, edit words in @words[..@size] { words.extend(packed[at][..count]) }
 }
 
 // Adds them, and returns a number for each: that of the first state with the same hash if the two
@@ -69,7 +72,7 @@ pub fn States.add(edit self, packed: [Words], count: Size) -> Row {
   }
 
   candidates = numbers
-  for at, words in @words {
+  for at, words in @words[..@size] {
     gather(words, candidates, edit others)
     part_if_different(packed[at], others, first, edit numbers)
   }
