@@ -87,7 +87,10 @@ pub fn sheets_of(rules: [Rule], wanted: Int) -> List<Sheet> {
 
 fn unlinked_sheets(rules: [Rule], alike: [Size], wanted: Int) -> List<Sheet> {
   batches = (alike.size / (wanted * lanes)).clamp(1, max_unlinked_batches)
-  alike.chunks(batches * lanes).map(chosen => {
+
+  // With so few rules, it's better to keep more cores busy than to fill a batch.
+  size = if alike.size <= 2 * lanes and wanted >= 16 { strip_size } else { batches * lanes }
+  alike.chunks(size).map(chosen => {
     cells = chosen.chunks(strip_size).list()
     Sheet {
       queue: rules[chosen[0]].queue,
