@@ -15,6 +15,12 @@ pub const max_stretch_frames = 255
 
 pub type Row = [u16; lanes]
 
+pub inline fn row_of(item: fn(Int) -> u16) -> Row {
+  var row: Row = [0; lanes]
+  for k in 0..lanes { row[k] = item(k) }
+  row
+}
+
 // Between stretches, a lane's state is packed into a few words. This holds one of them for each
 // lane.
 pub type Words = [u64; lanes]

@@ -5,10 +5,15 @@
 // `queue` before it appears. So a lane needs no clock. It counts its repeats, and keeps the slack
 // between when its last frame was drawn and when that appeared.
 
-import ./batch { Pipeline, Row, Settings, Tally, Words, lanes, max_stretch_frames, max_window }
+import ./batch {
+  Pipeline, Row, Settings, Tally, Words, lanes, max_stretch_frames, max_window, row_of,
+}
+import ./narrow_state {
+  answer_in, calm_field, lead_in, load_field, missed_in, read_field, recent_field, slack_field,
+  state_size, write_field,
+}
 import ./rule { QueueLength, Scale, full_scale, gpu_time_at }
 import ./trace { Work, ticks_per_refresh }
-import ./wide { Clocks, Memory, Recent }
 
 const period: u16 = ticks_per_refresh
 
@@ -20,119 +25,6 @@ pub data Step { gpu: u16, room: u16 }
 pub inline fn Step.of(work: Work, queue: QueueLength) -> Step? {
   if work.cpu > ticks_per_refresh or work.cpu + work.gpu >= u16.max_value() { return none }
   Step { gpu: u16(work.gpu), room: try u16.of(queue * ticks_per_refresh - work.cpu) }
-}
-
-// A lane's state is a list of 16-bit fields: these three, and then one for each recent frame,
-// newest first.
-const slack_field = 0
-const load_field = 1
-const calm_field = 2
-
-pub fn state_size(pipeline: Pipeline) -> Int { (3 + pipeline.window()).ceil_div(4) }
-
-// A recent frame's field has its answer, the refreshes that it missed, and its report's lead, which
-// is how many refreshes sooner it arrives than it would with no slack and no later misses. A longer
-// lead than this makes no difference, since the report is in time for any frame.
-const longest_lead = 127
-
-inline fn recent_field(answer: u16, lead: u16, missed: u16) -> u16 {
-  answer | (min(lead, longest_lead) << 7) | (missed << 14)
-}
-
-inline fn answer_in(field: u16) -> u16 { field & 127 }
-inline fn lead_in(field: u16) -> u16 { (field >> 7) & 127 }
-inline fn missed_in(field: u16) -> u16 { field >> 14 }
-
-inline fn row_of(item: fn(Int) -> u16) -> Row {
-  var row: Row = [0; lanes]
-  for k in 0..lanes { row[k] = item(k) }
-  row
-}
-
-inline fn read_field(packed: [Words], field: Size) -> Row {
-  row_of(k => u16.wrap(packed[field >> 2][k] >> (16 * (field & 3))))
-}
-
-// The words have to start as zeros.
-inline fn write_field(edit packed: [Words], field: Size, row: Row) {
-  for k in 0..lanes { packed[field >> 2][k] |= u64(row[k]) << (16 * (field & 3)) }
-}
-
-// Returns the state in which every rule starts a trace, with this much slack to its first frame.
-pub fn opening(slack: u16, pipeline: Pipeline) -> List<Words> {
-  var packed: List<Words> = List.filled(state_size(pipeline), [0; lanes])
-  write_field(edit packed, slack_field, [slack; lanes])
-  for age in 1..=pipeline.window() {
-    write_field(edit packed, calm_field + age, [recent_field(full_scale, 0, 0); lanes])
-  }
-
-  packed
-}
-
-// Turns the first `count` states of a batch from wide to narrow. Returns false if one doesn't fit,
-// as when a lane is still catching up after a hitch.
-pub fn from_wide(states: [Words], pipeline: Pipeline, count: Int, edit packed: [Words]) -> Bool {
-  var slack: Row = [0; lanes], load: Row = [0; lanes], calm_reports: Row = [0; lanes]
-  for k in 0..count {
-    (clocks, memory) = (Clocks.of(states[0][k]), Memory.of(states[1][k]))
-    freed = -Int(Recent.of(states[1 + pipeline.queue][k]).refreshes_ago) * ticks_per_refresh
-    if clocks.cpu_done > freed or memory.load >= u16.max_value() { return false }
-    slack[k] = u16.of(-Int(clocks.gpu_done)) else return false
-    load[k] = u16(memory.load)
-    calm_reports[k] = memory.calm_reports
-  }
-
-  packed.fill([0; lanes])
-  write_field(edit packed, slack_field, slack)
-  write_field(edit packed, load_field, load)
-  write_field(edit packed, calm_field, calm_reports)
-  for age in 1..=pipeline.window() {
-    var fields: Row = [0; lanes]
-    for k in 0..count {
-      recent = Recent.of(states[1 + age][k])
-      before = if age < pipeline.queue {
-        Recent.of(states[2 + age][k]).refreshes_ago
-      } else {
-        recent.refreshes_ago + 1
-      }
-
-      missed = Int(before) - Int(recent.refreshes_ago) - 1
-      if not (0 <= missed <= 3) { return false }
-      lead = latest_arrival(pipeline, age) - Int(recent.arrives).ceil_div(ticks_per_refresh)
-      fields[k] = recent_field(recent.answer, u16(min(lead, longest_lead)), u16(missed))
-    }
-
-    write_field(edit packed, calm_field + age, fields)
-  }
-
-  true
-}
-
-// The reverse. A report's arrival has been rounded up to a refresh, which changes nothing as long
-// as frames start at refreshes. So the next `window` frames have to be ordinary ones.
-pub fn to_wide(packed: [Words], pipeline: Pipeline, edit states: [Words]) {
-  var refreshes_ago: Row = [0; lanes]
-  for age in 1..=pipeline.window() {
-    for k, field in read_field(packed, calm_field + age) {
-      arrives = i32((latest_arrival(pipeline, age) - Int(lead_in(field))) * ticks_per_refresh)
-      states[1 + age][k] =
-        Recent { refreshes_ago: refreshes_ago[k], arrives, answer: u8(answer_in(field)) }.word()
-      if age < pipeline.queue { refreshes_ago[k] += 1 + missed_in(field) }
-    }
-  }
-
-  (slack, load) = (read_field(packed, slack_field), read_field(packed, load_field))
-  for k, calm_reports in read_field(packed, calm_field) {
-    cpu_done = -i32(refreshes_ago[k]) * ticks_per_refresh
-    states[0][k] = Clocks { cpu_done, gpu_done: -i32(slack[k]) }.word()
-    states[1][k] = Memory { load: load[k], calm_reports }.word()
-  }
-}
-
-// The refresh by which the report from `age` frames ago arrives if it has no lead, counted from the
-// newest frame's appearance.
-fn latest_arrival(pipeline: Pipeline, age: Int) -> Int {
-  pipeline.window() - pipeline.queue + 1 - age
 }
 
 // Scales and steps are in 256ths here, so that a scale's square is the fraction of 2^16 to which
@@ -345,16 +237,15 @@ simd fn advance<queue>(
   require 1 <= stretch.size <= max_stretch_frames
 
   window = pipeline.window()
-  mask = ring_mask_for(window)
-
-  rounding = rounding_of(pipeline)
+  (mask, rounding) = (ring_mask_for(window), rounding_of(pipeline))
   has_low_loads = shortcuts.has_short_frames and state.load.all(load => load <= i16.max_value())
 
+  // These are separate variables, and not a record, so that they stay in registers.
   var slack = copy state.slack, load = copy state.load, wanted = copy ring.slots[-1 & mask].answer
-  var calm_reports: CalmReports = [0; lanes]
-  var repeats: Counts = [0; lanes]
+  var calm_reports: CalmReports = [0; lanes], repeats: Counts = [0; lanes]
   var total_scale: Row = [0; lanes]
-  var lowest_scale: Row = [top_scale; lanes], highest_load: Row = [0; lanes]
+  var lowest_scale: Row = [top_scale; lanes]
+  var highest_load: Row = [0; lanes]
   for k in 0..lanes { calm_reports[k] = state.calm_reports[k] }
 
   // Each frame's report is answered during the next frame, so that the processor has two separate
@@ -365,24 +256,21 @@ simd fn advance<queue>(
       0 <= repeats[k] <= 3 * frame and total_scale[k] <= top_scale * frame
     }
 
-    // A newer report than this would need too long a lead. The shortcut doesn't hold for those that
-    // depend on frames before the stretch.
+    // A report from fewer frames ago would need too long a lead. The shortcut doesn't hold for
+    // those that depend on frames before the stretch.
     is_short = shortcuts.has_short_leads and frame >= 2 * queue
-    newest = (window - queue + Int(is_short)).clamp(1, queue + 1)
+    least_age = (window - queue + Int(is_short)).clamp(1, queue + 1)
 
+    // The frame starts as this one appears, and takes the newest answer that has arrived by then.
+    // Each newer report needs a refresh more of lead, so its deadline is one less.
     freed = if queue == 1 { repeats } else { ring.slots[(frame - queue) & mask].repeats }
-    var scale = copy ring.slots[(frame - window) & mask].answer
-    var deadline: [i16; lanes] = [0; lanes]
+    var scale = copy ring.slots[(frame - window) & mask].answer, deadline: [i16; lanes] = [0; lanes]
     for k in 0..lanes { deadline[k] = freed[k] }
-    for sooner in 0..window - max(2, newest) {
-      invariant every k in 0..lanes { deadline[k] >= -1_000 - sooner }
+    for newer in 0..window - max(2, least_age) {
+      invariant every k in 0..lanes { deadline[k] >= -1_000 - newer }
 
-      slot = (frame - window + 1 + sooner) & mask
-      for k in 0..lanes {
-        newer = ring.slots[slot].answer[k]
-        scale[k] = if ring.slots[slot].arrives[k] < deadline[k] { newer } else { scale[k] }
-        deadline[k] -= 1
-      }
+      take_if_arrived(edit scale, ring.slots[(frame - window + 1 + newer) & mask], deadline)
+      for k in 0..lanes { deadline[k] -= 1 }
     }
 
     last = (frame - 1) & mask
@@ -396,56 +284,26 @@ simd fn advance<queue>(
       answer(edit wanted, edit calm_reports, load, drawn_scale, missed_ticks, rules)
       ring.slots[last].answer = wanted
       for k in 0..lanes { lowest_scale[k] = min(lowest_scale[k], wanted[k]) }
-      for k in 0..lanes {
-        // With a queue of one, most heavy frames also miss, so it pays to leave those out.
-        is_outweighed =
-          queue == 1 and min(missed_ticks[k], rules.miss_step[k]) >= rules.largest_drop_step
-        highest_load[k] = if is_outweighed {
-          highest_load[k]
-        } else {
-          max(highest_load[k], load[k])
-        }
-      }
+      note_load<queue>(edit highest_load, load, missed_ticks, rules)
     }
 
-    if newest == 1 {
-      for k in 0..lanes {
-        is_in = window == 1 or ring.slots[last].arrives[k] < deadline[k]
-        scale[k] = if is_in { wanted[k] } else { scale[k] }
-      }
-    }
-
-    // The time saved is rounded down, and the share saved is 2^16 less the scale's square.
-    for k in 0..lanes {
-      gpu_time[k] = step.gpu - u16((u32(step.gpu) * u32(0 -% scale[k] *% scale[k])) >> 16)
-    }
-
-    for k in 0..lanes {
-      // After a miss in the queue, the processor is so far ahead that it can't hold this frame up.
-      gpu_room = slack[k].saturating_add(period)
-      room = if queue == 1 {
-        step.room
-      } else if freed[k] == repeats[k] {
-        min(gpu_room, step.room)
-      } else {
-        gpu_room
-      }
-
-      left = room -% gpu_time[k]
-      slack[k] = max(room.saturating_sub(gpu_time[k]), left & (period - 1))
-      missed_ticks[k] = slack[k] -% left
-    }
-
-    for k in 0..lanes { repeats[k] += i16(missed_ticks[k] >> 14) }
-    for k in 0..lanes { total_scale[k] += scale[k] }
-    slot = frame & mask
-    ring.slots[slot].repeats = repeats
-    for k in 0..lanes {
-      lead = (slack[k] >> 14) + (((slack[k] & (period - 1)) + rounding) >> 14)
-      ring.slots[slot].arrives[k] = repeats[k] - i16(lead)
+    if window == 1 {
+      scale = wanted
+    } else if least_age == 1 {
+      take_if_arrived(edit scale, ring.slots[last], deadline)
     }
 
     drawn_scale = scale
+    gpu_time = gpu_times(step.gpu, scale)
+    missed_ticks = draw<queue>(edit slack, gpu_time, step.room, freed, repeats)
+    for k in 0..lanes { repeats[k] += i16(missed_ticks[k] >> 14) }
+    for k in 0..lanes { total_scale[k] += scale[k] }
+
+    slot = frame & mask
+    ring.slots[slot].repeats = repeats
+    for k in 0..lanes {
+      ring.slots[slot].arrives[k] = repeats[k] - i16(lead_for(slack[k], rounding))
+    }
   }
 
   follow(edit load, gpu_time, rules)
@@ -461,6 +319,64 @@ simd fn advance<queue>(
     total_scale: row_of(k => total_scale[k]),
     lowest_scale: row_of(k => min(lowest_scale[k], wanted[k])),
     highest_load: row_of(k => max(highest_load[k], load[k])),
+  }
+}
+
+inline fn take_if_arrived(edit scale: Scales, slot: Slot, deadline: [i16; lanes]) {
+  for k in 0..lanes {
+    newer = slot.answer[k]
+    scale[k] = if slot.arrives[k] < deadline[k] { newer } else { scale[k] }
+  }
+}
+
+// The time saved is rounded down, and the share saved is 2^16 less the scale's square.
+inline fn gpu_times(at_full_scale: u16, scale: Scales) -> Row {
+  row_of(k => at_full_scale - u16((u32(at_full_scale) * u32(0 -% scale[k] *% scale[k])) >> 16))
+}
+
+// Takes a frame through the graphics processor and onto the screen. Returns the refreshes that it
+// missed, in ticks.
+inline fn draw<queue>(
+  edit slack: Row,
+  gpu_time: Row,
+  cpu_room: u16,
+  freed: Counts,
+  repeats: Counts,
+) -> Row {
+  var missed_ticks: Row = [0; lanes]
+  for k in 0..lanes {
+    // After a miss in the queue, the processor is so far ahead that it can't hold this frame up.
+    // Only without one can this sum reach the top of a u16, and then cpu_room is no more than it.
+    gpu_room = slack[k].saturating_add(period)
+    room = if queue == 1 {
+      cpu_room
+    } else if freed[k] == repeats[k] {
+      min(gpu_room, cpu_room)
+    } else {
+      gpu_room
+    }
+
+    // If the frame is late, this wraps, and its low bits are the time to the next refresh.
+    left = room -% gpu_time[k]
+    slack[k] = max(room.saturating_sub(gpu_time[k]), left & (period - 1))
+    missed_ticks[k] = slack[k] -% left
+  }
+
+  missed_ticks
+}
+
+// The whole refreshes in the sum of these two, which may not fit a u16.
+inline fn lead_for(slack: u16, rounding: u16) -> u16 {
+  (slack >> 14) + (((slack & (period - 1)) + rounding) >> 14)
+}
+
+// With a queue of one, most heavy frames also miss, so it pays to leave out those for which the
+// miss decides the drop.
+inline fn note_load<queue>(edit highest: Row, load: Row, missed_ticks: Row, rules: Rules) {
+  for k in 0..lanes {
+    miss_drop = min(missed_ticks[k], rules.miss_step[k])
+    is_left_out = queue == 1 and miss_drop >= rules.largest_drop_step
+    highest[k] = if is_left_out { highest[k] } else { max(highest[k], load[k]) }
   }
 }
 
@@ -481,7 +397,8 @@ inline fn follow_low(edit load: Row, gpu_time: Row, rules: Rules) {
   }
 }
 
-// Does in each lane the rest of what Controller.after does. Every value is loaded before an `if`
+// Does in each lane the rest of what Controller.after does. A missed refresh is more ticks than any
+// step, so the smaller of the two is the drop for a miss. Every value is loaded before an `if`
 // chooses it, or the loop wouldn't be vectorized.
 inline fn answer(
   edit wanted: Scales,

@@ -6,6 +6,7 @@
 
 import ./batch { Pipeline, Words }
 import ./narrow { Step }
+import ./narrow_state
 import ./plain
 import ./rule { Rule, full_scale }
 import ./trace { Device, Frame, Trace, ticks_per_refresh }
@@ -29,7 +30,7 @@ pub fn open(frames: [Frame], device: Device, pipeline: Pipeline, edit steps: [St
     (freed, previous) = (shown(timings, at - pipeline.queue), shown(timings, at - 1))
     if at >= pipeline.queue and timing.start == freed {
       idle_before_first = try u16.of(shown(timings, -1))
-      return Opening { state: narrow.opening(idle_before_first, pipeline), extra_delay }
+      return Opening { state: narrow_state.opening(idle_before_first, pipeline), extra_delay }
     }
 
     if timing.reports_read > 0 { return none }

@@ -6,6 +6,7 @@
 import ./batch { Pipeline, Row, Settings, Tally, Words, lanes, max_stretch_frames }
 import ./cells { Cells, Cursor, Totals, Waiting }
 import ./narrow { Step }
+import ./narrow_state
 import ./opening
 import ./rule { full_scale }
 import ./sheet { Sheet }
@@ -58,7 +59,7 @@ pub fn Replay.new(sheet: Sheet, device: Device) -> Replay {
     states: States.new(sheet.cell_count(), wide.state_size(pipeline)),
     next_states: States.new(sheet.cell_count(), wide.state_size(pipeline)),
     waiting: Waiting { settings: Settings { largest_drop_step: sheet.largest_drop_step } },
-    narrow_words: List.filled(narrow.state_size(pipeline), [0; lanes]),
+    narrow_words: List.filled(narrow_state.state_size(pipeline), [0; lanes]),
     wide_words: List.filled(wide.state_size(pipeline), [0; lanes]),
   }
 }
@@ -160,7 +161,7 @@ fn Replay.try_to_narrow(edit self) {
   @next_states.clear(@narrow_words.size)
   for first in 0..@states.count() by lanes {
     count = @states.load_from(first, edit @wide_words)
-    if not narrow.from_wide(@wide_words, @pipeline, count, edit @narrow_words) { return }
+    if not narrow_state.from_wide(@wide_words, @pipeline, count, edit @narrow_words) { return }
     @next_states.append(@narrow_words, count)
   }
 
@@ -172,7 +173,7 @@ fn Replay.widen(edit self) {
   @next_states.clear(@wide_words.size)
   for first in 0..@states.count() by lanes {
     count = @states.load_from(first, edit @narrow_words)
-    narrow.to_wide(@narrow_words, @pipeline, edit @wide_words)
+    narrow_state.to_wide(@narrow_words, @pipeline, edit @wide_words)
     @next_states.append(@wide_words, count)
   }
 

@@ -1,0 +1,114 @@
+// How a narrow lane's state is packed between stretches, and how it's turned into a wide lane's and
+// back.
+
+import ./batch { Pipeline, Row, Words, lanes, row_of }
+import ./rule { full_scale }
+import ./trace { ticks_per_refresh }
+import ./wide { Clocks, Memory, Recent }
+
+// A lane's state is a list of 16-bit fields: these three, and then one for each recent frame,
+// newest first.
+pub const slack_field = 0
+pub const load_field = 1
+pub const calm_field = 2
+
+pub fn state_size(pipeline: Pipeline) -> Int { (3 + pipeline.window()).ceil_div(4) }
+
+// A recent frame's field has its answer, the refreshes that it missed, and its report's lead, which
+// is how many refreshes sooner it arrives than it would with no slack and no later misses. A longer
+// lead than this makes no difference, since the report is in time for any frame.
+const longest_lead = 127
+
+pub inline fn recent_field(answer: u16, lead: u16, missed: u16) -> u16 {
+  answer | (min(lead, longest_lead) << 7) | (missed << 14)
+}
+
+pub inline fn answer_in(field: u16) -> u16 { field & 127 }
+pub inline fn lead_in(field: u16) -> u16 { (field >> 7) & 127 }
+pub inline fn missed_in(field: u16) -> u16 { field >> 14 }
+
+pub inline fn read_field(packed: [Words], field: Size) -> Row {
+  row_of(k => u16.wrap(packed[field >> 2][k] >> (16 * (field & 3))))
+}
+
+// The words have to start as zeros.
+pub inline fn write_field(edit packed: [Words], field: Size, row: Row) {
+  for k in 0..lanes { packed[field >> 2][k] |= u64(row[k]) << (16 * (field & 3)) }
+}
+
+// Returns the state in which every rule starts a trace, with this much slack to its first frame.
+pub fn opening(slack: u16, pipeline: Pipeline) -> List<Words> {
+  var packed: List<Words> = List.filled(state_size(pipeline), [0; lanes])
+  write_field(edit packed, slack_field, [slack; lanes])
+  for age in 1..=pipeline.window() {
+    write_field(edit packed, calm_field + age, [recent_field(full_scale, 0, 0); lanes])
+  }
+
+  packed
+}
+
+// Turns the first `count` states of a batch from wide to narrow. Returns false if one doesn't fit,
+// as when a lane is still catching up after a hitch.
+pub fn from_wide(states: [Words], pipeline: Pipeline, count: Int, edit packed: [Words]) -> Bool {
+  var slack: Row = [0; lanes], load: Row = [0; lanes], calm_reports: Row = [0; lanes]
+  for k in 0..count {
+    (clocks, memory) = (Clocks.of(states[0][k]), Memory.of(states[1][k]))
+    freed = -Int(Recent.of(states[1 + pipeline.queue][k]).refreshes_ago) * ticks_per_refresh
+    if clocks.cpu_done > freed or memory.load >= u16.max_value() { return false }
+    slack[k] = u16.of(-Int(clocks.gpu_done)) else return false
+    load[k] = u16(memory.load)
+    calm_reports[k] = memory.calm_reports
+  }
+
+  packed.fill([0; lanes])
+  write_field(edit packed, slack_field, slack)
+  write_field(edit packed, load_field, load)
+  write_field(edit packed, calm_field, calm_reports)
+  for age in 1..=pipeline.window() {
+    var fields: Row = [0; lanes]
+    for k in 0..count {
+      recent = Recent.of(states[1 + age][k])
+      before = if age < pipeline.queue {
+        Recent.of(states[2 + age][k]).refreshes_ago
+      } else {
+        recent.refreshes_ago + 1
+      }
+
+      missed = Int(before) - Int(recent.refreshes_ago) - 1
+      if not (0 <= missed <= 3) { return false }
+      lead = latest_arrival(pipeline, age) - Int(recent.arrives).ceil_div(ticks_per_refresh)
+      fields[k] = recent_field(recent.answer, u16(min(lead, longest_lead)), u16(missed))
+    }
+
+    write_field(edit packed, calm_field + age, fields)
+  }
+
+  true
+}
+
+// The reverse. A report's arrival has been rounded up to a refresh, which changes nothing as long
+// as frames start at refreshes. So the next `window` frames have to be ordinary ones.
+pub fn to_wide(packed: [Words], pipeline: Pipeline, edit states: [Words]) {
+  var refreshes_ago: Row = [0; lanes]
+  for age in 1..=pipeline.window() {
+    for k, field in read_field(packed, calm_field + age) {
+      arrives = i32((latest_arrival(pipeline, age) - Int(lead_in(field))) * ticks_per_refresh)
+      states[1 + age][k] =
+        Recent { refreshes_ago: refreshes_ago[k], arrives, answer: u8(answer_in(field)) }.word()
+      if age < pipeline.queue { refreshes_ago[k] += 1 + missed_in(field) }
+    }
+  }
+
+  (slack, load) = (read_field(packed, slack_field), read_field(packed, load_field))
+  for k, calm_reports in read_field(packed, calm_field) {
+    cpu_done = -i32(refreshes_ago[k]) * ticks_per_refresh
+    states[0][k] = Clocks { cpu_done, gpu_done: -i32(slack[k]) }.word()
+    states[1][k] = Memory { load: load[k], calm_reports }.word()
+  }
+}
+
+// The refresh by which the report from `age` frames ago arrives if it has no lead, counted from the
+// newest frame's appearance.
+fn latest_arrival(pipeline: Pipeline, age: Int) -> Int {
+  pipeline.window() - pipeline.queue + 1 - age
+}
