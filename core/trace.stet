@@ -94,7 +94,7 @@ pub fn Work.of(frame: Frame, device: Device) -> Work {
 
 // Rounds up, so that rounding never lets a frame or its feedback arrive early.
 pub fn Device.ticks(self, micros: u32) -> Ticks {
-  tested claim result == exact_ticks(micros, self)
+  claim result == exact_ticks(micros, self)
 
   // Taking the whole refreshes first keeps this within 64 bits, where dividing is much faster.
   billionths = u64(micros) * u64(@refresh_millihertz)
