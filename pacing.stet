@@ -51,7 +51,7 @@ pub fn try_rules(
   rules: [Rule],
   ties: Ties = :keep,
 ) -> Outcome fails TraceError {
-  tested claim if succeeds {
+  claim if succeeds {
     result.scores.size == rules.size and result.kept.all(at => at < rules.size)
   }
 

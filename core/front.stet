@@ -24,7 +24,7 @@ spec fn outdoes(a: Score, b: Score, ties: Ties) -> Bool {
 pub fn unbeaten(scores: [Score], ties: Ties = :keep) -> List<Size> {
   require scores.all(each => each.frames == scores[0].frames)
 
-  tested claim every at in result { at < scores.size }
+  claim every at in result { at < scores.size }
   tested claim every at in 0..scores.size {
     result.has(at) == not is_beaten(scores[at], scores, ties)
   }
