@@ -23,7 +23,7 @@ pub fn scores(traces: [List<Frame>], device: Device, rules: [Rule]) -> List<Scor
 
   if traces.is_empty() { fail :no_frames }
 
-  // The lanes don't check their totals, so they take no more than one trace is allowed to hold.
+  // The lanes take no more than one trace is allowed to hold, so that their totals can't overflow.
   var in_lanes = List<Size>(), others = List<Size>(), length = 0
   for at, measured in parallel.map(traces, frames => Extent.of(frames, device)) {
     if measured is some(extent)

@@ -64,6 +64,12 @@ test "they match however a trace's first frames fall into step" (_seed: u8) {
   expect_plain_scores(traces, device_with(u32(delay)), any_rules(6))
 }
 
+test "they match when the sums outgrow 16 bits" {
+  gpu_us = each(9_000, 55_000, 2_000_000)
+  frames = List.filled(1_100, Frame { cpu_us: 8_000, gpu_us: u32(gpu_us) })
+  expect_plain_scores([frames], device_with(30_000), [Rule {}, Rule { queue: 4, lowest: 64 }])
+}
+
 test "they match with any number of rules" (_seed: u8) {
   queue = 1 + Sim.below(4)
   rules = any_rules(sim.one_of([0, 1, 31, 32, 33, lanes - 1, lanes, lanes + 1, 2 * lanes + 1]))
