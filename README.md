@@ -58,17 +58,27 @@ are rounded up to ticks, of which a refresh has 16,384.
 | `raise_below`, `raise_step`, `patience` | 80, 1, 8 | Rise by the step after this many reports in a row that leave the load below this percentage |
 
 ## Speed
-Rules run 32 at a time in SIMD lanes, on every core. bench/main.stet replays an hour of play
-(216,000 frames) under 4,096 rules. On a 2.7 GHz Xeon:
+bench/library.stet tries a grid of 34,992 rules on 750,000 frames in one call. On an AMD EPYC with
+AVX-512, where AVX2 alone takes about twice as long:
 
-| | One core | Four cores |
-|-|-|-|
-| AVX-512 | 0.8 s | 0.2 s |
-| AVX2 | 1.5 s | 0.4 s |
-| The plain version (from a sample of the rules) | 30 s | |
+| | One core | Four cores | Peak memory on four, with 9 MB of input |
+|-|-|-|-|
+| 40 traces of up to ten minutes | 1.0 s | 0.3 s | 21 MB |
+| 2,500 clips of five seconds | 1.3 s | 0.35 s | 21 MB |
+
+The plain version would take about eight minutes on one core. The speed comes from three things:
+- **Rules run 64 at a time in SIMD lanes, on every core.** Pass all your traces in one call, so that
+  the cores can divide them.
+- **Rules that act alike share a replay.** While no frame misses, for instance, `miss_step` makes no
+  difference, so only about one rule in six is replayed at a time. That needs rules that mostly form
+  a grid, in any order. Unrelated rules take about five times as long.
+- **Ordinary frames use 16-bit lanes.** Those have at most a refresh of processor work, and under four
+  refreshes of work in all. A trace that often has others takes about four times as long.
 
 A trace gets the plain version, and the same scores, if one of its frames has more than 8,191
 refreshes of work (over two minutes at 60 Hz), or if feedback takes more than 60 refreshes.
+
+To read the fast version, start at core/fast.stet, and go on to sheet.stet and replay.stet.
 
 ## What's proved
 For `timeline` and `frame_at`, which are the plain version:
@@ -78,17 +88,18 @@ For `timeline` and `frame_at`, which are the plain version:
 - A frame's scale is the rule's answer to just those reports that had arrived when the frame started.
   It's never below the rule's lowest.
 
-For `try_rules`:
-- Going by the scores that it returns, no kept rule is beaten on all three measures, and a rule is
-  dropped only if another beats it.
+For `try_rules`, only that there's a score for each rule, and that each kept index is a rule's.
 
 ## What's only tested
-- That the SIMD version's scores match the plain version's exactly, so the first three points above
-  are only tested for `try_rules`. The tests use generated traces with ties and long hitches, and
-  test/full_size.sh runs the built vector code on an hour of play.
+- That the SIMD version's scores match the plain version's exactly, so the three points above are
+  only tested for `try_rules`. The tests use generated traces with ties and long hitches, under
+  generated rules and grids. The scripts in test/ run the built vector code at full size.
+- That no kept rule is beaten on all three measures, and that a rule is dropped only if another beats
+  it. This is compared with trying every pair.
 - How a rule answers a report, that a frame starts as soon as it can, and how a timeline adds up to a
   score. These are compared with a separate model that has a clock and real queues.
 - Adding up several traces, the averages, and `Grid`.
 
-Most indexes and sums are proved safe, and the rest are checked at run time. The sums inside the SIMD
-lanes aren't checked: a trace is cut into blocks that are short enough for them to fit, which is tested.
+Most indexes and sums are proved safe, and the rest are checked at run time. The exceptions are in
+the SIMD lanes, and are tested. The 32-bit ones don't check their sums, since a trace is cut into
+stretches that are short enough for them to fit. The 16-bit ones take some differences modulo 2^16.
