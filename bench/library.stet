@@ -1,11 +1,13 @@
 // Times one call of try_rules on a studio's library of captures, or on one of the odder loads that
 // tuning mustn't slow down. The time goes to standard error, and a digest of the whole outcome to
-// standard output, so that two builds can be compared.
+// standard output, so that two builds can be compared. With `plain`, the outcome is worked out
+// from each rule's timelines instead, which takes minutes.
 //
-//     library traces|clips|tiny|scattered|cpu_bound|fast_display
+//     library traces|clips|tiny|scattered|cpu_bound|fast_display [plain]
 
 import pacing { Device, Frame, Grid, Outcome, Rule }
 import random
+import ./reference
 
 type Load = traces | clips | tiny | scattered | cpu_bound | fast_display
 
@@ -76,8 +78,13 @@ fn digest(outcome: Outcome) -> Int {
 }
 
 fn main() -> u8 {
-  [name] = Env.args() else return usage()
-  load = Load.from_name("{name}") else return usage()
+  (name, is_plain) = match Env.args().map(arg => "{arg}") {
+    [only] => (only, false)
+    [first, "plain"] => (first, true)
+    else => return usage()
+  }
+
+  load = Load.from_name(name) else return usage()
 
   var rng = random.new(1)
   device = if load is :fast_display {
@@ -101,7 +108,12 @@ fn main() -> u8 {
   }
 
   started = Clock.monotonic()
-  outcome = pacing.try_rules(traces, device, rules)
+  outcome = if is_plain {
+    reference.outcome(traces, device, rules)
+  } else {
+    pacing.try_rules(traces, device, rules)
+  }
+
   Log.line("{Clock.monotonic() - started}")
 
   frames = traces.sum(trace => trace.size)
@@ -112,6 +124,6 @@ fn main() -> u8 {
 }
 
 fn usage() -> u8 {
-  Log.line("usage: library traces|clips|tiny|scattered|cpu_bound|fast_display")
+  Log.line("usage: library traces|clips|tiny|scattered|cpu_bound|fast_display [plain]")
   2
 }

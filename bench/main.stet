@@ -1,8 +1,9 @@
 // Replays an hour of play under 4,096 rules, times it, and checks a sample of the scores against
 // the plain version.
 
-import pacing { Device, Frame, Grid, Rule, Score }
+import pacing { Device, Frame, Grid }
 import random
+import ./reference
 
 const device = Device { refresh_millihertz: 59_940, feedback_delay_us: 30_000 }
 
@@ -37,16 +38,6 @@ fn hitch(edit rng: random.Rng) -> Int {
   if rng.below(20_000) == 0 { rng.below(5_000_000) } else { 0 }
 }
 
-fn plain_score(frames: [Frame], rule: Rule) -> Score {
-  timings = pacing.timeline(frames, device, rule)
-  Score {
-    frames: timings.size,
-    repeats: timings[timings.size - 1].refresh - timings[0].refresh + 1 - timings.size,
-    total_delay: timings.sum(timing => timing.shown() - timing.start),
-    total_scale: timings.sum(timing => timing.report.scale),
-  }
-}
-
 fn main() -> u8 {
   traces = [hour_of_play()]
   rules = grid.rules()
@@ -56,7 +47,7 @@ fn main() -> u8 {
   Console.print("{rules.size} rules, {traces[0].size} frames: {replayed - started}")
 
   for at in 0..rules.size by sample_stride {
-    expected = plain_score(traces[0], rules[at])
+    expected = reference.score(traces, device, rules[at])
     if outcome.scores[at] != expected {
       Console.print("rule {at} scored {outcome.scores[at]}, and should have scored {expected}")
       return 1
