@@ -56,14 +56,14 @@ pub fn try_rules(
   }
 
   // Just the rules that nothing beats are kept.
-  tested claim if succeeds {
+  claim if succeeds {
     every at in 0..rules.size {
       result.kept.has(at) == not front.is_beaten(result.scores[at], result.scores, ties)
     }
   }
 
   // Whatever is done about ties, nobody is offered a rule when another is better in every way.
-  tested claim if succeeds {
+  claim if succeeds {
     every at in result.kept {
       every other in result.scores {
         own = result.scores[at]
