@@ -26,6 +26,7 @@ pub fn timeline(trace: Trace, rule: Rule) -> List<Timing> {
     result[at].start >= result[at - rule.queue].refresh * ticks_per_refresh
   }
 
+  claim every at in 0..result.size { is_prompt(result[at], result[..at], trace.work[at], rule) }
   claim every at in 0..result.size {
     uses_what_has_arrived(result[at], result[..at], trace.feedback_delay, rule)
   }
@@ -78,6 +79,25 @@ pub spec fn follows(timing: Timing, previous: Timing) -> Bool {
     and timing.refresh >= due
     and (timing.refresh == due or (timing.refresh - 1) * ticks_per_refresh < timing.gpu_done)
     and timing.report.missed == (due * ticks_per_refresh < timing.gpu_done)
+}
+
+// Nothing waits without a reason. A frame starts just as the processor becomes free or the queue
+// gets room, and its graphics work starts as soon as it can and takes no longer than it has to.
+pub spec fn is_prompt(timing: Timing, earlier: [Timing], work: Work, rule: Rule) -> Bool {
+  Report { scale, gpu_time, missed } = timing.report
+  gpu_start = timing.gpu_done - gpu_time
+  (gpu_time - 1) * 64 * 64 < work.gpu * scale * scale
+    and if earlier.last() is some(previous) {
+      is_freed = earlier.size >= rule.queue
+        and timing.start == earlier[earlier.size - rule.queue].refresh * ticks_per_refresh
+      (timing.start == previous.cpu_done or is_freed)
+        and (gpu_start == timing.cpu_done or gpu_start == previous.gpu_done)
+    } else {
+      timing.start == 0
+        and gpu_start == timing.cpu_done
+        and timing.refresh == max(1, timing.gpu_done.ceil_div(ticks_per_refresh))
+        and not missed
+    }
 }
 
 // The scale comes from the reports that had arrived by the frame's start, and from nothing else.

@@ -39,8 +39,35 @@ pub data Report { scale: Scale, gpu_time: Ticks, missed: Bool }
 pub data Controller { scale: Scale = full_scale, load: Ticks = 0, calm_reports: u16 = 0 }
 
 pub fn Controller.after(self, report: Report, rule: Rule) -> Controller {
+  // The load and the thresholds in hundredths of a tick, and the steps that the report calls for.
+  spec level = 100 * result.load
+  spec high = Int(rule.drop_above) * ticks_per_refresh
+  spec low = Int(rule.raise_below) * ticks_per_refresh
+  spec for_load = if level > high { rule.drop_step } else { 0 }
+  spec for_miss = if report.missed { rule.miss_step } else { 0 }
+  spec is_calm = for_load == 0 and for_miss == 0 and level < low
+
   claim never panics
   claim if @scale >= rule.lowest { result.scale >= rule.lowest }
+
+  // The load moves 1/2^smoothing of the way to the report's time, rounded down.
+  claim result.load == @load + (report.gpu_time - @load).floor_div(1 << rule.smoothing)
+
+  // A drop is by the larger step, from the reported frame's scale. A rise takes `patience` calm
+  // reports in a row, and any other report restarts the wait.
+  claim if for_load > 0 or for_miss > 0 {
+    result.scale == max(rule.lowest, min(@scale, report.scale - max(for_load, for_miss)))
+      and result.calm_reports == 0
+  } else if is_calm and @calm_reports + 1 >= rule.patience {
+    result.scale == min(64, @scale + rule.raise_step) and result.calm_reports == 0
+  } else {
+    result.scale == @scale and result.calm_reports == if is_calm { @calm_reports + 1 } else { 0 }
+  }
+
+  // The picture never blurs while the game keeps up, or sharpens while the load isn't light.
+  claim if result.scale < @scale { report.missed or level > high }
+  claim if result.scale > max(@scale, rule.lowest) { level < low }
+  claim min(@load, report.gpu_time) <= result.load <= max(@load, report.gpu_time)
 
   load = @load + ((report.gpu_time - @load) >> rule.smoothing)
   is_heavy = load * 100 > Int(rule.drop_above) * ticks_per_refresh
@@ -64,5 +91,7 @@ pub fn Controller.after(self, report: Report, rule: Rule) -> Controller {
 
 // Graphics time is in proportion to the number of pixels, and is rounded up.
 pub fn gpu_time_at(scale: Scale, at_full_scale: Ticks) -> Ticks {
+  claim 0 <= result * 64 * 64 - at_full_scale * scale * scale < 64 * 64
+
   (at_full_scale * scale * scale).ceil_div(full_scale * full_scale)
 }
