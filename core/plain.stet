@@ -1,5 +1,7 @@
 // The plain version, which replays one rule a frame at a time and records when everything happened.
 
+import ./course { Run, Turn }
+import ./policy { Mind, answers_as_its_rule, shrunk }
 import ./rule { Controller, Report, Rule, Scale, gpu_time_at }
 import ./score { Score }
 import ./trace { Device, Frame, Trace, TraceError, Work, ticks_per_refresh }
@@ -32,11 +34,14 @@ pub fn timeline(trace: Trace, rule: Rule) -> List<Timing> {
   }
 
   claim every timing in result { timing.report.scale >= rule.lowest }
+  claim takes_course(result, Run.of(trace, rule))
 
   var timings = List<Timing>(), controller = Controller {}, reports_read: Size = 0
+  spec run = Run.of(trace, rule)
   for work in trace.work {
     invariant reports_read <= timings.size
       and controller == having_read(timings[..reports_read], rule)
+    invariant takes_course(timings, run) and Mind.of(controller) == run.at(reports_read - 1).mind
 
     start = next_start(timings, rule)
     while reports_read < timings.size
@@ -44,15 +49,48 @@ pub fn timeline(trace: Trace, rule: Rule) -> List<Timing> {
       invariant reports_read <= timings.size
         and controller == having_read(timings[..reports_read], rule)
       invariant every at in 0..reports_read { timings[at].gpu_done + trace.feedback_delay <= start }
+      invariant Mind.of(controller) == run.at(reports_read - 1).mind
 
+      proof answers_as_its_rule(rule, controller, timings[reports_read].report)
+      proof course.takes_its_turn(run, reports_read)
       controller = controller.after(timings[reports_read].report, rule)
       reports_read += 1
     }
 
-    timings.push(draw(work, start, controller.scale, reports_read, timings.last()))
+    spec frame = timings.size
+    proof {
+      course.before_the_first(run, -1)
+      if frame < rule.queue { course.before_the_first(run, frame - rule.queue) }
+      prove start == run.start_of(frame)
+      prove every later in reports_read..frame { run.arrival_of(later) > start } by {
+        course.stays_in_order(run, reports_read, later)
+      }
+
+      course.wants_newest(run, start, frame - 1, reports_read - 1)
+      course.takes_its_turn(run, frame)
+      unfold shrunk(work.gpu, controller.scale)
+    }
+
+    timing = draw(work, start, controller.scale, reports_read, timings.last())
+    prove takes_turn(timing, run.at(frame))
+    timings.push(timing)
   }
 
   timings
+}
+
+pub spec fn takes_course(timings: [Timing], run: Run) -> Bool {
+  every at, timing in timings { takes_turn(timing, run.at(at)) }
+}
+
+pub spec fn takes_turn(timing: Timing, turn: Turn) -> Bool {
+  timing.start == turn.start
+    and timing.cpu_done == turn.cpu_done
+    and timing.gpu_done == turn.gpu_done
+    and timing.refresh == turn.refresh
+    and timing.report.scale == turn.scale
+    and timing.report.gpu_time == turn.gpu_time
+    and timing.report.missed == turn.missed
 }
 
 pub spec fn is_in_order(timings: [Timing]) -> Bool {
