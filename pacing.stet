@@ -3,6 +3,7 @@
 
 pub module
 
+import ./core/course { Trial }
 import ./core/fast
 import ./core/front
 import ./core/grid
@@ -81,6 +82,12 @@ pub fn try_rules(
 
 // Replays one trace under one rule, and returns each frame's times and scale.
 pub fn timeline(frames: [Frame], device: Device, chosen: Rule) -> List<Timing> fails TraceError {
+  claim if succeeds {
+    result.size == frames.size > 0
+      and plain.is_in_order(result)
+      and plain.takes_course(result, Trial.of(device, chosen).on(frames))
+  }
+
   plain.timeline(Trace.new(frames, device), chosen)
 }
 

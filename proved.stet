@@ -1,6 +1,8 @@
-// A law that spans several of the package's calls. Users can't import this file.
+// Laws that span several of the package's calls. Users can't import this file.
 
-import ./core/plain { is_showing }
+import ./core/course { Trial }
+import ./core/plain { is_showing, sums_of }
+import ./core/score { Sums }
 import ./pacing { Device, Frame, Rule }
 
 // Once the first frame has appeared, every refresh shows exactly one frame.
@@ -14,4 +16,30 @@ pub fn one_frame_at(refresh: Int, frames: [Frame], device: Device, rule: Rule) -
     every at in 0..frames.size { is_showing(timings, at, refresh) == (at == shown) }
       and shown < frames.size
   )
+}
+
+// A rule's score is the total over its timelines, one for each trace. `sums_of` says what's
+// counted.
+pub fn adds_up_timelines(
+  traces: [List<Frame>],
+  device: Device,
+  rules: [Rule],
+  at: Size,
+) -> ProofOnly<Bool> {
+  require at < rules.size
+  claim if succeeds { result }
+
+  spec trial = Trial.of(device, rules[at])
+  spec var total = Sums {}
+  for done, frames in traces {
+    invariant total == trial.total(traces[..done])
+
+    timings = pacing.timeline(frames, device, rules[at])
+    spec total = total.plus(sums_of(timings))
+    proof plain.adds_up(timings, trial.on(frames))
+    proof unfold trial.score(frames)
+  }
+
+  scores = plain.scores(traces, device, rules)
+  proof_only(Sums.of(scores[at]) == total)
 }

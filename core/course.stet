@@ -3,12 +3,53 @@
 
 import ./policy { Mind, Policy, shrunk }
 import ./rule { QueueLength, Rule, full_scale }
-import ./trace { Ticks, Trace, Work, ticks_per_refresh }
+import ./score { Sums }
+import ./trace { Device, Frame, Ticks, Trace, Work, exact_ticks, exact_work, ticks_per_refresh }
 
 pub spec data Run { work: List<Work>, delay: Ticks, queue: QueueLength, policy: Policy }
 
 pub spec fn Run.of(trace: Trace, rule: Rule) -> Run {
   Run { work: trace.work, delay: trace.feedback_delay, queue: rule.queue, policy: Policy.of(rule) }
+}
+
+// Everything that decides a replay, apart from the frames.
+pub spec data Trial { device: Device, queue: QueueLength, policy: Policy }
+
+pub spec fn Trial.of(device: Device, rule: Rule) -> Trial {
+  Trial { device, queue: rule.queue, policy: Policy.of(rule) }
+}
+
+pub spec fn Trial.on(self, frames: [Frame]) -> Run {
+  Run {
+    work: frames.map(frame => exact_work(frame, @device)),
+    delay: exact_ticks(@device.feedback_delay_us, @device),
+    queue: @queue,
+    policy: @policy,
+  }
+}
+
+// The score over one trace, and over several.
+pub spec fn Trial.score(self, frames: [Frame]) -> Sums {
+  opaque
+
+  claim result.frames == frames.size
+
+  @on(frames).sums(frames.size)
+}
+
+pub spec fn Trial.total(self, traces: [List<Frame>]) -> Sums {
+  Sums {
+    frames: traces.sum(frames => @score(frames).frames),
+    repeats: traces.sum(frames => @score(frames).repeats),
+    total_delay: traces.sum(frames => @score(frames).total_delay),
+    total_scale: traces.sum(frames => @score(frames).total_scale),
+  }
+}
+
+// The score over this many of the first frames.
+pub spec fn Run.sums(self, frames: Int) -> Sums {
+  Turn { repeats, total_delay, total_scale, .. } = @at(frames - 1)
+  Sums { frames, repeats, total_delay, total_scale }
 }
 
 // What becomes of one frame. The defaults stand for the frames before the first.

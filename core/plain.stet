@@ -1,9 +1,9 @@
 // The plain version, which replays one rule a frame at a time and records when everything happened.
 
-import ./course { Run, Turn }
+import ./course { Run, Trial, Turn }
 import ./policy { Mind, answers_as_its_rule, shrunk }
 import ./rule { Controller, Report, Rule, Scale, gpu_time_at }
-import ./score { Score }
+import ./score { Score, Sums }
 import ./trace { Device, Frame, Trace, TraceError, Work, ticks_per_refresh }
 
 // One frame's course. Times are in ticks since the first frame's start, which is also refresh 0.
@@ -184,7 +184,10 @@ fn draw(work: Work, start: Int, scale: Scale, reports_read: Size, previous: Timi
 }
 
 pub fn score(trace: Trace, rule: Rule) -> Score {
+  claim Sums.of(result) == Run.of(trace, rule).sums(trace.work.size)
+
   timings = timeline(trace, rule)
+  proof adds_up(timings, Run.of(trace, rule))
   refreshes = timings[timings.size - 1].refresh - timings[0].refresh + 1
   Score {
     frames: timings.size,
@@ -194,21 +197,96 @@ pub fn score(trace: Trace, rule: Rule) -> Score {
   }
 }
 
+// What a score means. The repeats are the refreshes that show no new frame, from the first frame's
+// to the last's.
+pub spec fn sums_of(timings: [Timing]) -> Sums {
+  last = timings.last() else return Sums {}
+  Sums {
+    frames: timings.size,
+    repeats: range_list(timings[0].refresh, last.refresh + 1).count(at => not is_new(timings, at)),
+    total_delay: timings.sum(timing => timing.refresh * ticks_per_refresh - timing.start),
+    total_scale: timings.sum(timing => timing.report.scale),
+  }
+}
+
+spec fn is_new(timings: [Timing], refresh: Int) -> Bool {
+  any timing in timings { timing.refresh == refresh }
+}
+
+pub proof fn adds_up(timings: [Timing], run: Run) {
+  require 0 < timings.size <= run.work.size, takes_course(timings, run), is_in_order(timings)
+  claim sums_of(timings) == run.sums(timings.size)
+  claim run.sums(timings.size).repeats
+    == timings[timings.size - 1].refresh - timings[0].refresh + 1 - timings.size
+
+  adds_up_to(timings, run, timings.size - 1)
+}
+
+proof fn adds_up_to(timings: [Timing], run: Run, last: Int) {
+  spec turn = run.at(last)
+  spec first = timings[0].refresh
+
+  require 0 <= last < timings.size <= run.work.size
+  require takes_course(timings, run), is_in_order(timings)
+
+  claim turn.repeats == range_list(first, turn.refresh + 1).count(at => not is_new(timings, at))
+  claim turn.repeats == turn.refresh - first - last
+  claim turn.total_delay
+    == timings[..last + 1].sum(timing => timing.refresh * ticks_per_refresh - timing.start)
+  claim turn.total_scale == timings[..last + 1].sum(timing => timing.report.scale)
+
+  decreases last
+
+  course.takes_its_turn(run, last)
+  prove is_new(timings, timings[last].refresh)
+  if last == 0 {
+    course.before_the_first(run, -1)
+  } else {
+    adds_up_to(timings, run, last - 1)
+    from = timings[last - 1].refresh + 1
+    prove every at in from..turn.refresh { not is_new(timings, at) }
+    prove range_list(from, turn.refresh).count(at => not is_new(timings, at)) == turn.refresh - from
+  }
+}
+
 // Returns each rule's total score over the traces, in the rules' order.
 pub fn scores(traces: [List<Frame>], device: Device, rules: [Rule]) -> List<Score>
     fails TraceError {
+  claim if succeeds { are_totals(result, traces, device, rules) }
+
   if traces.is_empty() { fail :no_frames }
 
   var totals =
     List.filled(rules.size, Score { frames: 0, repeats: 0, total_delay: 0, total_scale: 0 })
-  for frames in traces {
+  for done, frames in traces {
+    invariant are_totals(totals, traces[..done], device, rules)
+
     trace = Trace.new(frames, device)
     for at, rule in rules {
+      invariant totals.size == rules.size
+      invariant every i, each in rules {
+        trial = Trial.of(device, each)
+        Sums.of(totals[i])
+          == trial.total(traces[..done]).plus(if i < at { trial.score(frames) } else { Sums {} })
+      }
+
+      prove Trial.of(device, rule).on(frames) == Run.of(trace, rule)
+      proof unfold Trial.of(device, rule).score(frames)
       totals[at] = totals[at].checked_add(score(trace, rule)) else fail :too_long
     }
   }
 
   totals
+}
+
+pub spec fn are_totals(
+  scores: [Score],
+  traces: [List<Frame>],
+  device: Device,
+  rules: [Rule],
+) -> Bool {
+  scores.size == rules.size
+    and every at, rule in rules { Sums.of(scores[at]) == Trial.of(device, rule).total(traces) }
 }
 
 // Returns the index of the frame that a refresh shows, or none if the first hasn't yet appeared.

@@ -15,7 +15,26 @@ pub data Score {
 
 pub const nothing = Score { frames: 0, repeats: 0, total_delay: 0, total_scale: 0 }
 
+// A Score as the proofs see it, in numbers that have no limits.
+pub spec data Sums { frames: Int = 0, repeats: Int = 0, total_delay: Int = 0, total_scale: Int = 0 }
+
+pub spec fn Sums.of(score: Score) -> Sums {
+  Score { frames, repeats, total_delay, total_scale } = score
+  Sums { frames, repeats, total_delay, total_scale }
+}
+
+pub spec fn Sums.plus(self, other: Sums) -> Sums {
+  Sums {
+    frames: @frames + other.frames,
+    repeats: @repeats + other.repeats,
+    total_delay: @total_delay + other.total_delay,
+    total_scale: @total_scale + other.total_scale,
+  }
+}
+
 pub fn Score.checked_add(self, other: Score) -> Score? {
+  claim if result is some(sum) { Sums.of(sum) == Sums.of(self).plus(Sums.of(other)) }
+
   Score {
     frames: try @frames.checked_add(other.frames),
     repeats: try @repeats.checked_add(other.repeats),

@@ -55,6 +55,10 @@ pub fn Trace.new(frames: [Frame], device: Device) -> Trace fails TraceError {
     }
   }
 
+  claim if succeeds {
+    result.work == frames.map(frame => exact_work(frame, device))
+  }
+
   if frames.is_empty() { fail :no_frames }
 
   var work = List<Work>(), length = 0
@@ -89,6 +93,8 @@ pub fn Extent.of(frames: [Frame], device: Device) -> Extent? {
 }
 
 pub fn Work.of(frame: Frame, device: Device) -> Work {
+  claim result == exact_work(frame, device)
+
   Work { cpu: device.ticks(frame.cpu_us), gpu: device.ticks(frame.gpu_us) }
 }
 
@@ -106,8 +112,14 @@ pub fn Device.ticks(self, micros: u32) -> Ticks {
 pub fn Work.longest_gap(self) -> Int { @cpu + @gpu + ticks_per_refresh }
 
 // Microseconds times millihertz is billionths of a refresh.
-spec fn exact_ticks(micros: Int, device: Device) -> Int {
-  (micros * device.refresh_millihertz * ticks_per_refresh).ceil_div(1_000_000_000)
+pub spec fn exact_ticks(micros: u32, device: Device) -> Ticks {
+  opaque
+
+  (Int(micros) * Int(device.refresh_millihertz) * ticks_per_refresh).ceil_div(1_000_000_000)
+}
+
+pub spec fn exact_work(frame: Frame, device: Device) -> Work {
+  Work { cpu: exact_ticks(frame.cpu_us, device), gpu: exact_ticks(frame.gpu_us, device) }
 }
 
 spec fn longest_replay(frames: [Frame], device: Device) -> Int {
