@@ -1,5 +1,5 @@
 #!/bin/sh
-# Works out test/digests.txt from the plain version alone, which takes about five minutes on four
+# Works out test/digests.txt from the plain version alone, which takes about six minutes on four
 # cores, and fails if it differs. When a score is meant to change, run this with `renew`.
 set -e
 mkdir -p tmp
