@@ -10,6 +10,7 @@ part proofs/wide
 import ./batch { Pipeline, Settings, Tally, Words, max_stretch_frames, max_window, state_in }
 import ./course
 import ./policy { Mind, Policy, followed, shrunk }
+import ./proofs/wide_course
 import ./proofs/wide_lane { Beat, Lane, beat_in, recalls }
 import ./rule { full_scale }
 import ./trace { Work, ticks_per_refresh }
@@ -73,6 +74,9 @@ pub inline fn Recent.of(word: u64) -> Recent {
 // Returns the state in which every rule starts a trace. They all draw the first frame at full
 // scale, so it's known when that will appear, and time is counted from the refresh before.
 pub fn opening(first: Work, pipeline: Pipeline) -> List<Words> {
+  claim result.size == state_size(pipeline)
+  claim wide_course.is_opening(state_in(result, 0), first, pipeline)
+
   refreshes_ago = u16(max(1, (first.cpu + first.gpu).ceil_div(ticks_per_refresh)) - 1)
   start = -i32(refreshes_ago) * period
   recent = Recent { refreshes_ago, arrives: start, answer: full_scale }

@@ -1,0 +1,174 @@
+// Facts about the course of a replay that both widths of lane rely on.
+
+import ../batch { Pipeline }
+import ../course { Run, before_the_first, is_orderly, refresh_for, stays_in_order, takes_its_turn }
+import ../policy { Mind, Policy }
+import ../rule { full_scale }
+import ../trace { ticks_per_refresh }
+import ../wide { max_stretch_ticks }
+
+// The lanes can take this run.
+pub spec fn suits(run: Run, pipeline: Pipeline) -> Bool {
+  run.queue == pipeline.queue
+    and run.delay == pipeline.feedback_delay
+    and run.work.size > 0
+    and every work in run.work { work.cpu + work.gpu + ticks_per_refresh <= max_stretch_ticks }
+}
+
+// The lanes take a trace to follow frames that appeared at each refresh before its first.
+pub spec fn refresh_of(run: Run, frame: Int) -> Int {
+  if frame < 0 { run.at(0).refresh + frame } else { run.at(frame).refresh }
+}
+
+pub spec fn shown_at(run: Run, frame: Int) -> Int { refresh_of(run, frame) * ticks_per_refresh }
+
+// A lane may have another time for a report's arrival, if no frame from `next` on could tell.
+pub spec fn may_arrive_at(run: Run, frame: Int, time: Int, next: Int, window: Int) -> Bool {
+  frame < 0 or every later in next..min(run.work.size, frame + window) {
+    (time <= run.start_of(later)) == (run.arrival_of(frame) <= run.start_of(later))
+  }
+}
+
+// At full scale, the count of calm reports makes no difference.
+pub spec fn thinks_alike(a: Mind, b: Mind) -> Bool {
+  a.scale == b.scale
+    and a.load == b.load
+    and (a.calm_reports == b.calm_reports or a.scale == full_scale)
+}
+
+pub proof fn answers_alike(
+  policy: Policy,
+  a: Mind,
+  b: Mind,
+  scale: Int,
+  gpu_time: Int,
+  missed: Bool,
+) {
+  require thinks_alike(a, b)
+  claim thinks_alike(
+    policy.answer(a, scale, gpu_time, missed),
+    policy.answer(b, scale, gpu_time, missed),
+  )
+
+  unfold policy.answer(a, scale, gpu_time, missed)
+  unfold policy.answer(b, scale, gpu_time, missed)
+}
+
+// With those frames before it, the first frame is like any other.
+pub proof fn takes_its_refresh(run: Run, frame: Int) {
+  spec turn = run.at(frame)
+  spec due = refresh_of(run, frame - 1) + 1
+
+  require 0 <= frame < run.work.size
+
+  claim turn.refresh == max(due, refresh_for(turn.gpu_done)) and turn.missed == (turn.refresh > due)
+  claim turn.repeats == run.at(frame - 1).repeats + turn.refresh - due
+  claim run.start_of(frame) <= shown_at(run, frame - 1)
+
+  takes_its_turn(run, frame)
+  before_the_first(run, -1)
+  is_orderly(run, frame - 1)
+  stays_in_order(run, frame - run.queue, frame - 1)
+}
+
+pub proof fn refreshes_rise(run: Run, earlier: Int, later: Int) {
+  require earlier <= later < run.work.size, run.work.size > 0
+  claim refresh_of(run, later) - refresh_of(run, earlier) >= later - earlier
+
+  if later >= 0 { stays_in_order(run, max(earlier, 0), later) }
+}
+
+pub proof fn starts_rise(run: Run, earlier: Int, later: Int) {
+  require earlier < later <= run.work.size, earlier >= 0
+  claim run.start_of(earlier) <= run.at(later - 1).cpu_done
+
+  takes_its_turn(run, earlier)
+  stays_in_order(run, earlier, later - 1)
+}
+
+// The report from a window ago has always arrived.
+pub proof fn oldest_has_arrived(run: Run, pipeline: Pipeline, frame: Int) {
+  require suits(run, pipeline), pipeline.window() <= frame <= run.work.size
+  claim run.arrival_of(frame - pipeline.window()) <= run.start_of(frame)
+
+  is_orderly(run, frame - pipeline.window())
+  stays_in_order(run, frame - pipeline.window(), frame - run.queue)
+}
+
+// If one of the last few frames missed, the newest has little slack.
+pub proof fn after_a_miss(run: Run, frame: Int, count: Int) {
+  require frame < run.work.size, count >= 0, run.work.size > 0
+  require refresh_of(run, frame) - refresh_of(run, frame - count) > count
+  claim run.at(frame).gpu_done > shown_at(run, frame - count) + ticks_per_refresh
+  claim shown_at(run, frame) - run.at(frame).gpu_done < count * ticks_per_refresh
+  decreases count
+
+  takes_its_refresh(run, frame)
+  is_orderly(run, frame)
+  refreshes_rise(run, frame - count, frame - 1)
+  if not run.at(frame).missed { after_a_miss(run, frame - 1, count - 1) }
+}
+
+// No frame is drawn more than `queue` refreshes before it appears.
+pub proof fn slack_is_short(run: Run, frame: Int) {
+  require 0 <= frame < run.work.size
+  claim run.at(frame).shown() - run.at(frame).gpu_done <= run.queue * ticks_per_refresh
+
+  takes_its_turn(run, frame)
+  is_orderly(run, frame)
+  if refresh_of(run, frame) - refresh_of(run, frame - run.queue) > run.queue {
+    after_a_miss(run, frame, run.queue)
+  } else if frame < run.queue {
+    takes_its_turn(run, 0)
+    before_the_first(run, -1)
+    is_orderly(run, 0)
+    stays_in_order(run, 0, frame)
+    refreshes_rise(run, 0, frame)
+  }
+}
+
+// Reports that haven't arrived make no difference.
+pub proof fn skips_late_reports(run: Run, time: Int, from: Int, newest: Int) {
+  require from <= newest
+  require every later in max(from + 1, 0)..newest + 1 { run.arrival_of(later) > time }
+  claim run.wanted(time, newest) == run.wanted(time, from)
+  decreases newest - from
+
+  unfold run.wanted(time, newest)
+  unfold run.wanted(time, from)
+  if newest > from { skips_late_reports(run, time, from, newest - 1) }
+}
+
+pub proof fn wants_the_last_arrived(run: Run, time: Int, newest: Int) {
+  claim run.wanted(time, newest)
+    == if newest < 0 or run.arrival_of(newest) <= time {
+      run.at(newest).mind.scale
+    } else {
+      run.wanted(time, newest - 1)
+    }
+
+  claim if newest < 0 { run.wanted(time, newest - 1) == run.wanted(time, newest) }
+
+  unfold run.wanted(time, newest)
+  unfold run.wanted(time, newest - 1)
+  if newest < 0 { before_the_first(run, newest) }
+}
+
+// No frame appears more than a stretch after the one before it.
+pub proof fn gaps_are_short(run: Run, pipeline: Pipeline, frame: Int, count: Int) {
+  require suits(run, pipeline), frame < run.work.size, count >= 0
+  claim run.at(frame).shown() - run.at(frame - count).shown() <= count * max_stretch_ticks
+  decreases count
+
+  if count > 0 {
+    gaps_are_short(run, pipeline, frame - 1, count - 1)
+    is_orderly(run, frame - 1)
+    if frame < 0 {
+      before_the_first(run, frame)
+    } else {
+      takes_its_turn(run, frame)
+      is_orderly(run, frame)
+      stays_in_order(run, frame - run.queue, frame - 1)
+    }
+  }
+}
