@@ -5,13 +5,18 @@
 // `queue` before it appears. So a lane needs no clock. It counts its repeats, and keeps the slack
 // between when its last frame was drawn and when that appeared.
 
+part proofs/narrow
+
 import ./batch {
-  Pipeline, Row, Settings, Tally, Words, lanes, max_stretch_frames, max_window, row_of,
+  Pipeline, Row, Settings, Tally, Words, lanes, max_stretch_frames, max_window, row_of, state_in,
 }
+import ./course { refresh_for }
 import ./narrow_state {
-  answer_in, calm_field, lead_in, load_field, missed_in, read_field, recent_field, slack_field,
-  state_size, write_field,
+  answer_in, calm_field, clear_fields, field_in, is_written_up_to, lead_in, load_field,
+  longest_lead, missed_in, read_field, recent_field, slack_field, state_size, write_field,
 }
+import ./policy { Policy, followed, shrunk }
+import ./proofs/narrow_lane { Lane, Stretch, beat_in, misses_since, room_for }
 import ./rule { QueueLength, Scale, full_scale, gpu_time_at }
 import ./trace { Work, ticks_per_refresh }
 
@@ -63,6 +68,11 @@ type Rules {
 }
 
 inline fn Rules.of(settings: Settings) -> Rules {
+  claim result.largest_drop_step == 4 * settings.largest_drop_step
+  claim every k in 0..lanes {
+    if settings.has_rule(k) { result.has(k, settings.policy(k)) }
+  }
+
   // No load gets as high as the top of a u16, so that serves for any higher threshold.
   drop_above = row_of(k => u16(min(settings.drop_above(k), u16.max_value())))
   raise_below = row_of(k => u16(min(settings.raise_below(k), u16.max_value())))
@@ -114,6 +124,8 @@ type State {
 
 // The delay is rounded up to whole refreshes, and this much of a frame's slack makes up for that.
 inline fn rounding_of(pipeline: Pipeline) -> u16 {
+  claim result == (pipeline.window() - pipeline.queue) * ticks_per_refresh - pipeline.feedback_delay
+
   u16(-pipeline.feedback_delay & (ticks_per_refresh - 1))
 }
 
@@ -125,8 +137,14 @@ pub data Shortcuts {
   has_short_frames: Bool,
 }
 
+pub spec fn Shortcuts.fit(self, stretch: [Step]) -> Bool {
+  not @has_short_frames or every step in stretch { step.gpu <= i16.max_value() }
+}
+
 // `lowest` is the lowest scale that any lane may have.
 pub fn Shortcuts.of(stretch: [Step], pipeline: Pipeline, lowest: Scale) -> Shortcuts {
+  claim result.fit(stretch)
+
   Shortcuts {
     // The slack falls short of the queue's length by at least the frame's own work, or else, if the
     // frame follows a miss, by the graphics work of those since.
@@ -139,6 +157,43 @@ pub fn Shortcuts.of(stretch: [Step], pipeline: Pipeline, lowest: Scale) -> Short
   }
 }
 
+// A batch as its stretch begins.
+pub spec data Batch { packed: List<Words>, settings: Settings, stretch: Stretch }
+
+pub spec fn Batch.lane(self, k: Int) -> Lane {
+  opaque
+
+  require 0 <= k < lanes
+  claim result.state == state_in(@packed, k) and result.policy == @settings.policy(k)
+  claim result.stretch == @stretch
+
+  Lane { state: state_in(@packed, k), policy: @settings.policy(k), stretch: @stretch }
+}
+
+pub spec fn Batch.is_sound(self, k: Int) -> Bool {
+  opaque
+
+  require 0 <= k < lanes
+  claim if result { @settings.has_rule(k) }
+
+  @settings.has_rule(k) and @lane(k).is_sound()
+}
+
+spec fn Batch.window(self) -> Int { @stretch.pipeline.window() }
+
+// Lane k has ended with the exact state and totals.
+pub spec fn has_replayed(lane: Lane, packed: [Words], tally: Tally, k: Int) -> Bool {
+  require 0 <= k < lanes
+
+  last = lane.last()
+  lane.ends_in(state_in(packed, k))
+    and tally.repeats[k] == last.repeats
+    and tally.scale[k] == last.total_scale
+    and tally.delay_refreshes[k] == lane.delay_before(lane.stretch.steps.size)
+    and tally.lowest_scale[k] == last.lowest_scale
+    and tally.highest_load[k] >= last.highest_load
+}
+
 // Takes every lane through a stretch.
 pub simd fn replay(
   stretch: [Step],
@@ -149,54 +204,107 @@ pub simd fn replay(
   edit ring: Ring,
   edit tally: Tally,
 ) {
-  require 1 <= stretch.size <= max_stretch_frames, packed.size == state_size(pipeline)
+  spec began = Batch {
+    packed: old packed,
+    settings,
+    stretch: Stretch {
+      pipeline,
+      steps: stretch,
+      has_short_leads: shortcuts.has_short_leads,
+      largest_drop_step: settings.largest_drop_step,
+    },
+  }
 
+  require 1 <= stretch.size <= max_stretch_frames, packed.size == state_size(pipeline)
+  proved require shortcuts.fit(stretch)
+  claim every k in 0..lanes {
+    if began.is_sound(k) { has_replayed(began.lane(k), packed, tally, k) }
+  }
+
+  batch: ProofOnly<Batch> = proof_only(began)
   rules = Rules.of(settings)
-  before = unpack(packed, pipeline, edit ring)
-  repeats_before = queued_repeats(ring, 0, pipeline)
+  before = unpack(packed, pipeline, edit ring, batch)
+  repeats_before = queued_repeats(ring, 0, pipeline, batch)
   after = match pipeline.queue {
-    1 => advance<1>(stretch, shortcuts, pipeline, rules, before, edit ring)
-    2 => advance<2>(stretch, shortcuts, pipeline, rules, before, edit ring)
-    3 => advance<3>(stretch, shortcuts, pipeline, rules, before, edit ring)
-    4 => advance<4>(stretch, shortcuts, pipeline, rules, before, edit ring)
+    1 => advance<1>(stretch, shortcuts, pipeline, rules, before, edit ring, batch)
+    2 => advance<2>(stretch, shortcuts, pipeline, rules, before, edit ring, batch)
+    3 => advance<3>(stretch, shortcuts, pipeline, rules, before, edit ring, batch)
+    4 => advance<4>(stretch, shortcuts, pipeline, rules, before, edit ring, batch)
   }
 
   // A frame's delay is a refresh for each place in the queue, and one for each repeat since it
   // started. Over a stretch, those repeats add up to the last few counts less the few before it.
-  repeats_after = queued_repeats(ring, stretch.size, pipeline)
+  repeats_after = queued_repeats(ring, stretch.size, pipeline, batch)
   queued = i16(pipeline.queue * stretch.size)
   tally.delay_refreshes = row_of(k => u16(queued + repeats_after[k] - repeats_before[k]))
 
+  proof slots_differ(stretch.size - 1, pipeline.window())
   last = (stretch.size - 1) & ring_mask_for(pipeline.window())
   tally.repeats = row_of(k => u16(ring.slots[last].repeats[k]))
   tally.scale = row_of(k => after.total_scale[k] >> 2)
   tally.lowest_scale = row_of(k => after.lowest_scale[k] >> 2)
   tally.highest_load = after.highest_load
-  pack(after, ring, stretch.size, pipeline, edit packed)
+  pack(after, ring, stretch.size, pipeline, edit packed, batch)
 }
 
 // Adds up the counts of the `queue` frames before this one.
-inline fn queued_repeats(ring: Ring, frame: Int, pipeline: Pipeline) -> [i16; lanes] {
+inline fn queued_repeats(
+  ring: Ring,
+  frame: Int,
+  pipeline: Pipeline,
+  batch: ProofOnly<Batch>,
+) -> [i16; lanes] {
+  proved require pipeline == batch.stretch.pipeline and 0 <= frame <= max_stretch_frames
+  proved require ring.has_counts(batch, frame)
+  claim every k in 0..lanes {
+    if batch.is_sound(k) { result[k] == batch.lane(k).queued(frame, pipeline.queue) }
+  }
+
   var sum: [i16; lanes] = [0; lanes]
-  for earlier in frame - pipeline.queue..frame {
-    slot = earlier & ring_mask_for(pipeline.window())
+  for age in 1..pipeline.queue + 1 {
+    invariant every k in 0..lanes {
+      if batch.is_sound(k) { sum[k] == batch.lane(k).queued(frame, age - 1) }
+    }
+
+    proof slots_differ(frame - age, pipeline.window())
+    slot = (frame - age) & ring_mask_for(pipeline.window())
     for k in 0..lanes { sum[k] += ring.slots[slot].repeats[k] }
   }
 
   sum
 }
 
-inline fn unpack(packed: [Words], pipeline: Pipeline, edit ring: Ring) -> State {
+inline fn unpack(
+  packed: [Words],
+  pipeline: Pipeline,
+  edit ring: Ring,
+  batch: ProofOnly<Batch>,
+) -> State {
+  proved require packed == batch.packed and pipeline == batch.stretch.pipeline
+  claim result.has_begun(batch) and ring.has_counts(batch, 0)
+  claim ring.has_answers(batch, -pipeline.window(), 0)
+
   var repeats: Counts = [0; lanes]
-  for age in 1..=pipeline.window() {
+  for age in 1..pipeline.window() + 1 {
+    invariant every k in 0..lanes { repeats[k] == -misses_since(state_in(packed, k), age) }
+    invariant every k in 0..lanes {
+      every frame in 1 - age..0 {
+        (known, beat) = (ring.slots[slot_of(frame, pipeline.window())], batch.lane(k).at(frame))
+        known.repeats[k] == beat.repeats
+          and known.arrives[k] == beat.arrives
+          and known.answer[k] == 4 * beat.mind.scale
+      }
+    }
+
+    proof all_begin(batch, age)
+    proof slots_differ(-age, pipeline.window())
     fields = read_field(packed, calm_field + age)
     slot = -age & ring_mask_for(pipeline.window())
-    ring.slots[slot].repeats = repeats
-    for k in 0..lanes { ring.slots[slot].arrives[k] = -i16(lead_in(fields[k])) }
-    ring.slots[slot].answer = scales_of(k => answer_in(fields[k]))
+    ring.slots[slot].unpack(fields, repeats)
     for k in 0..lanes { repeats[k] -= i16(missed_in(fields[k])) }
   }
 
+  proof all_begin(batch, 1)
   State {
     slack: read_field(packed, slack_field),
     load: read_field(packed, load_field),
@@ -204,22 +312,82 @@ inline fn unpack(packed: [Words], pipeline: Pipeline, edit ring: Ring) -> State 
   }
 }
 
-inline fn pack(state: State, ring: Ring, frames: Int, pipeline: Pipeline, edit packed: [Words]) {
-  packed.fill([0; lanes])
+inline fn Slot.unpack(edit self, fields: Row, repeats: Counts) {
+  claim every k in 0..lanes {
+    @repeats[k] == repeats[k]
+      and @arrives[k] == -Int(lead_in(fields[k]))
+      and @answer[k] == 4 * answer_in(fields[k])
+  }
+
+  @repeats = repeats
+  for k in 0..lanes { @arrives[k] = -i16(lead_in(fields[k])) }
+  @answer = scales_of(k => answer_in(fields[k]))
+}
+
+inline fn Slot.fields(self, before: Slot, last: Slot) -> Row {
+  claim every k in 0..lanes {
+    answer_in(result[k]) == @answer[k] / 4
+      and lead_in(result[k]) == min(longest_lead, last.repeats[k] - @arrives[k])
+      and missed_in(result[k]) == @repeats[k] - before.repeats[k]
+  }
+
+  var fields: Row = [0; lanes]
+  for k in 0..lanes {
+    (lead, missed) = (u16(last.repeats[k] - @arrives[k]), u16(@repeats[k] - before.repeats[k]))
+    fields[k] = recent_field(@answer[k] >> 2, lead, missed)
+  }
+
+  fields
+}
+
+inline fn pack(
+  state: State,
+  ring: Ring,
+  frames: Int,
+  pipeline: Pipeline,
+  edit packed: [Words],
+  batch: ProofOnly<Batch>,
+) {
+  proved require pipeline == batch.stretch.pipeline and packed.size == state_size(pipeline)
+  proved require frames == batch.stretch.steps.size <= max_stretch_frames
+  proved require state.has_ended(batch) and ring.has_counts(batch, frames)
+  proved require ring.has_answers(batch, frames - pipeline.window(), frames)
+  claim every k in 0..lanes {
+    if batch.is_sound(k) { batch.lane(k).ends_in(state_in(packed, k)) }
+  }
+
+  clear_fields(edit packed)
   write_field(edit packed, slack_field, state.slack)
   write_field(edit packed, load_field, state.load)
   write_field(edit packed, calm_field, state.calm_reports)
 
   mask = ring_mask_for(pipeline.window())
   last = (frames - 1) & mask
-  for age in 1..=pipeline.window() {
+  for age in 1..pipeline.window() + 1 {
+    invariant is_written_up_to(packed, calm_field + age)
+    invariant every k in 0..lanes {
+      field_in(state_in(packed, k), slack_field) == state.slack[k]
+        and field_in(state_in(packed, k), load_field) == state.load[k]
+        and field_in(state_in(packed, k), calm_field) == state.calm_reports[k]
+    }
+
+    invariant every k in 0..lanes {
+      if batch.is_sound(k) {
+        every newer in 1..age {
+          batch.lane(k).recalls(field_in(state_in(packed, k), calm_field + newer), newer)
+        }
+      }
+    }
+
     // Once a frame has left the queue, its misses no longer matter, and are packed as none.
     (slot, before) = ((frames - age) & mask, (frames - age - Int(age < pipeline.queue)) & mask)
-    fields = row_of(k => {
-      lead = u16(ring.slots[last].repeats[k] - ring.slots[slot].arrives[k])
-      missed = u16(ring.slots[slot].repeats[k] - ring.slots[before].repeats[k])
-      recent_field(ring.slots[slot].answer[k] >> 2, lead, missed)
-    })
+    fields = ring.slots[slot].fields(ring.slots[before], ring.slots[last])
+    proof slots_differ(frames - 1, pipeline.window())
+    proof slots_differ(frames - age, pipeline.window())
+    proof slots_differ(frames - age - 1, pipeline.window())
+    prove every k in 0..lanes {
+      if batch.is_sound(k) { batch.lane(k).recalls(fields[k], age) }
+    }
 
     write_field(edit packed, calm_field + age, fields)
   }
@@ -233,8 +401,16 @@ simd fn advance<queue>(
   rules: Rules,
   state: State,
   edit ring: Ring,
+  batch: ProofOnly<Batch>,
 ) -> State {
   require 1 <= stretch.size <= max_stretch_frames
+  proved require stretch == batch.stretch.steps and pipeline == batch.stretch.pipeline
+  proved require queue == pipeline.queue and rules.are_for(batch) and state.has_begun(batch)
+  proved require shortcuts.has_short_leads == batch.stretch.has_short_leads
+    and shortcuts.fit(stretch)
+  proved require ring.has_counts(batch, 0) and ring.has_answers(batch, -pipeline.window(), 0)
+  claim result.has_ended(batch) and ring.has_counts(batch, stretch.size)
+  claim ring.has_answers(batch, stretch.size - pipeline.window(), stretch.size)
 
   window = pipeline.window()
   (mask, rounding) = (ring_mask_for(window), rounding_of(pipeline))
@@ -251,10 +427,23 @@ simd fn advance<queue>(
   // Each frame's report is answered during the next frame, so that the processor has two separate
   // jobs to overlap.
   var drawn_scale: Scales = [0; lanes], gpu_time: Row = [0; lanes], missed_ticks: Row = [0; lanes]
+  proof all_begin(batch, 1)
+  proof slots_differ(-1, window)
   for frame, step in stretch {
+    spec answered = max(frame - 2, -1)
+
     invariant every k in 0..lanes {
       0 <= repeats[k] <= 3 * frame and total_scale[k] <= top_scale * frame
     }
+
+    invariant ring.has_counts(batch, frame)
+      and ring.has_answers(batch, frame - window, answered + 1)
+    invariant have_drawn(batch, frame - 1, slack, repeats, total_scale)
+    invariant frame == 0 or have_reported(batch, frame - 1, drawn_scale, gpu_time, missed_ticks)
+    invariant have_followed(batch, answered, load)
+    invariant have_answered(batch, answered, wanted, calm_reports)
+    invariant have_noted(batch, answered, lowest_scale, highest_load)
+    invariant not has_low_loads or (are_low(batch, load) and are_low(batch, gpu_time))
 
     // A report from fewer frames ago would need too long a lead. The shortcut doesn't hold for
     // those that depend on frames before the stretch.
@@ -266,48 +455,94 @@ simd fn advance<queue>(
     freed = if queue == 1 { repeats } else { ring.slots[(frame - queue) & mask].repeats }
     var scale = copy ring.slots[(frame - window) & mask].answer, deadline: [i16; lanes] = [0; lanes]
     for k in 0..lanes { deadline[k] = freed[k] }
+    proof slots_differ(frame - queue, window)
+    proof slots_differ(frame - window, window)
+    proof all_choose(batch, frame, frame - window)
+    prove have_deadlines(batch, frame, 0, deadline)
+    prove window == 1 or have_chosen(batch, frame, frame - window, scale)
     for newer in 0..window - max(2, least_age) {
       invariant every k in 0..lanes { deadline[k] >= -1_000 - newer }
+      invariant have_deadlines(batch, frame, newer, deadline)
+      invariant window == 1 or have_chosen(batch, frame, frame - window + newer, scale)
 
+      proof slots_differ(frame - window + 1 + newer, window)
+      proof all_choose(batch, frame, frame - window + 1 + newer)
       take_if_arrived(edit scale, ring.slots[(frame - window + 1 + newer) & mask], deadline)
       for k in 0..lanes { deadline[k] -= 1 }
     }
 
+    proof slots_differ(frame - 1, window)
     last = (frame - 1) & mask
     if frame > 0 {
+      proof all_take_a_beat(batch, frame - 1)
       if has_low_loads {
-        follow_low(edit load, gpu_time, rules)
+        follow_low(edit load, gpu_time, rules, batch)
       } else {
-        follow(edit load, gpu_time, rules)
+        follow(edit load, gpu_time, rules, batch)
       }
 
-      answer(edit wanted, edit calm_reports, load, drawn_scale, missed_ticks, rules)
+      prove have_followed(batch, frame - 1, load)
+      answer(
+        edit wanted,
+        edit calm_reports,
+        load,
+        drawn_scale,
+        missed_ticks,
+        rules,
+        batch,
+        proof_only(frame - 1),
+      )
       ring.slots[last].answer = wanted
       for k in 0..lanes { lowest_scale[k] = min(lowest_scale[k], wanted[k]) }
       note_load<queue>(edit highest_load, load, missed_ticks, rules)
     }
 
+    prove have_followed(batch, frame - 1, load)
+      and have_answered(batch, frame - 1, wanted, calm_reports)
+    prove have_noted(batch, frame - 1, lowest_scale, highest_load)
+    prove ring.has_counts(batch, frame) and ring.has_answers(batch, frame - window, frame)
+    proof all_choose(batch, frame, frame - 1)
     if window == 1 {
       scale = wanted
     } else if least_age == 1 {
       take_if_arrived(edit scale, ring.slots[last], deadline)
     }
 
+    prove have_chosen(batch, frame, frame - batch.stretch.least_age(frame), scale)
+    proof all_take_a_beat(batch, frame)
     drawn_scale = scale
     gpu_time = gpu_times(step.gpu, scale)
+    prove every k in 0..lanes {
+      if batch.is_sound(k) {
+        lane = batch.lane(k)
+        scale[k] == 4 * lane.at(frame).scale
+          and gpu_time[k] == lane.at(frame).gpu_time
+          and freed[k] == lane.freed_for(frame)
+      }
+    }
+
     missed_ticks = draw<queue>(edit slack, gpu_time, step.room, freed, repeats)
     for k in 0..lanes { repeats[k] += i16(missed_ticks[k] >> 14) }
     for k in 0..lanes { total_scale[k] += scale[k] }
 
-    slot = frame & mask
-    ring.slots[slot].repeats = repeats
-    for k in 0..lanes {
-      ring.slots[slot].arrives[k] = repeats[k] - i16(lead_for(slack[k], rounding))
-    }
+    prove have_reported(batch, frame, drawn_scale, gpu_time, missed_ticks)
+    prove have_drawn(batch, frame, slack, repeats, total_scale)
+    ring.note(frame, mask, repeats, slack, rounding, batch)
   }
 
-  follow(edit load, gpu_time, rules)
-  answer(edit wanted, edit calm_reports, load, drawn_scale, missed_ticks, rules)
+  proof all_take_a_beat(batch, stretch.size - 1)
+  proof slots_differ(stretch.size - 1, window)
+  follow(edit load, gpu_time, rules, batch)
+  answer(
+    edit wanted,
+    edit calm_reports,
+    load,
+    drawn_scale,
+    missed_ticks,
+    rules,
+    batch,
+    proof_only(stretch.size - 1),
+  )
   ring.slots[(stretch.size - 1) & mask].answer = wanted
 
   // At full scale the count of calm reports makes no difference, and without it more lanes have
@@ -322,7 +557,49 @@ simd fn advance<queue>(
   }
 }
 
+// Puts a frame's counts in the ring, in place of the oldest's.
+inline fn Ring.note(
+  edit self,
+  frame: Int,
+  mask: Int,
+  repeats: Counts,
+  slack: Row,
+  rounding: u16,
+  batch: ProofOnly<Batch>,
+) {
+  spec window = batch.window()
+
+  proved require 0 <= frame < batch.stretch.steps.size <= max_stretch_frames
+  proved require mask == ring_mask_for(window) and rounding == batch.stretch.rounding()
+  proved require @has_counts(batch, frame) and @has_answers(batch, frame - window, frame)
+  proved require every k in 0..lanes {
+    beat = batch.lane(k).at(frame)
+    if batch.is_sound(k) { slack[k] == beat.slack and repeats[k] == beat.repeats }
+  }
+
+  claim @has_counts(batch, frame + 1) and @has_answers(batch, frame + 1 - window, frame)
+
+  proof all_take_a_beat(batch, frame)
+  proof slots_differ(frame, window)
+  @slots[frame & mask].count(repeats, slack, rounding)
+}
+
+inline fn Slot.count(edit self, repeats: Counts, slack: Row, rounding: u16) {
+  claim @answer == old @answer
+  claim every k in 0..lanes {
+    @repeats[k] == repeats[k]
+      and @arrives[k] == repeats[k] - (Int(slack[k]) + rounding) / ticks_per_refresh
+  }
+
+  @repeats = repeats
+  for k in 0..lanes { @arrives[k] = repeats[k] - i16(lead_for(slack[k], rounding)) }
+}
+
 inline fn take_if_arrived(edit scale: Scales, slot: Slot, deadline: [i16; lanes]) {
+  claim every k in 0..lanes {
+    scale[k] == if slot.arrives[k] < deadline[k] { slot.answer[k] } else { (old scale)[k] }
+  }
+
   for k in 0..lanes {
     newer = slot.answer[k]
     scale[k] = if slot.arrives[k] < deadline[k] { newer } else { scale[k] }
@@ -331,6 +608,12 @@ inline fn take_if_arrived(edit scale: Scales, slot: Slot, deadline: [i16; lanes]
 
 // The time saved is rounded down, and the share saved is 2^16 less the scale's square.
 inline fn gpu_times(at_full_scale: u16, scale: Scales) -> Row {
+  claim every k in 0..lanes {
+    if scale[k] >= 4 and scale[k] % 4 == 0 { result[k] == shrunk(at_full_scale, scale[k] / 4) }
+  } by {
+    shrinks_by_its_square(at_full_scale, scale[k])
+  }
+
   row_of(k => at_full_scale - u16((u32(at_full_scale) * u32(0 -% scale[k] *% scale[k])) >> 16))
 }
 
@@ -343,6 +626,13 @@ inline fn draw<queue>(
   freed: Counts,
   repeats: Counts,
 ) -> Row {
+  claim every k in 0..lanes {
+    left = room_for(queue, (old slack)[k], cpu_room, freed[k] == repeats[k]) - gpu_time[k]
+    if left >= -3 * ticks_per_refresh {
+      result[k] == max(0, refresh_for(-left)) * ticks_per_refresh and slack[k] == left + result[k]
+    }
+  }
+
   var missed_ticks: Row = [0; lanes]
   for k in 0..lanes {
     // After a miss in the queue, the processor is so far ahead that it can't hold this frame up.
@@ -367,12 +657,19 @@ inline fn draw<queue>(
 
 // The whole refreshes in the sum of these two, which may not fit a u16.
 inline fn lead_for(slack: u16, rounding: u16) -> u16 {
+  claim result == (Int(slack) + rounding) / ticks_per_refresh
+
   (slack >> 14) + (((slack & (period - 1)) + rounding) >> 14)
 }
 
 // With a queue of one, most heavy frames also miss, so it pays to leave out those for which the
 // miss decides the drop.
 inline fn note_load<queue>(edit highest: Row, load: Row, missed_ticks: Row, rules: Rules) {
+  claim every k in 0..lanes {
+    is_left_out = queue == 1 and min(missed_ticks[k], rules.miss_step[k]) >= rules.largest_drop_step
+    highest[k] == max((old highest)[k], if is_left_out { 0 } else { load[k] })
+  }
+
   for k in 0..lanes {
     miss_drop = min(missed_ticks[k], rules.miss_step[k])
     is_left_out = queue == 1 and miss_drop >= rules.largest_drop_step
@@ -382,8 +679,16 @@ inline fn note_load<queue>(edit highest: Row, load: Row, missed_ticks: Row, rule
 
 // Moves the load toward a report's graphics time. Their difference has 17 bits, and where it's
 // negative, its low 16 are too high by the borrow.
-inline fn follow(edit load: Row, gpu_time: Row, rules: Rules) {
+inline fn follow(edit load: Row, gpu_time: Row, rules: Rules, batch: ProofOnly<Batch>) {
+  claim every k in 0..lanes {
+    policy = batch.lane(k).policy
+    if rules.has(k, policy) {
+      load[k] == followed((old load)[k], gpu_time[k], policy.smoothing)
+    }
+  }
+
   for k in 0..lanes {
+    proof follows_by_borrowing(load[k], gpu_time[k], batch.lane(k).policy.smoothing)
     borrow = rules.borrow[k]
     moved = load[k] +% ((gpu_time[k] -% load[k]) >> Int(rules.smoothing[k] & 15))
     load[k] = if gpu_time[k] < load[k] { moved -% borrow } else { moved }
@@ -391,8 +696,16 @@ inline fn follow(edit load: Row, gpu_time: Row, rules: Rules) {
 }
 
 // The same where both fit an i16, and so does their difference.
-inline fn follow_low(edit load: Row, gpu_time: Row, rules: Rules) {
+inline fn follow_low(edit load: Row, gpu_time: Row, rules: Rules, batch: ProofOnly<Batch>) {
+  claim every k in 0..lanes {
+    policy = batch.lane(k).policy
+    if rules.has(k, policy) and max((old load)[k], gpu_time[k]) <= i16.max_value() {
+      load[k] == followed((old load)[k], gpu_time[k], policy.smoothing)
+    }
+  }
+
   for k in 0..lanes {
+    proof unfold followed(load[k], gpu_time[k], batch.lane(k).policy.smoothing)
     load[k] = load[k] +% u16.wrap(i16.wrap(gpu_time[k] -% load[k]) >> Int(rules.smoothing[k] & 15))
   }
 }
@@ -407,8 +720,38 @@ inline fn answer(
   scale: Scales,
   missed_ticks: Row,
   rules: Rules,
+  batch: ProofOnly<Batch>,
+  frame: ProofOnly<Int>,
 ) {
+  proved require 0 <= frame < batch.stretch.steps.size and rules.are_for(batch)
+  proved require have_answered(batch, frame - 1, wanted, calm_reports)
+  proved require have_followed(batch, frame, load)
+  proved require every k in 0..lanes {
+    if batch.is_sound(k) {
+      beat = batch.lane(k).at(frame)
+      scale[k] == 4 * beat.scale and missed_ticks[k] == beat.missed * ticks_per_refresh
+    }
+  }
+
+  claim have_answered(batch, frame, wanted, calm_reports)
+
+  proof all_take_a_beat(batch, frame)
   for k in 0..lanes {
+    invariant every other in 0..lanes {
+      if batch.is_sound(other) {
+        mind = batch.lane(other).at(if other < k { frame } else { frame - 1 }).mind
+        wanted[other] == 4 * mind.scale and calm_reports[other] == mind.calm_reports
+      }
+    }
+
+    spec lane = batch.lane(k)
+    spec beat = lane.at(frame)
+    proof unfold lane.policy.answer(
+      lane.at(frame - 1).mind,
+      beat.scale,
+      beat.gpu_time,
+      beat.missed > 0,
+    )
     (drop_step, raise_step) = (rules.drop_step[k], rules.raise_step[k])
     miss_drop = min(missed_ticks[k], rules.miss_step[k])
     drop = if load[k] > rules.drop_above[k] { max(drop_step, miss_drop) } else { miss_drop }

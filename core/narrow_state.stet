@@ -1,7 +1,7 @@
 // How a narrow lane's state is packed between stretches, and how it's turned into a wide lane's and
 // back.
 
-import ./batch { Pipeline, Row, Words, lanes, row_of }
+import ./batch { Pipeline, Row, Words, lanes, row_of, state_in }
 import ./rule { full_scale }
 import ./trace { ticks_per_refresh }
 import ./wide { Clocks, Memory, Recent }
@@ -17,9 +17,15 @@ pub fn state_size(pipeline: Pipeline) -> Int { (3 + pipeline.window()).ceil_div(
 // A recent frame's field has its answer, the refreshes that it missed, and its report's lead, which
 // is how many refreshes sooner it arrives than it would with no slack and no later misses. A longer
 // lead than this makes no difference, since the report is in time for any frame.
-const longest_lead = 127
+pub const longest_lead = 127
 
 pub inline fn recent_field(answer: u16, lead: u16, missed: u16) -> u16 {
+  claim if answer <= full_scale {
+    answer_in(result) == answer
+      and lead_in(result) == min(lead, longest_lead)
+      and missed_in(result) == missed
+  }
+
   answer | (min(lead, longest_lead) << 7) | (missed << 14)
 }
 
@@ -27,20 +33,90 @@ pub inline fn answer_in(field: u16) -> u16 { field & 127 }
 pub inline fn lead_in(field: u16) -> u16 { (field >> 7) & 127 }
 pub inline fn missed_in(field: u16) -> u16 { field >> 14 }
 
+pub spec fn field_in(state: [u64], field: Int) -> u16 {
+  opaque
+
+  if 0 <= field < 4 * state.size { quarter_of(state[field / 4], field % 4) } else { 0 }
+}
+
+spec fn quarter_of(word: u64, quarter: Int) -> u16 {
+  require 0 <= quarter < 4
+
+  u16.wrap(word >> (16 * quarter))
+}
+
 pub inline fn read_field(packed: [Words], field: Size) -> Row {
+  claim every k in 0..lanes { result[k] == field_in(state_in(packed, k), field) }
+
+  prove every k in 0..lanes {
+    if field < 4 * packed.size {
+      field_in(state_in(packed, k), field) == u16.wrap(packed[field >> 2][k] >> (16 * (field & 3)))
+    }
+  } by {
+    unfold field_in(state_in(packed, k), field)
+  }
+
   row_of(k => u16.wrap(packed[field >> 2][k] >> (16 * (field & 3))))
 }
 
-// The words have to start as zeros.
+// The fields before this one have been written, and the rest are still zeros.
+pub spec fn is_written_up_to(packed: [Words], next: Int) -> Bool {
+  every k in 0..lanes {
+    every field in next..4 * packed.size { field_in(state_in(packed, k), field) == 0 }
+  }
+}
+
+pub inline fn clear_fields(edit packed: [Words]) {
+  claim is_written_up_to(packed, 0)
+
+  packed.fill([0; lanes])
+  prove every k in 0..lanes {
+    every field in 0..4 * packed.size { field_in(state_in(packed, k), field) == 0 }
+  } by {
+    unfold field_in(state_in(packed, k), field)
+  }
+}
+
 pub inline fn write_field(edit packed: [Words], field: Size, row: Row) {
+  proved require is_written_up_to(packed, field)
+  claim is_written_up_to(packed, field + 1)
+  claim every k in 0..lanes { field_in(state_in(packed, k), field) == row[k] }
+  claim every k in 0..lanes {
+    every other in 0..field {
+      field_in(state_in(packed, k), other) == field_in(state_in(old packed, k), other)
+    }
+  }
+
   for k in 0..lanes { packed[field >> 2][k] |= u64(row[k]) << (16 * (field & 3)) }
+  prove every k in 0..lanes {
+    every other in 0..4 * packed.size {
+      field_in(state_in(packed, k), other)
+        == if other == field { row[k] } else { field_in(state_in(old packed, k), other) }
+    }
+  } by {
+    unfold field_in(state_in(packed, k), other)
+    unfold field_in(state_in(old packed, k), other)
+    unfold field_in(state_in(old packed, k), field)
+    sets_a_quarter((old packed)[field / 4][k], field % 4, row[k], other % 4)
+  }
+}
+
+proof fn sets_a_quarter(word: u64, quarter: Int, value: u16, other: Int) {
+  require 0 <= quarter < 4, 0 <= other < 4, quarter_of(word, quarter) == 0
+  claim quarter_of(word | u64(u64(value) << (16 * quarter)), other)
+    == if other == quarter { value } else { quarter_of(word, other) }
+
+  cases quarter, other
 }
 
 // Returns the state in which every rule starts a trace, with this much slack to its first frame.
 pub fn opening(slack: u16, pipeline: Pipeline) -> List<Words> {
   var packed: List<Words> = List.filled(state_size(pipeline), [0; lanes])
+  clear_fields(edit packed)
   write_field(edit packed, slack_field, [slack; lanes])
-  for age in 1..=pipeline.window() {
+  for age in 1..pipeline.window() + 1 {
+    invariant is_written_up_to(packed, calm_field + age)
+
     write_field(edit packed, calm_field + age, [recent_field(full_scale, 0, 0); lanes])
   }
 
@@ -60,11 +136,13 @@ pub fn from_wide(states: [Words], pipeline: Pipeline, count: Int, edit packed: [
     calm_reports[k] = memory.calm_reports
   }
 
-  packed.fill([0; lanes])
+  clear_fields(edit packed)
   write_field(edit packed, slack_field, slack)
   write_field(edit packed, load_field, load)
   write_field(edit packed, calm_field, calm_reports)
-  for age in 1..=pipeline.window() {
+  for age in 1..pipeline.window() + 1 {
+    invariant is_written_up_to(packed, calm_field + age)
+
     var fields: Row = [0; lanes]
     for k in 0..count {
       recent = Recent.of(states[1 + age][k])
