@@ -16,6 +16,7 @@ import ./narrow_state {
   longest_lead, missed_in, read_field, recent_field, slack_field, state_size, write_field,
 }
 import ./policy { Policy, followed, shrunk }
+import ./proofs/narrow_course
 import ./proofs/narrow_lane { Lane, Stretch, beat_in, misses_since, room_for }
 import ./rule { QueueLength, Scale, full_scale, gpu_time_at }
 import ./trace { Work, ticks_per_refresh }
@@ -144,6 +145,13 @@ pub spec fn Shortcuts.fit(self, stretch: [Step]) -> Bool {
 // `lowest` is the lowest scale that any lane may have.
 pub fn Shortcuts.of(stretch: [Step], pipeline: Pipeline, lowest: Scale) -> Shortcuts {
   claim result.fit(stretch)
+  claim if result.has_short_leads {
+    every step in stretch { narrow_course.has_short_lead(step, pipeline, lowest) }
+  }
+
+  prove every step in stretch { gpu_time_at(lowest, step.gpu) == shrunk(step.gpu, lowest) } by {
+    unfold shrunk(step.gpu, lowest)
+  }
 
   Shortcuts {
     // The slack falls short of the queue's length by at least the frame's own work, or else, if the
