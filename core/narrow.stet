@@ -373,12 +373,7 @@ inline fn pack(
   last = (frames - 1) & mask
   for age in 1..pipeline.window() + 1 {
     invariant is_written_up_to(packed, calm_field + age)
-    invariant every k in 0..lanes {
-      field_in(state_in(packed, k), slack_field) == state.slack[k]
-        and field_in(state_in(packed, k), load_field) == state.load[k]
-        and field_in(state_in(packed, k), calm_field) == state.calm_reports[k]
-    }
-
+    invariant narrow_state.begins_with(packed, state.slack, state.load, state.calm_reports)
     invariant every k in 0..lanes {
       if batch.is_sound(k) {
         every newer in 1..age {

@@ -2,9 +2,13 @@
 // back.
 
 import ./batch { Pipeline, Row, Words, lanes, row_of, state_in }
+import ./proofs/widths {
+  is_narrowed, is_narrowed_field, is_widened, is_widened_word, refreshes_since,
+}
 import ./rule { full_scale }
 import ./trace { ticks_per_refresh }
 import ./wide { Clocks, Memory, Recent }
+import ./proofs/wide_lane
 
 // A lane's state is a list of 16-bit fields: these three, and then one for each recent frame,
 // newest first.
@@ -63,6 +67,14 @@ pub inline fn read_field(packed: [Words], field: Size) -> Row {
 pub spec fn is_written_up_to(packed: [Words], next: Int) -> Bool {
   every k in 0..lanes {
     every field in next..4 * packed.size { field_in(state_in(packed, k), field) == 0 }
+  }
+}
+
+pub spec fn begins_with(packed: [Words], slack: Row, load: Row, calm_reports: Row) -> Bool {
+  every k in 0..lanes {
+    field_in(state_in(packed, k), slack_field) == slack[k]
+      and field_in(state_in(packed, k), load_field) == load[k]
+      and field_in(state_in(packed, k), calm_field) == calm_reports[k]
   }
 }
 
@@ -126,8 +138,23 @@ pub fn opening(slack: u16, pipeline: Pipeline) -> List<Words> {
 // Turns the first `count` states of a batch from wide to narrow. Returns false if one doesn't fit,
 // as when a lane is still catching up after a hitch.
 pub fn from_wide(states: [Words], pipeline: Pipeline, count: Int, edit packed: [Words]) -> Bool {
+  require count <= lanes, packed.size == state_size(pipeline)
+  claim if result {
+    every k in 0..count {
+      is_narrowed(state_in(states, k), state_in(packed, k), pipeline)
+    }
+  }
+
   var slack: Row = [0; lanes], load: Row = [0; lanes], calm_reports: Row = [0; lanes]
   for k in 0..count {
+    invariant every done in 0..k {
+      newest = wide_lane.beat_in(state_in(states, done), 1)
+      newest.cpu_done <= wide_lane.beat_in(state_in(states, done), pipeline.queue).shown
+        and slack[done] == -newest.gpu_done
+        and load[done] == newest.mind.load < u16.max_value()
+        and calm_reports[done] == newest.mind.calm_reports
+    }
+
     (clocks, memory) = (Clocks.of(states[0][k]), Memory.of(states[1][k]))
     freed = -Int(Recent.of(states[1 + pipeline.queue][k]).refreshes_ago) * ticks_per_refresh
     if clocks.cpu_done > freed or memory.load >= u16.max_value() { return false }
@@ -142,9 +169,20 @@ pub fn from_wide(states: [Words], pipeline: Pipeline, count: Int, edit packed: [
   write_field(edit packed, calm_field, calm_reports)
   for age in 1..pipeline.window() + 1 {
     invariant is_written_up_to(packed, calm_field + age)
+    invariant begins_with(packed, slack, load, calm_reports)
+    invariant every k in 0..count {
+      every newer in 1..age {
+        field = field_in(state_in(packed, k), calm_field + newer)
+        is_narrowed_field(state_in(states, k), field, pipeline, newer)
+      }
+    }
 
     var fields: Row = [0; lanes]
     for k in 0..count {
+      invariant every done in 0..k {
+        is_narrowed_field(state_in(states, done), fields[done], pipeline, age)
+      }
+
       recent = Recent.of(states[1 + age][k])
       before = if age < pipeline.queue {
         Recent.of(states[2 + age][k]).refreshes_ago
@@ -161,27 +199,78 @@ pub fn from_wide(states: [Words], pipeline: Pipeline, count: Int, edit packed: [
     write_field(edit packed, calm_field + age, fields)
   }
 
+  prove every k in 0..count {
+    is_narrowed(state_in(states, k), state_in(packed, k), pipeline)
+  } by {
+    unfold is_narrowed(state_in(states, k), state_in(packed, k), pipeline)
+  }
+
   true
 }
 
 // The reverse. A report's arrival has been rounded up to a refresh, which changes nothing as long
 // as frames start at refreshes. So the next `window` frames have to be ordinary ones.
 pub fn to_wide(packed: [Words], pipeline: Pipeline, edit states: [Words]) {
+  require states.size == wide.state_size(pipeline)
+  claim every k in 0..lanes {
+    is_widened(state_in(packed, k), state_in(states, k), pipeline)
+  }
+
   var refreshes_ago: Row = [0; lanes]
-  for age in 1..=pipeline.window() {
-    for k, field in read_field(packed, calm_field + age) {
-      arrives = i32((latest_arrival(pipeline, age) - Int(lead_in(field))) * ticks_per_refresh)
-      states[1 + age][k] =
-        Recent { refreshes_ago: refreshes_ago[k], arrives, answer: u8(answer_in(field)) }.word()
-      if age < pipeline.queue { refreshes_ago[k] += 1 + missed_in(field) }
+  for age in 1..pipeline.window() + 1 {
+    invariant every k in 0..lanes {
+      refreshes_ago[k] == refreshes_since(state_in(packed, k), min(age, pipeline.queue))
+    }
+
+    invariant every k in 0..lanes {
+      every newer in 1..age {
+        is_widened_word(state_in(packed, k), states[1 + newer][k], pipeline, newer)
+      }
+    }
+
+    fields = read_field(packed, calm_field + age)
+    widen_fields(fields, refreshes_ago, latest_arrival(pipeline, age), edit states[1 + age])
+    if age < pipeline.queue {
+      for k in 0..lanes { refreshes_ago[k] += 1 + missed_in(fields[k]) }
     }
   }
 
+  spec recents = states
   (slack, load) = (read_field(packed, slack_field), read_field(packed, load_field))
   for k, calm_reports in read_field(packed, calm_field) {
+    invariant every at in 2..states.size { states[at] == recents[at] }
+    invariant every done in 0..k {
+      (clocks, memory) = (Clocks.of(states[0][done]), Memory.of(states[1][done]))
+      clocks.cpu_done == -Int(refreshes_ago[done]) * ticks_per_refresh
+        and clocks.gpu_done == -Int(slack[done])
+        and memory.load == load[done]
+        and memory.calm_reports == field_in(state_in(packed, done), calm_field)
+    }
+
     cpu_done = -i32(refreshes_ago[k]) * ticks_per_refresh
     states[0][k] = Clocks { cpu_done, gpu_done: -i32(slack[k]) }.word()
     states[1][k] = Memory { load: load[k], calm_reports }.word()
+  }
+
+  prove every k in 0..lanes {
+    is_widened(state_in(packed, k), state_in(states, k), pipeline)
+  } by {
+    unfold is_widened(state_in(packed, k), state_in(states, k), pipeline)
+  }
+}
+
+inline fn widen_fields(fields: Row, refreshes_ago: Row, latest: Int, edit words: Words) {
+  claim every k in 0..lanes {
+    recent = Recent.of(words[k])
+    recent.refreshes_ago == refreshes_ago[k]
+      and recent.arrives == (latest - lead_in(fields[k])) * ticks_per_refresh
+      and recent.answer == answer_in(fields[k])
+  }
+
+  for k, field in fields {
+    arrives = i32((latest - Int(lead_in(field))) * ticks_per_refresh)
+    words[k] =
+      Recent { refreshes_ago: refreshes_ago[k], arrives, answer: u8(answer_in(field)) }.word()
   }
 }
 

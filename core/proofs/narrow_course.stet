@@ -5,7 +5,7 @@ import ../course { Run, before_the_first, is_orderly, stays_in_order, takes_its_
 import ../narrow { Step }
 import ../narrow_state { calm_field, field_in, longest_lead, state_size }
 import ../policy { shrunk }
-import ../trace { ticks_per_refresh }
+import ../trace { Work, ticks_per_refresh }
 import ./narrow_lane {
   Lane, Stretch, beat_in, before_the_stretch, is_short, misses_since, room_for, takes_its_beat,
 }
@@ -66,6 +66,31 @@ pub spec fn lag_before(run: Run, next: Int) -> Int {
 // Each of these frames starts just as the one `queue` before it appears.
 pub spec fn are_in_step(run: Run, from: Int, to: Int) -> Bool {
   from >= run.queue and every frame in from..min(to, run.work.size) { lag_of(run, frame) == 0 }
+}
+
+pub spec fn is_ordinary(work: Work) -> Bool {
+  work.cpu <= ticks_per_refresh and work.cpu + work.gpu < u16.max_value()
+}
+
+pub spec fn are_ordinary(work: [Work], from: Int, to: Int) -> Bool {
+  every frame in max(from, 0)..min(to, work.size) { is_ordinary(work[frame]) }
+}
+
+// Once one frame is in step, ordinary frames stay so.
+pub proof fn stay_in_step(run: Run, from: Int, to: Int) {
+  require are_in_step(run, from, from + 1), are_ordinary(run.work, from, to)
+  claim are_in_step(run, from, to)
+  decreases max(to - from, 0)
+
+  if to > from + 1 {
+    stay_in_step(run, from, to - 1)
+    if to <= run.work.size {
+      prove lag_of(run, to - 2) == 0
+      takes_its_turn(run, to - 2)
+      is_orderly(run, to - 1 - run.queue)
+      prove lag_of(run, to - 1) == 0
+    }
+  }
 }
 
 // No report has arrived by this frame's start, nor by when the lanes would start it.
