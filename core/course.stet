@@ -4,7 +4,7 @@
 import ./policy { Mind, Policy, shrunk }
 import ./rule { QueueLength, Rule, full_scale }
 import ./score { Sums }
-import ./trace { Device, Frame, Ticks, Trace, Work, exact_ticks, exact_work, ticks_per_refresh }
+import ./trace { Device, Frame, Ticks, Trace, Work, exact_ticks, ticks_per_refresh, work_in }
 
 pub spec data Run { work: List<Work>, delay: Ticks, queue: QueueLength, policy: Policy }
 
@@ -21,7 +21,7 @@ pub spec fn Trial.of(device: Device, rule: Rule) -> Trial {
 
 pub spec fn Trial.on(self, frames: [Frame]) -> Run {
   Run {
-    work: frames.map(frame => exact_work(frame, @device)),
+    work: work_in(frames, @device),
     delay: exact_ticks(@device.feedback_delay_us, @device),
     queue: @queue,
     policy: @policy,

@@ -2,6 +2,7 @@
 // back.
 
 import ./batch { Pipeline, Row, Words, lanes, row_of, state_in }
+import ./proofs/leading
 import ./proofs/widths {
   is_narrowed, is_narrowed_field, is_widened, is_widened_word, refreshes_since,
 }
@@ -123,11 +124,18 @@ proof fn sets_a_quarter(word: u64, quarter: Int, value: u16, other: Int) {
 
 // Returns the state in which every rule starts a trace, with this much slack to its first frame.
 pub fn opening(slack: u16, pipeline: Pipeline) -> List<Words> {
+  claim leading.is_opening(state_in(result, 0), slack, pipeline)
+
   var packed: List<Words> = List.filled(state_size(pipeline), [0; lanes])
   clear_fields(edit packed)
   write_field(edit packed, slack_field, [slack; lanes])
   for age in 1..pipeline.window() + 1 {
-    invariant is_written_up_to(packed, calm_field + age)
+    spec state = state_in(packed, 0)
+
+    invariant is_written_up_to(packed, calm_field + age) and packed.size == state_size(pipeline)
+    invariant field_in(state, slack_field) == slack
+    invariant field_in(state, load_field) == 0 and field_in(state, calm_field) == 0
+    invariant every newer in 1..age { field_in(state, calm_field + newer) == full_scale }
 
     write_field(edit packed, calm_field + age, [recent_field(full_scale, 0, 0); lanes])
   }

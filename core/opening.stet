@@ -4,12 +4,17 @@
 // have fallen into step with the refreshes by then, the lanes can be led through that timeline by
 // adjusting the first few steps.
 
-import ./batch { Pipeline, Words }
+import ./batch { Pipeline, Words, state_in }
+import ./course { Run, Trial }
 import ./narrow { Step }
 import ./narrow_state
 import ./plain
+import ./policy { Policy }
+import ./proofs/leading { Lead, are_steps_for, is_adjusted }
+import ./proofs/narrow_course { all_lead, is_narrow_state, lag_before }
+import ./proofs/timing { shown_at, suits }
 import ./rule { Rule, full_scale }
-import ./trace { Device, Frame, Trace, ticks_per_refresh }
+import ./trace { Device, Frame, Trace, ticks_per_refresh, work_in }
 
 // Frames that take longer than this to fall into step are left to the wide lanes.
 const max_frames = 12
@@ -21,16 +26,52 @@ pub data Opening {
   extra_delay: Int,
 }
 
+// With this opening and these steps, the lanes follow the run.
+pub spec fn Opening.leads(self, steps: [Step], run: Run, pipeline: Pipeline) -> Bool {
+  is_narrow_state(state_in(@state, 0), run, pipeline, 0)
+    and all_lead(steps, run, pipeline, 0)
+    and lag_before(run, steps.size) == @extra_delay
+}
+
 // Adjusts the steps for a trace's first frames. If it returns none, they're no longer of use.
 pub fn open(frames: [Frame], device: Device, pipeline: Pipeline, edit steps: [Step]) -> Opening? {
+  claim if result is some(opening) { opening.state.size == narrow_state.state_size(pipeline) }
+  claim every policy: Policy {
+    run = Trial { device, queue: pipeline.queue, policy }.on(frames)
+    if result is some(opening)
+        and suits(run, pipeline)
+        and are_steps_for(old steps, run.work, pipeline, 0) {
+      opening.leads(steps, run, pipeline)
+    }
+  }
+
   trace = Trace.new(frames[..min(steps.size, max_frames)], device) catch _ { return none }
-  timings = plain.timeline(trace, Rule { queue: pipeline.queue, lowest: full_scale })
+  unchanging = Rule { queue: pipeline.queue, lowest: full_scale }
+  timings = plain.timeline(trace, unchanging)
+  spec sample = Run.of(trace, unchanging)
+  spec are_own = are_steps_for(old steps, work_in(frames, device), pipeline, 0)
   var extra_delay = 0
   for at, timing in timings {
+    invariant extra_delay == lag_before(sample, at)
+    invariant every frame in at..steps.size { steps[frame] == (old steps)[frame] }
+    invariant every frame in 0..at { not are_own or is_adjusted(steps[frame], sample, frame) }
+
     (freed, previous) = (shown(timings, at - pipeline.queue), shown(timings, at - 1))
+    proof course.takes_its_turn(sample, at)
+    prove freed == shown_at(sample, at - pipeline.queue) and previous == shown_at(sample, at - 1)
     if at >= pipeline.queue and timing.start == freed {
       idle_before_first = try u16.of(shown(timings, -1))
-      return Opening { state: narrow_state.opening(idle_before_first, pipeline), extra_delay }
+      opening = Opening { state: narrow_state.opening(idle_before_first, pipeline), extra_delay }
+      prove every policy: Policy {
+        run = Trial { device, queue: pipeline.queue, policy }.on(frames)
+        if suits(run, pipeline) and are_own { opening.leads(steps, run, pipeline) }
+      } by {
+        lead = Lead { sample, settled: at, steps, state: state_in(opening.state, 0) }
+        run = Trial { device, queue: pipeline.queue, policy }.on(frames)
+        leading.opens_right(lead, old steps, run, pipeline)
+      }
+
+      return opening
     }
 
     if timing.reports_read > 0 { return none }
@@ -41,6 +82,9 @@ pub fn open(frames: [Frame], device: Device, pipeline: Pipeline, edit steps: [St
 
     steps[at].room = try u16.of(previous + ticks_per_refresh - timing.cpu_done)
     extra_delay += freed - timing.start
+    prove if are_own { is_adjusted(steps[at], sample, at) } by {
+      unfold is_adjusted(steps[at], sample, at)
+    }
   }
 
   none

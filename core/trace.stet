@@ -55,9 +55,7 @@ pub fn Trace.new(frames: [Frame], device: Device) -> Trace fails TraceError {
     }
   }
 
-  claim if succeeds {
-    result.work == frames.map(frame => exact_work(frame, device))
-  }
+  claim if succeeds { result.work == work_in(frames, device) }
 
   if frames.is_empty() { fail :no_frames }
 
@@ -120,6 +118,10 @@ pub spec fn exact_ticks(micros: u32, device: Device) -> Ticks {
 
 pub spec fn exact_work(frame: Frame, device: Device) -> Work {
   Work { cpu: exact_ticks(frame.cpu_us, device), gpu: exact_ticks(frame.gpu_us, device) }
+}
+
+pub spec fn work_in(frames: [Frame], device: Device) -> [Work] {
+  frames.map(frame => exact_work(frame, device))
 }
 
 spec fn longest_replay(frames: [Frame], device: Device) -> Int {

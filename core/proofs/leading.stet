@@ -1,0 +1,234 @@
+// Why a trace's steps lead the narrow lanes through its course, at its start and later on.
+
+import ../batch { Pipeline }
+import ../course { Run, before_the_first, is_orderly, stays_in_order, takes_its_turn }
+import ../narrow { Step }
+import ../policy { Mind }
+import ../rule { full_scale }
+import ../trace { Work, ticks_per_refresh }
+import ./narrow_course {
+  all_lead, are_in_step, are_ordinary, has_heard_nothing, is_narrow_state, is_ordinary, lag_before,
+  lag_of, leads,
+}
+import ./narrow_lane { beat_in, misses_since }
+import ./timing { refresh_of, shown_at, suits }
+import ../narrow_state
+
+pub spec fn is_step_for(step: Step, work: Work, queue: Int) -> Bool {
+  is_ordinary(work) and step.gpu == work.gpu and step.room == queue * ticks_per_refresh - work.cpu
+}
+
+// These are the steps for the frames from `first` on, and a window of ordinary frames follows them.
+pub spec fn are_steps_for(steps: [Step], work: [Work], pipeline: Pipeline, first: Int) -> Bool {
+  0 <= first <= work.size - steps.size
+    and (every at, step in steps { is_step_for(step, work[first + at], pipeline.queue) })
+    and (steps.size == 0 or are_ordinary(work, first, first + steps.size + pipeline.window()))
+}
+
+proof fn step_leads(step: Step, run: Run, first: Int, frame: Int) {
+  require run.queue <= frame < run.work.size, lag_of(run, frame) == 0
+  require is_step_for(step, run.work[frame], run.queue)
+  claim leads(step, run, first, frame)
+
+  unfold leads(step, run, first, frame)
+  takes_its_turn(run, frame)
+  timing.refreshes_rise(run, frame - run.queue, frame - 1)
+  if refresh_of(run, frame - 1) - refresh_of(run, frame - run.queue) > run.queue - 1 {
+    timing.after_a_miss(run, frame - 1, run.queue - 1)
+  }
+}
+
+proof fn adds_no_lag(run: Run, from: Int, to: Int) {
+  require from <= to <= run.work.size, are_in_step(run, from, to)
+  claim lag_before(run, to) == lag_before(run, from)
+  decreases to - from
+
+  if from < to { adds_no_lag(run, from, to - 1) }
+}
+
+// Once the frames are in step, their own steps lead the lanes.
+pub proof fn steps_lead(steps: [Step], run: Run, pipeline: Pipeline, first: Int) {
+  require suits(run, pipeline), steps.size > 0, are_steps_for(steps, run.work, pipeline, first)
+  require are_in_step(run, first, first + 1)
+  claim all_lead(steps, run, pipeline, first)
+  claim lag_before(run, first + steps.size) == lag_before(run, first)
+
+  narrow_course.stay_in_step(run, first, first + steps.size + pipeline.window())
+  adds_no_lag(run, first, first + steps.size)
+  prove every at, step in steps { leads(step, run, first, first + at) } by {
+    step_leads(step, run, first, first + at)
+  }
+}
+
+// Until the first report arrives, every rule has the same timeline.
+proof fn start_alike(a: Run, b: Run, next: Int) {
+  require a.queue == b.queue, a.delay == b.delay, 0 <= next <= min(a.work.size, b.work.size)
+  require every frame in 0..next { a.work[frame] == b.work[frame] }
+  require every frame in 1..next { a.arrival_of(0) > a.start_of(frame) }
+  claim every frame in -a.queue..next { has_same_times(a.at(frame), b.at(frame)) }
+  decreases next
+
+  if next == 0 {
+    prove every frame in -a.queue..0 { a.at(frame) == b.at(frame) } by {
+      before_the_first(a, frame)
+      before_the_first(b, frame)
+    }
+  } else {
+    frame = next - 1
+    start_alike(a, b, frame)
+    prove has_same_times(a.at(frame - 1), b.at(frame - 1))
+    prove has_same_times(a.at(frame - a.queue), b.at(frame - a.queue))
+    prove frame == 0 or has_same_times(a.at(0), b.at(0))
+    draws_at_full_scale(a, frame)
+    draws_at_full_scale(b, frame)
+    takes_its_turn(a, frame)
+    takes_its_turn(b, frame)
+    prove has_same_times(a.at(frame), b.at(frame))
+  }
+}
+
+spec fn has_same_times(a: course.Turn, b: course.Turn) -> Bool {
+  a.cpu_done == b.cpu_done and a.gpu_done == b.gpu_done and a.refresh == b.refresh
+}
+
+proof fn draws_at_full_scale(run: Run, frame: Int) {
+  require 0 <= frame < run.work.size, frame == 0 or run.arrival_of(0) > run.start_of(frame)
+  claim run.wanted(run.start_of(frame), frame - 1) == full_scale
+  claim has_heard_nothing(run, frame)
+
+  prove every earlier in 0..frame { run.arrival_of(earlier) >= run.arrival_of(0) } by {
+    stays_in_order(run, 0, earlier)
+  }
+
+  course.wants_newest(run, run.start_of(frame), frame - 1, -1)
+  before_the_first(run, -1)
+  takes_its_turn(run, 0)
+  takes_its_turn(run, frame)
+  is_orderly(run, frame)
+}
+
+// The step of a frame that comes before the frames are in step, with its room adjusted.
+pub spec fn is_adjusted(step: Step, run: Run, frame: Int) -> Bool {
+  opaque
+
+  has_missed = refresh_of(run, frame - 1) - refresh_of(run, frame - run.queue) > run.queue - 1
+  cpu_done = run.at(frame).cpu_done
+  0 <= frame < run.work.size
+    and step.gpu == run.work[frame].gpu
+    and step.room == shown_at(run, frame - 1) + ticks_per_refresh - cpu_done
+    and (frame == 0 or run.arrival_of(0) > run.start_of(frame))
+    and (not has_missed or cpu_done <= run.at(frame - 1).gpu_done)
+}
+
+// The state of a lane that has had frames with no misses and no news, and has this much slack.
+pub spec fn is_opening(state: [u64], slack: Int, pipeline: Pipeline) -> Bool {
+  newest = beat_in(state, 1)
+  state.size == narrow_state.state_size(pipeline)
+    and newest.slack == slack
+    and newest.mind == Mind {}
+    and every age in 1..pipeline.window() + 1 {
+      narrow_state.field_in(state, narrow_state.calm_field + age) == full_scale
+    }
+}
+
+proof fn has_no_misses(state: [u64], slack: Int, pipeline: Pipeline, age: Int) {
+  require is_opening(state, slack, pipeline), age <= pipeline.window()
+  claim misses_since(state, age) == 0
+
+  if age > 1 { has_no_misses(state, slack, pipeline, age - 1) }
+}
+
+proof fn opening_is_on_course(state: [u64], run: Run, pipeline: Pipeline) {
+  require suits(run, pipeline), is_opening(state, shown_at(run, -1), pipeline)
+  claim is_narrow_state(state, run, pipeline, 0)
+
+  before_the_first(run, -1)
+  prove every age in 1..pipeline.queue + 1 {
+    narrow_course.recalls_showing(state, run, 0, age)
+  } by {
+    has_no_misses(state, shown_at(run, -1), pipeline, age)
+  }
+
+  prove every age in 1..pipeline.window() + 1 {
+    narrow_course.recalls_report(state, run, pipeline, 0, age)
+  } by {
+    before_the_first(run, -age)
+  }
+
+  unfold is_narrow_state(state, run, pipeline, 0)
+}
+
+// What opening.open works out from a sample run, whose frames are in step from `settled` on.
+pub spec data Lead { sample: Run, settled: Int, steps: List<Step>, state: List<u64> }
+
+pub spec fn Lead.is_found(self, own_steps: [Step], pipeline: Pipeline) -> Bool {
+  @sample.queue == pipeline.queue
+    and @sample.delay == pipeline.feedback_delay
+    and pipeline.queue <= @settled < @sample.work.size <= @steps.size == own_steps.size
+    and lag_of(@sample, @settled) == 0
+    and is_opening(@state, shown_at(@sample, -1), pipeline)
+    and every frame, step in @steps {
+      if frame < @settled { is_adjusted(step, @sample, frame) } else { step == own_steps[frame] }
+    }
+}
+
+spec fn have_same_times(a: Run, b: Run, next: Int) -> Bool {
+  a.queue == b.queue
+    and a.delay == b.delay
+    and 0 < next <= min(a.work.size, b.work.size)
+    and every frame in -a.queue..next { has_same_times(a.at(frame), b.at(frame)) }
+}
+
+proof fn lag_alike(a: Run, b: Run, next: Int, frame: Int) {
+  require have_same_times(a, b, next), 0 <= frame <= next
+  claim lag_of(a, frame) == lag_of(b, frame) and lag_before(a, frame) == lag_before(b, frame)
+  decreases frame
+
+  prove has_same_times(a.at(0), b.at(0)) and has_same_times(a.at(frame - 1), b.at(frame - 1))
+  prove has_same_times(a.at(frame - a.queue), b.at(frame - a.queue))
+
+  if frame > 0 { lag_alike(a, b, next, frame - 1) }
+}
+
+proof fn adjusted_step_leads(step: Step, sample: Run, run: Run, next: Int, frame: Int) {
+  require have_same_times(sample, run, next), 0 <= frame < next, is_adjusted(step, sample, frame)
+  require sample.work[frame] == run.work[frame], is_ordinary(run.work[frame])
+  claim leads(step, run, 0, frame)
+
+  unfold is_adjusted(step, sample, frame)
+  unfold leads(step, run, 0, frame)
+  prove has_same_times(sample.at(0), run.at(0)) and has_same_times(sample.at(frame), run.at(frame))
+  prove has_same_times(sample.at(frame - 1), run.at(frame - 1))
+  prove has_same_times(sample.at(frame - run.queue), run.at(frame - run.queue))
+  draws_at_full_scale(run, frame)
+  takes_its_turn(run, frame)
+  timing.takes_its_refresh(run, frame)
+}
+
+// What holds of the sample run holds under any rule.
+pub proof fn opens_right(lead: Lead, own_steps: [Step], run: Run, pipeline: Pipeline) {
+  require lead.is_found(own_steps, pipeline), suits(run, pipeline)
+  require are_steps_for(own_steps, run.work, pipeline, 0)
+  require every frame, work in lead.sample.work { work == run.work[frame] }
+  claim is_narrow_state(lead.state, run, pipeline, 0) and all_lead(lead.steps, run, pipeline, 0)
+  claim lag_before(run, lead.steps.size) == lag_before(lead.sample, lead.settled)
+
+  Lead { sample, settled, steps, state } = lead
+  prove every frame in 1..settled { sample.arrival_of(0) > sample.start_of(frame) } by {
+    unfold is_adjusted(steps[frame], sample, frame)
+  }
+
+  start_alike(sample, run, settled)
+  lag_alike(sample, run, settled, settled)
+  prove has_same_times(sample.at(0), run.at(0))
+  opening_is_on_course(state, run, pipeline)
+  narrow_course.stay_in_step(run, settled, steps.size + pipeline.window())
+  adds_no_lag(run, settled, steps.size)
+  prove every frame, step in steps { leads(step, run, 0, frame) } by {
+    if frame < settled {
+      adjusted_step_leads(step, sample, run, settled, frame)
+    } else {
+      step_leads(step, run, 0, frame)
+    }
+  }
+}
