@@ -31,6 +31,13 @@ pub spec fn Policy.of(rule: Rule) -> Policy {
   }
 }
 
+pub spec fn Policy.rises_like(self, other: Policy) -> Bool {
+  @smoothing == other.smoothing
+    and @raise_below == other.raise_below
+    and @raise_step == other.raise_step
+    and @patience == other.patience
+}
+
 // What a Controller holds, in numbers that have no limits.
 pub spec data Mind { scale: Int = full_scale, load: Int = 0, calm_reports: Int = 0 }
 
