@@ -68,7 +68,11 @@ pub spec fn hold(drop: u64, rise: u64, policy: Policy) -> Bool {
     and u8.wrap(drop >> 32) == policy.lowest
     and u8.wrap(drop >> 40) == policy.drop_step
     and u8.wrap(drop >> 48) == policy.miss_step
-    and u32.wrap(rise) == policy.raise_below
+    and holds_rise(rise, policy)
+}
+
+pub spec fn holds_rise(rise: u64, policy: Policy) -> Bool {
+  u32.wrap(rise) == policy.raise_below
     and u8.wrap(rise >> 32) == policy.smoothing
     and u8.wrap(rise >> 40) == policy.raise_step
     and rise >> 48 == policy.patience
@@ -90,6 +94,7 @@ pub spec fn policy_in(drop: u64, rise: u64) -> Policy {
 
 pub proof fn words_hold_their_rule(rule: Rule) {
   claim hold(drop_word(rule), rise_word(rule), Policy.of(rule))
+  claim policy_in(drop_word(rule), rise_word(rule)) == Policy.of(rule)
 }
 
 pub fn highest_load_within(percentage: u16) -> Ticks { Int(percentage) * ticks_per_refresh / 100 }
