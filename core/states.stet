@@ -1,7 +1,7 @@
 // The lanes' packed states between stretches, numbered so that equal states nearly always have the
 // same number. If two don't, their cells just can't share the next stretch.
 
-import ./batch { Row, Words, lanes }
+import ./batch { Row, Words, lanes, state_in }
 
 // No state has this number.
 pub const no_state = u16.max_value()
@@ -12,6 +12,29 @@ pub type States {
   size: Size = 0,
   // The first state that had each hash.
   first_with_hash: List<u16>,
+}
+  claim @size <= @words.size and every at in 0..@size { @words[at].size == @words[0].size }
+
+pub spec fn States.width(self) -> Int { @size }
+
+pub spec fn States.total(self) -> Int {
+  if @words.is_empty() { 0 } else { @words[0].size }
+}
+
+pub spec fn States.state(self, number: Int) -> [u64] {
+  opaque
+
+  claim result.size == @size
+  claim every at in 0..@size { result[at] == (@words[at].get(number) else 0) }
+
+  @words[..@size].map(words => words.get(number) else 0)
+}
+
+// These have all the earlier states, under the same numbers.
+pub spec fn States.keep(self, earlier: States) -> Bool {
+  @size == earlier.size
+    and @total() >= earlier.total()
+    and every number in 0..earlier.total() { @state(number) == earlier.state(number) }
 }
 
 // Makes room for this many states of this many words. Room that's never used costs no memory,
@@ -24,26 +47,55 @@ pub fn States.new(most: Size, most_words: Size) -> States {
 
 // Forgets the states. The next ones will have this many words each.
 pub fn States.clear(edit self, state_size: Size) {
-  @size = state_size
+  require state_size <= @words.size
+  claim @width() == state_size and @total() == 0
+
   for edit words in @words { words.clear() }
+  @size = state_size
   @first_with_hash.fill(no_state)
 }
 
-pub fn States.count(self) -> Size { @words[0].size }
+pub fn States.count(self) -> Size {
+  claim result == @total()
+
+  @words[0].size
+}
 
 // Puts the states with these numbers in a batch's lanes.
 pub inline fn States.load(self, numbers: Row, edit packed: [Words]) {
-  for at, words in @words[..@size] { gather(words, numbers, edit packed[at]) }
+  require packed.size == @size
+  claim every k in 0..lanes { state_in(packed, k) == @state(numbers[k]) }
+
+  for at, words in @words[..@size] {
+    invariant every done in 0..at {
+      every k in 0..lanes { @words[done].get(numbers[k]) == packed[done][k] }
+    }
+
+    gather(words, numbers, edit packed[at])
+  }
 }
 
 // Fills the lanes with the states from this number on, and returns how many there were.
 pub fn States.load_from(self, first: Size, edit packed: [Words]) -> Size {
+  require packed.size == @size
+  claim result == min(lanes, @total() - first)
+  claim every k in 0..result { state_in(packed, k) == @state(first + k) }
+
   count = min(lanes, @count() - first)
-  for at, words in @words[..@size] { packed[at][..count].copy_from(words[first..first + count]) }
+  for at, words in @words[..@size] {
+    invariant every done in 0..at {
+      every k in 0..count { packed[done][k] == @words[done][first + k] }
+    }
+
+    packed[at][..count].copy_from(words[first..first + count])
+  }
+
   count
 }
 
 inline fn gather(words: [u64], numbers: Row, edit into: Words) {
+  claim every k in 0..lanes { words.get(numbers[k]) == into[k] }
+
   for first in 0..lanes by 8 {
     for k in 0..8 { into[first + k] = words[numbers[first + k]] }
   }
@@ -51,6 +103,10 @@ inline fn gather(words: [u64], numbers: Row, edit into: Words) {
 
 // Adds a batch's first `count` states, without looking for equal ones.
 pub inline fn States.append(edit self, packed: [Words], count: Size) {
+  require packed.size == @size > 0, count <= lanes
+  claim @keep(old self) and @total() == old @total() + count
+  claim every k in 0..count { @state(old @total() + k) == state_in(packed, k) }
+
   for at, edit words in @words[..@size] { words.extend(packed[at][..count]) }
 }
 
@@ -58,9 +114,14 @@ pub inline fn States.append(edit self, packed: [Words], count: Size) {
 // are equal, and otherwise its own.
 pub fn States.add(edit self, packed: [Words], count: Size) -> Row {
   require 1 <= count <= lanes, @count() + lanes < no_state
+  claim @keep(old self)
+  claim every k in 0..count {
+    result[k] < @total() and @state(result[k]) == state_in(packed, k)
+  }
 
   first = u16(@count())
   @append(packed, count)
+  spec appended = self
 
   var numbers: Row = [0; lanes], others: Words = [0; lanes]
   hashes = hashes_of(packed)
@@ -73,10 +134,17 @@ pub fn States.add(edit self, packed: [Words], count: Size) -> Row {
 
   candidates = numbers
   for at, words in @words[..@size] {
+    invariant every k in 0..count {
+      numbers[k] == first + k
+        or (numbers[k] == candidates[k]
+          and every done in 0..at { @words[done].get(candidates[k]) == packed[done][k] })
+    }
+
     gather(words, candidates, edit others)
     part_if_different(packed[at], others, first, edit numbers)
   }
 
+  prove every number in 0..@total() { @state(number) == appended.state(number) }
   numbers
 }
 
@@ -100,6 +168,9 @@ simd fn hashes_of(packed: [Words]) -> Row {
 // Gives a lane its own number wherever its word differs from the other state's.
 simd fn part_if_different(own: Words, others: Words, first: u16, edit numbers: Row) {
   require Int(first) + lanes < no_state
+  claim every k in 0..lanes {
+    numbers[k] == if own[k] == others[k] { (old numbers)[k] } else { first + k }
+  }
 
   for k in 0..lanes {
     number = numbers[k]
