@@ -56,6 +56,9 @@ pub fn try_rules(
     result.scores.size == rules.size and result.kept.all(at => at < rules.size)
   }
 
+  // Each score is the exact total that the plain version gives.
+  claim if succeeds { plain.are_totals(result.scores, traces, device, rules) }
+
   // Just the rules that nothing beats are kept.
   claim if succeeds {
     every at in 0..rules.size {

@@ -3,7 +3,7 @@
 import ./core/course { Trial }
 import ./core/plain { is_showing, sums_of }
 import ./core/score { Sums }
-import ./pacing { Device, Frame, Rule }
+import ./pacing { Device, Frame, Rule, Ties }
 
 // Once the first frame has appeared, every refresh shows exactly one frame.
 pub fn one_frame_at(refresh: Int, frames: [Frame], device: Device, rule: Rule) -> ProofOnly<Bool> {
@@ -24,6 +24,7 @@ pub fn adds_up_timelines(
   traces: [List<Frame>],
   device: Device,
   rules: [Rule],
+  ties: Ties,
   at: Size,
 ) -> ProofOnly<Bool> {
   require at < rules.size
@@ -40,6 +41,18 @@ pub fn adds_up_timelines(
     proof unfold trial.score(frames)
   }
 
-  scores = plain.scores(traces, device, rules)
-  proof_only(Sums.of(scores[at]) == total)
+  outcome = pacing.try_rules(traces, device, rules, ties)
+  proof_only(Sums.of(outcome.scores[at]) == total)
+}
+
+// The SIMD version's scores match the plain version's exactly.
+pub fn matches_plain_scores(
+  traces: [List<Frame>],
+  device: Device,
+  rules: [Rule],
+  ties: Ties,
+) -> Bool {
+  claim if succeeds { result }
+
+  pacing.try_rules(traces, device, rules, ties).scores == plain.scores(traces, device, rules)
 }

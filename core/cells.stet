@@ -1,9 +1,13 @@
 // What's known of each cell in a sheet: its state, its results for the last stretch and its totals.
 
+part proofs/cells
+
 import masks
 import ./batch { Row, Settings, Tally, lanes }
-import ./sheet { Link, Sheet, strip_size }
-import ./states { no_state }
+import ./proofs/job { Job, Outcome, copy_is_right, link_leads_back }
+import ./score { Sums }
+import ./sheet { Link, Sheet, has_bit, strip_size }
+import ./states { States, no_state }
 import ./trace { ticks_per_refresh }
 
 // What a strip's cells have added up to.
@@ -13,7 +17,15 @@ pub data Totals {
   scale: [Int; strip_size] = [0; strip_size],
 }
 
+pub spec fn Totals.sums(self, k: Int) -> Sums {
+  require 0 <= k < strip_size
+
+  Sums { repeats: @repeats[k], total_delay: @delay[k], total_scale: @scale[k] }
+}
+
 pub fn Totals.add(edit self, other: Totals) {
+  claim every k in 0..strip_size { @sums(k) == (old self).sums(k).plus(other.sums(k)) }
+
   for k in 0..strip_size {
     @repeats[k] += other.repeats[k]
     @delay[k] += other.delay[k]
@@ -58,7 +70,41 @@ pub data Waiting {
 // Where a stretch has got to: the next strip, and the cells that are left over from the last one.
 pub data Cursor { strip: Size = 0, left_over: u32 = 0 }
 
+pub spec fn Cells.fit(self, sheet: Sheet) -> Bool { @have_strips(sheet.strips.size) }
+
+pub spec fn Cells.have_strips(self, count: Int) -> Bool {
+  @results.size == count and @delay_ticks.size == count and @totals.size == count
+}
+
+// What a cell has added up to, and the number of its state between stretches.
+pub spec fn Cells.sums(self, strip: Int, k: Int) -> Sums {
+  if not (0 <= strip < min(@results.size, @totals.size) and 0 <= k < strip_size) { return Sums {} }
+  @totals[strip].sums(k).plus(@results[strip].sums(k))
+}
+
+pub spec fn Cells.state(self, strip: Int, k: Int) -> u16 {
+  if 0 <= strip < @results.size and 0 <= k < strip_size { @results[strip].end[k] } else { 0 }
+}
+
+pub spec fn Cells.states(self) -> [[u16; strip_size]] { @results.map(own => own.end) }
+
+pub spec fn Cells.keep(self, other: Cells) -> Bool {
+  @results.size == other.results.size
+    and @totals.size == other.totals.size
+    and @delay_ticks.size == other.delay_ticks.size
+    and every strip in 0..@results.size {
+      every k in 0..strip_size {
+        @sums(strip, k) == other.sums(strip, k) and @state(strip, k) == other.state(strip, k)
+      }
+    }
+}
+
 pub fn Cells.new(strips: Size) -> Cells {
+  claim result.have_strips(strips)
+  claim every strip in 0..strips {
+    every k in 0..strip_size { result.sums(strip, k) == Sums {} }
+  }
+
   Cells {
     results: List.filled(strips, Results {}),
     delay_ticks: List.filled(strips, [0; strip_size]),
@@ -68,45 +114,225 @@ pub fn Cells.new(strips: Size) -> Cells {
 
 // Puts every cell in state 0.
 pub fn Cells.restart(edit self) {
+  claim every strip in 0..@results.size {
+    every k in 0..strip_size {
+      @sums(strip, k) == (old self).sums(strip, k) and @state(strip, k) == 0
+    }
+  }
+
   for edit results in @results { results.end = [0; strip_size] }
 }
 
 // Makes room for a stretch that adds at most this much to any cell's sums.
 pub fn Cells.make_room(edit self, most: Int) {
+  claim @keep(old self)
+
   if @most_unsaved + most > u16.max_value() { @save_totals() }
   @most_unsaved += most
 }
 
 // Returns the totals, with this much more delay in each.
 pub fn Cells.finish(take self, extra_delay: Int) -> List<Totals> {
-  @save_totals()
-  for edit totals in @totals {
-    for edit delay in totals.delay { delay += extra_delay }
+  claim result.size == @totals.size
+  claim every strip, totals in result {
+    every k in 0..strip_size {
+      totals.sums(k) == @sums(strip, k).plus(Sums { total_delay: extra_delay })
+    }
   }
 
+  @save_totals()
+  for edit totals in @totals { totals.add(Totals { delay: [extra_delay; strip_size] }) }
   @totals
 }
 
 simd fn Cells.save_totals(edit self) {
-  for number, edit totals in @totals {
-    edit own = @results[number]
-    own.set_aside()
-    for k in 0..strip_size { totals.repeats[k] += own.earlier_repeats[k] }
-    for k in 0..strip_size { totals.scale[k] += own.earlier_scale[k] }
-    for k in 0..strip_size {
-      totals.delay[k] += Int(own.earlier_delay[k]) * ticks_per_refresh
+  require @results.size == @totals.size
+  claim @keep(old self)
+  claim every strip, totals in @totals {
+    every k in 0..strip_size { totals.sums(k) == (old self).sums(strip, k) }
+  }
+
+  for number in 0..@totals.size {
+    invariant @results.size == @totals.size == old @totals.size
+    invariant every strip in 0..@totals.size {
+      if strip < number {
+        @results[strip] == Results { end: (old @results)[strip].end }
+          and every k in 0..strip_size { @totals[strip].sums(k) == (old self).sums(strip, k) }
+      } else {
+        @results[strip] == (old @results)[strip] and @totals[strip] == (old @totals)[strip]
+      }
     }
 
-    own = Results { end: own.end }
+    @results[number].move_to(edit @totals[number])
   }
 
   @most_unsaved = 0
 }
 
+inline fn Results.move_to(edit self, edit totals: Totals) {
+  claim self == Results { end: old @end }
+  claim every k in 0..strip_size {
+    totals.sums(k) == (old totals).sums(k).plus((old self).sums(k))
+  }
+
+  @set_aside()
+  for k in 0..strip_size { totals.repeats[k] += @earlier_repeats[k] }
+  for k in 0..strip_size { totals.scale[k] += @earlier_scale[k] }
+  for k in 0..strip_size {
+    totals.delay[k] += Int(@earlier_delay[k]) * ticks_per_refresh
+  }
+
+  self = Results { end: @end }
+}
+
 inline fn Results.set_aside(edit self) {
+  claim @end == old @end and Results { ..self, start: @end }.follow(old self)
+
   for k in 0..strip_size { @earlier_repeats[k] += @repeats[k] }
   for k in 0..strip_size { @earlier_scale[k] += @scale[k] }
   for k in 0..strip_size { @earlier_delay[k] += @delay_refreshes[k] }
+}
+
+// One pass through the strips, which takes the cells through a stretch.
+pub spec data Pass { job: Job, before: Cells }
+
+pub spec fn Pass.is_sound(self) -> Bool {
+  @job.is_sound() and @before.fit(@job.sheet) and @job.starts == @before.states()
+}
+
+// The cells that the cursor has passed have their results, and `ends` has their states.
+pub spec fn Cells.are_under_way(self, cursor: Cursor, pass: Pass, ends: States) -> Bool {
+  opaque
+
+  claim if result {
+    pass.is_sound() and @fit(pass.job.sheet) and cursor.is_in(pass.job.sheet)
+  }
+
+  @has_got_to(cursor, pass, ends, Waiting { settings: Settings { largest_drop_step: 0 } }, 0)
+}
+
+// The same, except for those in the batch, which nothing has copied.
+pub spec fn Cells.await(self, waiting: Waiting, cursor: Cursor, pass: Pass, ends: States) -> Bool {
+  opaque
+
+  @has_got_to(cursor, pass, ends, waiting, waiting.count) and every lane in 0..waiting.count {
+    waiting.strip_in(lane) < cursor.strip
+      and is_unneeded(pass.job.sheet, waiting.strip_in(lane), cursor.strip)
+  }
+}
+
+pub spec fn Cells.are_done(self, pass: Pass, ends: States) -> Bool {
+  pass.job.sheet.strips.size <= 1 << 48
+    and @are_under_way(Cursor { strip: pass.job.sheet.strips.size }, pass, ends)
+}
+
+pub spec fn Waiting.strip_in(self, lane: Int) -> Int {
+  require 0 <= lane < lanes
+
+  Int(@cells[lane]) / strip_size
+}
+
+pub spec fn Waiting.place_in(self, lane: Int) -> Int {
+  require 0 <= lane < lanes
+
+  Int(@cells[lane]) % strip_size
+}
+
+// Each lane has a used cell, the number of its state and its words.
+pub spec fn Waiting.is_for(self, job: Job) -> Bool {
+  every lane in 0..@count {
+    (strip, k) = (@strip_in(lane), @place_in(lane))
+    job.sheet.is_used(strip, k)
+      and @starts[lane] == job.start(strip, k)
+      and (@settings.drops[lane], @settings.rises[lane]) == job.sheet.words(strip, k)
+  }
+}
+
+pub spec fn Waiting.is_given(
+  self,
+  job: Job,
+  ends: Row,
+  marks: Row,
+  tally: Tally,
+  states: States,
+) -> Bool {
+  every lane in 0..@count {
+    job.gives(@strip_in(lane), @place_in(lane), Outcome.of(ends, marks, tally, lane), states)
+  }
+}
+
+pub spec fn Cells.have_delays(self, waiting: Waiting, job: Job) -> Bool {
+  every lane in 0..waiting.count {
+    (strip, k) = (waiting.strip_in(lane), waiting.place_in(lane))
+    strip < @delay_ticks.size and @delay_ticks[strip][k] == job.effect(strip, k).delay_ticks
+  }
+}
+
+// Each used cell has had the job's effect, and has its next state.
+pub spec fn Cells.have_done(self, pass: Pass, ends: States, has_ticks: Bool) -> Bool {
+  job = pass.job
+  @fit(job.sheet) and every strip in 0..job.sheet.strips.size {
+    every k in 0..strip_size {
+      if job.sheet.is_used(strip, k) {
+        (effect, end) = (job.effect(strip, k), @state(strip, k))
+        ticks = if has_ticks { effect.delay_ticks } else { 0 }
+        added = Sums {
+          repeats: effect.repeats,
+          total_delay: effect.delay_refreshes * ticks_per_refresh + ticks,
+          total_scale: effect.total_scale,
+        }
+
+        @sums(strip, k) == pass.before.sums(strip, k).plus(added)
+          and (job.is_last
+            or (end < ends.total()
+              and job.stretch.ends_in(
+                job.state(strip, k),
+                job.sheet.policy(strip, k),
+                ends.state(end),
+              )))
+      }
+    }
+  }
+}
+
+pub proof fn begins(pass: Pass, ends: States) {
+  require pass.is_sound()
+  claim pass.before.are_under_way(Cursor {}, pass, ends)
+
+  unfold pass.before.are_under_way(Cursor {}, pass, ends)
+}
+
+pub proof fn keeps_waiting(
+  cells: Cells,
+  waiting: Waiting,
+  cursor: Cursor,
+  pass: Pass,
+  ends: States,
+  more: States,
+) {
+  require cells.await(waiting, cursor, pass, ends), more.keep(ends)
+  claim cells.await(waiting, cursor, pass, more)
+
+  unfold cells.await(waiting, cursor, pass, ends)
+  unfold cells.await(waiting, cursor, pass, more)
+}
+
+pub proof fn finishes(cells: Cells, pass: Pass, ends: States) {
+  spec job = pass.job
+
+  require cells.are_done(pass, ends)
+
+  claim cells.have_done(pass, ends, false)
+
+  prove every strip in 0..job.sheet.strips.size {
+    every k in 0..strip_size {
+      if job.sheet.is_used(strip, k) { job.gives(strip, k, cells.results[strip].outcome(k), ends) }
+    }
+  } by {
+    gives_each_cell(cells, pass, ends, strip, k)
+  }
+
+  unfold cells.are_under_way(Cursor { strip: job.sheet.strips.size }, pass, ends)
 }
 
 // Goes on through the strips, copying what results it can, and fills a batch with the cells that
@@ -117,17 +343,52 @@ pub fn Cells.next_batch(
   sheet: Sheet,
   edit cursor: Cursor,
   edit waiting: Waiting,
+  pass: ProofOnly<Pass>,
+  ends: ProofOnly<States>,
 ) -> Bool {
+  proved require sheet == pass.job.sheet and @are_under_way(cursor, pass, ends)
+  claim if result {
+    @await(waiting, cursor, pass, ends) and waiting.is_for(pass.job)
+  } else {
+    @are_done(pass, ends)
+  }
+
+  claim result == (waiting.count > 0)
+  claim waiting.settings.largest_drop_step == old waiting.settings.largest_drop_step
+
   fill_batch(edit @results, sheet, edit cursor, edit waiting)
+  proof fills_a_batch(old self, self, old cursor, cursor, waiting, pass, ends)
   waiting.count > 0
 }
 
 simd fn fill_batch(edit all: [Results], sheet: Sheet, edit cursor: Cursor, edit waiting: Waiting) {
+  proved require all.size == sheet.strips.size and sheet.is_sound() and cursor.is_in(sheet)
+  claim old cursor.strip <= cursor.strip and cursor.is_in(sheet)
+  claim has_begun(old all, all, old cursor.strip, cursor.strip)
+  claim loses_no_cell(all, sheet, old cursor, cursor, waiting, waiting.count)
+  claim every lane in 0..waiting.count {
+    waiting.is_ready(lane, all, sheet, cursor.strip)
+      and is_unneeded(sheet, waiting.strip_in(lane), cursor.strip)
+  }
+
+  claim if waiting.count == 0 { cursor == Cursor { strip: sheet.strips.size } }
+
   var next = cursor.strip, cells = cursor.left_over, count: Size = 0
 
   // The first strip that has a cell in the batch.
   var unfinished = sheet.strips.size
   loop {
+    spec now = Cursor { strip: next, left_over: cells }
+
+    invariant cursor.strip <= next and now.is_in(sheet) and count < lanes
+    invariant has_begun(old all, all, cursor.strip, next)
+    invariant loses_no_cell(all, sheet, cursor, now, waiting, count)
+    invariant is_unneeded(sheet, unfinished, next)
+      and (count > 0 or unfinished == sheet.strips.size)
+    invariant every lane in 0..count {
+      waiting.is_ready(lane, all, sheet, next) and waiting.strip_in(lane) >= unfinished
+    }
+
     if cells != 0 {
       (number, strip) = (next - 1, sheet.strips[next - 1])
       unfinished = min(unfinished, number)
@@ -139,17 +400,36 @@ simd fn fill_batch(edit all: [Results], sheet: Sheet, edit cursor: Cursor, edit 
         sheet.drops[strip.drop],
         sheet.rises[strip.rise],
       )
+      prove loses_no_cell(
+        all,
+        sheet,
+        cursor,
+        Cursor { strip: next, left_over: cells },
+        waiting,
+        count,
+      )
+      prove every lane in 0..count {
+        waiting.is_ready(lane, all, sheet, next) and waiting.strip_in(lane) >= unfinished
+      }
+
       if count == lanes { break }
     }
 
     if next == sheet.strips.size or sheet.strips[next].needs > unfinished { break }
-    cells =
-      sheet.strips[next].used & copy_over_links(edit all, next, sheet.strips[next].links.all())
+    uncopied = copy_over_links(edit all, next, sheet.strips[next].links.all())
+    cells = sheet.strips[next].used & uncopied
+    prove every k in 0..strip_size {
+      has_bit(cells, k) == (sheet.is_used(next, k) and has_bit(uncopied, k))
+    }
+
     next += 1
   }
 
   // Spare lanes need a state that exists. Their results are never read.
+  spec filled = waiting
   waiting.starts[count..].fill(0)
+  prove waiting.cells == filled.cells
+    and every lane in 0..count { waiting.starts[lane] == filled.starts[lane] }
   waiting.count = count
   cursor = Cursor { strip: next, left_over: cells }
 }
@@ -166,15 +446,44 @@ inline fn Waiting.admit(
   rises: [u64],
 ) -> (u32, Size) {
   require starts.size == strip_size, drops.size == strip_size, rises.size == strip_size
+  proved require first_lane < lanes and first_cell % strip_size == 0
+  claim first_lane <= result.1 <= lanes and (result.1 == lanes or result.0 == 0)
+  claim cells == 0 or result.1 > first_lane
+  claim @has_admitted(
+    old self,
+    cells,
+    result.0,
+    first_lane,
+    result.1,
+    first_cell,
+    starts,
+    drops,
+    rises,
+  )
 
   var left = cells, lane = first_lane
   while left != 0 and lane < lanes {
+    invariant first_lane <= lane <= lanes and (lane > first_lane or left == cells)
+    invariant @has_admitted(
+      old self,
+      cells,
+      left,
+      first_lane,
+      lane,
+      first_cell,
+      starts,
+      drops,
+      rises,
+    )
+
+    proof takes_lowest_bit(left)
     k = left.trailing_zeros()
     left &= left - 1
     @cells[lane] = first_cell | u16(k)
     @starts[lane] = starts[k]
     @settings.drops[lane] = drops[k]
     @settings.rises[lane] = rises[k]
+    prove @cells[lane] == first_cell + k
     lane += 1
   }
 
@@ -187,6 +496,10 @@ inline fn is_alike(other: Results, link: Link, start: Values, k: Int) -> Bool {
 
 // Starts a strip's stretch. Returns a bit for each of its cells that found no results to copy.
 inline fn copy_over_links(edit all: [Results], number: Size, links: [Link]) -> u32 {
+  proved require every link in links { link.strip < number }
+  claim has_begun(old all, all, number, number + 1)
+  claim every k in 0..strip_size { has_bit(result, k) or is_copy(all, links, number, k) }
+
   all[number].set_aside()
   var start: Values = [0; strip_size]
   for k in 0..strip_size { start[k] = all[number].end[k] }
@@ -194,6 +507,20 @@ inline fn copy_over_links(edit all: [Results], number: Size, links: [Link]) -> u
   var repeats: Values = [0; strip_size], scale: Values = [0; strip_size]
   var delay: Values = [0; strip_size]
   for link in links {
+    invariant every k in 0..strip_size {
+      copied = Outcome {
+        end: end[k],
+        marks: marks[k],
+        repeats: repeats[k],
+        scale: scale[k],
+        delay_refreshes: delay[k],
+      }
+
+      end[k] == no_state or any twin in links {
+        is_alike(all[twin.strip], twin, start, k) and all[twin.strip].outcome(k) == copied
+      }
+    }
+
     other = all[Int(link.strip)]
     for k in 0..strip_size {
       (its_end, its_marks) = (other.end[k], other.marks[k])
@@ -219,8 +546,24 @@ inline fn copy_over_links(edit all: [Results], number: Size, links: [Link]) -> u
 }
 
 // Gives a batch's cells their results.
-pub fn Cells.put(edit self, waiting: Waiting, ends: Row, marks: Row, tally: Tally) {
+pub fn Cells.put(
+  edit self,
+  waiting: Waiting,
+  ends: Row,
+  marks: Row,
+  tally: Tally,
+  cursor: ProofOnly<Cursor>,
+  pass: ProofOnly<Pass>,
+  states: ProofOnly<States>,
+) {
+  proved require @await(waiting, cursor, pass, states)
+  proved require waiting.is_given(pass.job, ends, marks, tally, states)
+  proved require pass.job.stretch is :narrow(_) or @have_delays(waiting, pass.job)
+  claim @are_under_way(cursor, pass, states)
+
   for lane, cell in waiting.cells[..waiting.count] {
+    invariant are_put(old @results, @results, waiting, ends, marks, tally, lane)
+
     edit own = @results[Int(cell) / strip_size]
     k = Int(cell) % strip_size
     own.end[k] = ends[lane]
@@ -229,28 +572,128 @@ pub fn Cells.put(edit self, waiting: Waiting, ends: Row, marks: Row, tally: Tall
     own.scale[k] = tally.scale[lane]
     own.delay_refreshes[k] = tally.delay_refreshes[lane]
   }
+
+  proof settles_a_batch(old self, self, waiting, ends, marks, tally, cursor, pass, states)
 }
 
-pub fn Cells.put_delay_ticks(edit self, waiting: Waiting, tally: Tally) {
-  for lane, cell in waiting.cells[..waiting.count] {
-    @delay_ticks[Int(cell) / strip_size][Int(cell) % strip_size] = tally.delay_ticks[lane]
+// In a wide stretch, this comes before `put`.
+pub fn Cells.put_delay_ticks(
+  edit self,
+  waiting: Waiting,
+  tally: Tally,
+  cursor: ProofOnly<Cursor>,
+  pass: ProofOnly<Pass>,
+  states: ProofOnly<States>,
+) {
+  proved require @await(waiting, cursor, pass, states)
+  proved require every lane in 0..waiting.count {
+    tally.delay_ticks[lane]
+      == pass.job.effect(waiting.strip_in(lane), waiting.place_in(lane)).delay_ticks
   }
-}
 
-// Ends a wide stretch, by copying its delays over the same links and adding them to the totals.
-pub simd fn Cells.add_delay_ticks(edit self, sheet: Sheet) {
-  for number, strip in sheet.strips {
-    var delay = @delay_ticks[number]
-    for link in strip.links.all() {
-      other = Int(link.strip)
-      for k in 0..strip_size {
-        its_delay = @delay_ticks[other][k]
-        is_copied = is_alike(@results[other], link, @results[number].start, k)
-        delay[k] = if is_copied { its_delay } else { delay[k] }
+  claim @await(waiting, cursor, pass, states) and @have_delays(waiting, pass.job)
+
+  for lane, cell in waiting.cells[..waiting.count] {
+    invariant every strip, own in @delay_ticks {
+      every k in 0..strip_size {
+        own[k] == pass.job.effect(strip, k).delay_ticks
+          or (own[k] == (old @delay_ticks)[strip][k] and not waiting.has(lane, strip, k))
       }
     }
 
-    @delay_ticks[number] = delay
-    for k in 0..strip_size { @totals[number].delay[k] += delay[k] }
+    invariant every done in 0..lane { waiting.strip_in(done) < @delay_ticks.size }
+
+    @delay_ticks[Int(cell) / strip_size][Int(cell) % strip_size] = tally.delay_ticks[lane]
   }
+
+  proof unfold (old self).await(waiting, cursor, pass, states)
+  proof unfold @await(waiting, cursor, pass, states)
+}
+
+// Ends a wide stretch, by copying its delays over the same links and adding them to the totals.
+pub simd fn Cells.add_delay_ticks(
+  edit self,
+  sheet: Sheet,
+  pass: ProofOnly<Pass>,
+  ends: ProofOnly<States>,
+) {
+  proved require sheet == pass.job.sheet
+    and @are_done(pass, ends)
+    and pass.job.stretch is :wide(_, _)
+  claim @have_done(pass, ends, true)
+
+  proof finishes(self, pass, ends)
+  for number, strip in sheet.strips {
+    invariant @fit(sheet)
+    invariant every other in number..sheet.strips.size {
+      @delay_ticks[other] == (old @delay_ticks)[other] and @totals[other] == (old @totals)[other]
+    }
+
+    invariant every other in 0..number {
+      every k in 0..strip_size {
+        if sheet.is_used(other, k) {
+          ticks = pass.job.effect(other, k).delay_ticks
+          @delay_ticks[other][k] == ticks
+            and @totals[other].sums(k)
+              == (old @totals)[other].sums(k).plus(Sums { total_delay: ticks })
+        }
+      }
+    }
+
+    delay = delay_over_links(@delay_ticks, @results, number, strip.links.all())
+    prove every k in 0..strip_size {
+      if sheet.is_used(number, k) { delay[k] == pass.job.effect(number, k).delay_ticks }
+    } by {
+      gives_each_cell(old self, pass, ends, number, k)
+      unfold (old self).are_under_way(Cursor { strip: sheet.strips.size }, pass, ends)
+      prove (old self).is_settled(pass.job, ends, number, k)
+    }
+
+    @delay_ticks[number] = delay
+    @totals[number].add_delay(delay)
+  }
+}
+
+inline fn delay_over_links(
+  ticks: [[u32; strip_size]],
+  all: [Results],
+  number: Size,
+  links: [Link],
+) -> [u32; strip_size] {
+  proved require ticks.size == all.size > number and every link in links { link.strip < number }
+  claim every k in 0..strip_size {
+    (any link in links {
+      is_twin(all, link, number, k) and result[k] == ticks[link.strip][k]
+    })
+      or (result[k] == ticks[number][k]
+        and every link in links { not is_twin(all, link, number, k) })
+  }
+
+  var delay = ticks[number]
+  for at, link in links {
+    invariant every k in 0..strip_size {
+      (any twin in links {
+        is_twin(all, twin, number, k) and delay[k] == ticks[twin.strip][k]
+      })
+        or (delay[k] == ticks[number][k]
+          and every done in 0..at { not is_twin(all, links[done], number, k) })
+    }
+
+    other = Int(link.strip)
+    for k in 0..strip_size {
+      its_delay = ticks[other][k]
+      is_copied = is_alike(all[other], link, all[number].start, k)
+      delay[k] = if is_copied { its_delay } else { delay[k] }
+    }
+  }
+
+  delay
+}
+
+inline fn Totals.add_delay(edit self, ticks: [u32; strip_size]) {
+  claim every k in 0..strip_size {
+    @sums(k) == (old self).sums(k).plus(Sums { total_delay: ticks[k] })
+  }
+
+  for k in 0..strip_size { @delay[k] += ticks[k] }
 }

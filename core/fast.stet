@@ -1,15 +1,21 @@
 // The fast version, which divides the rules into sheets and the traces into groups, and replays
 // each pair on any core.
 
+part proofs/fast
+
 import parallel
 import ./batch { max_delay_refreshes }
 import ./cells { Totals }
+import ./course { Run, Trial }
 import ./plain
+import ./proofs/trip { trial_in }
 import ./replay { Replay }
 import ./rule { Rule }
-import ./score { Score }
-import ./sheet { Sheet, sheets_of, strip_size }
-import ./trace { Device, Extent, Frame, Trace, TraceError, max_replay_ticks, ticks_per_refresh }
+import ./score { Score, Sums }
+import ./sheet { Sheet, have_place_for, sheets_of, strip_size }
+import ./trace {
+  Device, Extent, Frame, Trace, TraceError, is_refused, max_replay_ticks, ticks_per_refresh,
+}
 import ./wide
 
 // This many jobs keep the cores busy to the end, though the jobs' lengths differ.
@@ -18,14 +24,44 @@ const wanted_jobs = 24
 // Returns each rule's total score over the traces, in the rules' order.
 pub fn scores(traces: [List<Frame>], device: Device, rules: [Rule]) -> List<Score>
     fails TraceError {
-  claim if succeeds { result.size == rules.size }
+  claim if succeeds { plain.are_totals(result, traces, device, rules) }
   tested claim same as plain.scores
 
   if traces.is_empty() { fail :no_frames }
 
+  (in_lanes, others) = divide(traces, device)
+  var totals = scores_in_lanes(traces, in_lanes, device, rules)
+  for done, at in others {
+    invariant are_totals_over(totals, traces, in_lanes + others[..done], device, rules)
+    invariant every earlier in others[..done] { not is_refused(traces[earlier], device) }
+
+    add_plainly(edit totals, traces[at], device, rules)
+  }
+
+  prove every rule in rules {
+    total_over(Trial.of(device, rule), traces, in_lanes + others)
+      == Trial.of(device, rule).total(traces)
+  } by {
+    total_in_any_order(Trial.of(device, rule), traces, in_lanes + others)
+  }
+
+  totals
+}
+
+// Returns the indexes of the traces that the lanes can take, and of the others. It stops at the
+// first that's refused.
+fn divide(traces: [List<Frame>], device: Device) -> (List<Size>, List<Size>) {
+  claim are_for_lanes(traces, result.0, device) and every at in result.1 { at < traces.size }
+  claim (any at in result.1 { is_refused(traces[at], device) })
+    or cover(traces, result.0 + result.1)
+
   // The lanes take no more than one trace is allowed to hold, so that their totals can't overflow.
   var in_lanes = List<Size>(), others = List<Size>(), length = 0
   for at, measured in parallel.map(traces, frames => Extent.of(frames, device)) {
+    invariant are_for_lanes(traces, in_lanes, device)
+      and every other in others { other < traces.size }
+    invariant is_permutation(in_lanes + others, range_list(0, at))
+
     if measured is some(extent)
         and fits_lanes(extent, device)
         and length + extent.length <= max_replay_ticks {
@@ -37,15 +73,29 @@ pub fn scores(traces: [List<Frame>], device: Device, rules: [Rule]) -> List<Scor
     }
   }
 
-  var totals = scores_in_lanes(traces, in_lanes, device, rules)
-  for at in others {
-    trace = Trace.new(traces[at], device)
-    for number, part in parallel.map(rules, rule => plain.score(trace, rule)) {
-      totals[number] = totals[number].checked_add(part) else fail :too_long
+  (in_lanes, others)
+}
+
+fn add_plainly(edit totals: [Score], frames: [Frame], device: Device, rules: [Rule])
+    fails TraceError {
+  require totals.size == rules.size
+  claim if succeeds {
+    not is_refused(frames, device) and every at, rule in rules {
+      Sums.of(totals[at]) == Sums.of((old totals)[at]).plus(Trial.of(device, rule).score(frames))
     }
   }
 
-  totals
+  trace = Trace.new(frames, device)
+  for at, part in parallel.map(rules, rule => plain.score(trace, rule)) {
+    invariant every i, rule in rules {
+      added = if i < at { Trial.of(device, rule).score(frames) } else { Sums {} }
+      Sums.of(totals[i]) == Sums.of((old totals)[i]).plus(added)
+    }
+
+    prove Trial.of(device, rules[at]).on(frames) == Run.of(trace, rules[at])
+    proof unfold Trial.of(device, rules[at]).score(frames)
+    totals[at] = totals[at].checked_add(part) else fail :too_long
+  }
 }
 
 fn fits_lanes(extent: Extent, device: Device) -> Bool {
@@ -59,42 +109,90 @@ fn scores_in_lanes(
   device: Device,
   rules: [Rule],
 ) -> List<Score> {
-  claim result.size == rules.size
+  proved require are_for_lanes(traces, chosen, device)
+  claim are_totals_over(result, traces, chosen, device, rules)
 
   longest =
     chosen.map(at => traces[at].size).max() else return List.filled(rules.size, score.nothing)
   frames = chosen.sum(at => traces[at].size)
   sheets = sheets_of(rules, wanted_jobs.ceil_div(frames / longest))
   job_frames = frames.ceil_div(wanted_jobs.ceil_div(max(1, sheets.size)))
-  all_totals = parallel.map(sheets, sheet => totals_of(sheet, traces, chosen, device, job_frames))
+  var shares = List<Share>()
+  for sheet in sheets {
+    invariant shares.size <= sheets.size
+    invariant every number, share in shares {
+      share.sheet == sheets[number]
+        and share.traces == traces
+        and share.chosen == chosen
+        and share.device == device
+    }
+
+    proof unfold sheet.is_for(rules)
+    shares.push(Share { sheet, traces, chosen, device })
+  }
+
+  all_totals = parallel.map(shares, share => share.totals(job_frames))
+  prove every number, totals in all_totals { shares[number].comes_to(totals) }
 
   // These are made last, so that they can have the memory that the replays have given back.
   var all = List.filled(rules.size, Score { ..score.nothing, frames })
   for number, totals in all_totals {
-    for place in sheets[number].places {
-      (strip, k) = (Int(place.cell) / strip_size, Int(place.cell) % strip_size)
-      all[place.rule].repeats = totals[strip].repeats[k]
-      all[place.rule].total_delay = totals[strip].delay[k]
-      all[place.rule].total_scale = totals[strip].scale[k]
+    invariant all.size == rules.size and every own in all { own.frames == frames }
+    invariant every at, rule in rules {
+      if have_place_for(sheets[..number], at) {
+        is_total_over(all[at], traces, chosen, device, rule)
+      }
     }
+
+    proof unfold shares[number].comes_to(totals)
+    proof places_have_totals(sheets[number], totals, traces, chosen, device, rules)
+    hand_out(sheets[number], totals, edit all)
   }
 
   all
 }
 
+// Gives each of a sheet's rules the totals of its cell.
+fn hand_out(sheet: Sheet, totals: [Totals], edit all: [Score]) {
+  claim every at, own in all {
+    own.frames == (old all)[at].frames
+      and ((own == (old all)[at] and not sheet.has_place_for(at))
+        or any place in sheet.places { place.rule == at and is_in_cell(own, totals, place.cell) })
+  }
+
+  for done, place in sheet.places {
+    invariant every at, own in all {
+      own.frames == (old all)[at].frames
+        and ((own == (old all)[at] and every i in 0..done { sheet.places[i].rule != at })
+          or any other in sheet.places { other.rule == at and is_in_cell(own, totals, other.cell) })
+    }
+
+    (strip, k) = (Int(place.cell) / strip_size, Int(place.cell) % strip_size)
+    all[place.rule].repeats = totals[strip].repeats[k]
+    all[place.rule].total_delay = totals[strip].delay[k]
+    all[place.rule].total_scale = totals[strip].scale[k]
+  }
+}
+
+// A sheet, and the traces that it's to be taken through.
+type Share { sheet: read Sheet, traces: [List<Frame>], chosen: [Size], device: Device }
+  claim @sheet.is_sound() and are_for_lanes(@traces, @chosen, @device)
+
+spec fn Share.comes_to(self, totals: [Totals]) -> Bool {
+  opaque
+
+  are_sheet_totals(totals, @sheet, @traces, @chosen, @device)
+}
+
 // Halves the chosen traces until they're about a job's worth. Adding the halves up as soon as
 // they're done keeps few of their totals in memory at once.
-fn totals_of(
-  sheet: Sheet,
-  traces: [List<Frame>],
-  chosen: [Size],
-  device: Device,
-  job_frames: Int,
-) -> List<Totals> {
+fn Share.totals(self, job_frames: Int) -> List<Totals> {
+  claim @comes_to(result)
+  decreases @chosen.size
+
+  (traces, chosen) = (@traces, @chosen)
   frames = chosen.sum(at => traces[at].size)
-  if chosen.size == 1 or 2 * frames <= 3 * job_frames {
-    return run_job(sheet, traces, chosen, device)
-  }
+  if chosen.size <= 1 or 2 * frames <= 3 * job_frames { return @run_job() }
 
   var half = 1, taken = traces[chosen[0]].size
   while half < chosen.size - 1 and 2 * taken + traces[chosen[half]].size <= frames {
@@ -102,17 +200,42 @@ fn totals_of(
     half += 1
   }
 
-  var (first, second) = parallel.both_complete(
-    () => totals_of(sheet, traces, chosen[..half], device, job_frames),
-    () => totals_of(sheet, traces, chosen[half..], device, job_frames),
-  )
+  (early, late) =
+    (Share { ..self, chosen: chosen[..half] }, Share { ..self, chosen: chosen[half..] })
 
+  // allow(deep-input): a part's frames halve every level or two, and a job has at least a 24th.
+  var (first, second) =
+    parallel.both_complete(() => early.totals(job_frames), () => late.totals(job_frames))
+
+  spec first_half = first
   for at, edit totals in first { totals.add(second[at]) }
+  proof {
+    unfold early.comes_to(first_half)
+    unfold late.comes_to(second)
+    halves_add_up(first_half, second, first, @sheet, traces, chosen, half, @device)
+    unfold @comes_to(first)
+  }
+
   first
 }
 
-fn run_job(sheet: Sheet, traces: [List<Frame>], chosen: [Size], device: Device) -> List<Totals> {
-  var replay = Replay.new(sheet, device)
-  for at in chosen { replay.add(sheet, traces[at], device) }
+fn Share.run_job(self) -> List<Totals> {
+  claim @comes_to(result)
+
+  var replay = Replay.new(@sheet, @device)
+  for done, at in @chosen {
+    invariant replay.is_for(@sheet, @device)
+    invariant every strip in 0..@sheet.strips.size {
+      every k in 0..strip_size {
+        if @sheet.is_used(strip, k) {
+          total = total_over(trial_in(@sheet, @device, strip, k), @traces, @chosen[..done])
+          replay.sums(strip, k) == Sums { ..total, frames: 0 }
+        }
+      }
+    }
+
+    replay.add(@sheet, @traces[at], @device)
+  }
+
   replay.finish()
 }

@@ -35,7 +35,10 @@ pub spec fn Opening.leads(self, steps: [Step], run: Run, pipeline: Pipeline) -> 
 
 // Adjusts the steps for a trace's first frames. If it returns none, they're no longer of use.
 pub fn open(frames: [Frame], device: Device, pipeline: Pipeline, edit steps: [Step]) -> Opening? {
-  claim if result is some(opening) { opening.state.size == narrow_state.state_size(pipeline) }
+  claim if result is some(opening) {
+    opening.state.size == narrow_state.state_size(pipeline) and steps.size > 0
+  }
+
   claim every policy: Policy {
     run = Trial { device, queue: pipeline.queue, policy }.on(frames)
     if result is some(opening)

@@ -3,16 +3,30 @@
 // Between stretches, each cell has the number of a packed state. In the next stretch, most cells
 // can copy their results over a link. The rest are gathered into batches and replayed.
 
-import ./batch { Pipeline, Row, Settings, Tally, Words, lanes, max_stretch_frames }
-import ./cells { Cells, Cursor, Totals, Waiting }
+part proofs/replay
+
+import ./batch { Pipeline, Row, Settings, Tally, Words, lanes, max_stretch_frames, state_in }
+import ./cells { Cells, Cursor, Pass, Totals, Waiting }
 import ./narrow { Step }
 import ./narrow_state
 import ./opening
+import ./proofs/job { Job, Outcome, narrow_lane_replays, replay_is_right, wide_lane_replays }
+import ./proofs/leading { are_steps_for, is_step_for }
+import ./proofs/narrow_course { all_lead, are_ordinary, lag_before }
+import ./proofs/narrow_lane
+import ./proofs/trip {
+  Trip, fits_lanes, is_state_at, pass_is_sound, pass_keeps_course, suits_each_cell, trial_in,
+}
+import ./proofs/wide_course
+import ./proofs/wide_lane
+import ./proofs/widths { is_narrowed, is_widened }
 import ./rule { full_scale }
-import ./sheet { Sheet }
+import ./score { Sums }
+import ./sheet { Sheet, strip_size }
 import ./states { States }
-import ./trace { Device, Frame, Work, ticks_per_refresh }
+import ./trace { Device, Frame, Work, exact_ticks, ticks_per_refresh, work_in }
 import ./wide
+import ./course
 
 // In a longer stretch fewer cells act alike, and in a shorter one the gathering costs more.
 const linked_stretch_frames = 150
@@ -48,7 +62,35 @@ pub type Replay {
   tally: Tally = Tally {},
 }
 
+pub spec fn Replay.is_for(self, sheet: Sheet, device: Device) -> Bool {
+  @pipeline.queue == sheet.queue
+    and @pipeline.feedback_delay == exact_ticks(device.feedback_delay_us, device)
+    and 0 < @stretch_frames <= max_stretch_frames
+    and @cells.fit(sheet)
+    and @waiting.settings.largest_drop_step == sheet.largest_drop_step
+    and @narrow_words.size == narrow_state.state_size(@pipeline)
+    and @wide_words.size == wide.state_size(@pipeline)
+}
+
+// What a cell has added up to. The frames aren't counted here.
+pub spec fn Replay.sums(self, strip: Int, k: Int) -> Sums {
+  @cells.sums(strip, k).plus(Sums { total_delay: @extra_delay })
+}
+
+spec fn Replay.is_on(self, trip: Trip) -> Bool {
+  trip.is_sound() and trip.pipeline == @pipeline and @is_for(trip.sheet, trip.device)
+}
+
+spec fn Replay.has_states(self, trip: Trip, next: Int) -> Bool {
+  trip.has_states(@cells, @states, @is_narrow, next)
+}
+
 pub fn Replay.new(sheet: Sheet, device: Device) -> Replay {
+  claim result.is_for(sheet, device)
+  claim every strip in 0..sheet.strips.size {
+    every k in 0..strip_size { result.sums(strip, k) == Sums {} }
+  }
+
   pipeline = Pipeline { queue: sheet.queue, feedback_delay: device.ticks(device.feedback_delay_us) }
   is_linked = sheet.strips.any(strip => strip.links.size > 0)
   Replay {
@@ -64,35 +106,93 @@ pub fn Replay.new(sheet: Sheet, device: Device) -> Replay {
   }
 }
 
-pub fn Replay.finish(take self) -> List<Totals> { @cells.finish(@extra_delay) }
+pub fn Replay.finish(take self) -> List<Totals> {
+  claim every count: Size {
+    if @cells.have_strips(count) { result.size == count }
+  }
 
-// Adds a trace to the totals. Each of its frames has to fit in a stretch.
+  claim every strip, totals in result {
+    every k in 0..strip_size { totals.sums(k) == @sums(strip, k) }
+  }
+
+  @cells.finish(@extra_delay)
+}
+
+// Adds a trace to the totals.
 pub fn Replay.add(edit self, sheet: Sheet, frames: [Frame], device: Device) {
-  @choose_steps(frames, device)
-  @start(frames, device)
+  proved require @is_for(sheet, device) and sheet.is_sound() and fits_lanes(frames, device)
+  claim @is_for(sheet, device)
+  claim every strip in 0..sheet.strips.size {
+    every k in 0..strip_size {
+      if sheet.is_used(strip, k) {
+        @sums(strip, k).plus(Sums { frames: frames.size })
+          == (old self).sums(strip, k).plus(trial_in(sheet, device, strip, k).score(frames))
+      }
+    }
+  }
 
-  var at = 0, wide_frames = settling_frames
+  trip: ProofOnly<Trip> = proof_only(Trip { sheet, device, pipeline: @pipeline, frames })
+  @choose_steps(frames, 0, device)
+  @start(frames, device, trip)
+  spec lag = @extra_delay - old @extra_delay
+
+  var at: Size = 0, wide_frames = settling_frames
   loop {
+    spec counted = if at == 0 { 0 } else { lag }
+
+    invariant @is_on(trip) and at < frames.size and @has_states(trip, at)
+    invariant @extra_delay == old @extra_delay + lag and 0 < wide_frames <= max_stretch_frames
+    invariant trip.has_added(old @cells, @cells, 0, at, counted)
+    invariant if @is_narrow {
+      0 < @steps.size <= frames.size - at and trip.is_led(@steps, at, lag - counted)
+    } else {
+      counted == lag
+    }
+
     if @is_narrow {
-      @replay_narrow(sheet, at + @steps.size == frames.size)
+      @replay_narrow(
+        sheet,
+        at + @steps.size == frames.size,
+        trip,
+        proof_only(at),
+        proof_only(Lag { ticks: lag - counted }),
+      )
       at += @steps.size
       wide_frames = @pipeline.window() + settling_frames
     } else {
       @choose_work(frames[at..].first_items(wide_frames), device)
-      @replay_wide(sheet)
+      @replay_wide(sheet, trip, proof_only(at))
       at += @work.size
       wide_frames = min(2 * wide_frames, @stretch_frames)
     }
 
-    if at == frames.size { return }
-    @choose_steps(frames[at..], device)
-    if @is_narrow and @steps.is_empty() { @widen() }
-    if not @is_narrow and @steps.size >= min_narrow_frames { @try_to_narrow() }
+    prove trip.has_added(old @cells, @cells, 0, at, lag)
+    if at == frames.size { break }
+    @choose_width(frames, at, device, trip)
+  }
+
+  prove every strip in 0..sheet.strips.size {
+    every k in 0..strip_size {
+      trip.run(strip, k).sums(0) == Sums {}
+        and trip.run(strip, k).sums(frames.size) == trial_in(sheet, device, strip, k).score(frames)
+    }
+  } by {
+    course.before_the_first(trip.run(strip, k), -1)
+    unfold trial_in(sheet, device, strip, k).score(frames)
   }
 }
 
 // Puts every cell in the state in which a trace starts.
-fn Replay.start(edit self, frames: [Frame], device: Device) {
+fn Replay.start(edit self, frames: [Frame], device: Device, trip: ProofOnly<Trip>) {
+  proved require @is_on(trip) and frames == trip.frames and device == trip.device
+  proved require are_steps_for(@steps, trip.work(), @pipeline, 0)
+  claim @is_on(trip) and @has_states(trip, 0) and trip.has_added(old @cells, @cells, 0, 0, 0)
+  claim if @is_narrow {
+    0 < @steps.size <= frames.size and trip.is_led(@steps, 0, @extra_delay - old @extra_delay)
+  } else {
+    @extra_delay == old @extra_delay
+  }
+
   opened = opening.open(frames, device, @pipeline, edit @steps)
   @is_narrow = opened is not none
   @extra_delay += opened?.extra_delay else 0
@@ -100,21 +200,80 @@ fn Replay.start(edit self, frames: [Frame], device: Device) {
   @states.clear(state.size)
   @states.append(state, 1)
   @cells.restart()
+  spec lag = @extra_delay - old @extra_delay
+  prove every strip in 0..trip.sheet.strips.size {
+    every k in 0..strip_size {
+      run = trip.run(strip, k)
+      is_state_at(state_in(state, 0), @is_narrow, run, @pipeline, 0)
+        and (not @is_narrow
+          or (all_lead(@steps, run, @pipeline, 0) and lag_before(run, @steps.size) == lag))
+    }
+  } by {
+    suits_each_cell(trip, strip, k)
+    if not @is_narrow {
+      wide_course.opens_right(state_in(state, 0), trip.run(strip, k), @pipeline)
+    }
+  }
+}
+
+// Picks the lanes for the stretch that begins at this frame.
+fn Replay.choose_width(
+  edit self,
+  frames: [Frame],
+  at: Size,
+  device: Device,
+  trip: ProofOnly<Trip>,
+) {
+  proved require @is_on(trip) and frames == trip.frames and device == trip.device
+  proved require 0 < at < frames.size and @has_states(trip, at)
+  claim @is_on(trip) and @has_states(trip, at)
+  claim if @is_narrow {
+    0 < @steps.size <= frames.size - at and trip.is_led(@steps, at, 0)
+  }
+
+  @choose_steps(frames, at, device)
+  if @is_narrow and @steps.is_empty() { @widen(trip, proof_only(at)) }
+
+  // Until the queue has filled, the frames aren't in step with the refreshes.
+  if not @is_narrow and @steps.size >= min_narrow_frames and at >= @pipeline.queue {
+    @try_to_narrow(trip, proof_only(at))
+  }
+
+  prove every strip in 0..trip.sheet.strips.size {
+    every k in 0..strip_size {
+      run = trip.run(strip, k)
+      if @is_narrow and trip.sheet.is_used(strip, k) {
+        all_lead(@steps, run, @pipeline, at)
+          and lag_before(run, at + @steps.size) == lag_before(run, at)
+      }
+    }
+  } by {
+    suits_each_cell(trip, strip, k)
+    leading.steps_lead(@steps, trip.run(strip, k), @pipeline, at)
+  }
 }
 
 // Finds the next narrow stretch, which has to end `window` frames before one that isn't ordinary.
-fn Replay.choose_steps(edit self, frames: [Frame], device: Device) {
-  window = @pipeline.window()
+fn Replay.choose_steps(edit self, frames: [Frame], first: Size, device: Device) {
+  spec work = work_in(frames, device)
+
+  require first <= frames.size
+  claim are_steps_for(@steps, work, @pipeline, first)
+
+  (window, rest) = (@pipeline.window(), frames[first..])
 
   // The last few frames of a trace aren't worth a stretch of their own.
-  longest = if frames.size <= min(@stretch_frames * 4 / 3, max_stretch_frames) {
-    frames.size
+  longest = if rest.size <= min(@stretch_frames * 4 / 3, max_stretch_frames) {
+    rest.size
   } else {
     @stretch_frames
   }
 
   @steps.clear()
-  for frame in frames.first_items(longest + window) {
+  for at, frame in rest.first_items(longest + window) {
+    invariant @steps.size == at and are_ordinary(work, first, first + at)
+    invariant every done, step in @steps { is_step_for(step, work[first + done], @pipeline.queue) }
+
     step = Step.of(Work.of(frame, device), @pipeline.queue) else {
       @steps.truncate(max(0, @steps.size - window))
       break
@@ -144,9 +303,15 @@ fn before_burst(steps: [Step]) -> Size {
 }
 
 fn Replay.choose_work(edit self, frames: [Frame], device: Device) {
+  claim 0 < @work.size <= frames.size and wide_lane.length_of(@work) <= wide.max_stretch_ticks
+  claim every at, work in @work { work == trace.exact_work(frames[at], device) }
+
   @work.clear()
   var length = 0
-  for frame in frames {
+  for at, frame in frames {
+    invariant @work.size == at and length == wide_lane.length_of(@work) <= wide.max_stretch_ticks
+    invariant every done, work in @work { work == trace.exact_work(frames[done], device) }
+
     work = Work.of(frame, device)
     length += work.longest_gap()
     if length > wide.max_stretch_ticks { break }
@@ -157,39 +322,103 @@ fn Replay.choose_work(edit self, frames: [Frame], device: Device) {
 }
 
 // The states keep their numbers when they change width.
-fn Replay.try_to_narrow(edit self) {
+fn Replay.try_to_narrow(edit self, trip: ProofOnly<Trip>, next: ProofOnly<Size>) {
+  proved require @is_on(trip) and not @is_narrow and @has_states(trip, next)
+  proved require @pipeline.queue <= next < trip.frames.size
+  proved require are_ordinary(trip.work(), next, next + @pipeline.window())
+  claim @is_on(trip) and @has_states(trip, next)
+
   @next_states.clear(@narrow_words.size)
-  for first in 0..@states.count() by lanes {
+  while @next_states.count() < @states.count() {
+    invariant @is_on(trip)
+    invariant every number in 0..@next_states.total() {
+      is_narrowed(@states.state(number), @next_states.state(number), @pipeline)
+    }
+
+    first = @next_states.count()
     count = @states.load_from(first, edit @wide_words)
     if not narrow_state.from_wide(@wide_words, @pipeline, count, edit @narrow_words) { return }
     @next_states.append(@narrow_words, count)
+    prove every number in first..first + count {
+      @states.state(number) == state_in(@wide_words, number - first)
+        and @next_states.state(number) == state_in(@narrow_words, number - first)
+    }
   }
 
+  proof narrows_each_cell(trip, @cells, @states, @next_states, next)
   swap(edit @states, edit @next_states)
   @is_narrow = true
 }
 
-fn Replay.widen(edit self) {
+fn Replay.widen(edit self, trip: ProofOnly<Trip>, next: ProofOnly<Size>) {
+  proved require @is_on(trip) and @is_narrow and @has_states(trip, next)
+  proved require 0 < next < trip.frames.size
+  claim @is_on(trip) and not @is_narrow and @has_states(trip, next)
+
   @next_states.clear(@wide_words.size)
-  for first in 0..@states.count() by lanes {
+  while @next_states.count() < @states.count() {
+    invariant @is_on(trip)
+    invariant every number in 0..@next_states.total() {
+      is_widened(@states.state(number), @next_states.state(number), @pipeline)
+    }
+
+    first = @next_states.count()
     count = @states.load_from(first, edit @narrow_words)
     narrow_state.to_wide(@narrow_words, @pipeline, edit @wide_words)
     @next_states.append(@wide_words, count)
+    prove every number in first..first + count {
+      @states.state(number) == state_in(@narrow_words, number - first)
+        and @next_states.state(number) == state_in(@wide_words, number - first)
+    }
   }
 
+  proof widens_each_cell(trip, @cells, @states, @next_states, next)
   swap(edit @states, edit @next_states)
   @is_narrow = false
 }
 
 // Nothing reads the states after a trace's last stretch.
-fn Replay.replay_narrow(edit self, sheet: Sheet, is_last: Bool) {
+fn Replay.replay_narrow(
+  edit self,
+  sheet: Sheet,
+  is_last: Bool,
+  trip: ProofOnly<Trip>,
+  first: ProofOnly<Size>,
+  lag: ProofOnly<Lag>,
+) {
+  proved require @is_on(trip) and sheet == trip.sheet and @is_narrow and @has_states(trip, first)
+  proved require trip.is_led(@steps, first, lag.ticks)
+  claim @is_on(trip) and trip.has_added(old @cells, @cells, first, first + @steps.size, lag.ticks)
+  claim is_last or @has_states(trip, first + @steps.size)
+
   // An ordinary frame's repeats and its delay in refreshes are less than the highest scale.
   @cells.make_room(full_scale * @steps.size)
   @next_states.clear(@narrow_words.size)
   shortcuts = narrow.Shortcuts.of(@steps, @pipeline, sheet.lowest)
+  spec stretch = narrow_lane.Stretch {
+    pipeline: @pipeline,
+    steps: @steps,
+    has_short_leads: shortcuts.has_short_leads,
+    largest_drop_step: sheet.largest_drop_step,
+  }
+
+  spec job = Job {
+    sheet,
+    stretch: :narrow(stretch),
+    states: @states,
+    starts: @cells.states(),
+    is_last,
+  }
+
+  pass: ProofOnly<Pass> = proof_only(Pass { job, before: @cells })
+  proof pass_is_sound(trip, pass, first, lag.ticks)
+  proof cells.begins(pass, @next_states)
   var cursor = Cursor {}
-  while @cells.next_batch(sheet, edit cursor, edit @waiting) {
+  while @cells.next_batch(sheet, edit cursor, edit @waiting, pass, proof_only(@next_states)) {
+    invariant @cells.are_under_way(cursor, pass, @next_states) and @is_on(trip)
+
     @states.load(@waiting.starts, edit @narrow_words)
+    spec began = narrow.Batch { packed: @narrow_words, settings: @waiting.settings, stretch }
     narrow.replay(
       @steps,
       shortcuts,
@@ -199,20 +428,68 @@ fn Replay.replay_narrow(edit self, sheet: Sheet, is_last: Bool) {
       edit @narrow_ring,
       edit @tally,
     )
+    prove every lane in 0..@waiting.count {
+      is_replayed(job, @waiting, @narrow_words, @tally, lane)
+    } by {
+      narrow_lane_replays(
+        job,
+        @waiting.strip_in(lane),
+        @waiting.place_in(lane),
+        began,
+        @narrow_words,
+        @tally,
+        lane,
+      )
+    }
+
+    spec earlier = @next_states
     ends: Row = if is_last { [0; lanes] } else { @next_states.add(@narrow_words, @waiting.count) }
-    @cells.put(@waiting, ends, sheet.marks.left_by(@tally), @tally)
+    marks = sheet.marks.left_by(@tally)
+    proof cells.keeps_waiting(@cells, @waiting, cursor, pass, earlier, @next_states)
+    proof gives_each_lane(job, @waiting, @narrow_words, ends, marks, @tally, @next_states)
+    @cells.put(@waiting, ends, marks, @tally, proof_only(cursor), pass, proof_only(@next_states))
   }
 
+  proof cells.finishes(@cells, pass, @next_states)
+  proof pass_keeps_course(trip, pass, first, lag.ticks, @cells, @next_states)
   swap(edit @states, edit @next_states)
 }
 
-fn Replay.replay_wide(edit self, sheet: Sheet) {
+fn Replay.replay_wide(edit self, sheet: Sheet, trip: ProofOnly<Trip>, first: ProofOnly<Size>) {
+  proved require @is_on(trip)
+    and sheet == trip.sheet
+    and not @is_narrow
+    and @has_states(trip, first)
+  proved require trip.has_work(@work, first)
+  claim @is_on(trip) and trip.has_added(old @cells, @cells, first, first + @work.size, 0)
+  claim @has_states(trip, first + @work.size)
+
   refreshes = @work.sum(work => work.longest_gap()) / ticks_per_refresh
   @cells.make_room(max(full_scale * @work.size, refreshes))
   @next_states.clear(@wide_words.size)
+  spec job = Job {
+    sheet,
+    stretch: :wide(@pipeline, @work),
+    states: @states,
+    starts: @cells.states(),
+    is_last: false,
+  }
+
+  pass: ProofOnly<Pass> = proof_only(Pass { job, before: @cells })
+  proof pass_is_sound(trip, pass, first, 0)
+  proof cells.begins(pass, @next_states)
   var cursor = Cursor {}
-  while @cells.next_batch(sheet, edit cursor, edit @waiting) {
+  while @cells.next_batch(sheet, edit cursor, edit @waiting, pass, proof_only(@next_states)) {
+    invariant @cells.are_under_way(cursor, pass, @next_states) and @is_on(trip)
+
     @states.load(@waiting.starts, edit @wide_words)
+    spec began = wide.Batch {
+      packed: @wide_words,
+      settings: @waiting.settings,
+      pipeline: @pipeline,
+      work: @work,
+    }
+
     wide.replay(
       @work,
       @pipeline,
@@ -222,11 +499,30 @@ fn Replay.replay_wide(edit self, sheet: Sheet) {
       edit @wide_ring,
       edit @tally,
     )
+    prove every lane in 0..@waiting.count {
+      is_replayed(job, @waiting, @wide_words, @tally, lane)
+    } by {
+      wide_lane_replays(
+        job,
+        @waiting.strip_in(lane),
+        @waiting.place_in(lane),
+        began,
+        @wide_words,
+        @tally,
+        lane,
+      )
+    }
+
+    spec earlier = @next_states
     ends = @next_states.add(@wide_words, @waiting.count)
-    @cells.put(@waiting, ends, sheet.marks.left_by(@tally), @tally)
-    @cells.put_delay_ticks(@waiting, @tally)
+    marks = sheet.marks.left_by(@tally)
+    proof cells.keeps_waiting(@cells, @waiting, cursor, pass, earlier, @next_states)
+    proof gives_each_lane(job, @waiting, @wide_words, ends, marks, @tally, @next_states)
+    @cells.put_delay_ticks(@waiting, @tally, proof_only(cursor), pass, proof_only(@next_states))
+    @cells.put(@waiting, ends, marks, @tally, proof_only(cursor), pass, proof_only(@next_states))
   }
 
-  @cells.add_delay_ticks(sheet)
+  @cells.add_delay_ticks(sheet, pass, proof_only(@next_states))
+  proof pass_keeps_course(trip, pass, first, 0, @cells, @next_states)
   swap(edit @states, edit @next_states)
 }

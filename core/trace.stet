@@ -42,7 +42,7 @@ TraceError is Shown {
 }
 
 pub fn Trace.new(frames: [Frame], device: Device) -> Trace fails TraceError {
-  claim fails == (frames.is_empty() or longest_replay(frames, device) > max_replay_ticks)
+  claim fails == is_refused(frames, device)
   claim if succeeds {
     result.work.size == frames.size
       and result.feedback_delay == exact_ticks(device.feedback_delay_us, device)
@@ -77,10 +77,19 @@ pub data Extent { length: Int, longest_gap: Int }
 
 // Measures frames without making a Trace of them. Returns none if Trace.new would refuse them.
 pub fn Extent.of(frames: [Frame], device: Device) -> Extent? {
+  claim (result is none) == is_refused(frames, device)
+  claim if result is some(extent) {
+    every work in work_in(frames, device) {
+      work.cpu + work.gpu + ticks_per_refresh <= extent.longest_gap
+    }
+  }
+
   if frames.is_empty() { return none }
 
   var length = 0, longest_gap = 0
-  for frame in frames {
+  for at, frame in frames {
+    invariant length == longest_replay(frames[..at], device) and length <= max_replay_ticks
+
     gap = Work.of(frame, device).longest_gap()
     length += gap
     if length > max_replay_ticks { return none }
@@ -124,7 +133,11 @@ pub spec fn work_in(frames: [Frame], device: Device) -> [Work] {
   frames.map(frame => exact_work(frame, device))
 }
 
-spec fn longest_replay(frames: [Frame], device: Device) -> Int {
+pub spec fn is_refused(frames: [Frame], device: Device) -> Bool {
+  frames.is_empty() or longest_replay(frames, device) > max_replay_ticks
+}
+
+pub spec fn longest_replay(frames: [Frame], device: Device) -> Int {
   frames.sum(
     frame => exact_ticks(frame.cpu_us, device)
       + exact_ticks(frame.gpu_us, device)

@@ -1,0 +1,125 @@
+// Why the totals of the cells, over groups of traces, make up each rule's score.
+
+part of fast
+
+spec fn frames_at(traces: [List<Frame>], at: Int) -> [Frame] {
+  if 0 <= at < traces.size { traces[at] } else { [] }
+}
+
+// The score over the traces that have these indexes.
+spec fn total_over(trial: Trial, traces: [List<Frame>], chosen: [Int]) -> Sums {
+  Sums {
+    frames: chosen.sum(at => frames_at(traces, at).size),
+    repeats: chosen.sum(at => trial.score(frames_at(traces, at)).repeats),
+    total_delay: chosen.sum(at => trial.score(frames_at(traces, at)).total_delay),
+    total_scale: chosen.sum(at => trial.score(frames_at(traces, at)).total_scale),
+  }
+}
+
+spec fn is_total_over(
+  own: Score,
+  traces: [List<Frame>],
+  chosen: [Int],
+  device: Device,
+  rule: Rule,
+) -> Bool {
+  Sums.of(own) == total_over(Trial.of(device, rule), traces, chosen)
+}
+
+spec fn are_totals_over(
+  all: [Score],
+  traces: [List<Frame>],
+  chosen: [Int],
+  device: Device,
+  rules: [Rule],
+) -> Bool {
+  all.size == rules.size
+    and every at, rule in rules { is_total_over(all[at], traces, chosen, device, rule) }
+}
+
+spec fn are_for_lanes(traces: [List<Frame>], chosen: [Size], device: Device) -> Bool {
+  every at in chosen { at < traces.size and trip.fits_lanes(traces[at], device) }
+}
+
+// These are all the traces' indexes, once each.
+spec fn cover(traces: [List<Frame>], chosen: [Int]) -> Bool {
+  is_permutation(chosen, range_list(0, traces.size))
+}
+
+proof fn total_in_order(trial: Trial, traces: [List<Frame>], count: Int) {
+  require 0 <= count <= traces.size
+  claim total_over(trial, traces, range_list(0, count)) == trial.total(traces[..count])
+
+  if count > 0 { total_in_order(trial, traces, count - 1) }
+}
+
+proof fn total_in_any_order(trial: Trial, traces: [List<Frame>], chosen: [Int]) {
+  require cover(traces, chosen)
+  claim total_over(trial, traces, chosen) == trial.total(traces)
+
+  total_in_order(trial, traces, traces.size)
+}
+
+spec fn are_sheet_totals(
+  totals: [Totals],
+  sheet: Sheet,
+  traces: [List<Frame>],
+  chosen: [Int],
+  device: Device,
+) -> Bool {
+  totals.size == sheet.strips.size and every strip in 0..sheet.strips.size {
+    every k in 0..strip_size {
+      if sheet.is_used(strip, k) {
+        total = total_over(trial_in(sheet, device, strip, k), traces, chosen)
+        totals[strip].sums(k) == Sums { ..total, frames: 0 }
+      }
+    }
+  }
+}
+
+proof fn halves_add_up(
+  first: [Totals],
+  second: [Totals],
+  both: [Totals],
+  sheet: Sheet,
+  traces: [List<Frame>],
+  chosen: [Int],
+  half: Int,
+  device: Device,
+) {
+  require 0 <= half <= chosen.size, both.size == first.size
+  require are_sheet_totals(first, sheet, traces, chosen[..half], device)
+  require are_sheet_totals(second, sheet, traces, chosen[half..], device)
+  require every strip, totals in both {
+    every k in 0..strip_size {
+      totals.sums(k) == first[strip].sums(k).plus(second[strip].sums(k))
+    }
+  }
+
+  claim are_sheet_totals(both, sheet, traces, chosen, device)
+}
+
+spec fn is_in_cell(own: Score, totals: [Totals], cell: u16) -> Bool {
+  (strip, k) = (Int(cell) / strip_size, Int(cell) % strip_size)
+  strip < totals.size and totals[strip].sums(k) == Sums { ..Sums.of(own), frames: 0 }
+}
+
+proof fn places_have_totals(
+  sheet: Sheet,
+  totals: [Totals],
+  traces: [List<Frame>],
+  chosen: [Int],
+  device: Device,
+  rules: [Rule],
+) {
+  require sheet.is_for(rules), are_sheet_totals(totals, sheet, traces, chosen, device)
+  claim every place in sheet.places {
+    (strip, k) = (Int(place.cell) / strip_size, Int(place.cell) % strip_size)
+    place.rule < rules.size
+      and strip < totals.size
+      and totals[strip].sums(k)
+        == Sums { ..total_over(Trial.of(device, rules[place.rule]), traces, chosen), frames: 0 }
+  }
+
+  unfold sheet.is_for(rules)
+}

@@ -1,0 +1,268 @@
+// Why each cell of a sheet stays on its own course, from one stretch to the next.
+
+import ../batch { Pipeline }
+import ../cells { Cells, Pass }
+import ../course { Run, Trial }
+import ../narrow { Step }
+import ../score { Sums }
+import ../sheet { Sheet, strip_size }
+import ../states { States }
+import ../trace { Device, Frame, Work, exact_ticks, ticks_per_refresh, work_in }
+import ../wide { max_stretch_ticks }
+import ./job { Job }
+import ./narrow_course { all_lead, are_in_step, has_short_lead, is_narrow_state, lag_before }
+import ./narrow_lane
+import ./timing { suits }
+import ./wide_course { is_wide_state }
+import ./wide_lane
+
+// A sheet's trip through one trace.
+pub spec data Trip { sheet: Sheet, device: Device, pipeline: Pipeline, frames: List<Frame> }
+
+pub spec fn trial_in(sheet: Sheet, device: Device, strip: Int, k: Int) -> Trial {
+  Trial { device, queue: sheet.queue, policy: sheet.policy(strip, k) }
+}
+
+pub spec fn Trip.work(self) -> [Work] { work_in(@frames, @device) }
+
+pub spec fn Trip.run(self, strip: Int, k: Int) -> Run {
+  opaque
+
+  claim result == trial_in(@sheet, @device, strip, k).on(@frames)
+
+  trial_in(@sheet, @device, strip, k).on(@frames)
+}
+
+pub spec fn fits_lanes(frames: [Frame], device: Device) -> Bool {
+  frames.size > 0 and every work in work_in(frames, device) {
+    work.cpu + work.gpu + ticks_per_refresh <= max_stretch_ticks
+  }
+}
+
+pub spec fn Trip.is_sound(self) -> Bool {
+  @sheet.is_sound()
+    and @pipeline.queue == @sheet.queue
+    and @pipeline.feedback_delay == exact_ticks(@device.feedback_delay_us, @device)
+    and fits_lanes(@frames, @device)
+}
+
+pub proof fn suits_each_cell(trip: Trip, strip: Int, k: Int) {
+  require trip.is_sound()
+  claim suits(trip.run(strip, k), trip.pipeline) and trip.run(strip, k).work == trip.work()
+}
+
+// A narrow state is only kept where the frames are in step, or the steps make up for that.
+pub spec fn is_state_at(
+  state: [u64],
+  is_narrow: Bool,
+  run: Run,
+  pipeline: Pipeline,
+  next: Int,
+) -> Bool {
+  if is_narrow {
+    is_narrow_state(state, run, pipeline, next) and (next == 0 or are_in_step(run, next, next + 1))
+  } else {
+    is_wide_state(state, run, pipeline, next)
+  }
+}
+
+// Each used cell has the state for this frame of its own run.
+pub spec fn Trip.has_states(
+  self,
+  cells: Cells,
+  states: States,
+  is_narrow: Bool,
+  next: Int,
+) -> Bool {
+  every strip in 0..@sheet.strips.size {
+    every k in 0..strip_size {
+      if @sheet.is_used(strip, k) {
+        number = cells.state(strip, k)
+        number < states.total()
+          and is_state_at(states.state(number), is_narrow, @run(strip, k), @pipeline, next)
+      }
+    }
+  }
+}
+
+// The steps lead each used cell on from this frame, with this much delay that the lanes won't see.
+pub spec fn Trip.is_led(self, steps: [Step], first: Int, lag: Int) -> Bool {
+  every strip in 0..@sheet.strips.size {
+    every k in 0..strip_size {
+      if @sheet.is_used(strip, k) {
+        run = @run(strip, k)
+        all_lead(steps, run, @pipeline, first)
+          and lag_before(run, first + steps.size) - lag_before(run, first) == lag
+      }
+    }
+  }
+}
+
+// Each used cell has added just these frames of its run to its sums, apart from the lag.
+pub spec fn Trip.has_added(
+  self,
+  before: Cells,
+  after: Cells,
+  from: Int,
+  to: Int,
+  lag: Int,
+) -> Bool {
+  every strip in 0..@sheet.strips.size {
+    every k in 0..strip_size {
+      if @sheet.is_used(strip, k) {
+        run = @run(strip, k)
+        after.sums(strip, k).plus(run.sums(from)).plus(Sums { frames: to - from, total_delay: lag })
+          == before.sums(strip, k).plus(run.sums(to))
+      }
+    }
+  }
+}
+
+// The pass is for the trip's stretch that begins at this frame.
+pub spec fn Trip.begins(self, pass: Pass, first: Int, lag: Int) -> Bool {
+  Pass { job, before } = pass
+  @is_sound()
+    and job.sheet == @sheet
+    and before.fit(@sheet)
+    and job.starts == before.states()
+    and @has_states(before, job.states, job.stretch is :narrow(_), first)
+    and match job.stretch {
+      :narrow(stretch) => stretch.pipeline == @pipeline
+        and stretch.largest_drop_step == @sheet.largest_drop_step
+        and @is_led(stretch.steps, first, lag)
+        and (not stretch.has_short_leads or narrow_course.has_short_leads(stretch, @sheet.lowest))
+      :wide(pipeline, work) => pipeline == @pipeline and lag == 0 and @has_work(work, first)
+    }
+}
+
+pub spec fn Trip.has_work(self, work: [Work], first: Int) -> Bool {
+  0 <= first
+    and 0 < work.size <= min(255, @frames.size - first)
+    and wide_lane.length_of(work) <= max_stretch_ticks
+    and every at, own in work { own == @work()[first + at] }
+}
+
+pub spec fn size_of(job: Job) -> Int {
+  match job.stretch {
+    :narrow(stretch) => stretch.steps.size
+    :wide(_, work) => work.size
+  }
+}
+
+spec fn is_part_of(job: Job, strip: Int, k: Int, run: Run, first: Int) -> Bool {
+  (state, policy) = (job.state(strip, k), job.sheet.policy(strip, k))
+  match job.stretch {
+    :narrow(stretch) =>
+      narrow_course.is_part_of(narrow_lane.Lane { state, policy, stretch }, run, first)
+    :wide(pipeline, work) =>
+      wide_course.is_part_of(wide_lane.Lane { state, policy, pipeline, work }, run, first)
+  }
+}
+
+proof fn cell_begins(trip: Trip, pass: Pass, first: Int, lag: Int, strip: Int, k: Int) {
+  spec job = pass.job
+  spec run = trip.run(strip, k)
+
+  require trip.begins(pass, first, lag), trip.sheet.is_used(strip, k)
+
+  claim is_part_of(job, strip, k, run, first) and job.can_replay(strip, k)
+
+  (state, policy) = (job.state(strip, k), job.sheet.policy(strip, k))
+  suits_each_cell(trip, strip, k)
+  prove job.start(strip, k) == pass.before.state(strip, k)
+  if job.stretch is :narrow(stretch) {
+    prove policy.lowest >= trip.sheet.lowest by { unfold trip.sheet.has_sound_cell(strip, k) }
+    prove every step in stretch.steps {
+      if stretch.has_short_leads { has_short_lead(step, trip.pipeline, policy.lowest) }
+    } by {
+      narrow_course.shrinks_less(step.gpu, trip.sheet.lowest, policy.lowest)
+      cases trip.pipeline.queue
+    }
+
+    narrow_course.is_sound(narrow_lane.Lane { state, policy, stretch }, run, first)
+  }
+
+  if job.stretch is :wide(pipeline, work) {
+    wide_course.is_sound(wide_lane.Lane { state, policy, pipeline, work }, run, first)
+  }
+}
+
+pub proof fn pass_is_sound(trip: Trip, pass: Pass, first: Int, lag: Int) {
+  require trip.begins(pass, first, lag)
+  claim pass.is_sound()
+
+  prove every strip in 0..trip.sheet.strips.size {
+    every k in 0..strip_size {
+      if trip.sheet.is_used(strip, k) { pass.job.can_replay(strip, k) }
+    }
+  } by {
+    cell_begins(trip, pass, first, lag, strip, k)
+  }
+}
+
+proof fn cell_ends(trip: Trip, pass: Pass, first: Int, lag: Int, strip: Int, k: Int, end: [u64]) {
+  spec job = pass.job
+  spec run = trip.run(strip, k)
+  spec effect = job.effect(strip, k)
+  spec next = first + size_of(job)
+
+  require trip.begins(pass, first, lag), trip.sheet.is_used(strip, k)
+
+  claim effect.repeats == run.sums(next).repeats - run.sums(first).repeats
+  claim effect.total_scale == run.sums(next).total_scale - run.sums(first).total_scale
+  claim effect.delay_refreshes * ticks_per_refresh + effect.delay_ticks + lag
+    == run.sums(next).total_delay - run.sums(first).total_delay
+  claim if job.stretch is :narrow(_) { effect.delay_ticks == 0 }
+  claim if job.stretch.ends_in(job.state(strip, k), job.sheet.policy(strip, k), end) {
+    is_state_at(end, job.stretch is :narrow(_), run, trip.pipeline, next)
+  }
+
+  (state, policy) = (job.state(strip, k), job.sheet.policy(strip, k))
+  cell_begins(trip, pass, first, lag, strip, k)
+  unfold job.stretch.effect(state, policy)
+  unfold job.stretch.ends_in(state, policy, end)
+  if job.stretch is :narrow(stretch) {
+    lane = narrow_lane.Lane { state, policy, stretch }
+    narrow_course.counts_right(lane, run, first)
+    if lane.ends_in(end) { narrow_course.ends_right(lane, run, first, end) }
+  }
+
+  if job.stretch is :wide(pipeline, work) {
+    lane = wide_lane.Lane { state, policy, pipeline, work }
+    wide_course.counts_right(lane, run, first)
+    if lane.ends_in(end) { wide_course.ends_right(lane, run, first, end) }
+  }
+}
+
+pub proof fn pass_keeps_course(
+  trip: Trip,
+  pass: Pass,
+  first: Int,
+  lag: Int,
+  cells: Cells,
+  ends: States,
+) {
+  spec job = pass.job
+  spec next = first + size_of(job)
+  spec is_narrow = job.stretch is :narrow(_)
+
+  require trip.begins(pass, first, lag), cells.have_done(pass, ends, not is_narrow)
+
+  claim trip.has_added(pass.before, cells, first, next, lag)
+  claim job.is_last or trip.has_states(cells, ends, is_narrow, next)
+
+  prove every strip in 0..trip.sheet.strips.size {
+    every k in 0..strip_size {
+      if trip.sheet.is_used(strip, k) {
+        (run, number) = (trip.run(strip, k), cells.state(strip, k))
+        cells.sums(strip, k)
+              .plus(run.sums(first))
+              .plus(Sums { frames: next - first, total_delay: lag })
+            == pass.before.sums(strip, k).plus(run.sums(next))
+          and (job.is_last or is_state_at(ends.state(number), is_narrow, run, trip.pipeline, next))
+      }
+    }
+  } by {
+    cell_ends(trip, pass, first, lag, strip, k, ends.state(cells.state(strip, k)))
+  }
+}
