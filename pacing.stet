@@ -56,8 +56,15 @@ pub fn try_rules(
     result.scores.size == rules.size and result.kept.all(at => at < rules.size)
   }
 
+  claim if succeeds {
+    every at in 1..result.kept.size { result.kept[at - 1] < result.kept[at] }
+  }
+
   // Each score is the exact total that the plain version gives.
   claim if succeeds { plain.are_totals(result.scores, traces, device, rules) }
+
+  // Nothing is refused that could have been scored.
+  claim fails == plain.cannot_score(traces, device, rules)
 
   // Just the rules that nothing beats are kept.
   claim if succeeds {
@@ -85,6 +92,7 @@ pub fn try_rules(
 
 // Replays one trace under one rule, and returns each frame's times and scale.
 pub fn timeline(frames: [Frame], device: Device, chosen: Rule) -> List<Timing> fails TraceError {
+  claim fails == trace.is_refused(frames, device)
   claim if succeeds {
     result.size == frames.size > 0
       and plain.is_in_order(result)

@@ -33,6 +33,9 @@ pub spec fn Trial.score(self, frames: [Frame]) -> Sums {
   opaque
 
   claim result.frames == frames.size
+  claim result.repeats >= 0 and result.total_delay >= 0 and result.total_scale >= 0
+
+  proof totals_grow(@on(frames), frames.size - 1)
 
   @on(frames).sums(frames.size)
 }
@@ -211,5 +214,23 @@ pub proof fn stays_in_order(run: Run, earlier: Int, later: Int) {
       before_the_first(run, later)
       before_the_first(run, later - 1)
     }
+  }
+}
+
+proof fn totals_grow(run: Run, frame: Int) {
+  spec turn = run.at(frame)
+
+  require frame < run.work.size
+
+  claim turn.repeats >= 0 and turn.total_delay >= 0 and turn.total_scale >= 0
+
+  decreases max(frame + 1, 0)
+
+  if frame < 0 {
+    before_the_first(run, frame)
+  } else {
+    totals_grow(run, frame - 1)
+    takes_its_turn(run, frame)
+    is_orderly(run, frame)
   }
 }

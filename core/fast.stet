@@ -25,6 +25,9 @@ const wanted_jobs = 24
 pub fn scores(traces: [List<Frame>], device: Device, rules: [Rule]) -> List<Score>
     fails TraceError {
   claim if succeeds { plain.are_totals(result, traces, device, rules) }
+  claim fails == plain.cannot_score(traces, device, rules)
+
+  // Beyond those two, this says that it doesn't panic, and fails for the same reason.
   tested claim same as plain.scores
 
   if traces.is_empty() { fail :no_frames }
@@ -35,9 +38,22 @@ pub fn scores(traces: [List<Frame>], device: Device, rules: [Rule]) -> List<Scor
     invariant are_totals_over(totals, traces, in_lanes + others[..done], device, rules)
     invariant every earlier in others[..done] { not is_refused(traces[earlier], device) }
 
+    prove every rule in rules {
+      trial = Trial.of(device, rule)
+      if total_over(trial, traces, in_lanes + others[..done])
+            .plus(trial.score(traces[at]))
+            .are_too_large()
+          and cover(traces, in_lanes + others) {
+        trial.total(traces).are_too_large()
+      }
+    } by {
+      counts_at_least(Trial.of(device, rule), traces, in_lanes, others, done)
+    }
+
     add_plainly(edit totals, traces[at], device, rules)
   }
 
+  prove every at in 0..traces.size { (in_lanes + others).has(at) }
   prove every rule in rules {
     total_over(Trial.of(device, rule), traces, in_lanes + others)
       == Trial.of(device, rule).total(traces)
@@ -79,6 +95,12 @@ fn divide(traces: [List<Frame>], device: Device) -> (List<Size>, List<Size>) {
 fn add_plainly(edit totals: [Score], frames: [Frame], device: Device, rules: [Rule])
     fails TraceError {
   require totals.size == rules.size
+  claim if fails {
+    is_refused(frames, device) or any at, rule in rules {
+      Sums.of((old totals)[at]).plus(Trial.of(device, rule).score(frames)).are_too_large()
+    }
+  }
+
   claim if succeeds {
     not is_refused(frames, device) and every at, rule in rules {
       Sums.of(totals[at]) == Sums.of((old totals)[at]).plus(Trial.of(device, rule).score(frames))

@@ -4,7 +4,7 @@ import ./course { Run, Trial, Turn }
 import ./policy { Mind, answers_as_its_rule, shrunk }
 import ./rule { Controller, Report, Rule, Scale, gpu_time_at }
 import ./score { Score, Sums }
-import ./trace { Device, Frame, Trace, TraceError, Work, ticks_per_refresh }
+import ./trace { Device, Frame, Trace, TraceError, Work, is_refused, ticks_per_refresh }
 
 // One frame's course. Times are in ticks since the first frame's start, which is also refresh 0.
 pub data Timing {
@@ -253,6 +253,7 @@ proof fn adds_up_to(timings: [Timing], run: Run, last: Int) {
 pub fn scores(traces: [List<Frame>], device: Device, rules: [Rule]) -> List<Score>
     fails TraceError {
   claim if succeeds { are_totals(result, traces, device, rules) }
+  claim fails == cannot_score(traces, device, rules)
 
   if traces.is_empty() { fail :no_frames }
 
@@ -260,6 +261,7 @@ pub fn scores(traces: [List<Frame>], device: Device, rules: [Rule]) -> List<Scor
     List.filled(rules.size, Score { frames: 0, repeats: 0, total_delay: 0, total_scale: 0 })
   for done, frames in traces {
     invariant are_totals(totals, traces[..done], device, rules)
+    invariant every earlier in traces[..done] { not is_refused(earlier, device) }
 
     trace = Trace.new(frames, device)
     for at, rule in rules {
@@ -272,6 +274,7 @@ pub fn scores(traces: [List<Frame>], device: Device, rules: [Rule]) -> List<Scor
 
       prove Trial.of(device, rule).on(frames) == Run.of(trace, rule)
       proof unfold Trial.of(device, rule).score(frames)
+      proof counts_at_least(Trial.of(device, rule), traces, done)
       totals[at] = totals[at].checked_add(score(trace, rule)) else fail :too_long
     }
   }
@@ -287,6 +290,22 @@ pub spec fn are_totals(
 ) -> Bool {
   scores.size == rules.size
     and every at, rule in rules { Sums.of(scores[at]) == Trial.of(device, rule).total(traces) }
+}
+
+// There are no traces, or one is empty or too long, or a rule's total doesn't fit in 64 bits.
+pub spec fn cannot_score(traces: [List<Frame>], device: Device, rules: [Rule]) -> Bool {
+  traces.is_empty()
+    or (any frames in traces { is_refused(frames, device) })
+    or any rule in rules { Trial.of(device, rule).total(traces).are_too_large() }
+}
+
+proof fn counts_at_least(trial: Trial, traces: [List<Frame>], done: Int) {
+  require 0 <= done < traces.size
+  claim if trial.total(traces[..done]).plus(trial.score(traces[done])).are_too_large() {
+    trial.total(traces).are_too_large()
+  }
+
+  prove trial.total(traces[done + 1..]).are_counts()
 }
 
 // Returns the index of the frame that a refresh shows, or none if the first hasn't yet appeared.

@@ -32,7 +32,19 @@ pub spec fn Sums.plus(self, other: Sums) -> Sums {
   }
 }
 
+pub spec fn Sums.are_too_large(self) -> Bool {
+  max(max(@frames, @repeats), max(@total_delay, @total_scale)) > Int.max_value()
+}
+
+pub spec fn Sums.are_counts(self) -> Bool {
+  min(min(@frames, @repeats), min(@total_delay, @total_scale)) >= 0
+}
+
 pub fn Score.checked_add(self, other: Score) -> Score? {
+  claim if Sums.of(other).are_counts() {
+    (result is none) == Sums.of(self).plus(Sums.of(other)).are_too_large()
+  }
+
   claim if result is some(sum) { Sums.of(sum) == Sums.of(self).plus(Sums.of(other)) }
 
   Score {

@@ -38,7 +38,9 @@ spec fn are_totals_over(
 }
 
 spec fn are_for_lanes(traces: [List<Frame>], chosen: [Size], device: Device) -> Bool {
-  every at in chosen { at < traces.size and trip.fits_lanes(traces[at], device) }
+  every at in chosen {
+    at < traces.size and trip.fits_lanes(traces[at], device) and not is_refused(traces[at], device)
+  }
 }
 
 // These are all the traces' indexes, once each.
@@ -58,6 +60,24 @@ proof fn total_in_any_order(trial: Trial, traces: [List<Frame>], chosen: [Int]) 
   claim total_over(trial, traces, chosen) == trial.total(traces)
 
   total_in_order(trial, traces, traces.size)
+}
+
+proof fn counts_at_least(
+  trial: Trial,
+  traces: [List<Frame>],
+  first: [Int],
+  second: [Int],
+  done: Int,
+) {
+  spec part = total_over(trial, traces, first + second[..done])
+    .plus(trial.score(frames_at(traces, second[done])))
+
+  require 0 <= done < second.size, cover(traces, first + second)
+
+  claim if part.are_too_large() { trial.total(traces).are_too_large() }
+
+  total_in_any_order(trial, traces, first + second)
+  prove total_over(trial, traces, second[done + 1..]).are_counts()
 }
 
 spec fn are_sheet_totals(
