@@ -64,6 +64,14 @@ test "they match however a trace's first frames fall into step" (_seed: u8) {
   expect_plain_scores(traces, device_with(u32(delay)), any_rules(6))
 }
 
+test "they match when a hitch ends a stretch before the queue has filled" {
+  var frames = List.filled(40, Frame { cpu_us: each(0, 4_000), gpu_us: 12_000 })
+  frames[each(0..4)] =
+    each(Frame { cpu_us: 0, gpu_us: longest_us }, Frame { cpu_us: longest_us, gpu_us: 0 })
+  rules = [1, 2, 3, 4].map(queue => Rule { queue, lowest: 1, miss_step: 64 })
+  expect_plain_scores([frames], device_with(each(0, 30_000)), rules)
+}
+
 test "they match when the sums outgrow 16 bits" {
   gpu_us = each(9_000, 55_000, 2_000_000)
   frames = List.filled(1_100, Frame { cpu_us: 8_000, gpu_us: u32(gpu_us) })
