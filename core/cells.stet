@@ -4,7 +4,7 @@ part proofs/cells
 
 import masks
 import ./batch { Row, Settings, Tally, lanes }
-import ./proofs/job { Job, Outcome, copy_is_right, link_leads_back }
+import ./proofs/job { Job, Outcome, copy_is_right }
 import ./score { Sums }
 import ./sheet { Link, Sheet, has_bit, strip_size }
 import ./states { States, no_state }
@@ -152,19 +152,7 @@ simd fn Cells.save_totals(edit self) {
     every k in 0..strip_size { totals.sums(k) == (old self).sums(strip, k) }
   }
 
-  for number in 0..@totals.size {
-    invariant @results.size == @totals.size == old @totals.size
-    invariant every strip in 0..@totals.size {
-      if strip < number {
-        @results[strip] == Results { end: (old @results)[strip].end }
-          and every k in 0..strip_size { @totals[strip].sums(k) == (old self).sums(strip, k) }
-      } else {
-        @results[strip] == (old @results)[strip] and @totals[strip] == (old @totals)[strip]
-      }
-    }
-
-    @results[number].move_to(edit @totals[number])
-  }
+  for number in 0..@totals.size { @results[number].move_to(edit @totals[number]) }
 
   @most_unsaved = 0
 }
@@ -295,28 +283,6 @@ pub spec fn Cells.have_done(self, pass: Pass, ends: States, has_ticks: Bool) -> 
   }
 }
 
-pub proof fn begins(pass: Pass, ends: States) {
-  require pass.is_sound()
-  claim pass.before.are_under_way(Cursor {}, pass, ends)
-
-  unfold pass.before.are_under_way(Cursor {}, pass, ends)
-}
-
-pub proof fn keeps_waiting(
-  cells: Cells,
-  waiting: Waiting,
-  cursor: Cursor,
-  pass: Pass,
-  ends: States,
-  more: States,
-) {
-  require cells.await(waiting, cursor, pass, ends), more.keep(ends)
-  claim cells.await(waiting, cursor, pass, more)
-
-  unfold cells.await(waiting, cursor, pass, ends)
-  unfold cells.await(waiting, cursor, pass, more)
-}
-
 pub proof fn finishes(cells: Cells, pass: Pass, ends: States) {
   spec job = pass.job
 
@@ -331,8 +297,6 @@ pub proof fn finishes(cells: Cells, pass: Pass, ends: States) {
   } by {
     gives_each_cell(cells, pass, ends, strip, k)
   }
-
-  unfold cells.are_under_way(Cursor { strip: job.sheet.strips.size }, pass, ends)
 }
 
 // Goes on through the strips, copying what results it can, and fills a batch with the cells that
@@ -381,7 +345,6 @@ simd fn fill_batch(edit all: [Results], sheet: Sheet, edit cursor: Cursor, edit 
     spec now = Cursor { strip: next, left_over: cells }
 
     invariant cursor.strip <= next and now.is_in(sheet) and count < lanes
-    invariant has_begun(old all, all, cursor.strip, next)
     invariant loses_no_cell(all, sheet, cursor, now, waiting, count)
     invariant is_unneeded(sheet, unfinished, next)
       and (count > 0 or unfinished == sheet.strips.size)
@@ -418,18 +381,11 @@ simd fn fill_batch(edit all: [Results], sheet: Sheet, edit cursor: Cursor, edit 
     if next == sheet.strips.size or sheet.strips[next].needs > unfinished { break }
     uncopied = copy_over_links(edit all, next, sheet.strips[next].links.all())
     cells = sheet.strips[next].used & uncopied
-    prove every k in 0..strip_size {
-      has_bit(cells, k) == (sheet.is_used(next, k) and has_bit(uncopied, k))
-    }
 
     next += 1
   }
 
-  // Spare lanes need a state that exists. Their results are never read.
-  spec filled = waiting
   waiting.starts[count..].fill(0)
-  prove waiting.cells == filled.cells
-    and every lane in 0..count { waiting.starts[lane] == filled.starts[lane] }
   waiting.count = count
   cursor = Cursor { strip: next, left_over: cells }
 }
@@ -463,20 +419,6 @@ inline fn Waiting.admit(
 
   var left = cells, lane = first_lane
   while left != 0 and lane < lanes {
-    invariant first_lane <= lane <= lanes and (lane > first_lane or left == cells)
-    invariant @has_admitted(
-      old self,
-      cells,
-      left,
-      first_lane,
-      lane,
-      first_cell,
-      starts,
-      drops,
-      rises,
-    )
-
-    proof takes_lowest_bit(left)
     k = left.trailing_zeros()
     left &= left - 1
     @cells[lane] = first_cell | u16(k)
@@ -594,20 +536,8 @@ pub fn Cells.put_delay_ticks(
   claim @await(waiting, cursor, pass, states) and @have_delays(waiting, pass.job)
 
   for lane, cell in waiting.cells[..waiting.count] {
-    invariant every strip, own in @delay_ticks {
-      every k in 0..strip_size {
-        own[k] == pass.job.effect(strip, k).delay_ticks
-          or (own[k] == (old @delay_ticks)[strip][k] and not waiting.has(lane, strip, k))
-      }
-    }
-
-    invariant every done in 0..lane { waiting.strip_in(done) < @delay_ticks.size }
-
     @delay_ticks[Int(cell) / strip_size][Int(cell) % strip_size] = tally.delay_ticks[lane]
   }
-
-  proof unfold (old self).await(waiting, cursor, pass, states)
-  proof unfold @await(waiting, cursor, pass, states)
 }
 
 // Ends a wide stretch, by copying its delays over the same links and adding them to the totals.
@@ -670,15 +600,7 @@ inline fn delay_over_links(
   }
 
   var delay = ticks[number]
-  for at, link in links {
-    invariant every k in 0..strip_size {
-      (any twin in links {
-        is_twin(all, twin, number, k) and delay[k] == ticks[twin.strip][k]
-      })
-        or (delay[k] == ticks[number][k]
-          and every done in 0..at { not is_twin(all, links[done], number, k) })
-    }
-
+  for link in links {
     other = Int(link.strip)
     for k in 0..strip_size {
       its_delay = ticks[other][k]

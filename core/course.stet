@@ -133,8 +133,6 @@ pub spec fn Run.arrival_of(self, frame: Int) -> Int { @at(frame).gpu_done + @del
 pub proof fn before_the_first(run: Run, frame: Int) {
   require frame < 0
   claim run.at(frame) == Turn {}
-
-  unfold run.at(frame)
 }
 
 pub proof fn takes_its_turn(run: Run, frame: Int) {
@@ -143,8 +141,6 @@ pub proof fn takes_its_turn(run: Run, frame: Int) {
   require 0 <= frame < run.work.size
 
   claim run.at(frame) == run.turn(frame, run.at(frame - 1), start, run.wanted(start, frame - 1))
-
-  unfold run.at(frame)
 }
 
 // If the reports after this one haven't arrived, the scale is the answer to this one.
@@ -154,8 +150,6 @@ pub proof fn wants_newest(run: Run, time: Int, newest: Int, arrived: Int) {
   claim run.wanted(time, newest) == run.at(arrived).mind.scale
   decreases newest - arrived
 
-  unfold run.wanted(time, newest)
-  if arrived < 0 { before_the_first(run, arrived) }
   if newest > arrived { wants_newest(run, time, newest - 1, arrived) }
 }
 
@@ -173,11 +167,7 @@ pub proof fn is_orderly(run: Run, frame: Int) {
 
   decreases (max(frame + 1, 0), 0)
 
-  if frame < 0 {
-    before_the_first(run, frame)
-    before_the_first(run, frame - 1)
-  } else {
-    takes_its_turn(run, frame)
+  if frame >= 0 {
     is_orderly(run, frame - 1)
     wants_what_is_allowed(run, run.start_of(frame), frame - 1)
   }
@@ -188,11 +178,7 @@ proof fn wants_what_is_allowed(run: Run, time: Int, newest: Int) {
   claim run.policy.lowest <= run.wanted(time, newest) <= full_scale
   decreases (max(newest + 1, 0), 1)
 
-  unfold run.wanted(time, newest)
-  if newest >= 0 {
-    is_orderly(run, newest)
-    wants_what_is_allowed(run, time, newest - 1)
-  }
+  if newest >= 0 { wants_what_is_allowed(run, time, newest - 1) }
 }
 
 pub proof fn stays_in_order(run: Run, earlier: Int, later: Int) {
@@ -206,15 +192,7 @@ pub proof fn stays_in_order(run: Run, earlier: Int, later: Int) {
 
   decreases later - earlier
 
-  if earlier < later {
-    stays_in_order(run, earlier, later - 1)
-    is_orderly(run, later)
-    is_orderly(run, later - 1)
-    if later < 0 {
-      before_the_first(run, later)
-      before_the_first(run, later - 1)
-    }
-  }
+  if earlier < later { stays_in_order(run, earlier, later - 1) }
 }
 
 proof fn totals_grow(run: Run, frame: Int) {
@@ -226,11 +204,8 @@ proof fn totals_grow(run: Run, frame: Int) {
 
   decreases max(frame + 1, 0)
 
-  if frame < 0 {
-    before_the_first(run, frame)
-  } else {
+  if frame >= 0 {
     totals_grow(run, frame - 1)
-    takes_its_turn(run, frame)
     is_orderly(run, frame)
   }
 }

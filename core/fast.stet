@@ -76,6 +76,8 @@ fn divide(traces: [List<Frame>], device: Device) -> (List<Size>, List<Size>) {
   for at, measured in parallel.map(traces, frames => Extent.of(frames, device)) {
     invariant are_for_lanes(traces, in_lanes, device)
       and every other in others { other < traces.size }
+
+    // Each trace so far is in just one of the lists.
     invariant is_permutation(in_lanes + others, range_list(0, at))
 
     if measured is some(extent)
@@ -109,11 +111,6 @@ fn add_plainly(edit totals: [Score], frames: [Frame], device: Device, rules: [Ru
 
   trace = Trace.new(frames, device)
   for at, part in parallel.map(rules, rule => plain.score(trace, rule)) {
-    invariant every i, rule in rules {
-      added = if i < at { Trial.of(device, rule).score(frames) } else { Sums {} }
-      Sums.of(totals[i]) == Sums.of((old totals)[i]).plus(added)
-    }
-
     prove Trial.of(device, rules[at]).on(frames) == Run.of(trace, rules[at])
     proof unfold Trial.of(device, rules[at]).score(frames)
     totals[at] = totals[at].checked_add(part) else fail :too_long
@@ -141,7 +138,6 @@ fn scores_in_lanes(
   job_frames = frames.ceil_div(wanted_jobs.ceil_div(max(1, sheets.size)))
   var shares = List<Share>()
   for sheet in sheets {
-    invariant shares.size <= sheets.size
     invariant every number, share in shares {
       share.sheet == sheets[number]
         and share.traces == traces
@@ -149,7 +145,6 @@ fn scores_in_lanes(
         and share.device == device
     }
 
-    proof unfold sheet.is_for(rules)
     shares.push(Share { sheet, traces, chosen, device })
   }
 
@@ -159,14 +154,12 @@ fn scores_in_lanes(
   // These are made last, so that they can have the memory that the replays have given back.
   var all = List.filled(rules.size, Score { ..score.nothing, frames })
   for number, totals in all_totals {
-    invariant all.size == rules.size and every own in all { own.frames == frames }
     invariant every at, rule in rules {
       if have_place_for(sheets[..number], at) {
         is_total_over(all[at], traces, chosen, device, rule)
       }
     }
 
-    proof unfold shares[number].comes_to(totals)
     proof places_have_totals(sheets[number], totals, traces, chosen, device, rules)
     hand_out(sheets[number], totals, edit all)
   }
@@ -182,13 +175,7 @@ fn hand_out(sheet: Sheet, totals: [Totals], edit all: [Score]) {
         or any place in sheet.places { place.rule == at and is_in_cell(own, totals, place.cell) })
   }
 
-  for done, place in sheet.places {
-    invariant every at, own in all {
-      own.frames == (old all)[at].frames
-        and ((own == (old all)[at] and every i in 0..done { sheet.places[i].rule != at })
-          or any other in sheet.places { other.rule == at and is_in_cell(own, totals, other.cell) })
-    }
-
+  for place in sheet.places {
     (strip, k) = (Int(place.cell) / strip_size, Int(place.cell) % strip_size)
     all[place.rule].repeats = totals[strip].repeats[k]
     all[place.rule].total_delay = totals[strip].delay[k]
@@ -196,7 +183,7 @@ fn hand_out(sheet: Sheet, totals: [Totals], edit all: [Score]) {
   }
 }
 
-// A sheet, and the traces that it's to be taken through.
+// A sheet, and the traces that it's to be taken through. Its claim goes with it to another core.
 type Share { sheet: read Sheet, traces: [List<Frame>], chosen: [Size], device: Device }
   claim @sheet.is_sound() and are_for_lanes(@traces, @chosen, @device)
 
@@ -231,13 +218,7 @@ fn Share.totals(self, job_frames: Int) -> List<Totals> {
 
   spec first_half = first
   for at, edit totals in first { totals.add(second[at]) }
-  proof {
-    unfold early.comes_to(first_half)
-    unfold late.comes_to(second)
-    halves_add_up(first_half, second, first, @sheet, traces, chosen, half, @device)
-    unfold @comes_to(first)
-  }
-
+  proof halves_add_up(first_half, second, first, @sheet, traces, chosen, half, @device)
   first
 }
 

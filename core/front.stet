@@ -32,7 +32,6 @@ pub fn unbeaten(scores: [Score], ties: Ties = :keep) -> List<Size> {
   order = by_repeats(scores)
   var stairs = Stairs {}, is_kept = List.filled(scores.size, false), first: Size = 0
   while first < order.size {
-    invariant first <= order.size and is_kept.size == scores.size
     invariant if first < order.size {
       stairs.stand_for(scores, scores[order[first]].repeats)
         and every i in 0..first { scores[order[i]].repeats < scores[order[first]].repeats }
@@ -45,7 +44,6 @@ pub fn unbeaten(scores: [Score], ties: Ties = :keep) -> List<Size> {
     repeats = scores[order[first]].repeats
     var end = first + 1
     while end < order.size and scores[order[end]].repeats == repeats {
-      invariant first < end <= order.size
       invariant every i in first..end { scores[order[i]].repeats == repeats }
 
       end += 1
@@ -70,7 +68,6 @@ fn by_repeats(scores: [Score]) -> List<Size> {
   }
 
   var order = List<Size>.filled_by(scores.size, at => at)
-  prove every at in 0..scores.size { order[at] == at and order.has(at) }
   order.sort_by_int(at => scores[at].repeats)
   order
 }
@@ -82,9 +79,6 @@ fn indexes_of(flags: [Bool]) -> List<Size> {
 
   var indexes = List<Size>()
   for at, flag in flags {
-    invariant every index in indexes { index < at }
-    invariant every index in 0..at { indexes.has(index) == flags[index] }
-
     if flag { indexes.push(at) }
   }
 
@@ -119,10 +113,6 @@ fn judge_keeping_ties(
   for done, at in tied {
     invariant every i in 0..done {
       is_kept[tied[i]] == not is_beaten(scores[tied[i]], scores, :keep)
-    }
-
-    invariant every other in 0..scores.size {
-      scores[other].repeats == repeats or is_kept[other] == (old is_kept)[other]
     }
 
     is_kept[at] = not stairs.beats_on_both(scores[at])
@@ -166,10 +156,6 @@ fn judge_dropping_ties(
 
     invariant every i in 0..done {
       is_kept[order[i]] == not is_beaten(scores[order[i]], scores, :drop)
-    }
-
-    invariant every other in 0..scores.size {
-      scores[other].repeats == repeats or is_kept[other] == (old is_kept)[other]
     }
 
     is_kept[at] = if done > 0 and Stair.of(scores[order[done - 1]]) == Stair.of(scores[at]) {
@@ -260,8 +246,5 @@ fn Stairs.add(edit self, score: Score) -> Bool {
   to = @list.partition_point(stair => stair.scale <= scale)
   @list.remove_range(from, to)
   @list.insert(from, Stair { delay, scale })
-  prove @list[from] == Stair { delay, scale }
-  prove every i in 0..from { @list[i] == (old @list)[i] }
-  prove every i in to..old @list.size { @list[i - to + from + 1] == (old @list)[i] }
   true
 }

@@ -2,7 +2,6 @@
 
 import ./batch { Row, Tally, lanes }
 import ./policy { Policy }
-import ./proofs/sharing
 import ./rule { Scale }
 import ./trace { Ticks }
 
@@ -102,18 +101,10 @@ inline fn mark_at(bit: Int) -> MarkSet {
   u16(1 << bit)
 }
 
-pub proof fn joins_marks(a: MarkSet, b: MarkSet) {
-  claim every bit in 0..16 {
-    has_mark(a | b, bit) == (has_mark(a, bit) or has_mark(b, bit))
-  }
-}
-
 // Returns the marks that each lane has left.
 pub simd fn Marks.left_by(self, tally: Tally) -> Row {
   claim every k in 0..lanes {
     @record(result[k], tally.repeats[k], tally.lowest_scale[k], tally.highest_load[k])
-  } by {
-    unfold @record(result[k], tally.repeats[k], tally.lowest_scale[k], tally.highest_load[k])
   }
 
   var left: Row = [0; lanes]
@@ -157,13 +148,5 @@ inline fn mark_where(edit left: Row, bit: Int, is_marked: fn(Int) -> Bool) {
   mark = mark_at(bit)
   for k in 0..lanes {
     left[k] |= if is_marked(k) { mark } else { 0 }
-  }
-
-  prove every k in 0..lanes {
-    every other in 0..16 {
-      has_mark((old left)[k] | mark, other) == (has_mark((old left)[k], other) or other == bit)
-    }
-  } by {
-    joins_marks((old left)[k], mark)
   }
 }

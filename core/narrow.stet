@@ -12,8 +12,8 @@ import ./batch {
 }
 import ./course { refresh_for }
 import ./narrow_state {
-  answer_in, calm_field, clear_fields, field_in, is_written_up_to, lead_in, load_field,
-  longest_lead, missed_in, read_field, recent_field, slack_field, state_size, write_field,
+  answer_in, calm_field, clear_fields, field_in, lead_in, load_field, longest_lead, missed_in,
+  read_field, recent_field, slack_field, state_size, write_field,
 }
 import ./policy { Policy, followed, shrunk }
 import ./proofs/narrow_course
@@ -111,6 +111,9 @@ pub fn Ring.new() -> Ring { Ring { slots: [Slot {}; max_window] } }
 
 // Only as much of the ring is used as the window needs, which keeps it in the cache.
 inline fn ring_mask_for(window: Int) -> Int {
+  require 1 <= window <= max_window
+  claim never panics
+
   ((1 << (window - 1).bit_width()) - 1) & (max_window - 1)
 }
 
@@ -147,10 +150,6 @@ pub fn Shortcuts.of(stretch: [Step], pipeline: Pipeline, lowest: Scale) -> Short
   claim result.fit(stretch)
   claim if result.has_short_leads {
     every step in stretch { narrow_course.has_short_lead(step, pipeline, lowest) }
-  }
-
-  prove every step in stretch { gpu_time_at(lowest, step.gpu) == shrunk(step.gpu, lowest) } by {
-    unfold shrunk(step.gpu, lowest)
   }
 
   Shortcuts {
@@ -274,7 +273,6 @@ inline fn queued_repeats(
       if batch.is_sound(k) { sum[k] == batch.lane(k).queued(frame, age - 1) }
     }
 
-    proof slots_differ(frame - age, pipeline.window())
     slot = (frame - age) & ring_mask_for(pipeline.window())
     for k in 0..lanes { sum[k] += ring.slots[slot].repeats[k] }
   }
@@ -312,7 +310,6 @@ inline fn unpack(
     for k in 0..lanes { repeats[k] -= i16(missed_in(fields[k])) }
   }
 
-  proof all_begin(batch, 1)
   State {
     slack: read_field(packed, slack_field),
     load: read_field(packed, load_field),
@@ -372,7 +369,6 @@ inline fn pack(
   mask = ring_mask_for(pipeline.window())
   last = (frames - 1) & mask
   for age in 1..pipeline.window() + 1 {
-    invariant is_written_up_to(packed, calm_field + age)
     invariant narrow_state.begins_with(packed, state.slack, state.load, state.calm_reports)
     invariant every k in 0..lanes {
       if batch.is_sound(k) {
@@ -388,9 +384,6 @@ inline fn pack(
     proof slots_differ(frames - 1, pipeline.window())
     proof slots_differ(frames - age, pipeline.window())
     proof slots_differ(frames - age - 1, pipeline.window())
-    prove every k in 0..lanes {
-      if batch.is_sound(k) { batch.lane(k).recalls(fields[k], age) }
-    }
 
     write_field(edit packed, calm_field + age, fields)
   }
@@ -582,7 +575,6 @@ inline fn Ring.note(
 
   claim @has_counts(batch, frame + 1) and @has_answers(batch, frame + 1 - window, frame)
 
-  proof all_take_a_beat(batch, frame)
   proof slots_differ(frame, window)
   @slots[frame & mask].count(repeats, slack, rounding)
 }
@@ -613,8 +605,6 @@ inline fn take_if_arrived(edit scale: Scales, slot: Slot, deadline: [i16; lanes]
 inline fn gpu_times(at_full_scale: u16, scale: Scales) -> Row {
   claim every k in 0..lanes {
     if scale[k] >= 4 and scale[k] % 4 == 0 { result[k] == shrunk(at_full_scale, scale[k] / 4) }
-  } by {
-    shrinks_by_its_square(at_full_scale, scale[k])
   }
 
   row_of(k => at_full_scale - u16((u32(at_full_scale) * u32(0 -% scale[k] *% scale[k])) >> 16))
@@ -708,7 +698,6 @@ inline fn follow_low(edit load: Row, gpu_time: Row, rules: Rules, batch: ProofOn
   }
 
   for k in 0..lanes {
-    proof unfold followed(load[k], gpu_time[k], batch.lane(k).policy.smoothing)
     load[k] = load[k] +% u16.wrap(i16.wrap(gpu_time[k] -% load[k]) >> Int(rules.smoothing[k] & 15))
   }
 }

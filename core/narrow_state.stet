@@ -53,14 +53,6 @@ spec fn quarter_of(word: u64, quarter: Int) -> u16 {
 pub inline fn read_field(packed: [Words], field: Size) -> Row {
   claim every k in 0..lanes { result[k] == field_in(state_in(packed, k), field) }
 
-  prove every k in 0..lanes {
-    if field < 4 * packed.size {
-      field_in(state_in(packed, k), field) == u16.wrap(packed[field >> 2][k] >> (16 * (field & 3)))
-    }
-  } by {
-    unfold field_in(state_in(packed, k), field)
-  }
-
   row_of(k => u16.wrap(packed[field >> 2][k] >> (16 * (field & 3))))
 }
 
@@ -83,11 +75,6 @@ pub inline fn clear_fields(edit packed: [Words]) {
   claim is_written_up_to(packed, 0)
 
   packed.fill([0; lanes])
-  prove every k in 0..lanes {
-    every field in 0..4 * packed.size { field_in(state_in(packed, k), field) == 0 }
-  } by {
-    unfold field_in(state_in(packed, k), field)
-  }
 }
 
 pub inline fn write_field(edit packed: [Words], field: Size, row: Row) {
@@ -107,8 +94,6 @@ pub inline fn write_field(edit packed: [Words], field: Size, row: Row) {
         == if other == field { row[k] } else { field_in(state_in(old packed, k), other) }
     }
   } by {
-    unfold field_in(state_in(packed, k), other)
-    unfold field_in(state_in(old packed, k), other)
     unfold field_in(state_in(old packed, k), field)
     sets_a_quarter((old packed)[field / 4][k], field % 4, row[k], other % 4)
   }
@@ -130,13 +115,6 @@ pub fn opening(slack: u16, pipeline: Pipeline) -> List<Words> {
   clear_fields(edit packed)
   write_field(edit packed, slack_field, [slack; lanes])
   for age in 1..pipeline.window() + 1 {
-    spec state = state_in(packed, 0)
-
-    invariant is_written_up_to(packed, calm_field + age) and packed.size == state_size(pipeline)
-    invariant field_in(state, slack_field) == slack
-    invariant field_in(state, load_field) == 0 and field_in(state, calm_field) == 0
-    invariant every newer in 1..age { field_in(state, calm_field + newer) == full_scale }
-
     write_field(edit packed, calm_field + age, [recent_field(full_scale, 0, 0); lanes])
   }
 
@@ -176,7 +154,6 @@ pub fn from_wide(states: [Words], pipeline: Pipeline, count: Int, edit packed: [
   write_field(edit packed, load_field, load)
   write_field(edit packed, calm_field, calm_reports)
   for age in 1..pipeline.window() + 1 {
-    invariant is_written_up_to(packed, calm_field + age)
     invariant begins_with(packed, slack, load, calm_reports)
     invariant every k in 0..count {
       every newer in 1..age {
@@ -205,12 +182,6 @@ pub fn from_wide(states: [Words], pipeline: Pipeline, count: Int, edit packed: [
     }
 
     write_field(edit packed, calm_field + age, fields)
-  }
-
-  prove every k in 0..count {
-    is_narrowed(state_in(states, k), state_in(packed, k), pipeline)
-  } by {
-    unfold is_narrowed(state_in(states, k), state_in(packed, k), pipeline)
   }
 
   true
@@ -258,12 +229,6 @@ pub fn to_wide(packed: [Words], pipeline: Pipeline, edit states: [Words]) {
     cpu_done = -i32(refreshes_ago[k]) * ticks_per_refresh
     states[0][k] = Clocks { cpu_done, gpu_done: -i32(slack[k]) }.word()
     states[1][k] = Memory { load: load[k], calm_reports }.word()
-  }
-
-  prove every k in 0..lanes {
-    is_widened(state_in(packed, k), state_in(states, k), pipeline)
-  } by {
-    unfold is_widened(state_in(packed, k), state_in(states, k), pipeline)
   }
 }
 

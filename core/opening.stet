@@ -85,9 +85,7 @@ pub fn open(frames: [Frame], device: Device, pipeline: Pipeline, edit steps: [St
 
     steps[at].room = try u16.of(previous + ticks_per_refresh - timing.cpu_done)
     extra_delay += freed - timing.start
-    prove if are_own { is_adjusted(steps[at], sample, at) } by {
-      unfold is_adjusted(steps[at], sample, at)
-    }
+    prove if are_own { is_adjusted(steps[at], sample, at) }
   }
 
   none

@@ -1,7 +1,7 @@
 // The plain version, which replays one rule a frame at a time and records when everything happened.
 
 import ./course { Run, Trial, Turn }
-import ./policy { Mind, answers_as_its_rule, shrunk }
+import ./policy { Mind, answers_as_its_rule }
 import ./rule { Controller, Report, Rule, Scale, gpu_time_at }
 import ./score { Score, Sums }
 import ./trace { Device, Frame, Trace, TraceError, Work, is_refused, ticks_per_refresh }
@@ -52,7 +52,6 @@ pub fn timeline(trace: Trace, rule: Rule) -> List<Timing> {
       invariant Mind.of(controller) == run.at(reports_read - 1).mind
 
       proof answers_as_its_rule(rule, controller, timings[reports_read].report)
-      proof course.takes_its_turn(run, reports_read)
       controller = controller.after(timings[reports_read].report, rule)
       reports_read += 1
     }
@@ -60,7 +59,6 @@ pub fn timeline(trace: Trace, rule: Rule) -> List<Timing> {
     spec frame = timings.size
     proof {
       course.before_the_first(run, -1)
-      if frame < rule.queue { course.before_the_first(run, frame - rule.queue) }
       prove start == run.start_of(frame)
       prove every later in reports_read..frame { run.arrival_of(later) > start } by {
         course.stays_in_order(run, reports_read, later)
@@ -68,7 +66,6 @@ pub fn timeline(trace: Trace, rule: Rule) -> List<Timing> {
 
       course.wants_newest(run, start, frame - 1, reports_read - 1)
       course.takes_its_turn(run, frame)
-      unfold shrunk(work.gpu, controller.scale)
     }
 
     timing = draw(work, start, controller.scale, reports_read, timings.last())
@@ -238,10 +235,7 @@ proof fn adds_up_to(timings: [Timing], run: Run, last: Int) {
   decreases last
 
   course.takes_its_turn(run, last)
-  prove is_new(timings, timings[last].refresh)
-  if last == 0 {
-    course.before_the_first(run, -1)
-  } else {
+  if last > 0 {
     adds_up_to(timings, run, last - 1)
     from = timings[last - 1].refresh + 1
     prove every at in from..turn.refresh { not is_new(timings, at) }
@@ -260,21 +254,15 @@ pub fn scores(traces: [List<Frame>], device: Device, rules: [Rule]) -> List<Scor
   var totals =
     List.filled(rules.size, Score { frames: 0, repeats: 0, total_delay: 0, total_scale: 0 })
   for done, frames in traces {
-    invariant are_totals(totals, traces[..done], device, rules)
-    invariant every earlier in traces[..done] { not is_refused(earlier, device) }
-
     trace = Trace.new(frames, device)
     for at, rule in rules {
-      invariant totals.size == rules.size
       invariant every i, each in rules {
         trial = Trial.of(device, each)
         Sums.of(totals[i])
           == trial.total(traces[..done]).plus(if i < at { trial.score(frames) } else { Sums {} })
       }
 
-      prove Trial.of(device, rule).on(frames) == Run.of(trace, rule)
       proof unfold Trial.of(device, rule).score(frames)
-      proof counts_at_least(Trial.of(device, rule), traces, done)
       totals[at] = totals[at].checked_add(score(trace, rule)) else fail :too_long
     }
   }
@@ -297,15 +285,6 @@ pub spec fn cannot_score(traces: [List<Frame>], device: Device, rules: [Rule]) -
   traces.is_empty()
     or (any frames in traces { is_refused(frames, device) })
     or any rule in rules { Trial.of(device, rule).total(traces).are_too_large() }
-}
-
-proof fn counts_at_least(trial: Trial, traces: [List<Frame>], done: Int) {
-  require 0 <= done < traces.size
-  claim if trial.total(traces[..done]).plus(trial.score(traces[done])).are_too_large() {
-    trial.total(traces).are_too_large()
-  }
-
-  prove trial.total(traces[done + 1..]).are_counts()
 }
 
 // Returns the index of the frame that a refresh shows, or none if the first hasn't yet appeared.

@@ -90,7 +90,4 @@ pub spec fn shrunk(at_full_scale: Int, scale: Int) -> Int {
 pub proof fn answers_as_its_rule(rule: Rule, before: Controller, report: Report) {
   claim Mind.of(before.after(report, rule))
     == Policy.of(rule).answer(Mind.of(before), report.scale, report.gpu_time, report.missed)
-
-  unfold followed(before.load, report.gpu_time, rule.smoothing)
-  unfold Policy.of(rule).answer(Mind.of(before), report.scale, report.gpu_time, report.missed)
 }

@@ -10,13 +10,11 @@ import ./cells { Cells, Cursor, Pass, Totals, Waiting }
 import ./narrow { Step }
 import ./narrow_state
 import ./opening
-import ./proofs/job { Job, Outcome, narrow_lane_replays, replay_is_right, wide_lane_replays }
+import ./proofs/job { Job, narrow_lane_replays, wide_lane_replays }
 import ./proofs/leading { are_steps_for, is_step_for }
 import ./proofs/narrow_course { all_lead, are_ordinary, lag_before }
 import ./proofs/narrow_lane
-import ./proofs/trip {
-  Trip, fits_lanes, is_state_at, pass_is_sound, pass_keeps_course, suits_each_cell, trial_in,
-}
+import ./proofs/trip { Trip, fits_lanes, is_state_at, pass_is_sound, pass_keeps_course, trial_in }
 import ./proofs/wide_course
 import ./proofs/wide_lane
 import ./proofs/widths { is_narrowed, is_widened }
@@ -26,7 +24,6 @@ import ./sheet { Sheet, strip_size }
 import ./states { States }
 import ./trace { Device, Frame, Work, exact_ticks, ticks_per_refresh, work_in }
 import ./wide
-import ./course
 
 // In a longer stretch fewer cells act alike, and in a shorter one the gathering costs more.
 const linked_stretch_frames = 150
@@ -140,6 +137,7 @@ pub fn Replay.add(edit self, sheet: Sheet, frames: [Frame], device: Device) {
   loop {
     spec counted = if at == 0 { 0 } else { lag }
 
+    // Each cell has its own rule's state and sums for the frames so far.
     invariant @is_on(trip) and at < frames.size and @has_states(trip, at)
     invariant @extra_delay == old @extra_delay + lag and 0 < wide_frames <= max_stretch_frames
     invariant trip.has_added(old @cells, @cells, 0, at, counted)
@@ -176,9 +174,6 @@ pub fn Replay.add(edit self, sheet: Sheet, frames: [Frame], device: Device) {
       trip.run(strip, k).sums(0) == Sums {}
         and trip.run(strip, k).sums(frames.size) == trial_in(sheet, device, strip, k).score(frames)
     }
-  } by {
-    course.before_the_first(trip.run(strip, k), -1)
-    unfold trial_in(sheet, device, strip, k).score(frames)
   }
 }
 
@@ -209,7 +204,6 @@ fn Replay.start(edit self, frames: [Frame], device: Device, trip: ProofOnly<Trip
           or (all_lead(@steps, run, @pipeline, 0) and lag_before(run, @steps.size) == lag))
     }
   } by {
-    suits_each_cell(trip, strip, k)
     if not @is_narrow {
       wide_course.opens_right(state_in(state, 0), trip.run(strip, k), @pipeline)
     }
@@ -248,7 +242,6 @@ fn Replay.choose_width(
       }
     }
   } by {
-    suits_each_cell(trip, strip, k)
     leading.steps_lead(@steps, trip.run(strip, k), @pipeline, at)
   }
 }
@@ -270,8 +263,7 @@ fn Replay.choose_steps(edit self, frames: [Frame], first: Size, device: Device) 
   }
 
   @steps.clear()
-  for at, frame in rest.first_items(longest + window) {
-    invariant @steps.size == at and are_ordinary(work, first, first + at)
+  for frame in rest.first_items(longest + window) {
     invariant every done, step in @steps { is_step_for(step, work[first + done], @pipeline.queue) }
 
     step = Step.of(Work.of(frame, device), @pipeline.queue) else {
@@ -310,7 +302,6 @@ fn Replay.choose_work(edit self, frames: [Frame], device: Device) {
   var length = 0
   for at, frame in frames {
     invariant @work.size == at and length == wide_lane.length_of(@work) <= wide.max_stretch_ticks
-    invariant every done, work in @work { work == trace.exact_work(frames[done], device) }
 
     work = Work.of(frame, device)
     length += work.longest_gap()
@@ -330,19 +321,10 @@ fn Replay.try_to_narrow(edit self, trip: ProofOnly<Trip>, next: ProofOnly<Size>)
 
   @next_states.clear(@narrow_words.size)
   while @next_states.count() < @states.count() {
-    invariant @is_on(trip)
-    invariant every number in 0..@next_states.total() {
-      is_narrowed(@states.state(number), @next_states.state(number), @pipeline)
-    }
-
     first = @next_states.count()
     count = @states.load_from(first, edit @wide_words)
     if not narrow_state.from_wide(@wide_words, @pipeline, count, edit @narrow_words) { return }
     @next_states.append(@narrow_words, count)
-    prove every number in first..first + count {
-      @states.state(number) == state_in(@wide_words, number - first)
-        and @next_states.state(number) == state_in(@narrow_words, number - first)
-    }
   }
 
   proof narrows_each_cell(trip, @cells, @states, @next_states, next)
@@ -357,19 +339,10 @@ fn Replay.widen(edit self, trip: ProofOnly<Trip>, next: ProofOnly<Size>) {
 
   @next_states.clear(@wide_words.size)
   while @next_states.count() < @states.count() {
-    invariant @is_on(trip)
-    invariant every number in 0..@next_states.total() {
-      is_widened(@states.state(number), @next_states.state(number), @pipeline)
-    }
-
     first = @next_states.count()
     count = @states.load_from(first, edit @narrow_words)
     narrow_state.to_wide(@narrow_words, @pipeline, edit @wide_words)
     @next_states.append(@wide_words, count)
-    prove every number in first..first + count {
-      @states.state(number) == state_in(@narrow_words, number - first)
-        and @next_states.state(number) == state_in(@wide_words, number - first)
-    }
   }
 
   proof widens_each_cell(trip, @cells, @states, @next_states, next)
@@ -412,7 +385,6 @@ fn Replay.replay_narrow(
 
   pass: ProofOnly<Pass> = proof_only(Pass { job, before: @cells })
   proof pass_is_sound(trip, pass, first, lag.ticks)
-  proof cells.begins(pass, @next_states)
   var cursor = Cursor {}
   while @cells.next_batch(sheet, edit cursor, edit @waiting, pass, proof_only(@next_states)) {
     invariant @cells.are_under_way(cursor, pass, @next_states) and @is_on(trip)
@@ -442,10 +414,8 @@ fn Replay.replay_narrow(
       )
     }
 
-    spec earlier = @next_states
     ends: Row = if is_last { [0; lanes] } else { @next_states.add(@narrow_words, @waiting.count) }
     marks = sheet.marks.left_by(@tally)
-    proof cells.keeps_waiting(@cells, @waiting, cursor, pass, earlier, @next_states)
     proof gives_each_lane(job, @waiting, @narrow_words, ends, marks, @tally, @next_states)
     @cells.put(@waiting, ends, marks, @tally, proof_only(cursor), pass, proof_only(@next_states))
   }
@@ -477,7 +447,6 @@ fn Replay.replay_wide(edit self, sheet: Sheet, trip: ProofOnly<Trip>, first: Pro
 
   pass: ProofOnly<Pass> = proof_only(Pass { job, before: @cells })
   proof pass_is_sound(trip, pass, first, 0)
-  proof cells.begins(pass, @next_states)
   var cursor = Cursor {}
   while @cells.next_batch(sheet, edit cursor, edit @waiting, pass, proof_only(@next_states)) {
     invariant @cells.are_under_way(cursor, pass, @next_states) and @is_on(trip)
@@ -513,10 +482,8 @@ fn Replay.replay_wide(edit self, sheet: Sheet, trip: ProofOnly<Trip>, first: Pro
       )
     }
 
-    spec earlier = @next_states
     ends = @next_states.add(@wide_words, @waiting.count)
     marks = sheet.marks.left_by(@tally)
-    proof cells.keeps_waiting(@cells, @waiting, cursor, pass, earlier, @next_states)
     proof gives_each_lane(job, @waiting, @wide_words, ends, marks, @tally, @next_states)
     @cells.put_delay_ticks(@waiting, @tally, proof_only(cursor), pass, proof_only(@next_states))
     @cells.put(@waiting, ends, marks, @tally, proof_only(cursor), pass, proof_only(@next_states))

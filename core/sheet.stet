@@ -11,7 +11,7 @@ import ./batch {
   drop_word, highest_load_within, hold, holds_rise, lanes, policy_in, rise_word,
   words_hold_their_rule,
 }
-import ./marks { MarkSet, Marks, has_mark, joins_marks, missed }
+import ./marks { MarkSet, Marks, has_mark, missed }
 import ./policy { Policy }
 import ./rule { QueueLength, Rule, Scale, Step, full_scale, max_queue }
 import ./trace { ticks_per_refresh }
@@ -156,7 +156,6 @@ pub fn sheets_of(rules: [Rule], wanted: Int) -> List<Sheet> {
 
   var sheets = List<Sheet>()
   for queue in 1..max_queue + 1 {
-    invariant every sheet in sheets { sheet.is_for(rules) }
     invariant every at, rule in rules { rule.queue >= queue or have_place_for(sheets, at) }
 
     var alike = List<Size>()
@@ -186,12 +185,8 @@ fn unlinked_sheets(rules: [Rule], alike: [Size], wanted: Int) -> List<Sheet> {
   size = if alike.size <= 2 * lanes and wanted >= 16 { strip_size } else { batches * lanes }
   var sheets = List<Sheet>(), first: Size = 0
   while first < alike.size {
-    invariant first <= alike.size and every sheet in sheets { sheet.is_for(rules) }
-    invariant every done in 0..first { have_place_for(sheets, alike[done]) }
-
     end = min(first + size, alike.size)
     sheet = unlinked_sheet(rules, alike[first..end])
-    prove every done in first..end { sheet.has_place_for(alike[first..end][done - first]) }
     sheets.push(sheet)
     first = end
   }
@@ -231,7 +226,6 @@ fn unlinked_sheet(rules: [Rule], chosen: [Size]) -> Sheet {
   }
 
   prove every cell, at in chosen { sheet.places[cell].rule == at }
-  proof unfold sheet.is_for(rules)
   sheet
 }
 
@@ -244,12 +238,7 @@ fn in_strips(words: [u64]) -> List<StripWords> {
   }
 
   var rows = List<StripWords>.filled(words.size.ceil_div(strip_size), [0; strip_size])
-  for at, word in words {
-    invariant rows.size == words.size.ceil_div(strip_size)
-    invariant every done in 0..at { rows[done / strip_size][done % strip_size] == words[done] }
-
-    rows[at / strip_size][at % strip_size] = word
-  }
+  for at, word in words { rows[at / strip_size][at % strip_size] = word }
 
   rows
 }
@@ -303,7 +292,6 @@ fn linked_sheets(rules: [Rule], alike: [Size], wanted: Int) -> List<Sheet>? {
 
     drop = drop_numbers.get_or_insert(drop_of(rules[at]), u32(drop_numbers.size))
     rise = rise_numbers.get_or_insert(rise_word(rules[at]), u32(rise_numbers.size))
-    proof words_hold_their_rule(rules[at])
     if drop_numbers.size * rise_numbers.size > 2 * alike.size { return none }
     pairings.push(Pairing { rule: at, drop, rise })
   }
@@ -318,19 +306,14 @@ fn linked_sheets(rules: [Rule], alike: [Size], wanted: Int) -> List<Sheet>? {
 
   var sheets = List<Sheet>(), layouts = List<Layout>()
   for some_drops in drops.chunks(height) {
-    invariant every sheet in sheets { sheet.is_for(rules) }
-
     family = Family.of(some_drops)
 
     // Each wave may have to wait for a batch of its own.
     if height * min(width, rises.size) < family.waves.size * lanes / 2 { return none }
     for column in 0..across {
-      invariant every sheet in sheets { sheet.is_for(rules) }
-
       some_rises = rises[column * width..].first_items(width)
       layout = Layout.of(family, some_rises.size)
       sheet = linked_sheet(rules[alike[0]].queue, family, layout, some_rises)
-      proof unfold sheet.is_for(rules)
       sheets.push(sheet)
       layouts.push(layout)
     }
@@ -368,7 +351,6 @@ fn Sheet.add_place(edit self, place: Place, rules: [Rule]) {
   if not is_its_cell { panic("a rule's cell holds that rule") }
 
   proof words_hold_their_rule(rule)
-  proof unfold @policy(Int(place.cell) / strip_size, k)
   @places.push(place)
   proof keeps_its_cells(old self, self, rules)
 }
@@ -424,11 +406,6 @@ fn telling_marks(a: Drop, b: Drop, marks: Marks) -> MarkSet {
   for_miss = if a[miss_step] != b[miss_step] { missed } else { 0 }
   differ = a[drop_step] != b[drop_step] or a[drop_above] != b[drop_above]
   (for_a, for_b) = if differ { (heavy_mark(a, marks), heavy_mark(b, marks)) } else { (0, 0) }
-  proof {
-    joins_marks(for_floor, for_miss)
-    joins_marks(for_floor | for_miss, for_a)
-    joins_marks(for_floor | for_miss | for_a, for_b)
-  }
 
   for_floor | for_miss | for_a | for_b
 }
@@ -473,7 +450,6 @@ fn linked_sheet(queue: QueueLength, family: Family, layout: Layout, rises: [u64]
 
   var strips = List<Strip>()
   for number in 0..layout.order.size {
-    invariant strips.size == number
     invariant every done, strip in strips { is_strip_for(strip, done, family, layout, rises.size) }
 
     strips.push(linked_strip(number, family, layout, rises.size))
@@ -509,8 +485,6 @@ fn linked_strip(number: Size, family: Family, layout: Layout, rises: Size) -> St
   (drop, column) = layout.order[number]
   var strip = Strip { used: used_in(column, rises), drop: u16(drop), rise: u16(column) }
   for link in family.links[drop] {
-    invariant is_strip_for(strip, number, family, layout, rises)
-
     other = layout.strip_of(link.strip, column)
     if other >= number { panic("a link leads to an earlier wave") }
     strip.links.push(Link { strip: other, unless: link.unless })

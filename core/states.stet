@@ -66,13 +66,7 @@ pub inline fn States.load(self, numbers: Row, edit packed: [Words]) {
   require packed.size == @size
   claim every k in 0..lanes { state_in(packed, k) == @state(numbers[k]) }
 
-  for at, words in @words[..@size] {
-    invariant every done in 0..at {
-      every k in 0..lanes { @words[done].get(numbers[k]) == packed[done][k] }
-    }
-
-    gather(words, numbers, edit packed[at])
-  }
+  for at, words in @words[..@size] { gather(words, numbers, edit packed[at]) }
 }
 
 // Fills the lanes with the states from this number on, and returns how many there were.
@@ -82,13 +76,7 @@ pub fn States.load_from(self, first: Size, edit packed: [Words]) -> Size {
   claim every k in 0..result { state_in(packed, k) == @state(first + k) }
 
   count = min(lanes, @count() - first)
-  for at, words in @words[..@size] {
-    invariant every done in 0..at {
-      every k in 0..count { packed[done][k] == @words[done][first + k] }
-    }
-
-    packed[at][..count].copy_from(words[first..first + count])
-  }
+  for at, words in @words[..@size] { packed[at][..count].copy_from(words[first..first + count]) }
 
   count
 }
@@ -121,7 +109,6 @@ pub fn States.add(edit self, packed: [Words], count: Size) -> Row {
 
   first = u16(@count())
   @append(packed, count)
-  spec appended = self
 
   var numbers: Row = [0; lanes], others: Words = [0; lanes]
   hashes = hashes_of(packed)
@@ -144,7 +131,6 @@ pub fn States.add(edit self, packed: [Words], count: Size) -> Row {
     part_if_different(packed[at], others, first, edit numbers)
   }
 
-  prove every number in 0..@total() { @state(number) == appended.state(number) }
   numbers
 }
 

@@ -9,9 +9,9 @@ part proofs/wide
 
 import ./batch { Pipeline, Settings, Tally, Words, max_stretch_frames, max_window, state_in }
 import ./course
-import ./policy { Mind, Policy, followed, shrunk }
+import ./policy { Mind, Policy, shrunk }
 import ./proofs/wide_course
-import ./proofs/wide_lane { Beat, Lane, beat_in, recalls }
+import ./proofs/wide_lane { Beat, Lane, recalls }
 import ./rule { full_scale }
 import ./trace { Work, ticks_per_refresh }
 
@@ -197,9 +197,6 @@ pub fn replay(
     spec now = Batch { ..began, packed }
     prove every k in half * lanes..batch.lanes {
       now.lane(k) == began.lane(k) and now.is_sound(k) == began.is_sound(k)
-    } by {
-      unfold now.is_sound(k)
-      unfold began.is_sound(k)
     }
 
     replay_half(stretch, pipeline, settings, half * lanes, edit packed, edit ring, edit tally)
@@ -231,13 +228,7 @@ simd fn replay_half(
 
   spec half = Half { batch: began, first }
   rules = Rules.of(settings, first)
-  prove rules.are_for(half) by {
-    prove every k in 0..lanes {
-      if half.is_sound(k) { settings.has_rule(first + k) }
-    } by {
-      unfold began.is_sound(first + k)
-    }
-  }
+  prove rules.are_for(half)
 
   (window, feedback_delay) = (pipeline.window(), i32(pipeline.feedback_delay))
 
@@ -250,9 +241,6 @@ simd fn replay_half(
 
     freed = slot_of(frame - pipeline.queue)
     start = row_of(k => max(state.cpu_done[k], ring.slots[freed].shown[k]))
-    prove every k in 0..lanes {
-      if half.is_sound(k) { start[k] == half.lane(k).start_of(frame) }
-    }
 
     scale = newest_answers(ring, frame - window, frame - newest, start, proof_only(half))
     state.advance(rules, work, start, scale, proof_only(half), proof_only(frame))
@@ -265,7 +253,6 @@ simd fn replay_half(
     if began.is_sound(k) { has_replayed(began.lane(k), packed, tally, k) }
   } by {
     stays_in_range(half, k - first, stretch.size - 1)
-    prove state.has(k - first, began.lane(k).last())
   }
 }
 
@@ -309,29 +296,13 @@ inline fn State.advance(
 
   gpu_time = gpu_times(i32(work.gpu), scale)
   lateness = @draw(start, i32(work.cpu), gpu_time)
-  spec drawn = self
   @answer(rules, scale, gpu_time, lateness, half)
   @add_up(scale)
   prove every k in 0..lanes {
     if half.is_sound(k) { @has(k, half.lane(k).at(frame)) }
   } by {
-    lane = half.lane(k)
-    (previous, beat) = (lane.at(frame - 1), lane.at(frame))
     stays_in_range(half, k, frame - 1)
     stays_in_range(half, k, frame)
-    wide_lane.takes_its_beat(lane, frame)
-    prove (old self).has(k, previous) and rules.has(k, lane.policy)
-    prove work.cpu + work.gpu <= max_stretch_ticks by {
-      prove wide_lane.length_of(lane.work[..frame]) >= 0
-    }
-
-    prove gpu_time[k] == shrunk(work.gpu, scale[k])
-    prove drawn.cpu_done[k] == beat.cpu_done and drawn.gpu_done[k] == beat.gpu_done
-    prove drawn.shown[k] == beat.shown
-    prove (lateness[k] > 0) == (beat.refreshes > previous.refreshes + 1)
-    prove drawn.total_delay[k] == beat.total_delay
-    prove drawn.mind(k) == previous.mind
-    prove @mind(k) == beat.mind
   }
 }
 
@@ -374,7 +345,6 @@ inline fn Ring.note(
     if half.is_sound(k) { @slots[slot].has(k, half.lane(k).at(frame)) }
   } by {
     stays_in_range(half, k, frame)
-    wide_lane.takes_its_beat(half.lane(k), frame)
   }
 }
 
@@ -428,19 +398,11 @@ inline fn unpack(packed: [Words], first: Int, edit ring: Ring, half: ProofOnly<H
       }
     }
 
-    prove every k in 0..lanes { half.lane(k).at(-age) == beat_in(half.lane(k).state, age) } by {
-      wide_lane.before_the_stretch(half.lane(k), -age)
-    }
-
     ring.slots[slot_of(-age)] = Slot {
       shown: row_of(k => i32(Recent.of(packed[1 + age][first + k]).refreshes_ago) * -period),
       arrives: row_of(k => Recent.of(packed[1 + age][first + k]).arrives),
       answer: row_of(k => Recent.of(packed[1 + age][first + k]).answer),
     }
-  }
-
-  prove every k in 0..lanes { half.lane(k).at(-1) == beat_in(half.lane(k).state, 1) } by {
-    wide_lane.before_the_stretch(half.lane(k), -1)
   }
 
   State {
@@ -552,25 +514,9 @@ inline fn newest_answers(
   }
 
   var scale = ring.slots[slot_of(oldest)].answer
-  prove every k in 0..lanes {
-    if half.is_sound(k) { scale[k] == half.lane(k).wanted(start[k], oldest, oldest) }
-  } by {
-    unfold half.lane(k).wanted(start[k], oldest, oldest)
-  }
 
   for earlier in oldest + 1..newest + 1 {
-    invariant every k in 0..lanes {
-      if half.is_sound(k) {
-        scale[k] == half.lane(k).wanted(start[k], oldest, earlier - 1)
-      }
-    }
-
     take_if_arrived(edit scale, ring.slots[slot_of(earlier)], start)
-    prove every k in 0..lanes {
-      if half.is_sound(k) { scale[k] == half.lane(k).wanted(start[k], oldest, earlier) }
-    } by {
-      unfold half.lane(k).wanted(start[k], oldest, earlier)
-    }
   }
 
   scale
@@ -609,8 +555,6 @@ inline fn gpu_times(at_full_scale: i32, scale: Row) -> Row {
     if 0 <= at_full_scale <= max_stretch_ticks and 0 <= scale[k] <= full_scale {
       times[k] == shrunk(at_full_scale, scale[k])
     }
-  } by {
-    shrinks_in_halves(at_full_scale, high, low, scale[k])
   }
 
   times
@@ -670,9 +614,6 @@ inline fn State.answer(
 
   var load = @load, calm_reports = @calm_reports, wanted = @wanted
   for k in 0..lanes {
-    spec policy = half.lane(k).policy
-    proof unfold followed(load[k], gpu_time[k], policy.smoothing)
-    proof unfold policy.answer(@mind(k), scale[k], gpu_time[k], lateness[k] > 0)
     (drop_step, miss_step, raise_step) =
       (rules.drop_step[k], rules.miss_step[k], rules.raise_step[k])
     load[k] = load[k] +% ((gpu_time[k] -% load[k]) >> Int(rules.smoothing[k] & 31))

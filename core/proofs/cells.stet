@@ -122,14 +122,6 @@ spec fn Waiting.has_admitted(
     }
 }
 
-proof fn takes_lowest_bit(bits: u32) {
-  require bits != 0
-  claim has_bit(bits, bits.trailing_zeros())
-  claim every k in 0..strip_size {
-    has_bit(bits & u32(bits - 1), k) == (has_bit(bits, k) and k != bits.trailing_zeros())
-  }
-}
-
 // No strip that has begun has a link to this strip, or to a later one.
 spec fn is_unneeded(sheet: Sheet, strip: Int, next: Int) -> Bool {
   every number in 0..min(next, sheet.strips.size) { sheet.strips[number].needs <= strip }
@@ -221,17 +213,6 @@ proof fn fills_a_batch(
 
   claim after.await(waiting, to, pass, ends) and waiting.is_for(pass.job)
   claim if waiting.count == 0 { after.are_under_way(to, pass, ends) }
-
-  unfold before.are_under_way(from, pass, ends)
-  prove every strip in 0..from.strip {
-    every k in 0..strip_size {
-      if before.is_settled(pass.job, ends, strip, k) { after.is_settled(pass.job, ends, strip, k) }
-    }
-  }
-
-  prove after.has_got_to(to, pass, ends, waiting, waiting.count)
-  unfold after.await(waiting, to, pass, ends)
-  unfold after.are_under_way(to, pass, ends)
 }
 
 // What Cells.put does to one cell.
@@ -320,8 +301,6 @@ proof fn settles_a_batch(
       }
     }
   }
-
-  unfold after.are_under_way(cursor, pass, states)
 }
 
 // By induction over the strips, since links lead back.
@@ -341,7 +320,6 @@ proof fn gives_each_cell(cells: Cells, pass: Pass, ends: States, strip: Int, k: 
   decreases strip
 
   unfold cells.are_under_way(Cursor { strip: job.sheet.strips.size }, pass, ends)
-  prove cells.is_settled(job, ends, strip, k)
   prove every at, link in links_of(job.sheet, strip) {
     if is_twin(cells.results, link, strip, k) {
       job.sheet.is_used(link.strip, k)
@@ -349,7 +327,6 @@ proof fn gives_each_cell(cells: Cells, pass: Pass, ends: States, strip: Int, k: 
         and job.effect(strip, k) == job.effect(link.strip, k)
     }
   } by {
-    link_leads_back(job.sheet, strip, k, at)
     gives_each_cell(cells, pass, ends, link.strip, k)
     copy_is_right(job, strip, k, at, cells.results[link.strip].outcome(k), ends)
   }

@@ -85,8 +85,9 @@ pub proof fn copy_is_right(job: Job, strip: Int, k: Int, at: Int, outcome: Outco
 
   sheet = job.sheet
   (a, b) = (sheet.policy(link.strip, k), sheet.policy(strip, k))
-  unfold sheet.has_sound_cell(strip, k)
   prove sheet.may_copy(link, k, b)
+
+  // The marks show that the linked rule never got to where the two differ.
   sharing.marks_allow_sharing(
     sheet.marks,
     outcome.marks,
@@ -96,17 +97,6 @@ pub proof fn copy_is_right(job: Job, strip: Int, k: Int, at: Int, outcome: Outco
     job.effect(link.strip, k),
   )
   sharing.act_alike(job.stretch, job.state(strip, k), a, b, ends.state(outcome.end))
-}
-
-pub proof fn link_leads_back(sheet: Sheet, strip: Int, k: Int, at: Int) {
-  spec link = sheet.strips[strip].links.items[at]
-
-  require sheet.is_sound(), sheet.is_used(strip, k), 0 <= at < sheet.strips[strip].links.size
-
-  claim link.strip < strip and sheet.is_used(link.strip, k)
-
-  unfold sheet.has_sound_cell(strip, k)
-  prove sheet.may_copy(link, k, sheet.policy(strip, k))
 }
 
 // A lane that was given a cell's state and words has had that cell's stretch.
@@ -136,23 +126,6 @@ pub spec fn Job.is_loaded(
     and (settings.drops[lane], settings.rises[lane]) == @sheet.words(strip, k)
 }
 
-proof fn has_its_rule(
-  job: Job,
-  strip: Int,
-  k: Int,
-  packed: [Words],
-  settings: Settings,
-  lane: Int,
-) {
-  require job.is_sound(), job.is_loaded(strip, k, packed, settings, lane)
-  claim settings.has_rule(lane) and settings.policy(lane) == job.sheet.policy(strip, k)
-  claim job.can_replay(strip, k)
-
-  unfold job.sheet.has_sound_cell(strip, k)
-  unfold job.sheet.policy(strip, k)
-  unfold settings.policy(lane)
-}
-
 pub proof fn narrow_lane_replays(
   job: Job,
   strip: Int,
@@ -166,13 +139,6 @@ pub proof fn narrow_lane_replays(
   require job.stretch == :narrow(began.stretch)
   require not began.is_sound(lane) or narrow.has_replayed(began.lane(lane), packed, tally, lane)
   claim job.is_replayed(strip, k, state_in(packed, lane), tally, lane)
-
-  (state, policy) = (job.state(strip, k), job.sheet.policy(strip, k))
-  has_its_rule(job, strip, k, began.packed, began.settings, lane)
-  prove began.lane(lane) == narrow_lane.Lane { state, policy, stretch: began.stretch }
-  unfold began.is_sound(lane)
-  unfold job.stretch.effect(state, policy)
-  unfold job.stretch.ends_in(state, policy, state_in(packed, lane))
 }
 
 pub proof fn wide_lane_replays(
@@ -188,47 +154,4 @@ pub proof fn wide_lane_replays(
   require job.stretch == :wide(began.pipeline, began.work)
   require not began.is_sound(lane) or wide.has_replayed(began.lane(lane), packed, tally, lane)
   claim job.is_replayed(strip, k, state_in(packed, lane), tally, lane)
-
-  (state, policy) = (job.state(strip, k), job.sheet.policy(strip, k))
-  has_its_rule(job, strip, k, began.packed, began.settings, lane)
-  prove began.lane(lane)
-    == wide_lane.Lane { state, policy, pipeline: began.pipeline, work: began.work }
-  unfold began.is_sound(lane)
-  unfold job.stretch.effect(state, policy)
-  unfold job.stretch.ends_in(state, policy, state_in(packed, lane))
-}
-
-pub proof fn replay_is_right(
-  job: Job,
-  strip: Int,
-  k: Int,
-  end: [u64],
-  tally: Tally,
-  lane: Int,
-  outcome: Outcome,
-  ends: States,
-) {
-  spec marks = job.sheet.marks
-
-  require job.is_replayed(strip, k, end, tally, lane)
-  require outcome.repeats == tally.repeats[lane], outcome.scale == tally.scale[lane]
-  require outcome.delay_refreshes == tally.delay_refreshes[lane]
-  require marks.record(
-    outcome.marks,
-    tally.repeats[lane],
-    tally.lowest_scale[lane],
-    tally.highest_load[lane],
-  )
-  require job.is_last or (outcome.end < ends.total() and ends.state(outcome.end) == end)
-
-  claim job.gives(strip, k, outcome, ends)
-
-  effect = job.effect(strip, k)
-  unfold marks.record(
-    outcome.marks,
-    tally.repeats[lane],
-    tally.lowest_scale[lane],
-    tally.highest_load[lane],
-  )
-  unfold marks.record(outcome.marks, effect.repeats, effect.lowest_scale, effect.highest_load)
 }

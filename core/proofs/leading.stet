@@ -1,7 +1,7 @@
 // Why a trace's steps lead the narrow lanes through its course, at its start and later on.
 
 import ../batch { Pipeline }
-import ../course { Run, before_the_first, is_orderly, stays_in_order, takes_its_turn }
+import ../course { Run, stays_in_order, takes_its_turn }
 import ../narrow { Step }
 import ../policy { Mind }
 import ../rule { full_scale }
@@ -10,7 +10,7 @@ import ./narrow_course {
   all_lead, are_in_step, are_ordinary, has_heard_nothing, is_narrow_state, is_ordinary, lag_before,
   lag_of, leads,
 }
-import ./narrow_lane { beat_in, misses_since }
+import ./narrow_lane { beat_in }
 import ./timing { refresh_of, shown_at, suits }
 import ../narrow_state
 
@@ -30,8 +30,6 @@ proof fn step_leads(step: Step, run: Run, first: Int, frame: Int) {
   require is_step_for(step, run.work[frame], run.queue)
   claim leads(step, run, first, frame)
 
-  unfold leads(step, run, first, frame)
-  takes_its_turn(run, frame)
   timing.refreshes_rise(run, frame - run.queue, frame - 1)
   if refresh_of(run, frame - 1) - refresh_of(run, frame - run.queue) > run.queue - 1 {
     timing.after_a_miss(run, frame - 1, run.queue - 1)
@@ -54,7 +52,6 @@ pub proof fn steps_lead(steps: [Step], run: Run, pipeline: Pipeline, first: Int)
   claim lag_before(run, first + steps.size) == lag_before(run, first)
 
   narrow_course.stay_in_step(run, first, first + steps.size + pipeline.window())
-  adds_no_lag(run, first, first + steps.size)
   prove every at, step in steps { leads(step, run, first, first + at) } by {
     step_leads(step, run, first, first + at)
   }
@@ -68,22 +65,14 @@ proof fn start_alike(a: Run, b: Run, next: Int) {
   claim every frame in -a.queue..next { has_same_times(a.at(frame), b.at(frame)) }
   decreases next
 
-  if next == 0 {
-    prove every frame in -a.queue..0 { a.at(frame) == b.at(frame) } by {
-      before_the_first(a, frame)
-      before_the_first(b, frame)
-    }
-  } else {
+  if next > 0 {
     frame = next - 1
     start_alike(a, b, frame)
-    prove has_same_times(a.at(frame - 1), b.at(frame - 1))
     prove has_same_times(a.at(frame - a.queue), b.at(frame - a.queue))
-    prove frame == 0 or has_same_times(a.at(0), b.at(0))
     draws_at_full_scale(a, frame)
     draws_at_full_scale(b, frame)
     takes_its_turn(a, frame)
     takes_its_turn(b, frame)
-    prove has_same_times(a.at(frame), b.at(frame))
   }
 }
 
@@ -101,10 +90,6 @@ proof fn draws_at_full_scale(run: Run, frame: Int) {
   }
 
   course.wants_newest(run, run.start_of(frame), frame - 1, -1)
-  before_the_first(run, -1)
-  takes_its_turn(run, 0)
-  takes_its_turn(run, frame)
-  is_orderly(run, frame)
 }
 
 // The step of a frame that comes before the frames are in step, with its room adjusted.
@@ -129,33 +114,6 @@ pub spec fn is_opening(state: [u64], slack: Int, pipeline: Pipeline) -> Bool {
     and every age in 1..pipeline.window() + 1 {
       narrow_state.field_in(state, narrow_state.calm_field + age) == full_scale
     }
-}
-
-proof fn has_no_misses(state: [u64], slack: Int, pipeline: Pipeline, age: Int) {
-  require is_opening(state, slack, pipeline), age <= pipeline.window()
-  claim misses_since(state, age) == 0
-
-  if age > 1 { has_no_misses(state, slack, pipeline, age - 1) }
-}
-
-proof fn opening_is_on_course(state: [u64], run: Run, pipeline: Pipeline) {
-  require suits(run, pipeline), is_opening(state, shown_at(run, -1), pipeline)
-  claim is_narrow_state(state, run, pipeline, 0)
-
-  before_the_first(run, -1)
-  prove every age in 1..pipeline.queue + 1 {
-    narrow_course.recalls_showing(state, run, 0, age)
-  } by {
-    has_no_misses(state, shown_at(run, -1), pipeline, age)
-  }
-
-  prove every age in 1..pipeline.window() + 1 {
-    narrow_course.recalls_report(state, run, pipeline, 0, age)
-  } by {
-    before_the_first(run, -age)
-  }
-
-  unfold is_narrow_state(state, run, pipeline, 0)
 }
 
 // What opening.open works out from a sample run, whose frames are in step from `settled` on.
@@ -184,7 +142,6 @@ proof fn lag_alike(a: Run, b: Run, next: Int, frame: Int) {
   claim lag_of(a, frame) == lag_of(b, frame) and lag_before(a, frame) == lag_before(b, frame)
   decreases frame
 
-  prove has_same_times(a.at(0), b.at(0)) and has_same_times(a.at(frame - 1), b.at(frame - 1))
   prove has_same_times(a.at(frame - a.queue), b.at(frame - a.queue))
 
   if frame > 0 { lag_alike(a, b, next, frame - 1) }
@@ -195,13 +152,9 @@ proof fn adjusted_step_leads(step: Step, sample: Run, run: Run, next: Int, frame
   require sample.work[frame] == run.work[frame], is_ordinary(run.work[frame])
   claim leads(step, run, 0, frame)
 
-  unfold is_adjusted(step, sample, frame)
-  unfold leads(step, run, 0, frame)
-  prove has_same_times(sample.at(0), run.at(0)) and has_same_times(sample.at(frame), run.at(frame))
-  prove has_same_times(sample.at(frame - 1), run.at(frame - 1))
   prove has_same_times(sample.at(frame - run.queue), run.at(frame - run.queue))
+
   draws_at_full_scale(run, frame)
-  takes_its_turn(run, frame)
   timing.takes_its_refresh(run, frame)
 }
 
@@ -214,14 +167,9 @@ pub proof fn opens_right(lead: Lead, own_steps: [Step], run: Run, pipeline: Pipe
   claim lag_before(run, lead.steps.size) == lag_before(lead.sample, lead.settled)
 
   Lead { sample, settled, steps, state } = lead
-  prove every frame in 1..settled { sample.arrival_of(0) > sample.start_of(frame) } by {
-    unfold is_adjusted(steps[frame], sample, frame)
-  }
 
   start_alike(sample, run, settled)
   lag_alike(sample, run, settled, settled)
-  prove has_same_times(sample.at(0), run.at(0))
-  opening_is_on_course(state, run, pipeline)
   narrow_course.stay_in_step(run, settled, steps.size + pipeline.window())
   adds_no_lag(run, settled, steps.size)
   prove every frame, step in steps { leads(step, run, 0, frame) } by {

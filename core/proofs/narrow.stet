@@ -38,15 +38,6 @@ proof fn slots_differ(frame: Int, window: Int) {
   claim every other in frame - window + 1..frame + window {
     other == frame or slot_of(other, window) != slot_of(frame, window)
   }
-
-  unfold slot_of(frame, window)
-  mask = ring_mask_for(window)
-  prove mask >= window - 1 and mask is 0 | 1 | 3 | 7 | 15 | 31 | 63 by { cases window }
-  prove every other in frame - window + 1..frame + window {
-    other == frame or slot_of(other, window) != slot_of(frame, window)
-  } by {
-    unfold slot_of(other, window)
-  }
 }
 
 // The ring has the counts for the window before this frame.
@@ -179,10 +170,7 @@ proof fn all_take_a_beat(batch: Batch, frame: Int) {
   prove every k in 0..lanes {
     if batch.is_sound(k) { takes_a_beat(batch.lane(k), frame) }
   } by {
-    unfold batch.is_sound(k)
     narrow_lane.stays_in_range(batch.lane(k), frame - 1)
-    narrow_lane.stays_in_range(batch.lane(k), frame)
-    narrow_lane.takes_its_beat(batch.lane(k), frame)
   }
 }
 
@@ -203,21 +191,11 @@ proof fn all_begin(batch: Batch, age: Int) {
   claim every k in 0..lanes {
     batch.lane(k).at(-age) == beat_in(state_in(batch.packed, k), age)
   }
-
-  prove every k in 0..lanes {
-    batch.lane(k).at(-age) == beat_in(state_in(batch.packed, k), age)
-  } by {
-    narrow_lane.before_the_stretch(batch.lane(k), -age)
-  }
 }
 
 // One more report is looked at, in every lane.
 proof fn all_choose(batch: Batch, frame: Int, newest: Int) {
   claim every k in 0..lanes { chooses(batch.lane(k), frame, newest) }
-
-  prove every k in 0..lanes { chooses(batch.lane(k), frame, newest) } by {
-    unfold batch.lane(k).wanted(batch.lane(k).freed_for(frame), frame - batch.window(), newest)
-  }
 }
 
 spec fn chooses(lane: Lane, frame: Int, newest: Int) -> Bool {
@@ -227,20 +205,9 @@ spec fn chooses(lane: Lane, frame: Int, newest: Int) -> Bool {
     == if has_arrived { lane.at(newest).mind.scale } else { lane.wanted(freed, oldest, newest - 1) }
 }
 
-proof fn shrinks_by_its_square(time: u16, scale: FineScale) {
-  require scale >= 4, scale % 4 == 0
-  claim time - ((u32(time) * u32(0 -% scale *% scale)) >> 16) == shrunk(time, scale / 4)
-
-  unfold shrunk(time, scale / 4)
-  cases Int(scale) / 4
-}
-
 proof fn follows_by_borrowing(load: u16, gpu_time: u16, smoothing: rule.Smoothing) {
   spec moved = load +% ((gpu_time -% load) >> smoothing)
   spec borrow = u16((0x1_0000 >> smoothing) % 0x1_0000)
 
   claim followed(load, gpu_time, smoothing) == if gpu_time < load { moved -% borrow } else { moved }
-
-  unfold followed(load, gpu_time, smoothing)
-  cases smoothing
 }

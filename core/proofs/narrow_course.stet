@@ -1,14 +1,12 @@
 // What a narrow lane's state means, and why a stretch keeps it on course.
 
 import ../batch { Pipeline }
-import ../course { Run, before_the_first, is_orderly, stays_in_order, takes_its_turn }
+import ../course { Run, is_orderly, takes_its_turn }
 import ../narrow { Step }
-import ../narrow_state { calm_field, field_in, longest_lead, state_size }
+import ../narrow_state { longest_lead, state_size }
 import ../policy { shrunk }
 import ../trace { Work, ticks_per_refresh }
-import ./narrow_lane {
-  Lane, Stretch, beat_in, before_the_stretch, is_short, misses_since, room_for, takes_its_beat,
-}
+import ./narrow_lane { Lane, Stretch, beat_in, is_short, misses_since, room_for, takes_its_beat }
 import ./timing { may_arrive_at, refresh_of, refreshes_rise, shown_at, suits, thinks_alike }
 
 // This is a narrow lane's state when `next` is the run's next frame.
@@ -82,15 +80,7 @@ pub proof fn stay_in_step(run: Run, from: Int, to: Int) {
   claim are_in_step(run, from, to)
   decreases max(to - from, 0)
 
-  if to > from + 1 {
-    stay_in_step(run, from, to - 1)
-    if to <= run.work.size {
-      prove lag_of(run, to - 2) == 0
-      takes_its_turn(run, to - 2)
-      is_orderly(run, to - 1 - run.queue)
-      prove lag_of(run, to - 1) == 0
-    }
-  }
+  if to > from + 1 { stay_in_step(run, from, to - 1) }
 }
 
 // No report has arrived by this frame's start, nor by when the lanes would start it.
@@ -151,16 +141,11 @@ pub proof fn is_sound(lane: Lane, run: Run, first: Int) {
   claim lane.is_sound()
 
   pipeline = lane.stretch.pipeline
-  unfold is_narrow_state(lane.state, run, pipeline, first)
   unfold lane.is_sound()
-  prove every frame, step in lane.stretch.steps { is_short(step) } by {
-    unfold leads(step, run, first, first + frame)
-  }
 
   prove every age in 1..pipeline.window() + 1 {
     lane.policy.lowest <= beat_in(lane.state, age).mind.scale <= 64
   } by {
-    prove recalls_report(lane.state, run, pipeline, first, age)
     is_orderly(run, first - age)
   }
 }
@@ -168,12 +153,6 @@ pub proof fn is_sound(lane: Lane, run: Run, first: Int) {
 pub proof fn shrinks_less(time: Int, lower: Int, higher: Int) {
   require time >= 0, 0 <= lower <= higher
   claim shrunk(time, lower) <= shrunk(time, higher)
-
-  prove lower * lower <= higher * higher
-  prove time * (lower * lower) <= time * (higher * higher)
-
-  unfold shrunk(time, lower)
-  unfold shrunk(time, higher)
 }
 
 // A frame's slack is less than a refresh after a miss, and then grows by less than one a frame.
@@ -200,7 +179,6 @@ proof fn slack_grows_slowly(lane: Lane, frame: Int) {
   takes_its_beat(lane, frame)
   narrow_lane.stays_in_range(lane, frame)
   shrinks_less(lane.stretch.steps[frame].gpu, lane.policy.lowest, beat.scale)
-  cases queue
 }
 
 proof fn lead_is_short(lane: Lane, frame: Int) {
@@ -215,7 +193,6 @@ proof fn lead_is_short(lane: Lane, frame: Int) {
   slack_grows_slowly(lane, frame - 1)
   if queue > 2 { slack_grows_slowly(lane, frame - 2) }
   if queue > 3 { slack_grows_slowly(lane, frame - 3) }
-  cases queue
 }
 
 spec fn is_on_course(lane: Lane, run: Run, first: Int, frame: Int) -> Bool {
@@ -238,14 +215,6 @@ proof fn knows_showing(lane: Lane, run: Run, first: Int, next: Int, frame: Int) 
   require 0 <= next, -run.queue <= frame < next
   claim refresh_of(run, first - 1) + frame + 1 + lane.at(frame).repeats
     == refresh_of(run, first + frame)
-
-  if frame < 0 {
-    unfold is_narrow_state(lane.state, run, lane.stretch.pipeline, first)
-    before_the_stretch(lane, frame)
-    prove recalls_showing(lane.state, run, first, -frame)
-  } else {
-    prove is_on_course(lane, run, first, frame)
-  }
 }
 
 // What the lane knows of a recent frame's report is as good as the truth, rounded up.
@@ -262,14 +231,6 @@ proof fn knows_report(lane: Lane, run: Run, first: Int, next: Int, frame: Int) {
   } else {
     0 <= arrives - run.arrival_of(first + frame) < ticks_per_refresh
   }
-
-  if frame < 0 {
-    unfold is_narrow_state(lane.state, run, pipeline, first)
-    before_the_stretch(lane, frame)
-    prove recalls_report(lane.state, run, pipeline, first, -frame)
-  } else {
-    prove is_on_course(lane, run, first, frame)
-  }
 }
 
 proof fn wants_the_same(lane: Lane, run: Run, first: Int, frame: Int, newest: Int) {
@@ -283,16 +244,11 @@ proof fn wants_the_same(lane: Lane, run: Run, first: Int, frame: Int, newest: In
 
   decreases newest - oldest
 
-  unfold lane.wanted(lane.freed_for(frame), oldest, newest)
   unfold leads(lane.stretch.steps[frame], run, first, first + frame)
-  timing.wants_the_last_arrived(run, start, first + newest)
   knows_report(lane, run, first, frame, newest)
   knows_showing(lane, run, first, frame, frame - run.queue)
   if newest > oldest {
     wants_the_same(lane, run, first, frame, newest - 1)
-    prove first + newest < 0
-      or (lane.at(newest).arrives + (newest - oldest) <= lane.freed_for(frame))
-        == (run.arrival_of(first + newest) <= start)
   } else if first + oldest >= 0 {
     timing.oldest_has_arrived(run, lane.stretch.pipeline, first + frame)
   }
@@ -311,7 +267,6 @@ proof fn skipped_report_is_late(lane: Lane, run: Run, first: Int, frame: Int, sk
   if lane.stretch.has_short_leads and frame >= 2 * run.queue {
     is_sound(lane, run, first)
     lead_is_short(lane, skipped - first)
-    prove is_on_course(lane, run, first, skipped - first)
   }
 }
 
@@ -327,9 +282,6 @@ proof fn has_its_room(step: Step, run: Run, first: Int, frame: Int) {
   claim room_for(run.queue, shown - previous.gpu_done, step.room, has_no_miss)
     == shown + ticks_per_refresh - max(run.at(frame).cpu_done, previous.gpu_done)
 
-  unfold leads(step, run, first, frame)
-  takes_its_turn(run, frame)
-  is_orderly(run, frame - 1)
   refreshes_rise(run, frame - run.queue, frame - 1)
   if not has_no_miss { timing.after_a_miss(run, frame - 1, run.queue - 1) }
 }
@@ -340,10 +292,7 @@ proof fn keeps_course(lane: Lane, run: Run, first: Int, next: Int) {
   decreases next
 
   (frame, at) = (next - 1, first + next - 1)
-  if next == 0 {
-    unfold is_narrow_state(lane.state, run, lane.stretch.pipeline, first)
-    before_the_stretch(lane, -1)
-  } else {
+  if next > 0 {
     keeps_course(lane, run, first, frame)
     (start, age, step) =
       (run.start_of(at), lane.stretch.least_age(frame), lane.stretch.steps[frame])
@@ -355,7 +304,7 @@ proof fn keeps_course(lane: Lane, run: Run, first: Int, next: Int) {
     timing.skips_late_reports(run, start, at - age, at - 1)
     knows_showing(lane, run, first, frame, frame - run.queue)
     has_its_room(step, run, first, at)
-    prove step.gpu == run.work[at].gpu by { unfold leads(step, run, first, at) }
+    prove step.gpu == run.work[at].gpu
     takes_its_beat(lane, frame)
     takes_its_turn(run, at)
     timing.takes_its_refresh(run, at)
@@ -390,10 +339,8 @@ proof fn counts_delay(lane: Lane, run: Run, first: Int, next: Int) {
   if next > 0 {
     counts_delay(lane, run, first, next - 1)
     keeps_course(lane, run, first, next)
-    knows_showing(lane, run, first, next, next - 1)
     knows_showing(lane, run, first, next, next - 1 - run.queue)
     queue_slides(lane, next - 1, run.queue)
-    takes_its_turn(run, first + next - 1)
   }
 }
 
@@ -412,7 +359,6 @@ pub proof fn counts_right(lane: Lane, run: Run, first: Int) {
 
   keeps_course(lane, run, first, size)
   counts_delay(lane, run, first, size)
-  prove is_on_course(lane, run, first, size - 1)
 }
 
 // Frames that start at refreshes can't tell if a report's arrival is rounded up to one.
@@ -421,12 +367,6 @@ pub proof fn rounds_up(run: Run, window: Int, next: Int, frame: Int, time: Int, 
   require may_arrive_at(run, frame, time, next, window)
   require 0 <= refresh * ticks_per_refresh - time < ticks_per_refresh
   claim may_arrive_at(run, frame, refresh * ticks_per_refresh, next, window)
-
-  prove every later in next..min(run.work.size, frame + window) {
-    (time <= run.start_of(later)) == (refresh * ticks_per_refresh <= run.start_of(later))
-  } by {
-    prove lag_of(run, later) == 0
-  }
 }
 
 // A report's lead may be cut short, since it's in time for every frame either way.
@@ -448,19 +388,6 @@ pub proof fn cuts_lead(run: Run, pipeline: Pipeline, next: Int, age: Int, lead: 
 
   prove every later in next..run.work.size {
     run.start_of(later) >= shown_at(run, next - run.queue)
-  } by {
-    stays_in_order(run, next - run.queue, later - run.queue)
-  }
-}
-
-proof fn packs_misses(lane: Lane, end: [u64], age: Int) {
-  require lane.ends_in(end), 1 <= age <= lane.stretch.pipeline.queue
-  claim misses_since(end, age)
-    == lane.last().repeats - lane.at(lane.stretch.steps.size - age).repeats
-
-  if age > 1 {
-    packs_misses(lane, end, age - 1)
-    prove lane.recalls(field_in(end, calm_field + age - 1), age - 1)
   }
 }
 
@@ -479,26 +406,18 @@ pub proof fn ends_right(lane: Lane, run: Run, first: Int, end: [u64]) {
   narrow_lane.stays_in_range(lane, size - 1)
   prove is_on_course(lane, run, first, size - 1)
   prove every age in 1..pipeline.queue + 1 { recalls_showing(end, run, next, age) } by {
-    packs_misses(lane, end, age)
     knows_showing(lane, run, first, size, size - age)
   }
 
-  prove recalls_showing(end, run, next, run.queue)
   prove every age in 1..pipeline.window() + 1 { recalls_report(end, run, pipeline, next, age) } by {
-    prove lane.recalls(field_in(end, calm_field + age), age)
     knows_report(lane, run, first, size, size - age)
     lead = lane.last().repeats - lane.at(size - age).arrives
     time = arrival_time(run, pipeline, first, size - age, lane.at(size - age).arrives)
-    prove time == arrival_time(run, pipeline, next, -age, -lead)
     if age <= size {
       refresh = time.floor_div(ticks_per_refresh)
       rounds_up(run, pipeline.window(), next, next - age, run.arrival_of(next - age), refresh)
     }
 
-    prove may_arrive_at(run, next - age, time, next, pipeline.window())
     cuts_lead(run, pipeline, next, age, lead)
   }
-
-  prove lane.recalls(field_in(end, calm_field + 1), 1)
-  unfold is_narrow_state(end, run, pipeline, next)
 }

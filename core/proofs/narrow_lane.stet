@@ -183,8 +183,6 @@ pub spec fn Lane.is_sound(self) -> Bool {
 pub proof fn before_the_stretch(lane: Lane, frame: Int) {
   require frame < 0
   claim lane.at(frame) == beat_in(lane.state, -frame)
-
-  unfold lane.at(frame)
 }
 
 pub proof fn takes_its_beat(lane: Lane, frame: Int) {
@@ -194,8 +192,6 @@ pub proof fn takes_its_beat(lane: Lane, frame: Int) {
 
   claim lane.at(frame)
     == lane.beat(step, lane.at(frame - 1), lane.freed_for(frame), lane.scale_of(frame))
-
-  unfold lane.at(frame)
 }
 
 proof fn wants_a_scale(lane: Lane, freed: Int, oldest: Int, newest: Int) {
@@ -207,7 +203,6 @@ proof fn wants_a_scale(lane: Lane, freed: Int, oldest: Int, newest: Int) {
   claim lane.policy.lowest <= lane.wanted(freed, oldest, newest) <= full_scale
   decreases newest - oldest
 
-  unfold lane.wanted(freed, oldest, newest)
   if oldest < newest { wants_a_scale(lane, freed, oldest, newest - 1) }
 }
 
@@ -227,15 +222,8 @@ pub proof fn stays_in_range(lane: Lane, frame: Int) {
 
   decreases frame + 1
 
-  unfold lane.is_sound()
-  if frame == -1 {
-    before_the_stretch(lane, -1)
-    prove every earlier in -window..0 { lane.at(earlier) == beat_in(lane.state, -earlier) } by {
-      before_the_stretch(lane, earlier)
-    }
-  } else {
+  if frame >= 0 {
     stays_in_range(lane, frame - 1)
-    takes_its_beat(lane, frame)
     wants_a_scale(
       lane,
       lane.freed_for(frame),

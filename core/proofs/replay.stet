@@ -37,27 +37,6 @@ proof fn gives_each_lane(
   }
 
   claim waiting.is_given(job, ends, marks, tally, states)
-
-  prove every lane in 0..waiting.count {
-    job.gives(
-      waiting.strip_in(lane),
-      waiting.place_in(lane),
-      Outcome.of(ends, marks, tally, lane),
-      states,
-    )
-  } by {
-    (strip, k) = (waiting.strip_in(lane), waiting.place_in(lane))
-    replay_is_right(
-      job,
-      strip,
-      k,
-      state_in(packed, lane),
-      tally,
-      lane,
-      Outcome.of(ends, marks, tally, lane),
-      states,
-    )
-  }
 }
 
 proof fn narrows_each_cell(trip: Trip, cells: Cells, from: States, to: States, next: Int) {
@@ -80,7 +59,6 @@ proof fn narrows_each_cell(trip: Trip, cells: Cells, from: States, to: States, n
     }
   } by {
     number = cells.state(strip, k)
-    suits_each_cell(trip, strip, k)
     widths.narrows_right(from.state(number), to.state(number), trip.run(strip, k), pipeline, next)
   }
 }
@@ -104,7 +82,6 @@ proof fn widens_each_cell(trip: Trip, cells: Cells, from: States, to: States, ne
     }
   } by {
     number = cells.state(strip, k)
-    suits_each_cell(trip, strip, k)
     widths.widens_right(from.state(number), to.state(number), trip.run(strip, k), pipeline, next)
   }
 }

@@ -1,8 +1,8 @@
 // What a stretch does in either width of lane, and when two rules may share one replay of it.
 
 import ../batch { Pipeline }
-import ../marks { MarkSet, Marks, has_mark }
-import ../policy { Mind, Policy, shrunk }
+import ../marks { MarkSet, Marks }
+import ../policy { Policy }
 import ../trace { Work }
 import ./narrow_lane
 import ./wide_lane
@@ -72,18 +72,6 @@ pub spec fn may_share(
         and (b.drop_step == 0 or highest_load <= b.drop_above)))
 }
 
-proof fn answer_alike(a: Policy, b: Policy, mind: Mind, scale: Int, gpu_time: Int, missed: Bool) {
-  spec answer = a.answer(mind, scale, gpu_time, missed)
-  spec miss_decides = missed and a.miss_step >= max(a.drop_step, b.drop_step)
-
-  require may_share(a, b, Int(missed), answer.scale, if miss_decides { 0 } else { answer.load })
-
-  claim b.answer(mind, scale, gpu_time, missed) == answer
-
-  unfold a.answer(mind, scale, gpu_time, missed)
-  unfold b.answer(mind, scale, gpu_time, missed)
-}
-
 proof fn wide_wants_alike(
   a: wide_lane.Lane,
   b: wide_lane.Lane,
@@ -95,8 +83,6 @@ proof fn wide_wants_alike(
   claim a.wanted(time, oldest, newest) == b.wanted(time, oldest, newest)
   decreases newest - oldest
 
-  unfold a.wanted(time, oldest, newest)
-  unfold b.wanted(time, oldest, newest)
   if oldest < newest { wide_wants_alike(a, b, time, oldest, newest - 1) }
 }
 
@@ -105,12 +91,7 @@ proof fn wide_repeats_are_counts(lane: wide_lane.Lane, frame: Int) {
   claim lane.at(frame).refreshes > frame
   decreases frame + 1
 
-  if frame < 0 {
-    wide_lane.before_the_stretch(lane, frame)
-  } else {
-    wide_lane.takes_its_beat(lane, frame)
-    wide_repeats_are_counts(lane, frame - 1)
-  }
+  if frame >= 0 { wide_repeats_are_counts(lane, frame - 1) }
 }
 
 proof fn wide_act_alike(a: wide_lane.Lane, b: wide_lane.Lane, next: Int) {
@@ -124,12 +105,7 @@ proof fn wide_act_alike(a: wide_lane.Lane, b: wide_lane.Lane, next: Int) {
 
   decreases next
 
-  if next == 0 {
-    prove every frame in -window..0 { a.at(frame) == b.at(frame) } by {
-      wide_lane.before_the_stretch(a, frame)
-      wide_lane.before_the_stretch(b, frame)
-    }
-  } else {
+  if next > 0 {
     (frame, previous) = (next - 1, a.at(next - 2))
     wide_lane.takes_its_beat(a, frame)
     wide_lane.takes_its_beat(b, frame)
@@ -142,9 +118,6 @@ proof fn wide_act_alike(a: wide_lane.Lane, b: wide_lane.Lane, next: Int) {
       frame - window,
       frame - wide_lane.least_age(a.pipeline),
     )
-    (scale, missed) = (a.scale_of(frame), beat.refreshes > previous.refreshes + 1)
-    answer_alike(a.policy, b.policy, previous.mind, scale, shrunk(a.work[frame].gpu, scale), missed)
-    prove a.at(frame) == b.at(frame)
   }
 }
 
@@ -159,8 +132,6 @@ proof fn narrow_wants_alike(
   claim a.wanted(freed, oldest, newest) == b.wanted(freed, oldest, newest)
   decreases newest - oldest
 
-  unfold a.wanted(freed, oldest, newest)
-  unfold b.wanted(freed, oldest, newest)
   if oldest < newest { narrow_wants_alike(a, b, freed, oldest, newest - 1) }
 }
 
@@ -169,12 +140,7 @@ proof fn narrow_repeats_are_counts(lane: narrow_lane.Lane, frame: Int) {
   claim lane.at(frame).repeats >= 0
   decreases frame + 1
 
-  if frame < 0 {
-    narrow_lane.before_the_stretch(lane, frame)
-  } else {
-    narrow_lane.takes_its_beat(lane, frame)
-    narrow_repeats_are_counts(lane, frame - 1)
-  }
+  if frame >= 0 { narrow_repeats_are_counts(lane, frame - 1) }
 }
 
 proof fn narrow_act_alike(a: narrow_lane.Lane, b: narrow_lane.Lane, next: Int) {
@@ -189,35 +155,14 @@ proof fn narrow_act_alike(a: narrow_lane.Lane, b: narrow_lane.Lane, next: Int) {
 
   decreases next
 
-  if next == 0 {
-    prove every frame in -window..0 { a.at(frame) == b.at(frame) } by {
-      narrow_lane.before_the_stretch(a, frame)
-      narrow_lane.before_the_stretch(b, frame)
-    }
-  } else {
+  if next > 0 {
     frame = next - 1
     narrow_lane.takes_its_beat(a, frame)
     narrow_lane.takes_its_beat(b, frame)
     narrow_repeats_are_counts(a, frame - 1)
     narrow_act_alike(a, b, frame)
     narrow_wants_alike(a, b, a.freed_for(frame), frame - window, frame - a.stretch.least_age(frame))
-    answer_alike(
-      a.policy,
-      b.policy,
-      a.at(frame - 1).mind,
-      beat.scale,
-      beat.gpu_time,
-      beat.missed > 0,
-    )
-    prove a.at(frame) == b.at(frame)
   }
-}
-
-proof fn queue_alike(a: narrow_lane.Lane, b: narrow_lane.Lane, next: Int, count: Int) {
-  require every frame in next - count..next { a.at(frame) == b.at(frame) }
-  claim a.queued(next, count) == b.queued(next, count)
-
-  if count > 0 { queue_alike(a, b, next, count - 1) }
 }
 
 // Rules that may share a stretch do just the same in it, and end in the same state.
@@ -232,14 +177,10 @@ pub proof fn act_alike(stretch: Stretch, state: [u64], a: Policy, b: Policy, end
 
   unfold stretch.effect(state, a)
   unfold stretch.effect(state, b)
-  unfold stretch.ends_in(state, a, end)
-  unfold stretch.ends_in(state, b, end)
   if stretch is :narrow(own) {
     one = narrow_lane.Lane { state, policy: a, stretch: own }
     other = narrow_lane.Lane { ..one, policy: b }
     narrow_act_alike(one, other, own.steps.size)
-    queue_alike(one, other, own.steps.size, own.pipeline.queue)
-    queue_alike(one, other, 0, own.pipeline.queue)
   }
 
   if stretch is :wide(pipeline, work) {
@@ -260,8 +201,4 @@ pub proof fn marks_allow_sharing(
   require marks.record(left, effect.repeats, effect.lowest_scale, effect.highest_load)
   require marks.tell_apart(unless, a, b), left & unless == 0
   claim may_share(a, b, effect.repeats, effect.lowest_scale, effect.highest_load)
-
-  unfold marks.record(left, effect.repeats, effect.lowest_scale, effect.highest_load)
-  unfold marks.tell_apart(unless, a, b)
-  prove every bit in 0..16 { not (has_mark(left, bit) and has_mark(unless, bit)) }
 }

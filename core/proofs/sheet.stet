@@ -15,10 +15,6 @@ proof fn stands_alone(sheet: Sheet, strip: Int, k: Int, rule: Rule) {
   require sheet.is_used(strip, k), sheet.strips[strip].links.size == 0, rule.lowest >= sheet.lowest
   require sheet.words(strip, k) == (drop_word(rule), rise_word(rule))
   claim has_own_rule(sheet, strip, k, rule)
-
-  words_hold_their_rule(rule)
-  unfold sheet.policy(strip, k)
-  unfold sheet.has_sound_cell(strip, k)
 }
 
 // One more place changes nothing about the cells.
@@ -26,24 +22,6 @@ proof fn keeps_its_cells(before: Sheet, after: Sheet, rules: [Rule]) {
   require before.is_for(rules), after == Sheet { ..before, places: after.places }
   require every place in after.places { before.places.has(place) or before.serves(place, rules) }
   claim after.is_for(rules)
-
-  unfold before.is_for(rules)
-  unfold after.is_for(rules)
-  prove every strip in 0..after.strips.size {
-    every k in 0..strip_size { after.policy(strip, k) == before.policy(strip, k) }
-  } by {
-    unfold after.policy(strip, k)
-    unfold before.policy(strip, k)
-  }
-
-  prove every strip in 0..after.strips.size {
-    every k in 0..strip_size {
-      if after.is_used(strip, k) { after.has_sound_cell(strip, k) }
-    }
-  } by {
-    unfold after.has_sound_cell(strip, k)
-    unfold before.has_sound_cell(strip, k)
-  }
 }
 
 spec fn is_rise(word: u64) -> Bool { holds_rise(word, policy_in(0, word)) }
@@ -134,16 +112,10 @@ proof fn has_sound_links(
 
   (strip, own) = (sheet.strips[number], sheet.policy(number, k))
   prove is_strip_for(strip, number, family, layout, rises.size)
-  unfold sheet.policy(number, k)
   prove hold(sheet.words(number, k).0, sheet.words(number, k).1, own)
   prove every at in 0..strip.links.size { sheet.may_copy(strip.links.items[at], k, own) } by {
     link = strip.links.items[at]
     other = sheet.strips[link.strip]
     prove is_strip_for(other, link.strip, family, layout, rises.size)
-    unfold sheet.policy(link.strip, k)
-    unfold tells(family.marks, link.unless, family.drops[other.drop], family.drops[strip.drop])
-    unfold sheet.marks.tell_apart(link.unless, sheet.policy(link.strip, k), own)
   }
-
-  unfold sheet.has_sound_cell(number, k)
 }

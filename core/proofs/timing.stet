@@ -1,7 +1,7 @@
 // Facts about the course of a replay that both widths of lane rely on.
 
 import ../batch { Pipeline }
-import ../course { Run, before_the_first, is_orderly, refresh_for, stays_in_order, takes_its_turn }
+import ../course { Run, is_orderly, refresh_for, stays_in_order }
 import ../policy { Mind, Policy }
 import ../rule { full_scale }
 import ../trace { ticks_per_refresh }
@@ -49,9 +49,6 @@ pub proof fn answers_alike(
     policy.answer(a, scale, gpu_time, missed),
     policy.answer(b, scale, gpu_time, missed),
   )
-
-  unfold policy.answer(a, scale, gpu_time, missed)
-  unfold policy.answer(b, scale, gpu_time, missed)
 }
 
 // With those frames before it, the first frame is like any other.
@@ -65,25 +62,12 @@ pub proof fn takes_its_refresh(run: Run, frame: Int) {
   claim turn.repeats == run.at(frame - 1).repeats + turn.refresh - due
   claim run.start_of(frame) <= shown_at(run, frame - 1)
 
-  takes_its_turn(run, frame)
-  before_the_first(run, -1)
   is_orderly(run, frame - 1)
-  stays_in_order(run, frame - run.queue, frame - 1)
 }
 
 pub proof fn refreshes_rise(run: Run, earlier: Int, later: Int) {
   require earlier <= later < run.work.size, run.work.size > 0
   claim refresh_of(run, later) - refresh_of(run, earlier) >= later - earlier
-
-  if later >= 0 { stays_in_order(run, max(earlier, 0), later) }
-}
-
-pub proof fn starts_rise(run: Run, earlier: Int, later: Int) {
-  require earlier < later <= run.work.size, earlier >= 0
-  claim run.start_of(earlier) <= run.at(later - 1).cpu_done
-
-  takes_its_turn(run, earlier)
-  stays_in_order(run, earlier, later - 1)
 }
 
 // The report from a window ago has always arrived.
@@ -91,7 +75,6 @@ pub proof fn oldest_has_arrived(run: Run, pipeline: Pipeline, frame: Int) {
   require suits(run, pipeline), pipeline.window() <= frame <= run.work.size
   claim run.arrival_of(frame - pipeline.window()) <= run.start_of(frame)
 
-  is_orderly(run, frame - pipeline.window())
   stays_in_order(run, frame - pipeline.window(), frame - run.queue)
 }
 
@@ -103,9 +86,7 @@ pub proof fn after_a_miss(run: Run, frame: Int, count: Int) {
   claim shown_at(run, frame) - run.at(frame).gpu_done < count * ticks_per_refresh
   decreases count
 
-  takes_its_refresh(run, frame)
   is_orderly(run, frame)
-  refreshes_rise(run, frame - count, frame - 1)
   if not run.at(frame).missed { after_a_miss(run, frame - 1, count - 1) }
 }
 
@@ -114,16 +95,10 @@ pub proof fn slack_is_short(run: Run, frame: Int) {
   require 0 <= frame < run.work.size
   claim run.at(frame).shown() - run.at(frame).gpu_done <= run.queue * ticks_per_refresh
 
-  takes_its_turn(run, frame)
-  is_orderly(run, frame)
   if refresh_of(run, frame) - refresh_of(run, frame - run.queue) > run.queue {
     after_a_miss(run, frame, run.queue)
   } else if frame < run.queue {
-    takes_its_turn(run, 0)
-    before_the_first(run, -1)
-    is_orderly(run, 0)
     stays_in_order(run, 0, frame)
-    refreshes_rise(run, 0, frame)
   }
 }
 
@@ -134,24 +109,7 @@ pub proof fn skips_late_reports(run: Run, time: Int, from: Int, newest: Int) {
   claim run.wanted(time, newest) == run.wanted(time, from)
   decreases newest - from
 
-  unfold run.wanted(time, newest)
-  unfold run.wanted(time, from)
   if newest > from { skips_late_reports(run, time, from, newest - 1) }
-}
-
-pub proof fn wants_the_last_arrived(run: Run, time: Int, newest: Int) {
-  claim run.wanted(time, newest)
-    == if newest < 0 or run.arrival_of(newest) <= time {
-      run.at(newest).mind.scale
-    } else {
-      run.wanted(time, newest - 1)
-    }
-
-  claim if newest < 0 { run.wanted(time, newest - 1) == run.wanted(time, newest) }
-
-  unfold run.wanted(time, newest)
-  unfold run.wanted(time, newest - 1)
-  if newest < 0 { before_the_first(run, newest) }
 }
 
 // No frame appears more than a stretch after the one before it.
@@ -163,12 +121,6 @@ pub proof fn gaps_are_short(run: Run, pipeline: Pipeline, frame: Int, count: Int
   if count > 0 {
     gaps_are_short(run, pipeline, frame - 1, count - 1)
     is_orderly(run, frame - 1)
-    if frame < 0 {
-      before_the_first(run, frame)
-    } else {
-      takes_its_turn(run, frame)
-      is_orderly(run, frame)
-      stays_in_order(run, frame - run.queue, frame - 1)
-    }
+    if frame >= 0 { stays_in_order(run, frame - run.queue, frame - 1) }
   }
 }

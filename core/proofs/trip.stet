@@ -12,7 +12,6 @@ import ../wide { max_stretch_ticks }
 import ./job { Job }
 import ./narrow_course { all_lead, are_in_step, has_short_lead, is_narrow_state, lag_before }
 import ./narrow_lane
-import ./timing { suits }
 import ./wide_course { is_wide_state }
 import ./wide_lane
 
@@ -44,11 +43,6 @@ pub spec fn Trip.is_sound(self) -> Bool {
     and @pipeline.queue == @sheet.queue
     and @pipeline.feedback_delay == exact_ticks(@device.feedback_delay_us, @device)
     and fits_lanes(@frames, @device)
-}
-
-pub proof fn suits_each_cell(trip: Trip, strip: Int, k: Int) {
-  require trip.is_sound()
-  claim suits(trip.run(strip, k), trip.pipeline) and trip.run(strip, k).work == trip.work()
 }
 
 // A narrow state is only kept where the frames are in step, or the steps make up for that.
@@ -168,10 +162,8 @@ proof fn cell_begins(trip: Trip, pass: Pass, first: Int, lag: Int, strip: Int, k
   claim is_part_of(job, strip, k, run, first) and job.can_replay(strip, k)
 
   (state, policy) = (job.state(strip, k), job.sheet.policy(strip, k))
-  suits_each_cell(trip, strip, k)
   prove job.start(strip, k) == pass.before.state(strip, k)
   if job.stretch is :narrow(stretch) {
-    prove policy.lowest >= trip.sheet.lowest by { unfold trip.sheet.has_sound_cell(strip, k) }
     prove every step in stretch.steps {
       if stretch.has_short_leads { has_short_lead(step, trip.pipeline, policy.lowest) }
     } by {
@@ -219,8 +211,6 @@ proof fn cell_ends(trip: Trip, pass: Pass, first: Int, lag: Int, strip: Int, k: 
 
   (state, policy) = (job.state(strip, k), job.sheet.policy(strip, k))
   cell_begins(trip, pass, first, lag, strip, k)
-  unfold job.stretch.effect(state, policy)
-  unfold job.stretch.ends_in(state, policy, end)
   if job.stretch is :narrow(stretch) {
     lane = narrow_lane.Lane { state, policy, stretch }
     narrow_course.counts_right(lane, run, first)

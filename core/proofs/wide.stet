@@ -90,8 +90,6 @@ proof fn stays_in_range(half: Half, k: Int, frame: Int) {
   claim if frame >= 0 { 0 <= half.lane(k).scale_of(frame) <= full_scale }
   claim 0 <= half.lane(k).at(frame).total_delay <= u32.max_value()
 
-  unfold half.batch.is_sound(half.first + k)
-  unfold half.lane(k).is_sound()
   wide_lane.stays_in_range(half.lane(k), frame)
   wide_lane.delay_fits(half.lane(k), frame)
 }
@@ -102,19 +100,6 @@ proof fn recent_is_exact(state: State, slot: Slot, k: Int, beat: Beat, last: Bea
   require beat.shown <= last.shown, beat.shown.floor_mod(ticks_per_refresh) == 0
   require 0 <= beat.mind.scale <= full_scale
   claim recalls(recent_in(state, slot, k), beat, last)
-}
-
-proof fn shrinks_in_halves(time: Int, high: i32, low: i32, scale: i32) {
-  spec for_low = (low *% (scale *% scale) +% 4_095) >> 12
-
-  require time == high * (1 << 18) + low, 0 <= high <= 512, 0 <= low < 1 << 18
-  require 0 <= scale <= full_scale
-
-  claim shrunk(time, scale)
-    == if high == 0 { for_low } else { for_low +% (high <<% 6) *% (scale *% scale) }
-
-  unfold shrunk(time, scale)
-  cases scale
 }
 
 spec fn has_drawn(

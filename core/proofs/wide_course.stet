@@ -1,8 +1,8 @@
 // What a wide lane's state means, and why a stretch keeps it on course.
 
 import ../batch { Pipeline }
-import ../course { Run, before_the_first, is_orderly, stays_in_order, takes_its_turn }
-import ../policy { Mind, shrunk }
+import ../course { Run, is_orderly, stays_in_order, takes_its_turn }
+import ../policy { Mind }
 import ../trace { Work, ticks_per_refresh }
 import ../wide { Recent, max_stretch_ticks }
 import ./timing { may_arrive_at, refresh_of, shown_at, suits, thinks_alike }
@@ -64,19 +64,6 @@ pub spec fn is_opening(state: [u64], first: Work, pipeline: Pipeline) -> Bool {
 pub proof fn opens_right(state: [u64], run: Run, pipeline: Pipeline) {
   require suits(run, pipeline), is_opening(state, run.work[0], pipeline)
   claim is_wide_state(state, run, pipeline, 0)
-
-  prove every age in 1..pipeline.window() + 1 { run.at(-age) == course.Turn {} } by {
-    before_the_first(run, -age)
-  }
-
-  before_the_first(run, -1)
-  before_the_first(run, -run.queue)
-  takes_its_turn(run, 0)
-  unfold run.wanted(0, -1)
-  unfold shrunk(run.work[0].gpu, 64)
-  prove run.at(0).gpu_done == run.work[0].cpu + run.work[0].gpu
-  prove beat_in(state, 1).cpu_done == -shown_at(run, -1)
-  unfold is_wide_state(state, run, pipeline, 0)
 }
 
 // The lane's stretch is the part of the run from frame `first` on.
@@ -94,10 +81,8 @@ pub proof fn is_sound(lane: Lane, run: Run, first: Int) {
   require is_part_of(lane, run, first)
   claim lane.is_sound()
 
-  unfold is_wide_state(lane.state, run, lane.pipeline, first)
   unfold lane.is_sound()
   prove every age in 1..lane.state.size - 1 { beat_in(lane.state, age).mind.scale <= 64 } by {
-    prove recalls_report(lane.state, run, lane.pipeline, first, age)
     is_orderly(run, first - age)
   }
 }
@@ -131,13 +116,7 @@ proof fn knows_report(lane: Lane, run: Run, first: Int, next: Int, frame: Int) {
   claim lane.at(frame).mind.scale == run.at(first + frame).mind.scale
   claim may_arrive_at(run, first + frame, arrives, first + next, lane.pipeline.window())
 
-  if frame < 0 {
-    unfold is_wide_state(lane.state, run, lane.pipeline, first)
-    before_the_stretch(lane, frame)
-    prove recalls_report(lane.state, run, lane.pipeline, first, -frame)
-  } else {
-    prove is_on_course(lane, run, first, frame)
-  }
+  if frame < 0 { unfold is_wide_state(lane.state, run, lane.pipeline, first) }
 }
 
 proof fn knows_showing(lane: Lane, run: Run, first: Int, next: Int, frame: Int) {
@@ -151,14 +130,9 @@ proof fn knows_showing(lane: Lane, run: Run, first: Int, next: Int, frame: Int) 
   claim run.at(first + next - 1).cpu_done <= cpu_done <= run.start_of(first + next)
 
   unfold is_wide_state(lane.state, run, lane.pipeline, first)
-  before_the_stretch(lane, -1)
-  prove is_on_course(lane, run, first, next - 1)
   if frame < 0 {
     before_the_stretch(lane, frame)
     prove recalls_showing(lane.state, run, first, -frame)
-    if next > 0 { timing.starts_rise(run, first, first + next) }
-  } else {
-    prove is_on_course(lane, run, first, frame)
   }
 }
 
@@ -174,8 +148,6 @@ proof fn wants_the_same(lane: Lane, run: Run, first: Int, frame: Int, newest: In
 
   decreases newest - oldest
 
-  unfold lane.wanted(start - shown_at(run, first - 1), oldest, newest)
-  timing.wants_the_last_arrived(run, start, first + newest)
   knows_report(lane, run, first, frame, newest)
   if newest > oldest {
     wants_the_same(lane, run, first, frame, newest - 1)
@@ -191,8 +163,6 @@ proof fn last_report_is_late(run: Run, frame: Int) {
 
   timing.slack_is_short(run, frame - 1)
   is_orderly(run, frame - 1)
-  stays_in_order(run, frame - run.queue, frame - 1)
-  if frame < run.queue { before_the_first(run, frame - run.queue) }
 }
 
 proof fn keeps_course(lane: Lane, run: Run, first: Int, next: Int) {
@@ -201,10 +171,7 @@ proof fn keeps_course(lane: Lane, run: Run, first: Int, next: Int) {
   decreases next
 
   (frame, at) = (next - 1, first + next - 1)
-  if next == 0 {
-    unfold is_wide_state(lane.state, run, lane.pipeline, first)
-    before_the_stretch(lane, -1)
-  } else {
+  if next > 0 {
     keeps_course(lane, run, first, frame)
     knows_showing(lane, run, first, frame, frame - run.queue)
     start = run.start_of(at)
@@ -217,8 +184,6 @@ proof fn keeps_course(lane: Lane, run: Run, first: Int, next: Int) {
     timing.takes_its_refresh(run, at)
     turn = run.at(at)
     prove lane.scale_of(frame) == turn.scale and is_on_course(lane, run, first, frame - 1)
-    (own, true_mind) = (lane.at(frame - 1).mind, run.at(at - 1).mind)
-    timing.answers_alike(run.policy, own, true_mind, turn.scale, turn.gpu_time, turn.missed)
   }
 
   prove is_on_course(lane, run, first, frame)
@@ -236,7 +201,6 @@ pub proof fn counts_right(lane: Lane, run: Run, first: Int) {
   claim lane.last().total_scale == after.total_scale - before.total_scale
 
   keeps_course(lane, run, first, lane.work.size)
-  prove is_on_course(lane, run, first, lane.work.size - 1)
 }
 
 // It leaves the state for the next stretch.
@@ -262,9 +226,6 @@ pub proof fn ends_right(lane: Lane, run: Run, first: Int, end: [u64]) {
   }
 
   prove every age in 1..pipeline.window() + 1 { recalls_report(end, run, pipeline, next, age) } by {
-    prove recalls(Recent.of(end[1 + age]), lane.at(size - age), lane.last())
     knows_report(lane, run, first, size, size - age)
   }
-
-  unfold is_wide_state(end, run, pipeline, next)
 }

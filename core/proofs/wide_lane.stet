@@ -137,16 +137,12 @@ pub spec fn Lane.is_sound(self) -> Bool {
 pub proof fn before_the_stretch(lane: Lane, frame: Int) {
   require frame < 0
   claim lane.at(frame) == beat_in(lane.state, -frame)
-
-  unfold lane.at(frame)
 }
 
 pub proof fn takes_its_beat(lane: Lane, frame: Int) {
   require 0 <= frame < lane.work.size
   claim lane.at(frame)
     == lane.beat(lane.work[frame], lane.at(frame - 1), lane.start_of(frame), lane.scale_of(frame))
-
-  unfold lane.at(frame)
 }
 
 proof fn wants_a_scale(lane: Lane, time: Int, oldest: Int, newest: Int) {
@@ -155,7 +151,6 @@ proof fn wants_a_scale(lane: Lane, time: Int, oldest: Int, newest: Int) {
   claim 0 <= lane.wanted(time, oldest, newest) <= full_scale
   decreases newest - oldest
 
-  unfold lane.wanted(time, oldest, newest)
   if oldest < newest { wants_a_scale(lane, time, oldest, newest - 1) }
 }
 
@@ -188,18 +183,10 @@ pub proof fn stays_in_range(lane: Lane, frame: Int) {
   claim if frame >= 0 { 0 <= lane.scale_of(frame) <= full_scale }
   decreases frame + 1
 
-  unfold lane.is_sound()
   window = lane.pipeline.window()
-  if frame == -1 {
-    before_the_stretch(lane, -1)
-    prove every earlier in -window..0 { lane.at(earlier) == beat_in(lane.state, -earlier) } by {
-      before_the_stretch(lane, earlier)
-    }
-  } else {
+  if frame >= 0 {
     stays_in_range(lane, frame - 1)
-    takes_its_beat(lane, frame)
     wants_a_scale(lane, lane.start_of(frame), frame - window, frame - least_age(lane.pipeline))
-    prove length_of(lane.work[..frame + 1]) <= length_of(lane.work)
   }
 }
 
@@ -226,15 +213,7 @@ proof fn delays_overlap(lane: Lane, frame: Int) {
   decreases frame + 1
 
   stays_in_range(lane, frame)
-  if frame == -1 {
-    before_the_stretch(lane, -1)
-  } else {
-    delays_overlap(lane, frame - 1)
-    stays_in_range(lane, frame - 1)
-    takes_its_beat(lane, frame)
-    if frame > 0 { takes_its_beat(lane, frame - 1) }
-    prove lane.start_of(frame) >= lane.shown_or_earliest(frame - 4) by { cases lane.pipeline.queue }
-  }
+  if frame >= 0 { delays_overlap(lane, frame - 1) }
 }
 
 pub proof fn delay_fits(lane: Lane, frame: Int) {

@@ -70,25 +70,11 @@ pub proof fn widens_right(narrow: [u64], wide: [u64], run: Run, pipeline: Pipeli
   claim is_wide_state(wide, run, pipeline, next)
 
   unfold is_narrow_state(narrow, run, pipeline, next)
-  unfold is_widened(narrow, wide, pipeline)
-  prove narrow_course.lag_of(run, next) == 0
-  prove narrow_course.recalls_showing(narrow, run, next, run.queue)
-  prove is_widened_word(narrow, wide[2], pipeline, 1)
-  prove every age in 1..pipeline.queue + 1 {
-    wide_course.recalls_showing(wide, run, next, age)
-  } by {
-    prove is_widened_word(narrow, wide[1 + age], pipeline, age)
-    prove narrow_course.recalls_showing(narrow, run, next, age)
-  }
+  prove every age in 1..pipeline.queue + 1 { wide_course.recalls_showing(wide, run, next, age) }
 
   prove every age in 1..pipeline.window() + 1 {
     wide_course.recalls_report(wide, run, pipeline, next, age)
-  } by {
-    prove is_widened_word(narrow, wide[1 + age], pipeline, age)
-    prove narrow_course.recalls_report(narrow, run, pipeline, next, age)
   }
-
-  unfold is_wide_state(wide, run, pipeline, next)
 }
 
 // A wide state that can be narrowed has the exact appearance of each frame in the queue.
@@ -107,16 +93,10 @@ proof fn has_exact_showing(
   claim narrow_course.lag_of(run, next) == 0
   decreases age
 
-  unfold is_wide_state(wide, run, pipeline, next)
-  unfold is_narrowed(wide, narrow, pipeline)
-  prove wide_course.recalls_showing(wide, run, next, run.queue)
-  prove wide_course.recalls_showing(wide, run, next, age)
   stays_in_order(run, next - run.queue, next - age)
   if age > 1 {
     has_exact_showing(wide, narrow, run, pipeline, next, age - 1)
     is_orderly(run, next - age + 1)
-    prove wide_course.recalls_report(wide, run, pipeline, next, age - 1)
-    prove is_narrowed_field(wide, field_in(narrow, calm_field + age - 1), pipeline, age - 1)
   }
 }
 
@@ -129,10 +109,7 @@ pub proof fn narrows_right(wide: [u64], narrow: [u64], run: Run, pipeline: Pipel
 
   claim is_narrow_state(narrow, run, pipeline, next) and are_in_step(run, next, next + 1)
 
-  has_exact_showing(wide, narrow, run, pipeline, next, run.queue)
   narrow_course.stay_in_step(run, next, next + window)
-  unfold is_wide_state(wide, run, pipeline, next)
-  unfold is_narrowed(wide, narrow, pipeline)
   prove every age in 1..pipeline.queue + 1 {
     narrow_course.recalls_showing(narrow, run, next, age)
   } by {
@@ -143,8 +120,6 @@ pub proof fn narrows_right(wide: [u64], narrow: [u64], run: Run, pipeline: Pipel
     narrow_course.recalls_report(narrow, run, pipeline, next, age)
   } by {
     is_orderly(run, next - age)
-    prove wide_course.recalls_report(wide, run, pipeline, next, age)
-    prove is_narrowed_field(wide, field_in(narrow, calm_field + age), pipeline, age)
     arrives = wide_lane.beat_in(wide, age).arrives
     refresh = timing.refresh_of(run, next - 1) + refresh_for(arrives)
     lead = window - run.queue + 1 - age - refresh_for(arrives)
@@ -156,11 +131,6 @@ pub proof fn narrows_right(wide: [u64], narrow: [u64], run: Run, pipeline: Pipel
       shown_at(run, next - 1) + arrives,
       refresh,
     )
-    prove refresh * ticks_per_refresh
-      == narrow_course.arrival_time(run, pipeline, next, -age, -lead)
     narrow_course.cuts_lead(run, pipeline, next, age, lead)
   }
-
-  prove narrow_course.recalls_report(narrow, run, pipeline, next, 1)
-  unfold is_narrow_state(narrow, run, pipeline, next)
 }
