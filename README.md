@@ -79,27 +79,54 @@ A trace gets the plain version, and the same scores, if one of its frames has mo
 refreshes of work (over two minutes at 60 Hz), or if feedback takes more than 60 refreshes.
 
 To read the fast version, start at core/fast.stet, and go on to sheet.stet and replay.stet.
+`stet doc FILE --code` prints a file without its claims and proofs.
 
 ## What's proved
-For `timeline` and `frame_at`, which are the plain version:
+These hold for every call that returns or fails. For `timeline` and `frame_at`, the plain version:
 - From the first frame's appearance on, every refresh shows exactly one frame.
 - Frames appear in order, and never before their work is done. Each takes the first free refresh that
   it's ready for, and the queue never holds more than the rule allows.
+- A frame starts as soon as the processor is free and the queue has room, and its graphics work
+  starts as soon as it can.
 - A frame's scale is the rule's answer to just those reports that had arrived when the frame started.
   It's never below the rule's lowest.
+- A rule answers a report as the table of its fields says. It only blurs the picture after a miss or
+  under a heavy load, and only sharpens it under a light one.
 
-For `try_rules`, only that there's a score for each rule, and that each kept index is a rule's.
+For `try_rules`, in the SIMD lanes or out of them:
+- Each rule's score is exactly the plain version's. It's the total over that rule's timelines, one for
+  each trace, so the points above hold for what it counts. Its repeats are just the refreshes that
+  show no new frame, and its delay and scale are the sums over the frames. No sum that's counted has
+  wrapped, and a rule that shares a replay gets what it would have got alone.
+- A rule is kept if and only if no other beats it, and the kept rules are listed once each, in order.
+  Whatever is done about ties, no kept rule is worse than another on all three measures.
+- It fails just when there are no traces, one is empty or too long, or a total won't fit in 64 bits.
+
+The claims are in pacing.stet, proved.stet, core/plain.stet and core/rule.stet. Both versions are
+proved to follow one description of a replay, which is core/course.stet. The rest of the argument is
+in core/proofs/:
+
+| Files | What they show |
+|-|-|
+| wide_lane, narrow_lane | What one lane does, in exact numbers, which the vector code is proved to equal |
+| wide_course, narrow_course, timing | What a lane's state means, and that a stretch keeps it on course |
+| widths, leading | That a state means the same in both widths, and how the narrow lanes start |
+| sharing, job | When two rules may share a replay |
+| trip | That each cell of a sheet stays on its own rule's course |
+
+## What's checked at run time
+The proofs don't follow the arithmetic that lays a grid's rules out in sheets. Instead every call
+checks that each rule's cell holds that rule, and that each link leads to the intended cell, which is
+an earlier one whose lowest scale is no higher. Indexes and sums that aren't proved safe are checked
+too, such as the 16-bit running totals. A bug there would be a panic, and not a wrong score.
 
 ## What's only tested
-- That the SIMD version's scores match the plain version's exactly, so the three points above are
-  only tested for `try_rules`. The tests use generated traces with ties and long hitches, under
-  generated rules and grids. The scripts in test/ run the built vector code at full size.
-- That no kept rule is beaten on all three measures, and that a rule is dropped only if another beats
-  it. This is compared with trying every pair.
-- How a rule answers a report, that a frame starts as soon as it can, and how a timeline adds up to a
-  score. These are compared with a separate model that has a clock and real queues.
-- Adding up several traces, the averages, and `Grid`.
-
-Most indexes and sums are proved safe, and the rest are checked at run time. The exceptions are in
-the SIMD lanes, and are tested. The 32-bit ones don't check their sums, since a trace is cut into
-stretches that are short enough for them to fit. The 16-bit ones take some differences modulo 2^16.
+- That `try_rules` ends and never panics, and which of its two errors it gives. The tests compare it
+  with the plain version on generated traces with ties and long hitches, under generated rules and
+  grids. The plain version is compared with a separate model that has a clock and real queues.
+- That rules really do share replays, and that ordinary frames get the narrow lanes. The proofs say
+  nothing about speed or memory.
+- The built vector code, with and without AVX-512, which the scripts in test/ run at full size.
+  test/digests.txt has the answers, and slow/digests.sh works those out from the plain version alone.
+  Run that with `renew` when a score is meant to change.
+- The averages, and `Grid`.
