@@ -128,5 +128,6 @@ too, such as the 16-bit running totals. A bug there would be a panic, and not a 
   nothing about speed or memory.
 - The built vector code, with and without AVX-512, which the scripts in test/ run at full size.
   test/digests.txt has the answers, and slow/digests.sh works those out from the plain version alone.
-  Run that with `renew` when a score is meant to change.
+  Run that with `renew` when a score is meant to change. test/odd_loads.sh compares it with the
+  plain version on drawn loads, which include grids that take many sheets.
 - The averages, and `Grid`.
