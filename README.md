@@ -86,6 +86,7 @@ These hold for every call that returns or fails. For `timeline` and `frame_at`, 
 - From the first frame's appearance on, every refresh shows exactly one frame.
 - Frames appear in order, and never before their work is done. Each takes the first free refresh that
   it's ready for, and the queue never holds more than the rule allows.
+- Rounding to ticks never gives a frame or a report fewer microseconds than you asked for.
 - A frame starts as soon as the processor is free and the queue has room, and its graphics work
   starts as soon as it can.
 - A frame's scale is the rule's answer to just those reports that had arrived when the frame started.

@@ -99,6 +99,14 @@ pub fn timeline(frames: [Frame], device: Device, chosen: Rule) -> List<Timing> f
       and plain.takes_course(result, Trial.of(device, chosen).on(frames))
   }
 
+  claim if succeeds {
+    delay = trace.exact_ticks(device.feedback_delay_us, device)
+    every at, timing in result {
+      plain.is_never_early(timing, trace.exact_work(frames[at], device))
+        and plain.uses_what_has_arrived(timing, result[..at], delay, chosen)
+    }
+  }
+
   plain.timeline(Trace.new(frames, device), chosen)
 }
 

@@ -3,7 +3,8 @@
 import ./core/course { Trial }
 import ./core/plain { is_showing, sums_of }
 import ./core/score { Sums }
-import ./pacing { Device, Frame, Rule, Ties }
+import ./core/trace { exact_ticks }
+import ./pacing { Device, Frame, Rule, Ties, ticks_per_refresh }
 
 // Once the first frame has appeared, every refresh shows exactly one frame.
 pub fn one_frame_at(refresh: Int, frames: [Frame], device: Device, rule: Rule) -> ProofOnly<Bool> {
@@ -16,6 +17,58 @@ pub fn one_frame_at(refresh: Int, frames: [Frame], device: Device, rule: Rule) -
     every at in 0..frames.size { is_showing(timings, at, refresh) == (at == shown) }
       and shown < frames.size
   )
+}
+
+// No refresh shows a frame before it has had the microseconds that its trace asks for. This and the
+// next law are in the caller's units, so that they don't depend on how times become ticks.
+pub fn never_shown_early(
+  refresh: Int,
+  frames: [Frame],
+  device: Device,
+  rule: Rule,
+) -> ProofOnly<Bool> {
+  claim if succeeds { result }
+
+  timings = pacing.timeline(frames, device, rule)
+  at = pacing.frame_at(timings, refresh) else return proof_only(true)
+  (frame, timing) = (frames[at], timings[at])
+  spec pixels = timing.report.scale * timing.report.scale
+  proof rounds_up(frame.cpu_us, device)
+  proof rounds_up(frame.gpu_us, device)
+  proof_only(
+    64 * 64 * ticks_to_billionths(refresh * ticks_per_refresh - timing.start)
+      >= 64 * 64 * micros_to_billionths(frame.cpu_us, device)
+        + pixels * micros_to_billionths(frame.gpu_us, device)
+  )
+}
+
+// A rule never reads a report until `feedback_delay_us` after its frame was drawn.
+pub fn never_read_early(frames: [Frame], device: Device, rule: Rule) -> ProofOnly<Bool> {
+  claim if succeeds { result }
+
+  timings = pacing.timeline(frames, device, rule)
+  proof rounds_up(device.feedback_delay_us, device)
+  proof_only(
+    every timing in timings {
+      every reported in timings[..timing.reports_read] {
+        ticks_to_billionths(timing.start - reported.gpu_done)
+          >= micros_to_billionths(device.feedback_delay_us, device)
+      }
+    }
+  )
+}
+
+// These count in billionths of a tick, which measure both ticks and microseconds exactly.
+spec fn ticks_to_billionths(ticks: Int) -> Int { ticks * 1_000_000_000 }
+
+spec fn micros_to_billionths(micros: Int, device: Device) -> Int {
+  micros * Int(device.refresh_millihertz) * ticks_per_refresh
+}
+
+proof fn rounds_up(micros: u32, device: Device) {
+  claim ticks_to_billionths(exact_ticks(micros, device)) >= micros_to_billionths(micros, device)
+
+  unfold exact_ticks(micros, device)
 }
 
 // A rule's score is the total over its timelines, one for each trace. `sums_of` says what's
