@@ -101,7 +101,9 @@ For `try_rules`, in the SIMD lanes or out of them:
   wrapped, and a rule that shares a replay gets what it would have got alone.
 - A rule is kept if and only if no other beats it, and the kept rules are listed once each, in order.
   Whatever is done about ties, no kept rule is worse than another on all three measures.
-- It fails just when there are no traces, one is empty or too long, or a total won't fit in 64 bits.
+- It fails just when there are no traces, one is empty or too long, or a total won't fit in 64 bits,
+  and the reason that it gives is a true one. A trace is too long if its work, with a refresh more
+  for each frame, comes to over 2^42 refreshes.
 
 The claims are in pacing.stet, proved.stet, core/plain.stet and core/rule.stet. Both versions are
 proved to follow one description of a replay, which is core/course.stet. The rest of the argument is
@@ -122,9 +124,10 @@ an earlier one whose lowest scale is no higher. Indexes and sums that aren't pro
 too, such as the 16-bit running totals. A bug there would be a panic, and not a wrong score.
 
 ## What's only tested
-- That `try_rules` ends and never panics, and which of its two errors it gives. The tests compare it
-  with the plain version on generated traces with ties and long hitches, under generated rules and
-  grids. The plain version is compared with a separate model that has a clock and real queues.
+- That the calls end and never panic, and which reason `try_rules` gives when both are true. The
+  tests compare it with the plain version on generated traces with ties and long hitches, under
+  generated rules and grids. The plain version is compared with a separate model that has a clock
+  and real queues.
 - That rules really do share replays, and that ordinary frames get the narrow lanes. The proofs say
   nothing about speed or memory.
 - The built vector code, with and without AVX-512, which the scripts in test/ run at full size.

@@ -66,6 +66,10 @@ pub fn try_rules(
   // Nothing is refused that could have been scored.
   claim fails == plain.cannot_score(traces, device, rules)
 
+  // The reason that's given is a true one.
+  claim if fails :no_frames { plain.lack_frames(traces) }
+  claim if fails :too_long { plain.are_too_long(traces, device, rules) }
+
   // Just the rules that nothing beats are kept.
   claim if succeeds {
     every at in 0..rules.size {
@@ -93,6 +97,7 @@ pub fn try_rules(
 // Replays one trace under one rule, and returns each frame's times and scale.
 pub fn timeline(frames: [Frame], device: Device, chosen: Rule) -> List<Timing> fails TraceError {
   claim fails == trace.is_refused(frames, device)
+  claim (fails :no_frames) == frames.is_empty()
   claim if succeeds {
     result.size == frames.size > 0
       and plain.is_in_order(result)

@@ -26,8 +26,10 @@ pub fn scores(traces: [List<Frame>], device: Device, rules: [Rule]) -> List<Scor
     fails TraceError {
   claim if succeeds { plain.are_totals(result, traces, device, rules) }
   claim fails == plain.cannot_score(traces, device, rules)
+  claim if fails :no_frames { plain.lack_frames(traces) }
+  claim if fails :too_long { plain.are_too_long(traces, device, rules) }
 
-  // Beyond those two, this says that it doesn't panic, and fails for the same reason.
+  // Beyond those, this says that it doesn't panic, and which reason it gives when both are true.
   tested claim same as plain.scores
 
   if traces.is_empty() { fail :no_frames }
@@ -41,9 +43,8 @@ pub fn scores(traces: [List<Frame>], device: Device, rules: [Rule]) -> List<Scor
     prove every rule in rules {
       trial = Trial.of(device, rule)
       if total_over(trial, traces, in_lanes + others[..done])
-            .plus(trial.score(traces[at]))
-            .are_too_large()
-          and cover(traces, in_lanes + others) {
+          .plus(trial.score(traces[at]))
+          .are_too_large() {
         trial.total(traces).are_too_large()
       }
     } by {
@@ -68,6 +69,7 @@ pub fn scores(traces: [List<Frame>], device: Device, rules: [Rule]) -> List<Scor
 // first that's refused.
 fn divide(traces: [List<Frame>], device: Device) -> (List<Size>, List<Size>) {
   claim are_for_lanes(traces, result.0, device) and every at in result.1 { at < traces.size }
+  claim cover_the_first(traces, result.0 + result.1)
   claim (any at in result.1 { is_refused(traces[at], device) })
     or cover(traces, result.0 + result.1)
 
@@ -97,6 +99,7 @@ fn divide(traces: [List<Frame>], device: Device) -> (List<Size>, List<Size>) {
 fn add_plainly(edit totals: [Score], frames: [Frame], device: Device, rules: [Rule])
     fails TraceError {
   require totals.size == rules.size
+  claim (fails :no_frames) == frames.is_empty()
   claim if fails {
     is_refused(frames, device) or any at, rule in rules {
       Sums.of((old totals)[at]).plus(Trial.of(device, rule).score(frames)).are_too_large()

@@ -4,7 +4,7 @@ import ./course { Run, Trial, Turn }
 import ./policy { Mind, answers_as_its_rule }
 import ./rule { Controller, Report, Rule, Scale, gpu_time_at }
 import ./score { Score, Sums }
-import ./trace { Device, Frame, Trace, TraceError, Work, is_refused, ticks_per_refresh }
+import ./trace { Device, Frame, Trace, TraceError, Work, is_too_long, ticks_per_refresh }
 
 // One frame's course. Times are in ticks since the first frame's start, which is also refresh 0.
 pub data Timing {
@@ -282,8 +282,15 @@ pub spec fn are_totals(
 
 // There are no traces, or one is empty or too long, or a rule's total doesn't fit in 64 bits.
 pub spec fn cannot_score(traces: [List<Frame>], device: Device, rules: [Rule]) -> Bool {
-  traces.is_empty()
-    or (any frames in traces { is_refused(frames, device) })
+  lack_frames(traces) or are_too_long(traces, device, rules)
+}
+
+pub spec fn lack_frames(traces: [List<Frame>]) -> Bool {
+  traces.is_empty() or any frames in traces { frames.is_empty() }
+}
+
+pub spec fn are_too_long(traces: [List<Frame>], device: Device, rules: [Rule]) -> Bool {
+  (any frames in traces { is_too_long(frames, device) })
     or any rule in rules { Trial.of(device, rule).total(traces).are_too_large() }
 }
 

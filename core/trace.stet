@@ -43,6 +43,7 @@ TraceError is Shown {
 
 pub fn Trace.new(frames: [Frame], device: Device) -> Trace fails TraceError {
   claim fails == is_refused(frames, device)
+  claim (fails :no_frames) == frames.is_empty()
   claim if succeeds {
     result.work.size == frames.size
       and result.feedback_delay == exact_ticks(device.feedback_delay_us, device)
@@ -134,7 +135,12 @@ pub spec fn work_in(frames: [Frame], device: Device) -> [Work] {
 }
 
 pub spec fn is_refused(frames: [Frame], device: Device) -> Bool {
-  frames.is_empty() or longest_replay(frames, device) > max_replay_ticks
+  frames.is_empty() or is_too_long(frames, device)
+}
+
+// This has the limit that users are told of, so that a slip in max_replay_ticks can't move it.
+pub spec fn is_too_long(frames: [Frame], device: Device) -> Bool {
+  longest_replay(frames, device) > (1 << 42) * ticks_per_refresh
 }
 
 pub spec fn longest_replay(frames: [Frame], device: Device) -> Int {

@@ -48,6 +48,11 @@ spec fn cover(traces: [List<Frame>], chosen: [Int]) -> Bool {
   is_permutation(chosen, range_list(0, traces.size))
 }
 
+// The same for as many of the first traces as there are indexes.
+spec fn cover_the_first(traces: [List<Frame>], chosen: [Int]) -> Bool {
+  chosen.size <= traces.size and is_permutation(chosen, range_list(0, chosen.size))
+}
+
 proof fn total_in_order(trial: Trial, traces: [List<Frame>], count: Int) {
   require 0 <= count <= traces.size
   claim total_over(trial, traces, range_list(0, count)) == trial.total(traces[..count])
@@ -72,11 +77,15 @@ proof fn counts_at_least(
   spec part = total_over(trial, traces, first + second[..done])
     .plus(trial.score(frames_at(traces, second[done])))
 
-  require 0 <= done < second.size, cover(traces, first + second)
+  require 0 <= done < second.size, cover_the_first(traces, first + second)
 
   claim if part.are_too_large() { trial.total(traces).are_too_large() }
 
-  total_in_any_order(trial, traces, first + second)
+  count = first.size + second.size
+  total_in_order(trial, traces, count)
+  prove total_over(trial, traces, first + second) == trial.total(traces[..count])
+  prove trial.total(traces[count..]).are_counts()
+  prove trial.total(traces) == trial.total(traces[..count]).plus(trial.total(traces[count..]))
   prove total_over(trial, traces, second[done + 1..]).are_counts()
 }
 
