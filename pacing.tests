@@ -52,6 +52,22 @@ test "scores are the timelines' totals, and just the unbeaten rules are kept" (s
   }
 }
 
+test "the averages are over every frame of every trace" (size: u8) {
+  (device, chosen) = (any_device(), any_rule())
+  traces = List.filled_by(1 + Sim.below(3), _ => any_frames(1 + Sim.below(1 + size % 30)))
+  timings = traces.flat_map(frames => timeline(frames, device, chosen))
+  refresh_ms = 1_000.0 / (F64(device.refresh_millihertz) / 1_000.0)
+  var delay_ms = 0.0, sharpness = 0.0
+  for timing in timings {
+    delay_ms += refresh_ms * (F64(timing.refresh) - F64(timing.start) / 16_384.0)
+    sharpness += F64(timing.report.scale) / 64.0
+  }
+
+  own = try_rules(traces, device, [chosen]).scores[0]
+  expect (own.average_delay_ms(device) - delay_ms / F64(timings.size)).abs() < 1e-9
+  expect own.average_sharpness() == sharpness / F64(timings.size)
+}
+
 test "a refresh finds its frame in a timeline" {
   timings = timeline(steady(3, 20_000), at_60_hz, Rule { queue: 1, lowest: 64 })
   expect [1, 2, 3, 4].map(refresh => frame_at(timings, refresh)) == [none, 0, 0, 1]
