@@ -10,6 +10,14 @@
   length for all rules the delay would mostly follow from the repeats, and leave little to trade.
 - **Does all graphics work shrink with the picture?** A trace has one graphics time for each frame,
   so here all of it does. That flatters low resolutions in a game with much fixed work.
+- **Is a 16,384th of a refresh fine enough?** Each piece of work is rounded up to such a tick, so
+  work that only just fits a refresh can miss it. At 50 Hz with a queue of 1, frames of 4 ms and then
+  16 ms all miss, though frames of 5 ms and then 15 ms don't. Noisy traces are hardly affected.
+  Exact times wouldn't fit the 16-bit lanes, and rounding down could show a frame early.
+- **Should a smoothed load be rounded down?** It is, as by a shift in firmware, so it can settle
+  below a steady graphics time, by 0.04% of a refresh with `smoothing: 3` and 1.6% with 8. A rule
+  with `smoothing: 8` and `drop_above: 100` never finds a steady 101% heavy. Rounding toward the
+  report would cure that, and would change the scores of rules that smooth.
 
 ## What must always hold
 1. Every refresh shows exactly one frame.
@@ -24,8 +32,9 @@
 - Repeats are counted from the first frame's appearance to the last's. The wait for the first frame
   counts toward its delay, but it's neither a repeat nor a miss.
 - A frame that's done exactly at a refresh makes it, and a report that arrives exactly as a frame
-  starts is used for that frame.
-- A load that's exactly at a threshold is neither above nor below it.
+  starts is used for that frame. That goes by times that have been rounded up to ticks.
+- A load that's exactly at a threshold is neither above nor below it. That's in ticks too, so at
+  50 Hz, 19 ms counts as above 95%.
 - A drop is measured from the reported frame's scale, so late reports of one overload don't add up.
   If both drops apply, the larger is taken. A report that calls for a drop restarts the wait to rise.
 - Delay and sharpness are averaged over frames, not refreshes. Rules are compared by exact totals.

@@ -46,13 +46,14 @@ The demo tries 5,184 rules on a made-up game, or on CSV files with the columns `
    `feedback_delay_us` after it's drawn.
 
 A frame's delay runs from its start to its appearance, and its sharpness is its scale over 64. Times
-are rounded up to ticks, of which a refresh has 16,384.
+are rounded up to ticks, of which a refresh has 16,384. So work that would only just fit a refresh
+may miss it.
 
 | A Rule's field | Default | Meaning |
 |-|-|-|
 | `queue` | 2 | How many frames may have been started but not yet shown, from 1 to 4 |
 | `lowest` | 32 | The lowest scale |
-| `smoothing` | 0 | Each report moves the *load* 1/2^smoothing of the way to its graphics time |
+| `smoothing` | 0 | Each report moves the *load* 1/2^smoothing of the way to its graphics time. It's rounded down to a tick, so at 8 it can settle 1.6% of a refresh too low |
 | `drop_above`, `drop_step` | 95, 4 | Drop by the step when the load is above this percentage of a refresh |
 | `miss_step` | 8 | Drop by this when a frame missed its refresh |
 | `raise_below`, `raise_step`, `patience` | 80, 1, 8 | Rise by the step after this many reports in a row that leave the load below this percentage |
@@ -92,7 +93,8 @@ These hold for every call that returns or fails. For `timeline` and `frame_at`, 
 - A frame's scale is the rule's answer to just those reports that had arrived when the frame started.
   It's never below the rule's lowest.
 - A rule answers a report as the table of its fields says. It only blurs the picture after a miss or
-  under a heavy load, and only sharpens it under a light one.
+  under a heavy load, and only sharpens it under a light one. The load never settles above a steady
+  graphics time, or as much as a 64th of a refresh below it.
 
 For `try_rules`, in the SIMD lanes or out of them:
 - Each rule's score is exactly the plain version's. It's the total over that rule's timelines, one for
@@ -132,6 +134,6 @@ too, such as the 16-bit running totals. A bug there would be a panic, and not a 
   nothing about speed or memory.
 - The built vector code, with and without AVX-512, which the scripts in test/ run at full size.
   test/digests.txt has the answers, and slow/digests.sh works those out from the plain version alone.
-  Run that with `renew` when a score is meant to change. test/odd_loads.sh compares it with the
-  plain version on drawn loads, which include grids that take many sheets.
+  Run that with `renew` when a score is meant to change. test/odd_loads.sh compares the two
+  versions on drawn loads, which include grids that take many sheets.
 - The averages, and `Grid`.

@@ -68,6 +68,20 @@ test "the averages are over every frame of every trace" (size: u8) {
   expect own.average_sharpness() == sharpness / F64(timings.size)
 }
 
+// NOTES.md asks the owner about the rounding that these two tests show.
+test "work that just fills a refresh misses it, unless it's a whole number of ticks" {
+  at_50_hz = Device { refresh_millihertz: 50_000, feedback_delay_us: 0 }
+  (cpu_us, gpu_us, repeats) = each((5_000, 15_000, 0), (4_000, 16_000, 99), (4_000, 15_998, 0))
+  frames = List.filled(100, Frame { cpu_us: u32(cpu_us), gpu_us: u32(gpu_us) })
+  expect try_rules([frames], at_50_hz, [Rule { queue: 1, lowest: 64 }]).scores[0].repeats == repeats
+}
+
+test "the most smoothing hides a steady load that's 1.5% over the threshold, but not 1.6%" {
+  (gpu_us, scale) = each((16_083, 64), (16_100, 60))
+  timings = timeline(steady(3_000, u32(gpu_us)), at_60_hz, Rule { smoothing: 8 })
+  expect timings[2_999].report.scale == scale
+}
+
 test "a refresh finds its frame in a timeline" {
   timings = timeline(steady(3, 20_000), at_60_hz, Rule { queue: 1, lowest: 64 })
   expect [1, 2, 3, 4].map(refresh => frame_at(timings, refresh)) == [none, 0, 0, 1]

@@ -69,6 +69,9 @@ pub fn Controller.after(self, report: Report, rule: Rule) -> Controller {
   claim if result.scale > max(@scale, rule.lowest) { level < low }
   claim min(@load, report.gpu_time) <= result.load <= max(@load, report.gpu_time)
 
+  // Rounding can stop the load short of a steady time, but by less than a 64th of a refresh.
+  claim if result.load == @load { 0 <= report.gpu_time - @load < ticks_per_refresh / 64 }
+
   load = @load + ((report.gpu_time - @load) >> rule.smoothing)
   is_heavy = load * 100 > Int(rule.drop_above) * ticks_per_refresh
   is_light = load * 100 < Int(rule.raise_below) * ticks_per_refresh
