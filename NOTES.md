@@ -4,8 +4,10 @@
 - **Does a tie protect a rule?** The spec keeps "the rules that no other beats on all three". Read
   word for word, that keeps a rule that ties with another on repeats and loses on the other two, and
   ties on repeats are common. The package does that by default. `ties: :drop` drops those rules.
+  Of the demo's 5,184 rules, the default keeps 1,232, and `:drop` keeps 198.
 - **Should pulsing be a measure?** The spec says that a poor rule makes the picture pulse, but it
   asks for three measures, and pulsing isn't one. It isn't counted, so a kept rule may pulse.
+  Of the demo's 198, 77 lower the scale at least once a second, and some 19 times a second.
 - **Is the queue's length part of a rule?** The spec doesn't say. Here it is, because with one
   length for all rules the delay would mostly follow from the repeats, and leave little to trade.
 - **Does all graphics work shrink with the picture?** A trace has one graphics time for each frame,

@@ -74,10 +74,12 @@ The plain version would take about eight minutes on one core. The speed comes fr
   difference, so only about one rule in six is replayed at a time. That needs rules that mostly form
   a grid, in any order. Unrelated rules take about five times as long.
 - **Ordinary frames use 16-bit lanes.** Those have at most a refresh of processor work, and under four
-  refreshes of work in all. A trace that often has others takes about four times as long.
+  refreshes of work in all. With a queue of 4, their `cpu_us` also has to be above zero. A trace
+  that often has others takes about four times as long.
 
 A trace gets the plain version, and the same scores, if one of its frames has more than 8,191
-refreshes of work (over two minutes at 60 Hz), or if feedback takes more than 60 refreshes.
+refreshes of work (over two minutes at 60 Hz), or if feedback takes more than 60 refreshes. That's
+hundreds of times slower, so split a capture at such a pause.
 
 To read the fast version, start at core/fast.stet, and go on to sheet.stet and replay.stet.
 `stet doc FILE --code` prints a file without its claims and proofs.
