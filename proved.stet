@@ -33,6 +33,8 @@ pub fn never_shown_early(
   at = pacing.frame_at(timings, refresh) else return proof_only(true)
   (frame, timing) = (frames[at], timings[at])
   spec pixels = timing.report.scale * timing.report.scale
+
+  // The timeline gives each piece of work its ticks, and those are never less than its time.
   proof rounds_up(frame.cpu_us, device)
   proof rounds_up(frame.gpu_us, device)
   proof_only(
@@ -47,7 +49,6 @@ pub fn never_read_early(frames: [Frame], device: Device, rule: Rule) -> ProofOnl
   claim if succeeds { result }
 
   timings = pacing.timeline(frames, device, rule)
-  proof rounds_up(device.feedback_delay_us, device)
   proof_only(
     every timing in timings {
       every reported in timings[..timing.reports_read] {
@@ -67,8 +68,6 @@ spec fn micros_to_billionths(micros: Int, device: Device) -> Int {
 
 proof fn rounds_up(micros: u32, device: Device) {
   claim ticks_to_billionths(exact_ticks(micros, device)) >= micros_to_billionths(micros, device)
-
-  unfold exact_ticks(micros, device)
 }
 
 // A rule's score is the total over its timelines, one for each trace. `sums_of` says what's
