@@ -1,25 +1,7 @@
 # Notes
 
 ## Open questions about the spec
-- **Does a tie protect a rule?** The spec keeps "the rules that no other beats on all three". Read
-  word for word, that keeps a rule that ties with another on repeats and loses on the other two, and
-  ties on repeats are common. The package does that by default. `ties: :drop` drops those rules.
-  Of the demo's 5,184 rules, the default keeps 1,232, and `:drop` keeps 198.
-- **Should pulsing be a measure?** The spec says that a poor rule makes the picture pulse, but it
-  asks for three measures, and pulsing isn't one. It isn't counted, so a kept rule may pulse.
-  Of the demo's 198, 77 lower the scale at least once a second, and some 19 times a second.
-- **Is the queue's length part of a rule?** The spec doesn't say. Here it is, because with one
-  length for all rules the delay would mostly follow from the repeats, and leave little to trade.
-- **Does all graphics work shrink with the picture?** A trace has one graphics time for each frame,
-  so here all of it does. That flatters low resolutions in a game with much fixed work.
-- **Is a 16,384th of a refresh fine enough?** Each piece of work is rounded up to such a tick, so
-  work that only just fits a refresh can miss it. At 50 Hz with a queue of 1, frames of 4 ms and then
-  16 ms all miss, though frames of 5 ms and then 15 ms don't. Noisy traces are hardly affected.
-  Exact times wouldn't fit the 16-bit lanes, and rounding down could show a frame early.
-- **Should a smoothed load be rounded down?** It is, as by a shift in firmware, so it can settle
-  below a steady graphics time, by 0.04% of a refresh with `smoothing: 3` and 1.6% with 8. A rule
-  with `smoothing: 8` and `drop_above: 100` never finds a steady 101% heavy. Rounding toward the
-  report would cure that, and would change the scores of rules that smooth.
+There are none.
 
 ## What must always hold
 1. Every refresh shows exactly one frame.
@@ -28,8 +10,22 @@
 4. The SIMD version's counts match the plain version's exactly.
 5. No kept rule is beaten on every measure by another.
 6. A rule that nothing beats is never dropped.
+7. A rule's pulsing is exactly what its timelines show.
+8. A shortlisted rule breaks no limit on any trace.
+9. A rule within budget is left off the shortlist only if another within budget beats it.
+10. A budget changes no score and no kept rule, and a trial is refused with one just when it's
+    refused without.
+11. A trial's memory doesn't grow with rules times traces.
 
 ## Other rules that a user would notice
+- By default a tie on any measure protects a rule from being beaten. `ties: :drop` ends that.
+- The queue's length is part of a rule.
+- All of a frame's graphics work shrinks with the picture, which flatters low resolutions in a game
+  with much fixed work.
+- Each piece of work is rounded up to a tick, so work that only just fits a refresh can miss it. At
+  50 Hz with a queue of 1, frames of 4 ms and then 16 ms all miss, though 5 ms and then 15 ms don't.
+- A smoothed load is rounded down, so it can settle below a steady graphics time. A rule with
+  `smoothing: 8` and `drop_above: 100` never finds a steady 101% heavy.
 - Every rule starts each trace at full scale, with a load of zero and an empty queue.
 - Repeats are counted from the first frame's appearance to the last's. The wait for the first frame
   counts toward its delay, but it's neither a repeat nor a miss.
@@ -43,3 +39,14 @@
 - Rules with equal scores are kept or dropped together.
 - No traces, an empty trace, or traces too long to count in 64 bits are refused. No rules is fine.
 - A refresh rate is at least 1 Hz, so that 60 given in place of 60,000 is caught.
+- Pulsing adds up every rise in scale from one frame to the next in the same trace, in 64ths. Only
+  scales that frames really get count. It has no part in which rule beats which.
+- A budget judges each trace by itself, on its own counts, with no further rounding. A figure that's
+  exactly at its limit meets it.
+- A limit may be any whole number. One that nothing can meet, such as 101% sharpness or -1 repeats,
+  gives an empty shortlist, and not a failure.
+- The shortlist has the sharpest rule first. Among equals, fewer repeats come first, then less
+  delay, then less pulsing, then the rule that was given earlier.
+- A rule that's out is told the first trace on which it breaks a limit, and all that it breaks there.
+- A trace's count of the rules that meet the budget includes those that are out on another trace.
+- The demo stops at the first file that it can't use, and names it.
