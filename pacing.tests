@@ -7,6 +7,12 @@ fn steady(count: Size, gpu_us: u32) -> List<Frame> {
   List.filled(count, Frame { cpu_us: 5_000, gpu_us })
 }
 
+fn scales_in(timings: [Timing]) -> List<Int> { timings.map(it => it.report.scale) }
+
+fn rises_in(scales: [Int]) -> Int {
+  List.filled_by(scales.size - 1, at => max(0, scales[at + 1] - scales[at])).sum()
+}
+
 test "in a heavy scene, a rule trades sharpness for fewer repeats" {
   rules = [Rule { lowest: 64 }, Rule {}]
   outcome = try_rules([steady(600, 20_000)], at_60_hz, rules)
@@ -42,6 +48,7 @@ test "scores are the timelines' totals, and just the unbeaten rules are kept" (s
       repeats: runs.sum(run => run[run.size - 1].refresh - run[0].refresh + 1 - run.size),
       total_delay: timings.sum(it => it.refresh * ticks_per_refresh - it.start),
       total_scale: timings.sum(it => it.report.scale),
+      pulsing: runs.sum(run => rises_in(scales_in(run))),
     }
 
     expect outcome.kept.has(at) != outcome.scores.any(other => {
@@ -68,7 +75,7 @@ test "the averages are over every frame of every trace" (size: u8) {
   expect own.average_sharpness() == sharpness / F64(timings.size)
 }
 
-// NOTES.md asks the owner about the rounding that these two tests show.
+// NOTES.md records the rounding that these two tests show.
 test "work that just fills a refresh misses it, unless it's a whole number of ticks" {
   at_50_hz = Device { refresh_millihertz: 50_000, feedback_delay_us: 0 }
   (cpu_us, gpu_us, repeats) = each((5_000, 15_000, 0), (4_000, 16_000, 99), (4_000, 15_998, 0))
@@ -96,4 +103,51 @@ test "traces whose totals would overflow are refused" {
   device = Device { ..at_60_hz, refresh_millihertz: u32.max_value() }
   traces = List.filled(40, steady(230, u32.max_value()))
   expect try_rules(traces, device, [Rule { queue: 4, lowest: 64 }]) fails :too_long
+}
+
+// A refresh lasts 16 ms at this rate.
+const prompt = Device { refresh_millihertz: 62_500, feedback_delay_us: 0 }
+const heavy: List<Frame> = List.filled(8, Frame { cpu_us: 1_000, gpu_us: 16_000 })
+
+const rule_a = Rule {
+  queue: 1,
+  lowest: 32,
+  smoothing: 0,
+  drop_above: 95,
+  drop_step: 8,
+  miss_step: 0,
+  raise_below: 80,
+  raise_step: 8,
+  patience: 1,
+}
+
+const rule_b = Rule { ..rule_a, raise_below: 70 }
+const rule_c = Rule { ..rule_b, drop_above: 75 }
+const rule_d = Rule { ..rule_a, drop_step: 32, raise_step: 0 }
+
+test "pulsing adds up the rises, so a rule that drops and stays down has none" {
+  (chosen, scales, repeats, delay_ms, total_scale, pulsing) = each(
+    (rule_a, [64, 56, 64, 56, 64, 56, 64, 56], 3, 24.0, 480, 24),
+    (rule_b, [64, 56, 56, 56, 56, 56, 56, 56], 0, 18.0, 456, 0),
+    (rule_c, [64, 56, 48, 56, 48, 56, 48, 56], 0, 18.0, 432, 24),
+    (rule_d, [64, 32, 32, 32, 32, 32, 32, 32], 0, 18.0, 288, 0),
+  )
+
+  own = try_rules([heavy], prompt, [chosen]).scores[0]
+  expect scales_in(timeline(heavy, prompt, chosen)) == scales
+  expect (own.repeats, own.average_delay_ms(prompt)) == (repeats, delay_ms)
+  expect (own.total_scale, own.pulsing) == (total_scale, pulsing)
+}
+
+test "starting the next trace at full scale isn't pulsing" {
+  expect try_rules([heavy, heavy], prompt, [rule_a, rule_b]).scores.map(it => it.pulsing) == [48, 0]
+}
+
+test "a scale that no frame gets isn't pulsing" {
+  costs: List<(u32, u32)> = [(1_000, 16_000), (1_000, 4_000), (40_000, 4_000), (1_000, 4_000)]
+  frames = costs.map(((cpu_us, gpu_us)) => Frame { cpu_us, gpu_us })
+  chosen = Rule { ..rule_a, queue: 3 }
+  timings = timeline(frames, prompt, chosen)
+  expect scales_in(timings) == [64, 64, 64, 64] and timings[3].reports_read == 2
+  expect try_rules([frames], prompt, [chosen]).scores[0].pulsing == 0
 }

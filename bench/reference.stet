@@ -12,6 +12,9 @@ pub fn score(traces: [List<Frame>], device: Device, rule: Rule) -> Score {
     total.repeats += timings[timings.size - 1].refresh - timings[0].refresh + 1 - timings.size
     total.total_delay += timings.sum(timing => timing.shown() - timing.start)
     total.total_scale += timings.sum(timing => timing.report.scale)
+    for at in 1..timings.size {
+      total.pulsing += max(0, timings[at].report.scale - timings[at - 1].report.scale)
+    }
   }
 
   total

@@ -131,6 +131,7 @@ pub spec fn Settings.has_rule(self, lane: Int) -> Bool {
 pub data Tally {
   repeats: Row = [0; lanes],
   scale: Row = [0; lanes],
+  pulsing: Row = [0; lanes],
   // The narrow lanes count delay in refreshes, and the wide ones in ticks.
   delay_refreshes: Row = [0; lanes],
   delay_ticks: [u32; lanes] = [0; lanes],

@@ -15,12 +15,18 @@ pub data Totals {
   repeats: [Int; strip_size] = [0; strip_size],
   delay: [Int; strip_size] = [0; strip_size],
   scale: [Int; strip_size] = [0; strip_size],
+  pulsing: [Int; strip_size] = [0; strip_size],
 }
 
 pub spec fn Totals.sums(self, k: Int) -> Sums {
   require 0 <= k < strip_size
 
-  Sums { repeats: @repeats[k], total_delay: @delay[k], total_scale: @scale[k] }
+  Sums {
+    repeats: @repeats[k],
+    total_delay: @delay[k],
+    total_scale: @scale[k],
+    pulsing: @pulsing[k],
+  }
 }
 
 pub fn Totals.add(edit self, other: Totals) {
@@ -30,6 +36,7 @@ pub fn Totals.add(edit self, other: Totals) {
     @repeats[k] += other.repeats[k]
     @delay[k] += other.delay[k]
     @scale[k] += other.scale[k]
+    @pulsing[k] += other.pulsing[k]
   }
 }
 
@@ -42,11 +49,13 @@ type Results {
   marks: Values = [0; strip_size],
   repeats: Values = [0; strip_size],
   scale: Values = [0; strip_size],
+  pulsing: Values = [0; strip_size],
   delay_refreshes: Values = [0; strip_size],
   // The sums of the stretches before that one, which haven't yet been added to the Totals. They're
   // kept here for as long as they fit, because the Totals would crowd the cache.
   earlier_repeats: Values = [0; strip_size],
   earlier_scale: Values = [0; strip_size],
+  earlier_pulsing: Values = [0; strip_size],
   earlier_delay: Values = [0; strip_size],
 }
 
@@ -166,6 +175,7 @@ inline fn Results.move_to(edit self, edit totals: Totals) {
   @set_aside()
   for k in 0..strip_size { totals.repeats[k] += @earlier_repeats[k] }
   for k in 0..strip_size { totals.scale[k] += @earlier_scale[k] }
+  for k in 0..strip_size { totals.pulsing[k] += @earlier_pulsing[k] }
   for k in 0..strip_size {
     totals.delay[k] += Int(@earlier_delay[k]) * ticks_per_refresh
   }
@@ -178,6 +188,7 @@ inline fn Results.set_aside(edit self) {
 
   for k in 0..strip_size { @earlier_repeats[k] += @repeats[k] }
   for k in 0..strip_size { @earlier_scale[k] += @scale[k] }
+  for k in 0..strip_size { @earlier_pulsing[k] += @pulsing[k] }
   for k in 0..strip_size { @earlier_delay[k] += @delay_refreshes[k] }
 }
 
@@ -268,6 +279,7 @@ pub spec fn Cells.have_done(self, pass: Pass, ends: States, has_ticks: Bool) -> 
           repeats: effect.repeats,
           total_delay: effect.delay_refreshes * ticks_per_refresh + ticks,
           total_scale: effect.total_scale,
+          pulsing: effect.pulsing,
         }
 
         @sums(strip, k) == pass.before.sums(strip, k).plus(added)
@@ -447,7 +459,7 @@ inline fn copy_over_links(edit all: [Results], number: Size, links: [Link]) -> u
   for k in 0..strip_size { start[k] = all[number].end[k] }
   var end = [no_state; strip_size], marks: Values = [0; strip_size]
   var repeats: Values = [0; strip_size], scale: Values = [0; strip_size]
-  var delay: Values = [0; strip_size]
+  var pulsing: Values = [0; strip_size], delay: Values = [0; strip_size]
   for link in links {
     invariant every k in 0..strip_size {
       copied = Outcome {
@@ -455,6 +467,7 @@ inline fn copy_over_links(edit all: [Results], number: Size, links: [Link]) -> u
         marks: marks[k],
         repeats: repeats[k],
         scale: scale[k],
+        pulsing: pulsing[k],
         delay_refreshes: delay[k],
       }
 
@@ -467,12 +480,13 @@ inline fn copy_over_links(edit all: [Results], number: Size, links: [Link]) -> u
     for k in 0..strip_size {
       (its_end, its_marks) = (other.end[k], other.marks[k])
       (its_repeats, its_scale) = (other.repeats[k], other.scale[k])
-      its_delay = other.delay_refreshes[k]
+      (its_pulsing, its_delay) = (other.pulsing[k], other.delay_refreshes[k])
       is_copied = is_alike(other, link, start, k)
       end[k] = if is_copied { its_end } else { end[k] }
       marks[k] = if is_copied { its_marks } else { marks[k] }
       repeats[k] = if is_copied { its_repeats } else { repeats[k] }
       scale[k] = if is_copied { its_scale } else { scale[k] }
+      pulsing[k] = if is_copied { its_pulsing } else { pulsing[k] }
       delay[k] = if is_copied { its_delay } else { delay[k] }
     }
   }
@@ -483,6 +497,7 @@ inline fn copy_over_links(edit all: [Results], number: Size, links: [Link]) -> u
   own.marks = marks
   own.repeats = repeats
   own.scale = scale
+  own.pulsing = pulsing
   own.delay_refreshes = delay
   masks.bitmask_x32(k => end[k] == no_state)
 }
@@ -512,6 +527,7 @@ pub fn Cells.put(
     own.marks[k] = marks[lane]
     own.repeats[k] = tally.repeats[lane]
     own.scale[k] = tally.scale[lane]
+    own.pulsing[k] = tally.pulsing[lane]
     own.delay_refreshes[k] = tally.delay_refreshes[lane]
   }
 

@@ -33,7 +33,7 @@ pub spec fn Trial.score(self, frames: [Frame]) -> Sums {
   opaque
 
   claim result.frames == frames.size
-  claim result.repeats >= 0 and result.total_delay >= 0 and result.total_scale >= 0
+  claim result.are_counts()
 
   proof totals_grow(@on(frames), frames.size - 1)
 
@@ -41,18 +41,21 @@ pub spec fn Trial.score(self, frames: [Frame]) -> Sums {
 }
 
 pub spec fn Trial.total(self, traces: [List<Frame>]) -> Sums {
+  claim result.are_counts()
+
   Sums {
     frames: traces.sum(frames => @score(frames).frames),
     repeats: traces.sum(frames => @score(frames).repeats),
     total_delay: traces.sum(frames => @score(frames).total_delay),
     total_scale: traces.sum(frames => @score(frames).total_scale),
+    pulsing: traces.sum(frames => @score(frames).pulsing),
   }
 }
 
 // The score over this many of the first frames.
 pub spec fn Run.sums(self, frames: Int) -> Sums {
-  Turn { repeats, total_delay, total_scale, .. } = @at(frames - 1)
-  Sums { frames, repeats, total_delay, total_scale }
+  Turn { repeats, total_delay, total_scale, pulsing, .. } = @at(frames - 1)
+  Sums { frames, repeats, total_delay, total_scale, pulsing }
 }
 
 // What becomes of one frame. The defaults stand for the frames before the first.
@@ -70,6 +73,7 @@ pub spec data Turn {
   repeats: Int = 0,
   total_delay: Int = 0,
   total_scale: Int = 0,
+  pulsing: Int = 0,
 }
 
 pub spec fn Turn.shown(self) -> Int { @refresh * ticks_per_refresh }
@@ -115,6 +119,7 @@ pub spec fn Run.turn(self, frame: Int, previous: Turn, start: Int, scale: Int) -
     repeats: previous.repeats + repeats,
     total_delay: previous.total_delay + refresh * ticks_per_refresh - start,
     total_scale: previous.total_scale + scale,
+    pulsing: previous.pulsing + max(0, scale - previous.scale),
   }
 }
 
@@ -200,7 +205,7 @@ proof fn totals_grow(run: Run, frame: Int) {
 
   require frame < run.work.size
 
-  claim turn.repeats >= 0 and turn.total_delay >= 0 and turn.total_scale >= 0
+  claim turn.repeats >= 0 and turn.total_delay >= 0 and 0 <= turn.pulsing <= turn.total_scale
 
   decreases max(frame + 1, 0)
 

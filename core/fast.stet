@@ -99,6 +99,7 @@ fn divide(traces: [List<Frame>], device: Device) -> (List<Size>, List<Size>) {
 fn add_plainly(edit totals: [Score], frames: [Frame], device: Device, rules: [Rule])
     fails TraceError {
   require totals.size == rules.size
+  proved require every total in totals { total.pulsing <= total.total_scale }
   claim (fails :no_frames) == frames.is_empty()
   claim if fails {
     is_refused(frames, device) or any at, rule in rules {
@@ -183,6 +184,7 @@ fn hand_out(sheet: Sheet, totals: [Totals], edit all: [Score]) {
     all[place.rule].repeats = totals[strip].repeats[k]
     all[place.rule].total_delay = totals[strip].delay[k]
     all[place.rule].total_scale = totals[strip].scale[k]
+    all[place.rule].pulsing = totals[strip].pulsing[k]
   }
 }
 

@@ -78,6 +78,14 @@ test "they match when the sums outgrow 16 bits" {
   expect_plain_scores([frames], device_with(30_000), [Rule {}, Rule { queue: 4, lowest: 64 }])
 }
 
+test "they match when every other frame rises all the way, across stretches and widths" {
+  var frames = List.filled(2_200, Frame { cpu_us: 1_000, gpu_us: 16_000 })
+  frames[each(300, 301)].cpu_us = 40_000
+  rule = Rule { queue: 1, lowest: 1, drop_step: 64, miss_step: 0, raise_step: 64, patience: 1 }
+  expect_plain_scores([frames], device_with(0), [rule])
+  expect scores([frames], device_with(0), [rule])[0].pulsing == 1_099 * 63
+}
+
 test "they match with any number of rules" (_seed: u8) {
   queue = 1 + Sim.below(4)
   rules = any_rules(sim.one_of([0, 1, 31, 32, 33, lanes - 1, lanes, lanes + 1, 2 * lanes + 1]))

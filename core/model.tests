@@ -114,10 +114,17 @@ test "the plain version agrees with the model" (size: u8) {
     if at > 0 and machine.screen[at - 1] == frame { repeats += 1 }
   }
 
+  var pulsing = 0, on_screen = 64
+  for (job, _) in machine.appeared {
+    if job.scale > on_screen { pulsing += job.scale - on_screen }
+    on_screen = job.scale
+  }
+
   expect plain.score(trace, rule) == Score {
     frames: trace.work.size,
     repeats,
     total_delay: machine.appeared.sum(((job, at)) => at - job.started),
     total_scale: machine.appeared.sum(((job, _)) => job.scale),
+    pulsing,
   }
 }

@@ -13,7 +13,7 @@ import ./batch {
 import ./course { refresh_for }
 import ./narrow_state {
   answer_in, calm_field, clear_fields, field_in, lead_in, load_field, longest_lead, missed_in,
-  read_field, recent_field, slack_field, state_size, write_field,
+  read_field, recent_field, scale_field, slack_field, state_size, write_field,
 }
 import ./policy { Policy, followed, shrunk }
 import ./proofs/narrow_course
@@ -120,8 +120,11 @@ inline fn ring_mask_for(window: Int) -> Int {
 type State {
   slack: Row,
   load: Row,
+  // The scale that the newest frame got.
+  scale: Scales,
   calm_reports: Row,
   total_scale: Row = [0; lanes],
+  pulsing: Row = [0; lanes],
   lowest_scale: Row = [0; lanes],
   highest_load: Row = [0; lanes],
 }
@@ -196,6 +199,7 @@ pub spec fn has_replayed(lane: Lane, packed: [Words], tally: Tally, k: Int) -> B
   lane.ends_in(state_in(packed, k))
     and tally.repeats[k] == last.repeats
     and tally.scale[k] == last.total_scale
+    and tally.pulsing[k] == last.pulsing
     and tally.delay_refreshes[k] == lane.delay_before(lane.stretch.steps.size)
     and tally.lowest_scale[k] == last.lowest_scale
     and tally.highest_load[k] >= last.highest_load
@@ -249,6 +253,7 @@ pub simd fn replay(
   last = (stretch.size - 1) & ring_mask_for(pipeline.window())
   tally.repeats = row_of(k => u16(ring.slots[last].repeats[k]))
   tally.scale = row_of(k => after.total_scale[k] >> 2)
+  tally.pulsing = row_of(k => after.pulsing[k] >> 2)
   tally.lowest_scale = row_of(k => after.lowest_scale[k] >> 2)
   tally.highest_load = after.highest_load
   pack(after, ring, stretch.size, pipeline, edit packed, batch)
@@ -310,9 +315,11 @@ inline fn unpack(
     for k in 0..lanes { repeats[k] -= i16(missed_in(fields[k])) }
   }
 
+  scale = read_field(packed, scale_field)
   State {
     slack: read_field(packed, slack_field),
     load: read_field(packed, load_field),
+    scale: scales_of(k => scale[k]),
     calm_reports: read_field(packed, calm_field),
   }
 }
@@ -361,15 +368,17 @@ inline fn pack(
     if batch.is_sound(k) { batch.lane(k).ends_in(state_in(packed, k)) }
   }
 
+  scale = row_of(k => state.scale[k] >> 2)
   clear_fields(edit packed)
   write_field(edit packed, slack_field, state.slack)
   write_field(edit packed, load_field, state.load)
+  write_field(edit packed, scale_field, scale)
   write_field(edit packed, calm_field, state.calm_reports)
 
   mask = ring_mask_for(pipeline.window())
   last = (frames - 1) & mask
   for age in 1..pipeline.window() + 1 {
-    invariant narrow_state.begins_with(packed, state.slack, state.load, state.calm_reports)
+    invariant narrow_state.begins_with(packed, state.slack, state.load, scale, state.calm_reports)
     invariant every k in 0..lanes {
       if batch.is_sound(k) {
         every newer in 1..age {
@@ -415,26 +424,29 @@ simd fn advance<queue>(
   // These are separate variables, and not a record, so that they stay in registers.
   var slack = copy state.slack, load = copy state.load, wanted = copy ring.slots[-1 & mask].answer
   var calm_reports: CalmReports = [0; lanes], repeats: Counts = [0; lanes]
-  var total_scale: Row = [0; lanes]
+  var total_scale: Row = [0; lanes], pulsing: Row = [0; lanes]
   var lowest_scale: Row = [top_scale; lanes]
   var highest_load: Row = [0; lanes]
   for k in 0..lanes { calm_reports[k] = state.calm_reports[k] }
 
   // Each frame's report is answered during the next frame, so that the processor has two separate
   // jobs to overlap.
-  var drawn_scale: Scales = [0; lanes], gpu_time: Row = [0; lanes], missed_ticks: Row = [0; lanes]
+  var drawn_scale = copy state.scale, gpu_time: Row = [0; lanes], missed_ticks: Row = [0; lanes]
   proof all_begin(batch, 1)
   proof slots_differ(-1, window)
   for frame, step in stretch {
     spec answered = max(frame - 2, -1)
 
     invariant every k in 0..lanes {
-      0 <= repeats[k] <= 3 * frame and total_scale[k] <= top_scale * frame
+      0 <= repeats[k] <= 3 * frame
+        and total_scale[k] <= top_scale * frame
+        and pulsing[k] <= top_scale * frame
     }
 
     invariant ring.has_counts(batch, frame)
       and ring.has_answers(batch, frame - window, answered + 1)
     invariant have_drawn(batch, frame - 1, slack, repeats, total_scale)
+    invariant have_pulsed(batch, frame - 1, drawn_scale, pulsing)
     invariant frame == 0 or have_reported(batch, frame - 1, drawn_scale, gpu_time, missed_ticks)
     invariant have_followed(batch, answered, load)
     invariant have_answered(batch, answered, wanted, calm_reports)
@@ -506,6 +518,7 @@ simd fn advance<queue>(
 
     prove have_chosen(batch, frame, frame - batch.stretch.least_age(frame), scale)
     proof all_take_a_beat(batch, frame)
+    for k in 0..lanes { pulsing[k] += scale[k].saturating_sub(drawn_scale[k]) }
     drawn_scale = scale
     gpu_time = gpu_times(step.gpu, scale)
     prove every k in 0..lanes {
@@ -546,8 +559,10 @@ simd fn advance<queue>(
   State {
     slack: row_of(k => slack[k]),
     load: row_of(k => load[k]),
+    scale: drawn_scale,
     calm_reports: row_of(k => if wanted[k] == top_scale { 0 } else { calm_reports[k] }),
     total_scale: row_of(k => total_scale[k]),
+    pulsing: row_of(k => pulsing[k]),
     lowest_scale: row_of(k => min(lowest_scale[k], wanted[k])),
     highest_load: row_of(k => max(highest_load[k], load[k])),
   }

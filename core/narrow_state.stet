@@ -11,13 +11,14 @@ import ./trace { ticks_per_refresh }
 import ./wide { Clocks, Memory, Recent }
 import ./proofs/wide_lane
 
-// A lane's state is a list of 16-bit fields: these three, and then one for each recent frame,
-// newest first.
+// A lane's state is a list of 16-bit fields: these four, and then one for each recent frame, newest
+// first. The scale is the one that the newest frame got, from which the next one may rise.
 pub const slack_field = 0
 pub const load_field = 1
-pub const calm_field = 2
+pub const scale_field = 2
+pub const calm_field = 3
 
-pub fn state_size(pipeline: Pipeline) -> Int { (3 + pipeline.window()).ceil_div(4) }
+pub fn state_size(pipeline: Pipeline) -> Int { (4 + pipeline.window()).ceil_div(4) }
 
 // A recent frame's field has its answer, the refreshes that it missed, and its report's lead, which
 // is how many refreshes sooner it arrives than it would with no slack and no later misses. A longer
@@ -63,10 +64,17 @@ pub spec fn is_written_up_to(packed: [Words], next: Int) -> Bool {
   }
 }
 
-pub spec fn begins_with(packed: [Words], slack: Row, load: Row, calm_reports: Row) -> Bool {
+pub spec fn begins_with(
+  packed: [Words],
+  slack: Row,
+  load: Row,
+  scale: Row,
+  calm_reports: Row,
+) -> Bool {
   every k in 0..lanes {
     field_in(state_in(packed, k), slack_field) == slack[k]
       and field_in(state_in(packed, k), load_field) == load[k]
+      and field_in(state_in(packed, k), scale_field) == scale[k]
       and field_in(state_in(packed, k), calm_field) == calm_reports[k]
   }
 }
@@ -114,6 +122,7 @@ pub fn opening(slack: u16, pipeline: Pipeline) -> List<Words> {
   var packed: List<Words> = List.filled(state_size(pipeline), [0; lanes])
   clear_fields(edit packed)
   write_field(edit packed, slack_field, [slack; lanes])
+  write_field(edit packed, scale_field, [full_scale; lanes])
   for age in 1..pipeline.window() + 1 {
     write_field(edit packed, calm_field + age, [recent_field(full_scale, 0, 0); lanes])
   }
@@ -131,13 +140,15 @@ pub fn from_wide(states: [Words], pipeline: Pipeline, count: Int, edit packed: [
     }
   }
 
-  var slack: Row = [0; lanes], load: Row = [0; lanes], calm_reports: Row = [0; lanes]
+  var slack: Row = [0; lanes], load: Row = [0; lanes]
+  var scale: Row = [0; lanes], calm_reports: Row = [0; lanes]
   for k in 0..count {
     invariant every done in 0..k {
       newest = wide_lane.beat_in(state_in(states, done), 1)
       newest.cpu_done <= wide_lane.beat_in(state_in(states, done), pipeline.queue).shown
         and slack[done] == -newest.gpu_done
         and load[done] == newest.mind.load < u16.max_value()
+        and scale[done] == newest.scale
         and calm_reports[done] == newest.mind.calm_reports
     }
 
@@ -146,15 +157,17 @@ pub fn from_wide(states: [Words], pipeline: Pipeline, count: Int, edit packed: [
     if clocks.cpu_done > freed or memory.load >= u16.max_value() { return false }
     slack[k] = u16.of(-Int(clocks.gpu_done)) else return false
     load[k] = u16(memory.load)
+    scale[k] = memory.scale
     calm_reports[k] = memory.calm_reports
   }
 
   clear_fields(edit packed)
   write_field(edit packed, slack_field, slack)
   write_field(edit packed, load_field, load)
+  write_field(edit packed, scale_field, scale)
   write_field(edit packed, calm_field, calm_reports)
   for age in 1..pipeline.window() + 1 {
-    invariant begins_with(packed, slack, load, calm_reports)
+    invariant begins_with(packed, slack, load, scale, calm_reports)
     invariant every k in 0..count {
       every newer in 1..age {
         field = field_in(state_in(packed, k), calm_field + newer)
@@ -216,6 +229,7 @@ pub fn to_wide(packed: [Words], pipeline: Pipeline, edit states: [Words]) {
 
   spec recents = states
   (slack, load) = (read_field(packed, slack_field), read_field(packed, load_field))
+  scale = read_field(packed, scale_field)
   for k, calm_reports in read_field(packed, calm_field) {
     invariant every at in 2..states.size { states[at] == recents[at] }
     invariant every done in 0..k {
@@ -223,12 +237,13 @@ pub fn to_wide(packed: [Words], pipeline: Pipeline, edit states: [Words]) {
       clocks.cpu_done == -Int(refreshes_ago[done]) * ticks_per_refresh
         and clocks.gpu_done == -Int(slack[done])
         and memory.load == load[done]
+        and memory.scale == scale[done]
         and memory.calm_reports == field_in(state_in(packed, done), calm_field)
     }
 
     cpu_done = -i32(refreshes_ago[k]) * ticks_per_refresh
     states[0][k] = Clocks { cpu_done, gpu_done: -i32(slack[k]) }.word()
-    states[1][k] = Memory { load: load[k], calm_reports }.word()
+    states[1][k] = Memory { load: load[k], calm_reports, scale: u8(scale[k]) }.word()
   }
 }
 

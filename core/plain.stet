@@ -191,7 +191,21 @@ pub fn score(trace: Trace, rule: Rule) -> Score {
     repeats: refreshes - timings.size,
     total_delay: timings.sum(timing => timing.shown() - timing.start),
     total_scale: timings.sum(timing => timing.report.scale),
+    pulsing: pulsing_of(timings),
   }
+}
+
+fn pulsing_of(timings: [Timing]) -> Int {
+  claim result == rises_before(timings, timings.size)
+
+  var pulsing = 0
+  for at in 1..timings.size {
+    invariant pulsing == rises_before(timings, at)
+
+    pulsing += max(0, timings[at].report.scale - timings[at - 1].report.scale)
+  }
+
+  pulsing
 }
 
 // What a score means. The repeats are the refreshes that show no new frame, from the first frame's
@@ -203,7 +217,15 @@ pub spec fn sums_of(timings: [Timing]) -> Sums {
     repeats: range_list(timings[0].refresh, last.refresh + 1).count(at => not is_new(timings, at)),
     total_delay: timings.sum(timing => timing.refresh * ticks_per_refresh - timing.start),
     total_scale: timings.sum(timing => timing.report.scale),
+    pulsing: rises_before(timings, timings.size),
   }
+}
+
+// Wherever a frame before this one has a higher scale than the previous frame, add the difference.
+spec fn rises_before(timings: [Timing], next: Int) -> Int {
+  if not (2 <= next <= timings.size) { return 0 }
+  (previous, scale) = (timings[next - 2].report.scale, timings[next - 1].report.scale)
+  rises_before(timings, next - 1) + if scale > previous { scale - previous } else { 0 }
 }
 
 spec fn is_new(timings: [Timing], refresh: Int) -> Bool {
@@ -231,6 +253,7 @@ proof fn adds_up_to(timings: [Timing], run: Run, last: Int) {
   claim turn.total_delay
     == timings[..last + 1].sum(timing => timing.refresh * ticks_per_refresh - timing.start)
   claim turn.total_scale == timings[..last + 1].sum(timing => timing.report.scale)
+  claim turn.pulsing == rises_before(timings, last + 1)
 
   decreases last
 

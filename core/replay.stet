@@ -364,7 +364,7 @@ fn Replay.replay_narrow(
   claim @is_on(trip) and trip.has_added(old @cells, @cells, first, first + @steps.size, lag.ticks)
   claim is_last or @has_states(trip, first + @steps.size)
 
-  // An ordinary frame's repeats and its delay in refreshes are less than the highest scale.
+  // An ordinary frame's repeats, pulsing and delay in refreshes are less than the highest scale.
   @cells.make_room(full_scale * @steps.size)
   @next_states.clear(@narrow_words.size)
   shortcuts = narrow.Shortcuts.of(@steps, @pipeline, sheet.lowest)

@@ -22,6 +22,7 @@ fn expect_plain_totals(traces: [List<Frame>], device: Device, rules: [Rule], wan
         repeats: totals.repeats[k],
         total_delay: totals.delay[k],
         total_scale: totals.scale[k],
+        pulsing: totals.pulsing[k],
       }
     }
   }

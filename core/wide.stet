@@ -32,7 +32,9 @@ type Row = [i32; lanes]
 pub fn state_size(pipeline: Pipeline) -> Int { 2 + pipeline.window() }
 
 pub data Clocks { cpu_done: i32, gpu_done: i32 }
-pub data Memory { load: i32, calm_reports: u16 }
+
+// The scale is the one that the newest frame got, from which the next one may rise.
+pub data Memory { load: i32, calm_reports: u16, scale: u8 }
 
 // When a frame appeared, when its report arrives, and the scale that the rule will then want.
 pub data Recent { refreshes_ago: u16, arrives: i32, answer: u8 }
@@ -46,7 +48,7 @@ pub inline fn Clocks.word(self) -> u64 {
 pub inline fn Memory.word(self) -> u64 {
   claim Memory.of(result) == self
 
-  u64(u32.wrap(@load)) | (u64(@calm_reports) << 32)
+  u64(u32.wrap(@load)) | (u64(@calm_reports) << 32) | (u64(@scale) << 48)
 }
 
 pub inline fn Recent.word(self) -> u64 {
@@ -60,7 +62,7 @@ pub inline fn Clocks.of(word: u64) -> Clocks {
 }
 
 pub inline fn Memory.of(word: u64) -> Memory {
-  Memory { load: i32.wrap(word), calm_reports: u16.wrap(word >> 32) }
+  Memory { load: i32.wrap(word), calm_reports: u16.wrap(word >> 32), scale: u8.wrap(word >> 48) }
 }
 
 pub inline fn Recent.of(word: u64) -> Recent {
@@ -82,7 +84,7 @@ pub fn opening(first: Work, pipeline: Pipeline) -> List<Words> {
   recent = Recent { refreshes_ago, arrives: start, answer: full_scale }
   var state: List<Words> = List.filled(state_size(pipeline), [recent.word(); batch.lanes])
   state[0] = [Clocks { cpu_done: start, gpu_done: start }.word(); batch.lanes]
-  state[1] = [Memory { load: 0, calm_reports: 0 }.word(); batch.lanes]
+  state[1] = [Memory { load: 0, calm_reports: 0, scale: full_scale }.word(); batch.lanes]
   state
 }
 
@@ -117,8 +119,10 @@ type State {
   wanted: Row,
   load: Row,
   calm_reports: Row,
+  scale: Row,
   total_delay: [u32; lanes] = [0; lanes],
   total_scale: Row = [0; lanes],
+  pulsing: Row = [0; lanes],
   lowest_scale: Row = [full_scale; lanes],
   highest_load: Row = [0; lanes],
 }
@@ -162,6 +166,7 @@ pub spec fn has_replayed(lane: Lane, packed: [Words], tally: Tally, k: Int) -> B
   lane.ends_in(state_in(packed, k))
     and tally.repeats[k] == last.refreshes - lane.work.size
     and tally.scale[k] == last.total_scale
+    and tally.pulsing[k] == last.pulsing
     and tally.delay_refreshes[k] == 0
     and tally.delay_ticks[k] == last.total_delay
     and tally.lowest_scale[k] == last.lowest_scale
@@ -309,20 +314,25 @@ inline fn State.advance(
 inline fn State.add_up(edit self, scale: Row) {
   claim self == State {
     ..old self,
+    scale,
     total_scale: @total_scale,
+    pulsing: @pulsing,
     lowest_scale: @lowest_scale,
     highest_load: @highest_load,
   }
 
   claim every k in 0..lanes {
     @total_scale[k] == (old @total_scale)[k] +% scale[k]
+      and @pulsing[k] == (old @pulsing)[k] +% max(0, scale[k] -% (old @scale)[k])
       and @lowest_scale[k] == min((old @lowest_scale)[k], @wanted[k])
       and @highest_load[k] == max((old @highest_load)[k], @load[k])
   }
 
   for k in 0..lanes { @total_scale[k] = @total_scale[k] +% scale[k] }
+  for k in 0..lanes { @pulsing[k] = @pulsing[k] +% max(0, scale[k] -% @scale[k]) }
   for k in 0..lanes { @lowest_scale[k] = min(@lowest_scale[k], @wanted[k]) }
   for k in 0..lanes { @highest_load[k] = max(@highest_load[k], @load[k]) }
+  @scale = scale
 }
 
 inline fn Ring.note(
@@ -354,6 +364,7 @@ inline fn count_up(state: State, size: Int, first: Int, edit tally: Tally) {
     if first <= k < first + lanes {
       tally.repeats[k] == u16.wrap((state.shown[k - first] >> 14) - i32(size))
         and tally.scale[k] == u16.wrap(state.total_scale[k - first])
+        and tally.pulsing[k] == u16.wrap(state.pulsing[k - first])
         and tally.delay_refreshes[k] == 0
         and tally.delay_ticks[k] == state.total_delay[k - first]
         and tally.lowest_scale[k] == u16.wrap(state.lowest_scale[k - first])
@@ -369,6 +380,7 @@ inline fn count_up(state: State, size: Int, first: Int, edit tally: Tally) {
   }
 
   for k in 0..lanes { tally.scale[first + k] = u16.wrap(state.total_scale[k]) }
+  for k in 0..lanes { tally.pulsing[first + k] = u16.wrap(state.pulsing[k]) }
   for k in 0..lanes { tally.delay_refreshes[first + k] = 0 }
   for k in 0..lanes { tally.delay_ticks[first + k] = state.total_delay[k] }
   for k in 0..lanes {
@@ -412,6 +424,7 @@ inline fn unpack(packed: [Words], first: Int, edit ring: Ring, half: ProofOnly<H
     wanted: ring.slots[slot_of(-1)].answer,
     load: row_of(k => Memory.of(packed[1][first + k]).load),
     calm_reports: row_of(k => Memory.of(packed[1][first + k]).calm_reports),
+    scale: row_of(k => Memory.of(packed[1][first + k]).scale),
   }
 }
 
@@ -486,7 +499,7 @@ inline fn clocks_in(state: State, k: Int) -> Clocks {
 inline fn memory_in(state: State, k: Int) -> Memory {
   // At full scale the count makes no difference, and without it more lanes have equal states.
   calm_reports = if state.wanted[k] == full_scale { 0 } else { u16.wrap(state.calm_reports[k]) }
-  Memory { load: state.load[k], calm_reports }
+  Memory { load: state.load[k], calm_reports, scale: u8.wrap(state.scale[k]) }
 }
 
 inline fn recent_in(state: State, slot: Slot, k: Int) -> Recent {

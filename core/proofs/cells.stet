@@ -10,6 +10,7 @@ spec fn Results.outcome(self, k: Int) -> Outcome {
     marks: @marks[k],
     repeats: @repeats[k],
     scale: @scale[k],
+    pulsing: @pulsing[k],
     delay_refreshes: @delay_refreshes[k],
   }
 }
@@ -21,6 +22,7 @@ spec fn Results.sums(self, k: Int) -> Sums {
     repeats: Int(@earlier_repeats[k]) + @repeats[k],
     total_delay: (Int(@earlier_delay[k]) + @delay_refreshes[k]) * ticks_per_refresh,
     total_scale: Int(@earlier_scale[k]) + @scale[k],
+    pulsing: Int(@earlier_pulsing[k]) + @pulsing[k],
   }
 }
 
@@ -30,6 +32,7 @@ spec fn Results.follow(self, before: Results) -> Bool {
     @start[k] == before.end[k]
       and @earlier_repeats[k] == Int(before.earlier_repeats[k]) + before.repeats[k]
       and @earlier_scale[k] == Int(before.earlier_scale[k]) + before.scale[k]
+      and @earlier_pulsing[k] == Int(before.earlier_pulsing[k]) + before.pulsing[k]
       and @earlier_delay[k] == Int(before.earlier_delay[k]) + before.delay_refreshes[k]
   }
 }
@@ -38,6 +41,7 @@ spec fn Results.begin_like(self, other: Results) -> Bool {
   @start == other.start
     and @earlier_repeats == other.earlier_repeats
     and @earlier_scale == other.earlier_scale
+    and @earlier_pulsing == other.earlier_pulsing
     and @earlier_delay == other.earlier_delay
 }
 

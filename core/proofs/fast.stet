@@ -8,11 +8,14 @@ spec fn frames_at(traces: [List<Frame>], at: Int) -> [Frame] {
 
 // The score over the traces that have these indexes.
 spec fn total_over(trial: Trial, traces: [List<Frame>], chosen: [Int]) -> Sums {
+  claim result.are_counts()
+
   Sums {
     frames: chosen.sum(at => frames_at(traces, at).size),
     repeats: chosen.sum(at => trial.score(frames_at(traces, at)).repeats),
     total_delay: chosen.sum(at => trial.score(frames_at(traces, at)).total_delay),
     total_scale: chosen.sum(at => trial.score(frames_at(traces, at)).total_scale),
+    pulsing: chosen.sum(at => trial.score(frames_at(traces, at)).pulsing),
   }
 }
 
@@ -67,6 +70,11 @@ proof fn total_in_any_order(trial: Trial, traces: [List<Frame>], chosen: [Int]) 
   total_in_order(trial, traces, traces.size)
 }
 
+proof fn totals_join(trial: Trial, traces: [List<Frame>], first: [Int], second: [Int]) {
+  claim total_over(trial, traces, first + second)
+    == total_over(trial, traces, first).plus(total_over(trial, traces, second))
+}
+
 proof fn counts_at_least(
   trial: Trial,
   traces: [List<Frame>],
@@ -84,9 +92,13 @@ proof fn counts_at_least(
   count = first.size + second.size
   total_in_order(trial, traces, count)
   prove total_over(trial, traces, first + second) == trial.total(traces[..count])
-  prove trial.total(traces[count..]).are_counts()
   prove trial.total(traces) == trial.total(traces[..count]).plus(trial.total(traces[count..]))
-  prove total_over(trial, traces, second[done + 1..]).are_counts()
+  rest = total_over(trial, traces, second[done + 1..])
+  prove total_over(trial, traces, first + second) == part.plus(rest) by {
+    totals_join(trial, traces, first + second[..done], [second[done]])
+    totals_join(trial, traces, first + second[..done] + [second[done]], second[done + 1..])
+    prove first + second[..done] + [second[done]] + second[done + 1..] == first + second
+  }
 }
 
 spec fn are_sheet_totals(

@@ -20,7 +20,14 @@ pub spec data Job {
 }
 
 // A cell's results for one stretch.
-pub spec data Outcome { end: u16, marks: u16, repeats: u16, scale: u16, delay_refreshes: u16 }
+pub spec data Outcome {
+  end: u16,
+  marks: u16,
+  repeats: u16,
+  scale: u16,
+  pulsing: u16,
+  delay_refreshes: u16,
+}
 
 pub spec fn Outcome.of(ends: Row, marks: Row, tally: Tally, lane: Int) -> Outcome {
   require 0 <= lane < lanes
@@ -30,6 +37,7 @@ pub spec fn Outcome.of(ends: Row, marks: Row, tally: Tally, lane: Int) -> Outcom
     marks: marks[lane],
     repeats: tally.repeats[lane],
     scale: tally.scale[lane],
+    pulsing: tally.pulsing[lane],
     delay_refreshes: tally.delay_refreshes[lane],
   }
 }
@@ -65,6 +73,7 @@ pub spec fn Job.gives(self, strip: Int, k: Int, outcome: Outcome, ends: States) 
   effect = @effect(strip, k)
   outcome.repeats == effect.repeats
     and outcome.scale == effect.total_scale
+    and outcome.pulsing == effect.pulsing
     and outcome.delay_refreshes == effect.delay_refreshes
     and @sheet.marks.record(outcome.marks, effect.repeats, effect.lowest_scale, effect.highest_load)
     and (@is_last
@@ -106,6 +115,7 @@ pub spec fn Job.is_replayed(self, strip: Int, k: Int, end: [u64], tally: Tally, 
     and @stretch.ends_in(@state(strip, k), @sheet.policy(strip, k), end)
     and tally.repeats[lane] == effect.repeats
     and tally.scale[lane] == effect.total_scale
+    and tally.pulsing[lane] == effect.pulsing
     and tally.delay_refreshes[lane] == effect.delay_refreshes
     and (@stretch is :narrow(_) or tally.delay_ticks[lane] == effect.delay_ticks)
     and tally.lowest_scale[lane] == effect.lowest_scale

@@ -110,6 +110,7 @@ pub spec fn is_opening(state: [u64], slack: Int, pipeline: Pipeline) -> Bool {
   newest = beat_in(state, 1)
   state.size == narrow_state.state_size(pipeline)
     and newest.slack == slack
+    and newest.scale == full_scale
     and newest.mind == Mind {}
     and every age in 1..pipeline.window() + 1 {
       narrow_state.field_in(state, narrow_state.calm_field + age) == full_scale

@@ -79,6 +79,15 @@ spec fn have_drawn(
   }
 }
 
+spec fn have_pulsed(batch: Batch, frame: Int, scale: Scales, pulsing: Row) -> Bool {
+  every k in 0..lanes {
+    if batch.is_sound(k) {
+      beat = batch.lane(k).at(frame)
+      scale[k] == 4 * beat.scale and pulsing[k] == 4 * beat.pulsing
+    }
+  }
+}
+
 spec fn have_reported(batch: Batch, frame: Int, scale: Scales, gpu_time: Row, missed: Row) -> Bool {
   every k in 0..lanes {
     if batch.is_sound(k) {
@@ -141,6 +150,7 @@ spec fn State.has_begun(self, batch: Batch) -> Bool {
     beat = batch.lane(k).at(-1)
     @slack[k] == beat.slack
       and @load[k] == beat.mind.load
+      and @scale[k] == 4 * beat.scale
       and @calm_reports[k] == beat.mind.calm_reports
   }
 }
@@ -151,9 +161,11 @@ spec fn State.has_ended(self, batch: Batch) -> Bool {
       last = batch.lane(k).last()
       @slack[k] == last.slack
         and @load[k] == last.mind.load
+        and @scale[k] == 4 * last.scale
         and @calm_reports[k]
           == (if last.mind.scale == full_scale { 0 } else { last.mind.calm_reports })
         and @total_scale[k] == 4 * last.total_scale
+        and @pulsing[k] == 4 * last.pulsing
         and @lowest_scale[k] == 4 * last.lowest_scale
         and @highest_load[k] >= last.highest_load
     }

@@ -16,6 +16,7 @@ pub spec fn is_narrow_state(state: [u64], run: Run, pipeline: Pipeline, next: In
   (newest, turn) = (beat_in(state, 1), run.at(next - 1))
   state.size == state_size(pipeline)
     and newest.slack == shown_at(run, next - 1) - turn.gpu_done
+    and newest.scale == turn.scale
     and thinks_alike(newest.mind, turn.mind)
     and run.policy.allows(newest.mind)
     and newest.mind.load < u16.max_value()
@@ -203,6 +204,8 @@ spec fn is_on_course(lane: Lane, run: Run, first: Int, frame: Int) -> Bool {
     and thinks_alike(beat.mind, turn.mind)
     and beat.repeats == turn.repeats - before.repeats
     and beat.total_scale == turn.total_scale - before.total_scale
+    and beat.scale == turn.scale
+    and beat.pulsing == turn.pulsing - before.pulsing
     and (frame < 0 or 0 <= arrives - run.arrival_of(first + frame) < ticks_per_refresh)
 }
 
@@ -356,6 +359,7 @@ pub proof fn counts_right(lane: Lane, run: Run, first: Int) {
   claim lane.last().repeats == after.repeats - before.repeats
   claim lane.delay_before(size) * ticks_per_refresh + lag == after.total_delay - before.total_delay
   claim lane.last().total_scale == after.total_scale - before.total_scale
+  claim lane.last().pulsing == after.pulsing - before.pulsing
 
   keeps_course(lane, run, first, size)
   counts_delay(lane, run, first, size)

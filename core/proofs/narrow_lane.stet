@@ -4,8 +4,8 @@ import ../batch { Pipeline }
 import ../course { refresh_for }
 import ../narrow { Step }
 import ../narrow_state {
-  answer_in, calm_field, field_in, lead_in, load_field, longest_lead, missed_in, slack_field,
-  state_size,
+  answer_in, calm_field, field_in, lead_in, load_field, longest_lead, missed_in, scale_field,
+  slack_field, state_size,
 }
 import ../policy { Mind, Policy, shrunk }
 import ../rule { full_scale }
@@ -27,11 +27,12 @@ pub spec data Beat {
   repeats: Int,
   arrives: Int,
   mind: Mind,
-  scale: Int = full_scale,
+  scale: Int,
   gpu_time: Int = 0,
   missed: Int = 0,
   // These count from the start of the stretch.
   total_scale: Int = 0,
+  pulsing: Int = 0,
   lowest_scale: Int = full_scale,
   highest_load: Int = 0,
 }
@@ -47,6 +48,7 @@ pub spec fn beat_in(state: [u64], age: Int) -> Beat {
       load: field_in(state, load_field),
       calm_reports: field_in(state, calm_field),
     },
+    scale: field_in(state, scale_field),
   }
 }
 
@@ -104,6 +106,7 @@ pub spec fn Lane.beat(self, step: Step, previous: Beat, freed: Int, scale: Int) 
     gpu_time,
     missed,
     total_scale: previous.total_scale + scale,
+    pulsing: previous.pulsing + max(0, scale - previous.scale),
     lowest_scale: min(previous.lowest_scale, mind.scale),
     highest_load: max(previous.highest_load, if is_left_out { 0 } else { mind.load }),
   }
@@ -145,6 +148,7 @@ pub spec fn Lane.ends_in(self, end: [u64]) -> Bool {
   (last, kept) = (@last(), beat_in(end, 1))
   end.size == state_size(@stretch.pipeline)
     and kept.slack == last.slack
+    and kept.scale == last.scale
     and kept.mind.load == last.mind.load
     and kept.mind.calm_reports
       == (if last.mind.scale == full_scale { 0 } else { last.mind.calm_reports })
@@ -174,6 +178,7 @@ pub spec fn Lane.is_sound(self) -> Bool {
   @state.size == state_size(@stretch.pipeline)
     and (every step in @stretch.steps { is_short(step) })
     and @policy.allows(mind)
+    and @policy.lowest <= beat_in(@state, 1).scale <= full_scale
     and mind.load < u16.max_value()
     and every age in 1..@stretch.pipeline.window() + 1 {
       @policy.lowest <= beat_in(@state, age).mind.scale <= full_scale

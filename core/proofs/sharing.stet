@@ -13,6 +13,7 @@ pub spec type Stretch = narrow(narrow_lane.Stretch) | wide(Pipeline, List<Work>)
 pub spec data Effect {
   repeats: Int,
   total_scale: Int,
+  pulsing: Int,
   delay_refreshes: Int = 0,
   delay_ticks: Int = 0,
   lowest_scale: Int,
@@ -25,15 +26,17 @@ pub spec fn Stretch.effect(self, state: [u64], policy: Policy) -> Effect {
   match self {
     :narrow(stretch) => {
       lane = narrow_lane.Lane { state, policy, stretch }
-      narrow_lane.Beat { repeats, total_scale, lowest_scale, highest_load, .. } = lane.last()
+      narrow_lane.Beat { repeats, total_scale, pulsing, lowest_scale, highest_load, .. } =
+        lane.last()
       delay_refreshes = lane.delay_before(stretch.steps.size)
-      Effect { repeats, total_scale, delay_refreshes, lowest_scale, highest_load }
+      Effect { repeats, total_scale, pulsing, delay_refreshes, lowest_scale, highest_load }
     }
     :wide(pipeline, work) => {
       last = wide_lane.Lane { state, policy, pipeline, work }.last()
       Effect {
         repeats: last.refreshes - work.size,
         total_scale: last.total_scale,
+        pulsing: last.pulsing,
         delay_ticks: last.total_delay,
         lowest_scale: last.lowest_scale,
         highest_load: last.highest_load,

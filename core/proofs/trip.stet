@@ -202,6 +202,7 @@ proof fn cell_ends(trip: Trip, pass: Pass, first: Int, lag: Int, strip: Int, k: 
 
   claim effect.repeats == run.sums(next).repeats - run.sums(first).repeats
   claim effect.total_scale == run.sums(next).total_scale - run.sums(first).total_scale
+  claim effect.pulsing == run.sums(next).pulsing - run.sums(first).pulsing
   claim effect.delay_refreshes * ticks_per_refresh + effect.delay_ticks + lag
     == run.sums(next).total_delay - run.sums(first).total_delay
   claim if job.stretch is :narrow(_) { effect.delay_ticks == 0 }

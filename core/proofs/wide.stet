@@ -7,6 +7,7 @@ spec fn has_same_counts(a: Tally, b: Tally, k: Int) -> Bool {
 
   a.repeats[k] == b.repeats[k]
     and a.scale[k] == b.scale[k]
+    and a.pulsing[k] == b.pulsing[k]
     and a.delay_refreshes[k] == b.delay_refreshes[k]
     and a.delay_ticks[k] == b.delay_ticks[k]
     and a.lowest_scale[k] == b.lowest_scale[k]
@@ -48,8 +49,10 @@ spec fn State.has(self, k: Int, beat: Beat) -> Bool {
     and @gpu_done[k] == beat.gpu_done
     and @shown[k] == beat.refreshes * ticks_per_refresh
     and @mind(k) == beat.mind
+    and @scale[k] == beat.scale
     and @total_delay[k] == beat.total_delay
     and @total_scale[k] == beat.total_scale
+    and @pulsing[k] == beat.pulsing
     and @lowest_scale[k] == beat.lowest_scale
     and @highest_load[k] == beat.highest_load
 }

@@ -20,6 +20,7 @@ pub spec fn is_wide_state(state: [u64], run: Run, pipeline: Pipeline, next: Int)
     and earliest <= newest.gpu_done <= 0
     and turn.cpu_done <= origin + newest.cpu_done <= run.start_of(next)
     and origin + newest.gpu_done == turn.gpu_done
+    and newest.scale == turn.scale
     and thinks_alike(newest.mind, turn.mind)
     and run.policy.allows(newest.mind)
     and newest.mind.load <= max_stretch_ticks
@@ -96,6 +97,8 @@ spec fn is_on_course(lane: Lane, run: Run, first: Int, frame: Int) -> Bool {
     and beat.refreshes - (frame + 1) == turn.repeats - before.repeats
     and beat.total_delay == turn.total_delay - before.total_delay
     and beat.total_scale == turn.total_scale - before.total_scale
+    and beat.scale == turn.scale
+    and beat.pulsing == turn.pulsing - before.pulsing
     and (frame < 0
       or (origin + beat.cpu_done == turn.cpu_done
         and origin + beat.shown == turn.shown()
@@ -199,6 +202,7 @@ pub proof fn counts_right(lane: Lane, run: Run, first: Int) {
   claim lane.last().refreshes - lane.work.size == after.repeats - before.repeats
   claim lane.last().total_delay == after.total_delay - before.total_delay
   claim lane.last().total_scale == after.total_scale - before.total_scale
+  claim lane.last().pulsing == after.pulsing - before.pulsing
 
   keeps_course(lane, run, first, lane.work.size)
 }

@@ -19,10 +19,12 @@ pub spec data Beat {
   shown: Int,
   arrives: Int,
   mind: Mind,
+  scale: Int = full_scale,
   // These count from the start of the stretch.
   refreshes: Int = 0,
   total_delay: Int = 0,
   total_scale: Int = 0,
+  pulsing: Int = 0,
   lowest_scale: Int = full_scale,
   highest_load: Int = 0,
 }
@@ -37,6 +39,7 @@ pub spec fn beat_in(state: [u64], age: Int) -> Beat {
     shown: -Int(recent.refreshes_ago) * ticks_per_refresh,
     arrives: recent.arrives,
     mind: Mind { scale: recent.answer, load: memory.load, calm_reports: memory.calm_reports },
+    scale: memory.scale,
   }
 }
 
@@ -76,9 +79,11 @@ pub spec fn Lane.beat(self, work: Work, previous: Beat, start: Int, scale: Int) 
     shown: refreshes * ticks_per_refresh,
     arrives: gpu_done + @pipeline.feedback_delay,
     mind,
+    scale,
     refreshes,
     total_delay: previous.total_delay + refreshes * ticks_per_refresh - start,
     total_scale: previous.total_scale + scale,
+    pulsing: previous.pulsing + max(0, scale - previous.scale),
     lowest_scale: min(previous.lowest_scale, mind.scale),
     highest_load: max(previous.highest_load, mind.load),
   }
@@ -100,6 +105,7 @@ pub spec fn Lane.ends_in(self, end: [u64]) -> Bool {
   end.size == 2 + @pipeline.window()
     and kept.cpu_done == last.cpu_done - last.shown
     and kept.gpu_done == last.gpu_done - last.shown
+    and kept.scale == last.scale
     and kept.mind.load == last.mind.load
     and kept.mind.calm_reports
       == (if last.mind.scale == full_scale { 0 } else { last.mind.calm_reports })
@@ -166,7 +172,8 @@ pub spec fn Lane.is_in_range(self, frame: Int) -> Bool {
     and screen <= length_of(@work[..frame + 1]) <= max_stretch_ticks
     and @policy.allows(beat.mind)
     and beat.mind.load <= max_stretch_ticks
-    and 0 <= beat.total_scale <= full_scale * (frame + 1)
+    and 0 <= beat.scale <= u8.max_value()
+    and 0 <= beat.pulsing <= beat.total_scale <= full_scale * (frame + 1)
     and 0 <= beat.lowest_scale <= full_scale
     and 0 <= beat.highest_load <= max_stretch_ticks
     and every earlier in frame + 1 - @pipeline.window()..frame + 1 {

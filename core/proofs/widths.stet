@@ -23,6 +23,7 @@ pub spec fn is_narrowed(wide: [u64], narrow: [u64], pipeline: Pipeline) -> Bool 
     and to.slack == -from.gpu_done
     and to.mind.load == from.mind.load < u16.max_value()
     and to.mind.calm_reports == from.mind.calm_reports
+    and to.scale == from.scale
     and every age in 1..pipeline.window() + 1 {
       is_narrowed_field(wide, field_in(narrow, calm_field + age), pipeline, age)
     }
@@ -49,6 +50,7 @@ pub spec fn is_widened(narrow: [u64], wide: [u64], pipeline: Pipeline) -> Bool {
     and to.gpu_done == -from.slack
     and to.mind.load == from.mind.load
     and to.mind.calm_reports == from.mind.calm_reports
+    and to.scale == from.scale
     and every age in 1..pipeline.window() + 1 {
       is_widened_word(narrow, wide[1 + age], pipeline, age)
     }
