@@ -19,7 +19,7 @@ import ./trace {
 import ./wide
 
 // This many jobs keep the cores busy to the end, though the jobs' lengths differ.
-const wanted_jobs = 24
+pub const wanted_jobs = 24
 
 // Returns each rule's total score over the traces, in the rules' order.
 pub fn scores(traces: [List<Frame>], device: Device, rules: [Rule]) -> List<Score>
@@ -63,6 +63,36 @@ pub fn scores(traces: [List<Frame>], device: Device, rules: [Rule]) -> List<Scor
   }
 
   totals
+}
+
+// Scores traces one at a time, with rules that are laid out just once for all of them.
+pub type Scorer {
+  pub readonly traces: [List<Frame>],
+  pub readonly device: Device,
+  pub readonly rules: [Rule],
+  sheets: List<Sheet>,
+}
+  claim are_sheets_for(@sheets, @rules)
+
+pub fn Scorer.new(traces: [List<Frame>], device: Device, rules: [Rule]) -> Scorer {
+  require not traces.is_empty(), traces.all(frames => not frames.is_empty())
+  claim result.traces == traces and result.device == device and result.rules == rules
+
+  all = List<Size>.filled_by(traces.size, at => at)
+  Scorer { traces, device, rules, sheets: sheets_for(traces, all, rules) }
+}
+
+// Returns each rule's score on the trace that has this index.
+pub fn Scorer.scores_on(self, at: Size) -> List<Score> fails TraceError {
+  require at < @traces.size
+  claim fails == is_refused(@traces[at], @device)
+  claim if succeeds { are_scores_on(result, @traces[at], @device, @rules) }
+
+  if Extent.of(@traces[at], @device) is some(extent) and fits_lanes(extent, @device) {
+    return scores_on_sheets(@traces, [at], @device, @rules, @sheets)
+  }
+
+  scores_plainly(@traces[at], @device, @rules)
 }
 
 // Returns the indexes of the traces that the lanes can take, and of the others. It stops at the
@@ -113,12 +143,24 @@ fn add_plainly(edit totals: [Score], frames: [Frame], device: Device, rules: [Ru
     }
   }
 
-  trace = Trace.new(frames, device)
-  for at, part in parallel.map(rules, rule => plain.score(trace, rule)) {
-    prove Trial.of(device, rules[at]).on(frames) == Run.of(trace, rules[at])
-    proof unfold Trial.of(device, rules[at]).score(frames)
+  for at, part in scores_plainly(frames, device, rules) {
     totals[at] = totals[at].checked_add(part) else fail :too_long
   }
+}
+
+fn scores_plainly(frames: [Frame], device: Device, rules: [Rule]) -> List<Score> fails TraceError {
+  claim fails == is_refused(frames, device)
+  claim (fails :no_frames) == frames.is_empty()
+  claim if succeeds { are_scores_on(result, frames, device, rules) }
+
+  trace = Trace.new(frames, device)
+  all = parallel.map(rules, rule => plain.score(trace, rule))
+  prove every at, own in all { Sums.of(own) == Trial.of(device, rules[at]).score(frames) } by {
+    prove Trial.of(device, rules[at]).on(frames) == Run.of(trace, rules[at])
+    unfold Trial.of(device, rules[at]).score(frames)
+  }
+
+  all
 }
 
 fn fits_lanes(extent: Extent, device: Device) -> Bool {
@@ -135,10 +177,30 @@ fn scores_in_lanes(
   proved require are_for_lanes(traces, chosen, device)
   claim are_totals_over(result, traces, chosen, device, rules)
 
-  longest =
-    chosen.map(at => traces[at].size).max() else return List.filled(rules.size, score.nothing)
+  if chosen.is_empty() { return List.filled(rules.size, score.nothing) }
+  scores_on_sheets(traces, chosen, device, rules, sheets_for(traces, chosen, rules))
+}
+
+// The fewer ways the traces can be divided, the more sheets it takes to keep the cores busy.
+fn sheets_for(traces: [List<Frame>], chosen: [Size], rules: [Rule]) -> List<Sheet> {
+  claim are_sheets_for(result, rules)
+
+  sizes = chosen.map(at => traces[at].size)
+  longest = sizes.max() else panic("a trace was chosen")
+  sheets_of(rules, wanted_jobs.ceil_div(sizes.sum() / longest))
+}
+
+fn scores_on_sheets(
+  traces: [List<Frame>],
+  chosen: [Size],
+  device: Device,
+  rules: [Rule],
+  sheets: [Sheet],
+) -> List<Score> {
+  proved require are_for_lanes(traces, chosen, device) and are_sheets_for(sheets, rules)
+  claim are_totals_over(result, traces, chosen, device, rules)
+
   frames = chosen.sum(at => traces[at].size)
-  sheets = sheets_of(rules, wanted_jobs.ceil_div(frames / longest))
   job_frames = frames.ceil_div(wanted_jobs.ceil_div(max(1, sheets.size)))
   var shares = List<Share>()
   for sheet in sheets {

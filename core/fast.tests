@@ -139,6 +139,18 @@ test "a frame or a delay that's too long for the lanes still gets its scores" {
     == plain.scores([usual, frames, usual], device, rules)
 }
 
+test "a scorer gives each trace its own scores, in the lanes or out of them" (size: u8) {
+  (device, rules) = (any_device(), any_rules(Sim.below(9)))
+  paused = any_frames(3) + [Frame { cpu_us: 0, gpu_us: u32.max_value() }]
+  traces = [any_play(1 + Int(size), device), paused, any_frames(1 + size % 20)]
+  expect not is_for_lanes(paused, device)
+
+  scorer = Scorer.new(traces, device, rules)
+  for at in 0..traces.size {
+    expect scorer.scores_on(at) == plain.scores(traces[at..at + 1], device, rules)
+  }
+}
+
 test "the first trace that's refused gives the reason" {
   device = Device { refresh_millihertz: u32.max_value(), feedback_delay_us: 0 }
   endless = List.filled(120, Frame { cpu_us: u32.max_value(), gpu_us: u32.max_value() })

@@ -40,6 +40,16 @@ spec fn are_totals_over(
     and every at, rule in rules { is_total_over(all[at], traces, chosen, device, rule) }
 }
 
+pub spec fn are_scores_on(all: [Score], frames: [Frame], device: Device, rules: [Rule]) -> Bool {
+  all.size == rules.size
+    and every at, rule in rules { Sums.of(all[at]) == Trial.of(device, rule).score(frames) }
+}
+
+spec fn are_sheets_for(sheets: [Sheet], rules: [Rule]) -> Bool {
+  (every sheet in sheets { sheet.is_for(rules) })
+    and every at in 0..rules.size { have_place_for(sheets, at) }
+}
+
 spec fn are_for_lanes(traces: [List<Frame>], chosen: [Size], device: Device) -> Bool {
   every at in chosen {
     at < traces.size and trip.fits_lanes(traces[at], device) and not is_refused(traces[at], device)
