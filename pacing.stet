@@ -1,8 +1,9 @@
 // Replays a game's frame costs under many resolution rules, and keeps the rules that no other
-// beats.
+// beats. Given a budget, it also shortlists the rules that meet it on every trace.
 
 pub module
 
+import ./core/budget
 import ./core/course { Trial }
 import ./core/fast
 import ./core/front
@@ -10,7 +11,9 @@ import ./core/grid
 import ./core/plain
 import ./core/rule
 import ./core/score
+import ./core/shortlist
 import ./core/trace { Trace }
+import ./core/verdicts { Question }
 
 // What goes in.
 pub type Device = trace.Device
@@ -19,6 +22,7 @@ pub type Frame = trace.Frame
 pub type Rule = rule.Rule
 pub type Grid = grid.Grid
 pub type Ties = front.Ties
+pub type Budget = budget.Budget
 
 // The ranges of a Rule's fields.
 pub type Patience = rule.Patience
@@ -29,6 +33,8 @@ pub type Step = rule.Step
 
 // What comes out.
 pub type Score = score.Score
+pub type Breach = verdicts.Breach
+pub type Broken = budget.Broken
 pub type Timing = plain.Timing
 pub type Report = rule.Report
 pub type Ticks = trace.Ticks
@@ -92,6 +98,67 @@ pub fn try_rules(
   scores = fast.scores(traces, device, rules)
   kept = front.unbeaten(scores, ties)
   Outcome { scores, kept }
+}
+
+pub data BudgetOutcome {
+  // These two are just what try_rules returns.
+  scores: List<Score>,
+  kept: List<Size>,
+  // The indexes of the rules within budget that no other rule within budget beats. The sharpest
+  // comes first. Among equals it goes by repeats, then delay, then pulsing, and then the index.
+  shortlist: List<Size>,
+  // Why each rule is out, in the rules' order. A rule that's within budget has none.
+  breaches: List<Breach?>,
+  // For each trace, how many of all the rules meet the budget on it.
+  rules_meeting: List<Size>,
+}
+
+// Does what try_rules does, and also judges each trace by itself against a budget. A rule is within
+// budget if it meets every limit on every trace. An empty shortlist isn't a failure.
+pub fn try_budget(
+  traces: [List<Frame>],
+  device: Device,
+  rules: [Rule],
+  budget: Budget,
+  ties: Ties = :keep,
+) -> BudgetOutcome fails TraceError {
+  spec question = Question { traces, device, rules, budget }
+
+  // A budget changes no score, no kept rule and no refusal.
+  claim if succeeds { plain.are_totals(result.scores, traces, device, rules) }
+  claim if succeeds { result.kept == front.unbeaten(result.scores, ties) }
+  claim fails == plain.cannot_score(traces, device, rules)
+  claim if fails :no_frames { plain.lack_frames(traces) }
+  claim if fails :too_long { plain.are_too_long(traces, device, rules) }
+
+  // Each rule's breach and each trace's count are exact.
+  claim if succeeds {
+    question.has_verdicts(result.breaches, result.rules_meeting, 0, traces.size)
+  }
+
+  // A shortlisted rule breaks no limit on any trace.
+  claim if succeeds {
+    every at in result.shortlist { at < rules.size and question.is_within(rules[at]) }
+  }
+
+  // A rule within budget is left off just when another within budget beats it.
+  claim if succeeds {
+    every at in 0..rules.size {
+      if question.is_within(rules[at]) {
+        result.shortlist.has(at) == not any other in 0..rules.size {
+          question.is_within(rules[other])
+            and front.outdoes(result.scores[other], result.scores[at], ties)
+        }
+      }
+    }
+  }
+
+  claim if succeeds { shortlist.is_in_order(result.shortlist, result.scores) }
+
+  Outcome { scores, kept } = try_rules(traces, device, rules, ties)
+  verdicts.Verdicts { breaches, rules_meeting } = verdicts.judge(traces, device, rules, budget)
+  best = shortlist.of(scores, breaches, ties)
+  BudgetOutcome { scores, kept, shortlist: best, breaches, rules_meeting }
 }
 
 // Replays one trace under one rule, and returns each frame's times and scale.

@@ -103,11 +103,13 @@ test "traces whose totals would overflow are refused" {
   device = Device { ..at_60_hz, refresh_millihertz: u32.max_value() }
   traces = List.filled(40, steady(230, u32.max_value()))
   expect try_rules(traces, device, [Rule { queue: 4, lowest: 64 }]) fails :too_long
+  expect try_budget(traces, device, [Rule { queue: 4, lowest: 64 }], Budget {}) fails :too_long
 }
 
 // A refresh lasts 16 ms at this rate.
 const prompt = Device { refresh_millihertz: 62_500, feedback_delay_us: 0 }
 const heavy: List<Frame> = List.filled(8, Frame { cpu_us: 1_000, gpu_us: 16_000 })
+const light: List<Frame> = List.filled(92, Frame { cpu_us: 1_000, gpu_us: 4_000 })
 
 const rule_a = Rule {
   queue: 1,
@@ -150,4 +152,90 @@ test "a scale that no frame gets isn't pulsing" {
   timings = timeline(frames, prompt, chosen)
   expect scales_in(timings) == [64, 64, 64, 64] and timings[3].reports_read == 2
   expect try_rules([frames], prompt, [chosen]).scores[0].pulsing == 0
+}
+
+fn out_on(trace: Size, broken: Broken) -> Breach? { Breach { trace, broken } }
+
+test "a rule meets a budget that's exactly its figures, and is out for just the limits it breaks" {
+  broken = Broken {
+    repeats: each(false, true),
+    pulsing: each(false, true),
+    delay: each(false, true),
+    sharpness: each(false, true),
+  }
+
+  budget = Budget {
+    most_repeats_per_1000: if broken.repeats { 374 } else { 375 },
+    most_pulsing_per_1000: if broken.pulsing { 2_999 } else { 3_000 },
+    longest_delay_us: if broken.delay { 23_999 } else { 24_000 },
+    lowest_sharpness_percent: if broken.sharpness { 94 } else { 93 },
+  }
+
+  outcome = try_budget([heavy], prompt, [rule_a], budget)
+  if broken == Broken {} {
+    expect outcome.breaches == [none] and outcome.shortlist == [0]
+  } else {
+    expect outcome.breaches == [out_on(0, broken)] and outcome.shortlist == []
+  }
+}
+
+test "an easy trace doesn't make up for a hard one" {
+  budget = Budget { most_repeats_per_1000: 100 }
+  outcome = try_budget([light, heavy, heavy], prompt, [rule_a, rule_b], budget)
+  expect (outcome.scores[0].repeats, outcome.scores[0].frames) == (6, 108)
+  expect outcome.breaches == [out_on(1, Broken { repeats: true }), none]
+  expect outcome.shortlist == [1] and outcome.rules_meeting == [2, 1, 1]
+}
+
+test "a rule that isn't kept can be shortlisted" {
+  budget = Budget { most_pulsing_per_1000: 0 }
+  outcome = try_budget([heavy], prompt, [rule_c, rule_d], budget, ties: :drop)
+  expect outcome.kept == [0] and outcome.shortlist == [1]
+  expect outcome.breaches == [out_on(0, Broken { pulsing: true }), none]
+}
+
+test "the shortlist has the sharpest first, and equal rules in the order given" {
+  rules = [rule_d, rule_c, rule_b, rule_a, rule_b]
+  expect try_budget([heavy], prompt, rules, Budget {}).shortlist == [3, 2, 4, 1, 0]
+  expect try_budget([heavy], prompt, rules, Budget {}, ties: :drop).shortlist == [3, 2, 4]
+}
+
+test "a trace that no rule can save leaves an empty shortlist" {
+  (rules, budget) = ([rule_a, rule_b, rule_c, rule_d], Budget { lowest_sharpness_percent: 100 })
+  outcome = try_budget([light, heavy], prompt, rules, budget)
+  expect outcome.shortlist == [] and outcome.rules_meeting == [4, 0]
+  expect outcome.breaches == List.filled(4, out_on(1, Broken { sharpness: true }))
+  expect try_budget([light, heavy], prompt, [], budget)
+    == BudgetOutcome { scores: [], kept: [], shortlist: [], breaches: [], rules_meeting: [0, 0] }
+  expect try_budget([], prompt, rules, budget) fails :no_frames
+  expect try_budget([light, []], prompt, rules, budget) fails :no_frames
+}
+
+test "a delay of over an hour is judged to the microsecond" {
+  frames = List.filled(1_000, Frame { cpu_us: 4_000_000_000, gpu_us: 0 })
+  breaches = [4_000_000_000, 3_999_999_999].map(longest => {
+    try_budget([frames], prompt, [rule_a], Budget { longest_delay_us: longest }).breaches[0]
+  })
+
+  expect breaches == [none, out_on(0, Broken { delay: true })]
+}
+
+test "a shortlist is what trying just the rules within budget would keep" (ties: Ties, _seed: u8) {
+  device = any_device()
+  traces = List.filled_by(1 + Sim.below(3), _ => any_frames(1 + Sim.below(20)))
+  rules = List.filled_by(Sim.below(12), _ => any_rule())
+  (most, lowest) = (sim.one_of([0, Sim.below(4_000)]), Sim.below(101))
+  budget = Budget { most_pulsing_per_1000: most, lowest_sharpness_percent: lowest }
+  outcome = try_budget(traces, device, rules, budget, ties)
+  expect Outcome { scores: outcome.scores, kept: outcome.kept }
+    == try_rules(traces, device, rules, ties)
+
+  within = List<Size>.filled_by(rules.size, at => at).filter(at => traces.all(frames => {
+    scales = scales_in(timeline(frames, device, rules[at]))
+    1_000 * rises_in(scales) <= most * scales.size
+      and 100 * scales.sum() >= lowest * 64 * scales.size
+  }))
+
+  kept = try_rules(traces, device, within.map(at => rules[at]), ties).kept
+  expect outcome.shortlist.sorted() == kept.map(place => within[place])
 }

@@ -25,14 +25,14 @@ pub fn Broken.is_any(self) -> Bool { @repeats or @pulsing or @delay or @sharpnes
 
 // What the limits mean. Each average is compared with its limit by multiplying out, so nothing is
 // rounded. A refresh is 16,384 ticks, and lasts 10^9 microseconds over the rate in millihertz.
-pub spec fn Budget.broken_by(self, own: Sums, device: Device) -> Broken {
+pub spec fn limits_broken(budget: Budget, own: Sums, device: Device) -> Broken {
   Broken {
-    repeats: @most_repeats_per_1000 is some(most) and 1_000 * own.repeats > most * own.frames,
-    pulsing: @most_pulsing_per_1000 is some(most) and 1_000 * own.pulsing > most * own.frames,
-    delay: @longest_delay_us is some(longest)
+    repeats: budget.most_repeats_per_1000 is some(most) and 1_000 * own.repeats > most * own.frames,
+    pulsing: budget.most_pulsing_per_1000 is some(most) and 1_000 * own.pulsing > most * own.frames,
+    delay: budget.longest_delay_us is some(longest)
       and own.total_delay * 1_000_000_000
         > longest * own.frames * (16_384 * Int(device.refresh_millihertz)),
-    sharpness: @lowest_sharpness_percent is some(lowest)
+    sharpness: budget.lowest_sharpness_percent is some(lowest)
       and 100 * own.total_scale < lowest * own.frames * 64,
   }
 }
@@ -47,7 +47,7 @@ pub fn Allowance.of(budget: Budget, frames: Size, device: Device) -> Allowance {
   claim never panics
   claim every own: Score {
     if own.frames == frames {
-      result.broken_by(own) == budget.broken_by(Sums.of(own), device)
+      result.broken_by(own) == limits_broken(budget, Sums.of(own), device)
     }
   }
 

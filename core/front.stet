@@ -12,7 +12,7 @@ pub spec fn is_beaten(score: Score, scores: [Score], ties: Ties) -> Bool {
   any other in scores { outdoes(other, score, ties) }
 }
 
-spec fn outdoes(a: Score, b: Score, ties: Ties) -> Bool {
+pub spec fn outdoes(a: Score, b: Score, ties: Ties) -> Bool {
   fewer_repeats = b.repeats - a.repeats
   less_delay = b.total_delay - a.total_delay
   sharper = a.total_scale - b.total_scale
@@ -72,7 +72,7 @@ fn by_repeats(scores: [Score]) -> List<Size> {
   order
 }
 
-fn indexes_of(flags: [Bool]) -> List<Size> {
+pub fn indexes_of(flags: [Bool]) -> List<Size> {
   claim every at in result { at < flags.size }
   claim every later in 1..result.size { result[later - 1] < result[later] }
   claim every at in 0..flags.size { result.has(at) == flags[at] }

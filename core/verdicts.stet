@@ -4,7 +4,7 @@
 // the traces, and not with their product.
 
 import parallel
-import ./budget { Allowance, Broken, Budget }
+import ./budget { Allowance, Broken, Budget, limits_broken }
 import ./course { Trial }
 import ./fast { Scorer, wanted_jobs }
 import ./rule { Rule }
@@ -28,7 +28,7 @@ pub spec data Question {
 // The limits that a rule breaks on the trace that has this index.
 pub spec fn Question.broken(self, rule: Rule, at: Int) -> Broken {
   frames = @traces.get(at) else return Broken {}
-  @budget.broken_by(Trial.of(@device, rule).score(frames), @device)
+  limits_broken(@budget, Trial.of(@device, rule).score(frames), @device)
 }
 
 pub spec fn Question.meets(self, rule: Rule, at: Int) -> Bool { @broken(rule, at) == Broken {} }

@@ -1,0 +1,44 @@
+// Picks out the best of the rules that are within budget, and puts them in order.
+
+import ./front { Ties, outdoes }
+import ./score { Score }
+import ./verdicts { Breach }
+
+// Returns the indexes of the rules that have no breach, and that no other such rule beats.
+pub fn of(scores: [Score], breaches: [Breach?], ties: Ties) -> List<Size> {
+  require breaches.size == scores.size
+
+  claim every at in result { at < scores.size }
+  claim every at in 0..scores.size {
+    result.has(at)
+      == (breaches[at] is none and not any other in 0..scores.size {
+        breaches[other] is none and outdoes(scores[other], scores[at], ties)
+      })
+  }
+
+  claim is_in_order(result, scores)
+
+  within = front.indexes_of(breaches.map(breach => breach is none))
+  best = front.unbeaten(within.map(at => scores[at]), ties).map(place => within[place])
+  best.sorted_by(at => {
+    Score { repeats, total_delay, total_scale, pulsing, .. } = scores[at]
+    (~total_scale, repeats, total_delay, pulsing, at)
+  })
+}
+
+// No rule comes before itself, so this also says that none is listed twice.
+pub spec fn is_in_order(listed: [Size], scores: [Score]) -> Bool {
+  every later in 0..listed.size {
+    every earlier in 0..later { comes_before(listed[earlier], listed[later], scores) }
+  }
+}
+
+spec fn comes_before(first: Int, second: Int, scores: [Score]) -> Bool {
+  a = scores.get(first) else return false
+  b = scores.get(second) else return false
+  if a.total_scale != b.total_scale { return a.total_scale > b.total_scale }
+  if a.repeats != b.repeats { return a.repeats < b.repeats }
+  if a.total_delay != b.total_delay { return a.total_delay < b.total_delay }
+  if a.pulsing != b.pulsing { return a.pulsing < b.pulsing }
+  first < second
+}
