@@ -1,10 +1,11 @@
 // Laws that span several of the package's calls. Users can't import this file.
 
+import ./core/budget { limits_broken }
 import ./core/course { Trial }
 import ./core/plain { is_showing, sums_of }
 import ./core/score { Sums }
 import ./core/trace { exact_ticks }
-import ./pacing { Device, Frame, Rule, Ties, ticks_per_refresh }
+import ./pacing { Broken, Budget, Device, Frame, Rule, Ties, ticks_per_refresh }
 
 // Once the first frame has appeared, every refresh shows exactly one frame.
 pub fn one_frame_at(refresh: Int, frames: [Frame], device: Device, rule: Rule) -> ProofOnly<Bool> {
@@ -107,4 +108,43 @@ pub fn matches_plain_scores(
   claim if succeeds { result }
 
   pacing.try_rules(traces, device, rules, ties).scores == plain.scores(traces, device, rules)
+}
+
+// A budget changes no score and no kept rule.
+pub fn budget_changes_nothing(
+  traces: [List<Frame>],
+  device: Device,
+  rules: [Rule],
+  budget: Budget,
+  ties: Ties,
+) -> Bool {
+  claim if succeeds { result }
+
+  with_budget = pacing.try_budget(traces, device, rules, budget, ties)
+  without = pacing.try_rules(traces, device, rules, ties)
+  with_budget.scores == without.scores and with_budget.kept == without.kept
+}
+
+// Whoever ships a shortlisted rule, and looks at its timeline on any of the traces, finds that it
+// breaks no limit.
+pub fn shortlisted_timeline_meets_budget(
+  traces: [List<Frame>],
+  device: Device,
+  rules: [Rule],
+  budget: Budget,
+  ties: Ties,
+  at: Size,
+  trace: Size,
+) -> ProofOnly<Bool> {
+  require trace < traces.size
+  claim if succeeds { result }
+
+  outcome = pacing.try_budget(traces, device, rules, budget, ties)
+  if not outcome.shortlist.has(at) { return proof_only(true) }
+
+  spec trial = Trial.of(device, rules[at])
+  timings = pacing.timeline(traces[trace], device, rules[at])
+  proof plain.adds_up(timings, trial.on(traces[trace]))
+  proof unfold trial.score(traces[trace])
+  proof_only(limits_broken(budget, sums_of(timings), device) == Broken {})
 }

@@ -223,6 +223,13 @@ pub spec fn sums_of(timings: [Timing]) -> Sums {
 
 // Wherever a frame before this one has a higher scale than the previous frame, add the difference.
 spec fn rises_before(timings: [Timing], next: Int) -> Int {
+  // A drop never hides a rise, and a picture that never sharpens has no pulsing.
+  claim result >= 0
+  claim if next <= timings.size {
+    (result == 0)
+      == every at in 1..next { timings[at].report.scale <= timings[at - 1].report.scale }
+  }
+
   if not (2 <= next <= timings.size) { return 0 }
   (previous, scale) = (timings[next - 2].report.scale, timings[next - 1].report.scale)
   rises_before(timings, next - 1) + if scale > previous { scale - previous } else { 0 }

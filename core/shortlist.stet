@@ -19,8 +19,33 @@ pub fn of(scores: [Score], breaches: [Breach?], ties: Ties) -> List<Size> {
   claim is_in_order(result, scores)
 
   within = front.indexes_of(breaches.map(breach => breach is none))
-  best = front.unbeaten(within.map(at => scores[at]), ties).map(place => within[place])
-  best.sorted_by(at => {
+  sharpest_first(unbeaten_among(within, scores, ties), scores)
+}
+
+fn unbeaten_among(chosen: [Size], scores: [Score], ties: Ties) -> List<Size> {
+  proved require is_rising(chosen) and every at in chosen { at < scores.size }
+  claim is_rising(result) and every at in result { chosen.has(at) }
+  claim every at in chosen {
+    result.has(at) == not any other in chosen { outdoes(scores[other], scores[at], ties) }
+  }
+
+  places = front.unbeaten(chosen.map(at => scores[at]), ties)
+  best = places.map(place => chosen[place])
+  prove every place, at in chosen { best.has(at) == places.has(place) }
+  best
+}
+
+spec fn is_rising(indexes: [Size]) -> Bool {
+  every later in 0..indexes.size {
+    every earlier in 0..later { indexes[earlier] < indexes[later] }
+  }
+}
+
+fn sharpest_first(chosen: [Size], scores: [Score]) -> List<Size> {
+  proved require is_rising(chosen) and every at in chosen { at < scores.size }
+  claim is_permutation(result, chosen) and is_in_order(result, scores)
+
+  chosen.sorted_by(at => {
     Score { repeats, total_delay, total_scale, pulsing, .. } = scores[at]
     (~total_scale, repeats, total_delay, pulsing, at)
   })
