@@ -1,10 +1,11 @@
-// Tries 5,184 rules on a 60 Hz console, and prints the ones that no other beats.
+// Tries 5,184 rules on a 60 Hz console, and prints the ones that no other beats, and then a
+// shortlist of those that meet a sample budget.
 //
 // Each argument is a CSV file with the columns cpu_us and gpu_us. With none, it makes up a game.
 
 import csv
 import io
-import pacing { Device, Frame, Grid, Rule, Score }
+import pacing { Budget, BudgetOutcome, Device, Frame, Grid, Rule, Score }
 import random
 
 data Row { cpu_us: u32, gpu_us: u32 }
@@ -25,6 +26,21 @@ const grid = Grid {
   patience: [2, 8, 30],
 }
 
+const most_repeats = 10
+const most_pulsing = 100
+const longest_delay_ms = 40
+const lowest_sharpness = 85
+
+const budget = Budget {
+  most_repeats_per_1000: most_repeats,
+  most_pulsing_per_1000: most_pulsing,
+  longest_delay_us: 1_000 * longest_delay_ms,
+  lowest_sharpness_percent: lowest_sharpness,
+}
+
+const budget_text: Text = "The budget: {most_repeats} repeats and {most_pulsing} pulsing for each "
+  + "1,000 frames, {longest_delay_ms} ms of delay and {lowest_sharpness}% sharpness."
+
 fn read_trace(path: Path) -> List<Frame> {
   rows = csv.decode<Row>(io.read_text(path), ',')
   rows.map(row => Frame { cpu_us: row.cpu_us, gpu_us: row.gpu_us })
@@ -43,13 +59,14 @@ fn made_up_game() -> List<Frame> {
   frames
 }
 
-const heading = "repeats  delay ms  sharp %  queue  lowest  smooth  drop       miss  raise"
+const heading = "repeats  delay ms  sharp %  pulsing  queue  lowest  smooth  drop       miss  raise"
 
 fn line_for(rule: Rule, score: Score) -> Text {
   cells: List<Text> = [
     "{score.repeats}".pad_start(7),
     score.average_delay_ms(device).to_fixed(2).pad_start(8),
     (100.0 * score.average_sharpness()).to_fixed(2).pad_start(7),
+    "{score.pulsing}".pad_start(7),
     "{rule.queue}".pad_start(5),
     "{rule.lowest}".pad_start(6),
     "{rule.smoothing}".pad_start(6),
@@ -61,15 +78,33 @@ fn line_for(rule: Rule, score: Score) -> Text {
   cells.join("  ")
 }
 
+// One line for each trace, with how many rules it lets through, and then the shortlist.
+fn budget_lines(names: [Text], rules: [Rule], outcome: BudgetOutcome) -> List<Text> {
+  var lines = List<Text>()
+  for at, name in names {
+    lines.push("{outcome.rules_meeting[at]} of {rules.size} rules meet it on {name}.")
+  }
+
+  within = outcome.breaches.count(breach => breach is none)
+  lines.push("Shortlisted {outcome.shortlist.size} of the {within} that meet it on every trace.")
+  if not outcome.shortlist.is_empty() { lines.push(heading) }
+  for at in outcome.shortlist { lines.push(line_for(rules[at], outcome.scores[at])) }
+  lines
+}
+
 fn main() {
   paths = Env.args()
   traces = if paths.is_empty() { [made_up_game()] } else { paths.map(path => read_trace("{path}")) }
+  names: List<Text> = if paths.is_empty() { ["the made-up game"] } else { paths.map(it => "{it}") }
   rules = grid.rules()
-  outcome = pacing.try_rules(traces, device, rules, ties: :drop)
+  outcome = pacing.try_budget(traces, device, rules, budget, ties: :drop)
 
   Console.print("Kept {outcome.kept.size} of {rules.size} rules.")
   Console.print(heading)
   for at in outcome.kept.sorted_by(at => (rules[at].queue, outcome.scores[at].repeats)) {
     Console.print(line_for(rules[at], outcome.scores[at]))
   }
+
+  Console.print("\n{budget_text}")
+  for line in budget_lines(names, rules, outcome) { Console.print(line) }
 }

@@ -12,10 +12,30 @@ test "a rule's line gives its averages and its settings" {
     repeats: 1,
     total_delay: 3 * pacing.ticks_per_refresh,
     total_scale: 96,
+    pulsing: 32,
   }
 
   expect line_for(Rule {}, score)
-    == "      1     25.00    75.00      2      32       0  4 at 95%      8  1 after 8 under 80%"
+    == "      1     25.00    75.00       32      2      32       0  4 at 95%      8  1 after 8 under 80%"
+}
+
+test "the budget's lines say which trace is hard, and list the shortlist if there is one" {
+  (easy, hard) = (Frame { cpu_us: 4_000, gpu_us: 9_000 }, Frame { cpu_us: 40_000, gpu_us: 9_000 })
+  (traces, rules) = ([List.filled(50, easy), List.filled(50, hard)], [Rule { queue: 4 }, Rule {}])
+  outcome = pacing.try_budget(traces[..1], device, rules, budget)
+  expect budget_lines(["easy.csv"], rules, outcome) == [
+    "1 of 2 rules meet it on easy.csv.",
+    "Shortlisted 1 of the 1 that meet it on every trace.",
+    heading,
+    line_for(Rule {}, outcome.scores[1]),
+  ]
+
+  unmet = pacing.try_budget(traces, device, rules, budget)
+  expect budget_lines(["easy.csv", "hard.csv"], rules, unmet) == [
+    "1 of 2 rules meet it on easy.csv.",
+    "0 of 2 rules meet it on hard.csv.",
+    "Shortlisted 0 of the 0 that meet it on every trace.",
+  ]
 }
 
 expect grid.rules().size == 5_184
