@@ -41,9 +41,24 @@ const budget = Budget {
 const budget_text: Text = "The budget: {most_repeats} repeats and {most_pulsing} pulsing for each "
   + "1,000 frames, {longest_delay_ms} ms of delay and {lowest_sharpness}% sharpness."
 
+type BadFile { path: Text, reason: Text }
+
+BadFile is Shown {
+  fn text(self) -> Text { "can't use {@path}: {@reason}" }
+}
+
+// A file that can't be read fails with an io.Error, which names it too.
 fn read_trace(path: Path) -> List<Frame> {
-  rows = csv.decode<Row>(io.read_text(path), ',')
-  rows.map(row => Frame { cpu_us: row.cpu_us, gpu_us: row.gpu_us })
+  text = io.read_text(path)
+  frames_in(text) catch e { fail BadFile { path: path.display(), reason: "{e}" } }
+}
+
+fn frames_in(text: Str) -> List<Frame> {
+  frames = csv.decode<Row>(text, ',').map(row => Frame { cpu_us: row.cpu_us, gpu_us: row.gpu_us })
+
+  // The real trial wouldn't say which of its traces is empty or too long.
+  _ = pacing.try_rules([frames], device, [])
+  frames
 }
 
 // Five minutes of scenery that comes and goes, with an explosion every ten seconds or so.

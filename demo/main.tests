@@ -6,6 +6,12 @@ test "a trace is read from a CSV file" with Fs, Disk, FileInfo, FileControl = Fa
     == [Frame { cpu_us: 4_000, gpu_us: 12_000 }, Frame { cpu_us: 5_000, gpu_us: 18_000 }]
 }
 
+test "a file that's no use is named" with Fs, Disk, FileInfo, FileControl = FakeDisk.new() {
+  expect read_trace("run.csv") fails io.Error { path: "run.csv", .. }
+  io.save("run.csv", each("", "cpu_us,gpu_us\n", "cpu_us\n1\n", "cpu_us,gpu_us\n1,x\n", "\"cpu_us"))
+  expect read_trace("run.csv") fails BadFile { path: "run.csv", .. }
+}
+
 test "a rule's line gives its averages and its settings" {
   score = Score {
     frames: 2,

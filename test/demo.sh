@@ -1,0 +1,23 @@
+#!/bin/sh
+# Runs the built demo, which has to print a shortlist, and to name any file that it can't use.
+set -e
+mkdir -p tmp/traces
+stet build demo/main.stet -o tmp/demo
+tmp/demo | grep '^Shortlisted [1-9]'
+
+cd tmp/traces
+printf 'cpu_us,gpu_us\n4000,9000\n' >good.csv
+../demo good.csv | grep 'rules meet it on good.csv'
+
+printf '' >empty.csv
+printf 'cpu_us,gpu_us\n' >no-frames.csv
+printf 'cpu_us,gpu_us\n4000,fast\n' >malformed.csv
+printf '\377\n' >binary.csv
+for file in missing.csv empty.csv no-frames.csv malformed.csv binary.csv; do
+  status=0
+  ../demo good.csv "$file" 2>error.log || status=$?
+  if [ "$status" != 1 ] || ! grep -F "$file" error.log; then
+    echo "the demo should have exited with 1 and named $file"
+    exit 1
+  fi
+done
