@@ -1,17 +1,26 @@
 // Times one call of try_rules on a studio's library of captures, or on one of the odder loads that
 // tuning mustn't slow down. The time goes to standard error, and a digest of the whole outcome to
-// standard output, so that two builds can be compared. With `plain`, the outcome is worked out
-// from each rule's timelines instead, which takes minutes.
+// standard output, so that two builds can be compared. With `budget`, the call is try_budget. With
+// `plain`, that outcome is worked out from each rule's timelines instead, which takes minutes.
 //
-//     library traces|clips|tiny|scattered|cpu_bound|fast_display [plain]
+//     library traces|clips|tiny|scattered|cpu_bound|fast_display [budget|plain]
 
-import pacing { Device, Frame, Grid, Outcome, Rule }
+import pacing { Broken, Budget, BudgetOutcome, Device, Frame, Grid, Rule, Score }
 import random
 import ./reference
 
 type Load = traces | clips | tiny | scattered | cpu_bound | fast_display
+type Mode = rules | budget | plain
 
 const console = Device { refresh_millihertz: 59_940, feedback_delay_us: 30_000 }
+
+// This is loose, so that some rules meet it even on a clip that has a hitch.
+const budget = Budget {
+  most_repeats_per_1000: 700,
+  most_pulsing_per_1000: 400,
+  longest_delay_us: 70_000,
+  lowest_sharpness_percent: 70,
+}
 
 // This makes 34,992 rules.
 const grid = Grid {
@@ -65,22 +74,46 @@ fn scattered_rule(edit rng: random.Rng) -> Rule {
   }
 }
 
-fn digest(outcome: Outcome) -> Int {
-  var sum = 0
-  for score in outcome.scores {
-    for part in [score.frames, score.repeats, score.total_delay, score.total_scale] {
-      sum = sum *% 1_000_003 +% part
-    }
+fn mix(edit digest: Int, parts: [Int]) {
+  for part in parts { digest = digest *% 1_000_003 +% part }
+}
+
+fn summary(frames: Int, scores: [Score], kept: [Size]) -> Text {
+  var digest = 0, pulsing = 0
+  for score in scores {
+    mix(edit digest, [score.frames, score.repeats, score.total_delay, score.total_scale])
+    mix(edit pulsing, [score.pulsing])
   }
 
-  for at in outcome.kept { sum = sum *% 1_000_003 +% at }
-  sum
+  for at in kept { mix(edit digest, [at]) }
+  "{frames} frames, {kept.size} of {scores.size} rules kept: {digest}, pulsing: {pulsing}"
+}
+
+fn budget_summary(outcome: BudgetOutcome) -> Text {
+  var digest = 0
+  for at in outcome.shortlist { mix(edit digest, [at]) }
+  for count in outcome.rules_meeting { mix(edit digest, [count]) }
+  for breach in outcome.breaches {
+    broken = breach?.broken else Broken {}
+    Broken { repeats, pulsing, delay, sharpness } = broken
+    mix(edit digest, [
+      breach?.trace else -1,
+      Int(repeats),
+      Int(pulsing),
+      Int(delay),
+      Int(sharpness),
+    ])
+  }
+
+  within = outcome.breaches.count(breach => breach is none)
+  "{outcome.shortlist.size} of {within} within budget shortlisted: {digest}"
 }
 
 fn main() -> u8 {
-  (name, is_plain) = match Env.args().map(arg => "{arg}") {
-    [only] => (only, false)
-    [first, "plain"] => (first, true)
+  (name, mode) = match Env.args().map(arg => "{arg}") {
+    [only] => (only, Mode.rules)
+    [first, "budget"] => (first, Mode.budget)
+    [first, "plain"] => (first, Mode.plain)
     else => return usage()
   }
 
@@ -107,23 +140,27 @@ fn main() -> u8 {
     else => grid.rules()
   }
 
+  frames = traces.sum(trace => trace.size)
   started = Clock.monotonic()
-  outcome = if is_plain {
-    reference.outcome(traces, device, rules)
+  if mode is :rules {
+    outcome = pacing.try_rules(traces, device, rules)
+    Log.line("{Clock.monotonic() - started}")
+    Console.print(summary(frames, outcome.scores, outcome.kept))
+    return 0
+  }
+
+  outcome = if mode is :plain {
+    reference.outcome(traces, device, rules, budget)
   } else {
-    pacing.try_rules(traces, device, rules)
+    pacing.try_budget(traces, device, rules, budget)
   }
 
   Log.line("{Clock.monotonic() - started}")
-
-  frames = traces.sum(trace => trace.size)
-  Console.print(
-    "{frames} frames, {outcome.kept.size} of {rules.size} rules kept: {digest(outcome)}"
-  )
+  Console.print("{summary(frames, outcome.scores, outcome.kept)}; {budget_summary(outcome)}")
   0
 }
 
 fn usage() -> u8 {
-  Log.line("usage: library traces|clips|tiny|scattered|cpu_bound|fast_display [plain]")
+  Log.line("usage: library traces|clips|tiny|scattered|cpu_bound|fast_display [budget|plain]")
   2
 }

@@ -1,10 +1,12 @@
-// Checks the built try_rules against timelines, on loads that are drawn to be awkward: grids of any
+// Checks the built trials against timelines, on loads that are drawn to be awkward: grids of any
 // shape up to 200,000 rules, frames at the limits of the lanes, and rates from 1 Hz to the highest.
 // The proofs don't rule out a panic or a hang, and the tests can't afford loads this large.
 //
 //     odd_loads FIRST_SEED COUNT
 
-import pacing { Device, Frame, Grid, Patience, QueueLength, Rule, Scale, Smoothing, Step, Ties }
+import pacing {
+  Budget, Device, Frame, Grid, Patience, QueueLength, Rule, Scale, Smoothing, Step, Ties,
+}
 import parallel
 import random { Rng }
 import ./reference
@@ -113,7 +115,22 @@ fn any_rules(edit rng: Rng) -> List<Rule> {
   rules
 }
 
-fn scores_agree(seed: Int) -> Bool {
+fn any_limit(edit rng: Rng, usual: Int) -> Int? {
+  if rng.chance(0.5) { return none }
+  drawn = rng.below(usual)
+  one_of(edit rng, [drawn, drawn, drawn, drawn, drawn, 0, Int.min_value(), Int.max_value()])
+}
+
+fn any_budget(edit rng: Rng, device: Device) -> Budget {
+  Budget {
+    most_repeats_per_1000: any_limit(edit rng, 2_000),
+    most_pulsing_per_1000: any_limit(edit rng, 2_000),
+    longest_delay_us: any_limit(edit rng, 8 * refresh_us(device.refresh_millihertz)),
+    lowest_sharpness_percent: any_limit(edit rng, 101),
+  }
+}
+
+fn outcomes_agree(seed: Int) -> Bool {
   var rng = random.new(seed)
   device = any_device(edit rng)
   rules = any_rules(edit rng)
@@ -127,8 +144,12 @@ fn scores_agree(seed: Int) -> Bool {
   })
 
   ties = Ties.all[rng.below(2)]
-  pacing.try_rules(traces, device, rules, ties).scores
-    == parallel.map(rules, rule => reference.score(traces, device, rule))
+  budget = any_budget(edit rng, device)
+  records = parallel.map(rules, rule => reference.record(traces, device, rule, budget))
+  judged = pacing.try_budget(traces, device, rules, budget, ties)
+  pacing.try_rules(traces, device, rules, ties).scores == records.map(it => it.total)
+    and judged.breaches == records.map(it => it.breach)
+    and judged.rules_meeting == reference.rules_meeting(records, traces.size)
 }
 
 fn main() -> u8 {
@@ -140,8 +161,8 @@ fn main() -> u8 {
   for seed in first..first + count {
     // This comes first, so that a panic's seed is known too.
     Log.line("seed {seed}")
-    if not scores_agree(seed) {
-      Log.line("the scores differ from the timelines' totals")
+    if not outcomes_agree(seed) {
+      Log.line("the scores or the verdicts differ from the timelines'")
       return 1
     }
   }

@@ -1,7 +1,7 @@
-// Works out what try_rules should return, from timelines and by comparing every pair of scores. It
+// Works out what the trials should return, from timelines and by comparing every pair of scores. It
 // runs none of the fast version's code.
 
-import pacing { Device, Frame, Outcome, Rule, Score }
+import pacing { Breach, Broken, Budget, BudgetOutcome, Device, Frame, Rule, Score }
 import parallel
 
 pub fn score(traces: [List<Frame>], device: Device, rule: Rule) -> Score {
@@ -20,14 +20,67 @@ pub fn score(traces: [List<Frame>], device: Device, rule: Rule) -> Score {
   total
 }
 
-pub fn outcome(traces: [List<Frame>], device: Device, rules: [Rule]) -> Outcome {
-  scores = parallel.map(rules, rule => score(traces, device, rule))
-  var kept = List<Size>()
-  for at, own in scores {
-    if not scores.any(other => beats(other, own)) { kept.push(at) }
+// What one rule does on all the traces.
+pub data Record { total: Score, breach: Breach?, meets: List<Bool> }
+
+pub fn record(traces: [List<Frame>], device: Device, rule: Rule, budget: Budget) -> Record {
+  var total = score([], device, rule), breach: Breach? = none, meets = List<Bool>()
+  for at in 0..traces.size {
+    own = score(traces[at..at + 1], device, rule)
+    total = total.checked_add(own) else panic("the totals fit")
+    broken = limits_broken(own, device, budget)
+    meets.push(broken == Broken {})
+    if breach is none and not meets[at] { breach = Breach { trace: at, broken } }
   }
 
-  Outcome { scores, kept }
+  Record { total, breach, meets }
+}
+
+// An average is over a whole number just when it's still over once it has been rounded up.
+fn limits_broken(own: Score, device: Device, budget: Budget) -> Broken {
+  divisor = i128(own.frames) * pacing.ticks_per_refresh * device.refresh_millihertz
+  delay_us = (i128(own.total_delay) * 1_000_000_000 + divisor - 1) / divisor
+  Broken {
+    repeats: is_over((1_000 * own.repeats).ceil_div(own.frames), budget.most_repeats_per_1000),
+    pulsing: is_over((1_000 * own.pulsing).ceil_div(own.frames), budget.most_pulsing_per_1000),
+    delay: is_over(delay_us, budget.longest_delay_us),
+    sharpness: budget.lowest_sharpness_percent is some(lowest)
+      and 100 * own.total_scale / (64 * own.frames) < lowest,
+  }
+}
+
+fn is_over(figure: i128, limit: Int?) -> Bool { limit is some(most) and figure > most }
+
+// This has the default choice about ties.
+pub fn outcome(
+  traces: [List<Frame>],
+  device: Device,
+  rules: [Rule],
+  budget: Budget,
+) -> BudgetOutcome {
+  records = parallel.map(rules, rule => record(traces, device, rule, budget))
+  scores = records.map(it => it.total)
+  all = List<Size>.filled_by(rules.size, at => at)
+  shortlist = unbeaten(all.filter(at => records[at].breach is none), scores).sorted_by(at => {
+    own = scores[at]
+    (-own.total_scale, own.repeats, own.total_delay, own.pulsing)
+  })
+
+  BudgetOutcome {
+    scores,
+    kept: unbeaten(all, scores),
+    shortlist,
+    breaches: records.map(it => it.breach),
+    rules_meeting: rules_meeting(records, traces.size),
+  }
+}
+
+pub fn rules_meeting(records: [Record], traces: Size) -> List<Size> {
+  List<Size>.filled_by(traces, at => records.count(it => it.meets[at]))
+}
+
+fn unbeaten(among: [Size], scores: [Score]) -> List<Size> {
+  among.filter(at => not among.any(other => beats(scores[other], scores[at])))
 }
 
 fn beats(a: Score, b: Score) -> Bool {
