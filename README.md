@@ -1,37 +1,68 @@
 # pacing
 A package that replays a game's frame costs under thousands of resolution rules. For each rule it
 returns the repeated frames, the input delay and the average sharpness, and it keeps the rules that
-no other beats on all three.
+no other beats on all three. It also counts how much each rule makes the picture pulse, and
+shortlists the rules that meet your budget on every trace.
 
 Add it to a project with `stet add PATH/TO/THIS/FOLDER games/pacing`.
 
+## From traces to one rule
+Give `try_budget` your traces, a grid of rules, and the limits that a rule has to meet on every trace.
+The first rule on its shortlist is the sharpest that does.
+
 ```stet
-import games/pacing { Device, Frame, Grid }
+import games/pacing { Budget, Device, Frame, Grid }
 
 fn main() {
-  // Ten seconds of a scene that's too heavy for 60 Hz at full resolution.
-  frames = List.filled(600, Frame { cpu_us: 5_000, gpu_us: 20_000 })
+  // Ten seconds of a light scene, and ten of one that's too heavy for 60 Hz at full resolution.
+  menu = List.filled(600, Frame { cpu_us: 2_000, gpu_us: 6_000 })
+  battle = List.filled(600, Frame { cpu_us: 5_000, gpu_us: 20_000 })
   device = Device { refresh_millihertz: 60_000, feedback_delay_us: 25_000 }
   rules = Grid { queue: [1, 2], drop_above: [65, 95], drop_step: [1, 4] }.rules()
+  budget = Budget { most_repeats_per_1000: 10, most_pulsing_per_1000: 20, longest_delay_us: 35_000 }
 
-  outcome = pacing.try_rules([frames], device, rules, ties: :drop)
-  for at in outcome.kept {
-    score = outcome.scores[at]
-    delay = score.average_delay_ms(device).to_fixed(1)
-    sharpness = score.average_sharpness().to_fixed(2)
-    Console.print("rule {at}: {score.repeats} repeats, {delay} ms, sharpness {sharpness}")
+  outcome = pacing.try_budget([menu, battle], device, rules, budget, ties: :drop)
+  best = outcome.shortlist.first() else {
+    Console.print("No rule will do. For each trace, this many meet it: {outcome.rules_meeting}")
+    return
   }
+
+  score = outcome.scores[best]
+  delay = score.average_delay_ms(device).to_fixed(1)
+  sharpness = score.average_sharpness().to_fixed(2)
+  Console.print("Ship {rules[best]}")
+  Console.print("{score.repeats} repeats, {delay} ms, sharpness {sharpness}, pulsing {score.pulsing}")
 }
 ```
 
+Later rules on the shortlist are no sharper, and may have fewer repeats or less delay. If it's empty:
+1. Look at `rules_meeting`, which has a count for each trace. A zero is a capture that none of these
+   rules can save, so mend that scene, widen the grid or loosen the budget.
+2. Look at `breaches[at]` for a rule that you'd hoped for. Its `trace` is the first on which the rule
+   breaks a limit, and `broken` has a flag for each limit that it breaks there.
+3. Call `timeline` with that trace and rule, to see what happens frame by frame.
+
+Each trace is judged by itself, with no further rounding. A figure that's exactly at its limit meets
+it, and any limit may be left out.
+
+| A Budget's field | What it limits |
+|-|-|
+| `most_repeats_per_1000` | Repeats for each 1,000 frames |
+| `most_pulsing_per_1000` | Pulsing for each 1,000 frames |
+| `longest_delay_us` | The average delay, in microseconds |
+| `lowest_sharpness_percent` | The average sharpness |
+
+## The calls
 | Call | What it does |
 |-|-|
 | `try_rules(traces, device, rules)` | Returns each rule's total score over the traces, and the indexes of the kept rules. A rule is dropped only if another is better on all three measures. With `ties: :drop`, better on one and no worse on the others is enough, which leaves far fewer. |
+| `try_budget(traces, device, rules, budget)` | Returns the same `scores` and `kept`, and also `shortlist`, `breaches` and `rules_meeting`. The shortlist has the rules within budget that no other rule within budget beats, so it may have some that aren't kept. The sharpest comes first, and then it goes by repeats, delay, pulsing and the order given. It takes `ties` too. |
 | `Grid { … }.rules()` | Makes a rule from each combination of the values that you list. |
 | `timeline(frames, device, rule)` | Returns each frame's times and scale under one rule, to show why it scored as it did. |
 | `frame_at(timings, refresh)` | Says which frame of a timeline a refresh shows. |
 
-The demo tries 5,184 rules on a made-up game, or on CSV files with the columns `cpu_us` and `gpu_us`:
+The demo tries 5,184 rules on a made-up game, or on CSV files with the columns `cpu_us` and `gpu_us`.
+It prints the kept rules, and then the shortlist under a sample budget:
 
     stet build demo/main.stet -o tmp/demo
     tmp/demo [TRACE.csv …]
@@ -49,6 +80,10 @@ A frame's delay runs from its start to its appearance, and its sharpness is its 
 are rounded up to ticks, of which a refresh has 16,384. So work that would only just fit a refresh
 may miss it.
 
+*Pulsing* adds up the rises in scale from one frame to the next in the same trace, in 64ths. Traces
+start at full scale, so each rise undoes a drop, and a rule that drops and stays down has none. It
+has no part in which rule beats which.
+
 | A Rule's field | Default | Meaning |
 |-|-|-|
 | `queue` | 2 | How many frames may have been started but not yet shown, from 1 to 4 |
@@ -64,8 +99,10 @@ AVX-512, where AVX2 alone takes about twice as long:
 
 | | One core | Four cores | Peak memory on four, with 9 MB of input |
 |-|-|-|-|
-| 40 traces of up to ten minutes | 1.0 s | 0.3 s | 21 MB |
-| 2,500 clips of five seconds | 1.3 s | 0.35 s | 21 MB |
+| 40 traces of up to ten minutes | 1.0 s | 0.3 s | 22 MB |
+| 2,500 clips of five seconds | 1.3 s | 0.35 s | 22 MB |
+| The 40 traces, with a budget | 2.0 s | 0.55 s | 35 MB |
+| The 2,500 clips, with a budget | 3.2 s | 1.0 s | 45 MB |
 
 The plain version would take about eight minutes on one core. The speed comes from three things:
 - **Rules run 64 at a time in SIMD lanes, on every core.** Pass all your traces in one call, so that
@@ -80,6 +117,10 @@ The plain version would take about eight minutes on one core. The speed comes fr
 A trace gets the plain version, and the same scores, if one of its frames has more than 8,191
 refreshes of work (over two minutes at 60 Hz), or if feedback takes more than 60 refreshes. That's
 hundreds of times slower, so split a capture at such a pause.
+
+With a budget, each trace is replayed a second time, by itself, and its scores are dropped as soon as
+they're judged. So memory doesn't grow with rules times traces. Judging costs the same for a trace of
+any length, so clips of half a second take about ten times as long as they do without a budget.
 
 To read the fast version, start at core/fast.stet, and go on to sheet.stet and replay.stet.
 `stet doc FILE --code` prints a file without its claims and proofs.
@@ -101,17 +142,27 @@ These hold for every call that returns or fails. For `timeline` and `frame_at`, 
 For `try_rules`, in the SIMD lanes or out of them:
 - Each rule's score is exactly the plain version's. It's the total over that rule's timelines, one for
   each trace, so the points above hold for what it counts. Its repeats are just the refreshes that
-  show no new frame, and its delay and scale are the sums over the frames. No sum that's counted has
-  wrapped, and a rule that shares a replay gets what it would have got alone.
+  show no new frame, and its delay and scale are the sums over the frames. Its pulsing is just the
+  rises from each frame's scale to the next's. No sum that's counted has wrapped, and
+  a rule that shares a replay gets what it would have got alone.
 - A rule is kept if and only if no other beats it, and the kept rules are listed once each, in order.
   Whatever is done about ties, no kept rule is worse than another on all three measures.
 - It fails just when there are no traces, one is empty or too long, or a total won't fit in 64 bits,
   and the reason that it gives is a true one. A trace is too long if its work, with a refresh more
   for each frame, comes to over 2^42 refreshes.
 
-The claims are in pacing.stet, proved.stet, core/plain.stet and core/rule.stet. Both versions are
-proved to follow one description of a replay, which is core/course.stet. The rest of the argument is
-in core/proofs/:
+For `try_budget`:
+- Its scores and kept rules are those of `try_rules`. It fails just when that does, for a true reason.
+- A shortlisted rule's timeline breaks no limit on any trace. That's judged exactly, for any limits.
+- A rule within budget is on the shortlist if and only if no other within budget beats it. The
+  shortlist has each once, in the order that's stated above.
+- A rule has a breach just when it isn't within budget. The breach gives the first trace on which it
+  breaks a limit, and just the limits that it breaks there.
+- Each trace's count is the number of rules that meet the budget on it.
+
+The claims are in pacing.stet, proved.stet, core/plain.stet and core/rule.stet, and core/budget.stet
+and core/verdicts.stet define their terms for a budget. Both versions are proved to follow one
+description of a replay, which is core/course.stet. The rest of the argument is in core/proofs/:
 
 | Files | What they show |
 |-|-|
@@ -128,14 +179,14 @@ an earlier one whose lowest scale is no higher. Indexes and sums that aren't pro
 too, such as the 16-bit running totals. A bug there would be a panic, and not a wrong score.
 
 ## What's only tested
-- That the calls end and never panic, and which reason `try_rules` gives when both are true. The
-  tests compare it with the plain version on generated traces with ties and long hitches, under
+- That the calls end and never panic, and which reason a trial gives when both are true. The
+  tests compare them with the plain version on generated traces with ties and long hitches, under
   generated rules and grids. The plain version is compared with a separate model that has a clock
   and real queues.
 - That rules really do share replays, and that ordinary frames get the narrow lanes. The proofs say
-  nothing about speed or memory.
+  nothing about speed or memory, and memory is only measured by hand.
 - The built vector code, with and without AVX-512, which the scripts in test/ run at full size.
   test/digests.txt has the answers, and slow/digests.sh works those out from the plain version alone.
   Run that with `renew` when a score is meant to change. test/odd_loads.sh compares the two
   versions on drawn loads, which include grids that take many sheets.
-- The averages, and `Grid`.
+- The averages that a `Score` works out as floats, `Grid`, and the demo.
