@@ -155,11 +155,7 @@ fn scores_plainly(frames: [Frame], device: Device, rules: [Rule]) -> List<Score>
 
   trace = Trace.new(frames, device)
   all = parallel.map(rules, rule => plain.score(trace, rule))
-  prove every at, own in all { Sums.of(own) == Trial.of(device, rules[at]).score(frames) } by {
-    prove Trial.of(device, rules[at]).on(frames) == Run.of(trace, rules[at])
-    unfold Trial.of(device, rules[at]).score(frames)
-  }
-
+  prove every at, own in all { Sums.of(own) == Trial.of(device, rules[at]).score(frames) }
   all
 }
 

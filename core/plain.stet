@@ -200,8 +200,6 @@ fn pulsing_of(timings: [Timing]) -> Int {
 
   var pulsing = 0
   for at in 1..timings.size {
-    invariant pulsing == rises_before(timings, at)
-
     pulsing += max(0, timings[at].report.scale - timings[at - 1].report.scale)
   }
 

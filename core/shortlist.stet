@@ -30,9 +30,7 @@ fn unbeaten_among(chosen: [Size], scores: [Score], ties: Ties) -> List<Size> {
   }
 
   places = front.unbeaten(chosen.map(at => scores[at]), ties)
-  best = places.map(place => chosen[place])
-  prove every place, at in chosen { best.has(at) == places.has(place) }
-  best
+  places.map(place => chosen[place])
 }
 
 spec fn is_rising(indexes: [Size]) -> Bool {

@@ -104,6 +104,7 @@ fn judge_some(scorer: Scorer, budget: Budget, first: Size, end: Size) -> Verdict
   if end - first <= scorer.traces.size.ceil_div(wanted_jobs) {
     var verdicts = Verdicts { breaches: List.filled(scorer.rules.size, none), rules_meeting: [] }
     for at in first..end {
+      // The traces are taken in order, so a breach that has been noted is the first.
       invariant question.has_verdicts(verdicts.breaches, verdicts.rules_meeting, first, at)
 
       verdicts.rules_meeting.push(judge_one(scorer, budget, at, edit verdicts.breaches))
