@@ -31,7 +31,8 @@ fn main() {
   delay = score.average_delay_ms(device).to_fixed(1)
   sharpness = score.average_sharpness().to_fixed(2)
   Console.print("Ship {rules[best]}")
-  Console.print("{score.repeats} repeats, {delay} ms, sharpness {sharpness}, pulsing {score.pulsing}")
+  Console.print("{score.repeats} repeats, {delay} ms, sharpness {sharpness}")
+  Console.print("Pulsing: {score.pulsing}")
 }
 ```
 
