@@ -1,14 +1,18 @@
 # Notes
 
 ## Open questions about the spec
-There are none.
+1. With steps, should a rule stay when another is better on all three exact measures, but rounds to
+   the same three figures? The ticket on steps only has a rule beaten on a rounded figure, which
+   would keep both. But SPEC.md says that no kept rule is beaten on every measure by another. That
+   outranks the ticket, so the worse rule is dropped. The shortlist does the same among the rules
+   within budget, so that "beaten" means one thing in both lists.
 
 ## What must always hold
 1. Every refresh shows exactly one frame.
 2. A frame never appears before its work is done, or out of order.
 3. A rule never uses timing that it couldn't yet know.
 4. The SIMD version's counts match the plain version's exactly.
-5. No kept rule is beaten on every measure by another.
+5. No kept rule is beaten on every measure by another. That goes by exact totals, even with steps.
 6. A rule that nothing beats is never dropped.
 7. A rule's pulsing is exactly what its timelines show.
 8. A shortlisted rule breaks no limit on any trace.
@@ -16,9 +20,17 @@ There are none.
 10. A budget changes no score and no kept rule, and a trial is refused with one just when it's
     refused without.
 11. A trial's memory doesn't grow with rules times traces.
+12. When steps drop a rule, or leave one that's within budget off the shortlist, that list has a rule
+    that's no worse on any rounded figure.
+13. Steps change no score, no reason why a rule is out, no trace's count and no refusal.
 
 ## Other rules that a user would notice
 - By default a tie on any measure protects a rule from being beaten. `ties: :drop` ends that.
+- With steps, each figure is worked out exactly from a rule's totals over all the traces, and rounded
+  down to a multiple of its step. A measure with no step stays exact. A rule is beaten when another
+  is better on one rounded figure and no worse on the other two, or better on all three exact ones.
+- A step is any whole number from 1 up. Its type rules out a smaller one, which is a caller's bug and
+  not a refusal.
 - The queue's length is part of a rule.
 - All of a frame's graphics work shrinks with the picture, which flatters low resolutions in a game
   with much fixed work.
@@ -35,7 +47,8 @@ There are none.
   50 Hz, 19 ms counts as above 95%.
 - A drop is measured from the reported frame's scale, so late reports of one overload don't add up.
   If both drops apply, the larger is taken. A report that calls for a drop restarts the wait to rise.
-- Delay and sharpness are averaged over frames, not refreshes. Rules are compared by exact totals.
+- Delay and sharpness are averaged over frames, not refreshes. Without steps, rules are compared by
+  exact totals.
 - Rules with equal scores are kept or dropped together.
 - No traces, an empty trace, or traces too long to count in 64 bits are refused. No rules is fine.
 - A refresh rate is at least 1 Hz, so that 60 given in place of 60,000 is caught.
@@ -46,7 +59,9 @@ There are none.
 - A limit may be any whole number. One that nothing can meet, such as 101% sharpness or -1 repeats,
   gives an empty shortlist, and not a failure.
 - The shortlist has the sharpest rule first. Among equals, fewer repeats come first, then less
-  delay, then less pulsing, then the rule that was given earlier.
+  delay, then less pulsing, then the rule that was given earlier. That goes by exact totals, even
+  with steps.
 - A rule that's out is told the first trace on which it breaks a limit, and all that it breaks there.
 - A trace's count of the rules that meet the budget includes those that are out on another trace.
+- The demo uses steps of 1 repeat for each 1,000 frames, 1,000 microseconds and 1%, and says so.
 - The demo stops at the first file that it can't use, and names it.
