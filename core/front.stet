@@ -1,5 +1,6 @@
 // Picks out the scores that no other beats on all three measures.
 
+import ./figures { Figures }
 import ./score { Score }
 
 // What it takes to beat a score.
@@ -28,47 +29,69 @@ pub fn unbeaten(scores: [Score], ties: Ties = :keep) -> List<Size> {
   claim every later in 1..result.size { result[later - 1] < result[later] }
   claim every at in 0..scores.size { result.has(at) == not is_beaten(scores[at], scores, ties) }
 
-  // In order of repeats, a score can only be beaten by an earlier one, which leaves two measures.
-  order = by_repeats(scores)
-  var stairs = Stairs {}, is_kept = List.filled(scores.size, false), first: Size = 0
+  indexes_of(unsurpassed(scores.map(score => Figures.exact(score)), drops_ties: ties is :drop))
+}
+
+spec fn is_surpassed(own: Figures, rivals: [Figures], drops_ties: Bool) -> Bool {
+  any rival in rivals {
+    fewer_repeats = own.repeats - rival.repeats
+    less_delay = own.delay - rival.delay
+    sharper = rival.sharpness - own.sharpness
+    least = min(fewer_repeats, min(less_delay, sharper))
+    least > 0 or (drops_ties and least == 0 and fewer_repeats + less_delay + sharper > 0)
+  }
+}
+
+// Flags each rival unless another is better on all three figures. If ties are dropped, better on
+// one and no worse on the others is enough.
+fn unsurpassed(rivals: [Figures], drops_ties: Bool) -> List<Bool> {
+  claim result.size == rivals.size
+  claim every at in 0..rivals.size {
+    result[at] == not is_surpassed(rivals[at], rivals, drops_ties)
+  }
+
+  // In order of repeats, a rival can only be beaten by an earlier one, which leaves two measures.
+  order = by_repeats(rivals)
+  var stairs = Stairs {}, is_kept = List.filled(rivals.size, false), first: Size = 0
   while first < order.size {
     invariant if first < order.size {
-      stairs.stand_for(scores, scores[order[first]].repeats)
-        and every i in 0..first { scores[order[i]].repeats < scores[order[first]].repeats }
+      stairs.stand_for(rivals, rivals[order[first]].repeats)
+        and every i in 0..first { rivals[order[i]].repeats < rivals[order[first]].repeats }
     }
 
     invariant every i in 0..first {
-      is_kept[order[i]] == not is_beaten(scores[order[i]], scores, ties)
+      is_kept[order[i]] == not is_surpassed(rivals[order[i]], rivals, drops_ties)
     }
 
-    repeats = scores[order[first]].repeats
+    repeats = rivals[order[first]].repeats
     var end = first + 1
-    while end < order.size and scores[order[end]].repeats == repeats {
-      invariant every i in first..end { scores[order[i]].repeats == repeats }
+    while end < order.size and rivals[order[end]].repeats == repeats {
+      invariant every i in first..end { rivals[order[i]].repeats == repeats }
 
       end += 1
     }
 
-    match ties {
-      :keep => judge_keeping_ties(scores, order[first..end], repeats, edit stairs, edit is_kept)
-      :drop => judge_dropping_ties(scores, order[first..end], repeats, edit stairs, edit is_kept)
+    if drops_ties {
+      judge_dropping_ties(rivals, order[first..end], repeats, edit stairs, edit is_kept)
+    } else {
+      judge_keeping_ties(rivals, order[first..end], repeats, edit stairs, edit is_kept)
     }
 
     first = end
   }
 
-  indexes_of(is_kept)
+  is_kept
 }
 
-fn by_repeats(scores: [Score]) -> List<Size> {
-  claim every at in result { at < scores.size }
-  claim every at in 0..scores.size { result.has(at) }
+fn by_repeats(rivals: [Figures]) -> List<Size> {
+  claim every at in result { at < rivals.size }
+  claim every at in 0..rivals.size { result.has(at) }
   claim every j in 0..result.size {
-    every i in 0..j { scores[result[i]].repeats <= scores[result[j]].repeats }
+    every i in 0..j { rivals[result[i]].repeats <= rivals[result[j]].repeats }
   }
 
-  var order = List<Size>.filled_by(scores.size, at => at)
-  order.sort_by_int(at => scores[at].repeats)
+  var order = List<Size>.filled_by(rivals.size, at => at)
+  order.sort_by_int(at => rivals[at].repeats)
   order
 }
 
@@ -85,26 +108,26 @@ pub fn indexes_of(flags: [Bool]) -> List<Size> {
   indexes
 }
 
-// `tied` has the indexes of just the scores with this many repeats.
-spec fn is_tie(scores: [Score], tied: [Size], repeats: Int) -> Bool {
-  (every at in tied { at < scores.size and scores[at].repeats == repeats })
-    and every at in 0..scores.size { scores[at].repeats != repeats or tied.has(at) }
+// `tied` has the indexes of just the rivals with this many repeats.
+spec fn is_tie(rivals: [Figures], tied: [Size], repeats: Int) -> Bool {
+  (every at in tied { at < rivals.size and rivals[at].repeats == repeats })
+    and every at in 0..rivals.size { rivals[at].repeats != repeats or tied.has(at) }
 }
 
 fn judge_keeping_ties(
-  scores: [Score],
+  rivals: [Figures],
   tied: [Size],
   repeats: Int,
   edit stairs: Stairs,
   edit is_kept: [Bool],
 ) {
-  proved require is_kept.size == scores.size and is_tie(scores, tied, repeats)
-  proved require stairs.stand_for(scores, repeats)
-  claim stairs.stand_for(scores, repeats + 1)
-  claim every at in 0..scores.size {
+  proved require is_kept.size == rivals.size and is_tie(rivals, tied, repeats)
+  proved require stairs.stand_for(rivals, repeats)
+  claim stairs.stand_for(rivals, repeats + 1)
+  claim every at in 0..rivals.size {
     is_kept[at]
-      == if scores[at].repeats == repeats {
-        not is_beaten(scores[at], scores, :keep)
+      == if rivals[at].repeats == repeats {
+        not is_surpassed(rivals[at], rivals, false)
       } else {
         (old is_kept)[at]
       }
@@ -112,139 +135,137 @@ fn judge_keeping_ties(
 
   for done, at in tied {
     invariant every i in 0..done {
-      is_kept[tied[i]] == not is_beaten(scores[tied[i]], scores, :keep)
+      is_kept[tied[i]] == not is_surpassed(rivals[tied[i]], rivals, false)
     }
 
-    is_kept[at] = not stairs.beats_on_both(scores[at])
+    is_kept[at] = not stairs.beats_on_both(rivals[at])
   }
 
   for done, at in tied {
-    invariant stairs.come_from(scores, repeats + 1) and stairs.cover_all(scores, repeats)
-    invariant every i in 0..done { stairs.cover(scores[tied[i]]) }
+    invariant stairs.come_from(rivals, repeats + 1) and stairs.cover_all(rivals, repeats)
+    invariant every i in 0..done { stairs.cover(rivals[tied[i]]) }
 
-    if is_kept[at] { _ = stairs.add(scores[at]) }
+    if is_kept[at] { _ = stairs.add(rivals[at]) }
   }
 }
 
 fn judge_dropping_ties(
-  scores: [Score],
+  rivals: [Figures],
   tied: [Size],
   repeats: Int,
   edit stairs: Stairs,
   edit is_kept: [Bool],
 ) {
-  proved require is_kept.size == scores.size and is_tie(scores, tied, repeats)
-  proved require stairs.stand_for(scores, repeats)
-  claim stairs.stand_for(scores, repeats + 1)
-  claim every at in 0..scores.size {
+  proved require is_kept.size == rivals.size and is_tie(rivals, tied, repeats)
+  proved require stairs.stand_for(rivals, repeats)
+  claim stairs.stand_for(rivals, repeats + 1)
+  claim every at in 0..rivals.size {
     is_kept[at]
-      == if scores[at].repeats == repeats {
-        not is_beaten(scores[at], scores, :drop)
+      == if rivals[at].repeats == repeats {
+        not is_surpassed(rivals[at], rivals, true)
       } else {
         (old is_kept)[at]
       }
   }
 
-  order = best_first(scores, tied)
+  order = best_first(rivals, tied)
   for done, at in order {
-    invariant stairs.cover_all(scores, repeats)
-    invariant every i in 0..done { stairs.cover(scores[order[i]]) }
+    invariant stairs.cover_all(rivals, repeats)
+    invariant every i in 0..done { stairs.cover(rivals[order[i]]) }
     invariant every stair in stairs.list {
-      (any score in scores { score.repeats < repeats and stair.is_for(score) })
-        or any i in 0..done { stair.is_for(scores[order[i]]) }
+      (any rival in rivals { rival.repeats < repeats and stair.is_for(rival) })
+        or any i in 0..done { stair.is_for(rivals[order[i]]) }
     }
 
     invariant every i in 0..done {
-      is_kept[order[i]] == not is_beaten(scores[order[i]], scores, :drop)
+      is_kept[order[i]] == not is_surpassed(rivals[order[i]], rivals, true)
     }
 
-    is_kept[at] = if done > 0 and Stair.of(scores[order[done - 1]]) == Stair.of(scores[at]) {
+    is_kept[at] = if done > 0 and Stair.of(rivals[order[done - 1]]) == Stair.of(rivals[at]) {
       is_kept[order[done - 1]]
     } else {
-      stairs.add(scores[at])
+      stairs.add(rivals[at])
     }
   }
 }
 
-fn best_first(scores: [Score], tied: [Size]) -> List<Size> {
-  proved require every at in tied { at < scores.size }
-  claim every at in result { at < scores.size and tied.has(at) }
+fn best_first(rivals: [Figures], tied: [Size]) -> List<Size> {
+  proved require every at in tied { at < rivals.size }
+  claim every at in result { at < rivals.size and tied.has(at) }
   claim every at in tied { result.has(at) }
   claim every j in 0..result.size {
     every i in 0..j {
-      (a, b) = (scores[result[i]], scores[result[j]])
-      a.total_delay < b.total_delay
-        or (a.total_delay == b.total_delay and a.total_scale >= b.total_scale)
+      (a, b) = (rivals[result[i]], rivals[result[j]])
+      a.delay < b.delay or (a.delay == b.delay and a.sharpness >= b.sharpness)
     }
   }
 
-  tied.sorted_by(at => (scores[at].total_delay, ~scores[at].total_scale))
+  tied.sorted_by(at => (rivals[at].delay, ~rivals[at].sharpness))
 }
 
-// The best trades of delay for scale that have been seen. Both rise from each stair to the next.
+// The best trades of delay for sharpness that have been seen. Both rise from each stair to the
+// next.
 type Stairs { list: List<Stair> = [] }
   claim every j in 0..@list.size {
     every i in 0..j {
-      @list[i].delay < @list[j].delay and @list[i].scale < @list[j].scale
+      @list[i].delay < @list[j].delay and @list[i].sharpness < @list[j].sharpness
     }
   }
 
-type Stair { delay: Int, scale: Int }
+type Stair { delay: Int, sharpness: Int }
 
-fn Stair.of(score: Score) -> Stair { Stair { delay: score.total_delay, scale: score.total_scale } }
+fn Stair.of(own: Figures) -> Stair { Stair { delay: own.delay, sharpness: own.sharpness } }
 
-spec fn Stair.is_for(self, score: Score) -> Bool {
-  @delay == score.total_delay and @scale == score.total_scale
+spec fn Stair.is_for(self, own: Figures) -> Bool {
+  @delay == own.delay and @sharpness == own.sharpness
 }
 
 // Some stair is at least as good on both measures.
-spec fn Stairs.cover(self, score: Score) -> Bool {
+spec fn Stairs.cover(self, own: Figures) -> Bool {
   any stair in @list {
-    stair.delay <= score.total_delay and stair.scale >= score.total_scale
+    stair.delay <= own.delay and stair.sharpness >= own.sharpness
   }
 }
 
-// These three are about the scores that have fewer repeats than the limit.
-spec fn Stairs.stand_for(self, scores: [Score], limit: Int) -> Bool {
-  @come_from(scores, limit) and @cover_all(scores, limit)
+// These three are about the rivals that have fewer repeats than the limit.
+spec fn Stairs.stand_for(self, rivals: [Figures], limit: Int) -> Bool {
+  @come_from(rivals, limit) and @cover_all(rivals, limit)
 }
 
-spec fn Stairs.come_from(self, scores: [Score], limit: Int) -> Bool {
+spec fn Stairs.come_from(self, rivals: [Figures], limit: Int) -> Bool {
   every stair in @list {
-    any score in scores { score.repeats < limit and stair.is_for(score) }
+    any rival in rivals { rival.repeats < limit and stair.is_for(rival) }
   }
 }
 
-spec fn Stairs.cover_all(self, scores: [Score], limit: Int) -> Bool {
-  every score in scores { score.repeats >= limit or @cover(score) }
+spec fn Stairs.cover_all(self, rivals: [Figures], limit: Int) -> Bool {
+  every rival in rivals { rival.repeats >= limit or @cover(rival) }
 }
 
-fn Stairs.beats_on_both(self, score: Score) -> Bool {
-  claim result == any stair in @list {
-    stair.delay < score.total_delay and stair.scale > score.total_scale
-  }
+fn Stairs.beats_on_both(self, own: Figures) -> Bool {
+  claim result == any stair in @list { stair.delay < own.delay and stair.sharpness > own.sharpness }
 
-  quicker = @list.partition_point(stair => stair.delay < score.total_delay)
-  quicker > 0 and @list[quicker - 1].scale > score.total_scale
+  quicker = @list.partition_point(stair => stair.delay < own.delay)
+  quicker > 0 and @list[quicker - 1].sharpness > own.sharpness
 }
 
-// Adds a score and returns true, unless a stair is at least as good on both measures.
-fn Stairs.add(edit self, score: Score) -> Bool {
-  claim result == not (old self).cover(score)
-  claim @cover(score)
-  claim every other: Score {
+// Adds a stair and returns true, unless another is at least as good on both measures.
+fn Stairs.add(edit self, own: Figures) -> Bool {
+  claim result == not (old self).cover(own)
+  claim @cover(own)
+  claim every other: Figures {
     if (old self).cover(other) { @cover(other) }
   }
 
-  claim every stair in @list { stair.is_for(score) or (old @list).has(stair) }
+  claim every stair in @list { stair.is_for(own) or (old @list).has(stair) }
 
-  (delay, scale) = (score.total_delay, score.total_scale)
+  (delay, sharpness) = (own.delay, own.sharpness)
   as_quick = @list.partition_point(stair => stair.delay <= delay)
-  if as_quick > 0 and @list[as_quick - 1].scale >= scale { return false }
+  if as_quick > 0 and @list[as_quick - 1].sharpness >= sharpness { return false }
 
   from = @list.partition_point(stair => stair.delay < delay)
-  to = @list.partition_point(stair => stair.scale <= scale)
+  to = @list.partition_point(stair => stair.sharpness <= sharpness)
   @list.remove_range(from, to)
-  @list.insert(from, Stair { delay, scale })
+  @list.insert(from, Stair { delay, sharpness })
   true
 }
