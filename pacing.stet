@@ -6,6 +6,7 @@ pub module
 import ./core/budget
 import ./core/course { Trial }
 import ./core/fast
+import ./core/figures
 import ./core/front
 import ./core/grid
 import ./core/plain
@@ -22,6 +23,8 @@ pub type Frame = trace.Frame
 pub type Rule = rule.Rule
 pub type Grid = grid.Grid
 pub type Ties = front.Ties
+pub type Steps = figures.Steps
+pub type StepSize = figures.StepSize
 pub type Budget = budget.Budget
 
 // The ranges of a Rule's fields.
@@ -79,7 +82,7 @@ pub fn try_rules(
   // Just the rules that nothing beats are kept.
   claim if succeeds {
     every at in 0..rules.size {
-      result.kept.has(at) == not front.is_beaten(result.scores[at], result.scores, ties)
+      result.kept.has(at) == not front.is_beaten(result.scores[at], result.scores, ties, device)
     }
   }
 
@@ -96,7 +99,7 @@ pub fn try_rules(
   }
 
   scores = fast.scores(traces, device, rules)
-  kept = front.unbeaten(scores, ties)
+  kept = front.unbeaten(scores, ties, device)
   Outcome { scores, kept }
 }
 
@@ -126,7 +129,7 @@ pub fn try_budget(
 
   // A budget changes no score, no kept rule and no refusal.
   claim if succeeds { plain.are_totals(result.scores, traces, device, rules) }
-  claim if succeeds { result.kept == front.unbeaten(result.scores, ties) }
+  claim if succeeds { result.kept == front.unbeaten(result.scores, ties, device) }
   claim fails == plain.cannot_score(traces, device, rules)
   claim if fails :no_frames { plain.lack_frames(traces) }
   claim if fails :too_long { plain.are_too_long(traces, device, rules) }
@@ -147,7 +150,7 @@ pub fn try_budget(
       if question.is_within(rules[at]) {
         result.shortlist.has(at) == not any other in 0..rules.size {
           question.is_within(rules[other])
-            and front.outdoes(result.scores[other], result.scores[at], ties)
+            and front.outdoes(result.scores[other], result.scores[at], ties, device)
         }
       }
     }
@@ -157,7 +160,7 @@ pub fn try_budget(
 
   Outcome { scores, kept } = try_rules(traces, device, rules, ties)
   verdicts.Verdicts { breaches, rules_meeting } = verdicts.judge(traces, device, rules, budget)
-  best = shortlist.of(scores, breaches, ties)
+  best = shortlist.of(scores, breaches, ties, device)
   BudgetOutcome { scores, kept, shortlist: best, breaches, rules_meeting }
 }
 

@@ -239,3 +239,81 @@ test "a shortlist is what trying just the rules within budget would keep" (ties:
   kept = try_rules(traces, device, within.map(at => rules[at]), ties).kept
   expect outcome.shortlist.sorted() == kept.map(place => within[place])
 }
+
+fn kept_by(steps: Steps, rules: [Rule], traces: [List<Frame>] = [heavy]) -> List<Size> {
+  try_rules(traces, prompt, rules, ties: :round(steps)).kept
+}
+
+test "an advantage that's rounded away doesn't keep a rule" {
+  expect kept_by(Steps { sharpness_percent: 20 }, [rule_b, rule_a, rule_b]) == [0, 2]
+  expect kept_by(Steps { sharpness_percent: 10 }, [rule_b, rule_a, rule_b]) == [0, 1, 2]
+}
+
+test "a figure that's exactly a step isn't rounded away" {
+  rules = [rule_a, rule_b]
+  expect kept_by(Steps { repeats_per_1000: 376, delay_us: 12_001 }, rules) == [0]
+  expect kept_by(Steps { repeats_per_1000: 375, delay_us: 12_001 }, rules) == [0, 1]
+  expect kept_by(Steps { repeats_per_1000: 376, delay_us: 12_000 }, rules) == [0, 1]
+
+  huge = each(4_000_000_000, Int.max_value())
+  expect kept_by(Steps { repeats_per_1000: huge, delay_us: huge }, rules) == [0]
+}
+
+test "with every step left out, it's as when ties are dropped" {
+  rules = [rule_a, rule_b, rule_c, rule_d, rule_b]
+  expect kept_by(Steps {}, rules) == [0, 1, 4]
+  expect try_rules([heavy], prompt, rules, ties: :drop).kept == [0, 1, 4]
+}
+
+test "what's rounded is the figure over all the traces" {
+  expect kept_by(Steps { sharpness_percent: 1 }, [rule_a, rule_b], [light, heavy]) == [1]
+  expect kept_by(Steps { sharpness_percent: 1 }, [rule_a, rule_b]) == [0, 1]
+}
+
+test "a budget's limits are judged on figures that aren't rounded" {
+  (rules, ties) = ([rule_a, rule_b], Ties.round(Steps { sharpness_percent: 20 }))
+  outcome = try_budget([heavy], prompt, rules, Budget { lowest_sharpness_percent: 90 }, ties)
+  expect outcome.kept == [1] and outcome.breaches == [none, out_on(0, Broken { sharpness: true })]
+  expect outcome.shortlist == [0] and outcome.rules_meeting == [1]
+  expect try_budget([heavy], prompt, rules, Budget {}, ties).shortlist == [1]
+}
+
+test "steps leave both lists in their usual orders" {
+  steps = Steps { repeats_per_1000: 1, delay_us: 1_000, sharpness_percent: 1 }
+  outcome = try_budget([heavy], prompt, [rule_d, rule_b, rule_a], Budget {}, ties: :round(steps))
+  expect outcome.kept == [1, 2] and outcome.shortlist == [2, 1]
+
+  // These all round alike, and the shortlist still goes by their exact sharpness.
+  alike = Ties.round(Steps { sharpness_percent: 50 })
+  expect try_budget([heavy], prompt, [rule_d, rule_c, rule_b], Budget {}, alike).shortlist
+    == [2, 1, 0]
+}
+
+// This is the open question in NOTES.md.
+test "a rule that's worse on all three measures is dropped, even if they all round alike" {
+  // It swings between scales 64 and 32, so it misses as often as A does, and blurs more than B.
+  swinger = Rule { ..rule_a, drop_step: 32, raise_step: 32 }
+  ties = Ties.round(Steps { repeats_per_1000: 1_000, delay_us: 16_000, sharpness_percent: 50 })
+  outcome = try_budget([heavy], prompt, [swinger, rule_b, rule_d], Budget {}, ties)
+  expect outcome.scores[0] == Score { ..outcome.scores[0], repeats: 3, total_scale: 384 }
+
+  // D is blurrier still, but it ties with B on the other two measures.
+  expect outcome.kept == [1, 2] and outcome.shortlist == [1, 2]
+}
+
+test "steps change no refusal, and take a trial with no rules" {
+  ties = Ties.round(Steps { delay_us: 1 })
+  traces: List<List<Frame>> = each([], [light, []])
+  expect try_rules(traces, prompt, [rule_a], ties) fails :no_frames
+  expect try_budget(traces, prompt, [rule_a], Budget {}, ties) fails :no_frames
+  expect try_rules([heavy], prompt, [], ties) == Outcome { scores: [], kept: [] }
+}
+
+test "the slowest frames' figures can be rounded, at the lowest rate and the highest" {
+  device = Device { ..prompt, refresh_millihertz: each(1_000, u32.max_value()) }
+  frames = List.filled(8, Frame { cpu_us: u32.max_value(), gpu_us: u32.max_value() })
+  rules = [Rule { queue: 1, lowest: 64 }, Rule { queue: 4, lowest: 64 }, Rule { queue: 1 }]
+  steps = Steps { repeats_per_1000: 1, delay_us: 1, sharpness_percent: 1 }
+  expect try_rules([frames], device, rules, ties: :round(steps))
+    == try_rules([frames], device, rules, ties: :drop)
+}

@@ -5,7 +5,8 @@
 //     odd_loads FIRST_SEED COUNT
 
 import pacing {
-  Budget, Device, Frame, Grid, Patience, QueueLength, Rule, Scale, Smoothing, Step, Ties,
+  Budget, Device, Frame, Grid, Patience, QueueLength, Rule, Scale, Smoothing, Step, StepSize, Steps,
+  Ties,
 }
 import parallel
 import random { Rng }
@@ -130,6 +131,23 @@ fn any_budget(edit rng: Rng, device: Device) -> Budget {
   }
 }
 
+fn any_step(edit rng: Rng, usual: Int) -> StepSize? {
+  if rng.chance(0.25) { return none }
+  drawn = 1 + rng.below(usual)
+  StepSize(one_of(edit rng, [drawn, drawn, drawn, 1, 1, Int.max_value()]))
+}
+
+fn any_steps(edit rng: Rng, device: Device) -> Steps {
+  Steps {
+    repeats_per_1000: any_step(edit rng, 200),
+    delay_us: any_step(edit rng, refresh_us(device.refresh_millihertz)),
+    sharpness_percent: any_step(edit rng, 20),
+  }
+}
+
+// Comparing every pair of more rules than this would be slow.
+const most_compared = 1_000
+
 fn outcomes_agree(seed: Int) -> Bool {
   var rng = random.new(seed)
   device = any_device(edit rng)
@@ -143,13 +161,27 @@ fn outcomes_agree(seed: Int) -> Bool {
     any_frames(edit rng, size, device)
   })
 
-  ties = Ties.all[rng.below(2)]
+  exact: Ties = if rng.below(2) == 0 { :keep } else { :drop }
   budget = any_budget(edit rng, device)
+  choices: List<Ties> = [exact, :round(any_steps(edit rng, device))]
   records = parallel.map(rules, rule => reference.record(traces, device, rule, budget))
-  judged = pacing.try_budget(traces, device, rules, budget, ties)
-  pacing.try_rules(traces, device, rules, ties).scores == records.map(it => it.total)
-    and judged.breaches == records.map(it => it.breach)
-    and judged.rules_meeting == reference.rules_meeting(records, traces.size)
+  choices.all(ties => {
+    judged = pacing.try_budget(traces, device, rules, budget, ties)
+    pacing.try_rules(traces, device, rules, ties).scores == records.map(it => it.total)
+      and judged.breaches == records.map(it => it.breach)
+      and judged.rules_meeting == reference.rules_meeting(records, traces.size)
+      and (rules.size > most_compared or lists_agree(judged, records, ties, device))
+  })
+}
+
+fn lists_agree(
+  judged: pacing.BudgetOutcome,
+  records: [reference.Record],
+  ties: Ties,
+  device: Device,
+) -> Bool {
+  judged.kept == reference.unbeaten(records.map(it => it.total), ties, device)
+    and judged.shortlist == reference.shortlist(records, ties, device)
 }
 
 fn main() -> u8 {
@@ -162,7 +194,7 @@ fn main() -> u8 {
     // This comes first, so that a panic's seed is known too.
     Log.line("seed {seed}")
     if not outcomes_agree(seed) {
-      Log.line("the scores or the verdicts differ from the timelines'")
+      Log.line("the scores, the verdicts or the lists differ from the timelines'")
       return 1
     }
   }

@@ -1,7 +1,7 @@
 // Works out what the trials should return, from timelines and by comparing every pair of scores. It
 // runs none of the fast version's code.
 
-import pacing { Breach, Broken, Budget, BudgetOutcome, Device, Frame, Rule, Score }
+import pacing { Breach, Broken, Budget, BudgetOutcome, Device, Frame, Rule, Score, Steps, Ties }
 import parallel
 
 pub fn score(traces: [List<Frame>], device: Device, rule: Rule) -> Score {
@@ -60,16 +60,10 @@ pub fn outcome(
 ) -> BudgetOutcome {
   records = parallel.map(rules, rule => record(traces, device, rule, budget))
   scores = records.map(it => it.total)
-  all = List<Size>.filled_by(rules.size, at => at)
-  shortlist = unbeaten(all.filter(at => records[at].breach is none), scores).sorted_by(at => {
-    own = scores[at]
-    (-own.total_scale, own.repeats, own.total_delay, own.pulsing)
-  })
-
   BudgetOutcome {
     scores,
-    kept: unbeaten(all, scores),
-    shortlist,
+    kept: unbeaten(scores, :keep, device),
+    shortlist: shortlist(records, :keep, device),
     breaches: records.map(it => it.breach),
     rules_meeting: rules_meeting(records, traces.size),
   }
@@ -79,10 +73,43 @@ pub fn rules_meeting(records: [Record], traces: Size) -> List<Size> {
   List<Size>.filled_by(traces, at => records.count(it => it.meets[at]))
 }
 
-fn unbeaten(among: [Size], scores: [Score]) -> List<Size> {
-  among.filter(at => not among.any(other => beats(scores[other], scores[at])))
+pub fn shortlist(records: [Record], ties: Ties, device: Device) -> List<Size> {
+  within = List<Size>.filled_by(records.size, at => at).filter(at => records[at].breach is none)
+  places = unbeaten(within.map(at => records[at].total), ties, device)
+  places.map(place => within[place]).sorted_by(at => {
+    own = records[at].total
+    (-own.total_scale, own.repeats, own.total_delay, own.pulsing)
+  })
 }
 
-fn beats(a: Score, b: Score) -> Bool {
+pub fn unbeaten(scores: [Score], ties: Ties, device: Device) -> List<Size> {
+  steps = if ties is :round(given) { given } else { Steps {} }
+  figures = scores.map(own => rounded(own, steps, device))
+  List<Size>.filled_by(scores.size, at => at).filter(at => {
+    not scores.any(other => is_better_on_all(other, scores[at]))
+      and (ties is :keep or not figures.any(other => is_ahead(other, figures[at])))
+  })
+}
+
+fn is_better_on_all(a: Score, b: Score) -> Bool {
   a.repeats < b.repeats and a.total_delay < b.total_delay and a.total_scale > b.total_scale
+}
+
+// Each is a number of whole steps, or the total if there's no step.
+type Rounded { repeats: i128, delay: i128, sharpness: i128 }
+
+fn rounded(own: Score, steps: Steps, device: Device) -> Rounded {
+  divisor = i128(own.frames) * pacing.ticks_per_refresh * device.refresh_millihertz
+  repeats = i128(own.repeats) * 1_000 / own.frames
+  delay_us = i128(own.total_delay) * 1_000_000_000 / divisor
+  percent = i128(own.total_scale) * 100 / (64 * own.frames)
+  Rounded {
+    repeats: steps.repeats_per_1000.map(step => repeats / step) else own.repeats,
+    delay: steps.delay_us.map(step => delay_us / step) else own.total_delay,
+    sharpness: steps.sharpness_percent.map(step => percent / step) else own.total_scale,
+  }
+}
+
+fn is_ahead(a: Rounded, b: Rounded) -> Bool {
+  a != b and a.repeats <= b.repeats and a.delay <= b.delay and a.sharpness >= b.sharpness
 }

@@ -1,35 +1,50 @@
 // Picks out the scores that no other beats on all three measures.
 
-import ./figures { Figures }
+import ./figures { Figures, Steps, is_no_worse }
 import ./score { Score }
+import ./trace { Device }
 
 // What it takes to beat a score.
 // - `keep`: being better on all three measures, so a tie on any one keeps a rule in.
 // - `drop`: being better on one and no worse on the others. This leaves far fewer rules.
-pub type Ties = keep | drop
+// - `round`: the same, once the figures have been rounded down by these steps. Being better on all
+//   three measures is still enough, however they round.
+pub type Ties = keep | drop | round(Steps)
 
 // This is written apart from `unbeaten`, so that one slip can't change both.
-pub spec fn is_beaten(score: Score, scores: [Score], ties: Ties) -> Bool {
-  any other in scores { outdoes(other, score, ties) }
+pub spec fn is_beaten(score: Score, scores: [Score], ties: Ties, device: Device) -> Bool {
+  any other in scores { outdoes(other, score, ties, device) }
 }
 
-pub spec fn outdoes(a: Score, b: Score, ties: Ties) -> Bool {
+pub spec fn outdoes(a: Score, b: Score, ties: Ties, device: Device) -> Bool {
   fewer_repeats = b.repeats - a.repeats
   less_delay = b.total_delay - a.total_delay
   sharper = a.total_scale - b.total_scale
   least = min(fewer_repeats, min(less_delay, sharper))
-  least > 0 or (ties is :drop and least == 0 and fewer_repeats + less_delay + sharper > 0)
+  least > 0 or match ties {
+    :keep => false
+    :drop => least == 0 and fewer_repeats + less_delay + sharper > 0
+    :round(steps) => is_no_worse(a, b, steps, device) and not is_no_worse(b, a, steps, device)
+  }
 }
 
 // Returns the indexes of the scores that no other beats, in order.
-pub fn unbeaten(scores: [Score], ties: Ties = :keep) -> List<Size> {
+pub fn unbeaten(scores: [Score], ties: Ties, device: Device) -> List<Size> {
   require scores.all(each => each.frames == scores[0].frames)
 
   claim every at in result { at < scores.size }
   claim every later in 1..result.size { result[later - 1] < result[later] }
-  claim every at in 0..scores.size { result.has(at) == not is_beaten(scores[at], scores, ties) }
+  claim every at in 0..scores.size {
+    result.has(at) == not is_beaten(scores[at], scores, ties, device)
+  }
 
-  indexes_of(unsurpassed(scores.map(score => Figures.exact(score)), drops_ties: ties is :drop))
+  exactly = unsurpassed(scores.map(score => Figures.exact(score)), drops_ties: ties is :drop)
+  :round(steps) = ties else return indexes_of(exactly)
+
+  // Rounding alone would keep a score that's worse on all three than one that it rounds alike with.
+  roughly =
+    unsurpassed(scores.map(score => Figures.rounded(score, steps, device)), drops_ties: true)
+  indexes_of(List.filled_by(scores.size, at => exactly[at] and roughly[at]))
 }
 
 spec fn is_surpassed(own: Figures, rivals: [Figures], drops_ties: Bool) -> Bool {

@@ -2,34 +2,35 @@
 
 import ./front { Ties, outdoes }
 import ./score { Score }
+import ./trace { Device }
 import ./verdicts { Breach }
 
 // Returns the indexes of the rules that have no breach, and that no other such rule beats.
-pub fn of(scores: [Score], breaches: [Breach?], ties: Ties) -> List<Size> {
+pub fn of(scores: [Score], breaches: [Breach?], ties: Ties, device: Device) -> List<Size> {
   require breaches.size == scores.size
 
   claim every at in result { at < scores.size }
   claim every at in 0..scores.size {
     result.has(at)
       == (breaches[at] is none and not any other in 0..scores.size {
-        breaches[other] is none and outdoes(scores[other], scores[at], ties)
+        breaches[other] is none and outdoes(scores[other], scores[at], ties, device)
       })
   }
 
   claim is_in_order(result, scores)
 
   within = front.indexes_of(breaches.map(breach => breach is none))
-  sharpest_first(unbeaten_among(within, scores, ties), scores)
+  sharpest_first(unbeaten_among(within, scores, ties, device), scores)
 }
 
-fn unbeaten_among(chosen: [Size], scores: [Score], ties: Ties) -> List<Size> {
+fn unbeaten_among(chosen: [Size], scores: [Score], ties: Ties, device: Device) -> List<Size> {
   proved require is_rising(chosen) and every at in chosen { at < scores.size }
   claim is_rising(result) and every at in result { chosen.has(at) }
   claim every at in chosen {
-    result.has(at) == not any other in chosen { outdoes(scores[other], scores[at], ties) }
+    result.has(at) == not any other in chosen { outdoes(scores[other], scores[at], ties, device) }
   }
 
-  places = front.unbeaten(chosen.map(at => scores[at]), ties)
+  places = front.unbeaten(chosen.map(at => scores[at]), ties, device)
   places.map(place => chosen[place])
 }
 

@@ -1,6 +1,7 @@
 #!/bin/sh
 # Runs the built vector code on drawn loads, with and without AVX-512, and compares every score and
-# verdict with the plain version's. To search further, run tmp/odd-loads with other seeds.
+# verdict with the plain version's, with steps and without. For up to 1,000 rules it compares both
+# lists too. To search further, run tmp/odd-loads with other seeds.
 set -e
 mkdir -p tmp
 stet build bench/odd_loads.stet -o tmp/odd-loads
