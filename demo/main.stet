@@ -1,11 +1,11 @@
 // Tries 5,184 rules on a 60 Hz console, and prints the ones that no other beats, and then a
-// shortlist of those that meet a sample budget.
+// shortlist of those that meet a sample budget. Both lists compare rounded figures.
 //
 // Each argument is a CSV file with the columns cpu_us and gpu_us. With none, it makes up a game.
 
 import csv
 import io
-import pacing { Budget, BudgetOutcome, Device, Frame, Grid, Rule, Score }
+import pacing { Budget, BudgetOutcome, Device, Frame, Grid, Rule, Score, Steps }
 import random
 
 data Row { cpu_us: u32, gpu_us: u32 }
@@ -25,6 +25,21 @@ const grid = Grid {
   raise_step: [1, 4],
   patience: [2, 8, 30],
 }
+
+const repeats_step = 1
+const delay_step_us = 1_000
+const sharpness_step = 1
+
+const steps = Steps {
+  repeats_per_1000: repeats_step,
+  delay_us: delay_step_us,
+  sharpness_percent: sharpness_step,
+}
+
+const steps_text: Text =
+  "Rules are compared in steps of {repeats_step.with_noun("repeat", "repeats")} "
+    + "for each 1,000 frames, {delay_step_us.with_commas()} microseconds of delay and "
+    + "{sharpness_step}% sharpness."
 
 const most_repeats = 10
 const most_pulsing = 100
@@ -112,8 +127,9 @@ fn main() {
   traces = if paths.is_empty() { [made_up_game()] } else { paths.map(path => read_trace("{path}")) }
   names: List<Text> = if paths.is_empty() { ["the made-up game"] } else { paths.map(it => "{it}") }
   rules = grid.rules()
-  outcome = pacing.try_budget(traces, device, rules, budget, ties: :drop)
+  outcome = pacing.try_budget(traces, device, rules, budget, ties: :round(steps))
 
+  Console.print(steps_text)
   Console.print("Kept {outcome.kept.size} of {rules.size} rules.")
   Console.print(heading)
   for at in outcome.kept.sorted_by(at => (rules[at].queue, outcome.scores[at].repeats)) {

@@ -1,9 +1,12 @@
 #!/bin/sh
-# Runs the built demo, which has to print a shortlist, and to name any file that it can't use.
+# Runs the built demo, which has to print its steps and a shortlist, and to name any file that it
+# can't use.
 set -e
 mkdir -p tmp/traces
 stet build demo/main.stet -o tmp/demo
-tmp/demo | grep '^Shortlisted [1-9]'
+tmp/demo >tmp/demo.log
+grep 'steps of 1 repeat for each 1,000 frames, 1,000 microseconds of delay and 1% sharp' tmp/demo.log
+grep '^Shortlisted [1-9]' tmp/demo.log
 
 cd tmp/traces
 printf 'cpu_us,gpu_us\n4000,9000\n' >good.csv
