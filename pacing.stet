@@ -6,7 +6,7 @@ pub module
 import ./core/budget
 import ./core/course { Trial }
 import ./core/fast
-import ./core/figures
+import ./core/figures { is_no_worse }
 import ./core/front
 import ./core/grid
 import ./core/plain
@@ -98,6 +98,13 @@ pub fn try_rules(
     }
   }
 
+  // With steps, whichever rule you'd hoped for, a kept one is no worse on any rounded figure.
+  claim if succeeds and ties is :round(steps) {
+    every own in result.scores {
+      any at in result.kept { is_no_worse(result.scores[at], own, steps, device) }
+    }
+  }
+
   scores = fast.scores(traces, device, rules)
   kept = front.unbeaten(scores, ties, device)
   Outcome { scores, kept }
@@ -151,6 +158,18 @@ pub fn try_budget(
         result.shortlist.has(at) == not any other in 0..rules.size {
           question.is_within(rules[other])
             and front.outdoes(result.scores[other], result.scores[at], ties, device)
+        }
+      }
+    }
+  }
+
+  // With steps, the shortlist has a rule that's no worse on any rounded figure than each rule
+  // within budget.
+  claim if succeeds and ties is :round(steps) {
+    every own in 0..rules.size {
+      if question.is_within(rules[own]) {
+        any at in result.shortlist {
+          is_no_worse(result.scores[at], result.scores[own], steps, device)
         }
       }
     }

@@ -125,6 +125,23 @@ pub fn budget_changes_nothing(
   with_budget.scores == without.scores and with_budget.kept == without.kept
 }
 
+// The choice about ties, with any steps, changes no score, no breach and no trace's count.
+pub fn ties_change_only_the_lists(
+  traces: [List<Frame>],
+  device: Device,
+  rules: [Rule],
+  budget: Budget,
+  ties: Ties,
+) -> Bool {
+  claim if succeeds { result }
+
+  chosen = pacing.try_budget(traces, device, rules, budget, ties)
+  usual = pacing.try_budget(traces, device, rules, budget)
+  chosen.scores == usual.scores
+    and chosen.breaches == usual.breaches
+    and chosen.rules_meeting == usual.rules_meeting
+}
+
 // Whoever ships a shortlisted rule, and looks at its timeline on any of the traces, finds that it
 // breaks no limit.
 pub fn shortlisted_timeline_meets_budget(

@@ -55,6 +55,25 @@ pub spec fn is_no_worse(a: Score, b: Score, steps: Steps, device: Device) -> Boo
     and rounded_sharpness(a, steps) >= rounded_sharpness(b, steps)
 }
 
+// Rounding can hide an advantage, but never turns it around.
+pub proof fn rounding_keeps_order(a: Score, b: Score, steps: Steps, device: Device) {
+  require a.frames == b.frames
+  claim if a.repeats <= b.repeats
+      and a.total_delay <= b.total_delay
+      and a.total_scale >= b.total_scale {
+    is_no_worse(a, b, steps, device)
+  }
+
+  if steps.delay_us is some(step) {
+    per = a.frames * 16_384 * Int(device.refresh_millihertz)
+    round_down_keeps_order(1_000_000_000 * a.total_delay, 1_000_000_000 * b.total_delay, per, step)
+  }
+}
+
+proof fn round_down_keeps_order(less: Int, more: Int, per: Int, step: StepSize) {
+  claim if less <= more { round_down(less, per, step) <= round_down(more, per, step) }
+}
+
 spec fn rounded_repeats(own: Score, steps: Steps) -> Int {
   step = steps.repeats_per_1000 else return own.repeats
   round_down(1_000 * own.repeats, own.frames, step)
@@ -73,7 +92,9 @@ spec fn rounded_sharpness(own: Score, steps: Steps) -> Int {
 
 // The greatest multiple of the step that's at most `amount` over `per`.
 spec fn round_down(amount: Int, per: Int, step: StepSize) -> Int {
-  claim if per > 0 { result * per <= amount < (result + step) * per }
+  claim if per > 0 {
+    result * per <= amount < (result + step) * per and result % step == 0
+  }
 
   if per > 0 { amount.floor_div(per).floor_div(step) * step } else { 0 }
 }

@@ -38,13 +38,50 @@ pub fn unbeaten(scores: [Score], ties: Ties, device: Device) -> List<Size> {
     result.has(at) == not is_beaten(scores[at], scores, ties, device)
   }
 
+  claim if ties is :round(steps) {
+    every own in scores {
+      any at in result { is_no_worse(scores[at], own, steps, device) }
+    }
+  }
+
   exactly = unsurpassed(scores.map(score => Figures.exact(score)), drops_ties: ties is :drop)
   :round(steps) = ties else return indexes_of(exactly)
 
   // Rounding alone would keep a score that's worse on all three than one that it rounds alike with.
   roughly =
     unsurpassed(scores.map(score => Figures.rounded(score, steps, device)), drops_ties: true)
+  prove every at in 0..scores.size { has_stand_in(at, scores, scores.size, steps, device) } by {
+    finds_stand_in(at, scores, scores.size, steps, device)
+  }
+
   indexes_of(List.filled_by(scores.size, at => exactly[at] and roughly[at]))
+}
+
+// Some score is no worse than this one on any rounded figure, and none of the first few beats it.
+spec fn has_stand_in(at: Size, scores: [Score], first: Size, steps: Steps, device: Device) -> Bool {
+  at < scores.size and first <= scores.size and any best in 0..scores.size {
+    is_no_worse(scores[best], scores[at], steps, device) and every other in 0..first {
+      not outdoes(scores[other], scores[best], :round(steps), device)
+    }
+  }
+}
+
+// If the next score beats the stand-in, it takes over. No earlier one can beat it, or that would
+// have beaten the stand-in too.
+proof fn finds_stand_in(at: Size, scores: [Score], first: Size, steps: Steps, device: Device) {
+  require at < scores.size, first <= scores.size
+  require every each in scores { each.frames == scores[0].frames }
+  claim has_stand_in(at, scores, first, steps, device)
+
+  prove every a in scores {
+    every b in scores {
+      if outdoes(a, b, :keep, device) { is_no_worse(a, b, steps, device) }
+    }
+  } by {
+    figures.rounding_keeps_order(a, b, steps, device)
+  }
+
+  if first > 0 { finds_stand_in(at, scores, first - 1, steps, device) }
 }
 
 spec fn is_surpassed(own: Figures, rivals: [Figures], drops_ties: Bool) -> Bool {

@@ -1,5 +1,6 @@
 // Picks out the best of the rules that are within budget, and puts them in order.
 
+import ./figures { is_no_worse }
 import ./front { Ties, outdoes }
 import ./score { Score }
 import ./trace { Device }
@@ -17,6 +18,14 @@ pub fn of(scores: [Score], breaches: [Breach?], ties: Ties, device: Device) -> L
       })
   }
 
+  claim if ties is :round(steps) {
+    every own in 0..scores.size {
+      if breaches[own] is none {
+        any at in result { is_no_worse(scores[at], scores[own], steps, device) }
+      }
+    }
+  }
+
   claim is_in_order(result, scores)
 
   within = front.indexes_of(breaches.map(breach => breach is none))
@@ -28,6 +37,12 @@ fn unbeaten_among(chosen: [Size], scores: [Score], ties: Ties, device: Device) -
   claim is_rising(result) and every at in result { chosen.has(at) }
   claim every at in chosen {
     result.has(at) == not any other in chosen { outdoes(scores[other], scores[at], ties, device) }
+  }
+
+  claim if ties is :round(steps) {
+    every own in chosen {
+      any at in result { is_no_worse(scores[at], scores[own], steps, device) }
+    }
   }
 
   places = front.unbeaten(chosen.map(at => scores[at]), ties, device)
