@@ -53,17 +53,45 @@ it, and any limit may be left out.
 | `longest_delay_us` | The average delay, in microseconds |
 | `lowest_sharpness_percent` | The average sharpness |
 
+## Ignoring advantages too small to see
+Any advantage keeps a rule on a list, however small it is. To count only those that a player might
+notice, give either trial a step for each measure:
+
+```stet fragment
+steps = pacing.Steps { repeats_per_1000: 1, delay_us: 1_000, sharpness_percent: 1 }
+outcome = pacing.try_budget(traces, device, rules, budget, ties: :round(steps))
+```
+
+The three figures are repeats for each 1,000 frames, average delay in microseconds and average
+sharpness in percent. Each is worked out exactly from a rule's totals over all the traces, and then
+rounded down to a multiple of its step. A step is a whole number of at least 1, and a measure with no
+step stays exact. In the demo, these steps cut the kept rules from 198 to 62, and the shortlist from
+43 to 18.
+
+| `ties` | A rule is beaten when another is |
+|-|-|
+| `:keep`, the default | Better on all three measures |
+| `:drop` | Better on one, and no worse on the other two |
+| `:round(steps)` | Better on one rounded figure and no worse on the other two, or else better on all three before they're rounded |
+
+- Steps only change which rules are on the two lists. Scores, a budget's limits and the shortlist's
+  order stay exact. The shortlist's first rule may be less than a step short of the sharpest that's
+  within budget.
+- A step isn't a margin. With a step of 1, 95.9% ties with 95.0%, but 95.0% is better than 94.9%.
+- Rules that round alike stay together, unless one is better on all three exact measures. So steps
+  that are too coarse can make a list longer than `:drop` does.
+
 ## The calls
 | Call | What it does |
 |-|-|
-| `try_rules(traces, device, rules)` | Returns each rule's total score over the traces, and the indexes of the kept rules. A rule is dropped only if another is better on all three measures. With `ties: :drop`, better on one and no worse on the others is enough, which leaves far fewer. |
+| `try_rules(traces, device, rules)` | Returns each rule's total score over the traces, and the indexes of the kept rules. A rule is dropped only if another is better on all three measures. With `ties: :drop`, better on one and no worse on the others is enough, which leaves far fewer. With `ties: :round(steps)`, that goes by rounded figures. |
 | `try_budget(traces, device, rules, budget)` | Returns the same `scores` and `kept`, and also `shortlist`, `breaches` and `rules_meeting`. The shortlist has the rules within budget that no other rule within budget beats, so it may have some that aren't kept. The sharpest comes first, and then it goes by repeats, delay, pulsing and the order given. It takes `ties` too. |
 | `Grid { … }.rules()` | Makes a rule from each combination of the values that you list. |
 | `timeline(frames, device, rule)` | Returns each frame's times and scale under one rule, to show why it scored as it did. |
 | `frame_at(timings, refresh)` | Says which frame of a timeline a refresh shows. |
 
 The demo tries 5,184 rules on a made-up game, or on CSV files with the columns `cpu_us` and `gpu_us`.
-It prints the kept rules, and then the shortlist under a sample budget:
+It prints the kept rules, and then the shortlist under a sample budget, with the steps above:
 
     stet build demo/main.stet -o tmp/demo
     tmp/demo [TRACE.csv …]
@@ -148,6 +176,8 @@ For `try_rules`, in the SIMD lanes or out of them:
   a rule that shares a replay gets what it would have got alone.
 - A rule is kept if and only if no other beats it, and the kept rules are listed once each, in order.
   Whatever is done about ties, no kept rule is worse than another on all three measures.
+- With steps, beating goes by exactly the rounded figures described above. For each rule that's
+  dropped, a kept one is no worse on any of them.
 - It fails just when there are no traces, one is empty or too long, or a total won't fit in 64 bits,
   and the reason that it gives is a true one. A trace is too long if its work, with a refresh more
   for each frame, comes to over 2^42 refreshes.
@@ -157,13 +187,16 @@ For `try_budget`:
 - A shortlisted rule's timeline breaks no limit on any trace. That's judged exactly, for any limits.
 - A rule within budget is on the shortlist if and only if no other within budget beats it. The
   shortlist has each once, in the order that's stated above.
+- With steps, for each rule within budget, the shortlist has one that's no worse on any rounded
+  figure. No choice about ties changes a score, a breach, a trace's count or whether a trial fails.
 - A rule has a breach just when it isn't within budget. The breach gives the first trace on which it
   breaks a limit, and just the limits that it breaks there.
 - Each trace's count is the number of rules that meet the budget on it.
 
 The claims are in pacing.stet, proved.stet, core/plain.stet and core/rule.stet, and core/budget.stet
-and core/verdicts.stet define their terms for a budget. Both versions are proved to follow one
-description of a replay, which is core/course.stet. The rest of the argument is in core/proofs/:
+and core/verdicts.stet define their terms for a budget. core/front.stet and core/figures.stet do that
+for beating and steps. Both versions are proved to follow one description of a replay, which is
+core/course.stet. The rest of the argument is in core/proofs/:
 
 | Files | What they show |
 |-|-|
@@ -177,7 +210,8 @@ description of a replay, which is core/course.stet. The rest of the argument is 
 The proofs don't follow the arithmetic that lays a grid's rules out in sheets. Instead every call
 checks that each rule's cell holds that rule, and that each link leads to the intended cell, which is
 an earlier one whose lowest scale is no higher. Indexes and sums that aren't proved safe are checked
-too, such as the 16-bit running totals. A bug there would be a panic, and not a wrong score.
+too, such as the 16-bit running totals, and that a rounded figure fits in 64 bits. A bug there would
+be a panic, and not a wrong score.
 
 ## What's only tested
 - That the calls end and never panic, and which reason a trial gives when both are true. The
