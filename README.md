@@ -75,8 +75,8 @@ step stays exact. In the demo, these steps cut the kept rules from 198 to 62, an
 | `:round(steps)` | Better on one rounded figure and no worse on the other two, or else better on all three before they're rounded |
 
 - Steps only change which rules are on the two lists. Scores, a budget's limits and the shortlist's
-  order stay exact. The shortlist's first rule may be less than a step short of the sharpest that's
-  within budget.
+  order stay exact. The shortlist's first rule may no longer be the sharpest within budget, but it
+  falls short by less than a step.
 - A step isn't a margin. With a step of 1, 95.9% ties with 95.0%, but 95.0% is better than 94.9%.
 - Rules that round alike stay together, unless one is better on all three exact measures. So steps
   that are too coarse can make a list longer than `:drop` does.
