@@ -122,6 +122,10 @@ has no part in which rule beats which.
 | `miss_step` | 8 | Drop by this when a frame missed its refresh |
 | `raise_below`, `raise_step`, `patience` | 80, 1, 8 | Rise by the step after this many reports in a row that leave the load below this percentage |
 
+A drop counts down from the reported frame's scale, and not from the current one, so late reports of
+one overload don't add up. If both drops apply, the larger is taken. A report that calls for a drop
+restarts the wait to rise, even if the load is light.
+
 ## Speed
 bench/library.stet tries a grid of 34,992 rules on 750,000 frames in one call. On an AMD EPYC with
 AVX-512, where AVX2 alone takes about twice as long:
@@ -155,43 +159,47 @@ To read the fast version, start at core/fast.stet, and go on to sheet.stet and r
 `stet doc FILE --code` prints a file without its claims and proofs.
 
 ## What's proved
-These hold for every call that returns or fails. For `timeline` and `frame_at`, the plain version:
+All of this is about the replay that's described above, in which times are rounded up to ticks. With
+exact times, a rule could score differently. It's also only tested that a call ends and doesn't panic.
+
+For `timeline` and `frame_at`, which are the *plain version* and replay one rule without SIMD:
 - From the first frame's appearance on, every refresh shows exactly one frame.
 - Frames appear in order, and never before their work is done. Each takes the first free refresh that
   it's ready for, and the queue never holds more than the rule allows.
-- Rounding to ticks never gives a frame or a report fewer microseconds than you asked for.
+- Rounding to ticks never makes a frame's work or its feedback quicker than the time that you gave.
 - A frame starts as soon as the processor is free and the queue has room, and its graphics work
   starts as soon as it can.
 - A frame's scale is the rule's answer to just those reports that had arrived when the frame started.
   It's never below the rule's lowest.
-- A rule answers a report as the table of its fields says. It only blurs the picture after a miss or
-  under a heavy load, and only sharpens it under a light one. The load never settles above a steady
-  graphics time, or as much as a 64th of a refresh below it.
+- A rule answers a report as the table of its fields and the paragraph under it say. It only lowers
+  the scale for a miss or a heavy load, and only raises it for a light load.
+- Under a steady graphics time, the load settles at that time, or less than a 64th of a refresh below.
 
-For `try_rules`, in the SIMD lanes or out of them:
-- Each rule's score is exactly the plain version's. It's the total over that rule's timelines, one for
-  each trace, so the points above hold for what it counts. Its repeats are just the refreshes that
-  show no new frame, and its delay and scale are the sums over the frames. Its pulsing is just the
-  rises from each frame's scale to the next's. No sum that's counted has wrapped, and
-  a rule that shares a replay gets what it would have got alone.
-- A rule is kept if and only if no other beats it, and the kept rules are listed once each, in order.
-  Whatever is done about ties, no kept rule is worse than another on all three measures.
-- With steps, beating goes by exactly the rounded figures described above. For each rule that's
-  dropped, a kept one is no worse on any of them.
-- It fails just when there are no traces, one is empty or too long, or a total won't fit in 64 bits,
-  and the reason that it gives is a true one. A trace is too long if its work, with a refresh more
+For `try_rules`:
+- Each rule's score is exactly the total over its timelines, one for each trace, whatever other rules
+  are tried with it. So the points above hold for what it counts.
+- Its repeats are the refreshes that show no new frame, between a trace's first frame and its last.
+  The wait for the first frame isn't one. Its delay and scale are the sums over the frames, and its
+  pulsing is the sum of the rises from each frame's scale to the next's.
+- A rule is kept if and only if no other beats it, as the table of `ties` says. The kept rules are
+  listed once each, in the order given. No kept rule is ever worse than another on all three measures.
+- With steps, for each rule that's dropped, there's a kept one that's no worse on any rounded figure.
+- It fails only if there are no traces, one is empty or too long, or a total won't fit in 64 bits.
+  It always fails then, and gives a true reason. A trace is too long if its work, with a refresh more
   for each frame, comes to over 2^42 refreshes.
 
 For `try_budget`:
 - Its scores and kept rules are those of `try_rules`. It fails just when that does, for a true reason.
-- A shortlisted rule's timeline breaks no limit on any trace. That's judged exactly, for any limits.
+- A shortlisted rule's timeline breaks no limit on any trace. Each limit is on a whole trace's
+  average, so a single frame or a short stretch may be far worse.
 - A rule within budget is on the shortlist if and only if no other within budget beats it. The
-  shortlist has each once, in the order that's stated above.
+  shortlist has each once, in the order that's given under "The calls".
 - With steps, for each rule within budget, the shortlist has one that's no worse on any rounded
-  figure. No choice about ties changes a score, a breach, a trace's count or whether a trial fails.
+  figure.
 - A rule has a breach just when it isn't within budget. The breach gives the first trace on which it
   breaks a limit, and just the limits that it breaks there.
-- Each trace's count is the number of rules that meet the budget on it.
+- Each count in `rules_meeting` is the number of rules that meet the budget on that trace.
+- No choice about ties changes a score, a breach, one of those counts or whether a trial fails.
 
 The claims are in pacing.stet, proved.stet, core/plain.stet and core/rule.stet, and core/budget.stet
 and core/verdicts.stet define their terms for a budget. core/front.stet and core/figures.stet do that
