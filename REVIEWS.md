@@ -37,3 +37,44 @@ The docs name each of these, so none is a bug, but each could hurt a user. The w
 5. **A hitch in a trace's first frame causes no repeats.** At 62.5 Hz with a queue of 1, a clip of 600
    light frames meets a limit of 0 repeats if its first frame takes 2 s. If its second does, it has
    125. So where a capture is cut into clips can change a verdict.
+
+## 2027-01-09, at 0746160: no bug found
+This looked where the review above didn't. Tried:
+- Other builds of bench/odd_loads.stet, on about 1,300 new seeds: development, debug, `--min`, a small
+  stack, one and three cores, and Wasm. All agreed, as did six seeds in JavaScript, which is far
+  slower. Node 22's own WASI host crashed once, but not with `--no-turbo-fast-api-calls`, and a
+  hand-written host didn't either. ARM, Mac and Windows weren't tried, for lack of their runtimes.
+- The README's example in another project, through `stet run`, `stet test` and `stet release`.
+- Trials that were canceled, stopped by a limit on time or memory and then run again, or called
+  inside a parallel loop. Each gave the usual answer, or reported the stop.
+- A patience of up to 65,535 on 400,000 frames, in both widths of lane. Also 35,000 rules on a hitch
+  every 2 to 100 frames, on one-frame clips, and on one long trace among 2,000 short ones. Sampled
+  scores matched their timelines. A budget on 100,000 clips under 5,184 rules took 24 MB.
+- Reading the unproved guards in core/ for an input that could break one. I found none.
+- The demo on thousands separators, decimals, empty cells, a second header, a line break in a quoted
+  cell and a name that isn't UTF-8. It read each, or said why not.
+
+### For the owner to decide
+These too are named in the docs, so none is a bug. The worst is first. Unless it says otherwise, each
+has the demo's device (60 Hz, with 25 ms of feedback delay) and ten minutes of play (36,000 frames).
+1. **Short clips can pass a rule that stutters in real play,** as each starts with an empty queue. On
+   frames of 5 ms and 17 ms, `Rule { drop_above: 105, miss_step: 0 }` has 1,000 repeats. On the same
+   frames in clips of 30 it has none, and is shortlisted under a limit of 0. With the demo's grid and
+   budget and `ties: :drop`, 258 of the 432 rules that those clips shortlist are out on the whole
+   trace. The README gives times for such clips, and doesn't warn of this.
+2. **A five-second freeze meets the demo's budget,** since limits are on averages. On frames of 4 ms
+   and 9 ms, with 5 s of processor work in the middle one, `Rule {}` has 299 repeats in a row and is
+   shortlisted. No breach or count in `rules_meeting` points to that capture.
+3. **The demo still does what the ticket complains of,** since a step isn't a margin. Run with no
+   files, its shortlist is headed by a rule with 112 repeats, for being half a percent sharper than
+   one with 50 (96.06% and 95.56%).
+4. **With no limit on pulsing, a rule that pulses can push out a steady one.** Take frames of 5 ms
+   and 20 ms, the demo's grid and steps, and only its limits on repeats and delay. The first rule has
+   2 repeats, 90.79% sharpness and a pulsing of 15,144. One with 3 repeats, 90.63% and no pulsing is
+   left off, though they round alike. This bears on the open question in NOTES.md.
+5. **The first rule may have no room for graphics work that doesn't shrink.** On those frames, with
+   the demo's whole budget and `ties: :drop`, it has 3 repeats. In a separate model, which gives 3
+   too, it has 363 and is over budget once 2 of the 20 ms are fixed. Only NOTES.md names this gap.
+6. **Slow feedback is a second way to take minutes, with no warning.** On 144,000 frames at 240 Hz,
+   the benchmark's grid takes `try_budget` 1.8 s with 250 ms of feedback delay, and 76 s with 251 ms.
+   The README's advice to split the capture doesn't help here.
