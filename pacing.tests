@@ -289,6 +289,27 @@ test "steps leave both lists in their usual orders" {
     == [2, 1, 0]
 }
 
+test "of rules that round alike, one that's worse on a measure and better on none is dropped" {
+  (rules, ties) = ([rule_d, rule_b, rule_c, rule_b], Ties.round(Steps { sharpness_percent: 50 }))
+  outcome = try_budget([heavy], prompt, rules, Budget {}, ties)
+  expect outcome.kept == [1, 3] and outcome.shortlist == [1, 3]
+}
+
+test "rules that round alike stay if each wins on something, and are shortlisted in exact order" {
+  ties = Ties.round(Steps { repeats_per_1000: 376, delay_us: 12_001, sharpness_percent: 20 })
+  outcome = try_budget([heavy], prompt, [rule_c, rule_b, rule_a], Budget {}, ties)
+  expect outcome.kept == [1, 2] and outcome.shortlist == [2, 1]
+}
+
+test "a rule that pulses pushes out a steady one that rounds alike, unless pulsing is limited" {
+  (rules, ties) = ([rule_c, rule_d], Ties.round(Steps { sharpness_percent: 50 }))
+  expect try_budget([heavy], prompt, rules, Budget {}, ties).shortlist == [0]
+
+  outcome = try_budget([heavy], prompt, rules, Budget { most_pulsing_per_1000: 0 }, ties)
+  expect outcome.kept == [0] and outcome.breaches == [out_on(0, Broken { pulsing: true }), none]
+  expect outcome.shortlist == [1]
+}
+
 // This is the open question in NOTES.md.
 test "a rule that's worse on all three measures is dropped, even if they all round alike" {
   // It swings between scales 64 and 32, so it misses as often as A does, and blurs more than B.

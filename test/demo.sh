@@ -1,14 +1,24 @@
 #!/bin/sh
-# Runs the built demo, which has to print its steps and a shortlist, and to name any file that it
+# Runs the built demo, which has to print its steps and both lists, and to name any file that it
 # can't use.
 set -e
 mkdir -p tmp/traces
 stet build demo/main.stet -o tmp/demo
 tmp/demo >tmp/demo.log
 grep 'steps of 1 repeat for each 1,000 frames, 1,000 microseconds of delay and 1% sharp' tmp/demo.log
-grep '^Shortlisted [1-9]' tmp/demo.log
+grep '^Kept 56 of' tmp/demo.log
+grep '^Shortlisted 14 of' tmp/demo.log
 
+# In a light game with one half-second burst, hundreds of rules round alike.
 cd tmp/traces
+awk 'BEGIN {
+  print "cpu_us,gpu_us"
+  for (at = 0; at < 18000; at++) print "4000," (at >= 9000 && at < 9030 ? 18000 : 9000)
+}' >burst.csv
+../demo burst.csv >burst.log
+grep '^Kept 56 of' burst.log
+grep '^Shortlisted 56 of' burst.log
+
 printf 'cpu_us,gpu_us\n4000,9000\n' >good.csv
 ../demo good.csv | grep 'rules meet it on good.csv'
 
