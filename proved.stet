@@ -5,7 +5,7 @@ import ./core/course { Trial }
 import ./core/plain { is_showing, sums_of }
 import ./core/score { Sums }
 import ./core/trace { exact_ticks }
-import ./pacing { Broken, Budget, Device, Frame, Rule, Ties, ticks_per_refresh }
+import ./pacing { Broken, Budget, Device, Frame, Rule, Steps, Ties, ticks_per_refresh }
 
 // Once the first frame has appeared, every refresh shows exactly one frame.
 pub fn one_frame_at(refresh: Int, frames: [Frame], device: Device, rule: Rule) -> ProofOnly<Bool> {
@@ -140,6 +140,34 @@ pub fn ties_change_only_the_lists(
   chosen.scores == usual.scores
     and chosen.breaches == usual.breaches
     and chosen.rules_meeting == usual.rules_meeting
+}
+
+// Steps never put a rule on a list that dropping ties would leave off it.
+pub fn steps_keep_no_more(
+  traces: [List<Frame>],
+  device: Device,
+  rules: [Rule],
+  steps: Steps,
+) -> Bool {
+  claim if succeeds { result }
+
+  with_steps = pacing.try_rules(traces, device, rules, ties: :round(steps))
+  without = pacing.try_rules(traces, device, rules, ties: :drop)
+  with_steps.kept.all(at => without.kept.has(at))
+}
+
+pub fn steps_shortlist_no_more(
+  traces: [List<Frame>],
+  device: Device,
+  rules: [Rule],
+  budget: Budget,
+  steps: Steps,
+) -> Bool {
+  claim if succeeds { result }
+
+  with_steps = pacing.try_budget(traces, device, rules, budget, ties: :round(steps))
+  without = pacing.try_budget(traces, device, rules, budget, ties: :drop)
+  with_steps.shortlist.all(at => without.shortlist.has(at))
 }
 
 // Whoever ships a shortlisted rule, and looks at its timeline on any of the traces, finds that it
