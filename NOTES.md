@@ -1,11 +1,7 @@
 # Notes
 
 ## Open questions about the spec
-1. With steps, should a rule stay when another is better on all three exact measures, but rounds to
-   the same three figures? The ticket on steps only has a rule beaten on a rounded figure, which
-   would keep both. But SPEC.md says that no kept rule is beaten on every measure by another. That
-   outranks the ticket, so the worse rule is dropped. The shortlist does the same among the rules
-   within budget, so that "beaten" means one thing in both lists.
+None.
 
 ## What must always hold
 1. Every refresh shows exactly one frame.
@@ -23,12 +19,14 @@
 12. When steps drop a rule, or leave one that's within budget off the shortlist, that list has a rule
     that's no worse on any rounded figure.
 13. Steps change no score, no reason why a rule is out, no trace's count and no refusal.
+14. Steps never put a rule on a list that dropping ties would leave off it.
 
 ## Other rules that a user would notice
 - By default a tie on any measure protects a rule from being beaten. `ties: :drop` ends that.
 - With steps, each figure is worked out exactly from a rule's totals over all the traces, and rounded
   down to a multiple of its step. A measure with no step stays exact. A rule is beaten when another
-  is better on one rounded figure and no worse on the other two, or better on all three exact ones.
+  is better on one measure and no worse on the other two, either on the three rounded figures or on
+  the three exact ones.
 - A step is any whole number from 1 up. Its type rules out a smaller one, which is a caller's bug and
   not a refusal.
 - The queue's length is part of a rule.

@@ -65,26 +65,28 @@ outcome = pacing.try_budget(traces, device, rules, budget, ties: :round(steps))
 The three figures are repeats for each 1,000 frames, average delay in microseconds and average
 sharpness in percent. Each is worked out exactly from a rule's totals over all the traces, and then
 rounded down to a multiple of its step. A step is a whole number of at least 1, and a measure with no
-step stays exact. In the demo, these steps cut the kept rules from 198 to 62, and the shortlist from
-43 to 18.
+step stays exact. In the demo, these steps cut the kept rules from 198 to 56, and the shortlist from
+43 to 14.
 
 | `ties` | A rule is beaten when another is |
 |-|-|
 | `:keep`, the default | Better on all three measures |
 | `:drop` | Better on one, and no worse on the other two |
-| `:round(steps)` | Better on one rounded figure and no worse on the other two, or else better on all three before they're rounded |
+| `:round(steps)` | Better on one and no worse on the other two, either on the three rounded figures or on the three exact ones |
 
 - Steps only change which rules are on the two lists. Scores, a budget's limits and the shortlist's
   order stay exact. The shortlist's first rule may no longer be the sharpest within budget, but it
   falls short by less than a step.
 - A step isn't a margin. With a step of 1, 95.9% ties with 95.0%, but 95.0% is better than 94.9%.
-- Rules that round alike stay together, unless one is better on all three exact measures. So steps
-  that are too coarse can make a list longer than `:drop` does.
+- Steps never put a rule on a list that `:drop` would leave off it.
+- Pulsing has no part in which rule beats which. So a rule that pulses can push out a steady one that
+  scores almost the same. A limit on pulsing prevents that on the shortlist, since a rule that breaks
+  the limit pushes out no other there.
 
 ## The calls
 | Call | What it does |
 |-|-|
-| `try_rules(traces, device, rules)` | Returns each rule's total score over the traces, and the indexes of the kept rules. A rule is dropped only if another is better on all three measures. With `ties: :drop`, better on one and no worse on the others is enough, which leaves far fewer. With `ties: :round(steps)`, that goes by rounded figures. |
+| `try_rules(traces, device, rules)` | Returns each rule's total score over the traces, and the indexes of the kept rules. A rule is dropped only if another is better on all three measures. With `ties: :drop`, better on one and no worse on the others is enough, which leaves far fewer. With `ties: :round(steps)`, it's also enough on the rounded figures. |
 | `try_budget(traces, device, rules, budget)` | Returns the same `scores` and `kept`, and also `shortlist`, `breaches` and `rules_meeting`. The shortlist has the rules within budget that no other rule within budget beats, so it may have some that aren't kept. The sharpest comes first, and then it goes by repeats, delay, pulsing and the order given. It takes `ties` too. |
 | `Grid { … }.rules()` | Makes a rule from each combination of the values that you list. |
 | `timeline(frames, device, rule)` | Returns each frame's times and scale under one rule, to show why it scored as it did. |
@@ -184,6 +186,7 @@ For `try_rules`:
 - A rule is kept if and only if no other beats it, as the table of `ties` says. The kept rules are
   listed once each, in the order given. No kept rule is ever worse than another on all three measures.
 - With steps, for each rule that's dropped, there's a kept one that's no worse on any rounded figure.
+  Each rule that's kept would be kept with `ties: :drop` too.
 - It fails only if there are no traces, one is empty or too long, or a total won't fit in 64 bits.
   It always fails then, and gives a true reason. A trace is too long if its work, with a refresh more
   for each frame, comes to over 2^42 refreshes.
@@ -195,7 +198,7 @@ For `try_budget`:
 - A rule within budget is on the shortlist if and only if no other within budget beats it. The
   shortlist has each once, in the order that's given under "The calls".
 - With steps, for each rule within budget, the shortlist has one that's no worse on any rounded
-  figure.
+  figure. Each rule on it would be shortlisted with `ties: :drop` too.
 - A rule has a breach just when it isn't within budget. The breach gives the first trace on which it
   breaks a limit, and just the limits that it breaks there.
 - Each count in `rules_meeting` is the number of rules that meet the budget on that trace.

@@ -282,11 +282,6 @@ test "steps leave both lists in their usual orders" {
   steps = Steps { repeats_per_1000: 1, delay_us: 1_000, sharpness_percent: 1 }
   outcome = try_budget([heavy], prompt, [rule_d, rule_b, rule_a], Budget {}, ties: :round(steps))
   expect outcome.kept == [1, 2] and outcome.shortlist == [2, 1]
-
-  // These all round alike, and the shortlist still goes by their exact sharpness.
-  alike = Ties.round(Steps { sharpness_percent: 50 })
-  expect try_budget([heavy], prompt, [rule_d, rule_c, rule_b], Budget {}, alike).shortlist
-    == [2, 1, 0]
 }
 
 test "of rules that round alike, one that's worse on a measure and better on none is dropped" {
@@ -310,16 +305,13 @@ test "a rule that pulses pushes out a steady one that rounds alike, unless pulsi
   expect outcome.shortlist == [1]
 }
 
-// This is the open question in NOTES.md.
 test "a rule that's worse on all three measures is dropped, even if they all round alike" {
   // It swings between scales 64 and 32, so it misses as often as A does, and blurs more than B.
   swinger = Rule { ..rule_a, drop_step: 32, raise_step: 32 }
   ties = Ties.round(Steps { repeats_per_1000: 1_000, delay_us: 16_000, sharpness_percent: 50 })
   outcome = try_budget([heavy], prompt, [swinger, rule_b, rule_d], Budget {}, ties)
   expect outcome.scores[0] == Score { ..outcome.scores[0], repeats: 3, total_scale: 384 }
-
-  // D is blurrier still, but it ties with B on the other two measures.
-  expect outcome.kept == [1, 2] and outcome.shortlist == [1, 2]
+  expect outcome.kept == [1] and outcome.shortlist == [1]
 }
 
 test "steps change no refusal, and take a trial with no rules" {

@@ -84,10 +84,15 @@ pub fn shortlist(records: [Record], ties: Ties, device: Device) -> List<Size> {
 
 pub fn unbeaten(scores: [Score], ties: Ties, device: Device) -> List<Size> {
   steps = if ties is :round(given) { given } else { Steps {} }
+  exact = scores.map(own => rounded(own, Steps {}, device))
   figures = scores.map(own => rounded(own, steps, device))
   List<Size>.filled_by(scores.size, at => at).filter(at => {
-    not scores.any(other => is_better_on_all(other, scores[at]))
-      and (ties is :keep or not figures.any(other => is_ahead(other, figures[at])))
+    if ties is :keep {
+      return not scores.any(other => is_better_on_all(other, scores[at]))
+    }
+
+    not exact.any(other => is_ahead(other, exact[at]))
+      and not figures.any(other => is_ahead(other, figures[at]))
   })
 }
 

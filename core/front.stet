@@ -7,8 +7,8 @@ import ./trace { Device }
 // What it takes to beat a score.
 // - `keep`: being better on all three measures, so a tie on any one keeps a rule in.
 // - `drop`: being better on one and no worse on the others. This leaves far fewer rules.
-// - `round`: the same, once the figures have been rounded down by these steps. Being better on all
-//   three measures is still enough, however they round.
+// - `round`: the same, either on the exact figures or once they've been rounded down by these
+//   steps.
 pub type Ties = keep | drop | round(Steps)
 
 // This is written apart from `unbeaten`, so that one slip can't change both.
@@ -21,10 +21,12 @@ pub spec fn outdoes(a: Score, b: Score, ties: Ties, device: Device) -> Bool {
   less_delay = b.total_delay - a.total_delay
   sharper = a.total_scale - b.total_scale
   least = min(fewer_repeats, min(less_delay, sharper))
-  least > 0 or match ties {
-    :keep => false
-    :drop => least == 0 and fewer_repeats + less_delay + sharper > 0
-    :round(steps) => is_no_worse(a, b, steps, device) and not is_no_worse(b, a, steps, device)
+  is_ahead = least >= 0 and fewer_repeats + less_delay + sharper > 0
+  match ties {
+    :keep => least > 0
+    :drop => is_ahead
+    :round(steps) =>
+      is_ahead or (is_no_worse(a, b, steps, device) and not is_no_worse(b, a, steps, device))
   }
 }
 
@@ -44,10 +46,10 @@ pub fn unbeaten(scores: [Score], ties: Ties, device: Device) -> List<Size> {
     }
   }
 
-  exactly = unsurpassed(scores.map(score => Figures.exact(score)), drops_ties: ties is :drop)
+  exactly = unsurpassed(scores.map(score => Figures.exact(score)), drops_ties: ties is not :keep)
   :round(steps) = ties else return indexes_of(exactly)
 
-  // Rounding alone would keep a score that's worse on all three than one that it rounds alike with.
+  // Rounding alone would keep all the scores that round alike, even those that are simply worse.
   roughly =
     unsurpassed(scores.map(score => Figures.rounded(score, steps, device)), drops_ties: true)
   prove every at in 0..scores.size { has_stand_in(at, scores, scores.size, steps, device) } by {
@@ -75,7 +77,7 @@ proof fn finds_stand_in(at: Size, scores: [Score], first: Size, steps: Steps, de
 
   prove every a in scores {
     every b in scores {
-      if outdoes(a, b, :keep, device) { is_no_worse(a, b, steps, device) }
+      if outdoes(a, b, :drop, device) { is_no_worse(a, b, steps, device) }
     }
   } by {
     figures.rounding_keeps_order(a, b, steps, device)

@@ -27,7 +27,7 @@ test "scores that each win on something are all kept" {
 test "a tie on one measure keeps a score in, unless ties are dropped" {
   scores = [score_of(0, 1, 9), score_of(0, 2, 8)]
   expect unbeaten(scores, :keep, device) == [0, 1]
-  expect unbeaten(scores, :drop, device) == [0]
+  expect unbeaten(scores, each(:drop, :round(coarse)), device) == [0]
 }
 
 test "equal scores don't beat each other" {
@@ -80,14 +80,17 @@ fn rounded(point: (Int, Int, Int), ties: Ties) -> (Int, Int, Int) {
   )
 }
 
+fn is_behind(own: (Int, Int, Int), points: [(Int, Int, Int)]) -> Bool {
+  points.any(a => a != own and a.0 <= own.0 and a.1 <= own.1 and a.2 >= own.2)
+}
+
 fn expect_unbeaten(points: [(Int, Int, Int)], ties: Ties) {
   compared = points.map(point => rounded(point, ties))
   var expected = List<Size>()
   for at, b in points {
     is_worse_on_all = points.any(a => a.0 < b.0 and a.1 < b.1 and a.2 > b.2)
-    own = compared[at]
-    is_behind = compared.any(a => a != own and a.0 <= own.0 and a.1 <= own.1 and a.2 >= own.2)
-    if not (is_worse_on_all or (ties is not :keep and is_behind)) { expected.push(at) }
+    trails = is_behind(b, points) or is_behind(compared[at], compared)
+    if not (if ties is :keep { is_worse_on_all } else { trails }) { expected.push(at) }
   }
 
   expect unbeaten(points.map(it => score_of(it.0, it.1, it.2)), ties, device) == expected
