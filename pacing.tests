@@ -154,6 +154,21 @@ test "a scale that no frame gets isn't pulsing" {
   expect try_rules([frames], prompt, [chosen]).scores[0].pulsing == 0
 }
 
+test "a long pause is counted in full, wherever it falls" {
+  (first, count, pause_us, repeats, total_delay, total_scale, pulsing) = each(
+    (300, 1, 160_000_000, 9_999, 183_467_008, 38_120, 8),
+    (0, 1, 160_000_000, 0, 183_484_416, 38_400, 0),
+    (599, 1, 160_000_000, 9_999, 183_467_008, 38_400, 0),
+    (300, 2, 4_294_967_295, 536_869, 8_815_699_059, 38_112, 8),
+  )
+
+  var frames = List.filled(600, Frame { cpu_us: 1_000, gpu_us: 4_000 })
+  for at in first..first + count { frames[at].cpu_us = u32(pause_us) }
+  scores = [Score { frames: 600, repeats, total_delay, total_scale, pulsing }]
+  expect try_rules([frames], prompt, [Rule {}]).scores == scores
+  expect try_budget([frames], prompt, [Rule {}], Budget {}).scores == scores
+}
+
 fn out_on(trace: Size, broken: Broken) -> Breach? { Breach { trace, broken } }
 
 test "a rule meets a budget that's exactly its figures, and is out for just the limits it breaks" {

@@ -23,7 +23,7 @@ const budget = Budget {
 }
 
 // This makes 34,992 rules.
-const grid = Grid {
+pub const grid = Grid {
   queue: [1, 2, 3],
   lowest: [32, 40, 48],
   smoothing: [0, 1, 3],

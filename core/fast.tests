@@ -119,6 +119,13 @@ test "they match when every frame fills a stretch" {
   expect_plain_scores([List.filled(100, frame)], device, rules)
 }
 
+test "a trace with a pause of 35 s at 240 Hz gets the lanes" {
+  var frames = List.filled(40, Frame { cpu_us: 1_000, gpu_us: 2_000 })
+  frames[each(0, 20, 39)].cpu_us = each(35_000_000, u32.max_value())
+  device = Device { refresh_millihertz: 240_000, feedback_delay_us: 25_000 }
+  expect_plain_scores([frames], device, [Rule {}])
+}
+
 test "they match up to the longest feedback delay that the ring holds" (_seed: u8) {
   delay = sim.one_of([960_000, 944_001, Sim.below(960_000)])
   (cpu_us, most) = sim.one_of([(0, 18), (0, 18), (1_000, 18), (1_000, 62)])

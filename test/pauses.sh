@@ -1,0 +1,6 @@
+#!/bin/sh
+# Times the built trials on a full-size trace with long pauses, which mustn't slow them down.
+set -e
+mkdir -p tmp
+stet build bench/pauses.stet -o tmp/pauses
+tmp/pauses
