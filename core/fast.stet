@@ -14,7 +14,8 @@ import ./rule { Rule }
 import ./score { Score, Sums }
 import ./sheet { Sheet, have_place_for, sheets_of, strip_size }
 import ./trace {
-  Device, Extent, Frame, Trace, TraceError, is_refused, max_replay_ticks, ticks_per_refresh,
+  Device, Extent, Frame, Trace, TraceError, exact_ticks, is_refused, longest_replay,
+  max_replay_ticks, ticks_per_refresh, work_in,
 }
 import ./wide
 
@@ -28,6 +29,11 @@ pub fn scores(traces: [List<Frame>], device: Device, rules: [Rule]) -> List<Scor
   claim fails == plain.cannot_score(traces, device, rules)
   claim if fails :no_frames { plain.lack_frames(traces) }
   claim if fails :too_long { plain.are_too_long(traces, device, rules) }
+
+  // The plain version is hundreds of times slower, so a trace only gets it for a known reason.
+  claim before scores_plainly(frames, _, _) {
+    is_beyond_lanes(frames, device) or are_too_long_together(traces, device)
+  }
 
   // Beyond those, this says that it doesn't panic, and which reason it gives when both are true.
   tested claim same as plain.scores
@@ -65,6 +71,17 @@ pub fn scores(traces: [List<Frame>], device: Device, rules: [Rule]) -> List<Scor
   totals
 }
 
+// These two have the limits that users are told of, so that a slip in the code's can't move them.
+spec fn is_beyond_lanes(frames: [Frame], device: Device) -> Bool {
+  is_refused(frames, device)
+    or exact_ticks(device.feedback_delay_us, device) > 60 * ticks_per_refresh
+    or any work in work_in(frames, device) { work.gpu > 8_191 * ticks_per_refresh }
+}
+
+spec fn are_too_long_together(traces: [List<Frame>], device: Device) -> Bool {
+  traces.sum(frames => longest_replay(frames, device)) > (1 << 42) * ticks_per_refresh
+}
+
 // Scores traces one at a time, with rules that are laid out just once for all of them.
 pub type Scorer {
   pub readonly traces: [List<Frame>],
@@ -87,6 +104,7 @@ pub fn Scorer.scores_on(self, at: Size) -> List<Score> fails TraceError {
   require at < @traces.size
   claim fails == is_refused(@traces[at], @device)
   claim if succeeds { are_scores_on(result, @traces[at], @device, @rules) }
+  claim before scores_plainly(frames, _, _) { is_beyond_lanes(frames, @device) }
 
   if Extent.of(@traces[at], @device) is some(extent) and fits_lanes(extent, @device) {
     return scores_on_sheets(@traces, [at], @device, @rules, @sheets)
