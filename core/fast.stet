@@ -178,7 +178,8 @@ fn scores_plainly(frames: [Frame], device: Device, rules: [Rule]) -> List<Score>
 }
 
 fn fits_lanes(extent: Extent, device: Device) -> Bool {
-  extent.longest_gap <= wide.max_stretch_ticks
+  extent.most_cpu <= wide.max_cpu_ticks
+    and extent.most_gpu <= wide.max_gpu_ticks
     and device.ticks(device.feedback_delay_us) <= max_delay_refreshes * ticks_per_refresh
 }
 

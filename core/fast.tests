@@ -19,8 +19,9 @@ fn device_with(feedback_delay_us: u32) -> Device {
   Device { refresh_millihertz: 62_500, feedback_delay_us }
 }
 
-// The most work that a frame can have in the lanes, at that rate.
+// The most graphics work and the most processor work that the lanes hold for a frame, at that rate.
 const longest_us = 8_191 * 16_000
+const longest_cpu_us = 32_768 * 16_000
 
 test "the lanes match the plain version" (size: u8) {
   expect_plain_scores([any_frames(1 + 2 * Int(size))], any_device(), any_rules(8))
@@ -117,6 +118,16 @@ test "they match when every frame fills a stretch" {
   expect Work.of(frame, device).longest_gap() == wide.max_stretch_ticks
   rules = [1, 2, 3, 4].map(queue => Rule { queue, lowest: 64 })
   expect_plain_scores([List.filled(100, frame)], device, rules)
+}
+
+test "they match when frames have the most work that the lanes hold on both processors" {
+  fullest = Frame { cpu_us: longest_cpu_us, gpu_us: longest_us }
+  expect Work.of(fullest, device_with(0)).longest_gap() == wide.max_frame_ticks
+
+  var frames = List.filled(30, Frame { cpu_us: 0, gpu_us: each(12_000, longest_us) })
+  for at in 0..frames.size by each(1, 2, 5, 29) { frames[at] = fullest }
+  rules = [1, 2, 3, 4].flat_map(queue => [Rule { queue, lowest: 64 }, Rule { queue }])
+  expect_plain_scores([frames, frames[1..]], device_with(each(0, 960_000)), rules)
 }
 
 test "a trace with a pause of 35 s at 240 Hz gets the lanes" {

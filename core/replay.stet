@@ -294,22 +294,23 @@ fn before_burst(steps: [Step]) -> Size {
   steps.size
 }
 
+// Finds the next wide stretch. A frame that's too long to share one has its own.
 fn Replay.choose_work(edit self, frames: [Frame], device: Device) {
-  claim 0 < @work.size <= frames.size and wide_lane.length_of(@work) <= wide.max_stretch_ticks
+  proved require frames.size > 0 and wide.can_take(trace.exact_work(frames[0], device))
+  claim 0 < @work.size <= frames.size and wide_lane.fits_a_stretch(@work)
   claim every at, work in @work { work == trace.exact_work(frames[at], device) }
 
   @work.clear()
   var length = 0
   for at, frame in frames {
-    invariant @work.size == at and length == wide_lane.length_of(@work) <= wide.max_stretch_ticks
+    invariant @work.size == at and length == wide_lane.length_of(@work)
+    invariant wide_lane.fits_a_stretch(@work)
 
     work = Work.of(frame, device)
     length += work.longest_gap()
-    if length > wide.max_stretch_ticks { break }
+    if at > 0 and length > wide.max_stretch_ticks { break }
     @work.push(work)
   }
-
-  if @work.is_empty() { panic("every frame fits in a stretch") }
 }
 
 // The states keep their numbers when they change width.

@@ -15,10 +15,17 @@ import ./proofs/wide_lane { Beat, Lane, recalls }
 import ./rule { full_scale }
 import ./trace { Work, ticks_per_refresh }
 
-// A stretch lasts at most this many ticks under any rule, and starts its times from zero. A time
-// then fits in an i32, and a stretch's total delay in a u32, since at most four frames are waiting
-// at once and none has waited for more than four stretches.
+// A stretch of several frames lasts at most this many ticks under any rule, and starts its times
+// from zero. A time then fits in an i32, and a stretch's total delay in a u32, since at most four
+// frames are waiting at once and none has waited for more than max_frame_ticks.
 pub const max_stretch_ticks = 1 << 27
+
+// A frame that's a stretch by itself may last longer, and have this much work on each processor.
+pub const max_gpu_ticks = max_stretch_ticks - ticks_per_refresh
+pub const max_cpu_ticks = 4 * max_stretch_ticks
+pub const max_frame_ticks = max_cpu_ticks + max_gpu_ticks + ticks_per_refresh
+
+pub spec fn can_take(work: Work) -> Bool { work.cpu <= max_cpu_ticks and work.gpu <= max_gpu_ticks }
 
 // A batch is replayed half at a time, which is about as much as the registers hold.
 const lanes = batch.lanes / 2

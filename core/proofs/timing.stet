@@ -5,14 +5,14 @@ import ../course { Run, is_orderly, refresh_for, stays_in_order }
 import ../policy { Mind, Policy }
 import ../rule { full_scale }
 import ../trace { ticks_per_refresh }
-import ../wide { max_stretch_ticks }
+import ../wide { can_take, max_gpu_ticks, max_stretch_ticks }
 
 // The lanes can take this run.
 pub spec fn suits(run: Run, pipeline: Pipeline) -> Bool {
   run.queue == pipeline.queue
     and run.delay == pipeline.feedback_delay
     and run.work.size > 0
-    and every work in run.work { work.cpu + work.gpu + ticks_per_refresh <= max_stretch_ticks }
+    and every work in run.work { can_take(work) }
 }
 
 // The lanes take a trace to follow frames that appeared at each refresh before its first.
@@ -112,15 +112,19 @@ pub proof fn skips_late_reports(run: Run, time: Int, from: Int, newest: Int) {
   if newest > from { skips_late_reports(run, time, from, newest - 1) }
 }
 
-// No frame appears more than a stretch after the one before it.
-pub proof fn gaps_are_short(run: Run, pipeline: Pipeline, frame: Int, count: Int) {
-  require suits(run, pipeline), frame < run.work.size, count >= 0
-  claim run.at(frame).shown() - run.at(frame - count).shown() <= count * max_stretch_ticks
+// If the processor is done with the last few frames by some time, and the frames before them have
+// appeared, then each of the few takes at most a stretch more to appear.
+pub proof fn backlog_is_short(run: Run, frame: Int, count: Int, time: Int) {
+  require every work in run.work { work.gpu <= max_gpu_ticks }
+  require frame < run.work.size, count >= 0
+  require run.at(frame).cpu_done <= time, run.at(frame - count).shown() <= time
+  claim run.at(frame).shown() <= time + count * max_stretch_ticks
   decreases count
 
   if count > 0 {
-    gaps_are_short(run, pipeline, frame - 1, count - 1)
+    is_orderly(run, frame)
     is_orderly(run, frame - 1)
-    if frame >= 0 { stays_in_order(run, frame - run.queue, frame - 1) }
+    backlog_is_short(run, frame - 1, count - 1, time)
+    if frame >= 0 { course.takes_its_turn(run, frame) }
   }
 }

@@ -8,7 +8,7 @@ import ../score { Sums }
 import ../sheet { Sheet, strip_size }
 import ../states { States }
 import ../trace { Device, Frame, Work, exact_ticks, ticks_per_refresh, work_in }
-import ../wide { max_stretch_ticks }
+import ../wide { can_take }
 import ./job { Job }
 import ./narrow_course { all_lead, are_in_step, has_short_lead, is_narrow_state, lag_before }
 import ./narrow_lane
@@ -33,9 +33,7 @@ pub spec fn Trip.run(self, strip: Int, k: Int) -> Run {
 }
 
 pub spec fn fits_lanes(frames: [Frame], device: Device) -> Bool {
-  frames.size > 0 and every work in work_in(frames, device) {
-    work.cpu + work.gpu + ticks_per_refresh <= max_stretch_ticks
-  }
+  frames.size > 0 and every work in work_in(frames, device) { can_take(work) }
 }
 
 pub spec fn Trip.is_sound(self) -> Bool {
@@ -132,7 +130,7 @@ pub spec fn Trip.begins(self, pass: Pass, first: Int, lag: Int) -> Bool {
 pub spec fn Trip.has_work(self, work: [Work], first: Int) -> Bool {
   0 <= first
     and 0 < work.size <= min(255, @frames.size - first)
-    and wide_lane.length_of(work) <= max_stretch_ticks
+    and wide_lane.fits_a_stretch(work)
     and every at, own in work { own == @work()[first + at] }
 }
 

@@ -99,7 +99,8 @@ proof fn stays_in_range(half: Half, k: Int, frame: Int) {
 
 proof fn recent_is_exact(state: State, slot: Slot, k: Int, beat: Beat, last: Beat) {
   require state.has(k, last), slot.has(k, beat), last.shown == state.shown[k]
-  require wide_lane.earliest <= last.cpu_done <= last.shown, 0 <= last.shown <= max_stretch_ticks
+  require wide_lane.earliest <= last.cpu_done <= last.shown, 0 <= last.shown <= max_frame_ticks
+  require last.shown - last.cpu_done <= max_stretch_ticks - wide_lane.earliest
   require beat.shown <= last.shown, beat.shown.floor_mod(ticks_per_refresh) == 0
   require 0 <= beat.mind.scale <= full_scale
   claim recalls(recent_in(state, slot, k), beat, last)
@@ -124,7 +125,7 @@ spec fn has_drawn(
     and gpu_time[k] >= 0
     and start[k] >= wide_lane.earliest
     and due >= 0
-    and shown <= max_stretch_ticks
+    and shown <= max_frame_ticks
     and total_delay <= u32.max_value()
   not fits
     or (after.cpu_done[k] == Int(start[k]) + cpu_time

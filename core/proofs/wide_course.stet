@@ -7,7 +7,8 @@ import ../trace { Work, ticks_per_refresh }
 import ../wide { Recent, max_stretch_ticks }
 import ./timing { may_arrive_at, refresh_of, shown_at, suits, thinks_alike }
 import ./wide_lane {
-  Beat, Lane, beat_in, before_the_stretch, earliest, least_age, length_of, recalls, takes_its_beat,
+  Beat, Lane, beat_in, before_the_stretch, earliest, fits_a_stretch, least_age, recalls,
+  takes_its_beat,
 }
 
 // This is a wide lane's state when `next` is the run's next frame.
@@ -73,7 +74,7 @@ pub spec fn is_part_of(lane: Lane, run: Run, first: Int) -> Bool {
     and lane.policy == run.policy
     and 0 <= first
     and 0 < lane.work.size <= min(255, run.work.size - first)
-    and length_of(lane.work) <= max_stretch_ticks
+    and fits_a_stretch(lane.work)
     and (every frame, work in lane.work { work == run.work[first + frame] })
     and is_wide_state(lane.state, run, lane.pipeline, first)
 }
@@ -219,7 +220,7 @@ pub proof fn ends_right(lane: Lane, run: Run, first: Int, end: [u64]) {
   prove is_on_course(lane, run, first, size - 1)
   takes_its_turn(run, next - 1)
   is_orderly(run, next - 1)
-  timing.gaps_are_short(run, pipeline, next - 1, run.queue)
+  timing.backlog_is_short(run, next - 1, run.queue, run.at(next - 1).cpu_done)
   prove every age in 1..pipeline.queue + 1 { recalls_showing(end, run, next, age) } by {
     prove recalls(Recent.of(end[1 + age]), lane.at(size - age), lane.last())
     knows_showing(lane, run, first, size, size - age)

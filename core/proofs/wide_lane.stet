@@ -5,10 +5,10 @@ import ../course { refresh_for }
 import ../policy { Mind, Policy, shrunk }
 import ../rule { full_scale }
 import ../trace { Work, ticks_per_refresh }
-import ../wide { Clocks, Memory, Recent, max_stretch_ticks }
+import ../wide { Clocks, Memory, Recent, can_take, max_frame_ticks, max_stretch_ticks }
 
-// No clock is earlier than this as a stretch begins, since at most four frames are waiting.
-pub const earliest = -4 * max_stretch_ticks
+// No clock is earlier than this as a stretch begins, not even before a trace's first frame.
+pub const earliest = -max_frame_ticks
 
 pub spec data Lane { state: List<u64>, policy: Policy, pipeline: Pipeline, work: List<Work> }
 
@@ -125,6 +125,10 @@ pub spec fn length_of(work: [Work]) -> Int {
   work.sum(each => each.cpu + each.gpu + ticks_per_refresh)
 }
 
+pub spec fn fits_a_stretch(work: [Work]) -> Bool {
+  length_of(work) <= max_stretch_ticks or (work.size == 1 and can_take(work[0]))
+}
+
 // What it takes for a stretch's numbers to fit.
 pub spec fn Lane.is_sound(self) -> Bool {
   opaque
@@ -132,7 +136,7 @@ pub spec fn Lane.is_sound(self) -> Bool {
   newest = beat_in(@state, 1)
   @state.size == 2 + @pipeline.window()
     and 0 < @work.size <= 255
-    and length_of(@work) <= max_stretch_ticks
+    and fits_a_stretch(@work)
     and earliest <= newest.cpu_done <= 0
     and earliest <= newest.gpu_done <= 0
     and @policy.allows(newest.mind)
@@ -169,7 +173,8 @@ pub spec fn Lane.is_in_range(self, frame: Int) -> Bool {
     and earliest <= beat.gpu_done <= screen
     and beat.refreshes > frame
     and (frame < 0 or beat.shown == screen)
-    and screen <= length_of(@work[..frame + 1]) <= max_stretch_ticks
+    and screen <= length_of(@work[..frame + 1]) <= length_of(@work) <= max_frame_ticks
+    and screen - beat.cpu_done <= max_stretch_ticks - earliest
     and @policy.allows(beat.mind)
     and beat.mind.load <= max_stretch_ticks
     and 0 <= beat.scale <= u8.max_value()
@@ -203,7 +208,7 @@ spec fn Lane.shown_or_earliest(self, frame: Int) -> Int {
 
 // A frame starts after the fourth before it has appeared, so no more than four delays overlap.
 proof fn delays_overlap(lane: Lane, frame: Int) {
-  require lane.is_sound(), -1 <= frame < lane.work.size
+  require lane.is_sound(), length_of(lane.work) <= max_stretch_ticks, -1 <= frame < lane.work.size
   claim 0
     <= lane.at(frame).total_delay
     <= lane.shown_or_earliest(frame)
@@ -227,5 +232,10 @@ pub proof fn delay_fits(lane: Lane, frame: Int) {
   require lane.is_sound(), -1 <= frame < lane.work.size
   claim 0 <= lane.at(frame).total_delay <= u32.max_value()
 
-  delays_overlap(lane, frame)
+  if length_of(lane.work) <= max_stretch_ticks {
+    delays_overlap(lane, frame)
+  } else {
+    stays_in_range(lane, -1)
+    stays_in_range(lane, frame)
+  }
 }
