@@ -20,6 +20,7 @@ None.
     that's no worse on any rounded figure.
 13. Steps change no score, no reason why a rule is out, no trace's count and no refusal.
 14. Steps never put a rule on a list that dropping ties would leave off it.
+15. A few pauses in processor work, of any length and anywhere in a trace, don't slow a trial down.
 
 ## Other rules that a user would notice
 - By default a tie on any measure protects a rule from being beaten. `ties: :drop` ends that.

@@ -149,9 +149,11 @@ The plain version would take about eight minutes on one core. The speed comes fr
   refreshes of work in all. With a queue of 4, their `cpu_us` also has to be above zero. A trace
   that often has others takes about four times as long.
 
-A trace gets the plain version, and the same scores, if one of its frames has more than 8,191
-refreshes of work (over two minutes at 60 Hz), or if feedback takes more than 60 refreshes. That's
-hundreds of times slower, so split a capture at such a pause.
+A few pauses in processor work, such as a suspend or a breakpoint leaves, cost next to nothing,
+however long they are. But two things that no working console has give a trace the plain version,
+which has the same scores and is hundreds of times slower:
+- A frame with more than 8,191 refreshes of graphics work. That's 136 s at 60 Hz, or 34 s at 240 Hz.
+- Feedback that takes more than 60 refreshes. That's a second at 60 Hz, or 250 ms at 240 Hz.
 
 With a budget, each trace is replayed a second time, by itself, and its scores are dropped as soon as
 they're judged. So memory doesn't grow with rules times traces. Judging costs the same for a trace of
@@ -204,10 +206,14 @@ For `try_budget`:
 - Each count in `rules_meeting` is the number of rules that meet the budget on that trace.
 - No choice about ties changes a score, a breach, one of those counts or whether a trial fails.
 
-The claims are in pacing.stet, proved.stet, core/plain.stet and core/rule.stet, and core/budget.stet
-and core/verdicts.stet define their terms for a budget. core/front.stet and core/figures.stet do that
-for beating and steps. Both versions are proved to follow one description of a replay, which is
-core/course.stet. The rest of the argument is in core/proofs/:
+For both trials:
+- A trace only falls back to the plain version for one of the two reasons under "Speed", or if the
+  traces together are longer than one may be.
+
+The claims are in pacing.stet, proved.stet, core/plain.stet, core/rule.stet and core/fast.stet, and
+core/budget.stet and core/verdicts.stet define their terms for a budget. core/front.stet and
+core/figures.stet do that for beating and steps. Both versions are proved to follow one description
+of a replay, which is core/course.stet. The rest of the argument is in core/proofs/:
 
 | Files | What they show |
 |-|-|
@@ -215,6 +221,7 @@ core/course.stet. The rest of the argument is in core/proofs/:
 | wide_course, narrow_course, timing | What a lane's state means, and that a stretch keeps it on course |
 | widths, leading | That a state means the same in both widths, and how the narrow lanes start |
 | sharing, job | When two rules may share a replay |
+| pauses | That cutting a long pause short only moves the rest of a timeline up |
 | trip | That each cell of a sheet stays on its own rule's course |
 
 ## What's checked at run time
@@ -226,11 +233,12 @@ be a panic, and not a wrong score.
 
 ## What's only tested
 - That the calls end and never panic, and which reason a trial gives when both are true. The
-  tests compare them with the plain version on generated traces with ties and long hitches, under
-  generated rules and grids. The plain version is compared with a separate model that has a clock
+  tests compare them with the plain version on generated traces with ties, hitches and pauses,
+  under generated rules and grids. The plain version is compared with a separate model that has a clock
   and real queues.
 - That rules really do share replays, and that ordinary frames get the narrow lanes. The proofs say
-  nothing about speed or memory, and memory is only measured by hand.
+  nothing about time or memory. test/pauses.sh times both trials with long pauses, and memory is only
+  measured by hand.
 - The built vector code, with and without AVX-512, which the scripts in test/ run at full size.
   test/digests.txt has the answers, and slow/digests.sh works those out from the plain version alone.
   Run that with `renew` when a score is meant to change. test/odd_loads.sh compares the two

@@ -44,6 +44,13 @@ fn Cost.draw(self, edit rng: Rng, refresh: Int) -> u32 {
 
 fn any_cost(edit rng: Rng, among: Int) -> Cost { Cost.all[rng.below(among)] }
 
+// Most of these are near the length at which the lanes start to cut a pause short, or beyond it.
+fn any_pause(edit rng: Rng, refresh: Int) -> u32 {
+  longest = Int(u32.max_value())
+  near_limit = min(32_768 * refresh + rng.between(-refresh, refresh), longest)
+  u32(one_of(edit rng, [near_limit, rng.below(near_limit), rng.below(longest), longest]))
+}
+
 fn any_frames(edit rng: Rng, count: Size, device: Device) -> List<Frame> {
   refresh = refresh_us(device.refresh_millihertz)
   scene_frames = one_of(edit rng, [2, 20, 100, 400, 100_000])
@@ -156,7 +163,7 @@ fn outcomes_agree(seed: Int) -> Bool {
   // More rules get fewer frames, so that the plain version is quick.
   frames = (one_of(edit rng, [100_000, 2_000_000]) / max(1, rules.size)).clamp(30, 20_000)
   count = one_of(edit rng, [1, 1, 1, 2, 3, 20, 60])
-  traces = List.filled_by(count, _ => {
+  var traces = List.filled_by(count, _ => {
     size = 1 + rng.below(2 * frames / count)
     any_frames(edit rng, size, device)
   })
@@ -164,6 +171,12 @@ fn outcomes_agree(seed: Int) -> Bool {
   exact: Ties = if rng.below(2) == 0 { :keep } else { :drop }
   budget = any_budget(edit rng, device)
   choices: List<Ties> = [exact, :round(any_steps(edit rng, device))]
+  for _ in 0..one_of(edit rng, [0, 0, 1, 5]) {
+    edit paused = traces[rng.below(count)]
+    at = one_of(edit rng, [0, rng.below(paused.size), rng.below(paused.size)])
+    paused[at].cpu_us = any_pause(edit rng, refresh_us(device.refresh_millihertz))
+  }
+
   records = parallel.map(rules, rule => reference.record(traces, device, rule, budget))
   choices.all(ties => {
     judged = pacing.try_budget(traces, device, rules, budget, ties)

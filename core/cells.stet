@@ -140,17 +140,19 @@ pub fn Cells.make_room(edit self, most: Int) {
   @most_unsaved += most
 }
 
-// Returns the totals, with this much more delay in each.
-pub fn Cells.finish(take self, extra_delay: Int) -> List<Totals> {
+// Returns the totals, with these added to each.
+pub fn Cells.finish(take self, extra_repeats: Int, extra_delay: Int) -> List<Totals> {
   claim result.size == @totals.size
   claim every strip, totals in result {
     every k in 0..strip_size {
-      totals.sums(k) == @sums(strip, k).plus(Sums { total_delay: extra_delay })
+      totals.sums(k)
+        == @sums(strip, k).plus(Sums { repeats: extra_repeats, total_delay: extra_delay })
     }
   }
 
   @save_totals()
-  for edit totals in @totals { totals.add(Totals { delay: [extra_delay; strip_size] }) }
+  extra = Totals { repeats: [extra_repeats; strip_size], delay: [extra_delay; strip_size] }
+  for edit totals in @totals { totals.add(extra) }
   @totals
 }
 

@@ -120,12 +120,18 @@ fn divide(traces: [List<Frame>], device: Device) -> (List<Size>, List<Size>) {
   claim cover_the_first(traces, result.0 + result.1)
   claim (any at in result.1 { is_refused(traces[at], device) })
     or cover(traces, result.0 + result.1)
+  claim are_too_long_together(traces, device)
+    or every at in result.1 { is_beyond_lanes(traces[at], device) }
 
   // The lanes take no more than one trace is allowed to hold, so that their totals can't overflow.
   var in_lanes = List<Size>(), others = List<Size>(), length = 0
   for at, measured in parallel.map(traces, frames => Extent.of(frames, device)) {
     invariant are_for_lanes(traces, in_lanes, device)
       and every other in others { other < traces.size }
+
+    invariant length <= traces[..at].sum(frames => longest_replay(frames, device))
+    invariant are_too_long_together(traces, device)
+      or every other in others { is_beyond_lanes(traces[other], device) }
 
     // Each trace so far is in just one of the lists.
     invariant is_permutation(in_lanes + others, range_list(0, at))
@@ -178,8 +184,7 @@ fn scores_plainly(frames: [Frame], device: Device, rules: [Rule]) -> List<Score>
 }
 
 fn fits_lanes(extent: Extent, device: Device) -> Bool {
-  extent.most_cpu <= wide.max_cpu_ticks
-    and extent.most_gpu <= wide.max_gpu_ticks
+  extent.most_gpu <= wide.max_gpu_ticks
     and device.ticks(device.feedback_delay_us) <= max_delay_refreshes * ticks_per_refresh
 }
 

@@ -137,6 +137,27 @@ test "a trace with a pause of 35 s at 240 Hz gets the lanes" {
   expect_plain_scores([frames], device, [Rule {}])
 }
 
+test "they match with pauses of any length, even after the longest backlog" (size: u8) {
+  device = device_with(u32(sim.one_of([0, 20_000, 960_000, Sim.below(960_000)])))
+  var frames = any_play(1 + size % 120, device)
+  for _ in 0..1 + Sim.below(4) {
+    at = sim.one_of([0, frames.size - 1, Sim.below(frames.size), Sim.below(frames.size)])
+    for edit frame in frames[max(0, at - sim.one_of([0, 0, 1, 4]))..at] {
+      frame = Frame { cpu_us: 0, gpu_us: longest_us }
+    }
+
+    frames[at].cpu_us = any_pause()
+    if Sim.below(4) == 0 { frames[at].gpu_us = longest_us }
+  }
+
+  expect_plain_scores([frames, frames.last_items(3)], device, any_rules(8))
+}
+
+fn any_pause() -> u32 {
+  near = sim.one_of([longest_us, longest_cpu_us, longest_cpu_us + 16_000])
+  u32(sim.one_of([near + Sim.below(3) - 1, Sim.below(1 << 32), 0xffff_ffff]))
+}
+
 test "they match up to the longest feedback delay that the ring holds" (_seed: u8) {
   delay = sim.one_of([960_000, 944_001, Sim.below(960_000)])
   (cpu_us, most) = sim.one_of([(0, 18), (0, 18), (1_000, 18), (1_000, 62)])

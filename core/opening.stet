@@ -8,13 +8,14 @@ import ./batch { Pipeline, Words, state_in }
 import ./course { Run, Trial }
 import ./narrow { Step }
 import ./narrow_state
+import ./pauses { shortened_run, shortened_work }
 import ./plain
 import ./policy { Policy }
 import ./proofs/leading { Lead, are_steps_for, is_adjusted }
 import ./proofs/narrow_course { all_lead, is_narrow_state, lag_before }
 import ./proofs/timing { shown_at, suits }
 import ./rule { Rule, full_scale }
-import ./trace { Device, Frame, Trace, ticks_per_refresh, work_in }
+import ./trace { Device, Frame, Trace, ticks_per_refresh }
 
 // Frames that take longer than this to fall into step are left to the wide lanes.
 const max_frames = 12
@@ -40,7 +41,7 @@ pub fn open(frames: [Frame], device: Device, pipeline: Pipeline, edit steps: [St
   }
 
   claim every policy: Policy {
-    run = Trial { device, queue: pipeline.queue, policy }.on(frames)
+    run = shortened_run(Trial { device, queue: pipeline.queue, policy }.on(frames))
     if result is some(opening)
         and suits(run, pipeline)
         and are_steps_for(old steps, run.work, pipeline, 0) {
@@ -52,7 +53,7 @@ pub fn open(frames: [Frame], device: Device, pipeline: Pipeline, edit steps: [St
   unchanging = Rule { queue: pipeline.queue, lowest: full_scale }
   timings = plain.timeline(trace, unchanging)
   spec sample = Run.of(trace, unchanging)
-  spec are_own = are_steps_for(old steps, work_in(frames, device), pipeline, 0)
+  spec are_own = are_steps_for(old steps, shortened_work(frames, device), pipeline, 0)
   var extra_delay = 0
   for at, timing in timings {
     invariant extra_delay == lag_before(sample, at)
@@ -66,11 +67,11 @@ pub fn open(frames: [Frame], device: Device, pipeline: Pipeline, edit steps: [St
       idle_before_first = try u16.of(shown(timings, -1))
       opening = Opening { state: narrow_state.opening(idle_before_first, pipeline), extra_delay }
       prove every policy: Policy {
-        run = Trial { device, queue: pipeline.queue, policy }.on(frames)
+        run = shortened_run(Trial { device, queue: pipeline.queue, policy }.on(frames))
         if suits(run, pipeline) and are_own { opening.leads(steps, run, pipeline) }
       } by {
         lead = Lead { sample, settled: at, steps, state: state_in(opening.state, 0) }
-        run = Trial { device, queue: pipeline.queue, policy }.on(frames)
+        run = shortened_run(Trial { device, queue: pipeline.queue, policy }.on(frames))
         leading.opens_right(lead, old steps, run, pipeline)
       }
 

@@ -10,6 +10,7 @@ import ./cells { Cells, Cursor, Pass, Totals, Waiting }
 import ./narrow { Step }
 import ./narrow_state
 import ./opening
+import ./pauses { cut_before, refreshes_cut, shortened, shortened_work }
 import ./proofs/job { Job, narrow_lane_replays, wide_lane_replays }
 import ./proofs/leading { are_steps_for, is_step_for }
 import ./proofs/narrow_course { all_lead, are_ordinary, lag_before }
@@ -44,7 +45,8 @@ pub type Replay {
   cells: Cells,
   states: States,
   next_states: States,
-  // The delay that every cell has had and the lanes haven't counted.
+  // What every cell has had and the lanes haven't counted.
+  extra_repeats: Int = 0,
   extra_delay: Int = 0,
   is_narrow: Bool = false,
   // The stretch's frames, in the form for the lanes that are in use.
@@ -71,7 +73,7 @@ pub spec fn Replay.is_for(self, sheet: Sheet, device: Device) -> Bool {
 
 // What a cell has added up to. The frames aren't counted here.
 pub spec fn Replay.sums(self, strip: Int, k: Int) -> Sums {
-  @cells.sums(strip, k).plus(Sums { total_delay: @extra_delay })
+  @cells.sums(strip, k).plus(Sums { repeats: @extra_repeats, total_delay: @extra_delay })
 }
 
 spec fn Replay.is_on(self, trip: Trip) -> Bool {
@@ -112,7 +114,7 @@ pub fn Replay.finish(take self) -> List<Totals> {
     every k in 0..strip_size { totals.sums(k) == @sums(strip, k) }
   }
 
-  @cells.finish(@extra_delay)
+  @cells.finish(@extra_repeats, @extra_delay)
 }
 
 // Adds a trace to the totals.
@@ -132,8 +134,9 @@ pub fn Replay.add(edit self, sheet: Sheet, frames: [Frame], device: Device) {
   @choose_steps(frames, 0, device)
   @start(frames, device, trip)
   spec lag = @extra_delay - old @extra_delay
+  spec whole_work = work_in(frames, device)
 
-  var at: Size = 0, wide_frames = settling_frames
+  var at: Size = 0, wide_frames = settling_frames, cut = 0
   loop {
     spec counted = if at == 0 { 0 } else { lag }
 
@@ -141,11 +144,8 @@ pub fn Replay.add(edit self, sheet: Sheet, frames: [Frame], device: Device) {
     invariant @is_on(trip) and at < frames.size and @has_states(trip, at)
     invariant @extra_delay == old @extra_delay + lag and 0 < wide_frames <= max_stretch_frames
     invariant trip.has_added(old @cells, @cells, 0, at, counted)
-    invariant if @is_narrow {
-      0 < @steps.size <= frames.size - at and trip.is_led(@steps, at, lag - counted)
-    } else {
-      counted == lag
-    }
+    invariant cut == cut_before(whole_work, at)
+    invariant if @is_narrow { trip.has_steps(@steps, at, lag - counted) } else { counted == lag }
 
     if @is_narrow {
       @replay_narrow(
@@ -155,10 +155,11 @@ pub fn Replay.add(edit self, sheet: Sheet, frames: [Frame], device: Device) {
         proof_only(at),
         proof_only(Lag { ticks: lag - counted }),
       )
+      proof pauses.cuts_nothing(whole_work, at, at + @steps.size)
       at += @steps.size
       wide_frames = @pipeline.window() + settling_frames
     } else {
-      @choose_work(frames[at..].first_items(wide_frames), device)
+      cut += @choose_work(frames, at, wide_frames, device)
       @replay_wide(sheet, trip, proof_only(at))
       at += @work.size
       wide_frames = min(2 * wide_frames, @stretch_frames)
@@ -169,11 +170,19 @@ pub fn Replay.add(edit self, sheet: Sheet, frames: [Frame], device: Device) {
     @choose_width(frames, at, device, trip)
   }
 
+  // Until the first frame appears, there's none to repeat.
+  repeats = cut - refreshes_cut(Work.of(frames[0], device))
+  @extra_repeats += repeats
+  @extra_delay += cut * ticks_per_refresh
   prove every strip in 0..sheet.strips.size {
     every k in 0..strip_size {
+      added = Sums { repeats, total_delay: cut * ticks_per_refresh }
       trip.run(strip, k).sums(0) == Sums {}
-        and trip.run(strip, k).sums(frames.size) == trial_in(sheet, device, strip, k).score(frames)
+        and trip.run(strip, k).sums(frames.size).plus(added)
+          == trial_in(sheet, device, strip, k).score(frames)
     }
+  } by {
+    pauses.adds_back(trial_in(sheet, device, strip, k).on(frames))
   }
 }
 
@@ -183,7 +192,7 @@ fn Replay.start(edit self, frames: [Frame], device: Device, trip: ProofOnly<Trip
   proved require are_steps_for(@steps, trip.work(), @pipeline, 0)
   claim @is_on(trip) and @has_states(trip, 0) and trip.has_added(old @cells, @cells, 0, 0, 0)
   claim if @is_narrow {
-    0 < @steps.size <= frames.size and trip.is_led(@steps, 0, @extra_delay - old @extra_delay)
+    trip.has_steps(@steps, 0, @extra_delay - old @extra_delay)
   } else {
     @extra_delay == old @extra_delay
   }
@@ -191,7 +200,7 @@ fn Replay.start(edit self, frames: [Frame], device: Device, trip: ProofOnly<Trip
   opened = opening.open(frames, device, @pipeline, edit @steps)
   @is_narrow = opened is not none
   @extra_delay += opened?.extra_delay else 0
-  state = opened?.state else wide.opening(Work.of(frames[0], device), @pipeline)
+  state = opened?.state else wide.opening(shortened(Work.of(frames[0], device)), @pipeline)
   @states.clear(state.size)
   @states.append(state, 1)
   @cells.restart()
@@ -221,9 +230,7 @@ fn Replay.choose_width(
   proved require @is_on(trip) and frames == trip.frames and device == trip.device
   proved require 0 < at < frames.size and @has_states(trip, at)
   claim @is_on(trip) and @has_states(trip, at)
-  claim if @is_narrow {
-    0 < @steps.size <= frames.size - at and trip.is_led(@steps, at, 0)
-  }
+  claim if @is_narrow { trip.has_steps(@steps, at, 0) }
 
   @choose_steps(frames, at, device)
   if @is_narrow and @steps.is_empty() { @widen(trip, proof_only(at)) }
@@ -248,7 +255,7 @@ fn Replay.choose_width(
 
 // Finds the next narrow stretch, which has to end `window` frames before one that isn't ordinary.
 fn Replay.choose_steps(edit self, frames: [Frame], first: Size, device: Device) {
-  spec work = work_in(frames, device)
+  spec work = shortened_work(frames, device)
 
   require first <= frames.size
   claim are_steps_for(@steps, work, @pipeline, first)
@@ -294,23 +301,33 @@ fn before_burst(steps: [Step]) -> Size {
   steps.size
 }
 
-// Finds the next wide stretch. A frame that's too long to share one has its own.
-fn Replay.choose_work(edit self, frames: [Frame], device: Device) {
-  proved require frames.size > 0 and wide.can_take(trace.exact_work(frames[0], device))
-  claim 0 < @work.size <= frames.size and wide_lane.fits_a_stretch(@work)
-  claim every at, work in @work { work == trace.exact_work(frames[at], device) }
+// Finds the next wide stretch, of at most this many frames. A frame that's too long to share one
+// has its own. Returns the refreshes that it cut from pauses.
+fn Replay.choose_work(edit self, frames: [Frame], first: Size, most: Int, device: Device) -> Int {
+  spec whole_work = work_in(frames, device)
+
+  proved require first < frames.size and most > 0 and fits_lanes(frames, device)
+
+  claim 0 < @work.size <= min(most, frames.size - first) and wide_lane.fits_a_stretch(@work)
+  claim every at, work in @work { work == shortened(whole_work[first + at]) }
+  claim result == cut_before(whole_work, first + @work.size) - cut_before(whole_work, first)
 
   @work.clear()
-  var length = 0
-  for at, frame in frames {
+  var length = 0, cut = 0
+  for at, frame in frames[first..].first_items(most) {
     invariant @work.size == at and length == wide_lane.length_of(@work)
     invariant wide_lane.fits_a_stretch(@work)
+    invariant cut == cut_before(whole_work, first + at) - cut_before(whole_work, first)
 
-    work = Work.of(frame, device)
+    whole = Work.of(frame, device)
+    work = shortened(whole)
     length += work.longest_gap()
     if at > 0 and length > wide.max_stretch_ticks { break }
     @work.push(work)
+    cut += refreshes_cut(whole)
   }
+
+  cut
 }
 
 // The states keep their numbers when they change width.

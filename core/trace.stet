@@ -73,33 +73,33 @@ pub fn Trace.new(frames: [Frame], device: Device) -> Trace fails TraceError {
   Trace { work, feedback_delay: device.ticks(device.feedback_delay_us) }
 }
 
-// The most ticks that a replay could take under any rule, and the most work that one frame has for
-// each processor.
-pub data Extent { length: Int, most_cpu: Int, most_gpu: Int }
+// The most ticks that a replay could take under any rule, and one frame's most graphics work.
+pub data Extent { length: Int, most_gpu: Int }
 
 // Measures frames without making a Trace of them. Returns none if Trace.new would refuse them.
 pub fn Extent.of(frames: [Frame], device: Device) -> Extent? {
   claim (result is none) == is_refused(frames, device)
   claim if result is some(extent) {
-    every work in work_in(frames, device) {
-      work.cpu <= extent.most_cpu and work.gpu <= extent.most_gpu
-    }
+    extent.length == longest_replay(frames, device)
+      and (every work in work_in(frames, device) { work.gpu <= extent.most_gpu })
+      and any work in work_in(frames, device) { work.gpu == extent.most_gpu }
   }
 
   if frames.is_empty() { return none }
 
-  var length = 0, most_cpu = 0, most_gpu = 0
+  var length = 0, most_gpu = 0
   for at, frame in frames {
     invariant length == longest_replay(frames[..at], device) and length <= max_replay_ticks
+    invariant (at == 0 and most_gpu == 0)
+      or any done in 0..at { exact_work(frames[done], device).gpu == most_gpu }
 
     work = Work.of(frame, device)
     length += work.longest_gap()
     if length > max_replay_ticks { return none }
-    most_cpu = max(most_cpu, work.cpu)
     most_gpu = max(most_gpu, work.gpu)
   }
 
-  Extent { length, most_cpu, most_gpu }
+  Extent { length, most_gpu }
 }
 
 pub fn Work.of(frame: Frame, device: Device) -> Work {

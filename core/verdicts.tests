@@ -64,8 +64,9 @@ test "they're right for rules that share replays" (_seed: u8) {
   expect_right_verdicts(traces, device, any_grid().rules())
 }
 
-test "they're right when a trace is too much for the lanes" (_seed: u8) {
+test "they're right when a trace has a long pause, or is too much for the lanes" (_seed: u8) {
   var traces = List.filled_by(3, _ => any_frames(8))
   traces[Sim.below(3)][Sim.below(8)].cpu_us = u32.max_value()
+  traces[Sim.below(3)][Sim.below(8)].gpu_us = u32.max_value()
   expect_right_verdicts(traces, any_device(), List.filled_by(4, _ => any_rule()))
 }

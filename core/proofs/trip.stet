@@ -4,36 +4,39 @@ import ../batch { Pipeline }
 import ../cells { Cells, Pass }
 import ../course { Run, Trial }
 import ../narrow { Step }
+import ../pauses { shortened_run, shortened_work }
 import ../score { Sums }
 import ../sheet { Sheet, strip_size }
 import ../states { States }
 import ../trace { Device, Frame, Work, exact_ticks, ticks_per_refresh, work_in }
-import ../wide { can_take }
+import ../wide { max_gpu_ticks }
 import ./job { Job }
-import ./narrow_course { all_lead, are_in_step, has_short_lead, is_narrow_state, lag_before }
+import ./narrow_course {
+  all_lead, are_in_step, are_ordinary, has_short_lead, is_narrow_state, lag_before,
+}
 import ./narrow_lane
 import ./wide_course { is_wide_state }
 import ./wide_lane
 
-// A sheet's trip through one trace.
+// A sheet's trip through one trace, with its pauses cut short.
 pub spec data Trip { sheet: Sheet, device: Device, pipeline: Pipeline, frames: List<Frame> }
 
 pub spec fn trial_in(sheet: Sheet, device: Device, strip: Int, k: Int) -> Trial {
   Trial { device, queue: sheet.queue, policy: sheet.policy(strip, k) }
 }
 
-pub spec fn Trip.work(self) -> [Work] { work_in(@frames, @device) }
+pub spec fn Trip.work(self) -> [Work] { shortened_work(@frames, @device) }
 
 pub spec fn Trip.run(self, strip: Int, k: Int) -> Run {
   opaque
 
-  claim result == trial_in(@sheet, @device, strip, k).on(@frames)
+  claim result == shortened_run(trial_in(@sheet, @device, strip, k).on(@frames))
 
-  trial_in(@sheet, @device, strip, k).on(@frames)
+  shortened_run(trial_in(@sheet, @device, strip, k).on(@frames))
 }
 
 pub spec fn fits_lanes(frames: [Frame], device: Device) -> Bool {
-  frames.size > 0 and every work in work_in(frames, device) { can_take(work) }
+  frames.size > 0 and every work in work_in(frames, device) { work.gpu <= max_gpu_ticks }
 }
 
 pub spec fn Trip.is_sound(self) -> Bool {
@@ -88,6 +91,13 @@ pub spec fn Trip.is_led(self, steps: [Step], first: Int, lag: Int) -> Bool {
       }
     }
   }
+}
+
+// These are the next narrow stretch's steps.
+pub spec fn Trip.has_steps(self, steps: [Step], first: Int, lag: Int) -> Bool {
+  0 < steps.size <= @frames.size - first
+    and are_ordinary(@work(), first, first + steps.size)
+    and @is_led(steps, first, lag)
 }
 
 // Each used cell has added just these frames of its run to its sums, apart from the lag.

@@ -1,0 +1,67 @@
+// Cuts a long pause in processor work down to what the lanes hold.
+//
+// What's left of it still outlasts all the earlier frames and their reports, under any rule. So
+// cutting out whole refreshes only moves the rest of the timeline up. Every rule loses the same
+// delay and repeats, and those can be added back afterward.
+
+part proofs/pauses
+
+import ./batch { max_delay_refreshes }
+import ./course { Run, is_orderly, stays_in_order, takes_its_turn }
+import ./proofs/timing
+import ./score { Sums }
+import ./trace { Device, Frame, Work, ticks_per_refresh, work_in }
+import ./wide { max_cpu_ticks, max_gpu_ticks }
+
+pub fn refreshes_cut(work: Work) -> Int {
+  max(0, work.cpu - max_cpu_ticks).ceil_div(ticks_per_refresh)
+}
+
+pub fn shortened(work: Work) -> Work {
+  Work { ..work, cpu: work.cpu - refreshes_cut(work) * ticks_per_refresh }
+}
+
+// The work and the run that the lanes replay.
+pub spec fn shortened_work(frames: [Frame], device: Device) -> [Work] {
+  work_in(frames, device).map(work => shortened(work))
+}
+
+pub spec fn shortened_run(run: Run) -> Run {
+  Run { ..run, work: run.work.map(work => shortened(work)) }
+}
+
+// The refreshes that are cut from the frames before this one.
+pub spec fn cut_before(work: [Work], next: Int) -> Int {
+  claim result >= 0
+
+  if 0 < next <= work.size { cut_before(work, next - 1) + refreshes_cut(work[next - 1]) } else { 0 }
+}
+
+// Each refresh that's cut delays its own frame, and is a repeat unless that's the first.
+pub proof fn adds_back(run: Run) {
+  spec size = run.work.size
+  spec cut = cut_before(run.work, size)
+
+  require can_be_cut(run)
+
+  claim run.sums(size) == shortened_run(run)
+    .sums(size)
+    .plus(Sums { repeats: cut - refreshes_cut(run.work[0]), total_delay: cut * ticks_per_refresh })
+
+  moves_up(run, size)
+}
+
+pub spec fn can_be_cut(run: Run) -> Bool {
+  run.work.size > 0
+    and run.delay <= max_delay_refreshes * ticks_per_refresh
+    and every work in run.work { work.gpu <= max_gpu_ticks }
+}
+
+pub proof fn cuts_nothing(work: [Work], from: Int, to: Int) {
+  require 0 <= from <= to <= work.size
+  require every frame in from..to { refreshes_cut(work[frame]) == 0 }
+  claim cut_before(work, to) == cut_before(work, from)
+  decreases to - from
+
+  if from < to { cuts_nothing(work, from, to - 1) }
+}
