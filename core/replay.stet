@@ -316,8 +316,6 @@ fn Replay.choose_work(edit self, frames: [Frame], first: Size, most: Int, device
   var length = 0, cut = 0
   for at, frame in frames[first..].first_items(most) {
     invariant @work.size == at and length == wide_lane.length_of(@work)
-    invariant wide_lane.fits_a_stretch(@work)
-    invariant cut == cut_before(whole_work, first + at) - cut_before(whole_work, first)
 
     whole = Work.of(frame, device)
     work = shortened(whole)

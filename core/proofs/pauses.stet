@@ -17,8 +17,6 @@ proof fn outlasts(run: Run, earlier: Int, later: Int) {
 
   if earlier < later and later >= 0 {
     outlasts(run, earlier, later - 1)
-    is_orderly(short, later)
-    takes_its_turn(short, later)
     stays_in_order(short, earlier, later - 1)
     timing.backlog_is_short(short, later - 1, run.queue - 1, short.start_of(later))
   }
@@ -55,7 +53,6 @@ proof fn wants_the_same(run: Run, frame: Int, newest: Int) {
   decreases newest + 1
 
   if newest >= 0 {
-    prove is_moved_up(run, newest)
     outlasts(run, newest, frame - 1)
     is_orderly(short, newest)
     wants_the_same(run, frame, newest - 1)
@@ -81,6 +78,7 @@ proof fn moves_up(run: Run, next: Int) {
     takes_its_turn(short, frame)
     prove is_moved_up(run, frame)
   } else {
+    // The frames before the first are the same in both runs.
     prove every earlier in -run.queue..0 { is_moved_up(run, earlier) } by {
       course.before_the_first(run, earlier)
       course.before_the_first(short, earlier)

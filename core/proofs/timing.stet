@@ -123,8 +123,6 @@ pub proof fn backlog_is_short(run: Run, frame: Int, count: Int, time: Int) {
 
   if count > 0 {
     is_orderly(run, frame)
-    is_orderly(run, frame - 1)
     backlog_is_short(run, frame - 1, count - 1, time)
-    if frame >= 0 { course.takes_its_turn(run, frame) }
   }
 }

@@ -236,6 +236,5 @@ pub proof fn delay_fits(lane: Lane, frame: Int) {
     delays_overlap(lane, frame)
   } else {
     stays_in_range(lane, -1)
-    stays_in_range(lane, frame)
   }
 }
