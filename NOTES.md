@@ -31,8 +31,6 @@ None.
 - A step is any whole number from 1 up. Its type rules out a smaller one, which is a caller's bug and
   not a refusal.
 - The queue's length is part of a rule.
-- All of a frame's graphics work shrinks with the picture, which flatters low resolutions in a game
-  with much fixed work.
 - Each piece of work is rounded up to a tick, so work that only just fits a refresh can miss it. At
   50 Hz with a queue of 1, frames of 4 ms and then 16 ms all miss, though 5 ms and then 15 ms don't.
 - A smoothed load is rounded down, so it can settle below a steady graphics time. A rule with

@@ -10,6 +10,14 @@ Add it to a project with `stet add PATH/TO/THIS/FOLDER games/pacing`.
 Give `try_budget` your traces, a grid of rules, and the limits that a rule has to meet on every trace.
 The first rule on its shortlist is the sharpest that does.
 
+**Pass whole captures, and don't cut them into clips.** The package can't know that two traces were
+once one, so each starts afresh, with an empty queue and at full scale. That hides stutters in two ways:
+- A rule can fall behind too slowly to show in a short clip. One that has 1,000 repeats on a
+  ten-minute capture has none on the same frames in half-second clips, so clips can shortlist a rule
+  that's over budget in real play.
+- A hitch on a trace's first frame causes no repeats, even if it lasts two seconds, since there's no
+  frame yet to repeat. It only adds to the delay.
+
 ```stet
 import games/pacing { Budget, Device, Frame, Grid }
 
@@ -35,6 +43,12 @@ fn main() {
   Console.print("Pulsing: {score.pulsing}")
 }
 ```
+
+**Leave room for graphics work that doesn't shrink.** A trace can't say how much of it is fixed, so
+the replay shrinks it all with the picture. That flatters low resolutions in a game with fixed work,
+and the shortlist's first rule may have nothing to spare. On ten minutes of frames with 5 ms of
+processor work and 20 ms of graphics work, with the demo's settings and `ties: :drop`, that rule has 3
+repeats. If 2 of those 20 ms were fixed, it would have 363, and be over budget.
 
 Later rules on the shortlist are no sharper, and may have fewer repeats or less delay. If it's empty:
 1. Look at `rules_meeting`, which has a count for each trace. A zero is a capture that none of these
@@ -234,8 +248,8 @@ be a panic, and not a wrong score.
 ## What's only tested
 - That the calls end and never panic, and which reason a trial gives when both are true. The
   tests compare them with the plain version on generated traces with ties, hitches and pauses,
-  under generated rules and grids. The plain version is compared with a separate model that has a clock
-  and real queues.
+  under generated rules and grids. The plain version is compared with a separate model that has a
+  clock and real queues.
 - That rules really do share replays, and that ordinary frames get the narrow lanes. The proofs say
   nothing about time or memory. test/pauses.sh times both trials with long pauses, and memory is only
   measured by hand.

@@ -89,6 +89,21 @@ test "the most smoothing hides a steady load that's 1.5% over the threshold, but
   expect timings[2_999].report.scale == scale
 }
 
+// README.md warns of what these two tests show.
+test "short clips hide the repeats of a rule that falls behind slowly" {
+  device = Device { ..at_60_hz, feedback_delay_us: 25_000 }
+  rules = [Rule { drop_above: 105, miss_step: 0 }]
+  expect try_rules([steady(36_000, 17_000)], device, rules).scores[0].repeats == 1_000
+  expect try_rules(List.filled(1_200, steady(30, 17_000)), device, rules).scores[0].repeats == 0
+}
+
+test "a hitch causes no repeats if it's on a trace's first frame" {
+  (at, repeats) = each((0, 0), (1, 120))
+  var frames = steady(30, 5_000)
+  frames[at].cpu_us = 2_005_000
+  expect try_rules([frames], at_60_hz, [Rule { queue: 1 }]).scores[0].repeats == repeats
+}
+
 test "a refresh finds its frame in a timeline" {
   timings = timeline(steady(3, 20_000), at_60_hz, Rule { queue: 1, lowest: 64 })
   expect [1, 2, 3, 4].map(refresh => frame_at(timings, refresh)) == [none, 0, 0, 1]
