@@ -1,5 +1,6 @@
 import sim
-import ./core/samples { any_device, any_frames, any_rule }
+import ./core/fixtures { at_62_5_hz }
+import ./core/samples { any_device, any_frames, any_rule, any_rules }
 
 const at_60_hz = Device { refresh_millihertz: 60_000, feedback_delay_us: 20_000 }
 
@@ -36,7 +37,7 @@ test "a rule that blurs for nothing is kept only if ties are" {
 test "scores are the timelines' totals, and just the unbeaten rules are kept" (size: u8) {
   device = any_device()
   traces = List.filled_by(1 + Sim.below(3), _ => any_frames(1 + size % 30))
-  rules = List.filled_by(Sim.below(12), _ => any_rule())
+  rules = any_rules(Sim.below(12))
   outcome = try_rules(traces, device, rules)
   expect outcome.scores.size == rules.size
   for at, chosen in rules {
@@ -121,8 +122,6 @@ test "traces whose totals would overflow are refused" {
   expect try_budget(traces, device, [Rule { queue: 4, lowest: 64 }], Budget {}) fails :too_long
 }
 
-// A refresh lasts 16 ms at this rate.
-const prompt = Device { refresh_millihertz: 62_500, feedback_delay_us: 0 }
 const heavy: List<Frame> = List.filled(8, Frame { cpu_us: 1_000, gpu_us: 16_000 })
 const light: List<Frame> = List.filled(92, Frame { cpu_us: 1_000, gpu_us: 4_000 })
 
@@ -150,23 +149,24 @@ test "pulsing adds up the rises, so a rule that drops and stays down has none" {
     (rule_d, [64, 32, 32, 32, 32, 32, 32, 32], 0, 18.0, 288, 0),
   )
 
-  own = try_rules([heavy], prompt, [chosen]).scores[0]
-  expect scales_in(timeline(heavy, prompt, chosen)) == scales
-  expect (own.repeats, own.average_delay_ms(prompt)) == (repeats, delay_ms)
+  own = try_rules([heavy], at_62_5_hz, [chosen]).scores[0]
+  expect scales_in(timeline(heavy, at_62_5_hz, chosen)) == scales
+  expect (own.repeats, own.average_delay_ms(at_62_5_hz)) == (repeats, delay_ms)
   expect (own.total_scale, own.pulsing) == (total_scale, pulsing)
 }
 
 test "starting the next trace at full scale isn't pulsing" {
-  expect try_rules([heavy, heavy], prompt, [rule_a, rule_b]).scores.map(it => it.pulsing) == [48, 0]
+  expect try_rules([heavy, heavy], at_62_5_hz, [rule_a, rule_b]).scores.map(it => it.pulsing)
+    == [48, 0]
 }
 
 test "a scale that no frame gets isn't pulsing" {
   costs: List<(u32, u32)> = [(1_000, 16_000), (1_000, 4_000), (40_000, 4_000), (1_000, 4_000)]
   frames = costs.map(((cpu_us, gpu_us)) => Frame { cpu_us, gpu_us })
   chosen = Rule { ..rule_a, queue: 3 }
-  timings = timeline(frames, prompt, chosen)
+  timings = timeline(frames, at_62_5_hz, chosen)
   expect scales_in(timings) == [64, 64, 64, 64] and timings[3].reports_read == 2
-  expect try_rules([frames], prompt, [chosen]).scores[0].pulsing == 0
+  expect try_rules([frames], at_62_5_hz, [chosen]).scores[0].pulsing == 0
 }
 
 test "a long pause is counted in full, wherever it falls" {
@@ -180,8 +180,8 @@ test "a long pause is counted in full, wherever it falls" {
   var frames = List.filled(600, Frame { cpu_us: 1_000, gpu_us: 4_000 })
   for at in first..first + count { frames[at].cpu_us = u32(pause_us) }
   scores = [Score { frames: 600, repeats, total_delay, total_scale, pulsing }]
-  expect try_rules([frames], prompt, [Rule {}]).scores == scores
-  expect try_budget([frames], prompt, [Rule {}], Budget {}).scores == scores
+  expect try_rules([frames], at_62_5_hz, [Rule {}]).scores == scores
+  expect try_budget([frames], at_62_5_hz, [Rule {}], Budget {}).scores == scores
 }
 
 fn out_on(trace: Size, broken: Broken) -> Breach? { Breach { trace, broken } }
@@ -201,7 +201,7 @@ test "a rule meets a budget that's exactly its figures, and is out for just the 
     lowest_sharpness_percent: if broken.sharpness { 94 } else { 93 },
   }
 
-  outcome = try_budget([heavy], prompt, [rule_a], budget)
+  outcome = try_budget([heavy], at_62_5_hz, [rule_a], budget)
   if broken == Broken {} {
     expect outcome.breaches == [none] and outcome.shortlist == [0]
   } else {
@@ -211,7 +211,7 @@ test "a rule meets a budget that's exactly its figures, and is out for just the 
 
 test "an easy trace doesn't make up for a hard one" {
   budget = Budget { most_repeats_per_1000: 100 }
-  outcome = try_budget([light, heavy, heavy], prompt, [rule_a, rule_b], budget)
+  outcome = try_budget([light, heavy, heavy], at_62_5_hz, [rule_a, rule_b], budget)
   expect (outcome.scores[0].repeats, outcome.scores[0].frames) == (6, 108)
   expect outcome.breaches == [out_on(1, Broken { repeats: true }), none]
   expect outcome.shortlist == [1] and outcome.rules_meeting == [2, 1, 1]
@@ -219,32 +219,32 @@ test "an easy trace doesn't make up for a hard one" {
 
 test "a rule that isn't kept can be shortlisted" {
   budget = Budget { most_pulsing_per_1000: 0 }
-  outcome = try_budget([heavy], prompt, [rule_c, rule_d], budget, ties: :drop)
+  outcome = try_budget([heavy], at_62_5_hz, [rule_c, rule_d], budget, ties: :drop)
   expect outcome.kept == [0] and outcome.shortlist == [1]
   expect outcome.breaches == [out_on(0, Broken { pulsing: true }), none]
 }
 
 test "the shortlist has the sharpest first, and equal rules in the order given" {
   rules = [rule_d, rule_c, rule_b, rule_a, rule_b]
-  expect try_budget([heavy], prompt, rules, Budget {}).shortlist == [3, 2, 4, 1, 0]
-  expect try_budget([heavy], prompt, rules, Budget {}, ties: :drop).shortlist == [3, 2, 4]
+  expect try_budget([heavy], at_62_5_hz, rules, Budget {}).shortlist == [3, 2, 4, 1, 0]
+  expect try_budget([heavy], at_62_5_hz, rules, Budget {}, ties: :drop).shortlist == [3, 2, 4]
 }
 
 test "a trace that no rule can save leaves an empty shortlist" {
   (rules, budget) = ([rule_a, rule_b, rule_c, rule_d], Budget { lowest_sharpness_percent: 100 })
-  outcome = try_budget([light, heavy], prompt, rules, budget)
+  outcome = try_budget([light, heavy], at_62_5_hz, rules, budget)
   expect outcome.shortlist == [] and outcome.rules_meeting == [4, 0]
   expect outcome.breaches == List.filled(4, out_on(1, Broken { sharpness: true }))
-  expect try_budget([light, heavy], prompt, [], budget)
+  expect try_budget([light, heavy], at_62_5_hz, [], budget)
     == BudgetOutcome { scores: [], kept: [], shortlist: [], breaches: [], rules_meeting: [0, 0] }
-  expect try_budget([], prompt, rules, budget) fails :no_frames
-  expect try_budget([light, []], prompt, rules, budget) fails :no_frames
+  expect try_budget([], at_62_5_hz, rules, budget) fails :no_frames
+  expect try_budget([light, []], at_62_5_hz, rules, budget) fails :no_frames
 }
 
 test "a delay of over an hour is judged to the microsecond" {
   frames = List.filled(1_000, Frame { cpu_us: 4_000_000_000, gpu_us: 0 })
   breaches = [4_000_000_000, 3_999_999_999].map(longest => {
-    try_budget([frames], prompt, [rule_a], Budget { longest_delay_us: longest }).breaches[0]
+    try_budget([frames], at_62_5_hz, [rule_a], Budget { longest_delay_us: longest }).breaches[0]
   })
 
   expect breaches == [none, out_on(0, Broken { delay: true })]
@@ -253,7 +253,7 @@ test "a delay of over an hour is judged to the microsecond" {
 test "a shortlist is what trying just the rules within budget would keep" (ties: Ties, _seed: u8) {
   device = any_device()
   traces = List.filled_by(1 + Sim.below(3), _ => any_frames(1 + Sim.below(20)))
-  rules = List.filled_by(Sim.below(12), _ => any_rule())
+  rules = any_rules(Sim.below(12))
   (most, lowest) = (sim.one_of([0, Sim.below(4_000)]), Sim.below(101))
   budget = Budget { most_pulsing_per_1000: most, lowest_sharpness_percent: lowest }
   outcome = try_budget(traces, device, rules, budget, ties)
@@ -271,7 +271,7 @@ test "a shortlist is what trying just the rules within budget would keep" (ties:
 }
 
 fn kept_by(steps: Steps, rules: [Rule], traces: [List<Frame>] = [heavy]) -> List<Size> {
-  try_rules(traces, prompt, rules, ties: :round(steps)).kept
+  try_rules(traces, at_62_5_hz, rules, ties: :round(steps)).kept
 }
 
 test "an advantage that's rounded away doesn't keep a rule" {
@@ -292,7 +292,7 @@ test "a figure that's exactly a step isn't rounded away" {
 test "with every step left out, it's as when ties are dropped" {
   rules = [rule_a, rule_b, rule_c, rule_d, rule_b]
   expect kept_by(Steps {}, rules) == [0, 1, 4]
-  expect try_rules([heavy], prompt, rules, ties: :drop).kept == [0, 1, 4]
+  expect try_rules([heavy], at_62_5_hz, rules, ties: :drop).kept == [0, 1, 4]
 }
 
 test "what's rounded is the figure over all the traces" {
@@ -302,35 +302,36 @@ test "what's rounded is the figure over all the traces" {
 
 test "a budget's limits are judged on figures that aren't rounded" {
   (rules, ties) = ([rule_a, rule_b], Ties.round(Steps { sharpness_percent: 20 }))
-  outcome = try_budget([heavy], prompt, rules, Budget { lowest_sharpness_percent: 90 }, ties)
+  outcome = try_budget([heavy], at_62_5_hz, rules, Budget { lowest_sharpness_percent: 90 }, ties)
   expect outcome.kept == [1] and outcome.breaches == [none, out_on(0, Broken { sharpness: true })]
   expect outcome.shortlist == [0] and outcome.rules_meeting == [1]
-  expect try_budget([heavy], prompt, rules, Budget {}, ties).shortlist == [1]
+  expect try_budget([heavy], at_62_5_hz, rules, Budget {}, ties).shortlist == [1]
 }
 
 test "steps leave both lists in their usual orders" {
   steps = Steps { repeats_per_1000: 1, delay_us: 1_000, sharpness_percent: 1 }
-  outcome = try_budget([heavy], prompt, [rule_d, rule_b, rule_a], Budget {}, ties: :round(steps))
+  outcome =
+    try_budget([heavy], at_62_5_hz, [rule_d, rule_b, rule_a], Budget {}, ties: :round(steps))
   expect outcome.kept == [1, 2] and outcome.shortlist == [2, 1]
 }
 
 test "of rules that round alike, one that's worse on a measure and better on none is dropped" {
   (rules, ties) = ([rule_d, rule_b, rule_c, rule_b], Ties.round(Steps { sharpness_percent: 50 }))
-  outcome = try_budget([heavy], prompt, rules, Budget {}, ties)
+  outcome = try_budget([heavy], at_62_5_hz, rules, Budget {}, ties)
   expect outcome.kept == [1, 3] and outcome.shortlist == [1, 3]
 }
 
 test "rules that round alike stay if each wins on something, and are shortlisted in exact order" {
   ties = Ties.round(Steps { repeats_per_1000: 376, delay_us: 12_001, sharpness_percent: 20 })
-  outcome = try_budget([heavy], prompt, [rule_c, rule_b, rule_a], Budget {}, ties)
+  outcome = try_budget([heavy], at_62_5_hz, [rule_c, rule_b, rule_a], Budget {}, ties)
   expect outcome.kept == [1, 2] and outcome.shortlist == [2, 1]
 }
 
 test "a rule that pulses pushes out a steady one that rounds alike, unless pulsing is limited" {
   (rules, ties) = ([rule_c, rule_d], Ties.round(Steps { sharpness_percent: 50 }))
-  expect try_budget([heavy], prompt, rules, Budget {}, ties).shortlist == [0]
+  expect try_budget([heavy], at_62_5_hz, rules, Budget {}, ties).shortlist == [0]
 
-  outcome = try_budget([heavy], prompt, rules, Budget { most_pulsing_per_1000: 0 }, ties)
+  outcome = try_budget([heavy], at_62_5_hz, rules, Budget { most_pulsing_per_1000: 0 }, ties)
   expect outcome.kept == [0] and outcome.breaches == [out_on(0, Broken { pulsing: true }), none]
   expect outcome.shortlist == [1]
 }
@@ -339,7 +340,7 @@ test "a rule that's worse on all three measures is dropped, even if they all rou
   // It swings between scales 64 and 32, so it misses as often as A does, and blurs more than B.
   swinger = Rule { ..rule_a, drop_step: 32, raise_step: 32 }
   ties = Ties.round(Steps { repeats_per_1000: 1_000, delay_us: 16_000, sharpness_percent: 50 })
-  outcome = try_budget([heavy], prompt, [swinger, rule_b, rule_d], Budget {}, ties)
+  outcome = try_budget([heavy], at_62_5_hz, [swinger, rule_b, rule_d], Budget {}, ties)
   expect outcome.scores[0] == Score { ..outcome.scores[0], repeats: 3, total_scale: 384 }
   expect outcome.kept == [1] and outcome.shortlist == [1]
 }
@@ -347,13 +348,13 @@ test "a rule that's worse on all three measures is dropped, even if they all rou
 test "steps change no refusal, and take a trial with no rules" {
   ties = Ties.round(Steps { delay_us: 1 })
   traces: List<List<Frame>> = each([], [light, []])
-  expect try_rules(traces, prompt, [rule_a], ties) fails :no_frames
-  expect try_budget(traces, prompt, [rule_a], Budget {}, ties) fails :no_frames
-  expect try_rules([heavy], prompt, [], ties) == Outcome { scores: [], kept: [] }
+  expect try_rules(traces, at_62_5_hz, [rule_a], ties) fails :no_frames
+  expect try_budget(traces, at_62_5_hz, [rule_a], Budget {}, ties) fails :no_frames
+  expect try_rules([heavy], at_62_5_hz, [], ties) == Outcome { scores: [], kept: [] }
 }
 
 test "the slowest frames' figures can be rounded, at the lowest rate and the highest" {
-  device = Device { ..prompt, refresh_millihertz: each(1_000, u32.max_value()) }
+  device = Device { ..at_62_5_hz, refresh_millihertz: each(1_000, u32.max_value()) }
   frames = List.filled(8, Frame { cpu_us: u32.max_value(), gpu_us: u32.max_value() })
   rules = [Rule { queue: 1, lowest: 64 }, Rule { queue: 4, lowest: 64 }, Rule { queue: 1 }]
   steps = Steps { repeats_per_1000: 1, delay_us: 1, sharpness_percent: 1 }

@@ -1,16 +1,6 @@
-// A refresh lasts 16 ms at this rate.
-const device = Device { refresh_millihertz: 62_500, feedback_delay_us: 0 }
+import ./fixtures { at_62_5_hz, pulser }
 
-// Its average delay is 24 ms, and its sharpness is 93.75%.
-const pulser = Score {
-  frames: 8,
-  repeats: 3,
-  total_delay: 12 * ticks_per_refresh,
-  total_scale: 480,
-  pulsing: 24,
-}
-
-fn judge(own: Score, budget: Budget, on: Device = device) -> Broken {
+fn judge(own: Score, budget: Budget, on: Device = at_62_5_hz) -> Broken {
   Allowance.of(budget, own.frames, on).broken_by(own)
 }
 
@@ -36,7 +26,7 @@ test "a figure that's exactly at its limit meets it, and one more in its total d
 
 test "an average that's a fraction past its limit breaks it" {
   // These come to 333.3 for each 1,000 frames, 16,683.35 microseconds and 99.48%.
-  at_59_94_hz = Device { ..device, refresh_millihertz: 59_940 }
+  at_59_94_hz = Device { ..at_62_5_hz, refresh_millihertz: 59_940 }
   own = Score { frames: 3, repeats: 1, total_delay: 49_152, total_scale: 191, pulsing: 1 }
   expect judge(own, budget_of(334, 334, 16_684, 99), at_59_94_hz) == Broken {}
   expect judge(own, budget_of(333, 333, 16_683, 100), at_59_94_hz)
@@ -45,7 +35,7 @@ test "an average that's a fraction past its limit breaks it" {
 
 test "the largest and smallest limits don't overflow" {
   (most, least) = (Int.max_value(), Int.min_value())
-  on = Device { ..device, refresh_millihertz: each(1_000, u32.max_value()) }
+  on = Device { ..at_62_5_hz, refresh_millihertz: each(1_000, u32.max_value()) }
   own = Score { frames: 1 << 42, repeats: most, total_delay: most, total_scale: 1 << 48 }
   expect judge(own, budget_of(most, most, most, least), on) == Broken {}
   expect judge(own, budget_of(least, least, least, most), on)

@@ -1,37 +1,32 @@
 import sim
 import ./figures { StepSize }
-
-fn score_of(repeats: Int, total_delay: Int, total_scale: Int) -> Score {
-  Score { frames: 1, repeats, total_delay, total_scale }
-}
-
-const device = Device { refresh_millihertz: 62_500, feedback_delay_us: 0 }
+import ./fixtures { at_62_5_hz, score_of }
 
 // These round every score in the next few tests to the same three figures.
 const coarse = Steps { repeats_per_1000: 10_000, delay_us: 1_000, sharpness_percent: 50 }
 
 fn each_choice() -> Ties { each(:keep, :drop, :round(Steps {}), :round(coarse)) }
 
-expect unbeaten([], each_choice(), device) == []
+expect unbeaten([], each_choice(), at_62_5_hz) == []
 
 test "a score that's worse on all three is dropped, wherever it comes" {
   (good, bad) = (score_of(1, 1, 9), score_of(2, 2, 8))
-  expect unbeaten([bad, good, bad], each_choice(), device) == [1]
+  expect unbeaten([bad, good, bad], each_choice(), at_62_5_hz) == [1]
 }
 
 test "scores that each win on something are all kept" {
   scores = [score_of(0, 5, 5), score_of(5, 0, 5), score_of(5, 5, 9)]
-  expect unbeaten(scores, each_choice(), device) == [0, 1, 2]
+  expect unbeaten(scores, each_choice(), at_62_5_hz) == [0, 1, 2]
 }
 
 test "a tie on one measure keeps a score in, unless ties are dropped" {
   scores = [score_of(0, 1, 9), score_of(0, 2, 8)]
-  expect unbeaten(scores, :keep, device) == [0, 1]
-  expect unbeaten(scores, each(:drop, :round(coarse)), device) == [0]
+  expect unbeaten(scores, :keep, at_62_5_hz) == [0, 1]
+  expect unbeaten(scores, each(:drop, :round(coarse)), at_62_5_hz) == [0]
 }
 
 test "equal scores don't beat each other" {
-  expect unbeaten([score_of(1, 1, 1), score_of(1, 1, 1)], each_choice(), device) == [0, 1]
+  expect unbeaten([score_of(1, 1, 1), score_of(1, 1, 1)], each_choice(), at_62_5_hz) == [0, 1]
 }
 
 type Few = Int where 0 <= it < 4
@@ -93,5 +88,5 @@ fn expect_unbeaten(points: [(Int, Int, Int)], ties: Ties) {
     if not (if ties is :keep { is_worse_on_all } else { trails }) { expected.push(at) }
   }
 
-  expect unbeaten(points.map(it => score_of(it.0, it.1, it.2)), ties, device) == expected
+  expect unbeaten(points.map(it => score_of(it.0, it.1, it.2)), ties, at_62_5_hz) == expected
 }

@@ -1,5 +1,5 @@
 import sim
-import ./samples { any_rule }
+import ./samples { any_rules }
 
 expect Grid {}.rules() == [Rule {}]
 expect Grid { queue: [1, 2], patience: [] }.rules() == []
@@ -30,7 +30,7 @@ test "each of a grid's fields sets the rule's field of that name" (rule: Rule) {
 }
 
 test "a rule's index counts through the values, with the last field changing fastest" (_seed: u8) {
-  examples = List.filled_by(3, _ => any_rule())
+  examples = any_rules(3)
   sizes = List<Size>.filled_by(9, _ => sim.one_of([1, 1, 2, 2, 3]))
   grid = Grid {
     queue: examples[..sizes[0]].map(it => it.queue),

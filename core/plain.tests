@@ -1,15 +1,13 @@
 import sim
+import ./fixtures { at_62_5_hz, with_feedback }
 import ./samples
-import ./trace { Device, Frame }
+import ./trace { Frame }
 
 const fixed = Rule { lowest: 64 }
 
-// A refresh lasts 16 ms at this rate, so each millisecond is a whole number of ticks.
-const device = Device { refresh_millihertz: 62_500, feedback_delay_us: 0 }
-
 fn trace_of(costs_ms: [(u32, u32)], feedback_delay_us: u32 = 0) -> Trace {
   frames = costs_ms.map(((cpu, gpu)) => Frame { cpu_us: cpu * 1_000, gpu_us: gpu * 1_000 })
-  Trace.new(frames, Device { ..device, feedback_delay_us })
+  Trace.new(frames, with_feedback(feedback_delay_us))
 }
 
 fn refreshes(trace: Trace, rule: Rule) -> List<Int> { timeline(trace, rule).map(t => t.refresh) }
@@ -18,7 +16,7 @@ fn scales(trace: Trace, rule: Rule) -> List<Int> { timeline(trace, rule).map(t =
 test "a light game shows a new frame at every refresh" {
   result = score(trace_of(List.filled(10, (4, 8))), Rule { queue: 1 })
   expect result.repeats == 0
-  expect result.average_delay_ms(device) == 16.0
+  expect result.average_delay_ms(at_62_5_hz) == 16.0
   expect result.average_sharpness() == 1.0
 }
 
@@ -40,7 +38,7 @@ test "a longer queue hides a spike, and adds delay" {
   trace = trace_of([(2, 4), (2, 4), (2, 4), (2, 40), (2, 4)])
   scores = [1, 2, 3].map(queue => score(trace, Rule { ..fixed, queue }))
   expect scores.map(it => it.repeats) == [2, 1, 0]
-  expect scores.map(it => it.average_delay_ms(device)) == [22.4, 34.8, 37.2]
+  expect scores.map(it => it.average_delay_ms(at_62_5_hz)) == [22.4, 34.8, 37.2]
 }
 
 test "a rule reacts only once the report has arrived" {

@@ -66,6 +66,8 @@ pub fn any_rule() -> Rule {
   }
 }
 
+pub fn any_rules(count: Size) -> List<Rule> { List.filled_by(count, _ => any_rule()) }
+
 // A grid with one queue length, at least 16 ways to drop, and 12 or 36 ways to rise.
 pub fn any_grid() -> Grid {
   Grid {

@@ -1,6 +1,6 @@
 import sim
 import ./plain
-import ./samples { any_device, any_frames, any_grid, any_play, any_rule }
+import ./samples { any_device, any_frames, any_grid, any_play, any_rules }
 import ./score { Score }
 
 // These are the whole numbers nearest to a score's figures that it still meets.
@@ -55,7 +55,7 @@ fn expect_right_verdicts(traces: [List<Frame>], device: Device, rules: [Rule]) {
 
 test "the verdicts are right with any number of traces" (count: u8) {
   traces = List.filled_by(1 + count % 80, _ => any_frames(1 + Sim.below(6)))
-  expect_right_verdicts(traces, any_device(), List.filled_by(1 + Sim.below(4), _ => any_rule()))
+  expect_right_verdicts(traces, any_device(), any_rules(1 + Sim.below(4)))
 }
 
 test "they're right for rules that share replays" (_seed: u8) {
@@ -68,5 +68,5 @@ test "they're right when a trace has a long pause, or is too much for the lanes"
   var traces = List.filled_by(3, _ => any_frames(8))
   traces[Sim.below(3)][Sim.below(8)].cpu_us = u32.max_value()
   traces[Sim.below(3)][Sim.below(8)].gpu_us = u32.max_value()
-  expect_right_verdicts(traces, any_device(), List.filled_by(4, _ => any_rule()))
+  expect_right_verdicts(traces, any_device(), any_rules(4))
 }
