@@ -1,3 +1,5 @@
+// Tests of the public calls, by subject. The tests of each module in core/ are beside it.
+
 import sim
 import ./core/fixtures { at_62_5_hz }
 import ./core/samples { any_device, any_frames, any_rule, any_rules }
@@ -8,11 +10,41 @@ fn steady(count: Size, gpu_us: u32) -> List<Frame> {
   List.filled(count, Frame { cpu_us: 5_000, gpu_us })
 }
 
+// At 62.5 Hz, a heavy frame only makes its refresh at a lower scale, and a light one always does.
+const heavy: List<Frame> = List.filled(8, Frame { cpu_us: 1_000, gpu_us: 16_000 })
+const light: List<Frame> = List.filled(92, Frame { cpu_us: 1_000, gpu_us: 4_000 })
+
+// On the heavy frames, A pulses and misses, B drops once, C pulses without missing, and D drops
+// once to its lowest scale.
+const rule_a = Rule {
+  queue: 1,
+  lowest: 32,
+  smoothing: 0,
+  drop_above: 95,
+  drop_step: 8,
+  miss_step: 0,
+  raise_below: 80,
+  raise_step: 8,
+  patience: 1,
+}
+
+const rule_b = Rule { ..rule_a, raise_below: 70 }
+const rule_c = Rule { ..rule_b, drop_above: 75 }
+const rule_d = Rule { ..rule_a, drop_step: 32, raise_step: 0 }
+
 fn scales_in(timings: [Timing]) -> List<Int> { timings.map(it => it.report.scale) }
 
 fn rises_in(scales: [Int]) -> Int {
   List.filled_by(scales.size - 1, at => max(0, scales[at + 1] - scales[at])).sum()
 }
+
+fn out_on(trace: Size, broken: Broken) -> Breach? { Breach { trace, broken } }
+
+fn kept_by(steps: Steps, rules: [Rule], traces: [List<Frame>] = [heavy]) -> List<Size> {
+  try_rules(traces, at_62_5_hz, rules, ties: :round(steps)).kept
+}
+
+// Scores and kept rules.
 
 test "in a heavy scene, a rule trades sharpness for fewer repeats" {
   rules = [Rule { lowest: 64 }, Rule {}]
@@ -76,7 +108,29 @@ test "the averages are over every frame of every trace" (size: u8) {
   expect own.average_sharpness() == sharpness / F64(timings.size)
 }
 
-// NOTES.md records the rounding that these two tests show.
+// Timelines.
+
+test "a refresh finds its frame in a timeline" {
+  timings = timeline(steady(3, 20_000), at_60_hz, Rule { queue: 1, lowest: 64 })
+  expect [1, 2, 3, 4].map(refresh => frame_at(timings, refresh)) == [none, 0, 0, 1]
+}
+
+// Refusals.
+
+expect try_rules([steady(1, 0)], at_60_hz, []) == Outcome { scores: [], kept: [] }
+expect try_rules([], at_60_hz, [Rule {}]) fails :no_frames
+expect try_rules([steady(1, 0), []], at_60_hz, [Rule {}]) fails :no_frames
+expect timeline([], at_60_hz, Rule {}) fails :no_frames
+
+test "traces whose totals would overflow are refused" {
+  device = Device { ..at_60_hz, refresh_millihertz: u32.max_value() }
+  traces = List.filled(40, steady(230, u32.max_value()))
+  expect try_rules(traces, device, [Rule { queue: 4, lowest: 64 }]) fails :too_long
+  expect try_budget(traces, device, [Rule { queue: 4, lowest: 64 }], Budget {}) fails :too_long
+}
+
+// Rounding to ticks, which README.md warns of.
+
 test "work that just fills a refresh misses it, unless it's a whole number of ticks" {
   at_50_hz = Device { refresh_millihertz: 50_000, feedback_delay_us: 0 }
   (cpu_us, gpu_us, repeats) = each((5_000, 15_000, 0), (4_000, 16_000, 99), (4_000, 15_998, 0))
@@ -90,7 +144,8 @@ test "the most smoothing hides a steady load that's 1.5% over the threshold, but
   expect timings[2_999].report.scale == scale
 }
 
-// README.md warns of what these two tests show.
+// Short clips, which README.md warns of.
+
 test "short clips hide the repeats of a rule that falls behind slowly" {
   device = Device { ..at_60_hz, feedback_delay_us: 25_000 }
   rules = [Rule { drop_above: 105, miss_step: 0 }]
@@ -105,41 +160,24 @@ test "a hitch causes no repeats if it's on a trace's first frame" {
   expect try_rules([frames], at_60_hz, [Rule { queue: 1 }]).scores[0].repeats == repeats
 }
 
-test "a refresh finds its frame in a timeline" {
-  timings = timeline(steady(3, 20_000), at_60_hz, Rule { queue: 1, lowest: 64 })
-  expect [1, 2, 3, 4].map(refresh => frame_at(timings, refresh)) == [none, 0, 0, 1]
+// Pauses.
+
+test "a long pause is counted in full, wherever it falls" {
+  (first, count, pause_us, repeats, total_delay, total_scale, pulsing) = each(
+    (300, 1, 160_000_000, 9_999, 183_467_008, 38_120, 8),
+    (0, 1, 160_000_000, 0, 183_484_416, 38_400, 0),
+    (599, 1, 160_000_000, 9_999, 183_467_008, 38_400, 0),
+    (300, 2, 4_294_967_295, 536_869, 8_815_699_059, 38_112, 8),
+  )
+
+  var frames = List.filled(600, Frame { cpu_us: 1_000, gpu_us: 4_000 })
+  for at in first..first + count { frames[at].cpu_us = u32(pause_us) }
+  scores = [Score { frames: 600, repeats, total_delay, total_scale, pulsing }]
+  expect try_rules([frames], at_62_5_hz, [Rule {}]).scores == scores
+  expect try_budget([frames], at_62_5_hz, [Rule {}], Budget {}).scores == scores
 }
 
-expect try_rules([steady(1, 0)], at_60_hz, []) == Outcome { scores: [], kept: [] }
-expect try_rules([], at_60_hz, [Rule {}]) fails :no_frames
-expect try_rules([steady(1, 0), []], at_60_hz, [Rule {}]) fails :no_frames
-expect timeline([], at_60_hz, Rule {}) fails :no_frames
-
-test "traces whose totals would overflow are refused" {
-  device = Device { ..at_60_hz, refresh_millihertz: u32.max_value() }
-  traces = List.filled(40, steady(230, u32.max_value()))
-  expect try_rules(traces, device, [Rule { queue: 4, lowest: 64 }]) fails :too_long
-  expect try_budget(traces, device, [Rule { queue: 4, lowest: 64 }], Budget {}) fails :too_long
-}
-
-const heavy: List<Frame> = List.filled(8, Frame { cpu_us: 1_000, gpu_us: 16_000 })
-const light: List<Frame> = List.filled(92, Frame { cpu_us: 1_000, gpu_us: 4_000 })
-
-const rule_a = Rule {
-  queue: 1,
-  lowest: 32,
-  smoothing: 0,
-  drop_above: 95,
-  drop_step: 8,
-  miss_step: 0,
-  raise_below: 80,
-  raise_step: 8,
-  patience: 1,
-}
-
-const rule_b = Rule { ..rule_a, raise_below: 70 }
-const rule_c = Rule { ..rule_b, drop_above: 75 }
-const rule_d = Rule { ..rule_a, drop_step: 32, raise_step: 0 }
+// Pulsing.
 
 test "pulsing adds up the rises, so a rule that drops and stays down has none" {
   (chosen, scales, repeats, delay_ms, total_scale, pulsing) = each(
@@ -169,22 +207,7 @@ test "a scale that no frame gets isn't pulsing" {
   expect try_rules([frames], at_62_5_hz, [chosen]).scores[0].pulsing == 0
 }
 
-test "a long pause is counted in full, wherever it falls" {
-  (first, count, pause_us, repeats, total_delay, total_scale, pulsing) = each(
-    (300, 1, 160_000_000, 9_999, 183_467_008, 38_120, 8),
-    (0, 1, 160_000_000, 0, 183_484_416, 38_400, 0),
-    (599, 1, 160_000_000, 9_999, 183_467_008, 38_400, 0),
-    (300, 2, 4_294_967_295, 536_869, 8_815_699_059, 38_112, 8),
-  )
-
-  var frames = List.filled(600, Frame { cpu_us: 1_000, gpu_us: 4_000 })
-  for at in first..first + count { frames[at].cpu_us = u32(pause_us) }
-  scores = [Score { frames: 600, repeats, total_delay, total_scale, pulsing }]
-  expect try_rules([frames], at_62_5_hz, [Rule {}]).scores == scores
-  expect try_budget([frames], at_62_5_hz, [Rule {}], Budget {}).scores == scores
-}
-
-fn out_on(trace: Size, broken: Broken) -> Breach? { Breach { trace, broken } }
+// Budgets.
 
 test "a rule meets a budget that's exactly its figures, and is out for just the limits it breaks" {
   broken = Broken {
@@ -209,25 +232,21 @@ test "a rule meets a budget that's exactly its figures, and is out for just the 
   }
 }
 
+test "a delay of over an hour is judged to the microsecond" {
+  frames = List.filled(1_000, Frame { cpu_us: 4_000_000_000, gpu_us: 0 })
+  breaches = [4_000_000_000, 3_999_999_999].map(longest => {
+    try_budget([frames], at_62_5_hz, [rule_a], Budget { longest_delay_us: longest }).breaches[0]
+  })
+
+  expect breaches == [none, out_on(0, Broken { delay: true })]
+}
+
 test "an easy trace doesn't make up for a hard one" {
   budget = Budget { most_repeats_per_1000: 100 }
   outcome = try_budget([light, heavy, heavy], at_62_5_hz, [rule_a, rule_b], budget)
   expect (outcome.scores[0].repeats, outcome.scores[0].frames) == (6, 108)
   expect outcome.breaches == [out_on(1, Broken { repeats: true }), none]
   expect outcome.shortlist == [1] and outcome.rules_meeting == [2, 1, 1]
-}
-
-test "a rule that isn't kept can be shortlisted" {
-  budget = Budget { most_pulsing_per_1000: 0 }
-  outcome = try_budget([heavy], at_62_5_hz, [rule_c, rule_d], budget, ties: :drop)
-  expect outcome.kept == [0] and outcome.shortlist == [1]
-  expect outcome.breaches == [out_on(0, Broken { pulsing: true }), none]
-}
-
-test "the shortlist has the sharpest first, and equal rules in the order given" {
-  rules = [rule_d, rule_c, rule_b, rule_a, rule_b]
-  expect try_budget([heavy], at_62_5_hz, rules, Budget {}).shortlist == [3, 2, 4, 1, 0]
-  expect try_budget([heavy], at_62_5_hz, rules, Budget {}, ties: :drop).shortlist == [3, 2, 4]
 }
 
 test "a trace that no rule can save leaves an empty shortlist" {
@@ -241,13 +260,17 @@ test "a trace that no rule can save leaves an empty shortlist" {
   expect try_budget([light, []], at_62_5_hz, rules, budget) fails :no_frames
 }
 
-test "a delay of over an hour is judged to the microsecond" {
-  frames = List.filled(1_000, Frame { cpu_us: 4_000_000_000, gpu_us: 0 })
-  breaches = [4_000_000_000, 3_999_999_999].map(longest => {
-    try_budget([frames], at_62_5_hz, [rule_a], Budget { longest_delay_us: longest }).breaches[0]
-  })
+test "a rule that isn't kept can be shortlisted" {
+  budget = Budget { most_pulsing_per_1000: 0 }
+  outcome = try_budget([heavy], at_62_5_hz, [rule_c, rule_d], budget, ties: :drop)
+  expect outcome.kept == [0] and outcome.shortlist == [1]
+  expect outcome.breaches == [out_on(0, Broken { pulsing: true }), none]
+}
 
-  expect breaches == [none, out_on(0, Broken { delay: true })]
+test "the shortlist has the sharpest first, and equal rules in the order given" {
+  rules = [rule_d, rule_c, rule_b, rule_a, rule_b]
+  expect try_budget([heavy], at_62_5_hz, rules, Budget {}).shortlist == [3, 2, 4, 1, 0]
+  expect try_budget([heavy], at_62_5_hz, rules, Budget {}, ties: :drop).shortlist == [3, 2, 4]
 }
 
 test "a shortlist is what trying just the rules within budget would keep" (ties: Ties, _seed: u8) {
@@ -270,9 +293,7 @@ test "a shortlist is what trying just the rules within budget would keep" (ties:
   expect outcome.shortlist.sorted() == kept.map(place => within[place])
 }
 
-fn kept_by(steps: Steps, rules: [Rule], traces: [List<Frame>] = [heavy]) -> List<Size> {
-  try_rules(traces, at_62_5_hz, rules, ties: :round(steps)).kept
-}
+// Steps.
 
 test "an advantage that's rounded away doesn't keep a rule" {
   expect kept_by(Steps { sharpness_percent: 20 }, [rule_b, rule_a, rule_b]) == [0, 2]
@@ -300,19 +321,13 @@ test "what's rounded is the figure over all the traces" {
   expect kept_by(Steps { sharpness_percent: 1 }, [rule_a, rule_b]) == [0, 1]
 }
 
-test "a budget's limits are judged on figures that aren't rounded" {
-  (rules, ties) = ([rule_a, rule_b], Ties.round(Steps { sharpness_percent: 20 }))
-  outcome = try_budget([heavy], at_62_5_hz, rules, Budget { lowest_sharpness_percent: 90 }, ties)
-  expect outcome.kept == [1] and outcome.breaches == [none, out_on(0, Broken { sharpness: true })]
-  expect outcome.shortlist == [0] and outcome.rules_meeting == [1]
-  expect try_budget([heavy], at_62_5_hz, rules, Budget {}, ties).shortlist == [1]
-}
-
-test "steps leave both lists in their usual orders" {
-  steps = Steps { repeats_per_1000: 1, delay_us: 1_000, sharpness_percent: 1 }
-  outcome =
-    try_budget([heavy], at_62_5_hz, [rule_d, rule_b, rule_a], Budget {}, ties: :round(steps))
-  expect outcome.kept == [1, 2] and outcome.shortlist == [2, 1]
+test "the slowest frames' figures can be rounded, at the lowest rate and the highest" {
+  device = Device { ..at_62_5_hz, refresh_millihertz: each(1_000, u32.max_value()) }
+  frames = List.filled(8, Frame { cpu_us: u32.max_value(), gpu_us: u32.max_value() })
+  rules = [Rule { queue: 1, lowest: 64 }, Rule { queue: 4, lowest: 64 }, Rule { queue: 1 }]
+  steps = Steps { repeats_per_1000: 1, delay_us: 1, sharpness_percent: 1 }
+  expect try_rules([frames], device, rules, ties: :round(steps))
+    == try_rules([frames], device, rules, ties: :drop)
 }
 
 test "of rules that round alike, one that's worse on a measure and better on none is dropped" {
@@ -327,15 +342,6 @@ test "rules that round alike stay if each wins on something, and are shortlisted
   expect outcome.kept == [1, 2] and outcome.shortlist == [2, 1]
 }
 
-test "a rule that pulses pushes out a steady one that rounds alike, unless pulsing is limited" {
-  (rules, ties) = ([rule_c, rule_d], Ties.round(Steps { sharpness_percent: 50 }))
-  expect try_budget([heavy], at_62_5_hz, rules, Budget {}, ties).shortlist == [0]
-
-  outcome = try_budget([heavy], at_62_5_hz, rules, Budget { most_pulsing_per_1000: 0 }, ties)
-  expect outcome.kept == [0] and outcome.breaches == [out_on(0, Broken { pulsing: true }), none]
-  expect outcome.shortlist == [1]
-}
-
 test "a rule that's worse on all three measures is dropped, even if they all round alike" {
   // It swings between scales 64 and 32, so it misses as often as A does, and blurs more than B.
   swinger = Rule { ..rule_a, drop_step: 32, raise_step: 32 }
@@ -345,19 +351,34 @@ test "a rule that's worse on all three measures is dropped, even if they all rou
   expect outcome.kept == [1] and outcome.shortlist == [1]
 }
 
+test "steps leave both lists in their usual orders" {
+  steps = Steps { repeats_per_1000: 1, delay_us: 1_000, sharpness_percent: 1 }
+  outcome =
+    try_budget([heavy], at_62_5_hz, [rule_d, rule_b, rule_a], Budget {}, ties: :round(steps))
+  expect outcome.kept == [1, 2] and outcome.shortlist == [2, 1]
+}
+
+test "a budget's limits are judged on figures that aren't rounded" {
+  (rules, ties) = ([rule_a, rule_b], Ties.round(Steps { sharpness_percent: 20 }))
+  outcome = try_budget([heavy], at_62_5_hz, rules, Budget { lowest_sharpness_percent: 90 }, ties)
+  expect outcome.kept == [1] and outcome.breaches == [none, out_on(0, Broken { sharpness: true })]
+  expect outcome.shortlist == [0] and outcome.rules_meeting == [1]
+  expect try_budget([heavy], at_62_5_hz, rules, Budget {}, ties).shortlist == [1]
+}
+
+test "a rule that pulses pushes out a steady one that rounds alike, unless pulsing is limited" {
+  (rules, ties) = ([rule_c, rule_d], Ties.round(Steps { sharpness_percent: 50 }))
+  expect try_budget([heavy], at_62_5_hz, rules, Budget {}, ties).shortlist == [0]
+
+  outcome = try_budget([heavy], at_62_5_hz, rules, Budget { most_pulsing_per_1000: 0 }, ties)
+  expect outcome.kept == [0] and outcome.breaches == [out_on(0, Broken { pulsing: true }), none]
+  expect outcome.shortlist == [1]
+}
+
 test "steps change no refusal, and take a trial with no rules" {
   ties = Ties.round(Steps { delay_us: 1 })
   traces: List<List<Frame>> = each([], [light, []])
   expect try_rules(traces, at_62_5_hz, [rule_a], ties) fails :no_frames
   expect try_budget(traces, at_62_5_hz, [rule_a], Budget {}, ties) fails :no_frames
   expect try_rules([heavy], at_62_5_hz, [], ties) == Outcome { scores: [], kept: [] }
-}
-
-test "the slowest frames' figures can be rounded, at the lowest rate and the highest" {
-  device = Device { ..at_62_5_hz, refresh_millihertz: each(1_000, u32.max_value()) }
-  frames = List.filled(8, Frame { cpu_us: u32.max_value(), gpu_us: u32.max_value() })
-  rules = [Rule { queue: 1, lowest: 64 }, Rule { queue: 4, lowest: 64 }, Rule { queue: 1 }]
-  steps = Steps { repeats_per_1000: 1, delay_us: 1, sharpness_percent: 1 }
-  expect try_rules([frames], device, rules, ties: :round(steps))
-    == try_rules([frames], device, rules, ties: :drop)
 }
