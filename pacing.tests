@@ -1,7 +1,7 @@
 // Tests of the public calls, by subject. The tests of each module in core/ are beside it.
 
 import sim
-import ./core/fixtures { at_62_5_hz }
+import ./core/fixtures { at_62_5_hz, with_feedback }
 import ./core/samples { any_device, any_frames, any_rule, any_rules }
 
 const at_60_hz = Device { refresh_millihertz: 60_000, feedback_delay_us: 20_000 }
@@ -13,6 +13,16 @@ fn steady(count: Size, gpu_us: u32) -> List<Frame> {
 // At 62.5 Hz, a heavy frame only makes its refresh at a lower scale, and a light one always does.
 const heavy: List<Frame> = List.filled(8, Frame { cpu_us: 1_000, gpu_us: 16_000 })
 const light: List<Frame> = List.filled(92, Frame { cpu_us: 1_000, gpu_us: 4_000 })
+
+// No scale makes these frames quick enough.
+const slow: List<Frame> = List.filled(8, Frame { cpu_us: 20_000, gpu_us: 4_000 })
+
+// Forty light frames, one of which has a pause in its processor work.
+fn paused_at(at: Size, pause_us: u32) -> List<Frame> {
+  var frames = copy light[..40]
+  frames[at].cpu_us = pause_us
+  frames
+}
 
 // On the heavy frames, A pulses and misses, B drops once, C pulses without missing, and D drops
 // once to its lowest scale.
@@ -66,6 +76,12 @@ test "a rule that blurs for nothing is kept only if ties are" {
   expect try_rules([steady(100, 5_000)], at_60_hz, rules, ties: :drop).kept == [1]
 }
 
+test "a value that a grid repeats makes a second rule, which is listed too" {
+  rules = Grid { queue: [1, 2, 1] }.rules()
+  outcome = try_budget([light], at_62_5_hz, rules, Budget {}, ties: :drop)
+  expect rules.size == 3 and outcome.kept == [0, 2] and outcome.shortlist == [0, 2]
+}
+
 test "scores are the timelines' totals, and just the unbeaten rules are kept" (size: u8) {
   device = any_device()
   traces = List.filled_by(1 + Sim.below(3), _ => any_frames(1 + size % 30))
@@ -113,6 +129,13 @@ test "the averages are over every frame of every trace" (size: u8) {
 test "a refresh finds its frame in a timeline" {
   timings = timeline(steady(3, 20_000), at_60_hz, Rule { queue: 1, lowest: 64 })
   expect [1, 2, 3, 4].map(refresh => frame_at(timings, refresh)) == [none, 0, 0, 1]
+}
+
+test "no frame shows before the first appears, and the last stays for good" {
+  timings = timeline(heavy, at_62_5_hz, rule_b)
+  expect frame_at(timings, each(Int.min_value(), -1, 1)) is none
+  expect frame_at(timings, 2) == 0
+  expect frame_at(timings, each(9, Int.max_value())) == 7
 }
 
 // Refusals.
@@ -175,6 +198,39 @@ test "a long pause is counted in full, wherever it falls" {
   scores = [Score { frames: 600, repeats, total_delay, total_scale, pulsing }]
   expect try_rules([frames], at_62_5_hz, [Rule {}]).scores == scores
   expect try_budget([frames], at_62_5_hz, [Rule {}], Budget {}).scores == scores
+}
+
+test "a pause counts the same on either side of the most that the lanes hold" {
+  (pause_us, repeats, total_delay) =
+    each((524_288_000, 32_767, 538_147_840), (524_304_000, 32_768, 538_164_224))
+  outcome = try_rules([paused_at(20, u32(pause_us))], with_feedback(25_000), [Rule {}])
+  expect outcome.scores
+    == [Score { frames: 40, repeats, total_delay, total_scale: 2_436, pulsing: 2 }]
+}
+
+test "a pause on the first frame of any trace adds delay, and no repeats" {
+  traces = [0, 20, 0].map(at => paused_at(at, 600_000_000))
+  budget = Budget { most_repeats_per_1000: 0 }
+  outcome = try_budget(traces, with_feedback(25_000), [Rule {}, Rule { queue: 3 }], budget)
+  expect outcome.scores == [
+    Score {
+      frames: 120,
+      repeats: 37_499,
+      total_delay: 1_847_065_600,
+      total_scale: 7_556,
+      pulsing: 2,
+    },
+    Score {
+      frames: 120,
+      repeats: 37_498,
+      total_delay: 1_848_895_488,
+      total_scale: 7_564,
+      pulsing: 2,
+    },
+  ]
+
+  expect outcome.breaches == List.filled(2, out_on(1, Broken { repeats: true }))
+  expect outcome.rules_meeting == [2, 0, 2]
 }
 
 // Pulsing.
@@ -247,6 +303,26 @@ test "an easy trace doesn't make up for a hard one" {
   expect (outcome.scores[0].repeats, outcome.scores[0].frames) == (6, 108)
   expect outcome.breaches == [out_on(1, Broken { repeats: true }), none]
   expect outcome.shortlist == [1] and outcome.rules_meeting == [2, 1, 1]
+}
+
+test "the traces' order decides which breach is given, and changes no score" {
+  rules = [rule_a, rule_b]
+  budget = Budget { most_pulsing_per_1000: 0, longest_delay_us: 30_000 }
+  slow_first = try_budget([slow, heavy], at_62_5_hz, rules, budget)
+  expect slow_first.breaches == List.filled(2, out_on(0, Broken { delay: true }))
+  expect slow_first.rules_meeting == [0, 1]
+
+  heavy_first = try_budget([heavy, slow], at_62_5_hz, rules, budget)
+  expect heavy_first.breaches
+    == [out_on(0, Broken { pulsing: true }), out_on(1, Broken { delay: true })]
+  expect heavy_first.rules_meeting == [1, 0] and heavy_first.scores == slow_first.scores
+}
+
+test "limits that nothing can meet leave an empty shortlist, and aren't a failure" {
+  budget = Budget { most_repeats_per_1000: -1, lowest_sharpness_percent: 101 }
+  outcome = try_budget([light], at_62_5_hz, [rule_a], budget)
+  expect outcome.kept == [0] and outcome.shortlist == [] and outcome.rules_meeting == [0]
+  expect outcome.breaches == [out_on(0, Broken { repeats: true, sharpness: true })]
 }
 
 test "a trace that no rule can save leaves an empty shortlist" {

@@ -9,6 +9,14 @@ grep 'steps of 1 repeat for each 1,000 frames, 1,000 microseconds of delay and 1
 grep '^Kept 56 of' tmp/demo.log
 grep '^Shortlisted 14 of' tmp/demo.log
 
+# The kept rules go by queue and then by repeats. A row has repeats, delay, sharpness, pulsing and
+# queue, in that order.
+sed -n '4,59p' tmp/demo.log >tmp/demo-kept.log
+sort -c -s -k5,5n -k1,1n tmp/demo-kept.log
+head -n 1 tmp/demo-kept.log | grep -E '^ +53 +16\.72 +69\.50 +334 +1 '
+tail -n 1 tmp/demo-kept.log | grep -E '^ +53( +[0-9.]+){3} +3 '
+sed -n '/^Shortlisted/{n;n;p;}' tmp/demo.log | grep -E '^ +112 +33\.54 +96\.06 +1083 '
+
 # In a light game with one half-second burst, hundreds of rules round alike.
 cd tmp/traces
 awk 'BEGIN {
