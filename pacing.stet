@@ -4,7 +4,7 @@
 pub module
 
 import ./core/budget
-import ./core/course { Trial }
+import ./core/course { Setup }
 import ./core/fast
 import ./core/figures { is_no_worse }
 import ./core/front
@@ -190,7 +190,7 @@ pub fn timeline(frames: [Frame], device: Device, chosen: Rule) -> List<Timing> f
   claim if succeeds {
     result.size == frames.size > 0
       and plain.is_in_order(result)
-      and plain.takes_course(result, Trial.of(device, chosen).on(frames))
+      and plain.takes_course(result, Setup.of(device, chosen).on(frames))
   }
 
   claim if succeeds {

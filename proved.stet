@@ -1,7 +1,7 @@
 // Laws that span several of the package's calls. Users can't import this file.
 
 import ./core/budget { limits_broken }
-import ./core/course { Trial }
+import ./core/course { Setup }
 import ./core/plain { is_showing, sums_of }
 import ./core/score { Sums }
 import ./core/trace { exact_ticks }
@@ -83,15 +83,15 @@ pub fn adds_up_timelines(
   require at < rules.size
   claim if succeeds { result }
 
-  spec trial = Trial.of(device, rules[at])
+  spec setup = Setup.of(device, rules[at])
   spec var total = Sums {}
   for done, frames in traces {
-    invariant total == trial.total(traces[..done])
+    invariant total == setup.total(traces[..done])
 
     timings = pacing.timeline(frames, device, rules[at])
     spec total = total.plus(sums_of(timings))
-    proof plain.adds_up(timings, trial.on(frames))
-    proof unfold trial.score(frames)
+    proof plain.adds_up(timings, setup.on(frames))
+    proof unfold setup.score(frames)
   }
 
   outcome = pacing.try_rules(traces, device, rules, ties)
@@ -187,9 +187,9 @@ pub fn shortlisted_timeline_meets_budget(
   outcome = pacing.try_budget(traces, device, rules, budget, ties)
   if not outcome.shortlist.has(at) { return proof_only(true) }
 
-  spec trial = Trial.of(device, rules[at])
+  spec setup = Setup.of(device, rules[at])
   timings = pacing.timeline(traces[trace], device, rules[at])
-  proof plain.adds_up(timings, trial.on(traces[trace]))
-  proof unfold trial.score(traces[trace])
+  proof plain.adds_up(timings, setup.on(traces[trace]))
+  proof unfold setup.score(traces[trace])
   proof_only(limits_broken(budget, sums_of(timings), device) == Broken {})
 }

@@ -12,14 +12,14 @@ pub spec fn Run.of(trace: Trace, rule: Rule) -> Run {
   Run { work: trace.work, delay: trace.feedback_delay, queue: rule.queue, policy: Policy.of(rule) }
 }
 
-// Everything that decides a replay, apart from the frames.
-pub spec data Trial { device: Device, queue: QueueLength, policy: Policy }
+// One rule on one device, which is everything that decides a replay apart from the frames.
+pub spec data Setup { device: Device, queue: QueueLength, policy: Policy }
 
-pub spec fn Trial.of(device: Device, rule: Rule) -> Trial {
-  Trial { device, queue: rule.queue, policy: Policy.of(rule) }
+pub spec fn Setup.of(device: Device, rule: Rule) -> Setup {
+  Setup { device, queue: rule.queue, policy: Policy.of(rule) }
 }
 
-pub spec fn Trial.on(self, frames: [Frame]) -> Run {
+pub spec fn Setup.on(self, frames: [Frame]) -> Run {
   Run {
     work: work_in(frames, @device),
     delay: exact_ticks(@device.feedback_delay_us, @device),
@@ -29,7 +29,7 @@ pub spec fn Trial.on(self, frames: [Frame]) -> Run {
 }
 
 // The score over one trace, and over several.
-pub spec fn Trial.score(self, frames: [Frame]) -> Sums {
+pub spec fn Setup.score(self, frames: [Frame]) -> Sums {
   opaque
 
   claim result.frames == frames.size
@@ -40,7 +40,7 @@ pub spec fn Trial.score(self, frames: [Frame]) -> Sums {
   @on(frames).sums(frames.size)
 }
 
-pub spec fn Trial.total(self, traces: [List<Frame>]) -> Sums {
+pub spec fn Setup.total(self, traces: [List<Frame>]) -> Sums {
   claim result.are_counts()
 
   Sums {

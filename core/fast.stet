@@ -6,9 +6,9 @@ part proofs/fast
 import parallel
 import ./batch { max_delay_refreshes }
 import ./cells { Totals }
-import ./course { Run, Trial }
+import ./course { Run, Setup }
 import ./plain
-import ./proofs/trip { trial_in }
+import ./proofs/trip { setup_in }
 import ./replay { Replay }
 import ./rule { Rule }
 import ./score { Score, Sums }
@@ -47,14 +47,14 @@ pub fn scores(traces: [List<Frame>], device: Device, rules: [Rule]) -> List<Scor
     invariant every earlier in others[..done] { not is_refused(traces[earlier], device) }
 
     prove every rule in rules {
-      trial = Trial.of(device, rule)
-      if total_over(trial, traces, in_lanes + others[..done])
-          .plus(trial.score(traces[at]))
+      setup = Setup.of(device, rule)
+      if total_over(setup, traces, in_lanes + others[..done])
+          .plus(setup.score(traces[at]))
           .are_too_large() {
-        trial.total(traces).are_too_large()
+        setup.total(traces).are_too_large()
       }
     } by {
-      counts_at_least(Trial.of(device, rule), traces, in_lanes, others, done)
+      counts_at_least(Setup.of(device, rule), traces, in_lanes, others, done)
     }
 
     add_plainly(edit totals, traces[at], device, rules)
@@ -62,10 +62,10 @@ pub fn scores(traces: [List<Frame>], device: Device, rules: [Rule]) -> List<Scor
 
   prove every at in 0..traces.size { (in_lanes + others).has(at) }
   prove every rule in rules {
-    total_over(Trial.of(device, rule), traces, in_lanes + others)
-      == Trial.of(device, rule).total(traces)
+    total_over(Setup.of(device, rule), traces, in_lanes + others)
+      == Setup.of(device, rule).total(traces)
   } by {
-    total_in_any_order(Trial.of(device, rule), traces, in_lanes + others)
+    total_in_any_order(Setup.of(device, rule), traces, in_lanes + others)
   }
 
   totals
@@ -157,13 +157,13 @@ fn add_plainly(edit totals: [Score], frames: [Frame], device: Device, rules: [Ru
   claim (fails :no_frames) == frames.is_empty()
   claim if fails {
     is_refused(frames, device) or any at, rule in rules {
-      Sums.of((old totals)[at]).plus(Trial.of(device, rule).score(frames)).are_too_large()
+      Sums.of((old totals)[at]).plus(Setup.of(device, rule).score(frames)).are_too_large()
     }
   }
 
   claim if succeeds {
     not is_refused(frames, device) and every at, rule in rules {
-      Sums.of(totals[at]) == Sums.of((old totals)[at]).plus(Trial.of(device, rule).score(frames))
+      Sums.of(totals[at]) == Sums.of((old totals)[at]).plus(Setup.of(device, rule).score(frames))
     }
   }
 
@@ -179,7 +179,7 @@ fn scores_plainly(frames: [Frame], device: Device, rules: [Rule]) -> List<Score>
 
   trace = Trace.new(frames, device)
   all = parallel.map(rules, rule => plain.score(trace, rule))
-  prove every at, own in all { Sums.of(own) == Trial.of(device, rules[at]).score(frames) }
+  prove every at, own in all { Sums.of(own) == Setup.of(device, rules[at]).score(frames) }
   all
 }
 
@@ -318,7 +318,7 @@ fn Share.run_job(self) -> List<Totals> {
     invariant every strip in 0..@sheet.strips.size {
       every k in 0..strip_size {
         if @sheet.is_used(strip, k) {
-          total = total_over(trial_in(@sheet, @device, strip, k), @traces, @chosen[..done])
+          total = total_over(setup_in(@sheet, @device, strip, k), @traces, @chosen[..done])
           replay.sums(strip, k) == Sums { ..total, frames: 0 }
         }
       }

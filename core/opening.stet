@@ -5,7 +5,7 @@
 // adjusting the first few steps.
 
 import ./batch { Pipeline, Words, state_in }
-import ./course { Run, Trial }
+import ./course { Run, Setup }
 import ./narrow { Step }
 import ./narrow_state
 import ./pauses { shortened_run, shortened_work }
@@ -41,7 +41,7 @@ pub fn open(frames: [Frame], device: Device, pipeline: Pipeline, edit steps: [St
   }
 
   claim every policy: Policy {
-    run = shortened_run(Trial { device, queue: pipeline.queue, policy }.on(frames))
+    run = shortened_run(Setup { device, queue: pipeline.queue, policy }.on(frames))
     if result is some(opening)
         and suits(run, pipeline)
         and are_steps_for(old steps, run.work, pipeline, 0) {
@@ -67,11 +67,11 @@ pub fn open(frames: [Frame], device: Device, pipeline: Pipeline, edit steps: [St
       idle_before_first = try u16.of(shown(timings, -1))
       opening = Opening { state: narrow_state.opening(idle_before_first, pipeline), extra_delay }
       prove every policy: Policy {
-        run = shortened_run(Trial { device, queue: pipeline.queue, policy }.on(frames))
+        run = shortened_run(Setup { device, queue: pipeline.queue, policy }.on(frames))
         if suits(run, pipeline) and are_own { opening.leads(steps, run, pipeline) }
       } by {
         lead = Lead { sample, settled: at, steps, state: state_in(opening.state, 0) }
-        run = shortened_run(Trial { device, queue: pipeline.queue, policy }.on(frames))
+        run = shortened_run(Setup { device, queue: pipeline.queue, policy }.on(frames))
         leading.opens_right(lead, old steps, run, pipeline)
       }
 

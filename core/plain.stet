@@ -1,6 +1,6 @@
 // The plain version, which replays one rule a frame at a time and records when everything happened.
 
-import ./course { Run, Trial, Turn }
+import ./course { Run, Setup, Turn }
 import ./policy { Mind, answers_as_its_rule }
 import ./rule { Controller, Report, Rule, Scale, gpu_time_at }
 import ./score { Score, Sums }
@@ -285,12 +285,12 @@ pub fn scores(traces: [List<Frame>], device: Device, rules: [Rule]) -> List<Scor
     trace = Trace.new(frames, device)
     for at, rule in rules {
       invariant every i, each in rules {
-        trial = Trial.of(device, each)
+        setup = Setup.of(device, each)
         Sums.of(totals[i])
-          == trial.total(traces[..done]).plus(if i < at { trial.score(frames) } else { Sums {} })
+          == setup.total(traces[..done]).plus(if i < at { setup.score(frames) } else { Sums {} })
       }
 
-      proof unfold Trial.of(device, rule).score(frames)
+      proof unfold Setup.of(device, rule).score(frames)
       totals[at] = totals[at].checked_add(score(trace, rule)) else fail :too_long
     }
   }
@@ -305,7 +305,7 @@ pub spec fn are_totals(
   rules: [Rule],
 ) -> Bool {
   scores.size == rules.size
-    and every at, rule in rules { Sums.of(scores[at]) == Trial.of(device, rule).total(traces) }
+    and every at, rule in rules { Sums.of(scores[at]) == Setup.of(device, rule).total(traces) }
 }
 
 // There are no traces, or one is empty or too long, or a rule's total doesn't fit in 64 bits.
@@ -319,7 +319,7 @@ pub spec fn lack_frames(traces: [List<Frame>]) -> Bool {
 
 pub spec fn are_too_long(traces: [List<Frame>], device: Device, rules: [Rule]) -> Bool {
   (any frames in traces { is_too_long(frames, device) })
-    or any rule in rules { Trial.of(device, rule).total(traces).are_too_large() }
+    or any rule in rules { Setup.of(device, rule).total(traces).are_too_large() }
 }
 
 // Returns the index of the frame that a refresh shows, or none if the first hasn't yet appeared.

@@ -15,7 +15,7 @@ import ./proofs/job { Job, narrow_lane_replays, wide_lane_replays }
 import ./proofs/leading { are_steps_for, is_step_for }
 import ./proofs/narrow_course { all_lead, are_ordinary, lag_before }
 import ./proofs/narrow_lane
-import ./proofs/trip { Trip, fits_lanes, is_state_at, pass_is_sound, pass_keeps_course, trial_in }
+import ./proofs/trip { Trip, fits_lanes, is_state_at, pass_is_sound, pass_keeps_course, setup_in }
 import ./proofs/wide_course
 import ./proofs/wide_lane
 import ./proofs/widths { is_narrowed, is_widened }
@@ -125,7 +125,7 @@ pub fn Replay.add(edit self, sheet: Sheet, frames: [Frame], device: Device) {
     every k in 0..strip_size {
       if sheet.is_used(strip, k) {
         @sums(strip, k).plus(Sums { frames: frames.size })
-          == (old self).sums(strip, k).plus(trial_in(sheet, device, strip, k).score(frames))
+          == (old self).sums(strip, k).plus(setup_in(sheet, device, strip, k).score(frames))
       }
     }
   }
@@ -179,10 +179,10 @@ pub fn Replay.add(edit self, sheet: Sheet, frames: [Frame], device: Device) {
       added = Sums { repeats, total_delay: cut * ticks_per_refresh }
       trip.run(strip, k).sums(0) == Sums {}
         and trip.run(strip, k).sums(frames.size).plus(added)
-          == trial_in(sheet, device, strip, k).score(frames)
+          == setup_in(sheet, device, strip, k).score(frames)
     }
   } by {
-    pauses.adds_back(trial_in(sheet, device, strip, k).on(frames))
+    pauses.adds_back(setup_in(sheet, device, strip, k).on(frames))
   }
 }
 

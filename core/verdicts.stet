@@ -5,7 +5,7 @@
 
 import parallel
 import ./budget { Allowance, Broken, Budget, limits_broken }
-import ./course { Trial }
+import ./course { Setup }
 import ./fast { Scorer, wanted_jobs }
 import ./rule { Rule }
 import ./trace { Device, Frame, TraceError, is_refused }
@@ -28,7 +28,7 @@ pub spec data Question {
 // The limits that a rule breaks on the trace that has this index.
 pub spec fn Question.broken(self, rule: Rule, at: Int) -> Broken {
   frames = @traces.get(at) else return Broken {}
-  limits_broken(@budget, Trial.of(@device, rule).score(frames), @device)
+  limits_broken(@budget, Setup.of(@device, rule).score(frames), @device)
 }
 
 pub spec fn Question.meets(self, rule: Rule, at: Int) -> Bool { @broken(rule, at) == Broken {} }

@@ -7,15 +7,15 @@ spec fn frames_at(traces: [List<Frame>], at: Int) -> [Frame] {
 }
 
 // The score over the traces that have these indexes.
-spec fn total_over(trial: Trial, traces: [List<Frame>], chosen: [Int]) -> Sums {
+spec fn total_over(setup: Setup, traces: [List<Frame>], chosen: [Int]) -> Sums {
   claim result.are_counts()
 
   Sums {
     frames: chosen.sum(at => frames_at(traces, at).size),
-    repeats: chosen.sum(at => trial.score(frames_at(traces, at)).repeats),
-    total_delay: chosen.sum(at => trial.score(frames_at(traces, at)).total_delay),
-    total_scale: chosen.sum(at => trial.score(frames_at(traces, at)).total_scale),
-    pulsing: chosen.sum(at => trial.score(frames_at(traces, at)).pulsing),
+    repeats: chosen.sum(at => setup.score(frames_at(traces, at)).repeats),
+    total_delay: chosen.sum(at => setup.score(frames_at(traces, at)).total_delay),
+    total_scale: chosen.sum(at => setup.score(frames_at(traces, at)).total_scale),
+    pulsing: chosen.sum(at => setup.score(frames_at(traces, at)).pulsing),
   }
 }
 
@@ -26,7 +26,7 @@ spec fn is_total_over(
   device: Device,
   rule: Rule,
 ) -> Bool {
-  Sums.of(own) == total_over(Trial.of(device, rule), traces, chosen)
+  Sums.of(own) == total_over(Setup.of(device, rule), traces, chosen)
 }
 
 spec fn are_totals_over(
@@ -42,7 +42,7 @@ spec fn are_totals_over(
 
 pub spec fn are_scores_on(all: [Score], frames: [Frame], device: Device, rules: [Rule]) -> Bool {
   all.size == rules.size
-    and every at, rule in rules { Sums.of(all[at]) == Trial.of(device, rule).score(frames) }
+    and every at, rule in rules { Sums.of(all[at]) == Setup.of(device, rule).score(frames) }
 }
 
 spec fn are_sheets_for(sheets: [Sheet], rules: [Rule]) -> Bool {
@@ -66,47 +66,47 @@ spec fn cover_the_first(traces: [List<Frame>], chosen: [Int]) -> Bool {
   chosen.size <= traces.size and is_permutation(chosen, range_list(0, chosen.size))
 }
 
-proof fn total_in_order(trial: Trial, traces: [List<Frame>], count: Int) {
+proof fn total_in_order(setup: Setup, traces: [List<Frame>], count: Int) {
   require 0 <= count <= traces.size
-  claim total_over(trial, traces, range_list(0, count)) == trial.total(traces[..count])
+  claim total_over(setup, traces, range_list(0, count)) == setup.total(traces[..count])
 
-  if count > 0 { total_in_order(trial, traces, count - 1) }
+  if count > 0 { total_in_order(setup, traces, count - 1) }
 }
 
-proof fn total_in_any_order(trial: Trial, traces: [List<Frame>], chosen: [Int]) {
+proof fn total_in_any_order(setup: Setup, traces: [List<Frame>], chosen: [Int]) {
   require cover(traces, chosen)
-  claim total_over(trial, traces, chosen) == trial.total(traces)
+  claim total_over(setup, traces, chosen) == setup.total(traces)
 
-  total_in_order(trial, traces, traces.size)
+  total_in_order(setup, traces, traces.size)
 }
 
-proof fn totals_join(trial: Trial, traces: [List<Frame>], first: [Int], second: [Int]) {
-  claim total_over(trial, traces, first + second)
-    == total_over(trial, traces, first).plus(total_over(trial, traces, second))
+proof fn totals_join(setup: Setup, traces: [List<Frame>], first: [Int], second: [Int]) {
+  claim total_over(setup, traces, first + second)
+    == total_over(setup, traces, first).plus(total_over(setup, traces, second))
 }
 
 proof fn counts_at_least(
-  trial: Trial,
+  setup: Setup,
   traces: [List<Frame>],
   first: [Int],
   second: [Int],
   done: Int,
 ) {
-  spec part = total_over(trial, traces, first + second[..done])
-    .plus(trial.score(frames_at(traces, second[done])))
+  spec part = total_over(setup, traces, first + second[..done])
+    .plus(setup.score(frames_at(traces, second[done])))
 
   require 0 <= done < second.size, cover_the_first(traces, first + second)
 
-  claim if part.are_too_large() { trial.total(traces).are_too_large() }
+  claim if part.are_too_large() { setup.total(traces).are_too_large() }
 
   count = first.size + second.size
-  total_in_order(trial, traces, count)
-  prove total_over(trial, traces, first + second) == trial.total(traces[..count])
-  prove trial.total(traces) == trial.total(traces[..count]).plus(trial.total(traces[count..]))
-  rest = total_over(trial, traces, second[done + 1..])
-  prove total_over(trial, traces, first + second) == part.plus(rest) by {
-    totals_join(trial, traces, first + second[..done], [second[done]])
-    totals_join(trial, traces, first + second[..done] + [second[done]], second[done + 1..])
+  total_in_order(setup, traces, count)
+  prove total_over(setup, traces, first + second) == setup.total(traces[..count])
+  prove setup.total(traces) == setup.total(traces[..count]).plus(setup.total(traces[count..]))
+  rest = total_over(setup, traces, second[done + 1..])
+  prove total_over(setup, traces, first + second) == part.plus(rest) by {
+    totals_join(setup, traces, first + second[..done], [second[done]])
+    totals_join(setup, traces, first + second[..done] + [second[done]], second[done + 1..])
     prove first + second[..done] + [second[done]] + second[done + 1..] == first + second
   }
 }
@@ -121,7 +121,7 @@ spec fn are_sheet_totals(
   totals.size == sheet.strips.size and every strip in 0..sheet.strips.size {
     every k in 0..strip_size {
       if sheet.is_used(strip, k) {
-        total = total_over(trial_in(sheet, device, strip, k), traces, chosen)
+        total = total_over(setup_in(sheet, device, strip, k), traces, chosen)
         totals[strip].sums(k) == Sums { ..total, frames: 0 }
       }
     }
@@ -169,7 +169,7 @@ proof fn places_have_totals(
     place.rule < rules.size
       and strip < totals.size
       and totals[strip].sums(k)
-        == Sums { ..total_over(Trial.of(device, rules[place.rule]), traces, chosen), frames: 0 }
+        == Sums { ..total_over(Setup.of(device, rules[place.rule]), traces, chosen), frames: 0 }
   }
 
   unfold sheet.is_for(rules)

@@ -2,7 +2,7 @@
 
 import ../batch { Pipeline }
 import ../cells { Cells, Pass }
-import ../course { Run, Trial }
+import ../course { Run, Setup }
 import ../narrow { Step }
 import ../pauses { shortened_run, shortened_work }
 import ../score { Sums }
@@ -21,8 +21,8 @@ import ./wide_lane
 // A sheet's trip through one trace, with its pauses cut short.
 pub spec data Trip { sheet: Sheet, device: Device, pipeline: Pipeline, frames: List<Frame> }
 
-pub spec fn trial_in(sheet: Sheet, device: Device, strip: Int, k: Int) -> Trial {
-  Trial { device, queue: sheet.queue, policy: sheet.policy(strip, k) }
+pub spec fn setup_in(sheet: Sheet, device: Device, strip: Int, k: Int) -> Setup {
+  Setup { device, queue: sheet.queue, policy: sheet.policy(strip, k) }
 }
 
 pub spec fn Trip.work(self) -> [Work] { shortened_work(@frames, @device) }
@@ -30,9 +30,9 @@ pub spec fn Trip.work(self) -> [Work] { shortened_work(@frames, @device) }
 pub spec fn Trip.run(self, strip: Int, k: Int) -> Run {
   opaque
 
-  claim result == shortened_run(trial_in(@sheet, @device, strip, k).on(@frames))
+  claim result == shortened_run(setup_in(@sheet, @device, strip, k).on(@frames))
 
-  shortened_run(trial_in(@sheet, @device, strip, k).on(@frames))
+  shortened_run(setup_in(@sheet, @device, strip, k).on(@frames))
 }
 
 pub spec fn fits_lanes(frames: [Frame], device: Device) -> Bool {
