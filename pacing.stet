@@ -54,7 +54,8 @@ pub data Outcome {
 }
 
 // Replays every trace under every rule. Each trace starts afresh, and a rule's score is its total
-// over all of them. It fails if there are no traces, or if one has no frames.
+// over all of them. It fails with `no_frames` if there are no traces, or if one has no frames. It
+// fails with `too_long` if a trace could last over 2^42 refreshes, or a total won't fit in 64 bits.
 pub fn try_rules(
   traces: [List<Frame>],
   device: Device,

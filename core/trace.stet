@@ -49,13 +49,6 @@ pub fn Trace.new(frames: [Frame], device: Device) -> Trace fails TraceError {
       and result.feedback_delay == exact_ticks(device.feedback_delay_us, device)
   }
 
-  claim if succeeds {
-    every at, frame in frames {
-      result.work[at].cpu == exact_ticks(frame.cpu_us, device)
-        and result.work[at].gpu == exact_ticks(frame.gpu_us, device)
-    }
-  }
-
   claim if succeeds { result.work == work_in(frames, device) }
 
   if frames.is_empty() { fail :no_frames }
@@ -64,7 +57,7 @@ pub fn Trace.new(frames: [Frame], device: Device) -> Trace fails TraceError {
   for at, frame in frames {
     invariant length == longest_replay(frames[..at], device) and length <= max_replay_ticks
 
-    next = Work { cpu: device.ticks(frame.cpu_us), gpu: device.ticks(frame.gpu_us) }
+    next = Work.of(frame, device)
     length += next.longest_gap()
     if length > max_replay_ticks { fail :too_long }
     work.push(next)
