@@ -23,14 +23,14 @@ import ./trace { Work, ticks_per_refresh }
 
 const period: u16 = ticks_per_refresh
 
-// A frame's graphics work, and the time from the end of its processor work to its refresh if none
-// of the frames ahead of it in the queue missed.
-pub data Step { gpu: u16, room: u16 }
+// A frame as these lanes take it: its graphics work, and the time from the end of its processor
+// work to its refresh if none of the frames ahead of it in the queue missed.
+pub data NarrowFrame { gpu: u16, room: u16 }
 
 // Returns none for a frame that isn't ordinary. An ordinary one misses at most three refreshes.
-pub inline fn Step.of(work: Work, queue: QueueLength) -> Step? {
+pub inline fn NarrowFrame.of(work: Work, queue: QueueLength) -> NarrowFrame? {
   if work.cpu > ticks_per_refresh or work.cpu + work.gpu >= u16.max_value() { return none }
-  Step { gpu: u16(work.gpu), room: try u16.of(queue * ticks_per_refresh - work.cpu) }
+  NarrowFrame { gpu: u16(work.gpu), room: try u16.of(queue * ticks_per_refresh - work.cpu) }
 }
 
 // Scales and steps are in 256ths here, so that a scale's square is the fraction of 2^16 to which
@@ -144,26 +144,26 @@ pub data Shortcuts {
   has_short_frames: Bool,
 }
 
-pub spec fn Shortcuts.fit(self, stretch: [Step]) -> Bool {
-  not @has_short_frames or every step in stretch { step.gpu <= i16.max_value() }
+pub spec fn Shortcuts.fit(self, stretch: [NarrowFrame]) -> Bool {
+  not @has_short_frames or every narrow_frame in stretch { narrow_frame.gpu <= i16.max_value() }
 }
 
 // `lowest` is the lowest scale that any lane may have.
-pub fn Shortcuts.of(stretch: [Step], pipeline: Pipeline, lowest: Scale) -> Shortcuts {
+pub fn Shortcuts.of(stretch: [NarrowFrame], pipeline: Pipeline, lowest: Scale) -> Shortcuts {
   claim result.fit(stretch)
   claim if result.has_short_leads {
-    every step in stretch { narrow_course.has_short_lead(step, pipeline, lowest) }
+    every narrow_frame in stretch { narrow_course.has_short_lead(narrow_frame, pipeline, lowest) }
   }
 
   Shortcuts {
     // The slack falls short of the queue's length by at least the frame's own work, or else, if the
     // frame follows a miss, by the graphics work of those since.
-    has_short_leads: stretch.all(step => {
-      gpu_time = gpu_time_at(lowest, step.gpu)
-      own = pipeline.queue * ticks_per_refresh - Int(step.room) + gpu_time
+    has_short_leads: stretch.all(narrow_frame => {
+      gpu_time = gpu_time_at(lowest, narrow_frame.gpu)
+      own = pipeline.queue * ticks_per_refresh - Int(narrow_frame.room) + gpu_time
       min(own, (pipeline.queue - 1) * gpu_time) > rounding_of(pipeline)
     }),
-    has_short_frames: stretch.all(step => step.gpu <= i16.max_value()),
+    has_short_frames: stretch.all(narrow_frame => narrow_frame.gpu <= i16.max_value()),
   }
 }
 
@@ -200,14 +200,14 @@ pub spec fn has_replayed(lane: Lane, packed: [Words], tally: Tally, k: Int) -> B
     and tally.repeats[k] == last.repeats
     and tally.scale[k] == last.total_scale
     and tally.pulsing[k] == last.pulsing
-    and tally.delay_refreshes[k] == lane.delay_before(lane.stretch.steps.size)
+    and tally.delay_refreshes[k] == lane.delay_before(lane.stretch.frames.size)
     and tally.lowest_scale[k] == last.lowest_scale
     and tally.highest_load[k] >= last.highest_load
 }
 
 // Takes every lane through a stretch.
 pub simd fn replay(
-  stretch: [Step],
+  stretch: [NarrowFrame],
   shortcuts: Shortcuts,
   pipeline: Pipeline,
   settings: Settings,
@@ -220,7 +220,7 @@ pub simd fn replay(
     settings,
     stretch: Stretch {
       pipeline,
-      steps: stretch,
+      frames: stretch,
       has_short_leads: shortcuts.has_short_leads,
       largest_drop_step: settings.largest_drop_step,
     },
@@ -361,7 +361,7 @@ inline fn pack(
   batch: ProofOnly<Batch>,
 ) {
   proved require pipeline == batch.stretch.pipeline and packed.size == state_size(pipeline)
-  proved require frames == batch.stretch.steps.size <= max_stretch_frames
+  proved require frames == batch.stretch.frames.size <= max_stretch_frames
   proved require state.has_ended(batch) and ring.has_counts(batch, frames)
   proved require ring.has_answers(batch, frames - pipeline.window(), frames)
   claim every k in 0..lanes {
@@ -400,7 +400,7 @@ inline fn pack(
 
 // This is where nearly all the time goes. It has a copy for each length of queue.
 simd fn advance<queue>(
-  stretch: [Step],
+  stretch: [NarrowFrame],
   shortcuts: Shortcuts,
   pipeline: Pipeline,
   rules: Rules,
@@ -409,7 +409,7 @@ simd fn advance<queue>(
   batch: ProofOnly<Batch>,
 ) -> State {
   require 1 <= stretch.size <= max_stretch_frames
-  proved require stretch == batch.stretch.steps and pipeline == batch.stretch.pipeline
+  proved require stretch == batch.stretch.frames and pipeline == batch.stretch.pipeline
   proved require queue == pipeline.queue and rules.are_for(batch) and state.has_begun(batch)
   proved require shortcuts.has_short_leads == batch.stretch.has_short_leads
     and shortcuts.fit(stretch)
@@ -434,7 +434,7 @@ simd fn advance<queue>(
   var drawn_scale = copy state.scale, gpu_time: Row = [0; lanes], missed_ticks: Row = [0; lanes]
   proof all_begin(batch, 1)
   proof slots_differ(-1, window)
-  for frame, step in stretch {
+  for frame, narrow_frame in stretch {
     spec answered = max(frame - 2, -1)
 
     invariant every k in 0..lanes {
@@ -520,7 +520,7 @@ simd fn advance<queue>(
     proof all_take_a_beat(batch, frame)
     for k in 0..lanes { pulsing[k] += scale[k].saturating_sub(drawn_scale[k]) }
     drawn_scale = scale
-    gpu_time = gpu_times(step.gpu, scale)
+    gpu_time = gpu_times(narrow_frame.gpu, scale)
     prove every k in 0..lanes {
       if batch.is_sound(k) {
         lane = batch.lane(k)
@@ -530,7 +530,7 @@ simd fn advance<queue>(
       }
     }
 
-    missed_ticks = draw<queue>(edit slack, gpu_time, step.room, freed, repeats)
+    missed_ticks = draw<queue>(edit slack, gpu_time, narrow_frame.room, freed, repeats)
     for k in 0..lanes { repeats[k] += i16(missed_ticks[k] >> 14) }
     for k in 0..lanes { total_scale[k] += scale[k] }
 
@@ -580,7 +580,7 @@ inline fn Ring.note(
 ) {
   spec window = batch.window()
 
-  proved require 0 <= frame < batch.stretch.steps.size <= max_stretch_frames
+  proved require 0 <= frame < batch.stretch.frames.size <= max_stretch_frames
   proved require mask == ring_mask_for(window) and rounding == batch.stretch.rounding()
   proved require @has_counts(batch, frame) and @has_answers(batch, frame - window, frame)
   proved require every k in 0..lanes {
@@ -730,7 +730,7 @@ inline fn answer(
   batch: ProofOnly<Batch>,
   frame: ProofOnly<Int>,
 ) {
-  proved require 0 <= frame < batch.stretch.steps.size and rules.are_for(batch)
+  proved require 0 <= frame < batch.stretch.frames.size and rules.are_for(batch)
   proved require have_answered(batch, frame - 1, wanted, calm_reports)
   proved require have_followed(batch, frame, load)
   proved require every k in 0..lanes {

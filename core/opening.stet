@@ -2,16 +2,16 @@
 //
 // Until a report arrives, every rule draws at full scale and has the same timeline. If the frames
 // have fallen into step with the refreshes by then, the lanes can be led through that timeline by
-// adjusting the first few steps.
+// adjusting the room of the first few narrow frames.
 
 import ./batch { Pipeline, Words, state_in }
 import ./course { Run, Setup }
-import ./narrow { Step }
+import ./narrow { NarrowFrame }
 import ./narrow_state
 import ./pauses { shortened_run, shortened_work }
 import ./plain
 import ./policy { Policy }
-import ./proofs/leading { Lead, are_steps_for, is_adjusted }
+import ./proofs/leading { Lead, all_stand_for, is_adjusted }
 import ./proofs/narrow_course { all_lead, is_narrow_state, lag_before }
 import ./proofs/timing { shown_at, suits }
 import ./rule { Rule, full_scale }
@@ -27,38 +27,53 @@ pub data Opening {
   extra_delay: Int,
 }
 
-// With this opening and these steps, the lanes follow the run.
-pub spec fn Opening.leads(self, steps: [Step], run: Run, pipeline: Pipeline) -> Bool {
+// With this opening and these narrow frames, the lanes follow the run.
+pub spec fn Opening.leads(
+  self,
+  narrow_frames: [NarrowFrame],
+  run: Run,
+  pipeline: Pipeline,
+) -> Bool {
   is_narrow_state(state_in(@state, 0), run, pipeline, 0)
-    and all_lead(steps, run, pipeline, 0)
-    and lag_before(run, steps.size) == @extra_delay
+    and all_lead(narrow_frames, run, pipeline, 0)
+    and lag_before(run, narrow_frames.size) == @extra_delay
 }
 
-// Adjusts the steps for a trace's first frames. If it returns none, they're no longer of use.
-pub fn open(frames: [Frame], device: Device, pipeline: Pipeline, edit steps: [Step]) -> Opening? {
+// Adjusts a trace's first narrow frames. If it returns none, they're no longer of use.
+pub fn open(
+  frames: [Frame],
+  device: Device,
+  pipeline: Pipeline,
+  edit narrow_frames: [NarrowFrame],
+) -> Opening? {
   claim if result is some(opening) {
-    opening.state.size == narrow_state.state_size(pipeline) and steps.size > 0
+    opening.state.size == narrow_state.state_size(pipeline) and narrow_frames.size > 0
   }
 
   claim every policy: Policy {
     run = shortened_run(Setup { device, queue: pipeline.queue, policy }.on(frames))
     if result is some(opening)
         and suits(run, pipeline)
-        and are_steps_for(old steps, run.work, pipeline, 0) {
-      opening.leads(steps, run, pipeline)
+        and all_stand_for(old narrow_frames, run.work, pipeline, 0) {
+      opening.leads(narrow_frames, run, pipeline)
     }
   }
 
-  trace = Trace.new(frames[..min(steps.size, max_frames)], device) catch _ { return none }
+  trace = Trace.new(frames[..min(narrow_frames.size, max_frames)], device) catch _ { return none }
   unchanging = Rule { queue: pipeline.queue, lowest: full_scale }
   timings = plain.timeline(trace, unchanging)
   spec sample = Run.of(trace, unchanging)
-  spec are_own = are_steps_for(old steps, shortened_work(frames, device), pipeline, 0)
+  spec are_own = all_stand_for(old narrow_frames, shortened_work(frames, device), pipeline, 0)
   var extra_delay = 0
   for at, timing in timings {
     invariant extra_delay == lag_before(sample, at)
-    invariant every frame in at..steps.size { steps[frame] == (old steps)[frame] }
-    invariant every frame in 0..at { not are_own or is_adjusted(steps[frame], sample, frame) }
+    invariant every frame in at..narrow_frames.size {
+      narrow_frames[frame] == (old narrow_frames)[frame]
+    }
+
+    invariant every frame in 0..at {
+      not are_own or is_adjusted(narrow_frames[frame], sample, frame)
+    }
 
     (freed, previous) = (shown(timings, at - pipeline.queue), shown(timings, at - 1))
     proof course.takes_its_turn(sample, at)
@@ -68,11 +83,11 @@ pub fn open(frames: [Frame], device: Device, pipeline: Pipeline, edit steps: [St
       opening = Opening { state: narrow_state.opening(idle_before_first, pipeline), extra_delay }
       prove every policy: Policy {
         run = shortened_run(Setup { device, queue: pipeline.queue, policy }.on(frames))
-        if suits(run, pipeline) and are_own { opening.leads(steps, run, pipeline) }
+        if suits(run, pipeline) and are_own { opening.leads(narrow_frames, run, pipeline) }
       } by {
-        lead = Lead { sample, settled: at, steps, state: state_in(opening.state, 0) }
+        lead = Lead { sample, settled: at, narrow_frames, state: state_in(opening.state, 0) }
         run = shortened_run(Setup { device, queue: pipeline.queue, policy }.on(frames))
-        leading.opens_right(lead, old steps, run, pipeline)
+        leading.opens_right(lead, old narrow_frames, run, pipeline)
       }
 
       return opening
@@ -80,13 +95,13 @@ pub fn open(frames: [Frame], device: Device, pipeline: Pipeline, edit steps: [St
 
     if timing.reports_read > 0 { return none }
 
-    // The lanes don't look at a step's room after a miss in the queue.
+    // The lanes don't look at a frame's room after a miss in the queue.
     has_missed = previous - freed > (pipeline.queue - 1) * ticks_per_refresh
     if has_missed and timing.cpu_done > timings[at - 1].gpu_done { return none }
 
-    steps[at].room = try u16.of(previous + ticks_per_refresh - timing.cpu_done)
+    narrow_frames[at].room = try u16.of(previous + ticks_per_refresh - timing.cpu_done)
     extra_delay += freed - timing.start
-    prove if are_own { is_adjusted(steps[at], sample, at) }
+    prove if are_own { is_adjusted(narrow_frames[at], sample, at) }
   }
 
   none

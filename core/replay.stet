@@ -7,12 +7,12 @@ part proofs/replay
 
 import ./batch { Pipeline, Row, Settings, Tally, Words, lanes, max_stretch_frames, state_in }
 import ./cells { Cells, Cursor, Pass, Totals, Waiting }
-import ./narrow { Step }
+import ./narrow { NarrowFrame }
 import ./narrow_state
 import ./opening
 import ./pauses { cut_before, refreshes_cut, shortened, shortened_work }
 import ./proofs/job { Job, narrow_lane_replays, wide_lane_replays }
-import ./proofs/leading { are_steps_for, is_step_for }
+import ./proofs/leading { all_stand_for, stands_for }
 import ./proofs/narrow_course { all_lead, are_ordinary, lag_before }
 import ./proofs/narrow_lane
 import ./proofs/trip { Trip, fits_lanes, is_state_at, pass_is_sound, pass_keeps_course, setup_in }
@@ -50,7 +50,7 @@ pub type Replay {
   extra_delay: Int = 0,
   is_narrow: Bool = false,
   // The stretch's frames, in the form for the lanes that are in use.
-  steps: List<Step> = [],
+  narrow_frames: List<NarrowFrame> = [],
   work: List<Work> = [],
   // Scratch space for a batch.
   waiting: Waiting,
@@ -131,7 +131,7 @@ pub fn Replay.add(edit self, sheet: Sheet, frames: [Frame], device: Device) {
   }
 
   trip: ProofOnly<Trip> = proof_only(Trip { sheet, device, pipeline: @pipeline, frames })
-  @choose_steps(frames, 0, device)
+  @choose_narrow_frames(frames, 0, device)
   @start(frames, device, trip)
   spec lag = @extra_delay - old @extra_delay
   spec whole_work = work_in(frames, device)
@@ -145,18 +145,22 @@ pub fn Replay.add(edit self, sheet: Sheet, frames: [Frame], device: Device) {
     invariant @extra_delay == old @extra_delay + lag and 0 < wide_frames <= max_stretch_frames
     invariant trip.has_added(old @cells, @cells, 0, at, counted)
     invariant cut == cut_before(whole_work, at)
-    invariant if @is_narrow { trip.has_steps(@steps, at, lag - counted) } else { counted == lag }
+    invariant if @is_narrow {
+      trip.has_narrow_frames(@narrow_frames, at, lag - counted)
+    } else {
+      counted == lag
+    }
 
     if @is_narrow {
       @replay_narrow(
         sheet,
-        at + @steps.size == frames.size,
+        at + @narrow_frames.size == frames.size,
         trip,
         proof_only(at),
         proof_only(Lag { ticks: lag - counted }),
       )
-      proof pauses.cuts_nothing(whole_work, at, at + @steps.size)
-      at += @steps.size
+      proof pauses.cuts_nothing(whole_work, at, at + @narrow_frames.size)
+      at += @narrow_frames.size
       wide_frames = @pipeline.window() + settling_frames
     } else {
       cut += @choose_work(frames, at, wide_frames, device)
@@ -189,15 +193,15 @@ pub fn Replay.add(edit self, sheet: Sheet, frames: [Frame], device: Device) {
 // Puts every cell in the state in which a trace starts.
 fn Replay.start(edit self, frames: [Frame], device: Device, trip: ProofOnly<Trip>) {
   proved require @is_on(trip) and frames == trip.frames and device == trip.device
-  proved require are_steps_for(@steps, trip.work(), @pipeline, 0)
+  proved require all_stand_for(@narrow_frames, trip.work(), @pipeline, 0)
   claim @is_on(trip) and @has_states(trip, 0) and trip.has_added(old @cells, @cells, 0, 0, 0)
   claim if @is_narrow {
-    trip.has_steps(@steps, 0, @extra_delay - old @extra_delay)
+    trip.has_narrow_frames(@narrow_frames, 0, @extra_delay - old @extra_delay)
   } else {
     @extra_delay == old @extra_delay
   }
 
-  opened = opening.open(frames, device, @pipeline, edit @steps)
+  opened = opening.open(frames, device, @pipeline, edit @narrow_frames)
   @is_narrow = opened is not none
   @extra_delay += opened?.extra_delay else 0
   state = opened?.state else wide.opening(shortened(Work.of(frames[0], device)), @pipeline)
@@ -210,7 +214,8 @@ fn Replay.start(edit self, frames: [Frame], device: Device, trip: ProofOnly<Trip
       run = trip.run(strip, k)
       is_state_at(state_in(state, 0), @is_narrow, run, @pipeline, 0)
         and (not @is_narrow
-          or (all_lead(@steps, run, @pipeline, 0) and lag_before(run, @steps.size) == lag))
+          or (all_lead(@narrow_frames, run, @pipeline, 0)
+            and lag_before(run, @narrow_frames.size) == lag))
     }
   } by {
     if not @is_narrow {
@@ -230,13 +235,13 @@ fn Replay.choose_width(
   proved require @is_on(trip) and frames == trip.frames and device == trip.device
   proved require 0 < at < frames.size and @has_states(trip, at)
   claim @is_on(trip) and @has_states(trip, at)
-  claim if @is_narrow { trip.has_steps(@steps, at, 0) }
+  claim if @is_narrow { trip.has_narrow_frames(@narrow_frames, at, 0) }
 
-  @choose_steps(frames, at, device)
-  if @is_narrow and @steps.is_empty() { @widen(trip, proof_only(at)) }
+  @choose_narrow_frames(frames, at, device)
+  if @is_narrow and @narrow_frames.is_empty() { @widen(trip, proof_only(at)) }
 
   // Until the queue has filled, the frames aren't in step with the refreshes.
-  if not @is_narrow and @steps.size >= min_narrow_frames and at >= @pipeline.queue {
+  if not @is_narrow and @narrow_frames.size >= min_narrow_frames and at >= @pipeline.queue {
     @try_to_narrow(trip, proof_only(at))
   }
 
@@ -244,21 +249,21 @@ fn Replay.choose_width(
     every k in 0..strip_size {
       run = trip.run(strip, k)
       if @is_narrow and trip.sheet.is_used(strip, k) {
-        all_lead(@steps, run, @pipeline, at)
-          and lag_before(run, at + @steps.size) == lag_before(run, at)
+        all_lead(@narrow_frames, run, @pipeline, at)
+          and lag_before(run, at + @narrow_frames.size) == lag_before(run, at)
       }
     }
   } by {
-    leading.steps_lead(@steps, trip.run(strip, k), @pipeline, at)
+    leading.frames_lead(@narrow_frames, trip.run(strip, k), @pipeline, at)
   }
 }
 
 // Finds the next narrow stretch, which has to end `window` frames before one that isn't ordinary.
-fn Replay.choose_steps(edit self, frames: [Frame], first: Size, device: Device) {
+fn Replay.choose_narrow_frames(edit self, frames: [Frame], first: Size, device: Device) {
   spec work = shortened_work(frames, device)
 
   require first <= frames.size
-  claim are_steps_for(@steps, work, @pipeline, first)
+  claim all_stand_for(@narrow_frames, work, @pipeline, first)
 
   (window, rest) = (@pipeline.window(), frames[first..])
 
@@ -269,36 +274,38 @@ fn Replay.choose_steps(edit self, frames: [Frame], first: Size, device: Device) 
     @stretch_frames
   }
 
-  @steps.clear()
+  @narrow_frames.clear()
   for frame in rest.first_items(longest + window) {
-    invariant every done, step in @steps { is_step_for(step, work[first + done], @pipeline.queue) }
+    invariant every done, narrow_frame in @narrow_frames {
+      stands_for(narrow_frame, work[first + done], @pipeline.queue)
+    }
 
-    step = Step.of(Work.of(frame, device), @pipeline.queue) else {
-      @steps.truncate(max(0, @steps.size - window))
+    narrow_frame = NarrowFrame.of(Work.of(frame, device), @pipeline.queue) else {
+      @narrow_frames.truncate(max(0, @narrow_frames.size - window))
       break
     }
 
-    @steps.push(step)
+    @narrow_frames.push(narrow_frame)
   }
 
-  @steps.truncate(longest)
-  if @is_linked { @steps.truncate(before_burst(@steps)) }
+  @narrow_frames.truncate(longest)
+  if @is_linked { @narrow_frames.truncate(before_burst(@narrow_frames)) }
 }
 
 // A burst of work makes many cells differ, and each of those is replayed from the start of its
 // stretch. So a stretch ends where the work jumps well above its recent peak.
-fn before_burst(steps: [Step]) -> Size {
+fn before_burst(narrow_frames: [NarrowFrame]) -> Size {
   var recent_peak = 0
-  for at, step in steps {
+  for at, narrow_frame in narrow_frames {
     if at >= min_frames_before_burst
-        and step.gpu > recent_peak + recent_peak / 7 + ticks_per_refresh / 64 {
+        and narrow_frame.gpu > recent_peak + recent_peak / 7 + ticks_per_refresh / 64 {
       return at
     }
 
-    recent_peak = max(Int(step.gpu), recent_peak - recent_peak / 128)
+    recent_peak = max(Int(narrow_frame.gpu), recent_peak - recent_peak / 128)
   }
 
-  steps.size
+  narrow_frames.size
 }
 
 // Finds the next wide stretch, of at most this many frames. A frame that's too long to share one
@@ -376,17 +383,18 @@ fn Replay.replay_narrow(
   lag: ProofOnly<Lag>,
 ) {
   proved require @is_on(trip) and sheet == trip.sheet and @is_narrow and @has_states(trip, first)
-  proved require trip.is_led(@steps, first, lag.ticks)
-  claim @is_on(trip) and trip.has_added(old @cells, @cells, first, first + @steps.size, lag.ticks)
-  claim is_last or @has_states(trip, first + @steps.size)
+  proved require trip.is_led(@narrow_frames, first, lag.ticks)
+  claim @is_on(trip)
+    and trip.has_added(old @cells, @cells, first, first + @narrow_frames.size, lag.ticks)
+  claim is_last or @has_states(trip, first + @narrow_frames.size)
 
   // An ordinary frame's repeats, pulsing and delay in refreshes are less than the highest scale.
-  @cells.make_room(full_scale * @steps.size)
+  @cells.make_room(full_scale * @narrow_frames.size)
   @next_states.clear(@narrow_words.size)
-  shortcuts = narrow.Shortcuts.of(@steps, @pipeline, sheet.lowest)
+  shortcuts = narrow.Shortcuts.of(@narrow_frames, @pipeline, sheet.lowest)
   spec stretch = narrow_lane.Stretch {
     pipeline: @pipeline,
-    steps: @steps,
+    frames: @narrow_frames,
     has_short_leads: shortcuts.has_short_leads,
     largest_drop_step: sheet.largest_drop_step,
   }
@@ -408,7 +416,7 @@ fn Replay.replay_narrow(
     @states.load(@waiting.starts, edit @narrow_words)
     spec began = narrow.Batch { packed: @narrow_words, settings: @waiting.settings, stretch }
     narrow.replay(
-      @steps,
+      @narrow_frames,
       shortcuts,
       @pipeline,
       @waiting.settings,

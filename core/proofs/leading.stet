@@ -1,8 +1,8 @@
-// Why a trace's steps lead the narrow lanes through its course, at its start and later on.
+// Why a trace's narrow frames lead the lanes through its course, at its start and later on.
 
 import ../batch { Pipeline }
 import ../course { Run, stays_in_order, takes_its_turn }
-import ../narrow { Step }
+import ../narrow { NarrowFrame }
 import ../policy { Mind }
 import ../rule { full_scale }
 import ../trace { Work, ticks_per_refresh }
@@ -14,21 +14,31 @@ import ./narrow_lane { beat_in }
 import ./timing { refresh_of, shown_at, suits }
 import ../narrow_state
 
-pub spec fn is_step_for(step: Step, work: Work, queue: Int) -> Bool {
-  is_ordinary(work) and step.gpu == work.gpu and step.room == queue * ticks_per_refresh - work.cpu
+pub spec fn stands_for(narrow_frame: NarrowFrame, work: Work, queue: Int) -> Bool {
+  is_ordinary(work)
+    and narrow_frame.gpu == work.gpu
+    and narrow_frame.room == queue * ticks_per_refresh - work.cpu
 }
 
-// These are the steps for the frames from `first` on, and a window of ordinary frames follows them.
-pub spec fn are_steps_for(steps: [Step], work: [Work], pipeline: Pipeline, first: Int) -> Bool {
-  0 <= first <= work.size - steps.size
-    and (every at, step in steps { is_step_for(step, work[first + at], pipeline.queue) })
-    and (steps.size == 0 or are_ordinary(work, first, first + steps.size + pipeline.window()))
+// These stand for the frames from `first` on, and a window of ordinary frames follows them.
+pub spec fn all_stand_for(
+  narrow_frames: [NarrowFrame],
+  work: [Work],
+  pipeline: Pipeline,
+  first: Int,
+) -> Bool {
+  0 <= first <= work.size - narrow_frames.size
+    and (every at, narrow_frame in narrow_frames {
+      stands_for(narrow_frame, work[first + at], pipeline.queue)
+    })
+    and (narrow_frames.size == 0
+      or are_ordinary(work, first, first + narrow_frames.size + pipeline.window()))
 }
 
-proof fn step_leads(step: Step, run: Run, first: Int, frame: Int) {
+proof fn frame_leads(narrow_frame: NarrowFrame, run: Run, first: Int, frame: Int) {
   require run.queue <= frame < run.work.size, lag_of(run, frame) == 0
-  require is_step_for(step, run.work[frame], run.queue)
-  claim leads(step, run, first, frame)
+  require stands_for(narrow_frame, run.work[frame], run.queue)
+  claim leads(narrow_frame, run, first, frame)
 
   timing.refreshes_rise(run, frame - run.queue, frame - 1)
   if refresh_of(run, frame - 1) - refresh_of(run, frame - run.queue) > run.queue - 1 {
@@ -44,16 +54,18 @@ proof fn adds_no_lag(run: Run, from: Int, to: Int) {
   if from < to { adds_no_lag(run, from, to - 1) }
 }
 
-// Once the frames are in step, their own steps lead the lanes.
-pub proof fn steps_lead(steps: [Step], run: Run, pipeline: Pipeline, first: Int) {
-  require suits(run, pipeline), steps.size > 0, are_steps_for(steps, run.work, pipeline, first)
+// Once the frames are in step, they lead the lanes with no adjustment.
+pub proof fn frames_lead(narrow_frames: [NarrowFrame], run: Run, pipeline: Pipeline, first: Int) {
+  require suits(run, pipeline),
+    narrow_frames.size > 0,
+    all_stand_for(narrow_frames, run.work, pipeline, first)
   require are_in_step(run, first, first + 1)
-  claim all_lead(steps, run, pipeline, first)
-  claim lag_before(run, first + steps.size) == lag_before(run, first)
+  claim all_lead(narrow_frames, run, pipeline, first)
+  claim lag_before(run, first + narrow_frames.size) == lag_before(run, first)
 
-  narrow_course.stay_in_step(run, first, first + steps.size + pipeline.window())
-  prove every at, step in steps { leads(step, run, first, first + at) } by {
-    step_leads(step, run, first, first + at)
+  narrow_course.stay_in_step(run, first, first + narrow_frames.size + pipeline.window())
+  prove every at, narrow_frame in narrow_frames { leads(narrow_frame, run, first, first + at) } by {
+    frame_leads(narrow_frame, run, first, first + at)
   }
 }
 
@@ -92,15 +104,15 @@ proof fn draws_at_full_scale(run: Run, frame: Int) {
   course.wants_newest(run, run.start_of(frame), frame - 1, -1)
 }
 
-// The step of a frame that comes before the frames are in step, with its room adjusted.
-pub spec fn is_adjusted(step: Step, run: Run, frame: Int) -> Bool {
+// A narrow frame that comes before the frames are in step, with its room adjusted.
+pub spec fn is_adjusted(narrow_frame: NarrowFrame, run: Run, frame: Int) -> Bool {
   opaque
 
   has_missed = refresh_of(run, frame - 1) - refresh_of(run, frame - run.queue) > run.queue - 1
   cpu_done = run.at(frame).cpu_done
   0 <= frame < run.work.size
-    and step.gpu == run.work[frame].gpu
-    and step.room == shown_at(run, frame - 1) + ticks_per_refresh - cpu_done
+    and narrow_frame.gpu == run.work[frame].gpu
+    and narrow_frame.room == shown_at(run, frame - 1) + ticks_per_refresh - cpu_done
     and (frame == 0 or run.arrival_of(0) > run.start_of(frame))
     and (not has_missed or cpu_done <= run.at(frame - 1).gpu_done)
 }
@@ -118,16 +130,20 @@ pub spec fn is_opening(state: [u64], slack: Int, pipeline: Pipeline) -> Bool {
 }
 
 // What opening.open works out from a sample run, whose frames are in step from `settled` on.
-pub spec data Lead { sample: Run, settled: Int, steps: List<Step>, state: List<u64> }
+pub spec data Lead { sample: Run, settled: Int, narrow_frames: List<NarrowFrame>, state: List<u64> }
 
-pub spec fn Lead.is_found(self, own_steps: [Step], pipeline: Pipeline) -> Bool {
+pub spec fn Lead.is_found(self, unadjusted: [NarrowFrame], pipeline: Pipeline) -> Bool {
   @sample.queue == pipeline.queue
     and @sample.delay == pipeline.feedback_delay
-    and pipeline.queue <= @settled < @sample.work.size <= @steps.size == own_steps.size
+    and pipeline.queue <= @settled < @sample.work.size <= @narrow_frames.size == unadjusted.size
     and lag_of(@sample, @settled) == 0
     and is_opening(@state, shown_at(@sample, -1), pipeline)
-    and every frame, step in @steps {
-      if frame < @settled { is_adjusted(step, @sample, frame) } else { step == own_steps[frame] }
+    and every frame, narrow_frame in @narrow_frames {
+      if frame < @settled {
+        is_adjusted(narrow_frame, @sample, frame)
+      } else {
+        narrow_frame == unadjusted[frame]
+      }
     }
 }
 
@@ -148,10 +164,18 @@ proof fn lag_alike(a: Run, b: Run, next: Int, frame: Int) {
   if frame > 0 { lag_alike(a, b, next, frame - 1) }
 }
 
-proof fn adjusted_step_leads(step: Step, sample: Run, run: Run, next: Int, frame: Int) {
-  require have_same_times(sample, run, next), 0 <= frame < next, is_adjusted(step, sample, frame)
+proof fn adjusted_frame_leads(
+  narrow_frame: NarrowFrame,
+  sample: Run,
+  run: Run,
+  next: Int,
+  frame: Int,
+) {
+  require have_same_times(sample, run, next),
+    0 <= frame < next,
+    is_adjusted(narrow_frame, sample, frame)
   require sample.work[frame] == run.work[frame], is_ordinary(run.work[frame])
-  claim leads(step, run, 0, frame)
+  claim leads(narrow_frame, run, 0, frame)
 
   prove has_same_times(sample.at(frame - run.queue), run.at(frame - run.queue))
 
@@ -160,24 +184,25 @@ proof fn adjusted_step_leads(step: Step, sample: Run, run: Run, next: Int, frame
 }
 
 // What holds of the sample run holds under any rule.
-pub proof fn opens_right(lead: Lead, own_steps: [Step], run: Run, pipeline: Pipeline) {
-  require lead.is_found(own_steps, pipeline), suits(run, pipeline)
-  require are_steps_for(own_steps, run.work, pipeline, 0)
+pub proof fn opens_right(lead: Lead, unadjusted: [NarrowFrame], run: Run, pipeline: Pipeline) {
+  require lead.is_found(unadjusted, pipeline), suits(run, pipeline)
+  require all_stand_for(unadjusted, run.work, pipeline, 0)
   require every frame, work in lead.sample.work { work == run.work[frame] }
-  claim is_narrow_state(lead.state, run, pipeline, 0) and all_lead(lead.steps, run, pipeline, 0)
-  claim lag_before(run, lead.steps.size) == lag_before(lead.sample, lead.settled)
+  claim is_narrow_state(lead.state, run, pipeline, 0)
+    and all_lead(lead.narrow_frames, run, pipeline, 0)
+  claim lag_before(run, lead.narrow_frames.size) == lag_before(lead.sample, lead.settled)
 
-  Lead { sample, settled, steps, state } = lead
+  Lead { sample, settled, narrow_frames, state } = lead
 
   start_alike(sample, run, settled)
   lag_alike(sample, run, settled, settled)
-  narrow_course.stay_in_step(run, settled, steps.size + pipeline.window())
-  adds_no_lag(run, settled, steps.size)
-  prove every frame, step in steps { leads(step, run, 0, frame) } by {
+  narrow_course.stay_in_step(run, settled, narrow_frames.size + pipeline.window())
+  adds_no_lag(run, settled, narrow_frames.size)
+  prove every frame, narrow_frame in narrow_frames { leads(narrow_frame, run, 0, frame) } by {
     if frame < settled {
-      adjusted_step_leads(step, sample, run, settled, frame)
+      adjusted_frame_leads(narrow_frame, sample, run, settled, frame)
     } else {
-      step_leads(step, run, 0, frame)
+      frame_leads(narrow_frame, run, 0, frame)
     }
   }
 }

@@ -174,7 +174,7 @@ spec fn State.has_ended(self, batch: Batch) -> Bool {
 
 // Each sound lane takes its beat at this frame, with all of its numbers in range.
 proof fn all_take_a_beat(batch: Batch, frame: Int) {
-  require 0 <= frame < batch.stretch.steps.size
+  require 0 <= frame < batch.stretch.frames.size
   claim every k in 0..lanes {
     if batch.is_sound(k) { takes_a_beat(batch.lane(k), frame) }
   }
@@ -187,11 +187,11 @@ proof fn all_take_a_beat(batch: Batch, frame: Int) {
 }
 
 spec fn takes_a_beat(lane: Lane, frame: Int) -> Bool {
-  require 0 <= frame < lane.stretch.steps.size
+  require 0 <= frame < lane.stretch.frames.size
 
-  (step, previous, beat) = (lane.stretch.steps[frame], lane.at(frame - 1), lane.at(frame))
-  beat == lane.beat(step, previous, lane.freed_for(frame), lane.scale_of(frame))
-    and narrow_lane.is_short(step)
+  (narrow_frame, previous, beat) = (lane.stretch.frames[frame], lane.at(frame - 1), lane.at(frame))
+  beat == lane.beat(narrow_frame, previous, lane.freed_for(frame), lane.scale_of(frame))
+    and narrow_lane.is_short(narrow_frame)
     and lane.policy.allows(previous.mind)
     and beat.mind.load < u16.max_value()
     and 1 <= beat.scale <= full_scale

@@ -2,7 +2,7 @@
 
 import ../batch { Pipeline }
 import ../course { Run, is_orderly, takes_its_turn }
-import ../narrow { Step }
+import ../narrow { NarrowFrame }
 import ../narrow_state { longest_lead, state_size }
 import ../policy { shrunk }
 import ../trace { Work, ticks_per_refresh }
@@ -91,40 +91,49 @@ pub spec fn has_heard_nothing(run: Run, frame: Int) -> Bool {
   }
 }
 
-// This step leads a lane through the run's frame, in a stretch that begins at frame `first`.
-pub spec fn leads(step: Step, run: Run, first: Int, frame: Int) -> Bool {
+// This narrow frame leads a lane through the run's frame, in a stretch that begins at frame
+// `first`.
+pub spec fn leads(narrow_frame: NarrowFrame, run: Run, first: Int, frame: Int) -> Bool {
   opaque
 
   has_missed = refresh_of(run, frame - 1) - refresh_of(run, frame - run.queue) > run.queue - 1
   cpu_done = run.at(frame).cpu_done
   0 <= frame < run.work.size
-    and step.gpu == run.work[frame].gpu
-    and is_short(step)
+    and narrow_frame.gpu == run.work[frame].gpu
+    and is_short(narrow_frame)
     and (lag_of(run, frame) == 0 or (first == 0 and has_heard_nothing(run, frame)))
     and if has_missed {
       cpu_done <= run.at(frame - 1).gpu_done
     } else {
-      step.room == shown_at(run, frame - 1) + ticks_per_refresh - cpu_done
+      narrow_frame.room == shown_at(run, frame - 1) + ticks_per_refresh - cpu_done
     }
 }
 
-// These steps lead a lane on from frame `first`, and the frames after them can follow in any lanes.
-pub spec fn all_lead(steps: [Step], run: Run, pipeline: Pipeline, first: Int) -> Bool {
-  next = first + steps.size
+// These narrow frames lead a lane on from frame `first`, and the frames after them can follow in
+// any lanes.
+pub spec fn all_lead(
+  narrow_frames: [NarrowFrame],
+  run: Run,
+  pipeline: Pipeline,
+  first: Int,
+) -> Bool {
+  next = first + narrow_frames.size
   0 <= first < next <= run.work.size
-    and (every frame, step in steps { leads(step, run, first, first + frame) })
+    and (every frame, narrow_frame in narrow_frames {
+      leads(narrow_frame, run, first, first + frame)
+    })
     and are_in_step(run, next, next + pipeline.window())
 }
 
 // What Shortcuts.of checks, for rules that never go below this scale.
-pub spec fn has_short_lead(step: Step, pipeline: Pipeline, lowest: Int) -> Bool {
-  (queue, gpu_time) = (pipeline.queue, shrunk(step.gpu, lowest))
+pub spec fn has_short_lead(narrow_frame: NarrowFrame, pipeline: Pipeline, lowest: Int) -> Bool {
+  (queue, gpu_time) = (pipeline.queue, shrunk(narrow_frame.gpu, lowest))
   rounding = (pipeline.window() - queue) * ticks_per_refresh - pipeline.feedback_delay
-  min(queue * ticks_per_refresh - step.room + gpu_time, (queue - 1) * gpu_time) > rounding
+  min(queue * ticks_per_refresh - narrow_frame.room + gpu_time, (queue - 1) * gpu_time) > rounding
 }
 
 pub spec fn has_short_leads(stretch: Stretch, lowest: Int) -> Bool {
-  every step in stretch.steps { has_short_lead(step, stretch.pipeline, lowest) }
+  every narrow_frame in stretch.frames { has_short_lead(narrow_frame, stretch.pipeline, lowest) }
 }
 
 // The lane's stretch is the part of the run from frame `first` on.
@@ -132,7 +141,7 @@ pub spec fn is_part_of(lane: Lane, run: Run, first: Int) -> Bool {
   stretch = lane.stretch
   suits(run, stretch.pipeline)
     and lane.policy == run.policy
-    and all_lead(stretch.steps, run, stretch.pipeline, first)
+    and all_lead(stretch.frames, run, stretch.pipeline, first)
     and (not stretch.has_short_leads or has_short_leads(stretch, lane.policy.lowest))
     and is_narrow_state(lane.state, run, stretch.pipeline, first)
 }
@@ -163,7 +172,7 @@ proof fn slack_grows_slowly(lane: Lane, frame: Int) {
   spec queue = lane.stretch.pipeline.queue
 
   require lane.is_sound(), has_short_leads(lane.stretch, lane.policy.lowest)
-  require 0 <= frame < lane.stretch.steps.size
+  require 0 <= frame < lane.stretch.frames.size
 
   claim queue > 1 and (queue - 1) * beat.gpu_time > lane.stretch.rounding()
   claim beat.repeats >= previous.repeats
@@ -179,14 +188,14 @@ proof fn slack_grows_slowly(lane: Lane, frame: Int) {
 
   takes_its_beat(lane, frame)
   narrow_lane.stays_in_range(lane, frame)
-  shrinks_less(lane.stretch.steps[frame].gpu, lane.policy.lowest, beat.scale)
+  shrinks_less(lane.stretch.frames[frame].gpu, lane.policy.lowest, beat.scale)
 }
 
 proof fn lead_is_short(lane: Lane, frame: Int) {
   spec queue = lane.stretch.pipeline.queue
 
   require lane.is_sound(), has_short_leads(lane.stretch, lane.policy.lowest)
-  require queue <= frame < lane.stretch.steps.size
+  require queue <= frame < lane.stretch.frames.size
 
   claim lane.at(frame).slack + lane.stretch.rounding() < queue * ticks_per_refresh
 
@@ -241,13 +250,13 @@ proof fn wants_the_same(lane: Lane, run: Run, first: Int, frame: Int, newest: In
   spec oldest = frame - lane.stretch.pipeline.window()
 
   require is_part_of(lane, run, first), has_kept_course(lane, run, first, frame)
-  require 0 <= frame < lane.stretch.steps.size, oldest <= newest < frame
+  require 0 <= frame < lane.stretch.frames.size, oldest <= newest < frame
 
   claim lane.wanted(lane.freed_for(frame), oldest, newest) == run.wanted(start, first + newest)
 
   decreases newest - oldest
 
-  unfold leads(lane.stretch.steps[frame], run, first, first + frame)
+  unfold leads(lane.stretch.frames[frame], run, first, first + frame)
   knows_report(lane, run, first, frame, newest)
   knows_showing(lane, run, first, frame, frame - run.queue)
   if newest > oldest {
@@ -260,11 +269,11 @@ proof fn wants_the_same(lane: Lane, run: Run, first: Int, frame: Int, newest: In
 // The reports that the lanes don't look at haven't arrived.
 proof fn skipped_report_is_late(lane: Lane, run: Run, first: Int, frame: Int, skipped: Int) {
   require is_part_of(lane, run, first), has_kept_course(lane, run, first, frame)
-  require 0 <= frame < lane.stretch.steps.size, skipped >= 0
+  require 0 <= frame < lane.stretch.frames.size, skipped >= 0
   require first + frame - lane.stretch.least_age(frame) < skipped < first + frame
   claim run.arrival_of(skipped) > run.start_of(first + frame)
 
-  unfold leads(lane.stretch.steps[frame], run, first, first + frame)
+  unfold leads(lane.stretch.frames[frame], run, first, first + frame)
   timing.slack_is_short(run, skipped)
   refreshes_rise(run, first + frame - run.queue, skipped)
   if lane.stretch.has_short_leads and frame >= 2 * run.queue {
@@ -274,15 +283,15 @@ proof fn skipped_report_is_late(lane: Lane, run: Run, first: Int, frame: Int, sk
 }
 
 // The lanes give a frame the room that it really has.
-proof fn has_its_room(step: Step, run: Run, first: Int, frame: Int) {
+proof fn has_its_room(narrow_frame: NarrowFrame, run: Run, first: Int, frame: Int) {
   spec previous = run.at(frame - 1)
   spec shown = shown_at(run, frame - 1)
   spec has_no_miss =
     refresh_of(run, frame - 1) - refresh_of(run, frame - run.queue) == run.queue - 1
 
-  require leads(step, run, first, frame)
+  require leads(narrow_frame, run, first, frame)
 
-  claim room_for(run.queue, shown - previous.gpu_done, step.room, has_no_miss)
+  claim room_for(run.queue, shown - previous.gpu_done, narrow_frame.room, has_no_miss)
     == shown + ticks_per_refresh - max(run.at(frame).cpu_done, previous.gpu_done)
 
   refreshes_rise(run, frame - run.queue, frame - 1)
@@ -290,15 +299,15 @@ proof fn has_its_room(step: Step, run: Run, first: Int, frame: Int) {
 }
 
 proof fn keeps_course(lane: Lane, run: Run, first: Int, next: Int) {
-  require is_part_of(lane, run, first), 0 <= next <= lane.stretch.steps.size
+  require is_part_of(lane, run, first), 0 <= next <= lane.stretch.frames.size
   claim has_kept_course(lane, run, first, next)
   decreases next
 
   (frame, at) = (next - 1, first + next - 1)
   if next > 0 {
     keeps_course(lane, run, first, frame)
-    (start, age, step) =
-      (run.start_of(at), lane.stretch.least_age(frame), lane.stretch.steps[frame])
+    (start, age, narrow_frame) =
+      (run.start_of(at), lane.stretch.least_age(frame), lane.stretch.frames[frame])
     wants_the_same(lane, run, first, frame, frame - age)
     prove every skipped in max(at - age + 1, 0)..at { run.arrival_of(skipped) > start } by {
       skipped_report_is_late(lane, run, first, frame, skipped)
@@ -306,8 +315,8 @@ proof fn keeps_course(lane: Lane, run: Run, first: Int, next: Int) {
 
     timing.skips_late_reports(run, start, at - age, at - 1)
     knows_showing(lane, run, first, frame, frame - run.queue)
-    has_its_room(step, run, first, at)
-    prove step.gpu == run.work[at].gpu
+    has_its_room(narrow_frame, run, first, at)
+    prove narrow_frame.gpu == run.work[at].gpu
     takes_its_beat(lane, frame)
     takes_its_turn(run, at)
     timing.takes_its_refresh(run, at)
@@ -332,7 +341,7 @@ proof fn queue_slides(lane: Lane, next: Int, count: Int) {
 proof fn counts_delay(lane: Lane, run: Run, first: Int, next: Int) {
   spec lag = lag_before(run, first + next) - lag_before(run, first)
 
-  require is_part_of(lane, run, first), 0 <= next <= lane.stretch.steps.size
+  require is_part_of(lane, run, first), 0 <= next <= lane.stretch.frames.size
 
   claim lane.delay_before(next) * ticks_per_refresh + lag
     == run.at(first + next - 1).total_delay - run.at(first - 1).total_delay
@@ -349,7 +358,7 @@ proof fn counts_delay(lane: Lane, run: Run, first: Int, next: Int) {
 
 // A stretch adds just what the run does to the totals, apart from the lag.
 pub proof fn counts_right(lane: Lane, run: Run, first: Int) {
-  spec size = lane.stretch.steps.size
+  spec size = lane.stretch.frames.size
   spec before = run.at(first - 1)
   spec after = run.at(first + size - 1)
   spec lag = lag_before(run, first + size) - lag_before(run, first)
@@ -398,7 +407,7 @@ pub proof fn cuts_lead(run: Run, pipeline: Pipeline, next: Int, age: Int, lead: 
 // It leaves the state for the next stretch.
 pub proof fn ends_right(lane: Lane, run: Run, first: Int, end: [u64]) {
   spec pipeline = lane.stretch.pipeline
-  spec size = lane.stretch.steps.size
+  spec size = lane.stretch.frames.size
 
   require is_part_of(lane, run, first), lane.ends_in(end)
 

@@ -2,7 +2,7 @@
 
 import ../batch { Pipeline }
 import ../course { refresh_for }
-import ../narrow { Step }
+import ../narrow { NarrowFrame }
 import ../narrow_state {
   answer_in, calm_field, field_in, lead_in, load_field, longest_lead, missed_in, scale_field,
   slack_field, state_size,
@@ -14,7 +14,7 @@ import ../trace { ticks_per_refresh }
 // What all the lanes have in common.
 pub spec data Stretch {
   pipeline: Pipeline,
-  steps: List<Step>,
+  frames: List<NarrowFrame>,
   has_short_leads: Bool,
   largest_drop_step: rule.Step,
 }
@@ -65,11 +65,11 @@ pub spec fn Lane.at(self, frame: Int) -> Beat {
 
   decreases (max(frame + 1, 0), 0)
 
-  if frame < 0 or frame >= @stretch.steps.size { return beat_in(@state, -frame) }
+  if frame < 0 or frame >= @stretch.frames.size { return beat_in(@state, -frame) }
   pipeline = @stretch.pipeline
   freed = @at(frame - pipeline.queue).repeats
   scale = @wanted(freed, frame - pipeline.window(), frame - @stretch.least_age(frame))
-  @beat(@stretch.steps[frame], @at(frame - 1), freed, scale)
+  @beat(@stretch.frames[frame], @at(frame - 1), freed, scale)
 }
 
 pub spec fn Stretch.least_age(self, frame: Int) -> Int {
@@ -88,10 +88,16 @@ pub spec fn Lane.wanted(self, freed: Int, oldest: Int, newest: Int) -> Int {
   @wanted(freed, oldest, newest - 1)
 }
 
-pub spec fn Lane.beat(self, step: Step, previous: Beat, freed: Int, scale: Int) -> Beat {
+pub spec fn Lane.beat(
+  self,
+  narrow_frame: NarrowFrame,
+  previous: Beat,
+  freed: Int,
+  scale: Int,
+) -> Beat {
   queue = @stretch.pipeline.queue
-  gpu_time = shrunk(step.gpu, scale)
-  left = room_for(queue, previous.slack, step.room, freed == previous.repeats) - gpu_time
+  gpu_time = shrunk(narrow_frame.gpu, scale)
+  left = room_for(queue, previous.slack, narrow_frame.room, freed == previous.repeats) - gpu_time
   missed = max(0, refresh_for(-left))
   slack = left + missed * ticks_per_refresh
   mind = @policy.answer(previous.mind, scale, gpu_time, missed > 0)
@@ -131,7 +137,7 @@ pub spec fn Lane.scale_of(self, frame: Int) -> Int {
   @wanted(@freed_for(frame), oldest, frame - @stretch.least_age(frame))
 }
 
-pub spec fn Lane.last(self) -> Beat { @at(@stretch.steps.size - 1) }
+pub spec fn Lane.last(self) -> Beat { @at(@stretch.frames.size - 1) }
 
 // The sum of the counts of repeats, over this many frames before the next.
 pub spec fn Lane.queued(self, next: Int, count: Int) -> Int {
@@ -158,16 +164,17 @@ pub spec fn Lane.ends_in(self, end: [u64]) -> Bool {
 }
 
 pub spec fn Lane.recalls(self, field: u16, age: Int) -> Bool {
-  frame = @stretch.steps.size - age
+  frame = @stretch.frames.size - age
   missed = @at(frame).repeats - @at(frame - 1).repeats
   answer_in(field) == @at(frame).mind.scale
     and lead_in(field) == min(longest_lead, @last().repeats - @at(frame).arrives)
     and missed_in(field) == if age < @stretch.pipeline.queue { missed } else { 0 }
 }
 
-// A frame with this step misses at most three refreshes.
-pub spec fn is_short(step: Step) -> Bool {
-  step.gpu < u16.max_value() and step.gpu <= step.room + 3 * ticks_per_refresh
+// This frame misses at most three refreshes.
+pub spec fn is_short(narrow_frame: NarrowFrame) -> Bool {
+  narrow_frame.gpu < u16.max_value()
+    and narrow_frame.gpu <= narrow_frame.room + 3 * ticks_per_refresh
 }
 
 // What it takes for a stretch's numbers to fit.
@@ -176,7 +183,7 @@ pub spec fn Lane.is_sound(self) -> Bool {
 
   mind = beat_in(@state, 1).mind
   @state.size == state_size(@stretch.pipeline)
-    and (every step in @stretch.steps { is_short(step) })
+    and (every narrow_frame in @stretch.frames { is_short(narrow_frame) })
     and @policy.allows(mind)
     and @policy.lowest <= beat_in(@state, 1).scale <= full_scale
     and mind.load < u16.max_value()
@@ -191,12 +198,12 @@ pub proof fn before_the_stretch(lane: Lane, frame: Int) {
 }
 
 pub proof fn takes_its_beat(lane: Lane, frame: Int) {
-  spec step = lane.stretch.steps[frame]
+  spec narrow_frame = lane.stretch.frames[frame]
 
-  require 0 <= frame < lane.stretch.steps.size
+  require 0 <= frame < lane.stretch.frames.size
 
   claim lane.at(frame)
-    == lane.beat(step, lane.at(frame - 1), lane.freed_for(frame), lane.scale_of(frame))
+    == lane.beat(narrow_frame, lane.at(frame - 1), lane.freed_for(frame), lane.scale_of(frame))
 }
 
 proof fn wants_a_scale(lane: Lane, freed: Int, oldest: Int, newest: Int) {
@@ -215,12 +222,12 @@ pub proof fn stays_in_range(lane: Lane, frame: Int) {
   spec beat = lane.at(frame)
   spec window = lane.stretch.pipeline.window()
 
-  require lane.is_sound(), -1 <= frame < lane.stretch.steps.size
+  require lane.is_sound(), -1 <= frame < lane.stretch.frames.size
 
   claim lane.policy.allows(beat.mind) and beat.mind.load < u16.max_value()
   claim lane.policy.lowest <= beat.scale <= full_scale and 0 <= beat.gpu_time < u16.max_value()
   claim 0 <= beat.missed <= 3 and 0 <= beat.slack <= u16.max_value() and beat.highest_load >= 0
-  claim if frame >= 0 { is_short(lane.stretch.steps[frame]) }
+  claim if frame >= 0 { is_short(lane.stretch.frames[frame]) }
   claim every earlier in frame + 1 - window..frame + 1 {
     lane.policy.lowest <= lane.at(earlier).mind.scale <= full_scale
   }

@@ -28,7 +28,7 @@ pub spec fn Stretch.effect(self, state: [u64], policy: Policy) -> Effect {
       lane = narrow_lane.Lane { state, policy, stretch }
       narrow_lane.Beat { repeats, total_scale, pulsing, lowest_scale, highest_load, .. } =
         lane.last()
-      delay_refreshes = lane.delay_before(stretch.steps.size)
+      delay_refreshes = lane.delay_before(stretch.frames.size)
       Effect { repeats, total_scale, pulsing, delay_refreshes, lowest_scale, highest_load }
     }
     :wide(pipeline, work) => {
@@ -139,7 +139,7 @@ proof fn narrow_wants_alike(
 }
 
 proof fn narrow_repeats_are_counts(lane: narrow_lane.Lane, frame: Int) {
-  require -1 <= frame < lane.stretch.steps.size
+  require -1 <= frame < lane.stretch.frames.size
   claim lane.at(frame).repeats >= 0
   decreases frame + 1
 
@@ -150,7 +150,7 @@ proof fn narrow_act_alike(a: narrow_lane.Lane, b: narrow_lane.Lane, next: Int) {
   spec beat = a.at(next - 1)
   spec window = a.stretch.pipeline.window()
 
-  require b == narrow_lane.Lane { ..a, policy: b.policy }, 0 <= next <= a.stretch.steps.size
+  require b == narrow_lane.Lane { ..a, policy: b.policy }, 0 <= next <= a.stretch.frames.size
   require may_share(a.policy, b.policy, beat.repeats, beat.lowest_scale, beat.highest_load)
   require max(a.policy.drop_step, b.policy.drop_step) <= a.stretch.largest_drop_step
 
@@ -183,7 +183,7 @@ pub proof fn act_alike(stretch: Stretch, state: [u64], a: Policy, b: Policy, end
   if stretch is :narrow(own) {
     one = narrow_lane.Lane { state, policy: a, stretch: own }
     other = narrow_lane.Lane { ..one, policy: b }
-    narrow_act_alike(one, other, own.steps.size)
+    narrow_act_alike(one, other, own.frames.size)
   }
 
   if stretch is :wide(pipeline, work) {

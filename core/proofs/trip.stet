@@ -3,7 +3,7 @@
 import ../batch { Pipeline }
 import ../cells { Cells, Pass }
 import ../course { Run, Setup }
-import ../narrow { Step }
+import ../narrow { NarrowFrame }
 import ../pauses { shortened_run, shortened_work }
 import ../score { Sums }
 import ../sheet { Sheet, strip_size }
@@ -46,7 +46,7 @@ pub spec fn Trip.is_sound(self) -> Bool {
     and fits_lanes(@frames, @device)
 }
 
-// A narrow state is only kept where the frames are in step, or the steps make up for that.
+// A narrow state is only kept where the frames are in step, or the opening makes up for that.
 pub spec fn is_state_at(
   state: [u64],
   is_narrow: Bool,
@@ -80,24 +80,30 @@ pub spec fn Trip.has_states(
   }
 }
 
-// The steps lead each used cell on from this frame, with this much delay that the lanes won't see.
-pub spec fn Trip.is_led(self, steps: [Step], first: Int, lag: Int) -> Bool {
+// These frames lead each used cell on from this frame, with this much delay that the lanes won't
+// see.
+pub spec fn Trip.is_led(self, narrow_frames: [NarrowFrame], first: Int, lag: Int) -> Bool {
   every strip in 0..@sheet.strips.size {
     every k in 0..strip_size {
       if @sheet.is_used(strip, k) {
         run = @run(strip, k)
-        all_lead(steps, run, @pipeline, first)
-          and lag_before(run, first + steps.size) - lag_before(run, first) == lag
+        all_lead(narrow_frames, run, @pipeline, first)
+          and lag_before(run, first + narrow_frames.size) - lag_before(run, first) == lag
       }
     }
   }
 }
 
-// These are the next narrow stretch's steps.
-pub spec fn Trip.has_steps(self, steps: [Step], first: Int, lag: Int) -> Bool {
-  0 < steps.size <= @frames.size - first
-    and are_ordinary(@work(), first, first + steps.size)
-    and @is_led(steps, first, lag)
+// These are the next narrow stretch's frames.
+pub spec fn Trip.has_narrow_frames(
+  self,
+  narrow_frames: [NarrowFrame],
+  first: Int,
+  lag: Int,
+) -> Bool {
+  0 < narrow_frames.size <= @frames.size - first
+    and are_ordinary(@work(), first, first + narrow_frames.size)
+    and @is_led(narrow_frames, first, lag)
 }
 
 // Each used cell has added just these frames of its run to its sums, apart from the lag.
@@ -131,7 +137,7 @@ pub spec fn Trip.begins(self, pass: Pass, first: Int, lag: Int) -> Bool {
     and match job.stretch {
       :narrow(stretch) => stretch.pipeline == @pipeline
         and stretch.largest_drop_step == @sheet.largest_drop_step
-        and @is_led(stretch.steps, first, lag)
+        and @is_led(stretch.frames, first, lag)
         and (not stretch.has_short_leads or narrow_course.has_short_leads(stretch, @sheet.lowest))
       :wide(pipeline, work) => pipeline == @pipeline and lag == 0 and @has_work(work, first)
     }
@@ -146,7 +152,7 @@ pub spec fn Trip.has_work(self, work: [Work], first: Int) -> Bool {
 
 pub spec fn size_of(job: Job) -> Int {
   match job.stretch {
-    :narrow(stretch) => stretch.steps.size
+    :narrow(stretch) => stretch.frames.size
     :wide(_, work) => work.size
   }
 }
@@ -172,10 +178,10 @@ proof fn cell_begins(trip: Trip, pass: Pass, first: Int, lag: Int, strip: Int, k
   (state, policy) = (job.state(strip, k), job.sheet.policy(strip, k))
   prove job.start(strip, k) == pass.before.state(strip, k)
   if job.stretch is :narrow(stretch) {
-    prove every step in stretch.steps {
-      if stretch.has_short_leads { has_short_lead(step, trip.pipeline, policy.lowest) }
+    prove every narrow_frame in stretch.frames {
+      if stretch.has_short_leads { has_short_lead(narrow_frame, trip.pipeline, policy.lowest) }
     } by {
-      narrow_course.shrinks_less(step.gpu, trip.sheet.lowest, policy.lowest)
+      narrow_course.shrinks_less(narrow_frame.gpu, trip.sheet.lowest, policy.lowest)
       cases trip.pipeline.queue
     }
 
