@@ -1,18 +1,12 @@
 // What goes into a replay of many rules side by side, one in each SIMD lane, and what comes out.
 
+import ./capacity { max_delay_ticks }
 import ./policy { Policy }
-import ./rule { QueueLength, Rule, Step, max_queue }
+import ./rule { QueueLength, Rule, Step }
 import ./trace { Ticks, ticks_per_refresh }
 
 // This is several vectors, so that the processor has other work while one waits on a multiply.
 pub const lanes = 64
-
-// Each refresh of feedback delay is one more recent frame for the lanes to remember.
-pub const max_delay_refreshes = 60
-pub const max_window = max_queue + max_delay_refreshes
-
-// A trace is replayed a stretch at a time, and a stretch's totals have to fit a Tally.
-pub const max_stretch_frames = 255
 
 pub type Row = [u16; lanes]
 
@@ -37,10 +31,7 @@ pub spec fn state_in(packed: [Words], lane: Int) -> [u64] {
 
 // What all the lanes have in common. The rules in a batch have one queue length, so that they all
 // wait on the same earlier frame.
-pub data Pipeline {
-  queue: QueueLength,
-  feedback_delay: Int where 0 <= it <= max_delay_refreshes * ticks_per_refresh,
-}
+pub data Pipeline { queue: QueueLength, feedback_delay: Int where 0 <= it <= max_delay_ticks }
 
 // A frame starts after the one `queue` before it has appeared, and each frame before that one was
 // drawn at least a refresh earlier. So the report from this many frames ago has always arrived.

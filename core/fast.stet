@@ -4,7 +4,7 @@
 part proofs/fast
 
 import parallel
-import ./batch { max_delay_refreshes }
+import ./capacity
 import ./cells { Totals }
 import ./course { Run, Setup }
 import ./plain
@@ -17,7 +17,6 @@ import ./trace {
   Device, Extent, Frame, Trace, TraceError, exact_ticks, is_refused, longest_replay,
   max_replay_ticks, ticks_per_refresh, work_in,
 }
-import ./wide
 
 // This many jobs keep the cores busy to the end, though the jobs' lengths differ.
 pub const wanted_jobs = 24
@@ -106,7 +105,7 @@ pub fn Scorer.scores_on(self, at: Size) -> List<Score> fails TraceError {
   claim if succeeds { are_scores_on(result, @traces[at], @device, @rules) }
   claim before scores_plainly(frames, _, _) { is_beyond_lanes(frames, @device) }
 
-  if Extent.of(@traces[at], @device) is some(extent) and fits_lanes(extent, @device) {
+  if Extent.of(@traces[at], @device) is some(extent) and capacity.accepts(extent, @device) {
     return scores_on_sheets(@traces, [at], @device, @rules, @sheets)
   }
 
@@ -137,7 +136,7 @@ fn divide(traces: [List<Frame>], device: Device) -> (List<Size>, List<Size>) {
     invariant is_permutation(in_lanes + others, range_list(0, at))
 
     if measured is some(extent)
-        and fits_lanes(extent, device)
+        and capacity.accepts(extent, device)
         and length + extent.length <= max_replay_ticks {
       in_lanes.push(at)
       length += extent.length
@@ -181,11 +180,6 @@ fn scores_plainly(frames: [Frame], device: Device, rules: [Rule]) -> List<Score>
   all = parallel.map(rules, rule => plain.score(trace, rule))
   prove every at, own in all { Sums.of(own) == Setup.of(device, rules[at]).score(frames) }
   all
-}
-
-fn fits_lanes(extent: Extent, device: Device) -> Bool {
-  extent.most_gpu <= wide.max_gpu_ticks
-    and device.ticks(device.feedback_delay_us) <= max_delay_refreshes * ticks_per_refresh
 }
 
 fn scores_in_lanes(

@@ -5,7 +5,7 @@ import ./samples { any_device, any_frames, any_play, any_rules }
 import ./trace { Work }
 
 fn is_for_lanes(frames: [Frame], device: Device) -> Bool {
-  Extent.of(frames, device) is some(extent) and fits_lanes(extent, device)
+  Extent.of(frames, device) is some(extent) and capacity.accepts(extent, device)
 }
 
 fn expect_plain_scores(traces: [List<Frame>], device: Device, rules: [Rule]) {
@@ -113,14 +113,14 @@ test "they match when every frame fills a stretch" {
   frame =
     each(Frame { cpu_us: 0, gpu_us: full_stretch_us }, Frame { cpu_us: full_stretch_us, gpu_us: 0 })
   device = with_feedback(each(0, 960_000))
-  expect Work.of(frame, device).longest_gap() == wide.max_stretch_ticks
+  expect Work.of(frame, device).longest_gap() == capacity.max_shared_stretch_ticks
   rules = [1, 2, 3, 4].map(queue => Rule { queue, lowest: 64 })
   expect_plain_scores([List.filled(100, frame)], device, rules)
 }
 
 test "they match when frames have the most work that the lanes hold on both processors" {
   fullest = Frame { cpu_us: most_cpu_us, gpu_us: most_gpu_us }
-  expect Work.of(fullest, at_62_5_hz).longest_gap() == wide.max_frame_ticks
+  expect Work.of(fullest, at_62_5_hz).longest_gap() == capacity.max_frame_ticks
 
   var frames = List.filled(30, Frame { cpu_us: 0, gpu_us: each(12_000, most_gpu_us) })
   for at in 0..frames.size by each(1, 2, 5, 29) { frames[at] = fullest }

@@ -7,9 +7,8 @@
 
 part proofs/narrow
 
-import ./batch {
-  Pipeline, Row, Settings, Tally, Words, lanes, max_stretch_frames, max_window, row_of, state_in,
-}
+import ./batch { Pipeline, Row, Settings, Tally, Words, lanes, row_of, state_in }
+import ./capacity { max_stretch_frames, max_window }
 import ./course { refresh_for }
 import ./narrow_state {
   answer_in, calm_field, clear_fields, field_in, lead_in, load_field, longest_lead, missed_in,

@@ -5,6 +5,7 @@
 // adjusting the room of the first few narrow frames.
 
 import ./batch { Pipeline, Words, state_in }
+import ./capacity { holds_run }
 import ./course { Run, Setup }
 import ./narrow { NarrowFrame }
 import ./narrow_state
@@ -13,7 +14,7 @@ import ./plain
 import ./policy { Policy }
 import ./proofs/leading { Lead, all_stand_for, is_adjusted }
 import ./proofs/narrow_course { all_lead, is_narrow_state, lag_before }
-import ./proofs/timing { shown_at, suits }
+import ./proofs/timing { shown_at }
 import ./rule { Rule, full_scale }
 import ./trace { Device, Frame, Trace, ticks_per_refresh }
 
@@ -53,7 +54,7 @@ pub fn open(
   claim every policy: Policy {
     run = shortened_run(Setup { device, queue: pipeline.queue, policy }.on(frames))
     if result is some(opening)
-        and suits(run, pipeline)
+        and holds_run(run, pipeline)
         and all_stand_for(old narrow_frames, run.work, pipeline, 0) {
       opening.leads(narrow_frames, run, pipeline)
     }
@@ -83,7 +84,7 @@ pub fn open(
       opening = Opening { state: narrow_state.opening(idle_before_first, pipeline), extra_delay }
       prove every policy: Policy {
         run = shortened_run(Setup { device, queue: pipeline.queue, policy }.on(frames))
-        if suits(run, pipeline) and are_own { opening.leads(narrow_frames, run, pipeline) }
+        if holds_run(run, pipeline) and are_own { opening.leads(narrow_frames, run, pipeline) }
       } by {
         lead = Lead { sample, settled: at, narrow_frames, state: state_in(opening.state, 0) }
         run = shortened_run(Setup { device, queue: pipeline.queue, policy }.on(frames))

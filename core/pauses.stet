@@ -6,12 +6,11 @@
 
 part proofs/pauses
 
-import ./batch { max_delay_refreshes }
+import ./capacity { accepts_work, max_cpu_ticks }
 import ./course { Run, is_orderly, stays_in_order, takes_its_turn }
 import ./proofs/timing
 import ./score { Sums }
 import ./trace { Device, Frame, Work, ticks_per_refresh, work_in }
-import ./wide { max_cpu_ticks, max_gpu_ticks }
 
 pub fn refreshes_cut(work: Work) -> Int {
   max(0, work.cpu - max_cpu_ticks).ceil_div(ticks_per_refresh)
@@ -42,19 +41,13 @@ pub proof fn adds_back(run: Run) {
   spec size = run.work.size
   spec cut = cut_before(run.work, size)
 
-  require can_be_cut(run)
+  require accepts_work(run.work, run.delay)
 
   claim run.sums(size) == shortened_run(run)
     .sums(size)
     .plus(Sums { repeats: cut - refreshes_cut(run.work[0]), total_delay: cut * ticks_per_refresh })
 
   moves_up(run, size)
-}
-
-pub spec fn can_be_cut(run: Run) -> Bool {
-  run.work.size > 0
-    and run.delay <= max_delay_refreshes * ticks_per_refresh
-    and every work in run.work { work.gpu <= max_gpu_ticks }
 }
 
 pub proof fn cuts_nothing(work: [Work], from: Int, to: Int) {

@@ -5,7 +5,10 @@
 
 part proofs/replay
 
-import ./batch { Pipeline, Row, Settings, Tally, Words, lanes, max_stretch_frames, state_in }
+import ./batch { Pipeline, Row, Settings, Tally, Words, lanes, state_in }
+import ./capacity {
+  accepts_trace, holds_stretch, length_of, max_shared_stretch_ticks, max_stretch_frames,
+}
 import ./cells { Cells, Cursor, Pass, Totals, Waiting }
 import ./narrow { NarrowFrame }
 import ./narrow_state
@@ -15,9 +18,8 @@ import ./proofs/job { Job, narrow_lane_replays, wide_lane_replays }
 import ./proofs/leading { all_stand_for, stands_for }
 import ./proofs/narrow_course { all_lead, are_ordinary, lag_before }
 import ./proofs/narrow_lane
-import ./proofs/trip { Trip, fits_lanes, is_state_at, pass_is_sound, pass_keeps_course, setup_in }
+import ./proofs/trip { Trip, is_state_at, pass_is_sound, pass_keeps_course, setup_in }
 import ./proofs/wide_course
-import ./proofs/wide_lane
 import ./proofs/widths { is_narrowed, is_widened }
 import ./rule { full_scale }
 import ./score { Sums }
@@ -119,7 +121,7 @@ pub fn Replay.finish(take self) -> List<Totals> {
 
 // Adds a trace to the totals.
 pub fn Replay.add(edit self, sheet: Sheet, frames: [Frame], device: Device) {
-  proved require @is_for(sheet, device) and sheet.is_sound() and fits_lanes(frames, device)
+  proved require @is_for(sheet, device) and sheet.is_sound() and accepts_trace(frames, device)
   claim @is_for(sheet, device)
   claim every strip in 0..sheet.strips.size {
     every k in 0..strip_size {
@@ -313,21 +315,23 @@ fn before_burst(narrow_frames: [NarrowFrame]) -> Size {
 fn Replay.choose_work(edit self, frames: [Frame], first: Size, most: Int, device: Device) -> Int {
   spec whole_work = work_in(frames, device)
 
-  proved require first < frames.size and most > 0 and fits_lanes(frames, device)
+  proved require first < frames.size
+    and 0 < most <= max_stretch_frames
+    and accepts_trace(frames, device)
 
-  claim 0 < @work.size <= min(most, frames.size - first) and wide_lane.fits_a_stretch(@work)
+  claim 0 < @work.size <= min(most, frames.size - first) and holds_stretch(@work)
   claim every at, work in @work { work == shortened(whole_work[first + at]) }
   claim result == cut_before(whole_work, first + @work.size) - cut_before(whole_work, first)
 
   @work.clear()
   var length = 0, cut = 0
   for at, frame in frames[first..].first_items(most) {
-    invariant @work.size == at and length == wide_lane.length_of(@work)
+    invariant @work.size == at and length == length_of(@work)
 
     whole = Work.of(frame, device)
     work = shortened(whole)
     length += work.longest_gap()
-    if at > 0 and length > wide.max_stretch_ticks { break }
+    if at > 0 and length > max_shared_stretch_ticks { break }
     @work.push(work)
     cut += refreshes_cut(whole)
   }

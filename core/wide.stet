@@ -7,25 +7,16 @@
 
 part proofs/wide
 
-import ./batch { Pipeline, Settings, Tally, Words, max_stretch_frames, max_window, state_in }
+import ./batch { Pipeline, Settings, Tally, Words, state_in }
+import ./capacity {
+  max_drawing_ticks, max_frame_ticks, max_shared_stretch_ticks, max_stretch_frames, max_window,
+}
 import ./course
 import ./policy { Mind, Policy, shrunk }
 import ./proofs/wide_course
 import ./proofs/wide_lane { Beat, Lane, recalls }
 import ./rule { full_scale }
 import ./trace { Work, ticks_per_refresh }
-
-// A stretch of several frames lasts at most this many ticks under any rule, and starts its times
-// from zero. A time then fits in an i32, and a stretch's total delay in a u32, since at most four
-// frames are waiting at once and none has waited for more than max_frame_ticks.
-pub const max_stretch_ticks = 1 << 27
-
-// A frame that's a stretch by itself may last longer, and have this much work on each processor.
-pub const max_gpu_ticks = max_stretch_ticks - ticks_per_refresh
-pub const max_cpu_ticks = 4 * max_stretch_ticks
-pub const max_frame_ticks = max_cpu_ticks + max_gpu_ticks + ticks_per_refresh
-
-pub spec fn can_take(work: Work) -> Bool { work.cpu <= max_cpu_ticks and work.gpu <= max_gpu_ticks }
 
 // A batch is replayed half at a time, which is about as much as the registers hold.
 const lanes = batch.lanes / 2
@@ -557,7 +548,7 @@ inline fn take_if_arrived(edit scale: Row, slot: Slot, start: Row) {
 // refreshes, so only a hitch needs a second multiply for the rest.
 inline fn gpu_times(at_full_scale: i32, scale: Row) -> Row {
   claim every k in 0..lanes {
-    if 0 <= at_full_scale <= max_stretch_ticks and 0 <= scale[k] <= full_scale {
+    if 0 <= at_full_scale <= max_drawing_ticks and 0 <= scale[k] <= full_scale {
       result[k] == shrunk(at_full_scale, scale[k])
     }
   }
@@ -572,7 +563,7 @@ inline fn gpu_times(at_full_scale: i32, scale: Row) -> Row {
   }
 
   prove every k in 0..lanes {
-    if 0 <= at_full_scale <= max_stretch_ticks and 0 <= scale[k] <= full_scale {
+    if 0 <= at_full_scale <= max_drawing_ticks and 0 <= scale[k] <= full_scale {
       times[k] == shrunk(at_full_scale, scale[k])
     }
   }

@@ -52,7 +52,9 @@ spec fn are_sheets_for(sheets: [Sheet], rules: [Rule]) -> Bool {
 
 spec fn are_for_lanes(traces: [List<Frame>], chosen: [Size], device: Device) -> Bool {
   every at in chosen {
-    at < traces.size and trip.fits_lanes(traces[at], device) and not is_refused(traces[at], device)
+    at < traces.size
+      and capacity.accepts_trace(traces[at], device)
+      and not is_refused(traces[at], device)
   }
 }
 

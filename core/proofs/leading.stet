@@ -1,6 +1,7 @@
 // Why a trace's narrow frames lead the lanes through its course, at its start and later on.
 
 import ../batch { Pipeline }
+import ../capacity { holds_run }
 import ../course { Run, stays_in_order, takes_its_turn }
 import ../narrow { NarrowFrame }
 import ../policy { Mind }
@@ -11,7 +12,7 @@ import ./narrow_course {
   lag_of, leads,
 }
 import ./narrow_lane { beat_in }
-import ./timing { refresh_of, shown_at, suits }
+import ./timing { refresh_of, shown_at }
 import ../narrow_state
 
 pub spec fn stands_for(narrow_frame: NarrowFrame, work: Work, queue: Int) -> Bool {
@@ -56,7 +57,7 @@ proof fn adds_no_lag(run: Run, from: Int, to: Int) {
 
 // Once the frames are in step, they lead the lanes with no adjustment.
 pub proof fn frames_lead(narrow_frames: [NarrowFrame], run: Run, pipeline: Pipeline, first: Int) {
-  require suits(run, pipeline),
+  require holds_run(run, pipeline),
     narrow_frames.size > 0,
     all_stand_for(narrow_frames, run.work, pipeline, first)
   require are_in_step(run, first, first + 1)
@@ -185,7 +186,7 @@ proof fn adjusted_frame_leads(
 
 // What holds of the sample run holds under any rule.
 pub proof fn opens_right(lead: Lead, unadjusted: [NarrowFrame], run: Run, pipeline: Pipeline) {
-  require lead.is_found(unadjusted, pipeline), suits(run, pipeline)
+  require lead.is_found(unadjusted, pipeline), holds_run(run, pipeline)
   require all_stand_for(unadjusted, run.work, pipeline, 0)
   require every frame, work in lead.sample.work { work == run.work[frame] }
   claim is_narrow_state(lead.state, run, pipeline, 0)

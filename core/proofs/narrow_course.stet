@@ -1,13 +1,14 @@
 // What a narrow lane's state means, and why a stretch keeps it on course.
 
 import ../batch { Pipeline }
+import ../capacity { holds_run }
 import ../course { Run, is_orderly, takes_its_turn }
 import ../narrow { NarrowFrame }
 import ../narrow_state { longest_lead, state_size }
 import ../policy { shrunk }
 import ../trace { Work, ticks_per_refresh }
 import ./narrow_lane { Lane, Stretch, beat_in, is_short, misses_since, room_for, takes_its_beat }
-import ./timing { may_arrive_at, refresh_of, refreshes_rise, shown_at, suits, thinks_alike }
+import ./timing { may_arrive_at, refresh_of, refreshes_rise, shown_at, thinks_alike }
 
 // This is a narrow lane's state when `next` is the run's next frame.
 pub spec fn is_narrow_state(state: [u64], run: Run, pipeline: Pipeline, next: Int) -> Bool {
@@ -139,7 +140,7 @@ pub spec fn has_short_leads(stretch: Stretch, lowest: Int) -> Bool {
 // The lane's stretch is the part of the run from frame `first` on.
 pub spec fn is_part_of(lane: Lane, run: Run, first: Int) -> Bool {
   stretch = lane.stretch
-  suits(run, stretch.pipeline)
+  holds_run(run, stretch.pipeline)
     and lane.policy == run.policy
     and all_lead(stretch.frames, run, stretch.pipeline, first)
     and (not stretch.has_short_leads or has_short_leads(stretch, lane.policy.lowest))
@@ -387,7 +388,7 @@ pub proof fn cuts_lead(run: Run, pipeline: Pipeline, next: Int, age: Int, lead: 
   spec window = pipeline.window()
   spec cut = arrival_time(run, pipeline, next, -age, -min(lead, longest_lead))
 
-  require suits(run, pipeline), 1 <= age <= window, run.queue <= next <= run.work.size
+  require holds_run(run, pipeline), 1 <= age <= window, run.queue <= next <= run.work.size
   require refresh_of(run, next - 1) - refresh_of(run, next - run.queue) <= 12
   require may_arrive_at(
     run,

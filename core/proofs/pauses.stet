@@ -7,7 +7,7 @@ part of pauses
 proof fn outlasts(run: Run, earlier: Int, later: Int) {
   spec short = shortened_run(run)
 
-  require can_be_cut(run), earlier <= later < run.work.size
+  require accepts_work(run.work, run.delay), earlier <= later < run.work.size
 
   claim cut_before(run.work, earlier + 1) <= cut_before(run.work, later + 1)
   claim cut_before(run.work, earlier + 1) == cut_before(run.work, later + 1)
@@ -45,7 +45,9 @@ proof fn wants_the_same(run: Run, frame: Int, newest: Int) {
   spec short = shortened_run(run)
   spec start = short.start_of(frame)
 
-  require can_be_cut(run), -1 <= newest < frame < run.work.size, are_moved_up(run, frame)
+  require accepts_work(run.work, run.delay),
+    -1 <= newest < frame < run.work.size,
+    are_moved_up(run, frame)
 
   claim run.wanted(start + cut_before(run.work, frame) * ticks_per_refresh, newest)
     == short.wanted(start, newest)
@@ -60,7 +62,7 @@ proof fn wants_the_same(run: Run, frame: Int, newest: Int) {
 }
 
 proof fn moves_up(run: Run, next: Int) {
-  require can_be_cut(run), 0 <= next <= run.work.size
+  require accepts_work(run.work, run.delay), 0 <= next <= run.work.size
   claim are_moved_up(run, next)
   decreases next
 

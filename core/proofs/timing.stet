@@ -1,19 +1,11 @@
 // Facts about the course of a replay that both widths of lane rely on.
 
 import ../batch { Pipeline }
+import ../capacity { holds_run, max_drawing_ticks, max_gpu_ticks }
 import ../course { Run, is_orderly, refresh_for, stays_in_order }
 import ../policy { Mind, Policy }
 import ../rule { full_scale }
 import ../trace { ticks_per_refresh }
-import ../wide { can_take, max_gpu_ticks, max_stretch_ticks }
-
-// The lanes can take this run.
-pub spec fn suits(run: Run, pipeline: Pipeline) -> Bool {
-  run.queue == pipeline.queue
-    and run.delay == pipeline.feedback_delay
-    and run.work.size > 0
-    and every work in run.work { can_take(work) }
-}
 
 // The lanes take a trace to follow frames that appeared at each refresh before its first.
 pub spec fn refresh_of(run: Run, frame: Int) -> Int {
@@ -72,7 +64,7 @@ pub proof fn refreshes_rise(run: Run, earlier: Int, later: Int) {
 
 // The report from a window ago has always arrived.
 pub proof fn oldest_has_arrived(run: Run, pipeline: Pipeline, frame: Int) {
-  require suits(run, pipeline), pipeline.window() <= frame <= run.work.size
+  require holds_run(run, pipeline), pipeline.window() <= frame <= run.work.size
   claim run.arrival_of(frame - pipeline.window()) <= run.start_of(frame)
 
   stays_in_order(run, frame - pipeline.window(), frame - run.queue)
@@ -113,12 +105,12 @@ pub proof fn skips_late_reports(run: Run, time: Int, from: Int, newest: Int) {
 }
 
 // If the processor is done with the last few frames by some time, and the frames before them have
-// appeared, then each of the few takes at most a stretch more to appear.
+// appeared, then each of the few takes at most max_drawing_ticks more to appear.
 pub proof fn backlog_is_short(run: Run, frame: Int, count: Int, time: Int) {
   require every work in run.work { work.gpu <= max_gpu_ticks }
   require frame < run.work.size, count >= 0
   require run.at(frame).cpu_done <= time, run.at(frame - count).shown() <= time
-  claim run.at(frame).shown() <= time + count * max_stretch_ticks
+  claim run.at(frame).shown() <= time + count * max_drawing_ticks
   decreases count
 
   if count > 0 {

@@ -1,6 +1,7 @@
 // Why each cell of a sheet stays on its own course, from one stretch to the next.
 
 import ../batch { Pipeline }
+import ../capacity { accepts_trace, holds_stretch }
 import ../cells { Cells, Pass }
 import ../course { Run, Setup }
 import ../narrow { NarrowFrame }
@@ -8,8 +9,7 @@ import ../pauses { shortened_run, shortened_work }
 import ../score { Sums }
 import ../sheet { Sheet, strip_size }
 import ../states { States }
-import ../trace { Device, Frame, Work, exact_ticks, ticks_per_refresh, work_in }
-import ../wide { max_gpu_ticks }
+import ../trace { Device, Frame, Work, exact_ticks, ticks_per_refresh }
 import ./job { Job }
 import ./narrow_course {
   all_lead, are_in_step, are_ordinary, has_short_lead, is_narrow_state, lag_before,
@@ -35,15 +35,11 @@ pub spec fn Trip.run(self, strip: Int, k: Int) -> Run {
   shortened_run(setup_in(@sheet, @device, strip, k).on(@frames))
 }
 
-pub spec fn fits_lanes(frames: [Frame], device: Device) -> Bool {
-  frames.size > 0 and every work in work_in(frames, device) { work.gpu <= max_gpu_ticks }
-}
-
 pub spec fn Trip.is_sound(self) -> Bool {
   @sheet.is_sound()
     and @pipeline.queue == @sheet.queue
     and @pipeline.feedback_delay == exact_ticks(@device.feedback_delay_us, @device)
-    and fits_lanes(@frames, @device)
+    and accepts_trace(@frames, @device)
 }
 
 // A narrow state is only kept where the frames are in step, or the opening makes up for that.
@@ -145,8 +141,8 @@ pub spec fn Trip.begins(self, pass: Pass, first: Int, lag: Int) -> Bool {
 
 pub spec fn Trip.has_work(self, work: [Work], first: Int) -> Bool {
   0 <= first
-    and 0 < work.size <= min(255, @frames.size - first)
-    and wide_lane.fits_a_stretch(work)
+    and 0 < work.size <= @frames.size - first
+    and holds_stretch(work)
     and every at, own in work { own == @work()[first + at] }
 }
 

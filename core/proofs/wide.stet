@@ -100,7 +100,7 @@ proof fn stays_in_range(half: Half, k: Int, frame: Int) {
 proof fn recent_is_exact(state: State, slot: Slot, k: Int, beat: Beat, last: Beat) {
   require state.has(k, last), slot.has(k, beat), last.shown == state.shown[k]
   require wide_lane.earliest <= last.cpu_done <= last.shown, 0 <= last.shown <= max_frame_ticks
-  require last.shown - last.cpu_done <= max_stretch_ticks - wide_lane.earliest
+  require last.shown - last.cpu_done <= max_shared_stretch_ticks - wide_lane.earliest
   require beat.shown <= last.shown, beat.shown.floor_mod(ticks_per_refresh) == 0
   require 0 <= beat.mind.scale <= full_scale
   claim recalls(recent_in(state, slot, k), beat, last)

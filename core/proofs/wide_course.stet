@@ -1,14 +1,14 @@
 // What a wide lane's state means, and why a stretch keeps it on course.
 
 import ../batch { Pipeline }
+import ../capacity { holds_run, holds_stretch, max_load_ticks }
 import ../course { Run, is_orderly, stays_in_order, takes_its_turn }
 import ../policy { Mind }
 import ../trace { Work, ticks_per_refresh }
-import ../wide { Recent, max_stretch_ticks }
-import ./timing { may_arrive_at, refresh_of, shown_at, suits, thinks_alike }
+import ../wide { Recent }
+import ./timing { may_arrive_at, refresh_of, shown_at, thinks_alike }
 import ./wide_lane {
-  Beat, Lane, beat_in, before_the_stretch, earliest, fits_a_stretch, least_age, recalls,
-  takes_its_beat,
+  Beat, Lane, beat_in, before_the_stretch, earliest, least_age, recalls, takes_its_beat,
 }
 
 // This is a wide lane's state when `next` is the run's next frame.
@@ -24,7 +24,7 @@ pub spec fn is_wide_state(state: [u64], run: Run, pipeline: Pipeline, next: Int)
     and newest.scale == turn.scale
     and thinks_alike(newest.mind, turn.mind)
     and run.policy.allows(newest.mind)
-    and newest.mind.load <= max_stretch_ticks
+    and newest.mind.load <= max_load_ticks
     and (every age in 1..pipeline.queue + 1 { recalls_showing(state, run, next, age) })
     and (every age in 1..pipeline.window() + 1 { recalls_report(state, run, pipeline, next, age) })
 }
@@ -64,17 +64,17 @@ pub spec fn is_opening(state: [u64], first: Work, pipeline: Pipeline) -> Bool {
 }
 
 pub proof fn opens_right(state: [u64], run: Run, pipeline: Pipeline) {
-  require suits(run, pipeline), is_opening(state, run.work[0], pipeline)
+  require holds_run(run, pipeline), is_opening(state, run.work[0], pipeline)
   claim is_wide_state(state, run, pipeline, 0)
 }
 
 // The lane's stretch is the part of the run from frame `first` on.
 pub spec fn is_part_of(lane: Lane, run: Run, first: Int) -> Bool {
-  suits(run, lane.pipeline)
+  holds_run(run, lane.pipeline)
     and lane.policy == run.policy
     and 0 <= first
-    and 0 < lane.work.size <= min(255, run.work.size - first)
-    and fits_a_stretch(lane.work)
+    and 0 < lane.work.size <= run.work.size - first
+    and holds_stretch(lane.work)
     and (every frame, work in lane.work { work == run.work[first + frame] })
     and is_wide_state(lane.state, run, lane.pipeline, first)
 }

@@ -1,11 +1,14 @@
 // What one wide lane does in a stretch, in numbers that have no limits, and why they all fit.
 
 import ../batch { Pipeline }
+import ../capacity {
+  holds_stretch, length_of, max_frame_ticks, max_load_ticks, max_shared_stretch_ticks,
+}
 import ../course { refresh_for }
 import ../policy { Mind, Policy, shrunk }
 import ../rule { full_scale }
 import ../trace { Work, ticks_per_refresh }
-import ../wide { Clocks, Memory, Recent, can_take, max_frame_ticks, max_stretch_ticks }
+import ../wide { Clocks, Memory, Recent }
 
 // No clock is earlier than this as a stretch begins, not even before a trace's first frame.
 pub const earliest = -max_frame_ticks
@@ -121,26 +124,18 @@ pub spec fn recalls(recent: Recent, beat: Beat, last: Beat) -> Bool {
     and recent.answer == beat.mind.scale
 }
 
-pub spec fn length_of(work: [Work]) -> Int {
-  work.sum(each => each.cpu + each.gpu + ticks_per_refresh)
-}
-
-pub spec fn fits_a_stretch(work: [Work]) -> Bool {
-  length_of(work) <= max_stretch_ticks or (work.size == 1 and can_take(work[0]))
-}
-
 // What it takes for a stretch's numbers to fit.
 pub spec fn Lane.is_sound(self) -> Bool {
   opaque
 
   newest = beat_in(@state, 1)
   @state.size == 2 + @pipeline.window()
-    and 0 < @work.size <= 255
-    and fits_a_stretch(@work)
+    and @work.size > 0
+    and holds_stretch(@work)
     and earliest <= newest.cpu_done <= 0
     and earliest <= newest.gpu_done <= 0
     and @policy.allows(newest.mind)
-    and newest.mind.load <= max_stretch_ticks
+    and newest.mind.load <= max_load_ticks
     and every age in 1..@state.size - 1 { beat_in(@state, age).mind.scale <= full_scale }
 }
 
@@ -174,13 +169,13 @@ pub spec fn Lane.is_in_range(self, frame: Int) -> Bool {
     and beat.refreshes > frame
     and (frame < 0 or beat.shown == screen)
     and screen <= length_of(@work[..frame + 1]) <= length_of(@work) <= max_frame_ticks
-    and screen - beat.cpu_done <= max_stretch_ticks - earliest
+    and screen - beat.cpu_done <= max_shared_stretch_ticks - earliest
     and @policy.allows(beat.mind)
-    and beat.mind.load <= max_stretch_ticks
+    and beat.mind.load <= max_load_ticks
     and 0 <= beat.scale <= u8.max_value()
     and 0 <= beat.pulsing <= beat.total_scale <= full_scale * (frame + 1)
     and 0 <= beat.lowest_scale <= full_scale
-    and 0 <= beat.highest_load <= max_stretch_ticks
+    and 0 <= beat.highest_load <= max_load_ticks
     and every earlier in frame + 1 - @pipeline.window()..frame + 1 {
       0 <= @at(earlier).mind.scale <= full_scale
         and @at(earlier).shown <= screen
@@ -208,7 +203,9 @@ spec fn Lane.shown_or_earliest(self, frame: Int) -> Int {
 
 // A frame starts after the fourth before it has appeared, so no more than four delays overlap.
 proof fn delays_overlap(lane: Lane, frame: Int) {
-  require lane.is_sound(), length_of(lane.work) <= max_stretch_ticks, -1 <= frame < lane.work.size
+  require lane.is_sound(),
+    length_of(lane.work) <= max_shared_stretch_ticks,
+    -1 <= frame < lane.work.size
   claim 0
     <= lane.at(frame).total_delay
     <= lane.shown_or_earliest(frame)
@@ -221,7 +218,7 @@ proof fn delays_overlap(lane: Lane, frame: Int) {
     <= lane.shown_or_earliest(frame - 2)
     <= lane.shown_or_earliest(frame - 1)
     <= lane.shown_or_earliest(frame)
-    <= max_stretch_ticks
+    <= max_shared_stretch_ticks
   decreases frame + 1
 
   stays_in_range(lane, frame)
@@ -232,7 +229,7 @@ pub proof fn delay_fits(lane: Lane, frame: Int) {
   require lane.is_sound(), -1 <= frame < lane.work.size
   claim 0 <= lane.at(frame).total_delay <= u32.max_value()
 
-  if length_of(lane.work) <= max_stretch_ticks {
+  if length_of(lane.work) <= max_shared_stretch_ticks {
     delays_overlap(lane, frame)
   } else {
     stays_in_range(lane, -1)

@@ -1,6 +1,7 @@
 // Why a state means the same in the narrow and the wide lanes.
 
 import ../batch { Pipeline }
+import ../capacity { holds_run }
 import ../course { Run, is_orderly, refresh_for, stays_in_order }
 import ../narrow_state {
   answer_in, calm_field, field_in, lead_in, longest_lead, missed_in, state_size,
@@ -9,7 +10,7 @@ import ../trace { ticks_per_refresh }
 import ../wide { Recent }
 import ./narrow_course { are_in_step, is_narrow_state }
 import ./narrow_lane { misses_since }
-import ./timing { shown_at, suits }
+import ./timing { shown_at }
 import ./wide_course { is_wide_state }
 import ./wide_lane
 
@@ -67,7 +68,7 @@ pub spec fn is_widened_word(narrow: [u64], word: u64, pipeline: Pipeline, age: I
 pub spec fn refreshes_since(narrow: [u64], age: Int) -> Int { age - 1 + misses_since(narrow, age) }
 
 pub proof fn widens_right(narrow: [u64], wide: [u64], run: Run, pipeline: Pipeline, next: Int) {
-  require suits(run, pipeline), next < run.work.size, are_in_step(run, next, next + 1)
+  require holds_run(run, pipeline), next < run.work.size, are_in_step(run, next, next + 1)
   require is_narrow_state(narrow, run, pipeline, next), is_widened(narrow, wide, pipeline)
   claim is_wide_state(wide, run, pipeline, next)
 
@@ -88,7 +89,7 @@ proof fn has_exact_showing(
   next: Int,
   age: Int,
 ) {
-  require suits(run, pipeline), run.queue <= next < run.work.size, 1 <= age <= run.queue
+  require holds_run(run, pipeline), run.queue <= next < run.work.size, 1 <= age <= run.queue
   require is_wide_state(wide, run, pipeline, next), is_narrowed(wide, narrow, pipeline)
   claim wide_lane.beat_in(wide, age).shown == shown_at(run, next - age) - shown_at(run, next - 1)
   claim narrow_course.recalls_showing(narrow, run, next, age)
@@ -105,7 +106,7 @@ proof fn has_exact_showing(
 pub proof fn narrows_right(wide: [u64], narrow: [u64], run: Run, pipeline: Pipeline, next: Int) {
   spec window = pipeline.window()
 
-  require suits(run, pipeline), run.queue <= next < run.work.size
+  require holds_run(run, pipeline), run.queue <= next < run.work.size
   require narrow_course.are_ordinary(run.work, next, next + window)
   require is_wide_state(wide, run, pipeline, next), is_narrowed(wide, narrow, pipeline)
 
