@@ -25,7 +25,7 @@ const max_frames = 12
 pub data Opening {
   state: List<Words>,
   // What the lanes' total delay lacks, in ticks, for those of its frames that were out of step.
-  extra_delay: Int,
+  lag: Int,
 }
 
 // With this opening and these narrow frames, the lanes follow the run.
@@ -37,7 +37,7 @@ pub spec fn Opening.leads(
 ) -> Bool {
   is_narrow_state(state_in(@state, 0), run, pipeline, 0)
     and all_lead(narrow_frames, run, pipeline, 0)
-    and lag_before(run, narrow_frames.size) == @extra_delay
+    and lag_before(run, narrow_frames.size) == @lag
 }
 
 // Adjusts a trace's first narrow frames. If it returns none, they're no longer of use.
@@ -65,9 +65,9 @@ pub fn open(
   timings = plain.timeline(trace, unchanging)
   spec sample = Run.of(trace, unchanging)
   spec are_own = all_stand_for(old narrow_frames, shortened_work(frames, device), pipeline, 0)
-  var extra_delay = 0
+  var lag = 0
   for at, timing in timings {
-    invariant extra_delay == lag_before(sample, at)
+    invariant lag == lag_before(sample, at)
     invariant every frame in at..narrow_frames.size {
       narrow_frames[frame] == (old narrow_frames)[frame]
     }
@@ -81,7 +81,7 @@ pub fn open(
     prove freed == shown_at(sample, at - pipeline.queue) and previous == shown_at(sample, at - 1)
     if at >= pipeline.queue and timing.start == freed {
       idle_before_first = try u16.of(shown(timings, -1))
-      opening = Opening { state: narrow_state.opening(idle_before_first, pipeline), extra_delay }
+      opening = Opening { state: narrow_state.opening(idle_before_first, pipeline), lag }
       prove every policy: Policy {
         run = shortened_run(Setup { device, queue: pipeline.queue, policy }.on(frames))
         if holds_run(run, pipeline) and are_own { opening.leads(narrow_frames, run, pipeline) }
@@ -101,7 +101,7 @@ pub fn open(
     if has_missed and timing.cpu_done > timings[at - 1].gpu_done { return none }
 
     narrow_frames[at].room = try u16.of(previous + ticks_per_refresh - timing.cpu_done)
-    extra_delay += freed - timing.start
+    lag += freed - timing.start
     prove if are_own { is_adjusted(narrow_frames[at], sample, at) }
   }
 

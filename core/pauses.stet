@@ -6,7 +6,7 @@
 
 part proofs/pauses
 
-import ./capacity { accepts_work, max_cpu_ticks }
+import ./capacity { accepts_work, length_of, max_cpu_ticks }
 import ./course { Run, is_orderly, stays_in_order, takes_its_turn }
 import ./proofs/timing
 import ./score { Sums }
@@ -36,16 +36,49 @@ pub spec fn cut_before(work: [Work], next: Int) -> Int {
   if 0 < next <= work.size { cut_before(work, next - 1) + refreshes_cut(work[next - 1]) } else { 0 }
 }
 
-// Each refresh that's cut delays its own frame, and is a repeat unless that's the first.
+// What a score lacks because its pauses were cut. It's the same under every rule.
+pub data Shortfall { repeats: Int = 0, delay: Int = 0 }
+
+pub spec fn Shortfall.sums(self) -> Sums { Sums { repeats: @repeats, total_delay: @delay } }
+
+// Cuts the pauses in a trace's frames from `first` on, and notes what that takes from its score.
+pub fn Shortfall.cut(edit self, edit stretch: [Work], first: Size, whole: ProofOnly<List<Work>>) {
+  proved require first + stretch.size <= whole.size
+  proved require every at, work in stretch { work == whole[first + at] }
+  claim every at, work in stretch { work == shortened(whole[first + at]) }
+  claim length_of(stretch) <= length_of(old stretch)
+  claim @has_noted(old self, whole, first, first + stretch.size)
+
+  for at, edit work in stretch {
+    invariant @has_noted(old self, whole, first, first + at)
+
+    refreshes = refreshes_cut(work)
+    work = shortened(work)
+    @delay += refreshes * ticks_per_refresh
+
+    // Until the first frame appears, there's none to repeat.
+    if first + at > 0 { @repeats += refreshes }
+  }
+}
+
+// It has grown by just what these frames lose.
+pub spec fn Shortfall.has_noted(self, before: Shortfall, work: [Work], from: Int, to: Int) -> Bool {
+  @sums().plus(lost_before(work, from)) == before.sums().plus(lost_before(work, to))
+}
+
+// What the frames before this one lose.
+pub spec fn lost_before(work: [Work], next: Int) -> Sums {
+  cut = cut_before(work, next)
+  Sums { repeats: cut - cut_before(work, min(next, 1)), total_delay: cut * ticks_per_refresh }
+}
+
+// Cutting a run's pauses takes just that from its score.
 pub proof fn adds_back(run: Run) {
   spec size = run.work.size
-  spec cut = cut_before(run.work, size)
 
   require accepts_work(run.work, run.delay)
 
-  claim run.sums(size) == shortened_run(run)
-    .sums(size)
-    .plus(Sums { repeats: cut - refreshes_cut(run.work[0]), total_delay: cut * ticks_per_refresh })
+  claim run.sums(size) == shortened_run(run).sums(size).plus(lost_before(run.work, size))
 
   moves_up(run, size)
 }

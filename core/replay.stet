@@ -6,14 +6,12 @@
 part proofs/replay
 
 import ./batch { Pipeline, Row, Settings, Tally, Words, lanes, state_in }
-import ./capacity {
-  accepts_trace, holds_stretch, length_of, max_shared_stretch_ticks, max_stretch_frames,
-}
+import ./capacity { accepts_trace, length_of, max_shared_stretch_ticks, max_stretch_frames }
 import ./cells { Cells, Cursor, Pass, Totals, Waiting }
 import ./narrow { NarrowFrame }
 import ./narrow_state
 import ./opening
-import ./pauses { cut_before, refreshes_cut, shortened, shortened_work }
+import ./pauses { Shortfall, shortened, shortened_work }
 import ./proofs/job { Job, narrow_lane_replays, wide_lane_replays }
 import ./proofs/leading { all_stand_for, stands_for }
 import ./proofs/narrow_course { all_lead, are_ordinary, lag_before }
@@ -25,7 +23,7 @@ import ./rule { full_scale }
 import ./score { Sums }
 import ./sheet { Sheet, strip_size }
 import ./states { States }
-import ./trace { Device, Frame, Work, exact_ticks, ticks_per_refresh, work_in }
+import ./trace { Device, Frame, Work, exact_ticks, ticks_per_refresh }
 import ./wide
 
 // In a longer stretch fewer cells act alike, and in a shorter one the gathering costs more.
@@ -40,20 +38,25 @@ const min_narrow_frames = 16
 // The first wide stretch is this short, because the lanes have usually settled by its end.
 const settling_frames = 8
 
+type StretchLength = Int where 0 < it <= max_stretch_frames
+
 pub type Replay {
   pipeline: Pipeline,
   is_linked: Bool,
-  stretch_frames: Int,
+  stretch_frames: StretchLength,
   cells: Cells,
   states: States,
   next_states: States,
-  // What every cell has had and the lanes haven't counted.
-  extra_repeats: Int = 0,
-  extra_delay: Int = 0,
+  // What every cell has had and the lanes haven't counted: the lag of each trace's opening, in
+  // ticks, and what was cut from its pauses.
+  opening_lag: Int = 0,
+  shortfall: Shortfall = Shortfall {},
   is_narrow: Bool = false,
   // The stretch's frames, in the form for the lanes that are in use.
   narrow_frames: List<NarrowFrame> = [],
-  work: List<Work> = [],
+  wide_frames: List<Work> = [],
+  // The most frames that the next wide stretch may have. It doubles while the lanes stay wide.
+  next_wide_length: StretchLength = settling_frames,
   // Scratch space for a batch.
   waiting: Waiting,
   narrow_words: List<Words>,
@@ -66,7 +69,6 @@ pub type Replay {
 pub spec fn Replay.is_for(self, sheet: Sheet, device: Device) -> Bool {
   @pipeline.queue == sheet.queue
     and @pipeline.feedback_delay == exact_ticks(device.feedback_delay_us, device)
-    and 0 < @stretch_frames <= max_stretch_frames
     and @cells.fit(sheet)
     and @waiting.settings.largest_drop_step == sheet.largest_drop_step
     and @narrow_words.size == narrow_state.state_size(@pipeline)
@@ -75,7 +77,7 @@ pub spec fn Replay.is_for(self, sheet: Sheet, device: Device) -> Bool {
 
 // What a cell has added up to. The frames aren't counted here.
 pub spec fn Replay.sums(self, strip: Int, k: Int) -> Sums {
-  @cells.sums(strip, k).plus(Sums { repeats: @extra_repeats, total_delay: @extra_delay })
+  @cells.sums(strip, k).plus(Sums { total_delay: @opening_lag }).plus(@shortfall.sums())
 }
 
 spec fn Replay.is_on(self, trip: Trip) -> Bool {
@@ -84,6 +86,15 @@ spec fn Replay.is_on(self, trip: Trip) -> Bool {
 
 spec fn Replay.has_states(self, trip: Trip, next: Int) -> Bool {
   trip.has_states(@cells, @states, @is_narrow, next)
+}
+
+// The stretch that begins at this frame has been chosen, and has this much lag.
+spec fn Replay.has_stretch(self, trip: Trip, first: Int, lag: Int) -> Bool {
+  if @is_narrow {
+    trip.has_narrow_frames(@narrow_frames, first, lag)
+  } else {
+    lag == 0 and trip.has_wide_frames(@wide_frames, first)
+  }
 }
 
 pub fn Replay.new(sheet: Sheet, device: Device) -> Replay {
@@ -116,7 +127,7 @@ pub fn Replay.finish(take self) -> List<Totals> {
     every k in 0..strip_size { totals.sums(k) == @sums(strip, k) }
   }
 
-  @cells.finish(@extra_repeats, @extra_delay)
+  @cells.finish(@shortfall.repeats, @opening_lag + @shortfall.delay)
 }
 
 // Adds a trace to the totals.
@@ -133,58 +144,13 @@ pub fn Replay.add(edit self, sheet: Sheet, frames: [Frame], device: Device) {
   }
 
   trip: ProofOnly<Trip> = proof_only(Trip { sheet, device, pipeline: @pipeline, frames })
-  @choose_narrow_frames(frames, 0, device)
-  @start(frames, device, trip)
-  spec lag = @extra_delay - old @extra_delay
-  spec whole_work = work_in(frames, device)
-
-  var at: Size = 0, wide_frames = settling_frames, cut = 0
-  loop {
-    spec counted = if at == 0 { 0 } else { lag }
-
-    // Each cell has its own rule's state and sums for the frames so far.
-    invariant @is_on(trip) and at < frames.size and @has_states(trip, at)
-    invariant @extra_delay == old @extra_delay + lag and 0 < wide_frames <= max_stretch_frames
-    invariant trip.has_added(old @cells, @cells, 0, at, counted)
-    invariant cut == cut_before(whole_work, at)
-    invariant if @is_narrow {
-      trip.has_narrow_frames(@narrow_frames, at, lag - counted)
-    } else {
-      counted == lag
-    }
-
-    if @is_narrow {
-      @replay_narrow(
-        sheet,
-        at + @narrow_frames.size == frames.size,
-        trip,
-        proof_only(at),
-        proof_only(Lag { ticks: lag - counted }),
-      )
-      proof pauses.cuts_nothing(whole_work, at, at + @narrow_frames.size)
-      at += @narrow_frames.size
-      wide_frames = @pipeline.window() + settling_frames
-    } else {
-      cut += @choose_work(frames, at, wide_frames, device)
-      @replay_wide(sheet, trip, proof_only(at))
-      at += @work.size
-      wide_frames = min(2 * wide_frames, @stretch_frames)
-    }
-
-    prove trip.has_added(old @cells, @cells, 0, at, lag)
-    if at == frames.size { break }
-    @choose_width(frames, at, device, trip)
-  }
-
-  // Until the first frame appears, there's none to repeat.
-  repeats = cut - refreshes_cut(Work.of(frames[0], device))
-  @extra_repeats += repeats
-  @extra_delay += cut * ticks_per_refresh
+  @opening_lag += @replay_trace(sheet, frames, device, trip)
   prove every strip in 0..sheet.strips.size {
     every k in 0..strip_size {
-      added = Sums { repeats, total_delay: cut * ticks_per_refresh }
       trip.run(strip, k).sums(0) == Sums {}
-        and trip.run(strip, k).sums(frames.size).plus(added)
+        and trip.run(strip, k)
+            .sums(frames.size)
+            .plus(pauses.lost_before(trip.whole_work(), frames.size))
           == setup_in(sheet, device, strip, k).score(frames)
     }
   } by {
@@ -192,25 +158,56 @@ pub fn Replay.add(edit self, sheet: Sheet, frames: [Frame], device: Device) {
   }
 }
 
-// Puts every cell in the state in which a trace starts.
-fn Replay.start(edit self, frames: [Frame], device: Device, trip: ProofOnly<Trip>) {
-  proved require @is_on(trip) and frames == trip.frames and device == trip.device
-  proved require all_stand_for(@narrow_frames, trip.work(), @pipeline, 0)
-  claim @is_on(trip) and @has_states(trip, 0) and trip.has_added(old @cells, @cells, 0, 0, 0)
-  claim if @is_narrow {
-    trip.has_narrow_frames(@narrow_frames, 0, @extra_delay - old @extra_delay)
-  } else {
-    @extra_delay == old @extra_delay
+// Takes every cell through a trace with its pauses cut short. Returns the opening's lag.
+fn Replay.replay_trace(
+  edit self,
+  sheet: Sheet,
+  frames: [Frame],
+  device: Device,
+  trip: ProofOnly<Trip>,
+) -> Int {
+  proved require @is_on(trip)
+    and sheet == trip.sheet
+    and frames == trip.frames
+    and device == trip.device
+  claim @is_on(trip) and trip.has_added(old @cells, @cells, 0, frames.size, result)
+  claim @shortfall.has_noted(old @shortfall, trip.whole_work(), 0, frames.size)
+
+  lag = @start(frames, device, trip)
+  var at = @replay_stretch(sheet, 0, frames.size, trip, proof_only(lag))
+  while at < frames.size {
+    // Each cell has its own rule's state and sums for the frames so far.
+    invariant @is_on(trip)
+      and 0 < at <= frames.size
+      and (at == frames.size or @has_states(trip, at))
+    invariant trip.has_added(old @cells, @cells, 0, at, lag)
+    invariant @shortfall.has_noted(old @shortfall, trip.whole_work(), 0, at)
+
+    @choose_stretch(frames, at, device, trip)
+    at = @replay_stretch(sheet, at, frames.size, trip, proof_only(0))
   }
 
+  lag
+}
+
+// Puts every cell in the state in which a trace starts, and chooses the first stretch. Returns the
+// delay that the lanes won't count in that stretch, which is zero unless it's narrow.
+fn Replay.start(edit self, frames: [Frame], device: Device, trip: ProofOnly<Trip>) -> Int {
+  proved require @is_on(trip) and frames == trip.frames and device == trip.device
+  claim @is_on(trip) and @has_states(trip, 0) and trip.has_added(old @cells, @cells, 0, 0, 0)
+  claim @has_stretch(trip, 0, result)
+
+  @choose_narrow_frames(frames, 0, device)
   opened = opening.open(frames, device, @pipeline, edit @narrow_frames)
   @is_narrow = opened is not none
-  @extra_delay += opened?.extra_delay else 0
+  @next_wide_length = settling_frames
+  if not @is_narrow { @choose_wide_frames(frames, 0, device, trip) }
+
+  lag = opened?.lag else 0
   state = opened?.state else wide.opening(shortened(Work.of(frames[0], device)), @pipeline)
   @states.clear(state.size)
   @states.append(state, 1)
   @cells.restart()
-  spec lag = @extra_delay - old @extra_delay
   prove every strip in 0..trip.sheet.strips.size {
     every k in 0..strip_size {
       run = trip.run(strip, k)
@@ -224,10 +221,12 @@ fn Replay.start(edit self, frames: [Frame], device: Device, trip: ProofOnly<Trip
       wide_course.opens_right(state_in(state, 0), trip.run(strip, k), @pipeline)
     }
   }
+
+  lag
 }
 
-// Picks the lanes for the stretch that begins at this frame.
-fn Replay.choose_width(
+// Picks the lanes and the frames for the stretch that begins at this frame.
+fn Replay.choose_stretch(
   edit self,
   frames: [Frame],
   at: Size,
@@ -237,15 +236,20 @@ fn Replay.choose_width(
   proved require @is_on(trip) and frames == trip.frames and device == trip.device
   proved require 0 < at < frames.size and @has_states(trip, at)
   claim @is_on(trip) and @has_states(trip, at)
-  claim if @is_narrow { trip.has_narrow_frames(@narrow_frames, at, 0) }
+  claim @has_stretch(trip, at, 0)
 
   @choose_narrow_frames(frames, at, device)
-  if @is_narrow and @narrow_frames.is_empty() { @widen(trip, proof_only(at)) }
+  if @is_narrow and @narrow_frames.is_empty() {
+    @widen(trip, proof_only(at))
+    @next_wide_length = @pipeline.window() + settling_frames
+  }
 
   // Until the queue has filled, the frames aren't in step with the refreshes.
   if not @is_narrow and @narrow_frames.size >= min_narrow_frames and at >= @pipeline.queue {
     @try_to_narrow(trip, proof_only(at))
   }
+
+  if not @is_narrow { @choose_wide_frames(frames, at, device, trip) }
 
   prove every strip in 0..trip.sheet.strips.size {
     every k in 0..strip_size {
@@ -310,33 +314,29 @@ fn before_burst(narrow_frames: [NarrowFrame]) -> Size {
   narrow_frames.size
 }
 
-// Finds the next wide stretch, of at most this many frames. A frame that's too long to share one
-// has its own. Returns the refreshes that it cut from pauses.
-fn Replay.choose_work(edit self, frames: [Frame], first: Size, most: Int, device: Device) -> Int {
-  spec whole_work = work_in(frames, device)
+// Finds the next wide stretch. A frame that's too long to share one has its own.
+fn Replay.choose_wide_frames(
+  edit self,
+  frames: [Frame],
+  first: Size,
+  device: Device,
+  trip: ProofOnly<Trip>,
+) {
+  proved require first < frames.size and frames == trip.frames and device == trip.device
+  claim trip.has_wide_frames(@wide_frames, first)
 
-  proved require first < frames.size
-    and 0 < most <= max_stretch_frames
-    and accepts_trace(frames, device)
+  @wide_frames.clear()
+  var length = 0
+  for at, frame in frames[first..].first_items(@next_wide_length) {
+    invariant @wide_frames.size == at and length == length_of(@wide_frames)
 
-  claim 0 < @work.size <= min(most, frames.size - first) and holds_stretch(@work)
-  claim every at, work in @work { work == shortened(whole_work[first + at]) }
-  claim result == cut_before(whole_work, first + @work.size) - cut_before(whole_work, first)
-
-  @work.clear()
-  var length = 0, cut = 0
-  for at, frame in frames[first..].first_items(most) {
-    invariant @work.size == at and length == length_of(@work)
-
-    whole = Work.of(frame, device)
-    work = shortened(whole)
+    work = Work.of(frame, device)
     length += work.longest_gap()
     if at > 0 and length > max_shared_stretch_ticks { break }
-    @work.push(work)
-    cut += refreshes_cut(whole)
+    @wide_frames.push(work)
   }
 
-  cut
+  @next_wide_length = min(2 * @next_wide_length, @stretch_frames)
 }
 
 // The states keep their numbers when they change width.
@@ -377,6 +377,34 @@ fn Replay.widen(edit self, trip: ProofOnly<Trip>, next: ProofOnly<Size>) {
   @is_narrow = false
 }
 
+// Replays the stretch that has been chosen, and returns the frame that follows it.
+fn Replay.replay_stretch(
+  edit self,
+  sheet: Sheet,
+  first: Size,
+  trace_size: Size,
+  trip: ProofOnly<Trip>,
+  lag: ProofOnly<Int>,
+) -> Size {
+  proved require @is_on(trip) and sheet == trip.sheet and trace_size == trip.frames.size
+  proved require @has_states(trip, first) and @has_stretch(trip, first, lag)
+  claim @is_on(trip) and first < result <= trace_size
+  claim trip.has_added(old @cells, @cells, first, result, lag)
+  claim @shortfall.has_noted(old @shortfall, trip.whole_work(), first, result)
+  claim result == trace_size or @has_states(trip, result)
+
+  next = first + if @is_narrow { @narrow_frames.size } else { @wide_frames.size }
+  if @is_narrow {
+    proof pauses.cuts_nothing(trip.whole_work(), first, next)
+    @replay_narrow(sheet, next == trace_size, trip, proof_only(first), lag)
+  } else {
+    @shortfall.cut(edit @wide_frames, first, proof_only(trip.whole_work()))
+    @replay_wide(sheet, trip, proof_only(first))
+  }
+
+  next
+}
+
 // Nothing reads the states after a trace's last stretch.
 fn Replay.replay_narrow(
   edit self,
@@ -384,12 +412,11 @@ fn Replay.replay_narrow(
   is_last: Bool,
   trip: ProofOnly<Trip>,
   first: ProofOnly<Size>,
-  lag: ProofOnly<Lag>,
+  lag: ProofOnly<Int>,
 ) {
   proved require @is_on(trip) and sheet == trip.sheet and @is_narrow and @has_states(trip, first)
-  proved require trip.is_led(@narrow_frames, first, lag.ticks)
-  claim @is_on(trip)
-    and trip.has_added(old @cells, @cells, first, first + @narrow_frames.size, lag.ticks)
+  proved require trip.is_led(@narrow_frames, first, lag)
+  claim @is_on(trip) and trip.has_added(old @cells, @cells, first, first + @narrow_frames.size, lag)
   claim is_last or @has_states(trip, first + @narrow_frames.size)
 
   // An ordinary frame's repeats, pulsing and delay in refreshes are less than the highest scale.
@@ -412,7 +439,7 @@ fn Replay.replay_narrow(
   }
 
   pass: ProofOnly<Pass> = proof_only(Pass { job, before: @cells })
-  proof pass_is_sound(trip, pass, first, lag.ticks)
+  proof pass_is_sound(trip, pass, first, lag)
   var cursor = Cursor {}
   while @cells.next_batch(sheet, edit cursor, edit @waiting, pass, proof_only(@next_states)) {
     invariant @cells.are_under_way(cursor, pass, @next_states) and @is_on(trip)
@@ -449,7 +476,7 @@ fn Replay.replay_narrow(
   }
 
   proof cells.finishes(@cells, pass, @next_states)
-  proof pass_keeps_course(trip, pass, first, lag.ticks, @cells, @next_states)
+  proof pass_keeps_course(trip, pass, first, lag, @cells, @next_states)
   swap(edit @states, edit @next_states)
 }
 
@@ -458,16 +485,16 @@ fn Replay.replay_wide(edit self, sheet: Sheet, trip: ProofOnly<Trip>, first: Pro
     and sheet == trip.sheet
     and not @is_narrow
     and @has_states(trip, first)
-  proved require trip.has_work(@work, first)
-  claim @is_on(trip) and trip.has_added(old @cells, @cells, first, first + @work.size, 0)
-  claim @has_states(trip, first + @work.size)
+  proved require trip.has_work(@wide_frames, first)
+  claim @is_on(trip) and trip.has_added(old @cells, @cells, first, first + @wide_frames.size, 0)
+  claim @has_states(trip, first + @wide_frames.size)
 
-  refreshes = @work.sum(work => work.longest_gap()) / ticks_per_refresh
-  @cells.make_room(max(full_scale * @work.size, refreshes))
+  refreshes = @wide_frames.sum(work => work.longest_gap()) / ticks_per_refresh
+  @cells.make_room(max(full_scale * @wide_frames.size, refreshes))
   @next_states.clear(@wide_words.size)
   spec job = Job {
     sheet,
-    stretch: :wide(@pipeline, @work),
+    stretch: :wide(@pipeline, @wide_frames),
     states: @states,
     starts: @cells.states(),
     is_last: false,
@@ -484,11 +511,11 @@ fn Replay.replay_wide(edit self, sheet: Sheet, trip: ProofOnly<Trip>, first: Pro
       packed: @wide_words,
       settings: @waiting.settings,
       pipeline: @pipeline,
-      work: @work,
+      work: @wide_frames,
     }
 
     wide.replay(
-      @work,
+      @wide_frames,
       @pipeline,
       @waiting.settings,
       @waiting.count,

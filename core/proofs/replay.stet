@@ -2,8 +2,6 @@
 
 part of replay
 
-spec data Lag { ticks: Int }
-
 spec fn is_replayed(job: Job, waiting: Waiting, packed: [Words], tally: Tally, lane: Int) -> Bool {
   0 <= lane < lanes
     and job.is_replayed(

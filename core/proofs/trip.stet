@@ -1,7 +1,7 @@
 // Why each cell of a sheet stays on its own course, from one stretch to the next.
 
 import ../batch { Pipeline }
-import ../capacity { accepts_trace, holds_stretch }
+import ../capacity { accepts_trace, holds_stretch, max_stretch_frames }
 import ../cells { Cells, Pass }
 import ../course { Run, Setup }
 import ../narrow { NarrowFrame }
@@ -9,7 +9,7 @@ import ../pauses { shortened_run, shortened_work }
 import ../score { Sums }
 import ../sheet { Sheet, strip_size }
 import ../states { States }
-import ../trace { Device, Frame, Work, exact_ticks, ticks_per_refresh }
+import ../trace { Device, Frame, Work, exact_ticks, ticks_per_refresh, work_in }
 import ./job { Job }
 import ./narrow_course {
   all_lead, are_in_step, are_ordinary, has_short_lead, is_narrow_state, lag_before,
@@ -25,6 +25,8 @@ pub spec fn setup_in(sheet: Sheet, device: Device, strip: Int, k: Int) -> Setup 
   Setup { device, queue: sheet.queue, policy: sheet.policy(strip, k) }
 }
 
+// The trace's work before its pauses are cut, and after.
+pub spec fn Trip.whole_work(self) -> [Work] { work_in(@frames, @device) }
 pub spec fn Trip.work(self) -> [Work] { shortened_work(@frames, @device) }
 
 pub spec fn Trip.run(self, strip: Int, k: Int) -> Run {
@@ -100,6 +102,14 @@ pub spec fn Trip.has_narrow_frames(
   0 < narrow_frames.size <= @frames.size - first
     and are_ordinary(@work(), first, first + narrow_frames.size)
     and @is_led(narrow_frames, first, lag)
+}
+
+// These are the next wide stretch's frames, before their pauses are cut.
+pub spec fn Trip.has_wide_frames(self, work: [Work], first: Int) -> Bool {
+  0 <= first
+    and 0 < work.size <= min(max_stretch_frames, @frames.size - first)
+    and (work.size == 1 or holds_stretch(work))
+    and every at, own in work { own == @whole_work()[first + at] }
 }
 
 // Each used cell has added just these frames of its run to its sums, apart from the lag.
