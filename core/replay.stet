@@ -8,7 +8,7 @@ part proofs/replay
 import ./batch { Pipeline, Row, Settings, Tally, Words, lanes, state_in }
 import ./capacity { accepts_trace, length_of, max_shared_stretch_ticks, max_stretch_frames }
 import ./cells { Cells, Cursor, Pass, Totals, Waiting }
-import ./narrow { NarrowFrame }
+import ./narrow { NarrowFrame, Shortcuts }
 import ./narrow_state
 import ./opening
 import ./pauses { Shortfall, shortened, shortened_work }
@@ -16,6 +16,7 @@ import ./proofs/job { Job, narrow_lane_replays, wide_lane_replays }
 import ./proofs/leading { all_stand_for, stands_for }
 import ./proofs/narrow_course { all_lead, are_ordinary, lag_before }
 import ./proofs/narrow_lane
+import ./proofs/sharing
 import ./proofs/trip { Trip, is_state_at, pass_is_sound, pass_keeps_course, setup_in }
 import ./proofs/wide_course
 import ./proofs/widths { is_narrowed, is_widened }
@@ -52,10 +53,12 @@ pub type Replay {
   opening_lag: Int = 0,
   shortfall: Shortfall = Shortfall {},
   is_narrow: Bool = false,
-  // The stretch's frames, in the form for the lanes that are in use.
+  // The stretch's frames if it's narrow, and what the lanes needn't look out for in them.
   narrow_frames: List<NarrowFrame> = [],
+  shortcuts: Shortcuts = Shortcuts { has_short_leads: false, has_short_frames: false },
+  // Its frames if it's wide, and the most that the next wide stretch may have. That doubles for as
+  // long as the lanes stay wide.
   wide_frames: List<Work> = [],
-  // The most frames that the next wide stretch may have. It doubles while the lanes stay wide.
   next_wide_length: StretchLength = settling_frames,
   // Scratch space for a batch.
   waiting: Waiting,
@@ -78,23 +81,6 @@ pub spec fn Replay.is_for(self, sheet: Sheet, device: Device) -> Bool {
 // What a cell has added up to. The frames aren't counted here.
 pub spec fn Replay.sums(self, strip: Int, k: Int) -> Sums {
   @cells.sums(strip, k).plus(Sums { total_delay: @opening_lag }).plus(@shortfall.sums())
-}
-
-spec fn Replay.is_on(self, trip: Trip) -> Bool {
-  trip.is_sound() and trip.pipeline == @pipeline and @is_for(trip.sheet, trip.device)
-}
-
-spec fn Replay.has_states(self, trip: Trip, next: Int) -> Bool {
-  trip.has_states(@cells, @states, @is_narrow, next)
-}
-
-// The stretch that begins at this frame has been chosen, and has this much lag.
-spec fn Replay.has_stretch(self, trip: Trip, first: Int, lag: Int) -> Bool {
-  if @is_narrow {
-    trip.has_narrow_frames(@narrow_frames, first, lag)
-  } else {
-    lag == 0 and trip.has_wide_frames(@wide_frames, first)
-  }
 }
 
 pub fn Replay.new(sheet: Sheet, device: Device) -> Replay {
@@ -396,155 +382,126 @@ fn Replay.replay_stretch(
   next = first + if @is_narrow { @narrow_frames.size } else { @wide_frames.size }
   if @is_narrow {
     proof pauses.cuts_nothing(trip.whole_work(), first, next)
-    @replay_narrow(sheet, next == trace_size, trip, proof_only(first), lag)
+    @prepare_narrow(sheet)
   } else {
     @shortfall.cut(edit @wide_frames, first, proof_only(trip.whole_work()))
-    @replay_wide(sheet, trip, proof_only(first))
+    @prepare_wide()
   }
 
+  // Nothing reads the states after a trace's last stretch.
+  is_last = next == trace_size
+  spec job = Job { sheet, stretch: @stretch(), states: @states, starts: @cells.states(), is_last }
+  pass: ProofOnly<Pass> = proof_only(Pass { job, before: @cells })
+  proof pass_is_sound(trip, pass, first, lag)
+  @replay_batches(sheet, is_last, pass)
+  proof pass_keeps_course(trip, pass, first, lag, @cells, @next_states)
+  swap(edit @states, edit @next_states)
   next
 }
 
-// Nothing reads the states after a trace's last stretch.
-fn Replay.replay_narrow(
-  edit self,
-  sheet: Sheet,
-  is_last: Bool,
-  trip: ProofOnly<Trip>,
-  first: ProofOnly<Size>,
-  lag: ProofOnly<Int>,
-) {
-  proved require @is_on(trip) and sheet == trip.sheet and @is_narrow and @has_states(trip, first)
-  proved require trip.is_led(@narrow_frames, first, lag)
-  claim @is_on(trip) and trip.has_added(old @cells, @cells, first, first + @narrow_frames.size, lag)
-  claim is_last or @has_states(trip, first + @narrow_frames.size)
+fn Replay.prepare_narrow(edit self, sheet: Sheet) {
+  claim @cells.keep(old @cells) and @shortcuts.fit(@narrow_frames)
 
   // An ordinary frame's repeats, pulsing and delay in refreshes are less than the highest scale.
   @cells.make_room(full_scale * @narrow_frames.size)
   @next_states.clear(@narrow_words.size)
-  shortcuts = narrow.Shortcuts.of(@narrow_frames, @pipeline, sheet.lowest)
-  spec stretch = narrow_lane.Stretch {
-    pipeline: @pipeline,
-    frames: @narrow_frames,
-    has_short_leads: shortcuts.has_short_leads,
-    largest_drop_step: sheet.largest_drop_step,
-  }
-
-  spec job = Job {
-    sheet,
-    stretch: :narrow(stretch),
-    states: @states,
-    starts: @cells.states(),
-    is_last,
-  }
-
-  pass: ProofOnly<Pass> = proof_only(Pass { job, before: @cells })
-  proof pass_is_sound(trip, pass, first, lag)
-  var cursor = Cursor {}
-  while @cells.next_batch(sheet, edit cursor, edit @waiting, pass, proof_only(@next_states)) {
-    invariant @cells.are_under_way(cursor, pass, @next_states) and @is_on(trip)
-
-    @states.load(@waiting.starts, edit @narrow_words)
-    spec began = narrow.Batch { packed: @narrow_words, settings: @waiting.settings, stretch }
-    narrow.replay(
-      @narrow_frames,
-      shortcuts,
-      @pipeline,
-      @waiting.settings,
-      edit @narrow_words,
-      edit @narrow_ring,
-      edit @tally,
-    )
-    prove every lane in 0..@waiting.count {
-      is_replayed(job, @waiting, @narrow_words, @tally, lane)
-    } by {
-      narrow_lane_replays(
-        job,
-        @waiting.strip_in(lane),
-        @waiting.place_in(lane),
-        began,
-        @narrow_words,
-        @tally,
-        lane,
-      )
-    }
-
-    ends: Row = if is_last { [0; lanes] } else { @next_states.add(@narrow_words, @waiting.count) }
-    marks = sheet.marks.left_by(@tally)
-    proof gives_each_lane(job, @waiting, @narrow_words, ends, marks, @tally, @next_states)
-    @cells.put(@waiting, ends, marks, @tally, proof_only(cursor), pass, proof_only(@next_states))
-  }
-
-  proof cells.finishes(@cells, pass, @next_states)
-  proof pass_keeps_course(trip, pass, first, lag, @cells, @next_states)
-  swap(edit @states, edit @next_states)
+  @shortcuts = Shortcuts.of(@narrow_frames, @pipeline, sheet.lowest)
 }
 
-fn Replay.replay_wide(edit self, sheet: Sheet, trip: ProofOnly<Trip>, first: ProofOnly<Size>) {
-  proved require @is_on(trip)
-    and sheet == trip.sheet
-    and not @is_narrow
-    and @has_states(trip, first)
-  proved require trip.has_work(@wide_frames, first)
-  claim @is_on(trip) and trip.has_added(old @cells, @cells, first, first + @wide_frames.size, 0)
-  claim @has_states(trip, first + @wide_frames.size)
+fn Replay.prepare_wide(edit self) {
+  claim @cells.keep(old @cells)
 
+  // A frame with a hitch can have more repeats than the highest scale.
   refreshes = @wide_frames.sum(work => work.longest_gap()) / ticks_per_refresh
   @cells.make_room(max(full_scale * @wide_frames.size, refreshes))
   @next_states.clear(@wide_words.size)
-  spec job = Job {
-    sheet,
-    stretch: :wide(@pipeline, @wide_frames),
-    states: @states,
-    starts: @cells.states(),
-    is_last: false,
-  }
+}
 
-  pass: ProofOnly<Pass> = proof_only(Pass { job, before: @cells })
-  proof pass_is_sound(trip, pass, first, 0)
+// Gives every cell its results for the stretch, and puts the states that it ends in in next_states.
+fn Replay.replay_batches(edit self, sheet: Sheet, is_last: Bool, pass: ProofOnly<Pass>) {
+  proved require @is_doing(pass.job) and sheet == pass.job.sheet and is_last == pass.job.is_last
+  proved require pass.is_sound() and @cells == pass.before
+  claim @cells.have_done(pass, @next_states, not @is_narrow)
+  claim @is_doing(pass.job)
+
   var cursor = Cursor {}
   while @cells.next_batch(sheet, edit cursor, edit @waiting, pass, proof_only(@next_states)) {
-    invariant @cells.are_under_way(cursor, pass, @next_states) and @is_on(trip)
+    invariant @cells.are_under_way(cursor, pass, @next_states) and @is_doing(pass.job)
 
-    @states.load(@waiting.starts, edit @wide_words)
-    spec began = wide.Batch {
-      packed: @wide_words,
-      settings: @waiting.settings,
-      pipeline: @pipeline,
-      work: @wide_frames,
+    if @is_narrow {
+      @replay_narrow_batch(proof_only(pass.job))
+    } else {
+      @replay_wide_batch(proof_only(pass.job))
+      @cells.put_delay_ticks(@waiting, @tally, proof_only(cursor), pass, proof_only(@next_states))
     }
 
-    wide.replay(
-      @wide_frames,
-      @pipeline,
-      @waiting.settings,
-      @waiting.count,
-      edit @wide_words,
-      edit @wide_ring,
-      edit @tally,
-    )
-    prove every lane in 0..@waiting.count {
-      is_replayed(job, @waiting, @wide_words, @tally, lane)
-    } by {
-      wide_lane_replays(
-        job,
-        @waiting.strip_in(lane),
-        @waiting.place_in(lane),
-        began,
-        @wide_words,
-        @tally,
-        lane,
-      )
-    }
-
-    ends = @next_states.add(@wide_words, @waiting.count)
+    words = if @is_narrow { @narrow_words } else { @wide_words }
+    ends: Row = if is_last { [0; lanes] } else { @next_states.add(words, @waiting.count) }
     marks = sheet.marks.left_by(@tally)
-    proof gives_each_lane(job, @waiting, @wide_words, ends, marks, @tally, @next_states)
-    @cells.put_delay_ticks(@waiting, @tally, proof_only(cursor), pass, proof_only(@next_states))
+    proof gives_each_lane(pass.job, @waiting, words, ends, marks, @tally, @next_states)
     @cells.put(@waiting, ends, marks, @tally, proof_only(cursor), pass, proof_only(@next_states))
   }
 
-  @cells.add_delay_ticks(sheet, pass, proof_only(@next_states))
-  proof pass_keeps_course(trip, pass, first, 0, @cells, @next_states)
-  swap(edit @states, edit @next_states)
+  // Only the wide lanes count delay in ticks.
+  proof cells.finishes(@cells, pass, @next_states)
+  if not @is_narrow {
+    @cells.add_delay_ticks(sheet, pass, proof_only(@next_states))
+  }
+}
+
+fn Replay.replay_narrow_batch(edit self, job: ProofOnly<Job>) {
+  proved require @is_narrow and @is_doing(job) and @waiting.is_for(job)
+  claim every lane in 0..@waiting.count { is_replayed(job, @waiting, @narrow_words, @tally, lane) }
+
+  @states.load(@waiting.starts, edit @narrow_words)
+  spec began = narrow.Batch {
+    packed: @narrow_words,
+    settings: @waiting.settings,
+    stretch: @narrow_stretch(),
+  }
+
+  narrow.replay(
+    @narrow_frames,
+    @shortcuts,
+    @pipeline,
+    @waiting.settings,
+    edit @narrow_words,
+    edit @narrow_ring,
+    edit @tally,
+  )
+  prove every lane in 0..@waiting.count {
+    is_replayed(job, @waiting, @narrow_words, @tally, lane)
+  } by {
+    (strip, k) = (@waiting.strip_in(lane), @waiting.place_in(lane))
+    narrow_lane_replays(job, strip, k, began, @narrow_words, @tally, lane)
+  }
+}
+
+fn Replay.replay_wide_batch(edit self, job: ProofOnly<Job>) {
+  proved require not @is_narrow and @is_doing(job) and @waiting.is_for(job)
+  claim every lane in 0..@waiting.count { is_replayed(job, @waiting, @wide_words, @tally, lane) }
+
+  @states.load(@waiting.starts, edit @wide_words)
+  spec began = wide.Batch {
+    packed: @wide_words,
+    settings: @waiting.settings,
+    pipeline: @pipeline,
+    work: @wide_frames,
+  }
+
+  wide.replay(
+    @wide_frames,
+    @pipeline,
+    @waiting.settings,
+    @waiting.count,
+    edit @wide_words,
+    edit @wide_ring,
+    edit @tally,
+  )
+  prove every lane in 0..@waiting.count {
+    is_replayed(job, @waiting, @wide_words, @tally, lane)
+  } by {
+    (strip, k) = (@waiting.strip_in(lane), @waiting.place_in(lane))
+    wide_lane_replays(job, strip, k, began, @wide_words, @tally, lane)
+  }
 }

@@ -1,6 +1,45 @@
-// Steps for the proofs in replay.stet.
+// The terms and lemmas that replay.stet's proofs use.
 
 part of replay
+
+spec fn Replay.is_on(self, trip: Trip) -> Bool {
+  trip.is_sound() and trip.pipeline == @pipeline and @is_for(trip.sheet, trip.device)
+}
+
+spec fn Replay.has_states(self, trip: Trip, next: Int) -> Bool {
+  trip.has_states(@cells, @states, @is_narrow, next)
+}
+
+// The stretch that begins at this frame has been chosen, and has this much lag.
+spec fn Replay.has_stretch(self, trip: Trip, first: Int, lag: Int) -> Bool {
+  if @is_narrow {
+    trip.has_narrow_frames(@narrow_frames, first, lag)
+  } else {
+    lag == 0 and trip.has_wide_frames(@wide_frames, first)
+  }
+}
+
+spec fn Replay.stretch(self) -> sharing.Stretch {
+  if @is_narrow { :narrow(@narrow_stretch()) } else { :wide(@pipeline, @wide_frames) }
+}
+
+spec fn Replay.narrow_stretch(self) -> narrow_lane.Stretch {
+  narrow_lane.Stretch {
+    pipeline: @pipeline,
+    frames: @narrow_frames,
+    has_short_leads: @shortcuts.has_short_leads,
+    largest_drop_step: @waiting.settings.largest_drop_step,
+  }
+}
+
+// The job is the stretch that has been chosen and prepared.
+spec fn Replay.is_doing(self, job: Job) -> Bool {
+  job.is_sound()
+    and job.stretch == @stretch()
+    and identical(job.states, @states)
+    and @waiting.settings.largest_drop_step == job.sheet.largest_drop_step
+    and (not @is_narrow or @shortcuts.fit(@narrow_frames))
+}
 
 spec fn is_replayed(job: Job, waiting: Waiting, packed: [Words], tally: Tally, lane: Int) -> Bool {
   0 <= lane < lanes
