@@ -6,7 +6,7 @@
 
 part proofs/pauses
 
-import ./capacity { accepts_work, length_of, max_cpu_ticks }
+import ./capacity { accepts_work, max_cpu_ticks }
 import ./course { Run, is_orderly, stays_in_order, takes_its_turn }
 import ./proofs/timing
 import ./score { Sums }
@@ -41,24 +41,14 @@ pub data Shortfall { repeats: Int = 0, delay: Int = 0 }
 
 pub spec fn Shortfall.sums(self) -> Sums { Sums { repeats: @repeats, total_delay: @delay } }
 
-// Cuts the pauses in a trace's frames from `first` on, and notes what that takes from its score.
-pub fn Shortfall.cut(edit self, edit stretch: [Work], first: Size, whole: ProofOnly<List<Work>>) {
-  proved require first + stretch.size <= whole.size
-  proved require every at, work in stretch { work == whole[first + at] }
-  claim every at, work in stretch { work == shortened(whole[first + at]) }
-  claim length_of(stretch) <= length_of(old stretch)
-  claim @has_noted(old self, whole, first, first + stretch.size)
+// Cuts any pause in the frame that has this index, and notes what that takes from the score.
+pub fn Shortfall.cut(edit self, edit work: Work, at: Size) {
+  refreshes = refreshes_cut(work)
+  work = shortened(work)
+  @delay += refreshes * ticks_per_refresh
 
-  for at, edit work in stretch {
-    invariant @has_noted(old self, whole, first, first + at)
-
-    refreshes = refreshes_cut(work)
-    work = shortened(work)
-    @delay += refreshes * ticks_per_refresh
-
-    // Until the first frame appears, there's none to repeat.
-    if first + at > 0 { @repeats += refreshes }
-  }
+  // Until the first frame appears, there's none to repeat.
+  if at > 0 { @repeats += refreshes }
 }
 
 // It has grown by just what these frames lose.

@@ -384,7 +384,9 @@ fn Replay.replay_stretch(
     proof pauses.cuts_nothing(trip.whole_work(), first, next)
     @prepare_narrow(sheet)
   } else {
-    @shortfall.cut(edit @wide_frames, first, proof_only(trip.whole_work()))
+    // A pause is too long to share a stretch, so only the first frame can have one.
+    @shortfall.cut(edit @wide_frames[0], first)
+    proof pauses.cuts_nothing(trip.whole_work(), first + 1, next)
     @prepare_wide()
   }
 
