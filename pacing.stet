@@ -3,6 +3,7 @@
 
 pub module
 
+import ./core/beating
 import ./core/budget
 import ./core/course { Setup }
 import ./core/fast
@@ -22,7 +23,7 @@ pub type Millihertz = trace.Millihertz
 pub type Frame = trace.Frame
 pub type Rule = rule.Rule
 pub type Grid = grid.Grid
-pub type Ties = front.Ties
+pub type Ties = beating.Ties
 pub type Steps = figures.Steps
 pub type StepSize = figures.StepSize
 pub type Budget = budget.Budget
@@ -83,7 +84,7 @@ pub fn try_rules(
   // Just the rules that nothing beats are kept.
   claim if succeeds {
     every at in 0..rules.size {
-      result.kept.has(at) == not front.is_beaten(result.scores[at], result.scores, ties, device)
+      result.kept.has(at) == not beating.is_beaten(result.scores[at], result.scores, ties, device)
     }
   }
 
@@ -158,7 +159,7 @@ pub fn try_budget(
       if question.is_within(rules[at]) {
         result.shortlist.has(at) == not any other in 0..rules.size {
           question.is_within(rules[other])
-            and front.outdoes(result.scores[other], result.scores[at], ties, device)
+            and beating.beats(result.scores[other], result.scores[at], ties, device)
         }
       }
     }

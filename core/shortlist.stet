@@ -1,7 +1,9 @@
 // Picks out the best of the rules that are within budget, and puts them in order.
 
+import ./beating { Ties, beats }
 import ./figures { is_no_worse }
-import ./front { Ties, outdoes }
+import ./front
+import ./indexes { indexes_of }
 import ./score { Score }
 import ./trace { Device }
 import ./verdicts { Breach }
@@ -14,7 +16,7 @@ pub fn of(scores: [Score], breaches: [Breach?], ties: Ties, device: Device) -> L
   claim every at in 0..scores.size {
     result.has(at)
       == (breaches[at] is none and not any other in 0..scores.size {
-        breaches[other] is none and outdoes(scores[other], scores[at], ties, device)
+        breaches[other] is none and beats(scores[other], scores[at], ties, device)
       })
   }
 
@@ -28,7 +30,7 @@ pub fn of(scores: [Score], breaches: [Breach?], ties: Ties, device: Device) -> L
 
   claim is_in_order(result, scores)
 
-  within = front.indexes_of(breaches.map(breach => breach is none))
+  within = indexes_of(breaches.map(breach => breach is none))
   sharpest_first(unbeaten_among(within, scores, ties, device), scores)
 }
 
@@ -36,7 +38,7 @@ fn unbeaten_among(chosen: [Size], scores: [Score], ties: Ties, device: Device) -
   proved require is_rising(chosen) and every at in chosen { at < scores.size }
   claim is_rising(result) and every at in result { chosen.has(at) }
   claim every at in chosen {
-    result.has(at) == not any other in chosen { outdoes(scores[other], scores[at], ties, device) }
+    result.has(at) == not any other in chosen { beats(scores[other], scores[at], ties, device) }
   }
 
   claim if ties is :round(steps) {
