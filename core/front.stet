@@ -6,7 +6,7 @@ import ./beating { Ties, beats, is_beaten }
 import ./figures { Figures, Steps, is_no_worse }
 import ./indexes { indexes_of }
 import ./score { Score }
-import ./sweep { unsurpassed }
+import ./sweep
 import ./trace { Device }
 
 // Returns the indexes of the scores that no other beats, in order.
@@ -25,12 +25,11 @@ pub fn unbeaten(scores: [Score], ties: Ties, device: Device) -> List<Size> {
     }
   }
 
-  exactly = unsurpassed(scores.map(score => Figures.exact(score)), drops_ties: ties is not :keep)
+  exactly = sweep.flag_unbeaten(scores.map(score => Figures.exact(score)), ties)
   :round(steps) = ties else return indexes_of(exactly)
 
   // Rounding alone would keep all the scores that round alike, even those that are simply worse.
-  roughly =
-    unsurpassed(scores.map(score => Figures.rounded(score, steps, device)), drops_ties: true)
+  roughly = sweep.flag_unbeaten(scores.map(score => Figures.rounded(score, steps, device)), ties)
   prove every at in 0..scores.size { has_stand_in(at, scores, scores.size, steps, device) } by {
     finds_stand_in(at, scores, scores.size, steps, device)
   }

@@ -61,6 +61,7 @@ fn sharpest_first(chosen: [Size], scores: [Score]) -> List<Size> {
   proved require is_rising(chosen) and every at in chosen { at < scores.size }
   claim is_permutation(result, chosen) and is_in_order(result, scores)
 
+  // `~` puts the sharpest first, as `-` would, but it can't overflow.
   chosen.sorted_by(at => {
     Score { repeats, total_delay, total_scale, pulsing, .. } = scores[at]
     (~total_scale, repeats, total_delay, pulsing, at)
