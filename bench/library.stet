@@ -7,7 +7,7 @@
 
 import pacing { Broken, Budget, BudgetOutcome, Device, Frame, Grid, Rule, Score }
 import random
-import ./reference
+import ../checks/reference
 
 type Load = traces | clips | tiny | scattered | cpu_bound | fast_display
 type Mode = rules | budget | plain

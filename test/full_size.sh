@@ -2,8 +2,7 @@
 # The other tests run vector code a lane at a time. This runs the real instructions and threads, at
 # full size, with and without AVX-512.
 set -e
-mkdir -p tmp
-stet build bench/main.stet -o tmp/bench
-tmp/bench
-stet build bench/main.stet --no-avx512 -o tmp/bench-narrow
-tmp/bench-narrow
+. checks/build.sh
+build_both_ways checks/full_size.stet check-full-size
+tmp/check-full-size
+tmp/check-full-size-no-avx512

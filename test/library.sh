@@ -3,14 +3,13 @@
 # digests cover all that the two trials return, and slow/digests.sh works them out from the plain
 # version. Only a trial with a budget prints the part after the semicolon.
 set -e
-mkdir -p tmp
-stet build bench/library.stet -o tmp/library
-stet build bench/library.stet --no-avx512 -o tmp/library-narrow
+. checks/build.sh
+build_both_ways bench/library.stet library
 
 check() {
   wanted=$1
   shift
-  for program in tmp/library tmp/library-narrow; do
+  for program in tmp/library tmp/library-no-avx512; do
     found=$("$program" "$@")
     if [ "$found" != "$wanted" ]; then
       echo "$program $* printed '$found', and should have printed '$wanted'"

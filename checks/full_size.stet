@@ -1,4 +1,4 @@
-// Replays an hour of play under 4,096 rules, times it, and checks a sample of the scores against
+// Replays an hour of play under 4,096 rules, and checks a sample of the scores against
 // the plain version.
 
 import pacing { Device, Frame, Grid }
@@ -41,20 +41,6 @@ fn hitch(edit rng: random.Rng) -> Int {
 fn main() -> u8 {
   traces = [hour_of_play()]
   rules = grid.rules()
-  started = Clock.monotonic()
-  outcome = pacing.try_rules(traces, device, rules)
-  replayed = Clock.monotonic()
-  Console.print("{rules.size} rules, {traces[0].size} frames: {replayed - started}")
-
-  for at in 0..rules.size by sample_stride {
-    expected = reference.score(traces, device, rules[at])
-    if outcome.scores[at] != expected {
-      Console.print("rule {at} scored {outcome.scores[at]}, and should have scored {expected}")
-      return 1
-    }
-  }
-
-  each_took = (Clock.monotonic() - replayed) / rules.size.ceil_div(sample_stride)
-  Console.print("the plain version agrees, and would take {each_took * rules.size} on one core")
-  0
+  scores = pacing.try_rules(traces, device, rules).scores
+  if reference.sample_agrees(scores, traces, device, rules, sample_stride) { 0 } else { 1 }
 }

@@ -1,8 +1,9 @@
-// Times both trials on ten minutes at 240 Hz, with long pauses in processor work. It fails if one
-// is much slower than with a pause of 30 s, or if a sample of its scores isn't the timelines'.
+// Checks that long pauses in processor work don't slow the trials down, on ten minutes at 240 Hz.
+// It fails if they're much slower than with a pause of 30 s, or if a sampled score isn't the
+// timelines'.
 
 import pacing { Budget, Device, Frame, Rule }
-import ./library { grid }
+import ../bench/library { grid }
 import ./reference
 
 const device = Device { refresh_millihertz: 240_000, feedback_delay_us: 25_000 }
@@ -37,11 +38,8 @@ fn time_trials(frames: [Frame], rules: [Rule]) -> Duration? {
   judged = pacing.try_budget(traces, device, rules, budget)
   took = Clock.monotonic() - started
 
-  for at in 0..rules.size by sample_stride {
-    if scores[at] != reference.score(traces, device, rules[at]) { return none }
-  }
-
-  if judged.scores == scores { took } else { none }
+  is_right = reference.sample_agrees(scores, traces, device, rules, sample_stride)
+  if is_right and judged.scores == scores { took } else { none }
 }
 
 fn main() -> u8 {

@@ -20,6 +20,25 @@ pub fn score(traces: [List<Frame>], device: Device, rule: Rule) -> Score {
   total
 }
 
+// Checks the score of one rule in every `stride`, and logs the first that's wrong.
+pub fn sample_agrees(
+  scores: [Score],
+  traces: [List<Frame>],
+  device: Device,
+  rules: [Rule],
+  stride: Int,
+) -> Bool {
+  for at in 0..rules.size by stride {
+    expected = score(traces, device, rules[at])
+    if scores[at] != expected {
+      Log.line("rule {at} scored {scores[at]}, and should have scored {expected}")
+      return false
+    }
+  }
+
+  true
+}
+
 // What one rule does on all the traces.
 pub data Record { total: Score, breach: Breach?, meets: List<Bool> }
 
