@@ -3,7 +3,7 @@
 // timelines'.
 
 import pacing { Budget, Device, Frame, Rule }
-import ../bench/library { grid }
+import ../bench/loads { grid }
 import ./reference
 
 const device = Device { refresh_millihertz: 240_000, feedback_delay_us: 25_000 }

@@ -3,9 +3,9 @@
 # cores, and fails if it differs. When a score is meant to change, run this with `renew`.
 set -e
 mkdir -p tmp
-stet build bench/library.stet -o tmp/library-plain
+stet build checks/plain_digest.stet -o tmp/plain-digest
 for load in traces clips tiny scattered cpu_bound fast_display; do
-  digest=$(tmp/library-plain "$load" plain)
+  digest=$(tmp/plain-digest "$load")
   echo "$load $digest"
 done >tmp/digests.txt
 

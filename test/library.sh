@@ -1,5 +1,5 @@
 #!/bin/sh
-# Runs the built vector code on each of bench/library.stet's loads, with and without AVX-512. The
+# Runs the built vector code on each of the benchmark's loads, with and without AVX-512. The
 # digests cover all that the two trials return, and slow/digests.sh works them out from the plain
 # version. Only a trial with a budget prints the part after the semicolon.
 set -e
