@@ -1,22 +1,32 @@
 # pacing
-A package that replays a game's frame costs under thousands of resolution rules. For each rule it
-returns the repeated frames, the input delay and the average sharpness, and it keeps the rules that
-no other beats on all three. It also counts how much each rule makes the picture pulse, and
-shortlists the rules that meet your budget on every trace.
+When a game struggles, a console lowers the picture's resolution, and a poor rule for doing that
+makes the picture stutter, lag or pulse. This Stet package helps you choose a good one. You give it
+captures of real play, and it replays them under thousands of rules, scores each rule, and
+shortlists those that meet your limits.
 
-Add it to a project with `stet add PATH/TO/THIS/FOLDER games/pacing`.
+These are the words that it uses:
+- A *trace* is a capture. It gives the processor work and the graphics work of each frame.
+- A *scale* is the picture's width and height in 64ths, so 64 is full resolution.
+- A *rule* says when to lower the scale and when to raise it, and how many frames may be under way.
+- A *repeat* is a refresh of the display that has no new frame to show. A player sees a stutter.
+- A frame's *delay* runs from its start, when it reads input, to its appearance.
+- A frame's *sharpness* is its scale over 64.
+- *Pulsing* adds up the rises in scale from one frame to the next.
+- A *trial* is one call that replays your traces under your rules.
+
+Repeats, delay and sharpness are the three *measures*. A trial *keeps* the rules that no other beats
+on all three.
 
 ## From traces to one rule
-Give `try_budget` your traces, a grid of rules, and the limits that a rule has to meet on every trace.
-The first rule on its shortlist is the sharpest that does.
+Make a project, and add this package to it:
 
-**Pass whole captures, and don't cut them into clips.** The package can't know that two traces were
-once one, so each starts afresh, with an empty queue and at full scale. That hides stutters in two ways:
-- A rule can fall behind too slowly to show in a short clip. One that has 1,000 repeats on a
-  ten-minute capture has none on the same frames in half-second clips, so clips can shortlist a rule
-  that's over budget in real play.
-- A hitch on a trace's first frame causes no repeats, even if it lasts two seconds, since there's no
-  frame yet to repeat. It only adds to the delay.
+    stet new trials tool empty
+    cd trials
+    stet add PATH/TO/THIS/FOLDER games/pacing
+
+Put this in src/main.stet. It gives `try_budget` two traces, a grid of eight rules, and a *budget*,
+which has the limits that a rule must meet on every trace. The first rule on the *shortlist* that
+comes back is the sharpest that meets them.
 
 ```stet
 import games/pacing { Budget, Device, Frame, Grid }
@@ -39,24 +49,23 @@ fn main() {
   delay = score.average_delay_ms(device).to_fixed(1)
   sharpness = score.average_sharpness().to_fixed(2)
   Console.print("Ship {rules[best]}")
-  Console.print("{score.repeats} repeats, {delay} ms, sharpness {sharpness}")
-  Console.print("Pulsing: {score.pulsing}")
+  Console.print("Repeats: {score.repeats}, pulsing: {score.pulsing}")
+  Console.print("Delay: {delay} ms, sharpness: {sharpness}")
 }
 ```
 
-**Leave room for graphics work that doesn't shrink.** A trace can't say how much of it is fixed, so
-the replay shrinks it all with the picture. That flatters low resolutions in a game with fixed work,
-and the shortlist's first rule may have nothing to spare. On ten minutes of frames with 5 ms of
-processor work and 20 ms of graphics work, with the demo's settings and `ties: :drop`, that rule has 3
-repeats. If 2 of those 20 ms were fixed, it would have 363, and be over budget.
+`stet run` then prints:
 
-Later rules on the shortlist are no sharper, and may have fewer repeats or less delay. If it's empty:
-1. Look at `rules_meeting`, which has a count for each trace. A zero is a capture that none of these
-   rules can save, so mend that scene, widen the grid or loosen the budget.
-2. Look at `breaches[at]` for a rule that you'd hoped for. Its `trace` is the first on which the rule
-   breaks a limit, and `broken` has a flag for each limit that it breaks there.
-3. Call `timeline` with that trace and rule, to see what happens frame by frame.
+```text
+Ship Rule { queue: 2, lowest: 32, smoothing: 0, drop_above: 95, drop_step: 1, miss_step: 8, raise_below: 80, raise_step: 1, patience: 8 }
+Repeats: 1, pulsing: 0
+Delay: 33.4 ms, sharpness: 0.94
+```
 
+That's the default rule, except that it drops by one 64th at a time. `ties: :drop` leaves out any
+rule that's worse than another on one measure and better on none.
+
+### The budget and the shortlist
 Each trace is judged by itself, with no further rounding. A figure that's exactly at its limit meets
 it, and any limit may be left out.
 
@@ -67,9 +76,90 @@ it, and any limit may be left out.
 | `longest_delay_us` | The average delay, in microseconds |
 | `lowest_sharpness_percent` | The average sharpness |
 
-## Ignoring advantages too small to see
-Any advantage keeps a rule on a list, however small it is. To count only those that a player might
-notice, give either trial a step for each measure:
+Later rules on the shortlist are no sharper, and may have fewer repeats or less delay. If it's empty:
+1. Look at `rules_meeting`, which has a count for each trace. A zero is a capture that none of these
+   rules can save, so mend that scene, widen the grid or loosen the budget.
+2. Look at `breaches[at]` for a rule that you'd hoped for. Its `trace` is the first on which the rule
+   breaks a limit, and `broken` has a flag for each limit that it breaks there.
+3. Call `timeline` with that trace and rule, to see what happens frame by frame.
+
+### The demo
+The demo tries 5,184 rules on a made-up game, or on your own CSV files with the columns `cpu_us` and
+`gpu_us`. It prints the kept rules, and then the shortlist under a sample budget. Run it from this
+package's folder:
+
+    stet build demo/main.stet -o tmp/demo
+    tmp/demo [TRACE.csv …]
+
+## Before you trust a result
+**Pass whole captures, and don't cut them into clips.** The package can't know that two traces were
+once one, so each starts afresh, with an empty queue and at full scale. That hides stutters in two
+ways:
+- A rule can fall behind too slowly to show in a short clip. One that has 1,000 repeats on a
+  ten-minute capture has none on the same frames in half-second clips, so clips can shortlist a rule
+  that's over budget in real play.
+- A hitch on a trace's first frame causes no repeats, even if it lasts two seconds, since there's no
+  frame yet to repeat. It only adds to the delay.
+
+**Leave room for graphics work that doesn't shrink.** A trace can't say how much of it is fixed, so
+the replay shrinks it all with the picture. That flatters low resolutions in a game with fixed work,
+and the shortlist's first rule may have nothing to spare. On ten minutes of frames with 5 ms of
+processor work and 20 ms of graphics work, with the demo's settings and `ties: :drop`, that rule has 3
+repeats. If 2 of those 20 ms were fixed, it would have 363, and be over budget.
+
+**A limit is on a whole trace's average.** A single frame or a short stretch may be far worse, so a
+freeze in a long capture can still meet your budget.
+
+**Times are rounded up to ticks,** of which a refresh has 16,384. So work that would only just fit a
+refresh may miss it. At 50 Hz with a queue of 1, frames with 4 ms of processor work and 16 ms of
+graphics work all miss, though those with 5 ms and 15 ms don't.
+
+**Heavy smoothing can hide a slight overload.** A rule's running average of graphics time is rounded
+down to a tick, so with `smoothing: 8` it can settle 1.6% of a refresh too low. With
+`drop_above: 100` too, the rule never finds a steady 101% heavy.
+
+## How a frame is replayed
+A rule goes by the *load*, which is a running average of graphics time. It starts each trace at full
+scale, with an empty queue and a load of zero. Each frame then goes through four stages:
+1. It starts when the processor is free and the rule's queue has room. It reads input then, and takes
+   the scale that the rule wants.
+2. The processor works on it, and then the graphics processor, each on one frame at a time. A trace
+   gives graphics time at full resolution, and it shrinks with the number of pixels.
+3. It appears at the first free refresh that it's ready for. A refresh with no new frame is a repeat.
+4. The rule gets a report of its graphics time, and of whether it missed its refresh,
+   `feedback_delay_us` after it's drawn.
+
+Repeats are counted from the first frame's appearance to the last's. The wait for the first frame
+counts toward its delay, but it's neither a repeat nor a miss.
+
+Pulsing is counted in 64ths, within each trace, and only on the scales that frames really get. Traces
+start at full scale, so each rise undoes a drop, and a rule that drops and stays down has none.
+
+| A Rule's field | Default | Meaning |
+|-|-|-|
+| `queue` | 2 | How many frames may have been started but not yet shown, from 1 to 4 |
+| `lowest` | 32 | The lowest scale |
+| `smoothing` | 0 | Each report moves the load 1/2^smoothing of the way to that frame's graphics time, rounded down to a tick |
+| `drop_above`, `drop_step` | 95, 4 | Drop by the step when the load is above this percentage of a refresh |
+| `miss_step` | 8 | Drop by this when a frame missed its refresh |
+| `raise_below`, `raise_step`, `patience` | 80, 1, 8 | Rise by the step after this many reports in a row that leave the load below this percentage |
+
+A drop counts down from the reported frame's scale, and not from the current one, so late reports of
+one overload don't add up. If both drops apply, the larger is taken. A report that calls for a drop
+restarts the wait to rise, even if the load is light.
+
+## When one rule beats another
+Both `try_budget` and the simpler `try_rules` take `ties`. It decides what it takes to beat a rule,
+and so which rules are kept and which are shortlisted. Pulsing never has a part in that.
+
+| `ties` | A rule is beaten when another is |
+|-|-|
+| `:keep`, the default | Better on all three measures |
+| `:drop` | Better on one, and no worse on the other two |
+| `:round(steps)` | Better on one and no worse on the other two, either on the three rounded figures or on the three exact ones |
+
+With the first two choices, any advantage keeps a rule on a list, however small it is. To count only
+those that a player might notice, give a *step* for each measure:
 
 ```stet fragment
 steps = pacing.Steps { repeats_per_1000: 1, delay_us: 1_000, sharpness_percent: 1 }
@@ -79,68 +169,30 @@ outcome = pacing.try_budget(traces, device, rules, budget, ties: :round(steps))
 The three figures are repeats for each 1,000 frames, average delay in microseconds and average
 sharpness in percent. Each is worked out exactly from a rule's totals over all the traces, and then
 rounded down to a multiple of its step. A step is a whole number of at least 1, and a measure with no
-step stays exact. In the demo, these steps cut the kept rules from 198 to 56, and the shortlist from
-43 to 14.
-
-| `ties` | A rule is beaten when another is |
-|-|-|
-| `:keep`, the default | Better on all three measures |
-| `:drop` | Better on one, and no worse on the other two |
-| `:round(steps)` | Better on one and no worse on the other two, either on the three rounded figures or on the three exact ones |
+step stays exact. The demo uses these steps, and says so. They cut its kept rules from 198 to 56, and
+its shortlist from 43 to 14.
 
 - Steps only change which rules are on the two lists. Scores, a budget's limits and the shortlist's
   order stay exact. The shortlist's first rule may no longer be the sharpest within budget, but it
   falls short by less than a step.
 - A step isn't a margin. With a step of 1, 95.9% ties with 95.0%, but 95.0% is better than 94.9%.
 - Steps never put a rule on a list that `:drop` would leave off it.
-- Pulsing has no part in which rule beats which. So a rule that pulses can push out a steady one that
-  scores almost the same. A limit on pulsing prevents that on the shortlist, since a rule that breaks
-  the limit pushes out no other there.
+- Since pulsing isn't a measure, a rule that pulses can push out a steady one that scores almost the
+  same. A limit on pulsing prevents that on the shortlist, since a rule that breaks the limit pushes
+  out no other there.
 
 ## The calls
 | Call | What it does |
 |-|-|
-| `try_rules(traces, device, rules)` | Returns each rule's total score over the traces, and the indexes of the kept rules. A rule is dropped only if another is better on all three measures. With `ties: :drop`, better on one and no worse on the others is enough, which leaves far fewer. With `ties: :round(steps)`, it's also enough on the rounded figures. |
+| `try_rules(traces, device, rules)` | Returns `scores`, which has each rule's total over the traces, and `kept`, which has the indexes of the kept rules. It takes `ties` too. |
 | `try_budget(traces, device, rules, budget)` | Returns the same `scores` and `kept`, and also `shortlist`, `breaches` and `rules_meeting`. The shortlist has the rules within budget that no other rule within budget beats, so it may have some that aren't kept. The sharpest comes first, and then it goes by repeats, delay, pulsing and the order given. It takes `ties` too. |
 | `Grid { … }.rules()` | Makes a rule from each combination of the values that you list. |
 | `timeline(frames, device, rule)` | Returns each frame's times and scale under one rule, to show why it scored as it did. |
 | `frame_at(timings, refresh)` | Says which frame of a timeline a refresh shows. |
 
-The demo tries 5,184 rules on a made-up game, or on CSV files with the columns `cpu_us` and `gpu_us`.
-It prints the kept rules, and then the shortlist under a sample budget, with the steps above:
-
-    stet build demo/main.stet -o tmp/demo
-    tmp/demo [TRACE.csv …]
-
-## How a frame is replayed
-1. It starts when the processor is free and the rule's queue has room. It reads input then, and takes
-   the scale that the rule wants. A scale is the picture's width and height in 64ths.
-2. The processor works on it, and then the graphics processor, each on one frame at a time. A trace
-   gives graphics time at full resolution, and it shrinks with the number of pixels.
-3. It appears at the first free refresh that it's ready for. A refresh with no new frame is a repeat.
-4. The rule gets a report of its graphics time, and of whether it missed its refresh,
-   `feedback_delay_us` after it's drawn.
-
-A frame's delay runs from its start to its appearance, and its sharpness is its scale over 64. Times
-are rounded up to ticks, of which a refresh has 16,384. So work that would only just fit a refresh
-may miss it.
-
-*Pulsing* adds up the rises in scale from one frame to the next in the same trace, in 64ths. Traces
-start at full scale, so each rise undoes a drop, and a rule that drops and stays down has none. It
-has no part in which rule beats which.
-
-| A Rule's field | Default | Meaning |
-|-|-|-|
-| `queue` | 2 | How many frames may have been started but not yet shown, from 1 to 4 |
-| `lowest` | 32 | The lowest scale |
-| `smoothing` | 0 | Each report moves the *load* 1/2^smoothing of the way to its graphics time. It's rounded down to a tick, so at 8 it can settle 1.6% of a refresh too low |
-| `drop_above`, `drop_step` | 95, 4 | Drop by the step when the load is above this percentage of a refresh |
-| `miss_step` | 8 | Drop by this when a frame missed its refresh |
-| `raise_below`, `raise_step`, `patience` | 80, 1, 8 | Rise by the step after this many reports in a row that leave the load below this percentage |
-
-A drop counts down from the reported frame's scale, and not from the current one, so late reports of
-one overload don't add up. If both drops apply, the larger is taken. A report that calls for a drop
-restarts the wait to rise, even if the load is light.
+A trial fails with `:no_frames` if there are no traces or one is empty. It fails with `:too_long` if
+a total won't fit in 64 bits, or if a trace's work, with a refresh more for each frame, comes to over
+2^42 refreshes. Having no rules isn't a failure.
 
 ## Speed
 bench/library.stet tries a grid of 34,992 rules on 750,000 frames in one call. On an AMD EPYC with
@@ -153,7 +205,8 @@ AVX-512, where AVX2 alone takes about twice as long:
 | The 40 traces, with a budget | 2.0 s | 0.55 s | 35 MB |
 | The 2,500 clips, with a budget | 3.2 s | 1.0 s | 45 MB |
 
-The plain version would take about eight minutes on one core. The speed comes from three things:
+`timeline` and `frame_at` are the *plain version*, which replays one rule without SIMD. It would take
+about eight minutes on one core. The trials' speed comes from three things:
 - **Rules run 64 at a time in SIMD lanes, on every core.** Pass all your traces in one call, so that
   the cores can divide them.
 - **Rules that act alike share a replay.** While no frame misses, for instance, `miss_step` makes no
@@ -173,14 +226,11 @@ With a budget, each trace is replayed a second time, by itself, and its scores a
 they're judged. So memory doesn't grow with rules times traces. Judging costs the same for a trace of
 any length, so clips of half a second take about ten times as long as they do without a budget.
 
-To read the fast version, start at core/fast.stet, and go on to sheet.stet and replay.stet.
-`stet doc FILE --code` prints a file without its claims and proofs.
-
 ## What's proved
 All of this is about the replay that's described above, in which times are rounded up to ticks. With
 exact times, a rule could score differently. It's also only tested that a call ends and doesn't panic.
 
-For `timeline` and `frame_at`, which are the *plain version* and replay one rule without SIMD:
+For `timeline` and `frame_at`:
 - From the first frame's appearance on, every refresh shows exactly one frame.
 - Frames appear in order, and never before their work is done. Each takes the first free refresh that
   it's ready for, and the queue never holds more than the rule allows.
@@ -204,8 +254,7 @@ For `try_rules`:
 - With steps, for each rule that's dropped, there's a kept one that's no worse on any rounded figure.
   Each rule that's kept would be kept with `ties: :drop` too.
 - It fails only if there are no traces, one is empty or too long, or a total won't fit in 64 bits.
-  It always fails then, and gives a true reason. A trace is too long if its work, with a refresh more
-  for each frame, comes to over 2^42 refreshes.
+  It always fails then, and gives a true reason.
 
 For `try_budget`:
 - Its scores and kept rules are those of `try_rules`. It fails just when that does, for a true reason.
@@ -224,8 +273,41 @@ For both trials:
 - A trace only falls back to the plain version for one of the two reasons under "Speed", or if the
   traces together are longer than one may be.
 
+## What's checked at run time
+The proofs don't follow the arithmetic that lays a grid's rules out for the lanes. Instead every call
+checks that each rule is in its own place, and that it can only share a replay with the intended
+rule, which is an earlier one whose lowest scale is no higher. Indexes and sums that aren't proved
+safe are checked too, such as the 16-bit running totals, and that a rounded figure fits in 64 bits. A
+bug there would be a panic, and not a wrong score.
+
+## What's only tested
+- It's only tested that the calls end and never panic, and which reason a trial gives when both are
+  true. The tests compare the trials with the plain version on generated traces with ties, hitches
+  and pauses, under generated rules and grids. The plain version is compared with a separate model
+  that has a clock and real queues.
+- The proofs say nothing about time or memory. Tests check that rules really do share replays, that
+  ordinary frames get the 16-bit lanes, and that long pauses don't slow a trial down. Memory is only
+  measured by hand.
+- The built vector code is tested at full size against the plain version, with and without AVX-512.
+- The averages that a `Score` works out as floats, `Grid`, the demo and the example above are only
+  tested.
+
+## Working on the package
+NOTES.md has the rules that a change must keep. Before you commit, run `stet prove --thorough` and
+then `stet test --thorough --scripts`. `stet doc FILE --code` prints a file without its claims and
+proofs.
+
+| To read about | Start at |
+|-|-|
+| The public calls | pacing.stet |
+| The plain version | core/plain.stet and core/rule.stet |
+| The fast version | core/fast.stet, and then sheet.stet and replay.stet |
+| What the lanes can hold | core/capacity.stet |
+| Which rules are kept | core/beating.stet, and then front.stet and sweep.stet |
+| Budgets | core/budget.stet, and then verdicts.stet and shortlist.stet |
+
 The claims are in pacing.stet, proved.stet, core/plain.stet, core/rule.stet and core/fast.stet, and
-core/budget.stet and core/verdicts.stet define their terms for a budget. core/front.stet and
+core/budget.stet and core/verdicts.stet define their terms for a budget. core/beating.stet and
 core/figures.stet do that for beating and steps. Both versions are proved to follow one description
 of a replay, which is core/course.stet. The rest of the argument is in core/proofs/:
 
@@ -237,24 +319,18 @@ of a replay, which is core/course.stet. The rest of the argument is in core/proo
 | sharing, job | When two rules may share a replay |
 | pauses | That cutting a long pause short only moves the rest of a timeline up |
 | trip | That each cell of a sheet stays on its own rule's course |
+| front | That a list with steps has a stand-in for each rule that it leaves out |
 
-## What's checked at run time
-The proofs don't follow the arithmetic that lays a grid's rules out in sheets. Instead every call
-checks that each rule's cell holds that rule, and that each link leads to the intended cell, which is
-an earlier one whose lowest scale is no higher. Indexes and sums that aren't proved safe are checked
-too, such as the 16-bit running totals, and that a rounded figure fits in 64 bits. A bug there would
-be a panic, and not a wrong score.
+A module's tests are beside it, and share the values in core/fixtures.tests and core/samples.tests.
+bench/ has the benchmark, and checks/ has the programs that check the built code. These scripts run
+them:
 
-## What's only tested
-- That the calls end and never panic, and which reason a trial gives when both are true. The
-  tests compare them with the plain version on generated traces with ties, hitches and pauses,
-  under generated rules and grids. The plain version is compared with a separate model that has a
-  clock and real queues.
-- That rules really do share replays, and that ordinary frames get the narrow lanes. The proofs say
-  nothing about time or memory. test/pauses.sh times both trials with long pauses, and memory is only
-  measured by hand.
-- The built vector code, with and without AVX-512, which the scripts in test/ run at full size.
-  test/digests.txt has the answers, and slow/digests.sh works those out from the plain version alone.
-  Run that with `renew` when a score is meant to change. test/odd_loads.sh compares the two
-  versions on drawn loads, which include grids that take many sheets.
-- The averages that a `Score` works out as floats, `Grid`, and the demo.
+| Script | What it checks |
+|-|-|
+| test/full_size.sh | A sample of the scores for an hour of play matches the plain version's. |
+| test/odd_loads.sh | The two versions agree on drawn loads, which include grids that take many sheets. |
+| test/pauses.sh | Long pauses don't slow either trial down. |
+| test/library.sh | The benchmark gives the answers in test/digests.txt. |
+| slow/digests.sh | The plain version alone gives those answers. It takes minutes, so `stet test` leaves it out. Run it with `renew` when a score is meant to change. |
+| test/demo.sh | The demo prints the right lists, and names a file that it can't use. |
+| test/readme.sh | The example above prints what's shown. |

@@ -1,5 +1,6 @@
 #!/bin/sh
-# Runs the example in README.md from another project, as a new user would.
+# Runs the example in README.md from another project, as a new user would. It has to print what
+# the README shows.
 set -e
 package=$PWD
 folder=$(mktemp -d)
@@ -22,8 +23,5 @@ stet new trials tool empty
 cd trials
 stet add ../pacing games/pacing
 block stet >src/main.stet
-stet run src/main.stet >printed.txt
-cat printed.txt
-grep 'queue: 2, .* drop_above: 95, drop_step: 1,' printed.txt
-grep -x '1 repeats, 33.4 ms, sharpness 0.94' printed.txt
-grep -x 'Pulsing: 0' printed.txt
+stet run >printed.txt
+block text | diff - printed.txt
