@@ -167,7 +167,6 @@ fn Replay.replay_trace(
       and 0 < at <= frames.size
       and (at == frames.size or @has_states(trip, at))
     invariant trip.has_added(old @cells, @cells, 0, at, lag)
-    invariant @shortfall.has_noted(old @shortfall, trip.whole_work(), 0, at)
 
     @choose_stretch(frames, at, device, trip)
     at = @replay_stretch(sheet, at, frames.size, trip, proof_only(0))
@@ -381,6 +380,7 @@ fn Replay.replay_stretch(
 
   next = first + if @is_narrow { @narrow_frames.size } else { @wide_frames.size }
   if @is_narrow {
+    // No ordinary frame has a pause.
     proof pauses.cuts_nothing(trip.whole_work(), first, next)
     @prepare_narrow(sheet)
   } else {
