@@ -419,7 +419,7 @@ fn Replay.prepare_wide(edit self) {
   @next_states.clear(@wide_words.size)
 }
 
-// Gives every cell its results for the stretch, and puts the states that it ends in in next_states.
+// Gives every cell its results for the stretch, and leaves the states that follow in next_states.
 fn Replay.replay_batches(edit self, sheet: Sheet, is_last: Bool, pass: ProofOnly<Pass>) {
   proved require @is_doing(pass.job) and sheet == pass.job.sheet and is_last == pass.job.is_last
   proved require pass.is_sound() and @cells == pass.before
